@@ -1,0 +1,56 @@
+# Notes
+
+## Open questions
+1. **Should a thinly used run still put its whole load portion on the few who logged?** The spec
+   shares "the rest by energy used", so it does, and an unclaimed minute costs the makerspace only
+   its idling. Someone who solders for ten minutes of an otherwise empty run then gets the whole load
+   portion. So nothing is owed until a steward settles the run, and a run that's under half claimed
+   carries a warning. The other reading is to charge the makerspace for unclaimed minutes in full.
+2. **Is the fixed idling portion a percentage or a price per hour?** It's taken to be a percentage
+   of the run's fuel cost. The steward gives it with each run, and the form offers the latest run's,
+   or 40% at first.
+3. **What does "on alone" mean?** It could be the cost of idling by itself, or what one person paid
+   while nobody else was working. Each run shows both.
+
+## Rules that always hold
+### Who may see and do what
+- A **visitor** sees only the sign-in form. Nobody joins without an invitation.
+- A **member** sees every machine, run, entry and charge, so that they can check a split. They log,
+  correct and remove their own entries. They see their own payments and balance, and nobody else's.
+- A **steward** also lists machines, records, settles and reopens runs, records payments, sees every
+  balance, and invites and disables members. They can log or correct anyone's entry, which then
+  carries the steward's name.
+- An **admin** is a steward who also gives out roles.
+
+### Charges
+- Each run's charges add up to its fuel cost, to the naira, and none is negative.
+- Each minute's idling is shared equally among the people working in it, however many machines each
+  of them has on.
+- The rest of the fuel is shared by energy used, which is watts times minutes.
+- Machine time outside a run costs nothing.
+- Minutes that nobody claims are charged to the makerspace.
+- Rounding never costs a member anything.
+
+### Records
+- No machine is claimed twice for the same minute, whether by two members or by one.
+- No two runs share a minute, so no minute is paid for twice.
+- Nobody records a run or an entry that hasn't ended yet.
+- A settled run and its charges don't change until a steward reopens it, and nor do the entries that
+  touch it.
+- A payment is never changed or erased. A mistaken one is voided, and stays on the statement.
+
+## Other rules that a user would notice
+- Every time is Nigerian time (UTC+1), whatever the device's zone, and is in whole minutes. One
+  person can stop at 14:30 and the next start at 14:30.
+- An end that's earlier than its start is on the next day. So a run or an entry is under 24 hours,
+  and a longer one is recorded in parts. Dates begin in 2020.
+- Money is in whole naira, up to ₦10,000,000 at a time. The idling portion and each member's two
+  shares are rounded down, and the makerspace pays what's left over.
+- If nobody logged anything in a run, the makerspace pays for all of it.
+- Working means having a machine logged. To charge for a bench's light, list it as a machine.
+- An entry can be logged before its run is recorded, and counts as soon as it is.
+- A corrected wattage applies to every open run. A settled run keeps the wattages it was settled with.
+- A machine is retired, and never deleted. It then takes no new entries, and its old ones still count.
+- A balance is the settled charges less the payments. Paying ahead leaves a credit.
+- No two machines, and no two people, can be given the same name.
+- An invitation can't be deleted once that person has an entry or a payment. Disable them instead.
