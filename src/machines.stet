@@ -1,0 +1,54 @@
+// The makerspace's machines. Every member sees them, and a steward keeps the list.
+import calls { Edit }
+import unicode
+import server/backend { Staff, Tx, User }
+import ../share/units { Watts }
+import ./state { Machine, MachineName, State }
+
+pub data MachineDetails { name: MachineName, watts: Watts, is_retired: Bool = false }
+pub data ListedMachine { key id: Text, details: MachineDetails }
+
+// They're in order of their names, with the retired ones last.
+export query list(_: User, db: State) -> List<ListedMachine> {
+  by_name = db.machines.all_by(it => it.name)
+  listed = by_name.map(row => ListedMachine { id: row.key(), details: details_of(row.value()) })
+  listed.sorted_by(machine => machine.details.is_retired)
+}
+
+export mutation add(_: Staff, edit db: State, edit tx: Tx, details: MachineDetails) -> Text {
+  id = tx.new_id()
+  save(edit db, id, details)
+  id
+}
+
+export mutation update(
+  _: Staff,
+  edit db: State,
+  id: Text,
+  change: Edit<MachineDetails>,
+) -> MachineDetails {
+  saved = db.machines.get(id) else fail calls.not_found("There's no such machine.")
+  details = change.over(details_of(saved))
+  save(edit db, id, details)
+  details
+}
+
+fn details_of(machine: Machine) -> MachineDetails {
+  MachineDetails { name: machine.name, watts: machine.watts, is_retired: machine.is_retired }
+}
+
+fn save(edit db: State, id: Str, details: MachineDetails) {
+  namesake = db.machines.find(it => it.name, unicode.name_key(details.name))
+  if namesake is some((other_id, _)) and other_id != id {
+    fail calls.invalid(
+      "Another machine has that name. Add a number to tell them apart.",
+      field: "name",
+    )
+  }
+
+  db.machines.put(id, Machine {
+    name: details.name,
+    watts: details.watts,
+    is_retired: details.is_retired,
+  })
+}
