@@ -1,0 +1,77 @@
+// Stretches of whole minutes, and how the clock on the makerspace's wall shows them.
+import time
+import zone
+
+// Nigeria is an hour ahead of UTC all year, so a time on the wall is never skipped or repeated.
+const minutes_ahead_of_utc = 60
+
+pub const minutes_in_day = 24 * 60
+
+// Counts from the start of 1970 in UTC, and reaches past the last day that a Date can have.
+pub type Minute = Int where 0 <= it <= 5_000_000_000
+
+// It has the minute `start` and not the minute `end`, so one span can begin as another ends.
+pub data Span { start: Minute, end: Minute } where start < end < start + minutes_in_day
+
+pub fn Span.minutes(self) -> Int { @end - @start }
+
+pub fn Span.has(self, minute: Int) -> Bool { @start <= minute < @end }
+
+pub fn Span.overlaps(self, other: Span) -> Bool {
+  claim result == any minute: Int { @has(minute) and other.has(minute) }
+
+  @start < other.end and other.start < @end
+}
+
+pub fn Span.minutes_within(self, other: Span) -> Int {
+  claim (result > 0) == @overlaps(other)
+  claim 0 <= result <= min(@minutes(), other.minutes())
+
+  max(0, min(@end, other.end) - max(@start, other.start))
+}
+
+pub fn minute_of(moment: Moment) -> Int { moment.ms().floor_div(60_000) }
+
+// Returns the moment at which a clock in UTC shows what the wall clock does at this minute.
+fn on_the_wall(minute: Int) -> Moment { Moment.from_ms((minute + minutes_ahead_of_utc) * 60_000) }
+
+pub fn date_at(minute: Int) -> time.Date { time.date(on_the_wall(minute)) }
+
+pub fn midnight_before(date: time.Date) -> Int {
+  date.day_number() * minutes_in_day - minutes_ahead_of_utc
+}
+
+// A span as a form asks for it. A `to` that's earlier than `from` is on the next day.
+pub data Times { date: time.Date, from: time.TimeOfDay, to: time.TimeOfDay }
+
+// Returns none if the two times are in the same minute, or the date is before 1970.
+pub fn Times.span(self) -> Span? {
+  (from, to) = (@from.hour * 60 + @from.minute, @to.hour * 60 + @to.minute)
+  if from == to { return none }
+  length = if from < to { to - from } else { to + minutes_in_day - from }
+  start = try Minute.of(midnight_before(@date) + from)
+  Span { start, end: start + length }
+}
+
+pub fn Span.times(self) -> Times {
+  Times {
+    date: date_at(@start),
+    from: time.time_of_day(on_the_wall(@start)),
+    to: time.time_of_day(on_the_wall(@end)),
+  }
+}
+
+// ## As text
+
+pub fn time_text(minute: Int) -> Text { zone.format("%H:%M", on_the_wall(minute)) }
+
+pub fn day_text(minute: Int) -> Text { zone.format("%a %-d %b %Y", on_the_wall(minute)) }
+
+pub fn Span.hours_text(self) -> Text { "{time_text(@start)}–{time_text(@end)}" }
+
+pub fn Span.full_text(self) -> Text { "{day_text(@start)}, {@hours_text()}" }
+
+pub fn length_text(minutes: Int) -> Text {
+  if minutes < 60 { return "{minutes} min" }
+  if minutes % 60 == 0 { "{minutes / 60} h" } else { "{minutes / 60} h {minutes % 60} min" }
+}
