@@ -1,0 +1,93 @@
+fn minutes(start: Int, end: Int) -> Span { Span { start: 1_000 + start, end: 1_000 + end } }
+
+fn used(member_id: Str, watts: Watts, start: Int, end: Int) -> Usage {
+  Usage { member_id, watts, span: minutes(start, end) }
+}
+
+// This idles away ₦20 a minute, and has ₦6,000 of load.
+fn usual_run() -> Fuel {
+  Fuel { span: minutes(0, 200), cost: 10_000, idling_percent: 40 }
+}
+
+fn shares(bill: Bill) -> List<(Text, Int, Int)> {
+  bill.charges.map(charge => (copy charge.member_id, Int(charge.idling), Int(charge.load)))
+}
+
+test "idling goes by the minute, and load by energy" {
+  bill = split(usual_run(), [used("ada", 100, 0, 100), used("bayo", 400, 50, 150)])
+  expect shares(bill) == [("ada", 1_500, 1_200), ("bayo", 1_500, 4_800)]
+  expect bill.charges.all(charge => charge.minutes_alone == 50 and charge.idling_alone == 1_000)
+  expect (bill.unclaimed_minutes, bill.makerspace_idling, bill.makerspace_load) == (50, 1_000, 0)
+}
+
+test "a second machine adds to someone's load, and not to their idling" {
+  usages = [used("ada", 100, 0, 200), used("ada", 100, 0, 200), used("bayo", 100, 0, 200)]
+  expect shares(split(usual_run(), usages)) == [("ada", 2_000, 4_000), ("bayo", 2_000, 2_000)]
+}
+
+test "machine time outside the run costs nothing" {
+  usages = [used("ada", 100, -500, 100), used("bayo", 100, 100, 900), used("chi", 9_000, 200, 300)]
+  expect shares(split(usual_run(), usages)) == [("ada", 2_000, 3_000), ("bayo", 2_000, 3_000)]
+}
+
+test "the makerspace pays for all of a run that nobody claims" {
+  expect split(usual_run(), []) == Bill {
+    charges: [],
+    unclaimed_minutes: 200,
+    makerspace_idling: 4_000,
+    makerspace_load: 6_000,
+  }
+}
+
+test "equal work costs the same, and the makerspace pays the odd naira" {
+  bill = split(usual_run(), ["ada", "bayo", "chi"].map(id => used(id, 100, 0, 200)))
+  expect bill.charges.all(charge => charge.total() == 3_333) and bill.makerspace_idling == 1
+}
+
+test "the longest and dearest run adds up, with a crowd on the largest machines" {
+  fuel = Fuel { span: minutes(0, 1_439), cost: 10_000_000, idling_percent: each(0, 37, 100) }
+  bill = split(fuel, List.filled_by(41, i => used("{i}", 100_000, 0, 1_439)))
+  expect bill.total() == 10_000_000
+  expect bill.charges.all(charge => 243_880 <= charge.total() <= 10_000_000 / 41)
+}
+
+type Small = Int where 0 <= it < 40
+type Person = ada | bayo | chi | dayo
+data Stint { person: Person, watts: Watts, start: Small, extra_minutes: Small }
+
+// This walks the run a minute at a time. Twelfths of a minute are exact for up to four people.
+test "it matches a tally that's kept by hand" (
+  stints: List<Stint>,
+  cost: Amount,
+  percent: Percent,
+) {
+  var twelfths = [0; 4], energy = [0; 4], unclaimed = 0
+  for minute in 15..45 {
+    var present = Set<Person>()
+    for stint in stints {
+      if minute < stint.start or minute > stint.start + stint.extra_minutes { continue }
+      present.add(stint.person)
+      energy[Int(stint.person)] += stint.watts
+    }
+
+    for person in present { twelfths[Int(person)] += 12 / present.size }
+    if present.size == 0 { unclaimed += 1 }
+  }
+
+  usages =
+    stints.map(it => used(it.person.name, it.watts, it.start, it.start + it.extra_minutes + 1))
+  bill = split(Fuel { span: minutes(15, 45), cost, idling_percent: percent }, usages)
+  idling = cost * percent / 100
+  expected = Person.all
+    .filter(person => energy[Int(person)] > 0)
+    .map(
+      person => (
+        Text(person.name),
+        idling * twelfths[Int(person)] / (30 * 12),
+        (cost - idling) * energy[Int(person)] / energy.sum(),
+      )
+    )
+
+  expect shares(bill).sorted() == expected
+  expect bill.unclaimed_minutes == unclaimed and bill.total() == cost
+}
