@@ -1,4 +1,7 @@
-// Divides one run's fuel cost among the people who were working.
+// Divides one run's fuel cost among the people who were working. split_proofs.stet has the terms
+// that the claims use, and the lemmas.
+part split_proofs
+
 import ../share/bill { Bill, Charge }
 import ../share/clock { Span }
 import ../share/units { Amount, Naira, Percent, Watts }
@@ -15,39 +18,95 @@ type Crew = List<Text>
 const parts_in_minute = 720_720
 
 pub fn split(fuel: Fuel, usages: [Usage]) -> Bill {
+  // The charges add up to the fuel cost, and the idling ones to its fixed portion.
+  claim result.total() == fuel.cost and result.idling() == fuel.cost * fuel.idling_percent / 100
+
+  // There's one charge for each person who worked during the run, and none for anyone else.
+  claim every id: Text {
+    result.charges.count(charge => charge.member_id == id)
+      == if worked_in(fuel.span, id, usages) { 1 } else { 0 }
+  }
+
+  // Each minute's idling is shared equally by the people who were working in it.
+  claim every charge in result.charges {
+    parts = equal_parts(fuel.span, charge.member_id, result.charges.map(it => it.member_id), usages)
+    charge.idling == result.idling() * parts / (fuel.span.minutes() * parts_in_minute)
+  }
+
+  // Load goes by the energy that was used during the run.
+  claim every charge in result.charges {
+    charge.watt_minutes == energy_of(charge.member_id, fuel.span, usages)
+      and charge.load
+        == result.load() * charge.watt_minutes / result.charges.sum(it => it.watt_minutes)
+  }
+
+  // Nobody pays more idling than they would have alone, and nobody pays for an empty minute's.
+  claim every charge in result.charges {
+    charge.idling * fuel.span.minutes()
+      <= result.idling() * minutes_worked(fuel.span, charge.member_id, usages)
+  }
+
+  claim result.makerspace_idling * fuel.span.minutes()
+    >= result.idling() * empty_minutes(fuel.span, usages)
+
   run = fuel.span
   idling = fuel.cost * fuel.idling_percent / 100
   load = fuel.cost - idling
 
   members = members_in(run, usages)
-  crews = List.filled_by(run.minutes(), i => crew_at(run.start + i, members, usages))
+  crews = crews_in(run, members, usages)
   all_energy = members.sum(id => energy_of(id, run, usages))
-  all_parts = run.minutes() * parts_in_minute
+  prove every id in members { worked_in(run, id, usages) }
+  prove every id in members { 0 < energy_of(id, run, usages) }
+  prove every id in members { energy_of(id, run, usages) <= all_energy }
+  charges =
+    members.map(id => charge_for(id, idling, load, crews, energy_of(id, run, usages), all_energy))
 
-  charges = members.map(id => {
-    minutes_alone = crews.count(crew => crew == [id])
-    watt_minutes = energy_of(id, run, usages)
-    Charge {
-      member_id: id,
-      minutes: crews.count(crew => crew.has(id)),
-      minutes_alone,
-      watt_minutes,
-      idling: share(idling, crews.sum(crew => parts_for(id, crew)), all_parts),
-      idling_alone: share(idling, minutes_alone, run.minutes()),
-      load: share(load, watt_minutes, all_energy),
-    }
-  })
+  prove charges.sum(it => it.watt_minutes) == all_energy
+  prove every charge in charges { 0 < charge.watt_minutes <= all_energy }
+  prove every charge in charges { charge.load == load * charge.watt_minutes / all_energy }
+  proof load_fits(charges, load)
+  prove every charge in charges {
+    charge.idling == idling * parts_of(charge.member_id, crews) / (crews.size * parts_in_minute)
+  }
 
+  prove charges.map(it => it.member_id) == members
+  proof parts_are_equal(run, members, usages, crews)
+  proof crews_are_right(run, members, usages, crews)
+  proof idling_fits(charges, members, idling, crews)
   Bill {
     unclaimed_minutes: crews.count(crew => crew.is_empty()),
-    makerspace_idling: idling - charges.sum(charge => charge.idling),
-    makerspace_load: load - charges.sum(charge => charge.load),
+    makerspace_idling: left_over(idling, charges.sum(charge => charge.idling)),
+    makerspace_load: left_over(load, charges.sum(charge => charge.load)),
     charges,
   }
 }
 
-// Lists each person who had a machine on during the run, once.
+fn charge_for(
+  member_id: Str,
+  idling: Naira,
+  load: Naira,
+  crews: [Crew],
+  watt_minutes: Int,
+  all_energy: Int,
+) -> Charge {
+  minutes_alone = crews.count(crew => crew.size == 1 and crew.has(member_id))
+  Charge {
+    member_id,
+    minutes: crews.count(crew => crew.has(member_id)),
+    minutes_alone,
+    watt_minutes,
+    idling: share(idling, idling_parts(member_id, crews), crews.size * parts_in_minute),
+    idling_alone: share(idling, minutes_alone, crews.size),
+    load: share(load, watt_minutes, all_energy),
+  }
+}
+
 fn members_in(run: Span, usages: [Usage]) -> List<Text> {
+  claim every id: Text {
+    result.count(it => it == id) == if worked_in(run, id, usages) { 1 } else { 0 }
+  }
+
   var members = List<Text>()
   for usage in usages {
     if usage.span.overlaps(run) and not members.has(usage.member_id) {
@@ -58,9 +117,24 @@ fn members_in(run: Span, usages: [Usage]) -> List<Text> {
   members
 }
 
+// Returns a crew for each minute of the run.
+fn crews_in(run: Span, members: [Text], usages: [Usage]) -> List<Crew> {
+  claim are_crews(result, run, members, usages)
+
+  List.filled_by(run.minutes(), i => crew_at(run.start + i, members, usages))
+}
+
 fn crew_at(minute: Int, members: [Text], usages: [Usage]) -> Crew {
+  claim identical(result, members.filter(id => is_working(id, minute, usages)))
+
   switched_on = usages.filter(usage => usage.span.has(minute))
   members.filter(id => switched_on.any(usage => usage.member_id == id))
+}
+
+fn idling_parts(member_id: Str, crews: [Crew]) -> Int {
+  claim result == parts_of(member_id, crews)
+
+  crews.sum(crew => parts_for(member_id, crew))
 }
 
 fn parts_for(member_id: Str, crew: [Text]) -> Int {
@@ -69,6 +143,8 @@ fn parts_for(member_id: Str, crew: [Text]) -> Int {
 
 // The result is in watt-minutes.
 fn energy_of(member_id: Str, run: Span, usages: [Usage]) -> Int {
+  claim result >= 0 and (result > 0) == worked_in(run, member_id, usages)
+
   usages.sum(usage => {
     if usage.member_id == member_id { usage.watts * usage.span.minutes_within(run) } else { 0 }
   })
@@ -76,3 +152,10 @@ fn energy_of(member_id: Str, run: Span, usages: [Usage]) -> Int {
 
 // Rounding down treats equal work equally, whatever order the members come in.
 fn share(amount: Naira, part: Int, whole: Int) -> Naira { amount * part / whole }
+
+fn left_over(portion: Naira, charged: Int) -> Naira {
+  // The members are never charged more than there is, so the makerspace never makes a profit.
+  proved require 0 <= charged <= portion
+
+  portion - charged
+}
