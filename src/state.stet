@@ -1,10 +1,12 @@
-// What the server saves, and the rules that it follows. Rows are held in memory, and each change is
-// synced to a log on disk before the reply is sent.
+// What the server saves. Every change to it has to pass rules.stet.
+part rules
+
 import unicode
 import server/members
 import server/saved_state
 import server/store
-import ../share/units { Watts }
+import ../share/clock { Span }
+import ../share/units { Amount, Percent, Watts }
 import ./roles { Role }
 
 // A form shows the message that follows each `where`.
@@ -24,10 +26,22 @@ pub MachineIndexes is store.Indexes<Text, Machine> {
   }
 }
 
+pub type Note = Text where it.char_count() <= 200, "Keep the note to 200 characters."
+
+// One stretch of time for which the generator was on.
+pub data Run { span: Span, fuel_cost: Amount, idling_percent: Percent, note: Note }
+
+pub data RunIndexes { start: store.Index<Int> }
+
+pub RunIndexes is store.Indexes<Text, Run> {
+  fn add_keys(edit self, _id: Text, run: Run) { @start.add(run.span.start) }
+}
+
 pub type State {
   // By user id. Show these to others, and not email addresses.
   pub names: store.Table<Text, UserName> = store.Table(),
   pub machines: store.Table<Text, Machine, store.InMemory, MachineIndexes> = store.Table(),
+  pub runs: store.Table<Text, Run, store.InMemory, RunIndexes> = store.Table(),
 }
 
 pub State is store.Tables
@@ -44,24 +58,13 @@ pub const store_options: saved_state.Options = saved_state.Options {
   },
 }
 
-pub State is saved_state.Stored {
-  keeps_members = true
-  keeps_jobs = true
-  staff_role = Role.steward.rank()  // The lowest rank for an export that takes `Staff`.
+// Returns the runs that share a minute with `span`, with their ids, earliest first.
+pub fn State.runs_during(self, span: Span) -> List<(Text, Run)> {
+  nearby = @runs.all_by(it => it.start).after(span.start - clock.minutes_in_day).before(span.end)
+  nearby.to_list().filter(((_, run)) => run.span.overlaps(span))
+}
 
-  // This runs after every change, whichever mutation or job made it. If a rule is broken, nothing
-  // is saved.
-  fn rules(before: State, after: State, edit tx: saved_state.Tx) {
-    State { names, machines } = after
-    is_steward = tx.role >= Role.steward.rank()
-
-    only_own_name = names.all_changes(before.names, (member_id, _, _) => member_id == tx.user_id)
-    tx.guard_rule("only a steward can set someone else's name", only_own_name or is_steward)
-
-    machines_by_steward = machines.all_changes(before.machines, (_, _, machine) => {
-      is_steward and machine is not none
-    })
-
-    tx.guard_rule("only a steward lists machines, and none is deleted", machines_by_steward)
-  }
+// Returns a run that's in the way of giving the run `id` this span.
+pub fn State.clashing_run(self, id: Str, span: Span) -> Run? {
+  @runs_during(span).first_where(((other_id, _)) => other_id != id)?.1
 }

@@ -1,10 +1,16 @@
 // These tests break each rule on purpose. The mutations never do, so nothing else would notice if a
 // rule were weakened or removed.
 
+// The rules are run 1,000 minutes after the start of 1970.
+fn run_from(start: Int, end: Int) -> Run {
+  Run { span: Span { start, end }, fuel_cost: 5_000, idling_percent: 40, note: "" }
+}
+
 fn sample_state() -> State {
   var sample = State {}
   for id in ["ada", "bayo", "steward"] { sample.names.insert(id, "Someone") }
   sample.machines.insert("lathe", Machine { name: "Lathe", watts: 1_500 })
+  sample.runs.insert("open", run_from(100, 200))
   sample
 }
 
@@ -12,7 +18,7 @@ fn sample_state() -> State {
 fn is_allowed(user_id: Str, make_edit: fn(edit State)) -> Bool {
   role: Role = if user_id == "steward" { :steward } else { :member }
   before = sample_state()
-  var after = copy before, tx = saved_state.fake_tx(user_id, Moment.epoch(), role.rank())
+  var after = copy before, tx = saved_state.fake_tx(user_id, Moment.epoch() + 1_000m, role.rank())
   make_edit(edit after)
   saved_state.run_rules(before, after, edit tx)
   tx.broken_rule is none
@@ -29,4 +35,22 @@ test "only a steward lists machines, and none is deleted" {
   expect is_allowed("steward", db => db.machines.put(id, drill))
   expect not is_allowed("ada", db => db.machines.put(id, drill))
   expect not is_allowed("steward", db => db.machines.remove("lathe"))
+}
+
+test "only a steward changes a run" {
+  id = each("open", "new")
+  expect is_allowed("steward", db => db.runs.put(id, run_from(200, 300)))
+  expect not is_allowed("ada", db => db.runs.put(id, run_from(200, 300)))
+  expect not is_allowed("ada", db => db.runs.remove("open"))
+}
+
+test "nobody records a run that hasn't ended" {
+  expect is_allowed("steward", db => db.runs.put("new", run_from(900, 1_000)))
+  expect not is_allowed("steward", db => db.runs.put("new", run_from(900, 1_001)))
+}
+
+test "no two runs share a minute" {
+  (start, end) = each((0, 101), (199, 300), (120, 130), (0, 300))
+  expect not is_allowed("steward", db => db.runs.put("new", run_from(start, end)))
+  expect is_allowed("steward", db => db.runs.put("open", run_from(start, end)))
 }

@@ -1,0 +1,41 @@
+// The rules that every change to the saved data has to follow.
+part of state
+
+pub State is saved_state.Stored {
+  keeps_members = true
+  keeps_jobs = true
+  staff_role = Role.steward.rank()  // The lowest rank for an export that takes `Staff`.
+
+  // This runs after every change, whichever mutation or job made it. If a rule is broken, nothing
+  // is saved.
+  fn rules(before: State, after: State, edit tx: saved_state.Tx) {
+    State { names, machines, runs } = after
+    is_steward = tx.role >= Role.steward.rank()
+
+    only_own_name = names.all_changes(before.names, (member_id, _, _) => member_id == tx.user_id)
+    tx.guard_rule("only a steward can set someone else's name", only_own_name or is_steward)
+
+    machines_by_steward = machines.all_changes(before.machines, (_, _, machine) => {
+      is_steward and machine is not none
+    })
+
+    tx.guard_rule("only a steward lists machines, and none is deleted", machines_by_steward)
+
+    runs_by_steward = runs.all_changes(before.runs, (_, _, _) => is_steward)
+    tx.guard_rule("only a steward changes a run", runs_by_steward)
+
+    now = clock.minute_of(tx.now)
+    runs_have_ended = runs.all_new_values(before.runs, run => run.span.end, end => end <= now)
+    tx.guard_rule("nobody records a run that hasn't ended", runs_have_ended)
+  }
+
+  // These hold for all the rows, so a new release tests them when it starts too.
+  fn invariants(before: State, after: State, edit checks: saved_state.Checks) {
+    runs_are_apart = after.runs.all_changes(before.runs, (id, _, saved) => {
+      run = saved else return true
+      after.clashing_run(id, run.span) is none
+    })
+
+    checks.guard_rule("no two runs share a minute", runs_are_apart)
+  }
+}

@@ -1,0 +1,65 @@
+// A steward records the generator's runs.
+import calls { Edit, Seen }
+import server/backend { Staff, Tx, User }
+import ../share/clock { Times }
+import ../share/units { Amount, Percent }
+import ./past { past_span }
+import ./state { Note, Run, State }
+
+pub data RunDetails { times: Times, fuel_cost: Amount, idling_percent: Percent, note: Note = "" }
+
+const first_idling_percent = 40
+
+pub fn details_of(run: Run) -> RunDetails {
+  RunDetails {
+    times: run.span.times(),
+    fuel_cost: run.fuel_cost,
+    idling_percent: run.idling_percent,
+    note: run.note,
+  }
+}
+
+pub fn find_run(db: State, id: Str) -> Run {
+  db.runs.get(id) else fail calls.not_found("There's no such run. It may have been deleted.")
+}
+
+export query one(_: User, db: State, id: Text) -> RunDetails { details_of(find_run(db, id)) }
+
+// A generator idles at much the same rate each time, so the form offers the latest run's portion.
+export query usual_idling(_: Staff, db: State) -> Percent {
+  latest = db.runs.all_by(it => it.start).reversed().limit(1).values()
+  latest.first()?.idling_percent else first_idling_percent
+}
+
+export mutation record(_: Staff, edit db: State, edit tx: Tx, details: RunDetails) -> Text {
+  id = tx.new_id()
+  save(edit db, id, details, tx.now)
+  id
+}
+
+export mutation update(
+  _: Staff,
+  edit db: State,
+  edit tx: Tx,
+  id: Text,
+  change: Edit<RunDetails>,
+) -> RunDetails {
+  save(edit db, id, change.over(details_of(find_run(db, id))), tx.now)
+  details_of(find_run(db, id))
+}
+
+// The entries stay, and cost nothing until another run covers them.
+export mutation delete(_: Staff, edit db: State, id: Text, seen: Seen<RunDetails>) {
+  seen.check_unchanged(details_of(find_run(db, id)))
+  db.runs.remove(id)
+}
+
+fn save(edit db: State, id: Str, details: RunDetails, now: Moment) {
+  span = past_span(details.times, now)
+  if db.clashing_run(id, span) is some(other) {
+    fail calls.invalid("That overlaps the run of {other.span.full_text()}.")
+  }
+
+  RunDetails { fuel_cost, idling_percent, note, .. } = details
+  db.runs.put(id, Run { span, fuel_cost, idling_percent, note })
+}

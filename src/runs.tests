@@ -1,0 +1,72 @@
+// A scene starts on Monday 1 March 2027, just after 10:00 in Nigeria.
+import server/scenarios { TestClient }
+import ../share/clock { times }
+import ./account { joined, signed_in }
+import ./main { play }
+
+pub fn record_run(
+  steward: TestClient,
+  when: Times,
+  fuel_cost: Amount,
+  idling_percent: Percent = 40,
+) -> Text {
+  steward.send(Server.runs.record(RunDetails { times: when, fuel_cost, idling_percent }))
+}
+
+test "a run can't share a minute with another, even one from the night before" with scenarios {
+  play(() => {
+    steward = signed_in("admin")
+    _ = record_run(steward, times("2027-02-26", "20:00", "06:30"), 20_000)
+    expect record_run(steward, times("2027-02-27", "06:29", "08:00"), 3_000) fails e
+      and e.message == "That overlaps the run of Fri 26 Feb 2027, 20:00–06:30."
+    _ = record_run(steward, times("2027-02-27", "06:30", "08:00"), 3_000)
+  })
+}
+
+test "a run has to be over, and to have believable times" with scenarios {
+  play(() => {
+    steward = signed_in("admin")
+    for (when, reason) in [
+      (times("2027-03-01", "09:00", "10:01"), "That ends on Mon 1 Mar 2027 at 10:01"),
+      (times("2027-03-01", "09:00", "08:00"), "That ends on Tue 2 Mar 2027 at 08:00"),
+      (times("9999-12-31", "23:00", "22:00"), "hasn't come yet"),
+      (times("2027-02-27", "09:00", "09:00"), "It can't end in the minute that it starts."),
+      (times("0027-02-27", "09:00", "10:00"), "Check the year."),
+    ] {
+      expect record_run(steward, when, 3_000) fails e and e.message.contains(reason)
+    }
+
+    _ = record_run(steward, times("2027-03-01", "09:00", "10:00"), 3_000)
+  })
+}
+
+test "the idling portion that's offered is the latest run's" with scenarios {
+  play(() => {
+    steward = signed_in("admin")
+    expect steward.send(Server.runs.usual_idling()) == 40
+    _ = record_run(steward, times("2027-02-27", "09:00", "10:00"), 3_000, idling_percent: 35)
+    _ = record_run(steward, times("2027-02-20", "09:00", "10:00"), 3_000, idling_percent: 50)
+    expect steward.send(Server.runs.usual_idling()) == 35
+  })
+}
+
+test "a run isn't changed or deleted by a member, or from a screen that's behind" with scenarios {
+  play(() => {
+    (steward, ada) = (signed_in("admin"), joined("Ada"))
+    seen = RunDetails {
+      times: times("2027-02-27", "09:00", "10:00"),
+      fuel_cost: 3_000,
+      idling_percent: 40,
+    }
+
+    id = steward.send(Server.runs.record(seen))
+    correct = Server.runs.update(id, Edit.of(seen, RunDetails { ..seen, fuel_cost: 3_500 }))
+    delete = Server.runs.delete(id, Seen.of(seen))
+    expect ada.send(correct) fails e and e.kind is :forbidden
+    expect ada.send(delete) fails e and e.kind is :forbidden
+
+    expect steward.send(correct).fuel_cost == 3_500
+    expect steward.send(correct) fails e and e.code == "changed_elsewhere"
+    expect steward.send(delete) fails e and e.code == "changed_elsewhere"
+  })
+}
