@@ -1,8 +1,11 @@
+import calls { Edit, Seen }
 import server/access_test { Customer }
-import server/scenarios { anonymous }
+import server/scenarios { TestClient, anonymous }
 import server/two_worlds
 import ../share/clock { times }
 import ./account { joined, signed_in }
+import ./entries { own_entry }
+import ./machines { add_machine }
 import ./main { play }
 import ./people { invited }
 import ./runs { record_run }
@@ -16,6 +19,9 @@ test "each route keeps users apart" with scenarios {
     :shared("/_calls/reset/*"),
     :shared("/_calls/machines/list"),
     :shared("/_calls/runs/one"),
+    :shared_reply("/_calls/entries/choices"),
+    :shared_input("/_calls/entries/*", "machine_id"),
+    :shared_input("/_calls/entries/*", "date"),
   ])
 }
 
@@ -52,6 +58,7 @@ fn set_up_users(name: Str) -> Customer {
   ((clerk, _), (leaver, leaver_id)) =
     (invited("clerk-{name}", :steward), invited("left-{name}", :steward))
   day = if name == access_test.names[0] { "2027-02-10" } else { "2027-02-11" }
+  use_the_log(user, add_machine(admin, "lathe-{name}", 1_500), day)
   _ = record_run(admin, times(day, "10:00", "12:00"), 5_000)
   Customer {
     people: [user],
@@ -60,4 +67,11 @@ fn set_up_users(name: Str) -> Customer {
     refused: [(signed_out, "/_calls/account/my_name"), (clerk, only_for_admins)],
     leavers: [(leaver, admin.new_call(Server.people.set_disabled(leaver_id, true)))],
   }
+}
+
+fn use_the_log(member: TestClient, machine_id: Str, day: Str) {
+  entry = own_entry(member, machine_id, times(day, "10:00", "11:00"))
+  member.send(Server.entries.remove(member.send(Server.entries.log(entry)), Seen.of(entry)))
+  id = member.send(Server.entries.log(entry))
+  _ = member.send(Server.entries.update(id, Edit.of(entry, entry)))
 }

@@ -9,7 +9,7 @@ pub State is saved_state.Stored {
   // This runs after every change, whichever mutation or job made it. If a rule is broken, nothing
   // is saved.
   fn rules(before: State, after: State, edit tx: saved_state.Tx) {
-    State { names, machines, runs } = after
+    State { names, machines, runs, entries } = after
     is_steward = tx.role >= Role.steward.rank()
 
     only_own_name = names.all_changes(before.names, (member_id, _, _) => member_id == tx.user_id)
@@ -24,9 +24,22 @@ pub State is saved_state.Stored {
     runs_by_steward = runs.all_changes(before.runs, (_, _, _) => is_steward)
     tx.guard_rule("only a steward changes a run", runs_by_steward)
 
+    only_own_entries = entries.all_old_rows(before.entries, entry => entry.member_id == tx.user_id)
+      and entries.all_new_values(before.entries, entry => entry.member_id, id => id == tx.user_id)
+    tx.guard_rule("only a steward touches someone else's entry", only_own_entries or is_steward)
+
+    entries_are_signed = entries.all_changes(before.entries, (_, _, saved) => {
+      entry = saved else return true
+      entry.logged_by == tx.user_id
+    })
+
+    tx.guard_rule("an entry says who logged it", entries_are_signed)
+
     now = clock.minute_of(tx.now)
     runs_have_ended = runs.all_new_values(before.runs, run => run.span.end, end => end <= now)
-    tx.guard_rule("nobody records a run that hasn't ended", runs_have_ended)
+    entries_have_ended =
+      entries.all_new_values(before.entries, entry => entry.span.end, end => end <= now)
+    tx.guard_rule("nobody records what hasn't ended", runs_have_ended and entries_have_ended)
   }
 
   // These hold for all the rows, so a new release tests them when it starts too.
@@ -37,5 +50,25 @@ pub State is saved_state.Stored {
     })
 
     checks.guard_rule("no two runs share a minute", runs_are_apart)
+
+    entries_are_apart = after.entries.all_changes(before.entries, (id, _, saved) => {
+      entry = saved else return true
+      after.clashing_entry(id, entry) is none
+    })
+
+    checks.guard_rule("no machine is claimed twice for the same minute", entries_are_apart)
+
+    references_exist = after.entries.all_new_values(
+      before.entries,
+      entry => (entry.member_id, entry.machine_id),
+      ((member_id, machine_id)) => after.names.has(member_id) and after.machines.has(machine_id),
+    )
+    checks.guard_rule("an entry's member and machine exist", references_exist)
+
+    names_stay = after.names.all_changes(before.names, (id, _, name) => {
+      name is not none or not after.has_records_of(id)
+    })
+
+    checks.guard_rule("someone who has records keeps their name", names_stay)
   }
 }

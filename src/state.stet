@@ -37,11 +37,24 @@ pub RunIndexes is store.Indexes<Text, Run> {
   fn add_keys(edit self, _id: Text, run: Run) { @start.add(run.span.start) }
 }
 
+// One member's time on one machine. `logged_by` is whoever saved it last, who may be a steward.
+pub data Entry { member_id: Text, machine_id: Text, span: Span, logged_by: Text }
+
+pub data EntryIndexes { start: store.Index<Int>, member: store.Index<Text> }
+
+pub EntryIndexes is store.Indexes<Text, Entry> {
+  fn add_keys(edit self, _id: Text, entry: Entry) {
+    @start.add(entry.span.start)
+    @member.add(entry.member_id)
+  }
+}
+
 pub type State {
   // By user id. Show these to others, and not email addresses.
   pub names: store.Table<Text, UserName> = store.Table(),
   pub machines: store.Table<Text, Machine, store.InMemory, MachineIndexes> = store.Table(),
   pub runs: store.Table<Text, Run, store.InMemory, RunIndexes> = store.Table(),
+  pub entries: store.Table<Text, Entry, store.InMemory, EntryIndexes> = store.Table(),
 }
 
 pub State is store.Tables
@@ -67,4 +80,26 @@ pub fn State.runs_during(self, span: Span) -> List<(Text, Run)> {
 // Returns a run that's in the way of giving the run `id` this span.
 pub fn State.clashing_run(self, id: Str, span: Span) -> Run? {
   @runs_during(span).first_where(((other_id, _)) => other_id != id)?.1
+}
+
+// Returns the entries that share a minute with `span`, with their ids, earliest first.
+pub fn State.entries_during(self, span: Span) -> List<(Text, Entry)> {
+  nearby = @entries.all_by(it => it.start).after(span.start - clock.minutes_in_day).before(span.end)
+  nearby.to_list().filter(((_, entry)) => entry.span.overlaps(span))
+}
+
+// Returns an entry that's in the way of saving this one under `id`.
+pub fn State.clashing_entry(self, id: Str, entry: Entry) -> Entry? {
+  @entries_during(entry.span)
+    .first_where(((other_id, other)) => {
+      other_id != id and other.machine_id == entry.machine_id
+    })?.1
+}
+
+pub fn State.has_records_of(self, member_id: Str) -> Bool {
+  @entries.count_by(it => it.member, member_id) > 0
+}
+
+pub fn State.machine(self, id: Str) -> Machine {
+  @machines.get(id) else panic("an entry's machine is never deleted")
 }

@@ -6,11 +6,21 @@ fn run_from(start: Int, end: Int) -> Run {
   Run { span: Span { start, end }, fuel_cost: 5_000, idling_percent: 40, note: "" }
 }
 
+fn on_lathe(member_id: Str, start: Int, end: Int, logged_by: Str? = none) -> Entry {
+  Entry {
+    member_id,
+    machine_id: "lathe",
+    span: Span { start, end },
+    logged_by: logged_by else member_id,
+  }
+}
+
 fn sample_state() -> State {
   var sample = State {}
   for id in ["ada", "bayo", "steward"] { sample.names.insert(id, "Someone") }
   sample.machines.insert("lathe", Machine { name: "Lathe", watts: 1_500 })
   sample.runs.insert("open", run_from(100, 200))
+  sample.entries.insert("ada's", on_lathe("ada", 100, 150))
   sample
 }
 
@@ -44,7 +54,9 @@ test "only a steward changes a run" {
   expect not is_allowed("ada", db => db.runs.remove("open"))
 }
 
-test "nobody records a run that hasn't ended" {
+test "nobody records what hasn't ended" {
+  expect is_allowed("ada", db => db.entries.put("new", on_lathe("ada", 900, 1_000)))
+  expect not is_allowed("ada", db => db.entries.put("new", on_lathe("ada", 900, 1_001)))
   expect is_allowed("steward", db => db.runs.put("new", run_from(900, 1_000)))
   expect not is_allowed("steward", db => db.runs.put("new", run_from(900, 1_001)))
 }
@@ -53,4 +65,37 @@ test "no two runs share a minute" {
   (start, end) = each((0, 101), (199, 300), (120, 130), (0, 300))
   expect not is_allowed("steward", db => db.runs.put("new", run_from(start, end)))
   expect is_allowed("steward", db => db.runs.put("open", run_from(start, end)))
+}
+
+test "only a steward touches someone else's entry" {
+  expect is_allowed(each("ada", "steward"), db => db.entries.remove("ada's"))
+  expect not is_allowed("bayo", db => db.entries.remove("ada's"))
+  expect not is_allowed("bayo", db => db.entries.put("ada's", on_lathe("bayo", 100, 150)))
+  expect not is_allowed(
+    "bayo",
+    db => db.entries.put("new", on_lathe("ada", 150, 160, logged_by: "bayo")),
+  )
+}
+
+test "an entry says who logged it" {
+  expect is_allowed(
+    "steward",
+    db => db.entries.put("new", on_lathe("ada", 150, 160, logged_by: "steward")),
+  )
+  expect not is_allowed("steward", db => db.entries.put("new", on_lathe("ada", 150, 160)))
+}
+
+test "no machine is claimed twice for the same minute" {
+  who = each("ada", "bayo")
+  (start, end) = each((0, 101), (149, 300), (120, 130), (0, 300))
+  expect not is_allowed(who, db => db.entries.put("new", on_lathe(who, start, end)))
+  expect is_allowed(who, db => db.entries.put("new", on_lathe(who, 150, 300)))
+}
+
+test "an entry's member and machine exist" {
+  entry = on_lathe("ada", 150, 160, logged_by: "steward")
+  expect not is_allowed("steward", db => db.entries.put("new", Entry { ..entry, member_id: "x" }))
+  expect not is_allowed("steward", db => db.entries.put("new", Entry { ..entry, machine_id: "x" }))
+  expect not is_allowed("steward", db => db.names.remove("ada"))
+  expect is_allowed("steward", db => db.names.remove("bayo"))
 }

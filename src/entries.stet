@@ -1,0 +1,82 @@
+// Members log which machine they used, and when.
+import calls { Edit, Seen }
+import server/backend { Tx, User }
+import ../share/clock { Times }
+import ./access
+import ./account { name_of }
+import ./past { past_span }
+import ./state { Entry, State }
+
+pub data EntryDetails { member_id: Text, machine_id: Text, times: Times }
+
+pub data Member { key id: Text, name: Text }
+
+// `members` has those whom this user may log for.
+pub data Choices { my_id: Text, members: List<Member> }
+
+pub fn details_of(entry: Entry) -> EntryDetails {
+  EntryDetails {
+    member_id: entry.member_id,
+    machine_id: entry.machine_id,
+    times: entry.span.times(),
+  }
+}
+
+export query choices(user: User, db: State) -> Choices {
+  everyone = db.names.all().map(row => Member { id: row.key(), name: row.value() })
+  members = everyone.filter(member => access.may_act_for(user, member.id))
+  Choices { my_id: user.id, members: members.sorted_by(member => member.name.lower_ascii()) }
+}
+
+export mutation log(user: User, edit db: State, edit tx: Tx, details: EntryDetails) -> Text {
+  entry = checked_entry(db, user, details, tx.now)
+  check_in_use(db, entry.machine_id)
+  id = tx.new_id()
+  save(edit db, id, entry)
+  id
+}
+
+export mutation update(
+  user: User,
+  edit db: State,
+  edit tx: Tx,
+  id: Text,
+  change: Edit<EntryDetails>,
+) -> EntryDetails {
+  saved = access.entry_to_change(db, user, id)
+  entry = checked_entry(db, user, change.over(details_of(saved)), tx.now)
+  if entry.machine_id != saved.machine_id { check_in_use(db, entry.machine_id) }
+  save(edit db, id, entry)
+  details_of(entry)
+}
+
+export mutation remove(user: User, edit db: State, id: Text, seen: Seen<EntryDetails>) {
+  seen.check_unchanged(details_of(access.entry_to_change(db, user, id)))
+  db.entries.remove(id)
+}
+
+fn checked_entry(db: State, user: User, details: EntryDetails, now: Moment) -> Entry {
+  EntryDetails { member_id, machine_id, times } = details
+  access.check_may_log_for(user, member_id)
+  if not db.names.has(member_id) { fail calls.invalid("Choose a member.", field: "member_id") }
+  if not db.machines.has(machine_id) {
+    fail calls.invalid("Choose a machine.", field: "machine_id")
+  }
+
+  Entry { member_id, machine_id, span: past_span(times, now), logged_by: user.id }
+}
+
+fn check_in_use(db: State, machine_id: Str) {
+  if db.machine(machine_id).is_retired {
+    fail calls.invalid("That machine has been retired.", field: "machine_id")
+  }
+}
+
+fn save(edit db: State, id: Str, entry: Entry) {
+  if db.clashing_entry(id, entry) is some(other) {
+    (who, machine) = (name_of(db, other.member_id), db.machine(other.machine_id))
+    fail calls.invalid("{who} has already claimed {machine.name} for {other.span.full_text()}.")
+  }
+
+  db.entries.put(id, entry)
+}

@@ -1,0 +1,123 @@
+import tasks
+import server/scenarios { TestClient, kill, start }
+import ../share/clock { times }
+import ./account { joined, signed_in }
+import ./machines { MachineDetails, add_machine }
+import ./main { play }
+import ./people { invited }
+
+pub fn own_entry(member: TestClient, machine_id: Str, when: Times) -> EntryDetails {
+  EntryDetails { member_id: member.send(Server.entries.choices()).my_id, machine_id, times: when }
+}
+
+pub fn log_time(member: TestClient, machine_id: Str, when: Times) -> Text {
+  member.send(Server.entries.log(own_entry(member, machine_id, when)))
+}
+
+pub fn saturday(from: Str, to: Str) -> Times { times("2027-02-27", from, to) }
+
+test "a machine is one person's at a time, and the next can start as they stop" with scenarios {
+  play(() => {
+    (steward, ada, bayo) = (signed_in("admin"), joined("Ada"), joined("Bayo"))
+    (lathe, drill) = (add_machine(steward, "Lathe", 1_500), add_machine(steward, "Drill", 500))
+    _ = log_time(ada, lathe, times("2027-02-26", "23:00", "10:30"))
+    for member in [copy ada, copy bayo] {
+      expect log_time(member, lathe, saturday("10:29", "11:00")) fails e
+        and e.message == "Ada has already claimed Lathe for Fri 26 Feb 2027, 23:00–10:30."
+    }
+
+    _ = log_time(ada, drill, saturday("10:00", "11:00"))
+    seen = own_entry(bayo, lathe, saturday("10:30", "11:00"))
+    id = bayo.send(Server.entries.log(seen))
+    earlier = Edit.of(seen, EntryDetails { ..seen, times: saturday("10:00", "11:00") })
+    later = Edit.of(seen, EntryDetails { ..seen, times: saturday("10:45", "12:00") })
+    expect bayo.send(Server.entries.update(id, earlier)) fails e and e.message.contains("Ada has")
+    _ = bayo.send(Server.entries.update(id, later))
+    expect bayo.send(Server.entries.remove(id, Seen.of(seen))) fails e
+      and e.code == "changed_elsewhere"
+  })
+}
+
+test "four people claim the lathe at once, and just one gets it" with scenarios {
+  play(() => {
+    lathe = add_machine(signed_in("admin"), "Lathe", 1_500)
+    members = ["Ada", "Bayo", "Chi", "Dayo"].map(name => joined(name))
+    claims = members.map(member => own_entry(member, lathe, saturday("10:00", "11:00")))
+    simulate(only: [], () => {
+      replies = tasks.map_index(4, i => members[i].post_call(Server.entries.log(claims[i])))
+      expect replies.count(reply => reply.status() == 200) == 1
+      expect replies.count(reply => reply.contains("has already claimed Lathe")) == 3
+    })
+  })
+}
+
+test "an entry that's sent again after a crash is saved once, and still holds its machine"
+    with scenarios {
+  play(() => {
+    (lathe, ada) = (add_machine(signed_in("admin"), "Lathe", 1_500), joined("Ada"))
+    logging = Server.entries.log(own_entry(ada, lathe, saturday("10:00", "11:00")))
+    same_call = ada.with_header("idempotency-key", "first-try")
+    id = same_call.send(logging)
+    kill()
+    start([])
+    expect same_call.send(logging) == id
+    expect ada.send(logging) fails e and e.message.contains("Ada has already claimed")
+  })
+}
+
+test "only a steward logs, changes or removes someone else's time" with scenarios {
+  play(() => {
+    (steward, ada, (bayo, bayo_id)) = (signed_in("admin"), joined("Ada"), invited("Bayo"))
+    adas = own_entry(ada, add_machine(steward, "Lathe", 1_500), saturday("10:00", "11:00"))
+    expect bayo.send(Server.entries.log(adas)) fails e and e.kind is :forbidden
+
+    id = steward.send(Server.entries.log(adas))
+    handing_over =
+      Server.entries.update(id, Edit.of(adas, EntryDetails { ..adas, member_id: bayo_id }))
+    expect ada.send(handing_over) fails e and e.kind is :forbidden
+    expect bayo.send(handing_over) fails e and e.kind is :forbidden
+    expect bayo.send(Server.entries.remove(id, Seen.of(adas))) fails e and e.kind is :forbidden
+    expect steward.send(handing_over).member_id == bayo_id
+  })
+}
+
+test "an entry needs a machine that's in use, and a time that's over" with scenarios {
+  play(() => {
+    (steward, ada) = (signed_in("admin"), joined("Ada"))
+    lathe = add_machine(steward, "Lathe", 1_500)
+    expect log_time(ada, "nothing", saturday("10:00", "11:00")) fails e
+      and e.message == "Choose a machine."
+    expect log_time(ada, lathe, times("2027-03-01", "09:00", "17:00")) fails e
+      and e.message.contains("hasn't come yet")
+
+    seen = own_entry(ada, lathe, saturday("10:00", "11:00"))
+    id = ada.send(Server.entries.log(seen))
+    listed = MachineDetails { name: "Lathe", watts: 1_500 }
+    _ = steward.send(Server.machines.update(lathe, Edit.of(listed, MachineDetails {
+      ..listed,
+      is_retired: true,
+    })))
+
+    expect log_time(ada, lathe, saturday("12:00", "13:00")) fails e
+      and e.message == "That machine has been retired."
+    shorter = EntryDetails { ..seen, times: saturday("10:00", "10:30") }
+    expect ada.send(Server.entries.update(id, Edit.of(seen, shorter))) == shorter
+  })
+}
+
+test "an invitation can't be deleted once time is logged for that person" with scenarios {
+  play(() => {
+    steward = signed_in("admin")
+    steward.send(Server.people.invite("Zainab", "zainab@example.com", :member))
+    member_id = copy steward.send(Server.entries.choices()).members[1].id
+    machine_id = add_machine(steward, "Lathe", 1_500)
+    _ = steward.send(Server.entries.log(EntryDetails {
+      member_id,
+      machine_id,
+      times: saturday("10:00", "11:00"),
+    }))
+
+    expect steward.send(Server.people.withdraw(member_id)) fails e
+      and e.message == "They're already in the books, so disable them instead."
+  })
+}
