@@ -41,6 +41,13 @@ pub fn midnight_before(date: time.Date) -> Int {
   date.day_number() * minutes_in_day - minutes_ahead_of_utc
 }
 
+pub fn month_at(minute: Int) -> time.YearMonth { date_at(minute).year_month() }
+
+// Returns the month's first minute, and the one after its last.
+pub fn month_bounds(month: time.YearMonth) -> (Int, Int) {
+  (midnight_before(month.first_day()), midnight_before(month.last_day()) + minutes_in_day)
+}
+
 // A span as a form asks for it. A `to` that's earlier than `from` is on the next day.
 pub data Times { date: time.Date, from: time.TimeOfDay, to: time.TimeOfDay }
 
@@ -66,6 +73,10 @@ pub fn Span.times(self) -> Times {
 pub fn time_text(minute: Int) -> Text { zone.format("%H:%M", on_the_wall(minute)) }
 
 pub fn day_text(minute: Int) -> Text { zone.format("%a %-d %b %Y", on_the_wall(minute)) }
+
+pub fn month_text(month: time.YearMonth) -> Text {
+  zone.format("%B %Y", month.first_day().start_of_day())
+}
 
 pub fn Span.hours_text(self) -> Text { "{time_text(@start)}–{time_text(@end)}" }
 

@@ -25,6 +25,14 @@
 .short-form { max-width: 28rem }
 .form-dialog { width: 28rem }
 .form-dialog > h2 { margin-block-end: 1rem }
+.pair { display: grid; grid-template-columns: 1fr 1fr; gap: 1rem }
+.form-dialog .muted { margin-block: 0 }
+
+/* Tables and lists */
+td small { display: block; color: var(--muted-foreground) }
+.row-buttons { display: flex; justify-content: end }
+.month-nav { display: flex; align-items: center; gap: 0.25rem }
+.month-nav h2 { margin-inline-end: auto }
 
 /* Signing in */
 .welcome { display: flex; flex-wrap: wrap; place-content: center; align-items: center; gap: 2rem 5rem; min-height: 100dvh; padding: 1.5rem }

@@ -38,6 +38,9 @@ pub view Shell(children: view()) in Layout {
     <header>
       <a class="brand" href="/"><Icon name={icons.zap}/>"Who Ran the Generator"</a>
       <nav>
+        <a href="/log" aria-current={current_if("log")}>
+          <Icon name={icons.notebook_pen}/>"My log"
+        </a>
         <a href="/" aria-current={current_if("")}><Icon name={icons.drill}/>"Machines"</a>
         if @is_steward {
           <a href="/people" aria-current={current_if("people")}>

@@ -1,0 +1,105 @@
+// The forms that log machine time and correct it.
+import editing { Draft }
+import widgets/toasts
+import ../../share/clock { Times }
+import ../../share/units
+import ../../src/entries { Choices, EntryDetails }
+import ../../src/logbook { ShownEntry }
+import ../../src/machines { ListedMachine }
+import ./calendar { TimesFields }
+import ./layout { FormButtons, FormDialog }
+
+// `during` is a run's times, for the form to begin with.
+pub view NewEntry(during: Times? = none, on.saved, on.close) {
+  live choices = Server.entries.choices()
+  live listed = Server.machines.list()
+
+  if @choices is some(choices) and @listed is some(listed) {
+    <FormDialog title="Log machine time" on.close={on.close()}>
+      <NewEntryForm
+        choices={choices}
+        listed={listed}
+        during={during}
+        on.saved={on.saved()}
+        on.cancel={on.close()}
+      />
+    </FormDialog>
+  }
+}
+
+view NewEntryForm(
+  choices: Choices,
+  listed: List<ListedMachine>,
+  during: Times?,
+  on.saved,
+  on.cancel,
+) {
+  var today = calendar.today()
+  var draft = Draft<EntryDetails>.blank().preset((edit entry) => {
+    entry.member_id.set(choices.my_id)
+    if during is some(times) { entry.times.set(times) } else { entry.times.date.set(@today) }
+  })
+
+  <form
+    edits={edit @draft}
+    key={0}
+    on.submit={
+      _ = await Server.entries.log(form)
+      toasts.show("Logged", kind: :success)
+      on.saved()
+    }
+  >
+    <EntryFields entry={edit @draft} choices={choices} listed={listed}/>
+    <FormButtons submit="Log it" on.cancel={on.cancel()}/>
+  </form>
+}
+
+pub view EntryEditor(entry: ShownEntry, on.close) {
+  live choices = Server.entries.choices()
+  live listed = Server.machines.list()
+  var draft = Draft.of(entry.details)
+
+  if @choices is some(choices) and @listed is some(listed) {
+    <FormDialog title="Correct an entry" on.close={on.close()}>
+      <form
+        edits={edit @draft}
+        key={entry.id}
+        on.submit={
+          await Server.entries.update(entry.id, form)
+          on.close()
+        }
+      >
+        <EntryFields entry={edit @draft} choices={choices} listed={listed}/>
+        <FormButtons submit="Save" on.cancel={on.close()}/>
+      </form>
+    </FormDialog>
+  }
+}
+
+view EntryFields(edit entry: Draft<EntryDetails>, choices: Choices, listed: List<ListedMachine>) {
+  live offered = listed.filter(it => not it.details.is_retired or it.id == @entry.machine_id.text())
+
+  if @offered.is_empty() {
+    <p class="alert warning">"A steward has to list the machines first."</p>
+  }
+  if choices.members.size > 1 {
+    <label>
+      "Member"
+      <select value={edit @entry.member_id} required>
+        for member in choices.members { <option value={member.id}>{member.name}</option> }
+      </select>
+    </label>
+  }
+  <label>
+    "Machine"
+    <select value={edit @entry.machine_id} required autofocus>
+      <option value="">"Choose a machine"</option>
+      for machine in @offered {
+        <option value={machine.id}>
+          "{machine.details.name} ({units.power(machine.details.watts)})"
+        </option>
+      }
+    </select>
+  </label>
+  <TimesFields times={edit @entry.times}/>
+}

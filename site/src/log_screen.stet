@@ -1,0 +1,42 @@
+// A member's own entries, a month at a time.
+import icons { Icon }
+import router
+import time
+import ../../src/logbook
+import ./calendar { MonthNav }
+import ./entry_forms { NewEntry }
+import ./entry_table { EntryTable, day_column, generator_column, machine_column, time_column }
+import ./layout { Shell }
+
+view LogScreen(month: time.YearMonth? = none) at "/log" in Shell {
+  live log = await Server.logbook.mine(month)
+  var is_logging = false
+
+  <title>"My log"</title>
+  <header>
+    <hgroup>
+      <h1>"My log"</h1>
+      <p>
+        "Only the minutes inside a generator run cost anything. You can log before the run is recorded."
+      </p>
+    </hgroup>
+    <button class="primary" on.click={@is_logging = true}>
+      <Icon name={icons.plus}/>"Log machine time"
+    </button>
+  </header>
+  <MonthNav month={@log.month} this_month={@log.this_month}/>
+  <EntryTable
+    shown={@log.entries}
+    columns={[day_column, time_column, machine_column, generator_column]}
+    empty="You have no entries in this month."
+  />
+  if @is_logging {
+    <NewEntry
+      on.saved={
+        @is_logging = false
+        router.replace("/log")
+      }
+      on.close={@is_logging = false}
+    />
+  }
+}
