@@ -28,3 +28,10 @@ pub fn Bill.members_load(self) -> Int { @charges.sum(charge => charge.load) }
 pub fn Bill.idling(self) -> Int { @members_idling() + @makerspace_idling }
 pub fn Bill.load(self) -> Int { @members_load() + @makerspace_load }
 pub fn Bill.total(self) -> Int { @idling() + @load() }
+
+pub fn Bill.makerspace_total(self) -> Int { @makerspace_idling + @makerspace_load }
+pub fn Bill.watt_minutes(self) -> Int { @charges.sum(charge => charge.watt_minutes) }
+
+pub fn Bill.charge_of(self, member_id: Str) -> Charge? {
+  @charges.first_where(charge => charge.member_id == member_id)
+}

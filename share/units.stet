@@ -7,3 +7,17 @@ pub type Naira = Int where 0 <= it <= 10_000_000
 pub type Amount = Int where 1 <= it <= 10_000_000, "Enter whole naira, from 1 to 10,000,000."
 
 pub fn power(watts: Int) -> Text { "{watts.with_commas()} W" }
+
+pub fn naira(amount: Int) -> Text {
+  if amount < 0 { "−₦{(-amount).with_commas()}" } else { "₦{amount.with_commas()}" }
+}
+
+pub fn energy(watt_minutes: Int) -> Text {
+  watt_hours = (watt_minutes + 30) / 60
+  if watt_hours == 0 and watt_minutes > 0 { return "under 1 Wh" }
+  if watt_hours < 1_000 {
+    "{watt_hours} Wh"
+  } else {
+    "{(F64(watt_hours) / 1_000.0).to_fixed(2)} kWh"
+  }
+}

@@ -30,6 +30,10 @@
 
 /* Tables and lists */
 td small { display: block; color: var(--muted-foreground) }
+.payer { display: inline-flex; align-items: center; gap: 0.6rem }
+.payer .avatar { width: 1.6rem; height: 1.6rem }
+.payer-me { font-weight: 600 }
+tr:has(.payer-everyone) { --row-background: var(--muted); font-weight: 600 }
 .row-buttons { display: flex; justify-content: end }
 .month-nav { display: flex; align-items: center; gap: 0.25rem }
 .month-nav h2 { margin-inline-end: auto }

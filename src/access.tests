@@ -18,7 +18,7 @@ test "each route keeps users apart" with scenarios {
     :shared("/_calls/account/join"),
     :shared("/_calls/reset/*"),
     :shared("/_calls/machines/list"),
-    :shared("/_calls/runs/one"),
+    :shared("/_calls/reports/*"),
     :shared_reply("/_calls/entries/choices"),
     :shared_input("/_calls/entries/*", "machine_id"),
     :shared_input("/_calls/entries/*", "date"),
@@ -42,7 +42,7 @@ test "only staff can tell what a member's email address is" with scenarios {
 
 // List what a lower role may use after `except`, so that a route that's added later is refused too.
 const only_for_stewards = """
-  /_calls/people/* /_calls/machines/* /_calls/runs/* except /_calls/machines/list /_calls/runs/one
+  /_calls/people/* /_calls/machines/* /_calls/runs/* except /_calls/machines/list
   """
 
 const only_for_admins = """

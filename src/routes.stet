@@ -7,6 +7,7 @@ import ./entries
 import ./logbook
 import ./machines
 import ./people
+import ./reports
 import ./reset
 import ./runs
 import ./state { database }
@@ -25,6 +26,7 @@ pub fn add(edit router: backend.Router) {
   logbook.add_routes(edit router)
   machines.add_routes(edit router)
   people.add_routes(edit router)
+  reports.add_routes(edit router)
   reset.add_routes(edit router)
   runs.add_routes(edit router)
   backend.add_sign_out(edit router, database)

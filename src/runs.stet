@@ -1,6 +1,6 @@
 // A steward records the generator's runs.
 import calls { Edit, Seen }
-import server/backend { Staff, Tx, User }
+import server/backend { Staff, Tx }
 import ../share/clock { Times }
 import ../share/units { Amount, Percent }
 import ./past { past_span }
@@ -22,8 +22,6 @@ pub fn details_of(run: Run) -> RunDetails {
 pub fn find_run(db: State, id: Str) -> Run {
   db.runs.get(id) else fail calls.not_found("There's no such run. It may have been deleted.")
 }
-
-export query one(_: User, db: State, id: Text) -> RunDetails { details_of(find_run(db, id)) }
 
 // A generator idles at much the same rate each time, so the form offers the latest run's portion.
 export query usual_idling(_: Staff, db: State) -> Percent {

@@ -8,6 +8,7 @@ import ./log_screen
 import ./machines_screen
 import ./people_screen
 import ./reset_screens
+import ./run_screen
 import ./welcome { Welcome }
 
 const config = site.Config {}

@@ -15,6 +15,7 @@ data EntryRow { entry: ShownEntry }
 EntryRow is fields.Fields
 
 pub const day_column = data_table.column("entry.span.start", "Day")
+pub const member_column = data_table.column("entry.member", "Who")
 pub const machine_column = data_table.column("entry.machine", "Machine", cell_class: "wrap")
 pub const time_column = data_table.column("time", "Time", has_data: false)
 pub const generator_column = data_table.column("entry.generator_minutes", "On the generator")
@@ -39,7 +40,11 @@ view EntryCell(entry: ShownEntry, field: Str, on.correct) {
   match field {
     "entry.span.start" => {
       "{clock.day_text(entry.span.start)}"
-      if entry.logged_by is some(steward) { <small>"Logged by {steward}"</small> }
+      <LoggedBy entry={entry}/>
+    }
+    "entry.member" => {
+      {entry.member}
+      <LoggedBy entry={entry}/>
     }
     "entry.machine" => "{entry.machine} ({units.power(entry.watts)})"
     "time" => "{entry.span.hours_text()}"
@@ -50,6 +55,10 @@ view EntryCell(entry: ShownEntry, field: Str, on.correct) {
     }
     else => <EntryButtons entry={entry} on.correct={on.correct()}/>
   }
+}
+
+view LoggedBy(entry: ShownEntry) {
+  if entry.logged_by is some(steward) { <small>"Logged by {steward}"</small> }
 }
 
 view EntryButtons(entry: ShownEntry, on.correct) {

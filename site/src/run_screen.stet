@@ -1,0 +1,88 @@
+// One run: what it cost, who pays what, and the entries that say why.
+import icons { Icon }
+import ../../share/clock { length_text }
+import ../../share/units { energy, naira }
+import ../../src/reports { RunReport }
+import ./charges_table { ChargesTable }
+import ./entry_forms { NewEntry }
+import ./entry_table { EntryTable, generator_column, machine_column, member_column, time_column }
+import ./layout { Shell }
+
+view RunScreen(id: Text) at "/runs/{id}" in Shell {
+  live report = await Server.reports.of_run(id)
+  live span = @report.span
+  var is_logging = false
+
+  <title>"{@span.full_text()}"</title>
+  <header>
+    <hgroup>
+      <h1>"{clock.day_text(@span.start)}"</h1>
+      <p>
+        "The generator ran {@span.hours_text()}, for {length_text(@span.minutes())}."
+        if not @report.details.note.is_blank() { " " <q>{@report.details.note}</q> }
+      </p>
+    </hgroup>
+    <button class="primary" on.click={@is_logging = true}>
+      <Icon name={icons.plus}/>"Log machine time"
+    </button>
+  </header>
+  <RunFigures report={@report}/>
+  <section>
+    <h2>"Who pays what"</h2>
+    <ChargesTable report={@report}/>
+    <p class="muted">
+      "Each minute's idling is shared equally by the people working in it, and the load goes by energy. Shares are rounded down, and the makerspace pays the odd naira."
+    </p>
+  </section>
+  <section>
+    <h2>"Entries"</h2>
+    <EntryTable
+      shown={@report.entries}
+      columns={[member_column, time_column, machine_column, generator_column]}
+      empty="Nobody has logged any time in this run."
+    />
+  </section>
+  if @is_logging {
+    <NewEntry
+      during={@report.details.times}
+      on.saved={@is_logging = false}
+      on.close={@is_logging = false}
+    />
+  }
+}
+
+view RunFigures(report: RunReport) {
+  live bill = report.bill
+
+  <dl class="stats">
+    <div>
+      <dt>"Fuel"</dt>
+      <dd>"{naira(report.details.fuel_cost)}"</dd>
+      <dd>"{naira(report.details.fuel_cost * 60 / report.span.minutes())} an hour"</dd>
+    </div>
+    <div>
+      <dt><span class="swatch idling"></span>"Idling"</dt>
+      <dd>"{naira(@bill.idling())}"</dd>
+      <dd>"{report.details.idling_percent}%, just to keep it on"</dd>
+    </div>
+    <div>
+      <dt><span class="swatch load"></span>"Load"</dt>
+      <dd>"{naira(@bill.load())}"</dd>
+      <dd>"For {energy(@bill.watt_minutes())} of work"</dd>
+    </div>
+    <div>
+      <dt>"Your share"</dt>
+      if @bill.charge_of(report.my_id) is some(mine) {
+        <dd>"{naira(mine.total())}"</dd>
+        if mine.minutes_alone > 0 {
+          <dd>"{naira(mine.idling_alone)} of it to keep it on alone"</dd>
+        } else {
+          <dd>"You never had it on alone"</dd>
+        }
+      } else {
+        <dd>"{naira(0)}"</dd>
+        <dd>"You logged no time"</dd>
+      }
+    </div>
+  </dl>
+}

@@ -1,0 +1,80 @@
+import test_tabs { css }
+import server/scenarios { TestClient, becomes_true }
+import ./account { joined, signed_in }
+import ./entries { log_time, saturday }
+import ./logbook { column }
+import ./machines { add_machine }
+import ./main { play }
+import ./runs { record_run }
+
+pub data Workshop {
+  steward: TestClient,
+  ada: TestClient,
+  bayo: TestClient,
+  lathe: Text,
+  drill: Text,
+  run: Text,
+}
+
+// The run is from 10:00 to 14:00, idles away ₦20 a minute and has ₦7,200 of load. Ada is alone for
+// an hour, Bayo joins her for 30 minutes and then goes on alone for 90, and the last hour is empty.
+// In the run, Ada uses 2.5 kWh and Bayo 1 kWh.
+pub fn workshop() -> Workshop {
+  (steward, ada, bayo) = (signed_in("admin"), joined("Ada"), joined("Bayo"))
+  (lathe, drill) = (add_machine(steward, "Lathe", 1_500), add_machine(steward, "Drill", 500))
+  _ = log_time(ada, lathe, saturday("09:00", "11:30"))
+  _ = log_time(ada, drill, saturday("10:15", "10:45"))
+  _ = log_time(bayo, drill, saturday("11:00", "13:00"))
+  _ = log_time(bayo, lathe, saturday("14:00", "16:00"))
+  run = record_run(steward, saturday("10:00", "14:00"), 12_000)
+  Workshop { steward, ada, bayo, lathe, drill, run }
+}
+
+test "a run shows each person's idling and load, and they add up" with scenarios, test_tabs {
+  play(() => {
+    shop = workshop()
+    tab = shop.ada.open_tab("/runs/{shop.run}")
+    expect tab.texts(css(".stats dd")) == [
+      "₦12,000", "₦3,000 an hour", "₦4,800", "40%, just to keep it on", "₦7,200",
+      "For 3.50 kWh of work", "₦6,642", "₦1,200 of it to keep it on alone",
+    ]
+    expect tab.texts(css(".payer-name")) == ["Ada", "Bayo", "The makerspace", "The whole run"]
+    expect column(tab, ".charges", 2) == ["1 h 30 min", "2 h", "1 h unclaimed", "4 h"]
+    expect column(tab, ".charges", 3) == ["₦1,200 for 1 h", "₦1,800 for 1 h 30 min", "–", "–"]
+    expect column(tab, ".charges", 4) == ["2.50 kWh", "1.00 kWh", "–", "3.50 kWh"]
+    expect column(tab, ".charges", 5) == ["₦1,500", "₦2,100", "₦1,200", "₦4,800"]
+    expect column(tab, ".charges", 6) == ["₦5,142", "₦2,057", "₦1", "₦7,200"]
+    expect column(tab, ".charges", 7) == ["₦6,642", "₦4,157", "₦1,201", "₦12,000"]
+    expect column(tab, ".entries", 1) == ["Ada", "Ada", "Bayo"]
+    expect column(tab, ".entries", 4) == ["1 h 30 min", "30 min", "2 h"]
+    expect tab.count(css(".row-buttons")) == 2
+  })
+}
+
+test "one member logs time from the run's screen, and another's share drops as they watch"
+    with scenarios, test_tabs {
+  play(() => {
+    shop = workshop()
+    (adas, chis) =
+      (shop.ada.open_tab("/runs/{shop.run}"), joined("Chi").open_tab("/runs/{shop.run}"))
+    chis.click("Log machine time")
+    expect chis.value("Date") == "2027-02-27" and chis.value("Until") == "14:00"
+    chis.type("Machine", "Lathe (1,500 W)")
+    chis.type("From", "13:00")
+    chis.click("Log it")
+    expect becomes_true(
+      15s,
+      () => column(adas, ".charges", 7) == ["₦5,100", "₦3,540", "₦3,360", "₦0", "₦12,000"],
+    )
+  })
+}
+
+test "the makerspace pays for a run with no entries" with scenarios, test_tabs {
+  play(() => {
+    run = record_run(signed_in("admin"), saturday("10:00", "11:00"), 2_500)
+    tab = joined("Ada").open_tab("/runs/{run}")
+    expect column(tab, ".charges", 7) == ["₦2,500", "₦2,500"]
+    expect tab.is_visible("You logged no time")
+      and tab.is_visible("Nobody has logged any time in this run.")
+  })
+}
