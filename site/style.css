@@ -38,6 +38,10 @@ tr:has(.payer-everyone) { --row-background: var(--muted); font-weight: 600 }
 .month-nav { display: flex; align-items: center; gap: 0.25rem }
 .month-nav h2 { margin-inline-end: auto }
 
+/* A run's cost in three parts */
+.split-bar { display: flex; gap: 1px; width: 100%; min-width: 8rem; height: 0.65rem; overflow: hidden; border-radius: 3px }
+.legend { display: flex; flex-wrap: wrap; gap: 0.25rem 1.25rem; padding: 0; list-style: none; color: var(--muted-foreground); font-size: 0.9em }
+
 /* Signing in */
 .welcome { display: flex; flex-wrap: wrap; place-content: center; align-items: center; gap: 2rem 5rem; min-height: 100dvh; padding: 1.5rem }
 .welcome > .stack { max-width: 27rem }

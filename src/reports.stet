@@ -1,12 +1,13 @@
 // What each run cost, and whom. Every member sees all of it, so that they can check their share.
-import server/backend { User }
+import time
+import server/backend { Now, User }
 import ../share/bill { Bill }
 import ../share/clock { Span }
 import ./account { name_of }
 import ./billing { bill_for }
 import ./logbook { ShownEntry, show_entry }
 import ./runs { RunDetails, find_run }
-import ./state { State }
+import ./state { Run, State }
 
 // `names` has everyone on the bill, by id. An entry's `generator_minutes` are those in this run.
 pub data RunReport {
@@ -35,5 +36,40 @@ export query of_run(user: User, db: State, id: Text) -> RunReport {
     bill,
     entries,
     my_id: user.id,
+  }
+}
+
+// The three parts add up to the fuel cost. `my_share` is none if the user logged no time in it.
+pub data RunSummary {
+  key id: Text,
+  span: Span,
+  fuel_cost: Int,
+  members_idling: Int,
+  members_load: Int,
+  makerspace: Int,
+  my_share: Int?,
+}
+
+pub data RunsMonth { month: time.YearMonth, this_month: time.YearMonth, runs: List<RunSummary> }
+
+// Gives the runs that began in a month, newest first. With no month, it's that of the latest run.
+export query of_month(user: User, db: State, now: Now, month: time.YearMonth?) -> RunsMonth {
+  this_month = clock.month_at(clock.minute_of(now))
+  shown_month =
+    month else db.latest_run().map(run => clock.month_at(run.span.start)) else this_month
+  summaries = db.runs_in(shown_month).reversed().map(((id, run)) => summarize(db, user, id, run))
+  RunsMonth { month: shown_month, this_month, runs: summaries }
+}
+
+pub fn summarize(db: State, user: User, id: Str, run: Run) -> RunSummary {
+  bill = bill_for(db, run)
+  RunSummary {
+    id,
+    span: run.span,
+    fuel_cost: run.fuel_cost,
+    members_idling: bill.members_idling(),
+    members_load: bill.members_load(),
+    makerspace: bill.makerspace_total(),
+    my_share: bill.charge_of(user.id).map(charge => charge.total()),
   }
 }

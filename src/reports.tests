@@ -1,8 +1,9 @@
 import test_tabs { css }
 import server/scenarios { TestClient, becomes_true }
+import ../share/clock { times }
 import ./account { joined, signed_in }
 import ./entries { log_time, saturday }
-import ./logbook { column }
+import ./logbook { column, type_times }
 import ./machines { add_machine }
 import ./main { play }
 import ./runs { record_run }
@@ -76,5 +77,55 @@ test "the makerspace pays for a run with no entries" with scenarios, test_tabs {
     expect column(tab, ".charges", 7) == ["₦2,500", "₦2,500"]
     expect tab.is_visible("You logged no time")
       and tab.is_visible("Nobody has logged any time in this run.")
+  })
+}
+
+test "a month lists the runs that began in it, and adds them up" with scenarios, test_tabs {
+  play(() => {
+    shop = workshop()
+    _ = record_run(shop.steward, times("2027-02-28", "23:30", "00:15"), 2_000)
+    _ = record_run(shop.steward, times("2027-03-01", "00:15", "01:00"), 900)
+    tab = shop.bayo.open_tab("/runs")
+    expect column(tab, ".runs", 4) == ["₦900"] and not tab.is_visible("Later")
+    expect not tab.is_visible("Record a run")
+
+    tab.click("Earlier")
+    expect tab.texts(css(".stats dd"))
+      == ["₦14,000", "2 runs, 4 h 45 min", "₦3,600", "₦7,199", "₦3,201"]
+    expect column(tab, ".runs", 1)
+      == ["Sun 28 Feb 2027, 23:30–00:15", "Sat 27 Feb 2027, 10:00–14:00"]
+    expect column(tab, ".runs", 5) == ["–", "₦4,157"]
+    for (part, naira) in [("idling", 3_600), ("load", 7_199), ("unclaimed", 1_201)] {
+      style = tab.attribute(css("tr:has(strong) .split-bar .{part}"), "style")
+      expect style == "flex-grow: {naira};"
+    }
+
+    tab.click("Earlier")
+    expect tab.is_visible("No runs are recorded in this month.")
+  })
+}
+
+test "a steward records a run, corrects it and deletes it" with scenarios, test_tabs {
+  play(() => {
+    tab = workshop().steward.open_tab("/runs")
+    tab.click("Record a run")
+    type_times(tab, "2027-02-27", "13:30", "15:00")
+    tab.type("Fuel cost (₦)", "3000")
+    tab.click("Record")
+    expect tab.is_visible("That overlaps the run of Sat 27 Feb 2027, 10:00–14:00.")
+    tab.type("From", "14:00")
+    tab.click("Record")
+    expect column(tab, ".charges", 5) == ["₦1,200", "₦0", "₦1,200"]
+
+    tab.click("More")
+    tab.click("Correct the run")
+    tab.type("Idling portion (%)", "25")
+    tab.click("Save")
+    expect column(tab, ".charges", 5) == ["₦750", "₦0", "₦750"]
+
+    tab.click("More")
+    tab.click("Delete the run")
+    tab.click("Delete")
+    expect column(tab, ".runs", 4) == ["₦12,000"]
   })
 }

@@ -25,8 +25,7 @@ pub fn find_run(db: State, id: Str) -> Run {
 
 // A generator idles at much the same rate each time, so the form offers the latest run's portion.
 export query usual_idling(_: Staff, db: State) -> Percent {
-  latest = db.runs.all_by(it => it.start).reversed().limit(1).values()
-  latest.first()?.idling_percent else first_idling_percent
+  db.latest_run()?.idling_percent else first_idling_percent
 }
 
 export mutation record(_: Staff, edit db: State, edit tx: Tx, details: RunDetails) -> Text {

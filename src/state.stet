@@ -1,6 +1,7 @@
 // What the server saves. Every change to it has to pass rules.stet.
 part rules
 
+import time
 import unicode
 import server/members
 import server/saved_state
@@ -69,6 +70,16 @@ pub const store_options: saved_state.Options = saved_state.Options {
     // This lets an admin who leaves be removed by another.
     top_role: Role.admin.rank(),
   },
+}
+
+pub fn State.latest_run(self) -> Run? {
+  @runs.all_by(it => it.start).reversed().limit(1).values().first()
+}
+
+// Returns the runs that began in a month, with their ids, earliest first.
+pub fn State.runs_in(self, month: time.YearMonth) -> List<(Text, Run)> {
+  (first, end) = clock.month_bounds(month)
+  @runs.all_by(it => it.start).from(first).before(end).to_list()
 }
 
 // Returns the runs that share a minute with `span`, with their ids, earliest first.

@@ -9,6 +9,7 @@ import ./machines_screen
 import ./people_screen
 import ./reset_screens
 import ./run_screen
+import ./runs_screen
 import ./welcome { Welcome }
 
 const config = site.Config {}

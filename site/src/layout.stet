@@ -38,6 +38,7 @@ pub view Shell(children: view()) in Layout {
     <header>
       <a class="brand" href="/"><Icon name={icons.zap}/>"Who Ran the Generator"</a>
       <nav>
+        <a href="/runs" aria-current={current_if("runs")}><Icon name={icons.fuel}/>"Runs"</a>
         <a href="/log" aria-current={current_if("log")}>
           <Icon name={icons.notebook_pen}/>"My log"
         </a>

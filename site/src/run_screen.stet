@@ -2,14 +2,17 @@
 import icons { Icon }
 import ../../share/clock { length_text }
 import ../../share/units { energy, naira }
+import ../../src/account
 import ../../src/reports { RunReport }
 import ./charges_table { ChargesTable }
 import ./entry_forms { NewEntry }
 import ./entry_table { EntryTable, generator_column, machine_column, member_column, time_column }
 import ./layout { Shell }
+import ./run_forms { RunMenu }
 
 view RunScreen(id: Text) at "/runs/{id}" in Shell {
   live report = await Server.reports.of_run(id)
+  live is_steward = await Server.account.is_steward()
   live span = @report.span
   var is_logging = false
 
@@ -22,9 +25,12 @@ view RunScreen(id: Text) at "/runs/{id}" in Shell {
         if not @report.details.note.is_blank() { " " <q>{@report.details.note}</q> }
       </p>
     </hgroup>
-    <button class="primary" on.click={@is_logging = true}>
-      <Icon name={icons.plus}/>"Log machine time"
-    </button>
+    <div class="row">
+      <button class="primary" on.click={@is_logging = true}>
+        <Icon name={icons.plus}/>"Log machine time"
+      </button>
+      if @is_steward { <RunMenu report={@report}/> }
+    </div>
   </header>
   <RunFigures report={@report}/>
   <section>

@@ -1,0 +1,109 @@
+// A steward's controls for recording a run, correcting it and deleting it.
+import calls
+import editing { Draft }
+import icons { Icon }
+import router
+import widgets/dialog
+import widgets/menus
+import ../../share/units { Percent }
+import ../../src/reports { RunReport }
+import ../../src/runs { RunDetails }
+import ./calendar { TimesFields }
+import ./layout { Field, FormButtons, FormDialog }
+
+pub view NewRun(on.close) {
+  live usual_idling = Server.runs.usual_idling()
+
+  if @usual_idling is some(percent) {
+    <FormDialog title="Record a run" on.close={on.close()}>
+      <NewRunForm idling_percent={percent} on.cancel={on.close()}/>
+    </FormDialog>
+  }
+}
+
+view NewRunForm(idling_percent: Percent, on.cancel) {
+  var today = calendar.today()
+  var draft = Draft<RunDetails>.blank().preset((edit run) => {
+    run.times.date.set(@today)
+    run.idling_percent.set(idling_percent)
+  })
+
+  <form
+    edits={edit @draft}
+    key={0}
+    on.submit={
+      id = await Server.runs.record(form)
+      router.push("/runs/{id}")
+    }
+  >
+    <RunFields run={edit @draft}/>
+    <FormButtons submit="Record" on.cancel={on.cancel()}/>
+  </form>
+}
+
+pub view RunMenu(report: RunReport) {
+  live decision = calls.deciding_on(report.details)
+  var is_editing = false
+
+  fn delete() {
+    detail = "Its entries stay, and cost nothing unless another run covers them."
+    if await dialog.confirm(
+      "Delete this run?",
+      detail: detail,
+      accept: "Delete",
+      is_destructive: true,
+    ) {
+      await Server.runs.delete(report.id, @decision.seen)
+      router.replace("/runs")
+    }
+  }
+
+  <menus.Menu aria-label="More" class="icon">
+    view label() { <Icon name={icons.ellipsis}/> }
+    <menus.MenuItem on.click={@is_editing = true}>"Correct the run"</menus.MenuItem>
+    <menus.MenuItem on.click={await delete()}>"Delete the run"</menus.MenuItem>
+  </menus.Menu>
+  if @is_editing {
+    <RunEditor report={report} on.close={@is_editing = false}/>
+  }
+}
+
+view RunEditor(report: RunReport, on.close) {
+  var draft = Draft.of(report.details)
+
+  <FormDialog title="Correct this run" on.close={on.close()}>
+    <form
+      edits={edit @draft}
+      key={report.id}
+      on.submit={
+        await Server.runs.update(report.id, form)
+        on.close()
+      }
+    >
+      <RunFields run={edit @draft}/>
+      <FormButtons submit="Save" on.cancel={on.close()}/>
+    </form>
+  </FormDialog>
+}
+
+view RunFields(edit run: Draft<RunDetails>) {
+  <TimesFields times={edit @run.times}/>
+  <div class="pair">
+    <Field label="Fuel cost (₦)" value={edit @run.fuel_cost} inputmode="numeric" required/>
+    <Field
+      label="Idling portion (%)"
+      value={edit @run.idling_percent}
+      inputmode="numeric"
+      required
+    />
+  </div>
+  <p class="muted">
+    "The idling portion is how much of that fuel would have burned with nothing plugged in."
+  </p>
+  <Field
+    label="Note"
+    value={edit @run.note}
+    placeholder="Such as 10 litres at ₦950"
+    autocomplete="off"
+  />
+}
