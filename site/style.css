@@ -5,12 +5,14 @@
 /* Idling, load and the makerspace's part have the same colors in every drawing. */
 :root {
   --idling: light-dark(#e8920c, #f0a93a);
+  --shared: light-dark(#fbe3b8, #5d4316);
   --load: light-dark(#0f6f73, #3fb4b3);
   --unclaimed: repeating-linear-gradient(135deg, var(--input) 0 2px, var(--secondary) 2px 5px);
   --radius: 0.5rem;
 }
 
 .idling { background: var(--idling) }
+.shared { background: var(--shared) }
 .load { background: var(--load) }
 .unclaimed { background: var(--unclaimed) }
 .swatch { display: inline-block; flex: none; width: 0.7em; height: 0.7em; margin-inline-end: 0.5em; border-radius: 2px }
@@ -41,6 +43,26 @@ tr:has(.payer-everyone) { --row-background: var(--muted); font-weight: 600 }
 /* A run's cost in three parts */
 .split-bar { display: flex; gap: 1px; width: 100%; min-width: 8rem; height: 0.65rem; overflow: hidden; border-radius: 3px }
 .legend { display: flex; flex-wrap: wrap; gap: 0.25rem 1.25rem; padding: 0; list-style: none; color: var(--muted-foreground); font-size: 0.9em }
+
+/* The timeline */
+.timeline { display: grid; gap: 0.4rem; print-color-adjust: exact }
+.lane { display: grid; grid-template-columns: 10rem minmax(0, 1fr); align-items: center; gap: 0.2rem 1rem }
+.lane-name { line-height: 1.2; overflow-wrap: anywhere }
+.lane-name small { display: block; color: var(--muted-foreground) }
+.track { position: relative; height: 2rem; border-radius: 4px; background: var(--secondary) }
+.track.crews { height: 2.5rem; margin-block-end: 0.4rem }
+.track > div { position: absolute; inset-block: 0; display: grid; align-items: center; min-width: 2px; border-radius: 4px; box-shadow: 0 0 0 1px var(--background); container-type: inline-size }
+.track span { overflow: hidden; padding-inline: 0.35rem; font-size: 0.85em; font-weight: 500; text-align: center; text-overflow: ellipsis; white-space: nowrap }
+.track .idling { color: #2b1700 }
+.track .load { color: light-dark(#fff, #032526) }
+@container (width < 1.7rem) { .track span { display: none } }
+.ticks { position: relative; grid-column: -2; height: 1.6rem; color: var(--muted-foreground); font-size: 0.8em }
+.ticks span { position: absolute; padding-block-start: 0.4rem; translate: -50%; background: linear-gradient(var(--input) 0 0) top / 1px 0.3rem no-repeat }
+@media (width < 40rem) {
+  .timeline { padding-inline: 0.5rem }
+  .lane { grid-template-columns: minmax(0, 1fr) }
+  .lane-name small { display: inline; margin-inline-start: 0.5em }
+}
 
 /* Signing in */
 .welcome { display: flex; flex-wrap: wrap; place-content: center; align-items: center; gap: 2rem 5rem; min-height: 100dvh; padding: 1.5rem }

@@ -129,3 +129,25 @@ test "a steward records a run, corrects it and deletes it" with scenarios, test_
     expect column(tab, ".runs", 4) == ["₦12,000"]
   })
 }
+
+test "the timeline draws who shared each minute, and cuts entries at the run's ends"
+    with scenarios, test_tabs {
+  play(() => {
+    shop = workshop()
+    tab = shop.ada.open_tab("/runs/{shop.run}")
+    expect tab.texts(css(".crews span")) == ["Ada alone", "÷2", "Bayo alone", ""]
+    expect tab.texts(css(".machine span")) == ["Ada", "Ada", "Bayo"]
+    expect tab.texts(css(".ticks span")) == ["10:00", "11:00", "12:00", "13:00", "14:00"]
+    for (bar, place) in [
+      ("10:00–11:00: Ada alone", "left: 0%; width: 25%;"),
+      ("11:00–11:30: Ada, Bayo", "left: 25%; width: 12.5%;"),
+      ("11:30–13:00: Bayo alone", "left: 37.5%; width: 37.5%;"),
+      ("13:00–14:00: Nobody", "left: 75%; width: 25%;"),
+      ("10:00–11:30: Ada", "left: 0%; width: 37.5%;"),
+      ("10:15–10:45: Ada", "left: 6.25%; width: 12.5%;"),
+      ("11:00–13:00: Bayo", "left: 25%; width: 50%;"),
+    ] {
+      expect tab.attribute(css("[aria-label='{bar}']"), "style") == place
+    }
+  })
+}

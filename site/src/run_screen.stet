@@ -9,6 +9,7 @@ import ./entry_forms { NewEntry }
 import ./entry_table { EntryTable, generator_column, machine_column, member_column, time_column }
 import ./layout { Shell }
 import ./run_forms { RunMenu }
+import ./timeline { Timeline }
 
 view RunScreen(id: Text) at "/runs/{id}" in Shell {
   live report = await Server.reports.of_run(id)
@@ -33,6 +34,7 @@ view RunScreen(id: Text) at "/runs/{id}" in Shell {
     </div>
   </header>
   <RunFigures report={@report}/>
+  <section><h2>"Minute by minute"</h2><Timeline report={@report}/></section>
   <section>
     <h2>"Who pays what"</h2>
     <ChargesTable report={@report}/>
