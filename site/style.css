@@ -28,24 +28,27 @@
 .form-dialog { width: 28rem }
 .form-dialog > h2 { margin-block-end: 1rem }
 .pair { display: grid; grid-template-columns: 1fr 1fr; gap: 1rem }
-.form-dialog .muted { margin-block: 0 }
+.form-dialog form > .muted { margin-block: -0.6rem 0 }
 
 /* Tables and lists */
-td small { display: block; color: var(--muted-foreground) }
+td small { color: var(--muted-foreground); font-weight: normal }
+td small:not(.narrow-only) { display: block }
+.payer-name { display: block }
+.watts { white-space: nowrap }
 .payer { display: inline-flex; align-items: center; gap: 0.6rem }
 .payer .avatar { width: 1.6rem; height: 1.6rem }
 .payer-me { font-weight: 600 }
 tr:has(.payer-everyone) { --row-background: var(--muted); font-weight: 600 }
 .row-buttons { display: flex; justify-content: end }
 .month-nav { display: flex; align-items: center; gap: 0.25rem }
-.month-nav h2 { margin-inline-end: auto }
+.month-nav h2 { margin: 0; margin-inline-end: auto }
 
 /* A run's cost in three parts */
 .split-bar { display: flex; gap: 1px; width: 100%; min-width: 8rem; height: 0.65rem; overflow: hidden; border-radius: 3px }
 .legend { display: flex; flex-wrap: wrap; gap: 0.25rem 1.25rem; padding: 0; list-style: none; color: var(--muted-foreground); font-size: 0.9em }
 
 /* The timeline */
-.timeline { display: grid; gap: 0.4rem; print-color-adjust: exact }
+.timeline { display: grid; gap: 0.55rem; print-color-adjust: exact }
 .lane { display: grid; grid-template-columns: 10rem minmax(0, 1fr); align-items: center; gap: 0.2rem 1rem }
 .lane-name { line-height: 1.2; overflow-wrap: anywhere }
 .lane-name small { display: block; color: var(--muted-foreground) }

@@ -34,7 +34,7 @@ test "a member's log shows how much of each entry was on the generator" with sce
     tab = ada.open_tab("/log")
     expect column(tab, ".entries", 1) == ["Sat 27 Feb 2027", "Mon 1 Feb 2027 Logged by Admin"]
     expect column(tab, ".entries", 2) == ["10:00–12:00", "00:00–00:45"]
-    expect column(tab, ".entries", 3) == ["Lathe (1,500 W)", "Drill (500 W)"]
+    expect column(tab, ".entries", 3) == ["Lathe 1,500 W", "Drill 500 W"]
     expect column(tab, ".entries", 4) == ["1 h 20 min", "No run"]
     tab.click("Earlier")
     expect tab.is_visible("January 2027") and column(tab, ".entries", 2) == ["23:59–01:00"]

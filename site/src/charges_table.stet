@@ -26,16 +26,17 @@ ChargeRow is fields.Fields
 // The order is fixed, so that the makerspace and the total stay at the foot.
 const columns = [
   data_table.column("name", "Who", sortable: false),
-  data_table.column("time", "Time", sortable: false, numeric: true),
+  data_table.column("time", "Time", sortable: false, numeric: true, cell_class: "wide-only"),
   data_table.column("alone", "Kept it on alone", sortable: false, numeric: true),
-  data_table.column("energy", "Energy", sortable: false, numeric: true),
+  data_table.column("energy", "Energy", sortable: false, numeric: true, cell_class: "wide-only"),
   data_table.column("idling", "Idling", sortable: false),
   data_table.column("load", "Load", sortable: false),
   data_table.column("total", "Pays", numeric: true, cell_class: "card-top", has_data: false),
 ]
 
 pub view ChargesTable(report: RunReport) {
-  live table = data_table.table(rows_for(report), row => row.id, columns, is_paged: false)
+  live one_page = data_table.Query { page_size: report.bill.charges.size + 2 }
+  live table = data_table.table(rows_for(report), row => row.id, columns, @one_page)
 
   <data_table.Table table={@table} label="Charges" class="charges">
     view cell(row, field) {
@@ -57,7 +58,13 @@ view PayerName(row: ChargeRow) {
       :makerspace => <span class="avatar"><Icon name={icons.warehouse}/></span>
       :everyone => {}
     }
-    <span class="payer-name">{row.name}</span>
+    <span>
+      <span class="payer-name">{row.name}</span>
+      <small class="narrow-only">
+        {row.time}
+        if row.payer is not :makerspace { ", {row.energy}" }
+      </small>
+    </span>
   </span>
 }
 

@@ -9,12 +9,13 @@ import ../../share/units
 import ../../src/entries
 import ../../src/logbook { ShownEntry }
 import ./entry_forms { EntryEditor }
+import ./pager { Pager }
 
 data EntryRow { entry: ShownEntry }
 
 EntryRow is fields.Fields
 
-pub const day_column = data_table.column("entry.span.start", "Day")
+pub const day_column = data_table.column("day", "Day", has_data: false)
 pub const member_column = data_table.column("entry.member", "Who")
 pub const machine_column = data_table.column("entry.machine", "Machine", cell_class: "wrap")
 pub const time_column = data_table.column("time", "Time", has_data: false)
@@ -23,7 +24,7 @@ pub const generator_column = data_table.column("entry.generator_minutes", "On th
 pub view EntryTable(shown: List<ShownEntry>, columns: List<Column>, empty: Str) {
   live all_columns = columns + [data_table.actions_column("Change", width: 88)]
   live rows = shown.map(entry => EntryRow { entry })
-  live table = data_table.table(@rows, row => row.entry.id, @all_columns, is_paged: false)
+  live table = data_table.table(@rows, row => row.entry.id, @all_columns)
   var editing_id: Text? = none
 
   <data_table.Table table={@table} label="Entries" empty={empty} class="entries">
@@ -31,6 +32,7 @@ pub view EntryTable(shown: List<ShownEntry>, columns: List<Column>, empty: Str) 
       <EntryCell entry={row.entry} field={field} on.correct={@editing_id = row.entry.id}/>
     }
   </data_table.Table>
+  <Pager table={@table}/>
   if shown.first_where(it => it.id == @editing_id) is some(entry) {
     <EntryEditor entry={entry} on.close={@editing_id = none}/>
   }
@@ -38,7 +40,7 @@ pub view EntryTable(shown: List<ShownEntry>, columns: List<Column>, empty: Str) 
 
 view EntryCell(entry: ShownEntry, field: Str, on.correct) {
   match field {
-    "entry.span.start" => {
+    "day" => {
       "{clock.day_text(entry.span.start)}"
       <LoggedBy entry={entry}/>
     }
@@ -46,7 +48,10 @@ view EntryCell(entry: ShownEntry, field: Str, on.correct) {
       {entry.member}
       <LoggedBy entry={entry}/>
     }
-    "entry.machine" => "{entry.machine} ({units.power(entry.watts)})"
+    "entry.machine" => {
+      "{entry.machine} "
+      <span class="muted watts">"{units.power(entry.watts)}"</span>
+    }
     "time" => "{entry.span.hours_text()}"
     "entry.generator_minutes" => if entry.generator_minutes == 0 {
       <span class="muted">"No run"</span>

@@ -7,6 +7,7 @@ import ../../share/units
 import ../../src/account
 import ../../src/machines { ListedMachine, MachineDetails }
 import ./layout { Field, FormButtons, FormDialog, Shell }
+import ./pager { Pager }
 
 data MachineRow { id: Text, name: Text, watts: Int, is_retired: Bool }
 
@@ -25,7 +26,7 @@ view MachinesScreen() at "/" in Shell {
     data_table.column("watts", "Power"),
     data_table.actions_column("Edit"),
   ]
-  live table = data_table.table(@listed.map(row_for), row => row.id, @columns, is_paged: false)
+  live table = data_table.table(@listed.map(row_for), row => row.id, @columns)
   var is_adding = false
   var editing_id: Text? = none
 
@@ -62,6 +63,7 @@ view MachinesScreen() at "/" in Shell {
       }
     }
   </data_table.Table>
+  <Pager table={@table}/>
   if @is_adding { <NewMachine on.close={@is_adding = false}/> }
   if @listed.first_where(it => it.id == @editing_id) is some(machine) {
     <MachineEditor machine={machine} on.close={@editing_id = none}/>

@@ -4,13 +4,14 @@ import extra/data_table
 import ../../share/clock { length_text }
 import ../../share/units { naira }
 import ../../src/reports { RunSummary }
+import ./pager { Pager }
 
 data RunRow { run: RunSummary }
 
 RunRow is fields.Fields
 
 const columns = [
-  data_table.column("run.span.start", "Run", numeric: false),
+  data_table.column("when", "Run", has_data: false),
   data_table.column("length", "Length", has_data: false),
   data_table.column("split", "Split", has_data: false),
   data_table.column("run.fuel_cost", "Fuel", cell_class: "card-top"),
@@ -19,11 +20,12 @@ const columns = [
 
 pub view RunsTable(runs: List<RunSummary>, empty: Str) {
   live rows = runs.map(run => RunRow { run })
-  live table = data_table.table(@rows, row => row.run.id, columns, is_paged: false)
+  live table = data_table.table(@rows, row => row.run.id, columns)
 
   <data_table.Table table={@table} label="Runs" empty={empty} class="runs">
     view cell(row, field) { <RunCell run={row.run} field={field}/> }
   </data_table.Table>
+  <Pager table={@table}/>
   if not runs.is_empty() {
     <ul class="legend">
       <li><span class="swatch idling"></span>"Members' idling"</li>
@@ -35,7 +37,7 @@ pub view RunsTable(runs: List<RunSummary>, empty: Str) {
 
 view RunCell(run: RunSummary, field: Str) {
   match field {
-    "run.span.start" => <a class="row-link" href="/runs/{run.id}">"{run.span.full_text()}"</a>
+    "when" => <a class="row-link" href="/runs/{run.id}">"{run.span.full_text()}"</a>
     "length" => "{length_text(run.span.minutes())}"
     "split" => <SplitBar run={run}/>
     "run.fuel_cost" => "{naira(run.fuel_cost)}"
