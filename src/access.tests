@@ -42,7 +42,8 @@ test "only staff can tell what a member's email address is" with scenarios {
 
 // List what a lower role may use after `except`, so that a route that's added later is refused too.
 const only_for_stewards = """
-  /_calls/people/* /_calls/machines/* /_calls/runs/* except /_calls/machines/list
+  /_calls/people/* /_calls/machines/* /_calls/runs/* /_calls/settling/*
+  except /_calls/machines/list
   """
 
 const only_for_admins = """

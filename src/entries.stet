@@ -1,7 +1,7 @@
 // Members log which machine they used, and when.
 import calls { Edit, Seen }
 import server/backend { Tx, User }
-import ../share/clock { Times }
+import ../share/clock { Span, Times }
 import ./access
 import ./account { name_of }
 import ./past { past_span }
@@ -44,6 +44,7 @@ export mutation update(
   change: Edit<EntryDetails>,
 ) -> EntryDetails {
   saved = access.entry_to_change(db, user, id)
+  check_unsettled(db, saved.span)
   entry = checked_entry(db, user, change.over(details_of(saved)), tx.now)
   if entry.machine_id != saved.machine_id { check_in_use(db, entry.machine_id) }
   save(edit db, id, entry)
@@ -51,7 +52,9 @@ export mutation update(
 }
 
 export mutation remove(user: User, edit db: State, id: Text, seen: Seen<EntryDetails>) {
-  seen.check_unchanged(details_of(access.entry_to_change(db, user, id)))
+  saved = access.entry_to_change(db, user, id)
+  check_unsettled(db, saved.span)
+  seen.check_unchanged(details_of(saved))
   db.entries.remove(id)
 }
 
@@ -72,7 +75,16 @@ fn check_in_use(db: State, machine_id: Str) {
   }
 }
 
+fn check_unsettled(db: State, span: Span) {
+  if db.settled_run_during(span) is some(run) {
+    fail calls.invalid(
+      "The run of {run.span.full_text()} is settled. A steward has to reopen it first."
+    )
+  }
+}
+
 fn save(edit db: State, id: Str, entry: Entry) {
+  check_unsettled(db, entry.span)
   if db.clashing_entry(id, entry) is some(other) {
     (who, machine) = (name_of(db, other.member_id), db.machine(other.machine_id))
     fail calls.invalid("{who} has already claimed {machine.name} for {other.span.full_text()}.")

@@ -4,6 +4,7 @@ import server/backend { Now, User }
 import ../share/clock { Span }
 import ./access
 import ./account { name_of }
+import ./billing
 import ./entries { EntryDetails }
 import ./state { Entry, State }
 
@@ -17,6 +18,7 @@ pub data ShownEntry {
   watts: Int,
   generator_minutes: Int,
   logged_by: Text?,
+  is_settled: Bool,
   may_change: Bool,
 }
 
@@ -35,17 +37,18 @@ export query mine(user: User, db: State, now: Now, month: time.YearMonth?) -> Lo
 }
 
 pub fn show_entry(db: State, user: User, id: Str, entry: Entry) -> ShownEntry {
-  machine = db.machine(entry.machine_id)
   runs = db.runs_during(entry.span)
+  settled_run = db.settled_run_during(entry.span)
   ShownEntry {
     id,
     details: entries.details_of(entry),
     span: entry.span,
     member: name_of(db, entry.member_id),
-    machine: machine.name,
-    watts: machine.watts,
+    machine: db.machine(entry.machine_id).name,
+    watts: billing.charged_watts(db, settled_run, entry.machine_id),
     generator_minutes: runs.sum(((_, run)) => entry.span.minutes_within(run.span)),
     logged_by: if entry.logged_by != entry.member_id { name_of(db, entry.logged_by) } else { none },
-    may_change: access.may_act_for(user, entry.member_id),
+    is_settled: settled_run is not none,
+    may_change: settled_run is none and access.may_act_for(user, entry.member_id),
   }
 }

@@ -9,7 +9,10 @@ import ./logbook { ShownEntry, show_entry }
 import ./runs { RunDetails, find_run }
 import ./state { Run, State }
 
-// `names` has everyone on the bill, by id. An entry's `generator_minutes` are those in this run.
+pub data Settled { by: Text, at: Moment }
+
+// `names` has everyone on the bill, by id. An entry's watts and minutes are those that count in
+// this run.
 pub data RunReport {
   id: Text,
   details: RunDetails,
@@ -17,6 +20,7 @@ pub data RunReport {
   bill: Bill,
   names: Map<Text, Text>,
   entries: List<ShownEntry>,
+  settled: Settled?,
   my_id: Text,
 }
 
@@ -25,6 +29,7 @@ export query of_run(user: User, db: State, id: Text) -> RunReport {
   bill = bill_for(db, run)
   entries = db.entries_during(run.span).map(((entry_id, entry)) => ShownEntry {
     ..show_entry(db, user, entry_id, entry),
+    watts: billing.charged_watts(db, run, entry.machine_id),
     generator_minutes: entry.span.minutes_within(run.span),
   })
 
@@ -35,6 +40,10 @@ export query of_run(user: User, db: State, id: Text) -> RunReport {
     names: Map.of(bill.charges, charge => (copy charge.member_id, name_of(db, charge.member_id))),
     bill,
     entries,
+    settled: run.settlement.map(it => Settled {
+      by: name_of(db, it.settled_by),
+      at: it.settled_at,
+    }),
     my_id: user.id,
   }
 }
@@ -48,6 +57,7 @@ pub data RunSummary {
   members_load: Int,
   makerspace: Int,
   my_share: Int?,
+  is_settled: Bool,
 }
 
 pub data RunsMonth { month: time.YearMonth, this_month: time.YearMonth, runs: List<RunSummary> }
@@ -71,5 +81,6 @@ pub fn summarize(db: State, user: User, id: Str, run: Run) -> RunSummary {
     members_load: bill.members_load(),
     makerspace: bill.makerspace_total(),
     my_share: bill.charge_of(user.id).map(charge => charge.total()),
+    is_settled: run.is_settled(),
   }
 }

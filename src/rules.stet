@@ -35,6 +35,27 @@ pub State is saved_state.Stored {
 
     tx.guard_rule("an entry says who logged it", entries_are_signed)
 
+    settled_runs_stay = runs.all_changes(before.runs, (_, old_run, new_run) => {
+      run = old_run else return true
+      not run.is_settled() or new_run == Run { ..run, settlement: none }
+    })
+
+    tx.guard_rule("a settled run can only be reopened", settled_runs_stay)
+
+    settled_entries_stay = entries.all_changes(before.entries, (_, old_entry, new_entry) => {
+      not before.is_locked(old_entry) and not before.is_locked(new_entry)
+    })
+
+    tx.guard_rule("no entry changes in a settled run", settled_entries_stay)
+
+    settled_as_split = runs.all_changes(before.runs, (_, _, saved) => {
+      run = saved else return true
+      settlement = run.settlement else return true
+      settlement.bill == billing.bill_from_entries(after, run)
+    })
+
+    tx.guard_rule("a run is settled with the charges that its entries give", settled_as_split)
+
     now = clock.minute_of(tx.now)
     runs_have_ended = runs.all_new_values(before.runs, run => run.span.end, end => end <= now)
     entries_have_ended =
@@ -71,4 +92,8 @@ pub State is saved_state.Stored {
 
     checks.guard_rule("someone who has records keeps their name", names_stay)
   }
+}
+
+fn State.is_locked(self, saved: Entry?) -> Bool {
+  saved is some(entry) and @settled_run_during(entry.span) is not none
 }

@@ -23,6 +23,15 @@ pub fn find_run(db: State, id: Str) -> Run {
   db.runs.get(id) else fail calls.not_found("There's no such run. It may have been deleted.")
 }
 
+pub fn find_open_run(db: State, id: Str) -> Run {
+  run = find_run(db, id)
+  if run.is_settled() {
+    fail calls.invalid("This run has been settled. To change it, reopen it.")
+  }
+
+  run
+}
+
 // A generator idles at much the same rate each time, so the form offers the latest run's portion.
 export query usual_idling(_: Staff, db: State) -> Percent {
   db.latest_run()?.idling_percent else first_idling_percent
@@ -41,13 +50,13 @@ export mutation update(
   id: Text,
   change: Edit<RunDetails>,
 ) -> RunDetails {
-  save(edit db, id, change.over(details_of(find_run(db, id))), tx.now)
+  save(edit db, id, change.over(details_of(find_open_run(db, id))), tx.now)
   details_of(find_run(db, id))
 }
 
 // The entries stay, and cost nothing until another run covers them.
 export mutation delete(_: Staff, edit db: State, id: Text, seen: Seen<RunDetails>) {
-  seen.check_unchanged(details_of(find_run(db, id)))
+  seen.check_unchanged(details_of(find_open_run(db, id)))
   db.runs.remove(id)
 }
 

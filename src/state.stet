@@ -6,8 +6,10 @@ import unicode
 import server/members
 import server/saved_state
 import server/store
+import ../share/bill { Bill }
 import ../share/clock { Span }
 import ../share/units { Amount, Percent, Watts }
+import ./billing
 import ./roles { Role }
 
 // A form shows the message that follows each `where`.
@@ -29,8 +31,19 @@ pub MachineIndexes is store.Indexes<Text, Machine> {
 
 pub type Note = Text where it.char_count() <= 200, "Keep the note to 200 characters."
 
-// One stretch of time for which the generator was on.
-pub data Run { span: Span, fuel_cost: Amount, idling_percent: Percent, note: Note }
+// A run's final charges, and the wattages that they came from, by machine id.
+pub data Settlement { bill: Bill, wattages: Map<Text, Watts>, settled_by: Text, settled_at: Moment }
+
+// One stretch of time for which the generator was on. It's open until it has a settlement.
+pub data Run {
+  span: Span,
+  fuel_cost: Amount,
+  idling_percent: Percent,
+  note: Note,
+  settlement: Settlement? = none,
+} where settlement is none or settlement?.bill.total() == some(Int(fuel_cost))
+
+pub fn Run.is_settled(self) -> Bool { @settlement is not none }
 
 pub data RunIndexes { start: store.Index<Int> }
 
@@ -91,6 +104,10 @@ pub fn State.runs_during(self, span: Span) -> List<(Text, Run)> {
 // Returns a run that's in the way of giving the run `id` this span.
 pub fn State.clashing_run(self, id: Str, span: Span) -> Run? {
   @runs_during(span).first_where(((other_id, _)) => other_id != id)?.1
+}
+
+pub fn State.settled_run_during(self, span: Span) -> Run? {
+  @runs_during(span).first_where(((_, run)) => run.is_settled())?.1
 }
 
 // Returns the entries that share a minute with `span`, with their ids, earliest first.

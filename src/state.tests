@@ -21,7 +21,22 @@ fn sample_state() -> State {
   sample.machines.insert("lathe", Machine { name: "Lathe", watts: 1_500 })
   sample.runs.insert("open", run_from(100, 200))
   sample.entries.insert("ada's", on_lathe("ada", 100, 150))
+  sample.entries.insert("locked", on_lathe("ada", 590, 610))
+  sample.runs.insert("settled", settled(sample, run_from(500, 600)))
   sample
+}
+
+fn settled(db: State, run: Run) -> Run {
+  bill = billing.bill_from_entries(db, run)
+  Run {
+    ..run,
+    settlement: Settlement {
+      bill,
+      wattages: Map(),
+      settled_by: "steward",
+      settled_at: Moment.epoch(),
+    },
+  }
 }
 
 // Returns whether the rules let this user make the edit. Only "steward" has that rank.
@@ -98,4 +113,27 @@ test "an entry's member and machine exist" {
   expect not is_allowed("steward", db => db.entries.put("new", Entry { ..entry, machine_id: "x" }))
   expect not is_allowed("steward", db => db.names.remove("ada"))
   expect is_allowed("steward", db => db.names.remove("bayo"))
+}
+
+test "a settled run can only be reopened" {
+  expect is_allowed("steward", db => db.runs.put("settled", run_from(500, 600)))
+  expect not is_allowed("steward", db => db.runs.put("settled", run_from(500, 601)))
+  expect not is_allowed(
+    "steward",
+    db => db.runs.put("settled", settled(sample_state(), run_from(500, 601))),
+  )
+  expect not is_allowed("steward", db => db.runs.remove("settled"))
+}
+
+test "no entry changes in a settled run" {
+  expect not is_allowed(each("ada", "steward"), db => db.entries.remove("locked"))
+  expect not is_allowed("ada", db => db.entries.put("locked", on_lathe("ada", 600, 610)))
+  expect not is_allowed("ada", db => db.entries.put("new", on_lathe("ada", 490, 501)))
+  expect is_allowed("ada", db => db.entries.put("new", on_lathe("ada", 490, 500)))
+}
+
+test "a run is settled with the charges that its entries give" {
+  run = run_from(100, 200)
+  expect is_allowed("steward", db => db.runs.put("open", settled(sample_state(), run)))
+  expect not is_allowed("steward", db => db.runs.put("open", settled(State {}, run)))
 }

@@ -1,0 +1,84 @@
+import calls { Edit }
+import tasks
+import server/scenarios { TestClient }
+import ./entries { EntryDetails, log_time, own_entry, saturday }
+import ./machines { MachineDetails }
+import ./main { play }
+import ./reports { RunReport, Workshop, workshop }
+
+fn report_of(shop: Workshop) -> RunReport { shop.steward.send(Server.reports.of_run(shop.run)) }
+
+pub fn settle_run(steward: TestClient, id: Str) {
+  steward.send(Server.settling.settle(id, Seen.of(steward.send(Server.reports.of_run(id)).bill)))
+}
+
+pub fn settled_at(steward: TestClient, id: Str) -> Seen<Moment> {
+  Seen.of(steward.send(Server.reports.of_run(id)).settled?.at else panic("it isn't settled"))
+}
+
+test "a settled run and its entries can't be changed until it's reopened" with scenarios {
+  play(() => {
+    shop = workshop()
+    settle_run(shop.steward, shop.run)
+    report = report_of(shop)
+    (id, entry) = (report.entries[0].id, report.entries[0].details)
+    moved_out = Edit.of(entry, EntryDetails { ..entry, times: saturday("07:00", "08:00") })
+    locked = "The run of Sat 27 Feb 2027, 10:00–14:00 is settled. A steward has to reopen it first."
+    for caller in [copy shop.ada, copy shop.steward] {
+      expect caller.send(Server.entries.remove(id, Seen.of(entry))) fails e and e.message == locked
+      expect caller.send(Server.entries.update(id, moved_out)) fails e and e.message == locked
+      expect log_time(caller, shop.drill, saturday("13:59", "15:00")) fails e
+        and e.message == locked
+    }
+
+    correcting = Server.runs.update(shop.run, Edit.of(report.details, report.details))
+    deleting = Server.runs.delete(shop.run, Seen.of(report.details))
+    expect shop.steward.send(correcting) fails e and e.message.contains("has been settled")
+    expect shop.steward.send(deleting) fails e and e.message.contains("has been settled")
+    _ = log_time(shop.ada, shop.drill, saturday("14:00", "15:00"))
+
+    reopening = Server.settling.reopen(shop.run, settled_at(shop.steward, shop.run))
+    expect shop.ada.send(reopening) fails e and e.kind is :forbidden
+    shop.steward.send(reopening)
+    _ = shop.ada.send(Server.entries.update(id, moved_out))
+    expect settle_run(shop.ada, shop.run) fails e and e.kind is :forbidden
+    settle_run(shop.steward, shop.run)
+    expect shop.steward.send(reopening) fails e and e.code == "changed_elsewhere"
+  })
+}
+
+test "a corrected wattage changes an open run, and not a settled one" with scenarios {
+  play(() => {
+    shop = workshop()
+    settle_run(shop.steward, shop.run)
+    as_settled = report_of(shop)
+    listed = MachineDetails { name: "Lathe", watts: 1_500 }
+    _ = shop.steward.send(Server.machines.update(shop.lathe, Edit.of(listed, MachineDetails {
+      ..listed,
+      watts: 500,
+    })))
+
+    expect report_of(shop) == as_settled
+
+    shop.steward.send(Server.settling.reopen(shop.run, settled_at(shop.steward, shop.run)))
+    expect report_of(shop).bill.charges.map(charge => Int(charge.load)) == [3_600, 3_600]
+  })
+}
+
+test "when an entry races a settlement, just one of them is saved" with scenarios {
+  play(() => {
+    shop = workshop()
+    settling = Server.settling.settle(shop.run, Seen.of(report_of(shop).bill))
+    logging = Server.entries.log(own_entry(shop.ada, shop.lathe, saturday("13:00", "14:00")))
+    simulate(only: [], () => {
+      replies = tasks.map_index(2, i => {
+        if i == 0 { shop.steward.post_call(settling) } else { shop.ada.post_call(logging) }
+      })
+
+      expect replies.count(reply => reply.status() == 200) == 1
+    })
+
+    report = report_of(shop)
+    expect report.entries.size == if report.settled is none { 4 } else { 3 }
+  })
+}
