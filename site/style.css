@@ -47,6 +47,12 @@ tr:has(.payer-everyone) { --row-background: var(--muted); font-weight: 600 }
 .split-bar { display: flex; gap: 1px; width: 100%; min-width: 8rem; height: 0.65rem; overflow: hidden; border-radius: 3px }
 .legend { display: flex; flex-wrap: wrap; gap: 0.25rem 1.25rem; padding: 0; list-style: none; color: var(--muted-foreground); font-size: 0.9em }
 
+/* Whether a run is open */
+.run-status { display: flex; flex-wrap: wrap; align-items: center; gap: 0.5rem 0.75rem; padding: 0.6rem 0.9rem; border-radius: var(--radius); background: var(--secondary) }
+.run-status.settled { background: var(--success-soft) }
+.run-status p { flex: 1 1 14rem; max-width: none; margin: 0 }
+.run-status button { background: var(--card); box-shadow: 0 0 0 1px var(--border) }
+
 /* The timeline */
 .timeline { display: grid; gap: 0.55rem; print-color-adjust: exact }
 .lane { display: grid; grid-template-columns: 10rem minmax(0, 1fr); align-items: center; gap: 0.2rem 1rem }

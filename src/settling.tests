@@ -1,10 +1,13 @@
 import calls { Edit }
 import tasks
-import server/scenarios { TestClient }
+import test_tabs { css }
+import server/scenarios { TestClient, becomes_true }
 import ./entries { EntryDetails, log_time, own_entry, saturday }
+import ./logbook { column }
 import ./machines { MachineDetails }
 import ./main { play }
 import ./reports { RunReport, Workshop, workshop }
+import ./runs { record_run }
 
 fn report_of(shop: Workshop) -> RunReport { shop.steward.send(Server.reports.of_run(shop.run)) }
 
@@ -80,5 +83,59 @@ test "when an entry races a settlement, just one of them is saved" with scenario
 
     report = report_of(shop)
     expect report.entries.size == if report.settled is none { 4 } else { 3 }
+  })
+}
+
+// ## Through the page
+
+test "a steward settles a run, and a member's buttons go until it's reopened"
+    with scenarios, test_tabs {
+  play(() => {
+    shop = workshop()
+    (office, adas) =
+      (shop.steward.open_tab("/runs/{shop.run}"), shop.ada.open_tab("/runs/{shop.run}"))
+    expect adas.is_visible("Log machine time") and not adas.is_visible("Settle the run")
+    office.click("Settle the run")
+    expect office.has_text(css("dialog"), "Members will owe ₦10,799 between them")
+    office.click("Settle")
+    expect becomes_true(
+      15s,
+      () => adas.is_visible("Settled. Admin made these charges final on Mon 1 Mar 2027."),
+    )
+    expect adas.count(css(".row-buttons")) == 0
+    expect not adas.is_visible("Log machine time") and not adas.is_visible("Reopen the run")
+
+    adas.click("Runs")
+    expect column(adas, ".runs", 6) == ["Settled"]
+    office.click("Reopen the run")
+    office.click("Reopen")
+    expect becomes_true(15s, () => column(adas, ".runs", 6) == ["Open"])
+  })
+}
+
+test "Settle is stopped if an entry arrives while the steward is confirming"
+    with scenarios, test_tabs {
+  play(() => {
+    shop = workshop()
+    office = shop.steward.open_tab("/runs/{shop.run}")
+    office.click("Settle the run")
+    _ = log_time(shop.ada, shop.lathe, saturday("13:00", "14:00"))
+    office.click("Settle")
+    expect office.has_text(css("body"), "changed") and report_of(shop).settled is none
+  })
+}
+
+test "a run that's under half claimed carries a warning" with scenarios, test_tabs {
+  play(() => {
+    shop = workshop()
+    run = record_run(shop.steward, saturday("18:00", "20:00"), 6_000)
+    _ = log_time(shop.ada, shop.drill, saturday("18:00", "18:30"))
+    tab = shop.steward.open_tab("/runs/{run}")
+    expect tab.has_text(
+      css(".alert"),
+      "Only 30 min of this run is claimed, so all ₦3,600 of its load falls on 250 Wh of work.",
+    )
+    _ = log_time(shop.bayo, shop.drill, saturday("18:30", "19:00"))
+    expect becomes_true(15s, () => tab.count(css(".alert")) == 0)
   })
 }

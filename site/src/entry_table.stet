@@ -82,7 +82,9 @@ view EntryButtons(entry: ShownEntry, on.correct) {
     }
   }
 
-  if entry.may_change {
+  if entry.is_settled {
+    <span class="muted">"Settled"</span>
+  } else if entry.may_change {
     <div class="row-buttons">
       <button class="ghost icon" aria-label="Correct {@label}" on.click={on.correct()}>
         <Icon name={icons.pencil}/>

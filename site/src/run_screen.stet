@@ -9,6 +9,7 @@ import ./entry_forms { NewEntry }
 import ./entry_table { EntryTable, generator_column, machine_column, member_column, time_column }
 import ./layout { Shell }
 import ./run_forms { RunMenu }
+import ./run_status { RunStatus }
 import ./timeline { Timeline }
 
 view RunScreen(id: Text) at "/runs/{id}" in Shell {
@@ -26,13 +27,16 @@ view RunScreen(id: Text) at "/runs/{id}" in Shell {
         if not @report.details.note.is_blank() { " " <q>{@report.details.note}</q> }
       </p>
     </hgroup>
-    <div class="row">
-      <button class="primary" on.click={@is_logging = true}>
-        <Icon name={icons.plus}/>"Log machine time"
-      </button>
-      if @is_steward { <RunMenu report={@report}/> }
-    </div>
+    if @report.settled is none {
+      <div class="row">
+        <button class="primary" on.click={@is_logging = true}>
+          <Icon name={icons.plus}/>"Log machine time"
+        </button>
+        if @is_steward { <RunMenu report={@report}/> }
+      </div>
+    }
   </header>
+  <RunStatus report={@report} is_steward={@is_steward}/>
   <RunFigures report={@report}/>
   <section><h2>"Minute by minute"</h2><Timeline report={@report}/></section>
   <section>

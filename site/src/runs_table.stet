@@ -12,10 +12,11 @@ RunRow is fields.Fields
 
 const columns = [
   data_table.column("when", "Run", has_data: false),
-  data_table.column("length", "Length", has_data: false),
+  data_table.column("length", "Length", cell_class: "wide-only", has_data: false),
   data_table.column("split", "Split", has_data: false),
   data_table.column("run.fuel_cost", "Fuel", cell_class: "card-top"),
   data_table.column("run.my_share", "Your share"),
+  data_table.column("run.is_settled", "Status"),
 ]
 
 pub view RunsTable(runs: List<RunSummary>, empty: Str) {
@@ -41,6 +42,11 @@ view RunCell(run: RunSummary, field: Str) {
     "length" => "{length_text(run.span.minutes())}"
     "split" => <SplitBar run={run}/>
     "run.fuel_cost" => "{naira(run.fuel_cost)}"
+    "run.is_settled" => if run.is_settled {
+      <span class="status success">"Settled"</span>
+    } else {
+      <span class="status warning">"Open"</span>
+    }
     else => if run.my_share is some(share) { <strong>"{naira(share)}"</strong> } else { "–" }
   }
 }

@@ -1,0 +1,75 @@
+// Says whether a run's charges are final, and lets a steward settle it or reopen it.
+import calls
+import icons { Icon }
+import widgets/dialog
+import ../../share/clock { length_text }
+import ../../share/units { energy, naira }
+import ../../src/reports { RunReport, Settled }
+import ../../src/settling
+
+pub view RunStatus(report: RunReport, is_steward: Bool) {
+  if report.settled is some(settled) {
+    <SettledNotice id={report.id} settled={settled} is_steward={is_steward}/>
+  } else {
+    <OpenNotice report={report} is_steward={is_steward}/>
+    <ThinUseWarning report={report}/>
+  }
+}
+
+view OpenNotice(report: RunReport, is_steward: Bool) {
+  live decision = calls.deciding_on(report.bill)
+
+  fn settle() {
+    owed = report.bill.total() - report.bill.makerspace_total()
+    detail =
+      "Members will owe {naira(owed)} between them, and nobody can log time in it after that."
+    if await dialog.confirm("Settle this run?", detail: detail, accept: "Settle") {
+      await Server.settling.settle(report.id, @decision.seen)
+    }
+  }
+
+  <div class="run-status">
+    <Icon name={icons.lock_open}/>
+    <p>
+      <strong>"Open. "</strong>
+      "The shares change as people log their time, and nothing is owed yet."
+    </p>
+    if is_steward {
+      <button on.click={await settle()}>"Settle the run"</button>
+    }
+  </div>
+}
+
+view SettledNotice(id: Text, settled: Settled, is_steward: Bool) {
+  live decision = calls.deciding_on(settled.at)
+
+  fn reopen() {
+    detail = "Its charges come off everyone's balance until it's settled again, at the wattages listed then."
+    if await dialog.confirm("Reopen this run?", detail: detail, accept: "Reopen") {
+      await Server.settling.reopen(id, @decision.seen)
+    }
+  }
+
+  <div class="run-status settled">
+    <Icon name={icons.lock}/>
+    <p>
+      <strong>"Settled. "</strong>
+      "{settled.by} made these charges final on {clock.day_text(clock.minute_of(settled.at))}."
+    </p>
+    if is_steward {
+      <button on.click={await reopen()}>"Reopen the run"</button>
+    }
+  </div>
+}
+
+// The load portion is shared in full however little was logged, which can be hard on those who did.
+view ThinUseWarning(report: RunReport) {
+  live bill = report.bill
+  live claimed = report.span.minutes() - @bill.unclaimed_minutes
+
+  if @bill.members_load() > 0 and @claimed < @bill.unclaimed_minutes {
+    <p class="alert warning">
+      "Only {length_text(@claimed)} of this run is claimed, so all {naira(@bill.load())} of its load falls on {energy(@bill.watt_minutes())} of work. Entries may be missing, or its idling portion may be too low."
+    </p>
+  }
+}
