@@ -1,11 +1,16 @@
-// Who may do what. An export that's only for stewards takes `Staff`, and every other test of who
-// the user is goes here.
+// Who may do what. An export that's only for stewards takes `Staff`, or calls `check_steward` if it
+// needs the `User`. Every other test of who the user is goes here.
 import calls
 import server/backend { User }
+import server/private_rows { Private }
 import ./roles { Role }
-import ./state { Entry, State }
+import ./state { Entry, Payment, State }
 
 pub fn is_steward(user: User) -> Bool { user.role >= Role.steward.rank() }
+
+pub fn check_steward(user: User) {
+  if not is_steward(user) { fail calls.forbidden("Only a steward can do that.") }
+}
 
 pub fn may_act_for(user: User, member_id: Str) -> Bool { user.id == member_id or is_steward(user) }
 
@@ -19,4 +24,23 @@ pub fn entry_to_change(db: State, user: User, id: Str) -> Entry {
   entry = db.entries.get(id) else fail calls.not_found("That entry has been removed.")
   check_may_log_for(user, entry.member_id)
   entry
+}
+
+pub fn check_may_see_balance(user: User, member_id: Str) {
+  if not may_act_for(user, member_id) {
+    fail calls.forbidden("Only a steward can see someone else's balance.")
+  }
+}
+
+pub fn read_payment(user: User, stored: Private<Payment>) -> Payment? {
+  claim (result is not none) == (stored.owner == user.id or user.role >= Role.steward.rank())
+
+  if not may_act_for(user, stored.owner) { return none }
+  stored.read(private_rows.read_as(stored.owner))
+}
+
+// Returns the member's payments that this user may see, with their ids, oldest first.
+pub fn payments_of(db: State, user: User, member_id: Str) -> List<(Text, Payment)> {
+  rows = db.payments.all_with_key(it => it.member, member_id).to_list()
+  rows.filter_map(((id, stored)) => (copy id, try read_payment(user, stored)))
 }

@@ -4,9 +4,11 @@ import server/scenarios { TestClient, anonymous }
 import server/two_worlds
 import ../share/clock { times }
 import ./account { joined, signed_in }
+import ./balances { account_of }
 import ./entries { own_entry }
 import ./machines { add_machine }
 import ./main { play }
+import ./payments
 import ./people { invited }
 import ./runs { record_run }
 
@@ -40,10 +42,22 @@ test "only staff can tell what a member's email address is" with scenarios {
   })
 }
 
+test "a member can't tell what another has paid, or whether they have" with scenarios {
+  set_time_limit(5m)
+  two_worlds.run(play, worlds => {
+    (admin, (_, ada_id), bayo) = (signed_in("admin"), invited("ada"), joined("bayo"))
+    _ = worlds.secretly(
+      owner: admin,
+      outsiders: [bayo, anonymous()],
+      () => admin.post_call(Server.payments.record(ada_id, 4_000, "Cash")),
+    )
+  })
+}
+
 // List what a lower role may use after `except`, so that a route that's added later is refused too.
 const only_for_stewards = """
-  /_calls/people/* /_calls/machines/* /_calls/runs/* /_calls/settling/*
-  except /_calls/machines/list
+  /_calls/people/* /_calls/machines/* /_calls/runs/* /_calls/settling/* /_calls/payments/*
+  /_calls/balances/everyone except /_calls/machines/list
   """
 
 const only_for_admins = """
@@ -60,6 +74,7 @@ fn set_up_users(name: Str) -> Customer {
     (invited("clerk-{name}", :steward), invited("left-{name}", :steward))
   day = if name == access_test.names[0] { "2027-02-10" } else { "2027-02-11" }
   use_the_log(user, add_machine(admin, "lathe-{name}", 1_500), day)
+  _ = admin.send(Server.payments.record(account_of(user).member_id, 700, "Cash from {name}"))
   _ = record_run(admin, times(day, "10:00", "12:00"), 5_000)
   Customer {
     people: [user],

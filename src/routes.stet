@@ -3,9 +3,11 @@ import server/backend
 import server/http
 import ./account
 import ./account_mail
+import ./balances
 import ./entries
 import ./logbook
 import ./machines
+import ./payments
 import ./people
 import ./reports
 import ./reset
@@ -23,9 +25,11 @@ pub fn config() -> http.Config {
 // A file's add_routes serves its queries and mutations.
 pub fn add(edit router: backend.Router) {
   account.add_routes(edit router)
+  balances.add_routes(edit router)
   entries.add_routes(edit router)
   logbook.add_routes(edit router)
   machines.add_routes(edit router)
+  payments.add_routes(edit router)
   people.add_routes(edit router)
   reports.add_routes(edit router)
   reset.add_routes(edit router)

@@ -9,7 +9,7 @@ pub State is saved_state.Stored {
   // This runs after every change, whichever mutation or job made it. If a rule is broken, nothing
   // is saved.
   fn rules(before: State, after: State, edit tx: saved_state.Tx) {
-    State { names, machines, runs, entries } = after
+    State { names, machines, runs, entries, payments } = after
     is_steward = tx.role >= Role.steward.rank()
 
     only_own_name = names.all_changes(before.names, (member_id, _, _) => member_id == tx.user_id)
@@ -56,6 +56,18 @@ pub State is saved_state.Stored {
 
     tx.guard_rule("a run is settled with the charges that its entries give", settled_as_split)
 
+    payments_by_steward = payments.all_changes(before.payments, (_, _, _) => is_steward)
+    tx.guard_rule("only a steward records or voids a payment", payments_by_steward)
+
+    payments_stay = payments.all_changes(before.payments, (_, old_row, new_row) => {
+      stored = old_row else return true
+      payment = stored.read(private_rows.read_as(stored.owner)) else return false
+      payment.voided_by is none
+        and new_row == Private(stored.owner, Payment { ..payment, voided_by: tx.user_id })
+    })
+
+    tx.guard_rule("a payment can only be voided", payments_stay)
+
     now = clock.minute_of(tx.now)
     runs_have_ended = runs.all_new_values(before.runs, run => run.span.end, end => end <= now)
     entries_have_ended =
@@ -85,6 +97,10 @@ pub State is saved_state.Stored {
       ((member_id, machine_id)) => after.names.has(member_id) and after.machines.has(machine_id),
     )
     checks.guard_rule("an entry's member and machine exist", references_exist)
+
+    payers_exist =
+      after.payments.all_new_values(before.payments, row => row.owner, id => after.names.has(id))
+    checks.guard_rule("a payment's member exists", payers_exist)
 
     names_stay = after.names.all_changes(before.names, (id, _, name) => {
       name is not none or not after.has_records_of(id)

@@ -4,6 +4,7 @@ part rules
 import time
 import unicode
 import server/members
+import server/private_rows { Private }
 import server/saved_state
 import server/store
 import ../share/bill { Bill }
@@ -63,12 +64,29 @@ pub EntryIndexes is store.Indexes<Text, Entry> {
   }
 }
 
+// Money that a member has handed over. It no longer counts once it's voided.
+pub data Payment {
+  amount: Amount,
+  note: Note,
+  recorded_by: Text,
+  recorded_at: Moment,
+  voided_by: Text? = none,
+}
+
+pub data PaymentIndexes { member: store.Index<Text> }
+
+pub PaymentIndexes is store.Indexes<Text, Private<Payment>> {
+  fn add_keys(edit self, _id: Text, payment: Private<Payment>) { @member.add(payment.owner) }
+}
+
+// Each table is by id. Every member may see every row, apart from the payments.
 pub type State {
-  // By user id. Show these to others, and not email addresses.
+  // Show these to others, and not email addresses.
   pub names: store.Table<Text, UserName> = store.Table(),
   pub machines: store.Table<Text, Machine, store.InMemory, MachineIndexes> = store.Table(),
   pub runs: store.Table<Text, Run, store.InMemory, RunIndexes> = store.Table(),
   pub entries: store.Table<Text, Entry, store.InMemory, EntryIndexes> = store.Table(),
+  pub payments: store.Table<Text, Private<Payment>, store.InMemory, PaymentIndexes> = store.Table(),
 }
 
 pub State is store.Tables
@@ -126,6 +144,7 @@ pub fn State.clashing_entry(self, id: Str, entry: Entry) -> Entry? {
 
 pub fn State.has_records_of(self, member_id: Str) -> Bool {
   @entries.count_by(it => it.member, member_id) > 0
+    or @payments.count_by(it => it.member, member_id) > 0
 }
 
 pub fn State.machine(self, id: Str) -> Machine {

@@ -23,7 +23,18 @@ fn sample_state() -> State {
   sample.entries.insert("ada's", on_lathe("ada", 100, 150))
   sample.entries.insert("locked", on_lathe("ada", 590, 610))
   sample.runs.insert("settled", settled(sample, run_from(500, 600)))
+  sample.payments.insert("cash", paid_by("ada", 500))
   sample
+}
+
+fn paid_by(member_id: Str, amount: Amount, voided_by: Text? = none) -> Private<Payment> {
+  Private(member_id, Payment {
+    amount,
+    note: "",
+    recorded_by: "steward",
+    recorded_at: Moment.epoch(),
+    voided_by,
+  })
 }
 
 fn settled(db: State, run: Run) -> Run {
@@ -136,4 +147,25 @@ test "a run is settled with the charges that its entries give" {
   run = run_from(100, 200)
   expect is_allowed("steward", db => db.runs.put("open", settled(sample_state(), run)))
   expect not is_allowed("steward", db => db.runs.put("open", settled(State {}, run)))
+}
+
+test "only a steward records or voids a payment" {
+  expect is_allowed("steward", db => db.payments.put("new", paid_by("ada", 900)))
+  expect not is_allowed("ada", db => db.payments.put("new", paid_by("ada", 900)))
+  expect not is_allowed("ada", db => db.payments.put("cash", paid_by("ada", 500, voided_by: "ada")))
+}
+
+test "a payment can only be voided" {
+  expect is_allowed(
+    "steward",
+    db => db.payments.put("cash", paid_by("ada", 500, voided_by: "steward")),
+  )
+  changed =
+    each(paid_by("ada", 900), paid_by("bayo", 500), paid_by("ada", 900, voided_by: "steward"))
+  expect not is_allowed("steward", db => db.payments.put("cash", changed))
+  expect not is_allowed("steward", db => db.payments.remove("cash"))
+}
+
+test "a payment's member exists" {
+  expect not is_allowed("steward", db => db.payments.put("new", paid_by("nobody", 900)))
 }

@@ -1,0 +1,60 @@
+import server/scenarios { TestClient, kill, start }
+import ./entries { saturday }
+import ./main { play }
+import ./payments
+import ./reports { workshop }
+import ./runs { record_run }
+import ./settling { settle_run, settled_at }
+
+pub fn account_of(member: TestClient) -> Account {
+  member.send(Server.balances.statement(none)).account
+}
+
+test "a balance is the settled charges, less the payments that stand" with scenarios {
+  play(() => {
+    shop = workshop()
+    bayo_id = account_of(shop.bayo).member_id
+    _ = record_run(shop.steward, saturday("15:00", "16:00"), 3_000)
+    expect account_of(shop.bayo).owed == 0
+
+    settle_run(shop.steward, shop.run)
+    _ = shop.steward.send(Server.payments.record(bayo_id, 4_000, "Cash"))
+    mistake = shop.steward.send(Server.payments.record(bayo_id, 900, ""))
+    expect account_of(shop.bayo).owed == -743
+    for _ in 0..2 { shop.steward.send(Server.payments.void(mistake)) }
+    kill()
+    start([])
+    lines = shop.bayo.send(Server.balances.statement(none)).lines
+    expect lines.map(line => (line.change, line.balance))
+      == [(0, 157), (-4_000, 157), (4_157, 4_157)]
+    expect account_of(shop.ada).owed == 6_642
+
+    shop.steward.send(Server.settling.reopen(shop.run, settled_at(shop.steward, shop.run)))
+    expect account_of(shop.bayo).owed == -4_000
+  })
+}
+
+test "a member can't record or void a payment, or see another's balance" with scenarios {
+  play(() => {
+    shop = workshop()
+    ada_id = account_of(shop.ada).member_id
+    id = shop.steward.send(Server.payments.record(ada_id, 500, ""))
+    expect shop.ada.send(Server.payments.record(ada_id, 500, "")) fails e and e.kind is :forbidden
+    expect shop.ada.send(Server.payments.void(id)) fails e and e.kind is :forbidden
+    expect shop.ada.send(Server.balances.everyone()) fails e and e.kind is :forbidden
+    expect shop.bayo.send(Server.balances.statement(ada_id)) fails e and e.kind is :forbidden
+    expect shop.steward.send(Server.payments.record("nobody", 500, "")) fails e
+      and e.kind is :not_found
+  })
+}
+
+test "a payment is recorded once, even if the server crashes or its disk fails" with scenarios {
+  play(() => {
+    shop = workshop()
+    paying = Server.payments.record(account_of(shop.ada).member_id, 500, "")
+    same_call = shop.steward.with_header("idempotency-key", "first-try")
+    _ = simulate(() => same_call.post_call(paying))
+    _ = same_call.send(paying)
+    expect account_of(shop.ada).paid == 500
+  })
+}

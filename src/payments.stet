@@ -1,0 +1,36 @@
+// A steward records what members have paid.
+import calls
+import server/backend { Staff, Tx, User }
+import server/private_rows { Private }
+import ../share/units { Amount }
+import ./access
+import ./state { Note, Payment, State }
+
+export mutation record(
+  _: Staff,
+  edit db: State,
+  edit tx: Tx,
+  member_id: Text,
+  amount: Amount,
+  note: Note,
+) -> Text {
+  if not db.names.has(member_id) { fail calls.not_found("There's no such member.") }
+  id = tx.new_id()
+  db.payments.insert(id, Private(member_id, Payment {
+    amount,
+    note,
+    recorded_by: tx.user_id,
+    recorded_at: tx.now,
+  }))
+
+  id
+}
+
+// A payment is never edited, so a screen that's out of date can't have shown a different one.
+export mutation void(user: User, edit db: State, id: Text) {
+  access.check_steward(user)
+  stored = db.payments.get(id) else fail calls.not_found("There's no such payment.")
+  payment = access.read_payment(user, stored) else panic("a steward reads every payment")
+  if payment.voided_by is not none { return }
+  db.payments.put(id, Private(stored.owner, Payment { ..payment, voided_by: user.id }))
+}
