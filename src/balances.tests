@@ -1,5 +1,7 @@
+import test_tabs { css }
 import server/scenarios { TestClient, kill, start }
 import ./entries { saturday }
+import ./logbook { column }
 import ./main { play }
 import ./payments
 import ./reports { workshop }
@@ -56,5 +58,38 @@ test "a payment is recorded once, even if the server crashes or its disk fails" 
     _ = simulate(() => same_call.post_call(paying))
     _ = same_call.send(paying)
     expect account_of(shop.ada).paid == 500
+  })
+}
+
+test "a steward sees who owes what, records a payment and voids it" with scenarios, test_tabs {
+  play(() => {
+    shop = workshop()
+    settle_run(shop.steward, shop.run)
+    _ = shop.steward.send(Server.payments.record(account_of(shop.ada).member_id, 7_000, ""))
+    tab = shop.steward.open_tab("/balances")
+    expect tab.texts(css(".stats dd")) == ["₦4,157", "From 1 member", "₦7,000", "₦358"]
+    expect tab.texts(css(".row-link")) == ["Bayo", "Admin", "Ada"]
+    expect column(tab, ".balances", 2) == ["₦4,157", "₦0", "₦6,642"]
+    expect column(tab, ".balances", 3) == ["₦0", "₦0", "₦7,000"]
+    expect column(tab, ".balances", 4) == ["₦4,157", "₦0", "₦358 credit"]
+
+    tab.click("Bayo")
+    tab.click("Record a payment")
+    expect tab.value("Amount (₦)") == "4157"
+    tab.type("Amount (₦)", "0")
+    tab.click("Record")
+    expect tab.is_visible("Enter whole naira, from 1 to 10,000,000.")
+    tab.type("Amount (₦)", "3000")
+    tab.click("Record")
+    expect tab.texts(css(".stats dd")) == ["₦1,157", "₦4,157", "₦3,000"]
+    expect column(tab, ".statement", 2) == ["Mon 1 Mar 2027", "Sat 27 Feb 2027"]
+    expect column(tab, ".statement", 3) == ["−₦3,000", "₦4,157"]
+    expect column(tab, ".statement", 4) == ["₦1,157", "₦4,157"]
+
+    tab.click("Void the payment of ₦3,000")
+    tab.click("Void")
+    expect column(tab, ".statement", 1) == ["Payment of ₦3,000 Voided by Admin", "Run, 10:00–14:00"]
+    expect column(tab, ".statement", 4) == ["₦4,157", "₦4,157"]
+    expect shop.bayo.open_tab("/balances").is_visible("Only a steward can do that.")
   })
 }

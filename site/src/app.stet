@@ -4,6 +4,7 @@ import calls { CallError }
 import site
 import ./layout { Layout }
 import ./account_screen
+import ./balances_screens
 import ./log_screen
 import ./machines_screen
 import ./people_screen

@@ -46,6 +46,9 @@ pub view Shell(children: view()) in Layout {
         </a>
         <a href="/" aria-current={current_if("")}><Icon name={icons.drill}/>"Machines"</a>
         if @is_steward {
+          <a href="/balances" aria-current={current_if("balances")}>
+            <Icon name={icons.wallet}/>"Balances"
+          </a>
           <a href="/people" aria-current={current_if("people")}>
             <Icon name={icons.users}/>"People"
           </a>
