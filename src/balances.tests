@@ -1,5 +1,6 @@
 import test_tabs { css }
 import server/scenarios { TestClient, kill, start }
+import ./account { signed_in }
 import ./entries { saturday }
 import ./logbook { column }
 import ./main { play }
@@ -91,5 +92,31 @@ test "a steward sees who owes what, records a payment and voids it" with scenari
     expect column(tab, ".statement", 1) == ["Payment of ₦3,000 Voided by Admin", "Run, 10:00–14:00"]
     expect column(tab, ".statement", 4) == ["₦4,157", "₦4,157"]
     expect shop.bayo.open_tab("/balances").is_visible("Only a steward can do that.")
+  })
+}
+
+test "the first screen keeps what's owed apart from what's still open" with scenarios, test_tabs {
+  play(() => {
+    shop = workshop()
+    _ = record_run(shop.steward, saturday("15:00", "17:00"), 3_000)
+    _ = record_run(shop.steward, saturday("20:00", "21:00"), 1_000)
+    settle_run(shop.steward, shop.run)
+    _ = shop.steward.send(Server.payments.record(account_of(shop.bayo).member_id, 5_000, "Cash"))
+    tab = shop.bayo.open_tab("/")
+    expect tab.texts(css(".stats dt"))
+      == ["In credit", "Charged so far", "Paid so far", "In open runs"]
+    expect tab.texts(css(".stats dt + dd")) == ["₦843", "₦4,157", "₦5,000", "₦2,400"]
+    expect column(tab, ".runs", 5) == ["–", "₦2,400"]
+    expect column(tab, ".statement", 1) == ["Payment: Cash Recorded by Admin", "Run, 10:00–14:00"]
+  })
+}
+
+test "a new makerspace tells its steward how to begin" with scenarios, test_tabs {
+  play(() => {
+    tab = signed_in("admin").open_tab("/")
+    expect tab.texts(css(".stats dt + dd")) == ["₦0", "₦0", "₦0", "₦0"]
+    expect tab.is_visible("No runs are waiting to be settled.")
+    tab.click("List the machines")
+    expect tab.is_visible("Add a machine")
   })
 }

@@ -9,7 +9,7 @@ pub fn add_machine(steward: TestClient, name: MachineName, watts: Watts) -> Text
 
 test "a steward lists machines, corrects one and retires another" with scenarios, test_tabs {
   play(() => {
-    tab = signed_in("admin").open_tab("/")
+    tab = signed_in("admin").open_tab("/machines")
     expect tab.is_visible("The steward hasn't listed any machines yet.")
     for (name, watts) in [("Welder", "3000"), ("Drill", "500"), ("lathe", "15000")] {
       tab.click("Add a machine")
@@ -33,7 +33,7 @@ test "a machine needs a name of its own and a real wattage" with scenarios, test
   play(() => {
     steward = signed_in("admin")
     _ = add_machine(steward, "Lathe", 1_500)
-    tab = steward.open_tab("/")
+    tab = steward.open_tab("/machines")
     tab.click("Add a machine")
     tab.type("Name", " LATHE")
     tab.type("Power in watts", "0")
@@ -48,7 +48,7 @@ test "a machine needs a name of its own and a real wattage" with scenarios, test
 test "a member sees the machines, and can't change them" with scenarios, test_tabs {
   play(() => {
     (lathe, ada) = (add_machine(signed_in("admin"), "Lathe", 1_500), joined("Ada"))
-    tab = ada.open_tab("/")
+    tab = ada.open_tab("/machines")
     expect tab.is_visible("1,500 W")
     expect not tab.is_visible("Add a machine") and not tab.is_visible("Edit Lathe")
 

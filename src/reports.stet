@@ -71,7 +71,18 @@ export query of_month(user: User, db: State, now: Now, month: time.YearMonth?) -
   RunsMonth { month: shown_month, this_month, runs: summaries }
 }
 
-pub fn summarize(db: State, user: User, id: Str, run: Run) -> RunSummary {
+// The newest comes first.
+export query open_runs(user: User, db: State) -> List<RunSummary> {
+  var summaries = List<RunSummary>()
+  for row in db.runs.all_by(it => it.start).reversed() {
+    if row.read(run => run.is_settled()) { continue }
+    summaries.push(summarize(db, user, row.key(), row.value()))
+  }
+
+  summaries
+}
+
+fn summarize(db: State, user: User, id: Str, run: Run) -> RunSummary {
   bill = bill_for(db, run)
   RunSummary {
     id,

@@ -5,6 +5,7 @@ import site
 import ./layout { Layout }
 import ./account_screen
 import ./balances_screens
+import ./home_screen
 import ./log_screen
 import ./machines_screen
 import ./people_screen

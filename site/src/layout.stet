@@ -40,11 +40,14 @@ pub view Shell(children: view()) in Layout {
     <header>
       <a class="brand" href="/"><Icon name={icons.zap}/>"Who Ran the Generator"</a>
       <nav>
+        <a href="/" aria-current={current_if("")}><Icon name={icons.house}/>"Home"</a>
         <a href="/runs" aria-current={current_if("runs")}><Icon name={icons.fuel}/>"Runs"</a>
         <a href="/log" aria-current={current_if("log")}>
           <Icon name={icons.notebook_pen}/>"My log"
         </a>
-        <a href="/" aria-current={current_if("")}><Icon name={icons.drill}/>"Machines"</a>
+        <a href="/machines" aria-current={current_if("machines")}>
+          <Icon name={icons.drill}/>"Machines"
+        </a>
         if @is_steward {
           <a href="/balances" aria-current={current_if("balances")}>
             <Icon name={icons.wallet}/>"Balances"

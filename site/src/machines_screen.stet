@@ -18,7 +18,7 @@ fn row_for(machine: ListedMachine) -> MachineRow {
   MachineRow { id: machine.id, name, watts, is_retired }
 }
 
-view MachinesScreen() at "/" in Shell {
+view MachinesScreen() at "/machines" in Shell {
   live listed = await Server.machines.list()
   live is_steward = await Server.account.is_steward()
   live columns = [

@@ -1,0 +1,65 @@
+// The first screen: what this member owes, and the runs that still need everyone's entries.
+import icons { Icon }
+import ../../share/units { naira }
+import ../../src/account
+import ../../src/balances
+import ../../src/machines
+import ../../src/reports
+import ./entry_forms { NewEntry }
+import ./layout { Shell }
+import ./run_forms { NewRun }
+import ./runs_table { RunsTable }
+import ./statement { AccountFigures, StatementTable }
+
+view HomeScreen() at "/" in Shell {
+  live mine = await Server.balances.statement(none)
+  live open_runs = await Server.reports.open_runs()
+  live listed = await Server.machines.list()
+  live is_steward = await Server.account.is_steward()
+  var is_logging = false
+  var is_recording = false
+
+  <header>
+    <hgroup>
+      <h1>"Hello, {@mine.account.name}"</h1>
+      <p>"Log what you used and when, and you pay for your part of the fuel."</p>
+    </hgroup>
+    <div class="row">
+      <button class="primary" on.click={@is_logging = true}>
+        <Icon name={icons.plus}/>"Log machine time"
+      </button>
+      if @is_steward {
+        <button on.click={@is_recording = true}>"Record a run"</button>
+      }
+    </div>
+  </header>
+  if @is_steward and @listed.is_empty() { <FirstSteps/> }
+  <dl class="stats">
+    <AccountFigures account={@mine.account}/>
+    <div>
+      <dt>"In open runs"</dt>
+      <dd>"{naira(@open_runs.sum(run => run.my_share else 0))}"</dd>
+      <dd>"Not owed until they're settled"</dd>
+    </div>
+  </dl>
+  <section>
+    <h2>"Open runs"</h2>
+    <RunsTable runs={@open_runs} empty="No runs are waiting to be settled."/>
+  </section>
+  <section><h2>"Your statement"</h2><StatementTable lines={@mine.lines} may_void={false}/></section>
+  if @is_logging {
+    <NewEntry on.saved={@is_logging = false} on.close={@is_logging = false}/>
+  }
+  if @is_recording { <NewRun on.close={@is_recording = false}/> }
+}
+
+view FirstSteps() {
+  <div class="card stack">
+    <h2>"Getting started"</h2>
+    <ol>
+      <li><a href="/machines">"List the machines"</a>", each with its wattage."</li>
+      <li><a href="/people">"Invite the members"</a>", so that they can log their time."</li>
+      <li>"After a power cut, record the run. Settle it once everyone has logged."</li>
+    </ol>
+  </div>
+}
