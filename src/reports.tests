@@ -151,3 +151,15 @@ test "the timeline draws who shared each minute, and cuts entries at the run's e
     }
   })
 }
+
+test "the form warns of an entry that misses an overnight run by a day" with scenarios, test_tabs {
+  play(() => {
+    run = record_run(signed_in("admin"), saturday("23:00", "02:00"), 6_000)
+    tab = joined("Ada").open_tab("/runs/{run}")
+    tab.click("Log machine time")
+    tab.type("From", "01:00")
+    expect tab.is_visible("That's outside this run. Check the date.")
+    tab.type("Date", "2027-02-28")
+    expect not tab.is_visible("That's outside this run. Check the date.")
+  })
+}

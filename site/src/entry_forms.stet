@@ -1,7 +1,7 @@
 // The forms that log machine time and correct it.
 import editing { Draft }
 import widgets/toasts
-import ../../share/clock { Times }
+import ../../share/clock { Span }
 import ../../share/units
 import ../../src/entries { Choices, EntryDetails }
 import ../../src/logbook { ShownEntry }
@@ -9,8 +9,8 @@ import ../../src/machines { ListedMachine }
 import ./calendar { TimesFields }
 import ./layout { FormButtons, FormDialog }
 
-// `during` is a run's times, for the form to begin with.
-pub view NewEntry(during: Times? = none, on.saved, on.close) {
+// `during` is a run that the entry is meant for, whose times the form begins with.
+pub view NewEntry(during: Span? = none, on.saved, on.close) {
   live choices = Server.entries.choices()
   live listed = Server.machines.list()
 
@@ -30,14 +30,14 @@ pub view NewEntry(during: Times? = none, on.saved, on.close) {
 view NewEntryForm(
   choices: Choices,
   listed: List<ListedMachine>,
-  during: Times?,
+  during: Span?,
   on.saved,
   on.cancel,
 ) {
   var today = calendar.today()
   var draft = Draft<EntryDetails>.blank().preset((edit entry) => {
     entry.member_id.set(choices.my_id)
-    if during is some(times) { entry.times.set(times) } else { entry.times.date.set(@today) }
+    if during is some(run) { entry.times.set(run.times()) } else { entry.times.date.set(@today) }
   })
 
   <form
@@ -50,6 +50,12 @@ view NewEntryForm(
     }
   >
     <EntryFields entry={edit @draft} choices={choices} listed={listed}/>
+    // This is easy to do in a run that passes midnight, and the entry would then cost nothing.
+    if during is some(run)
+        and @draft.times.value()?.span() is some(span)
+        and not span.overlaps(run) {
+      <p class="alert warning">"That's outside this run. Check the date."</p>
+    }
     <FormButtons submit="Log it" on.cancel={on.cancel()}/>
   </form>
 }
