@@ -52,5 +52,6 @@
 - A corrected wattage applies to every open run. A settled run keeps the wattages it was settled with.
 - A machine is retired, and never deleted. It then takes no new entries, and its old ones still count.
 - A balance is the settled charges less the payments. Paying ahead leaves a credit.
-- No two machines, and no two people, can be given the same name.
+- No two machines have the same name. People can change their own, but not to someone else's, and
+  nobody is invited under a name that's taken.
 - An invitation can't be deleted once that person has an entry or a payment. Disable them instead.

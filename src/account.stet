@@ -1,5 +1,7 @@
 // Joining, signing in, and a user's own account.
-import calls
+import calls { Edit }
+import error
+import unicode
 import server/backend { Password, Session, User }
 import ../share/joining { anyone_may_join }
 import ./access
@@ -9,7 +11,35 @@ import ./state { database, State }
 
 pub type UserName = state.UserName
 
+pub data Profile { name: UserName }
+
 pub fn name_of(db: State, user_id: Str) -> Text { db.names.get(user_id) else "" }
+
+// Bills go by name, so two people with the same one could be taken for each other.
+pub fn set_name(edit db: State, user_id: Str, name: UserName) {
+  for (other_id, other_name) in db.names.all().to_list() {
+    if other_id != user_id and unicode.name_key(other_name) == unicode.name_key(name) {
+      fail calls.invalid(
+        "Someone here already has that name. Add a surname or an initial.",
+        field: "name",
+      )
+    }
+  }
+
+  db.names.put(user_id, name)
+}
+
+export mutation rename(user: User, edit db: State, change: Edit<Profile>) -> Profile {
+  profile = change.over(profile_of(db, user.id))
+  set_name(edit db, user.id, profile.name)
+  profile
+}
+
+fn profile_of(db: State, user_id: Str) -> Profile {
+  Profile { name: db.names.get(user_id) else panic("every account is saved with a name") }
+}
+
+export query my_profile(user: User, db: State) -> Profile { profile_of(db, user.id) }
 
 export query my_name(user: User, db: State) -> Text { name_of(db, user.id) }
 
@@ -32,7 +62,7 @@ export mutation join(
   if not anyone_may_join { fail calls.forbidden("You need an invitation to join.") }
   account_mail.check_can_send()
   backend.sign_up_with_code(edit session, email, password, code, database, (draft, user) => {
-    draft.state.names.insert(user.id, name)
+    set_name(edit draft.state, user.id, name) catch _ { fail error.conflict(code: "name_taken") }
   })
 }
 

@@ -1,12 +1,28 @@
 // A user's own account.
+import editing { Draft }
+import widgets/toasts
 import ../../src/account
 import ./layout { Field, Shell }
 
 view AccountScreen() at "/account" in Shell {
+  live profile = await Server.account.my_profile()
+  var draft = Draft.of(@profile)
   var is_changed = false
 
   <title>"Your account"</title>
   <h1>"Your account"</h1>
+  <form
+    class="card short-form"
+    edits={edit @draft}
+    key={0}
+    on.submit={
+      await Server.account.rename(form)
+      toasts.show("Your name has been changed.", kind: :success)
+    }
+  >
+    <Field label="Your name, as it appears on the bills" value={edit @draft.name} required/>
+    <button>"Change name"</button>
+  </form>
   <form
     class="card short-form"
     on.submit={
@@ -30,7 +46,7 @@ view AccountScreen() at "/account" in Shell {
       required
       autocomplete="new-password"
     />
-    <button class="primary">"Change password"</button>
+    <button>"Change password"</button>
     <p role="status">
       if @is_changed { "Your password has been changed." }
     </p>
