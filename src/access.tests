@@ -21,6 +21,7 @@ test "each route keeps users apart" with scenarios {
     :shared("/_calls/reset/*"),
     :shared("/_calls/machines/list"),
     :shared("/_calls/reports/*"),
+    :shared("/charges/*"),
     :shared_reply("/_calls/entries/choices"),
     :shared_input("/_calls/entries/*", "machine_id"),
     :shared_input("/_calls/entries/*", "date"),

@@ -29,6 +29,13 @@ view RunsScreen(month: time.YearMonth? = none) at "/runs" in Shell {
   <MonthNav month={@listed.month} this_month={@listed.this_month}/>
   if not @listed.runs.is_empty() { <MonthFigures runs={@listed.runs}/> }
   <RunsTable runs={@listed.runs} empty="No runs are recorded in this month."/>
+  if not @listed.runs.is_empty() {
+    <p>
+      <a class="button small" href="/charges/{@listed.month}" download>
+        <Icon name={icons.download}/>"Download as a spreadsheet"
+      </a>
+    </p>
+  }
   if @is_recording { <NewRun on.close={@is_recording = false}/> }
 }
 
