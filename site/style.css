@@ -19,6 +19,7 @@
 
 /* The frame */
 .brand svg, .welcome-mark { color: var(--idling); fill: var(--idling) }
+.brand svg { background: #1c1815 }
 .whoami { flex-wrap: nowrap; justify-content: space-between }
 .whoami a { display: flex; align-items: center; gap: 0.5rem; min-width: 0; color: inherit; text-decoration: none }
 .whoami .wide-only { overflow: hidden; text-overflow: ellipsis; white-space: nowrap }
@@ -31,12 +32,15 @@
 .form-dialog form > .muted { margin-block: -0.6rem 0 }
 
 /* Tables and lists */
-td small { color: var(--muted-foreground); font-weight: normal }
-td small:not(.narrow-only) { display: block }
-.payer-name { display: block }
+.flow > .stats { grid-template-columns: repeat(auto-fit, minmax(8.25rem, 1fr)); column-gap: 1.25rem; margin-block: 1.5rem }
+.flow > .alert { max-width: none }
+.list > li:has(.person) { flex-wrap: wrap; gap: 0.5rem 0.75rem }
+.person { flex: 1 1 14rem }
+.person + .row { flex: 0 1 auto }
+td small { display: block; color: var(--muted-foreground); font-weight: normal }
 .watts { white-space: nowrap }
-.payer { display: inline-flex; align-items: center; gap: 0.6rem }
-.payer .avatar { width: 1.6rem; height: 1.6rem }
+.payer { display: flex; align-items: center; gap: 0.6rem }
+.payer .avatar { flex: none; width: 1.6rem; height: 1.6rem }
 .payer-me { font-weight: 600 }
 tr:has(.payer-everyone) { --row-background: var(--muted); font-weight: 600 }
 .row-buttons { display: flex; justify-content: end }
@@ -44,7 +48,8 @@ tr:has(.payer-everyone) { --row-background: var(--muted); font-weight: 600 }
 .month-nav h2 { margin: 0; margin-inline-end: auto }
 
 /* A run's cost in three parts */
-.split-bar { display: flex; gap: 1px; width: 100%; min-width: 8rem; height: 0.65rem; overflow: hidden; border-radius: 3px }
+.split-bar { display: flex; gap: 1px; width: 90%; height: 0.65rem; overflow: hidden; border-radius: 3px }
+@media (width >= 40rem) { .split-bar { min-width: 12vw } }
 .legend { display: flex; flex-wrap: wrap; gap: 0.25rem 1.25rem; padding: 0; list-style: none; color: var(--muted-foreground); font-size: 0.9em }
 
 /* Whether a run is open */

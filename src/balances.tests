@@ -106,7 +106,7 @@ test "the first screen keeps what's owed apart from what's still open" with scen
     expect tab.texts(css(".stats dt"))
       == ["In credit", "Charged so far", "Paid so far", "In open runs"]
     expect tab.texts(css(".stats dt + dd")) == ["₦843", "₦4,157", "₦5,000", "₦2,400"]
-    expect column(tab, ".runs", 5) == ["–", "₦2,400"]
+    expect column(tab, ".runs", 4) == ["–", "₦2,400"]
     expect column(tab, ".statement", 1) == ["Payment: Cash Recorded by Admin", "Run, 10:00–14:00"]
   })
 }

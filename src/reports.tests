@@ -40,12 +40,12 @@ test "a run shows each person's idling and load, and they add up" with scenarios
       "For 3.50 kWh of work", "₦6,642", "₦1,200 of it to keep it on alone",
     ]
     expect tab.texts(css(".payer-name")) == ["Ada", "Bayo", "The makerspace", "The whole run"]
-    expect column(tab, ".charges", 2) == ["1 h 30 min", "2 h", "1 h unclaimed", "4 h"]
-    expect column(tab, ".charges", 3) == ["₦1,200 for 1 h", "₦1,800 for 1 h 30 min", "–", "–"]
-    expect column(tab, ".charges", 4) == ["2.50 kWh", "1.00 kWh", "–", "3.50 kWh"]
-    expect column(tab, ".charges", 5) == ["₦1,500", "₦2,100", "₦1,200", "₦4,800"]
-    expect column(tab, ".charges", 6) == ["₦5,142", "₦2,057", "₦1", "₦7,200"]
-    expect column(tab, ".charges", 7) == ["₦6,642", "₦4,157", "₦1,201", "₦12,000"]
+    expect tab.texts(css(".payer small"))
+      == ["1 h 30 min, 2.50 kWh", "2 h, 1.00 kWh", "1 h unclaimed", "4 h, 3.50 kWh"]
+    expect column(tab, ".charges", 2) == ["₦1,200 for 1 h", "₦1,800 for 1 h 30 min", "–", "–"]
+    expect column(tab, ".charges", 3) == ["₦1,500", "₦2,100", "₦1,200", "₦4,800"]
+    expect column(tab, ".charges", 4) == ["₦5,142", "₦2,057", "₦1", "₦7,200"]
+    expect column(tab, ".charges", 5) == ["₦6,642", "₦4,157", "₦1,201", "₦12,000"]
     expect column(tab, ".entries", 1) == ["Ada", "Ada", "Bayo"]
     expect column(tab, ".entries", 4) == ["1 h 30 min", "30 min", "2 h"]
     expect tab.count(css(".row-buttons")) == 2
@@ -65,7 +65,7 @@ test "one member logs time from the run's screen, and another's share drops as t
     chis.click("Log it")
     expect becomes_true(
       15s,
-      () => column(adas, ".charges", 7) == ["₦5,100", "₦3,540", "₦3,360", "₦0", "₦12,000"],
+      () => column(adas, ".charges", 5) == ["₦5,100", "₦3,540", "₦3,360", "₦0", "₦12,000"],
     )
   })
 }
@@ -74,7 +74,7 @@ test "the makerspace pays for a run with no entries" with scenarios, test_tabs {
   play(() => {
     run = record_run(signed_in("admin"), saturday("10:00", "11:00"), 2_500)
     tab = joined("Ada").open_tab("/runs/{run}")
-    expect column(tab, ".charges", 7) == ["₦2,500", "₦2,500"]
+    expect column(tab, ".charges", 5) == ["₦2,500", "₦2,500"]
     expect tab.is_visible("You logged no time")
       and tab.is_visible("Nobody has logged any time in this run.")
   })
@@ -86,15 +86,15 @@ test "a month lists the runs that began in it, and adds them up" with scenarios,
     _ = record_run(shop.steward, times("2027-02-28", "23:30", "00:15"), 2_000)
     _ = record_run(shop.steward, times("2027-03-01", "00:15", "01:00"), 900)
     tab = shop.bayo.open_tab("/runs")
-    expect column(tab, ".runs", 4) == ["₦900"] and not tab.is_visible("Later")
+    expect column(tab, ".runs", 3) == ["₦900"] and not tab.is_visible("Later")
     expect not tab.is_visible("Record a run")
 
     tab.click("Earlier")
     expect tab.texts(css(".stats dd"))
       == ["₦14,000", "2 runs, 4 h 45 min", "₦3,600", "₦7,199", "₦3,201"]
     expect column(tab, ".runs", 1)
-      == ["Sun 28 Feb 2027, 23:30–00:15", "Sat 27 Feb 2027, 10:00–14:00"]
-    expect column(tab, ".runs", 5) == ["–", "₦4,157"]
+      == ["Sun 28 Feb 2027 23:30–00:15, 45 min", "Sat 27 Feb 2027 10:00–14:00, 4 h"]
+    expect column(tab, ".runs", 4) == ["–", "₦4,157"]
     for (part, naira) in [("idling", 3_600), ("load", 7_199), ("unclaimed", 1_201)] {
       style = tab.attribute(css("tr:has(strong) .split-bar .{part}"), "style")
       expect style == "flex-grow: {naira};"
@@ -115,18 +115,18 @@ test "a steward records a run, corrects it and deletes it" with scenarios, test_
     expect tab.is_visible("That overlaps the run of Sat 27 Feb 2027, 10:00–14:00.")
     tab.type("From", "14:00")
     tab.click("Record")
-    expect column(tab, ".charges", 5) == ["₦1,200", "₦0", "₦1,200"]
+    expect column(tab, ".charges", 3) == ["₦1,200", "₦0", "₦1,200"]
 
     tab.click("More")
     tab.click("Correct the run")
     tab.type("Idling portion (%)", "25")
     tab.click("Save")
-    expect column(tab, ".charges", 5) == ["₦750", "₦0", "₦750"]
+    expect column(tab, ".charges", 3) == ["₦750", "₦0", "₦750"]
 
     tab.click("More")
     tab.click("Delete the run")
     tab.click("Delete")
-    expect column(tab, ".runs", 4) == ["₦12,000"]
+    expect column(tab, ".runs", 3) == ["₦12,000"]
   })
 }
 

@@ -106,10 +106,10 @@ test "a steward settles a run, and a member's buttons go until it's reopened"
     expect not adas.is_visible("Log machine time") and not adas.is_visible("Reopen the run")
 
     adas.click("Runs")
-    expect column(adas, ".runs", 6) == ["Settled"]
+    expect column(adas, ".runs", 5) == ["Settled"]
     office.click("Reopen the run")
     office.click("Reopen")
-    expect becomes_true(15s, () => column(adas, ".runs", 6) == ["Open"])
+    expect becomes_true(15s, () => column(adas, ".runs", 5) == ["Open"])
   })
 }
 

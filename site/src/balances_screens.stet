@@ -33,7 +33,6 @@ view BalancesScreen() at "/balances" in Shell {
     <hgroup>
       <h1>"Balances"</h1><p>"Choose a member to see their statement, or to record a payment."</p>
     </hgroup>
-    <data_table.Search table={@table} label="Find a member"/>
   </header>
   <dl class="stats">
     <div>
@@ -44,6 +43,7 @@ view BalancesScreen() at "/balances" in Shell {
     <div><dt>"Collected"</dt><dd>"{naira(@accounts.sum(it => it.paid))}"</dd></div>
     <div><dt>"Held as credit"</dt><dd>"{naira(@accounts.sum(it => max(0, -it.owed)))}"</dd></div>
   </dl>
+  <div class="short-form"><data_table.Search table={@table} label="Find a member"/></div>
   <data_table.Table table={@table} label="Balances" class="balances">
     view cell(row, field) { <AccountCell shown={row.account} field={field}/> }
   </data_table.Table>

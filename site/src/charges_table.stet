@@ -14,9 +14,8 @@ data ChargeRow {
   id: Text,
   payer: Payer,
   name: Text,
-  time: Text,
+  work: Text,
   alone: Text = "–",
-  energy: Text = "–",
   idling: Int,
   load: Int,
 }
@@ -25,10 +24,8 @@ ChargeRow is fields.Fields
 
 // The order is fixed, so that the makerspace and the total stay at the foot.
 const columns = [
-  data_table.column("name", "Who", sortable: false),
-  data_table.column("time", "Time", sortable: false, numeric: true, cell_class: "wide-only"),
+  data_table.column("name", "Who", sortable: false, cell_class: "wrap"),
   data_table.column("alone", "Kept it on alone", sortable: false, numeric: true),
-  data_table.column("energy", "Energy", sortable: false, numeric: true, cell_class: "wide-only"),
   data_table.column("idling", "Idling", sortable: false),
   data_table.column("load", "Load", sortable: false),
   data_table.column("total", "Pays", numeric: true, cell_class: "card-top", has_data: false),
@@ -60,10 +57,7 @@ view PayerName(row: ChargeRow) {
     }
     <span>
       <span class="payer-name">{row.name}</span>
-      <small class="narrow-only">
-        {row.time}
-        if row.payer is not :makerspace { ", {row.energy}" }
-      </small>
+      <small>{row.work}</small>
     </span>
   </span>
 }
@@ -79,13 +73,12 @@ fn member_row(report: RunReport, charge: Charge) -> ChargeRow {
     id: charge.member_id,
     payer: if charge.member_id == report.my_id { :me } else { :member },
     name: report.names.get(charge.member_id) else "",
-    time: length_text(charge.minutes),
+    work: "{length_text(charge.minutes)}, {energy(charge.watt_minutes)}",
     alone: if charge.minutes_alone == 0 {
       "–"
     } else {
       "{naira(charge.idling_alone)} for {length_text(charge.minutes_alone)}"
     },
-    energy: energy(charge.watt_minutes),
     idling: charge.idling,
     load: charge.load,
   }
@@ -96,7 +89,7 @@ fn makerspace_row(bill: Bill) -> ChargeRow {
     id: "makerspace",
     payer: :makerspace,
     name: "The makerspace",
-    time: "{length_text(bill.unclaimed_minutes)} unclaimed",
+    work: "{length_text(bill.unclaimed_minutes)} unclaimed",
     idling: bill.makerspace_idling,
     load: bill.makerspace_load,
   }
@@ -107,8 +100,7 @@ fn total_row(report: RunReport) -> ChargeRow {
     id: "everyone",
     payer: :everyone,
     name: "The whole run",
-    time: length_text(report.span.minutes()),
-    energy: energy(report.bill.watt_minutes()),
+    work: "{length_text(report.span.minutes())}, {energy(report.bill.watt_minutes())}",
     idling: report.bill.idling(),
     load: report.bill.load(),
   }

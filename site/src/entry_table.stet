@@ -16,10 +16,15 @@ data EntryRow { entry: ShownEntry }
 EntryRow is fields.Fields
 
 pub const day_column = data_table.column("day", "Day", has_data: false)
-pub const member_column = data_table.column("entry.member", "Who")
-pub const machine_column = data_table.column("entry.machine", "Machine", cell_class: "wrap")
+pub const member_column = data_table.column("entry.member", "Who", sortable: false)
+
+pub const machine_column =
+  data_table.column("entry.machine", "Machine", sortable: false, cell_class: "wrap")
+
 pub const time_column = data_table.column("time", "Time", has_data: false)
-pub const generator_column = data_table.column("entry.generator_minutes", "On the generator")
+
+pub const generator_column =
+  data_table.column("entry.generator_minutes", "On the generator", sortable: false)
 
 pub view EntryTable(shown: List<ShownEntry>, columns: List<Column>, empty: Str) {
   live all_columns = columns + [data_table.actions_column("Change", width: 88)]

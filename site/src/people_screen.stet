@@ -1,5 +1,7 @@
 // The stewards' list of accounts. For anyone else the query is refused, and they get the error
 // page.
+import avatar { Avatar }
+import widgets/toasts
 import ../../src/account
 import ../../src/people { Person }
 import ../../src/roles { Role }
@@ -10,16 +12,28 @@ view PeopleScreen() at "/people" in Shell {
   live is_admin = await Server.account.is_admin()
 
   <title>"People"</title>
-  <h1>"People"</h1>
-  <ul class="list">
-    for person in @everyone { <PersonRow person={person} is_admin={@is_admin}/> }
-  </ul>
-  <h2>"Invite someone"</h2>
+  <header>
+    <hgroup>
+      <h1>"People"</h1><p>"Someone who has left can be disabled, and their records stay."</p>
+    </hgroup>
+  </header>
+  <div class="columns">
+    <section class="wide">
+      <h2>"Members"</h2>
+      <ul class="list">
+        for person in @everyone { <PersonRow person={person} is_admin={@is_admin}/> }
+      </ul>
+    </section>
+    <section><h2>"Invite someone"</h2><InviteForm is_admin={@is_admin}/></section>
+  </div>
+}
+
+view InviteForm(is_admin: Bool) {
   <form
-    class="card short-form"
     on.submit={
       await Server.people.invite(form)
       form.reset()
+      toasts.show("The invitation is on its way.", kind: :success)
     }
   >
     <Field label="Their name" name="name" required autocomplete="off"/>
@@ -27,12 +41,12 @@ view PeopleScreen() at "/people" in Shell {
     <label>
       "Their role"
       <select name="role">
-        for role in Role.all.filter(it => @is_admin or it is :member) key role {
+        for role in Role.all.filter(it => is_admin or it is :member) key role {
           <option value={role}>{role.name}</option>
         }
       </select>
     </label>
-    if @is_admin {
+    if is_admin {
       <p class="muted">"An admin can demote or disable any other admin, including you."</p>
     }
     <button class="primary">"Invite"</button>
@@ -41,37 +55,46 @@ view PeopleScreen() at "/people" in Shell {
 
 view PersonRow(person: Person, is_admin: Bool) {
   <li tabindex="-1">
-    <div>
-      "{person.name} ({person.email})"
+    <Avatar name={person.name}/>
+    <div class="person">
+      {person.name}
       <small>
-        {person.role.name}
+        "{person.email}, {person.role.name}"
         if person.is_invited { ", invited" }
+        if person.is_disabled { ", disabled" }
       </small>
     </div>
-    if person.may_change {
-      for role in Role.all.filter(it => is_admin and it != person.role) key role {
-        <button
-          aria-label="Make {person.email} {role.name}"
-          on.click={await Server.people.set_role(person.id, role)}
-        >
-          "Make {role.name}"
-        </button>
-      }
-      verb = if person.is_disabled { "Enable" } else { "Disable" }
-      <button
-        aria-label="{verb} {person.email}"
-        on.click={await Server.people.set_disabled(person.id, not person.is_disabled)}
-      >
-        {verb}
-      </button>
-      if person.is_invited {
-        <button
-          aria-label="Delete {person.email}"
-          on.click={await Server.people.withdraw(person.id)}
-        >
-          "Delete"
-        </button>
-      }
-    }
+    if person.may_change { <PersonButtons person={person} is_admin={is_admin}/> }
   </li>
+}
+
+view PersonButtons(person: Person, is_admin: Bool) {
+  <div class="row">
+    for role in Role.all.filter(it => is_admin and it != person.role) key role {
+      <button
+        class="small"
+        aria-label="Make {person.email} {role.name}"
+        on.click={await Server.people.set_role(person.id, role)}
+      >
+        "Make {role.name}"
+      </button>
+    }
+    verb = if person.is_disabled { "Enable" } else { "Disable" }
+    <button
+      class="small"
+      aria-label="{verb} {person.email}"
+      on.click={await Server.people.set_disabled(person.id, not person.is_disabled)}
+    >
+      {verb}
+    </button>
+    if person.is_invited {
+      <button
+        class="small"
+        aria-label="Delete {person.email}"
+        on.click={await Server.people.withdraw(person.id)}
+      >
+        "Delete"
+      </button>
+    }
+  </div>
 }

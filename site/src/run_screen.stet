@@ -43,7 +43,7 @@ view RunScreen(id: Text) at "/runs/{id}" in Shell {
     <h2>"Who pays what"</h2>
     <ChargesTable report={@report}/>
     <p class="muted">
-      "Each minute's idling is shared equally by the people working in it, and the load goes by energy. Shares are rounded down, and the makerspace pays the odd naira."
+      "Each minute's idling is shared equally by the people working in it, so someone who kept it on alone pays all of those minutes' idling. The load goes by energy. Shares are rounded down, and the makerspace pays the odd naira."
     </p>
   </section>
   <section>

@@ -12,11 +12,10 @@ RunRow is fields.Fields
 
 const columns = [
   data_table.column("when", "Run", has_data: false),
-  data_table.column("length", "Length", cell_class: "wide-only", has_data: false),
   data_table.column("split", "Split", has_data: false),
-  data_table.column("run.fuel_cost", "Fuel", cell_class: "card-top"),
-  data_table.column("run.my_share", "Your share"),
-  data_table.column("run.is_settled", "Status"),
+  data_table.column("run.fuel_cost", "Fuel", sortable: false, cell_class: "card-top"),
+  data_table.column("run.my_share", "Your share", sortable: false),
+  data_table.column("run.is_settled", "Status", sortable: false),
 ]
 
 pub view RunsTable(runs: List<RunSummary>, empty: Str) {
@@ -38,8 +37,10 @@ pub view RunsTable(runs: List<RunSummary>, empty: Str) {
 
 view RunCell(run: RunSummary, field: Str) {
   match field {
-    "when" => <a class="row-link" href="/runs/{run.id}">"{run.span.full_text()}"</a>
-    "length" => "{length_text(run.span.minutes())}"
+    "when" => {
+      <a class="row-link" href="/runs/{run.id}">"{clock.day_text(run.span.start)}"</a>
+      <small>"{run.span.hours_text()}, {length_text(run.span.minutes())}"</small>
+    }
     "split" => <SplitBar run={run}/>
     "run.fuel_cost" => "{naira(run.fuel_cost)}"
     "run.is_settled" => if run.is_settled {
