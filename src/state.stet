@@ -115,27 +115,53 @@ pub fn State.runs_in(self, month: time.YearMonth) -> List<(Text, Run)> {
 
 // Returns the runs that share a minute with `span`, with their ids, earliest first.
 pub fn State.runs_during(self, span: Span) -> List<(Text, Run)> {
+  claim every (id, run) in result { @runs.row(id) == run and run.span.overlaps(span) }
+  claim every id: Text {
+    if @runs.row(id) is some(run) and run.span.overlaps(span) { result.has((id, run)) }
+  }
+
   nearby = @runs.all_by(it => it.start).after(span.start - clock.minutes_in_day).before(span.end)
   nearby.to_list().filter(((_, run)) => run.span.overlaps(span))
 }
 
 // Returns a run that's in the way of giving the run `id` this span.
 pub fn State.clashing_run(self, id: Str, span: Span) -> Run? {
+  claim (result is none) == every other_id: Text {
+    if other_id != id and @runs.row(other_id) is some(other) { not other.span.overlaps(span) }
+  }
+
   @runs_during(span).first_where(((other_id, _)) => other_id != id)?.1
 }
 
 pub fn State.settled_run_during(self, span: Span) -> Run? {
+  claim (result is none) == every id: Text {
+    if @runs.row(id) is some(run) and run.is_settled() { not run.span.overlaps(span) }
+  }
+
   @runs_during(span).first_where(((_, run)) => run.is_settled())?.1
 }
 
 // Returns the entries that share a minute with `span`, with their ids, earliest first.
 pub fn State.entries_during(self, span: Span) -> List<(Text, Entry)> {
+  claim every (id, entry) in result { @entries.row(id) == entry and entry.span.overlaps(span) }
+  claim every id: Text {
+    if @entries.row(id) is some(entry) and entry.span.overlaps(span) { result.has((id, entry)) }
+  }
+
   nearby = @entries.all_by(it => it.start).after(span.start - clock.minutes_in_day).before(span.end)
   nearby.to_list().filter(((_, entry)) => entry.span.overlaps(span))
 }
 
 // Returns an entry that's in the way of saving this one under `id`.
 pub fn State.clashing_entry(self, id: Str, entry: Entry) -> Entry? {
+  claim (result is none) == every other_id: Text {
+    if other_id != id
+        and @entries.row(other_id) is some(other)
+        and other.machine_id == entry.machine_id {
+      not other.span.overlaps(entry.span)
+    }
+  }
+
   @entries_during(entry.span)
     .first_where(((other_id, other)) => {
       other_id != id and other.machine_id == entry.machine_id

@@ -85,6 +85,7 @@ view StatementScreen(member_id: Text) at "/balances/{member_id}" in Shell {
 
 view NewPayment(payer: Account, on.close) {
   <FormDialog title="Record a payment from {payer.name}" on.close={on.close()}>
+    // allow(unchecked-edit): This adds a payment, and only suggests what is owed as its amount.
     <form
       on.submit={
         _ = await Server.payments.record(payer.member_id, form)
