@@ -32,7 +32,8 @@ export mutation log(user: User, edit db: State, edit tx: Tx, details: EntryDetai
   entry = checked_entry(db, user, details, tx.now)
   check_in_use(db, entry.machine_id)
   id = tx.new_id()
-  save(edit db, id, entry)
+  check_time_is_free(db, id, entry)
+  db.entries.insert(id, entry)
   id
 }
 
@@ -47,7 +48,8 @@ export mutation update(
   check_unsettled(db, saved.span)
   entry = checked_entry(db, user, change.over(details_of(saved)), tx.now)
   if entry.machine_id != saved.machine_id { check_in_use(db, entry.machine_id) }
-  save(edit db, id, entry)
+  check_time_is_free(db, id, entry)
+  db.entries.put(id, entry)
   details_of(entry)
 }
 
@@ -83,12 +85,10 @@ fn check_unsettled(db: State, span: Span) {
   }
 }
 
-fn save(edit db: State, id: Str, entry: Entry) {
+fn check_time_is_free(db: State, id: Str, entry: Entry) {
   check_unsettled(db, entry.span)
   if db.clashing_entry(id, entry) is some(other) {
     (who, machine) = (name_of(db, other.member_id), db.machine(other.machine_id))
     fail calls.invalid("{who} has already claimed {machine.name} for {other.span.full_text()}.")
   }
-
-  db.entries.put(id, entry)
 }

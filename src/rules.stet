@@ -1,4 +1,5 @@
-// The rules that every change to the saved data has to follow.
+// The rules that every change to the saved data has to follow. A change that breaks one saves
+// nothing. Where a `proved require` follows a rule, it's also proved that no mutation would.
 part of state
 
 pub State is saved_state.Stored {
@@ -6,58 +7,55 @@ pub State is saved_state.Stored {
   keeps_jobs = true
   staff_role = Role.steward.rank()  // The lowest rank for an export that takes `Staff`.
 
-  // This runs after every change, whichever mutation or job made it. If a rule is broken, nothing
-  // is saved.
   fn rules(before: State, after: State, edit tx: saved_state.Tx) {
     State { names, machines, runs, entries, payments } = after
     is_steward = tx.role >= Role.steward.rank()
 
+    // ## Who may change what
+
     only_own_name = names.all_changes(before.names, (member_id, _, _) => member_id == tx.user_id)
     tx.guard_rule("only a steward can set someone else's name", only_own_name or is_steward)
 
-    machines_by_steward = machines.all_changes(before.machines, (_, _, machine) => {
-      is_steward and machine is not none
-    })
+    by_steward = machines.all_changes(before.machines, (_, _, _) => is_steward)
+      and runs.all_changes(before.runs, (_, _, _) => is_steward)
+      and payments.all_changes(before.payments, (_, _, _) => is_steward)
+    kept_by_steward =
+      tx.keeps_rule("only a steward changes machines, runs and payments", by_steward)
+    proved require kept_by_steward
 
-    tx.guard_rule("only a steward lists machines, and none is deleted", machines_by_steward)
-
-    runs_by_steward = runs.all_changes(before.runs, (_, _, _) => is_steward)
-    tx.guard_rule("only a steward changes a run", runs_by_steward)
-
-    only_own_entries = entries.all_old_rows(before.entries, entry => entry.member_id == tx.user_id)
+    own_entries = entries.all_old_rows(before.entries, entry => entry.member_id == tx.user_id)
       and entries.all_new_values(before.entries, entry => entry.member_id, id => id == tx.user_id)
-    tx.guard_rule("only a steward touches someone else's entry", only_own_entries or is_steward)
+    kept_own_entries =
+      tx.keeps_rule("only a steward touches someone else's entry", own_entries or is_steward)
+    proved require kept_own_entries
 
-    entries_are_signed = entries.all_changes(before.entries, (_, _, saved) => {
-      entry = saved else return true
-      entry.logged_by == tx.user_id
+    signed_entries = entries.all_changes(before.entries, (_, _, entry) => {
+      entry is none or entry?.logged_by == tx.user_id
     })
 
-    tx.guard_rule("an entry says who logged it", entries_are_signed)
+    kept_signed_entries = tx.keeps_rule("an entry says who logged it", signed_entries)
+    proved require kept_signed_entries
 
-    settled_runs_stay = runs.all_changes(before.runs, (_, old_run, new_run) => {
+    // ## What can't be changed
+
+    machines_stay = machines.all_changes(before.machines, (id, _, _) => machines.has(id))
+    kept_machines_stay = tx.keeps_rule("no machine is deleted", machines_stay)
+    proved require kept_machines_stay
+
+    settled_runs = runs.all_changes(before.runs, (_, old_run, new_run) => {
       run = old_run else return true
       not run.is_settled() or new_run == Run { ..run, settlement: none }
     })
 
-    tx.guard_rule("a settled run can only be reopened", settled_runs_stay)
+    kept_settled_runs = tx.keeps_rule("a settled run can only be reopened", settled_runs)
+    proved require kept_settled_runs
 
-    settled_entries_stay = entries.all_changes(before.entries, (_, old_entry, new_entry) => {
+    settled_entries = entries.all_changes(before.entries, (_, old_entry, new_entry) => {
       not before.is_locked(old_entry) and not before.is_locked(new_entry)
     })
 
-    tx.guard_rule("no entry changes in a settled run", settled_entries_stay)
-
-    settled_as_split = runs.all_changes(before.runs, (_, _, saved) => {
-      run = saved else return true
-      settlement = run.settlement else return true
-      settlement.bill == billing.bill_from_entries(after, run)
-    })
-
-    tx.guard_rule("a run is settled with the charges that its entries give", settled_as_split)
-
-    payments_by_steward = payments.all_changes(before.payments, (_, _, _) => is_steward)
-    tx.guard_rule("only a steward records or voids a payment", payments_by_steward)
+    kept_settled_entries = tx.keeps_rule("no entry changes in a settled run", settled_entries)
+    proved require kept_settled_entries
 
     payments_stay = payments.all_changes(before.payments, (_, old_row, new_row) => {
       stored = old_row else return true
@@ -68,48 +66,92 @@ pub State is saved_state.Stored {
 
     tx.guard_rule("a payment can only be voided", payments_stay)
 
+    // ## What can be saved
+
+    settled_as_split = runs.all_changes(before.runs, (_, _, saved) => {
+      run = saved else return true
+      not run.is_settled() or run.settlement?.bill == billing.bill_from_entries(after, run)
+    })
+
+    tx.guard_rule("a run is settled with the charges that its entries give", settled_as_split)
+
     now = clock.minute_of(tx.now)
-    runs_have_ended = runs.all_new_values(before.runs, run => run.span.end, end => end <= now)
-    entries_have_ended =
-      entries.all_new_values(before.entries, entry => entry.span.end, end => end <= now)
-    tx.guard_rule("nobody records what hasn't ended", runs_have_ended and entries_have_ended)
+    in_the_past = runs.all_new_values(before.runs, run => run.span.end, end => end <= now)
+      and entries.all_new_values(before.entries, entry => entry.span.end, end => end <= now)
+    kept_in_the_past = tx.keeps_rule("nobody records what hasn't ended", in_the_past)
+    proved require kept_in_the_past
   }
 
   // These hold for all the rows, so a new release tests them when it starts too.
   fn invariants(before: State, after: State, edit checks: saved_state.Checks) {
-    runs_are_apart = after.runs.all_changes(before.runs, (id, _, saved) => {
+    State { names, machines, runs, entries, payments } = after
+
+    runs_apart = runs.all_changes(before.runs, (id, old_run, saved) => {
       run = saved else return true
-      after.clashing_run(id, run.span) is none
+      old_run?.span == run.span or after.clashing_run(id, run.span) is none
     })
 
-    checks.guard_rule("no two runs share a minute", runs_are_apart)
+    kept_runs_apart = checks.keeps_rule("no two runs share a minute", runs_apart)
+    proved require kept_runs_apart
 
-    entries_are_apart = after.entries.all_changes(before.entries, (id, _, saved) => {
+    entries_apart = entries.all_changes(before.entries, (id, _, saved) => {
       entry = saved else return true
       after.clashing_entry(id, entry) is none
     })
 
-    checks.guard_rule("no machine is claimed twice for the same minute", entries_are_apart)
+    kept_entries_apart =
+      checks.keeps_rule("no machine is claimed twice for the same minute", entries_apart)
+    proved require kept_entries_apart
 
-    references_exist = after.entries.all_new_values(
+    references_exist = entries.all_new_values(
       before.entries,
-      entry => (entry.member_id, entry.machine_id),
-      ((member_id, machine_id)) => after.names.has(member_id) and after.machines.has(machine_id),
+      it => it.machine_id,
+      id => machines.has(id),
     )
-    checks.guard_rule("an entry's member and machine exist", references_exist)
+      and entries.all_new_values(before.entries, it => it.member_id, id => names.has(id))
+      and payments.all_new_values(before.payments, it => it.owner, id => names.has(id))
+      and names.all_changes(
+        before.names,
+        (id, _, _) => names.has(id) or not after.has_records_of(id),
+      )
+    checks.guard_rule("a record's member and machine exist", references_exist)
 
-    payers_exist =
-      after.payments.all_new_values(before.payments, row => row.owner, id => after.names.has(id))
-    checks.guard_rule("a payment's member exists", payers_exist)
-
-    names_stay = after.names.all_changes(before.names, (id, _, name) => {
-      name is not none or not after.has_records_of(id)
-    })
-
-    checks.guard_rule("someone who has records keeps their name", names_stay)
+    // A start counts every row as new. This walks them in a way that the proof below can follow.
+    is_start = before.runs.size() == 0 and before.entries.size() == 0
+    checks.guard_rule("no saved rows clash", not is_start or after.finds_no_clashes())
+    proved require if before.has_no_clashes() and checks.have_passed() { after.has_no_clashes() }
   }
 }
 
 fn State.is_locked(self, saved: Entry?) -> Bool {
   saved is some(entry) and @settled_run_during(entry.span) is not none
 }
+
+fn State.finds_no_clashes(self) -> Bool {
+  claim if result { @has_no_clashes() }
+
+  @runs.all().to_list().all(((id, run)) => @clashing_run(id, run.span) is none)
+    and @entries.all().to_list().all(((id, entry)) => @clashing_entry(id, entry) is none)
+}
+
+// This says what must never happen without using the lookups that the rules and mutations share.
+spec fn State.has_no_clashes(self) -> Bool {
+  every first: Text {
+    every second: Text {
+      first == second or not (@share_fuel(first, second) or @share_machine(first, second))
+    }
+  }
+}
+
+spec fn State.share_fuel(self, first: Text, second: Text) -> Bool {
+  @runs.row(first) is some(a) and @runs.row(second) is some(b) and a.span.overlaps(b.span)
+}
+
+spec fn State.share_machine(self, first: Text, second: Text) -> Bool {
+  @entries.row(first) is some(a)
+    and @entries.row(second) is some(b)
+    and a.machine_id == b.machine_id
+    and a.span.overlaps(b.span)
+}
+
+pub proof fn new_state_has_no_clashes() { claim State {}.has_no_clashes() }

@@ -39,7 +39,7 @@ export query usual_idling(_: Staff, db: State) -> Percent {
 
 export mutation record(_: Staff, edit db: State, edit tx: Tx, details: RunDetails) -> Text {
   id = tx.new_id()
-  save(edit db, id, details, tx.now)
+  db.runs.insert(id, checked_run(db, id, details, tx.now))
   id
 }
 
@@ -50,8 +50,9 @@ export mutation update(
   id: Text,
   change: Edit<RunDetails>,
 ) -> RunDetails {
-  save(edit db, id, change.over(details_of(find_open_run(db, id))), tx.now)
-  details_of(find_run(db, id))
+  run = checked_run(db, id, change.over(details_of(find_open_run(db, id))), tx.now)
+  db.runs.put(id, run)
+  details_of(run)
 }
 
 // The entries stay, and cost nothing until another run covers them.
@@ -60,12 +61,12 @@ export mutation delete(_: Staff, edit db: State, id: Text, seen: Seen<RunDetails
   db.runs.remove(id)
 }
 
-fn save(edit db: State, id: Str, details: RunDetails, now: Moment) {
+fn checked_run(db: State, id: Str, details: RunDetails, now: Moment) -> Run {
   span = past_span(details.times, now)
   if db.clashing_run(id, span) is some(other) {
     fail calls.invalid("That overlaps the run of {other.span.full_text()}.")
   }
 
   RunDetails { fuel_cost, idling_percent, note, .. } = details
-  db.runs.put(id, Run { span, fuel_cost, idling_percent, note })
+  Run { span, fuel_cost, idling_percent, note }
 }
