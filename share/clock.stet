@@ -24,10 +24,20 @@ pub fn Span.overlaps(self, other: Span) -> Bool {
 }
 
 pub fn Span.minutes_within(self, other: Span) -> Int {
+  claim result == range_list(other.start, other.end).count(minute => @has(minute))
   claim (result > 0) == @overlaps(other)
   claim 0 <= result <= min(@minutes(), other.minutes())
 
+  proof counts_minutes(self, other.start, other.end)
   max(0, min(@end, other.end) - max(@start, other.start))
+}
+
+proof fn counts_minutes(span: Span, from: Int, to: Int) {
+  decreases to - from
+  claim range_list(from, to).count(minute => span.has(minute))
+    == max(0, min(span.end, to) - max(span.start, from))
+
+  if from < to { counts_minutes(span, from, to - 1) }
 }
 
 pub fn minute_of(moment: Moment) -> Int { moment.ms().floor_div(60_000) }

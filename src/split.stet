@@ -35,7 +35,7 @@ pub fn split(fuel: Fuel, usages: [Usage]) -> Bill {
 
   // Load goes by the energy that was used during the run.
   claim every charge in result.charges {
-    charge.watt_minutes == energy_of(charge.member_id, fuel.span, usages)
+    charge.watt_minutes == energy_used(fuel.span, charge.member_id, usages)
       and charge.load
         == result.load() * charge.watt_minutes / result.charges.sum(it => it.watt_minutes)
   }
@@ -56,24 +56,18 @@ pub fn split(fuel: Fuel, usages: [Usage]) -> Bill {
   members = members_in(run, usages)
   crews = crews_in(run, members, usages)
   all_energy = members.sum(id => energy_of(id, run, usages))
-  prove every id in members { worked_in(run, id, usages) }
-  prove every id in members { 0 < energy_of(id, run, usages) }
-  prove every id in members { energy_of(id, run, usages) <= all_energy }
   charges =
     members.map(id => charge_for(id, idling, load, crews, energy_of(id, run, usages), all_energy))
 
+  prove every id in members { 0 < energy_of(id, run, usages) <= all_energy }
   prove charges.sum(it => it.watt_minutes) == all_energy
   prove every charge in charges { 0 < charge.watt_minutes <= all_energy }
-  prove every charge in charges { charge.load == load * charge.watt_minutes / all_energy }
-  proof load_fits(charges, load)
-  prove every charge in charges {
-    charge.idling == idling * parts_of(charge.member_id, crews) / (crews.size * parts_in_minute)
-  }
-
   prove charges.map(it => it.member_id) == members
+  proof load_fits(charges, load)
   proof parts_are_equal(run, members, usages, crews)
   proof crews_are_right(run, members, usages, crews)
   proof idling_fits(charges, members, idling, crews)
+
   Bill {
     unclaimed_minutes: crews.count(crew => crew.is_empty()),
     makerspace_idling: left_over(idling, charges.sum(charge => charge.idling)),
@@ -143,6 +137,7 @@ fn parts_for(member_id: Str, crew: [Text]) -> Int {
 
 // The result is in watt-minutes.
 fn energy_of(member_id: Str, run: Span, usages: [Usage]) -> Int {
+  claim result == energy_used(run, member_id, usages)
   claim result >= 0 and (result > 0) == worked_in(run, member_id, usages)
 
   usages.sum(usage => {

@@ -13,6 +13,14 @@ spec fn minutes_worked(run: Span, member_id: Str, usages: [Usage]) -> Int {
   range_list(run.start, run.end).count(minute => is_working(member_id, minute, usages))
 }
 
+// Counts a machine's watts once for each minute of the run in which it was on.
+spec fn energy_used(run: Span, member_id: Str, usages: [Usage]) -> Int {
+  usages.sum(usage => {
+    minutes_on = range_list(run.start, run.end).count(minute => usage.span.has(minute))
+    if usage.member_id == member_id { usage.watts * minutes_on } else { 0 }
+  })
+}
+
 spec fn empty_minutes(run: Span, usages: [Usage]) -> Int {
   range_list(run.start, run.end).count(minute => not usages.any(usage => usage.span.has(minute)))
 }
