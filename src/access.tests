@@ -1,5 +1,6 @@
 import calls { Edit, Seen }
 import server/access_test { Customer }
+import server/request_search
 import server/scenarios { TestClient, anonymous }
 import server/two_worlds
 import ../share/clock { times }
@@ -10,7 +11,8 @@ import ./machines { add_machine }
 import ./main { play }
 import ./payments
 import ./people { invited }
-import ./runs { record_run }
+import ./runs { RunDetails, record_run }
+import ./settling { settle_run }
 
 // This fails if a member can see or change what's another's, or use what's only for stewards. It
 // finds each export by itself, and the list has what members are meant to share.
@@ -40,6 +42,7 @@ test "only staff can tell what a member's email address is" with scenarios {
       () => admin.post_call(Server.people.invite("Ann", "ann@example.com", :member)),
       () => admin.post_call(Server.people.invite("Ann", "amy@example.com", :member)),
     )
+    try_timed_writes(admin, bo)
   })
 }
 
@@ -52,7 +55,15 @@ test "a member can't tell what another has paid, or whether they have" with scen
       outsiders: [bayo, anonymous()],
       () => admin.post_call(Server.payments.record(ada_id, 4_000, "Cash")),
     )
+    try_timed_writes(admin, bayo)
   })
+}
+
+// This sends generated requests, and fails if one panics or reaches a rule with no refusal of its
+// own.
+test "no request breaks a rule" (seed: request_search.Seed) with scenarios {
+  set_time_limit(5m)
+  request_search.run(play, seed, set_up_users)
 }
 
 // List what a lower role may use after `except`, so that a route that's added later is refused too.
@@ -77,6 +88,7 @@ fn set_up_users(name: Str) -> Customer {
   use_the_log(user, add_machine(admin, "lathe-{name}", 1_500), day)
   _ = admin.send(Server.payments.record(account_of(user).member_id, 700, "Cash from {name}"))
   _ = record_run(admin, times(day, "10:00", "12:00"), 5_000)
+  settle_run(admin, record_run(admin, times(day, "13:00", "14:00"), 5_000))
   Customer {
     people: [user],
     staff: [copy admin, copy clerk],  // They may see every user's data.
@@ -91,4 +103,23 @@ fn use_the_log(member: TestClient, machine_id: Str, day: Str) {
   member.send(Server.entries.remove(member.send(Server.entries.log(entry)), Seen.of(entry)))
   id = member.send(Server.entries.log(entry))
   _ = member.send(Server.entries.update(id, Edit.of(entry, entry)))
+}
+
+// The tests of secrets can't make up valid times, so the outsiders send these calls in the scene.
+fn try_timed_writes(steward: TestClient, member: TestClient) {
+  when = times("2027-02-10", "10:00", "11:00")
+  (entry, run) = (
+    own_entry(member, add_machine(steward, "Lathe", 1_500), when),
+    RunDetails { times: when, fuel_cost: 900, idling_percent: 40 },
+  )
+  (entry_id, run_id) =
+    (member.send(Server.entries.log(entry)), steward.send(Server.runs.record(run)))
+  for outsider in [anonymous(), copy member] {
+    _ = outsider.post_call(Server.entries.log(entry))
+    _ = outsider.post_call(Server.entries.update(entry_id, Edit.of(entry, entry)))
+    _ = outsider.post_call(Server.entries.remove(entry_id, Seen.of(entry)))
+    _ = outsider.post_call(Server.runs.record(run))
+    _ = outsider.post_call(Server.runs.update(run_id, Edit.of(run, run)))
+    _ = outsider.post_call(Server.runs.delete(run_id, Seen.of(run)))
+  }
 }
