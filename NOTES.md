@@ -19,7 +19,7 @@
   correct and remove their own entries. They see their own payments and balance, and nobody else's.
 - A **steward** also lists machines, records, settles and reopens runs, records payments, sees every
   balance, and invites and disables members. They can log or correct anyone's entry, which then
-  carries the steward's name.
+  carries the steward's name, or remove it.
 - An **admin** is a steward who also gives out roles.
 
 ### Charges
@@ -29,7 +29,7 @@
 - The rest of the fuel is shared by energy used, which is watts times minutes.
 - Machine time outside a run costs nothing.
 - Minutes that nobody claims are charged to the makerspace.
-- Rounding never costs a member anything.
+- A member's share of either portion is never rounded up.
 
 ### Records
 - No machine is claimed twice for the same minute, whether by two members or by one.
@@ -45,13 +45,16 @@
 - An end that's earlier than its start is on the next day. So a run or an entry is under 24 hours,
   and a longer one is recorded in parts. Dates begin in 2020.
 - Money is in whole naira, up to ₦10,000,000 at a time. The idling portion and each member's two
-  shares are rounded down, and the makerspace pays what's left over.
+  shares are rounded down, and the makerspace pays what's left over. In a minute with more than 16
+  people, each one's part of it is rounded down too, to a 720,720th.
 - If nobody logged anything in a run, the makerspace pays for all of it.
 - Working means having a machine logged. To charge for a bench's light, list it as a machine.
 - An entry can be logged before its run is recorded, and counts as soon as it is.
 - A corrected wattage applies to every open run. A settled run keeps the wattages it was settled with.
+- A run belongs to the month in which it began, and so does an entry.
 - A machine is retired, and never deleted. It then takes no new entries, and its old ones still count.
-- A balance is the settled charges less the payments. Paying ahead leaves a credit.
+- A balance is the settled charges less the payments. Paying ahead leaves a credit. Reopening a run
+  takes its charges off the balances until it's settled again.
 - No two machines have the same name. People can change their own, but not to someone else's, and
   nobody is invited under a name that's taken.
 - An invitation can't be deleted once that person has an entry or a payment. Disable them instead.
