@@ -40,7 +40,11 @@ proof fn counts_minutes(span: Span, from: Int, to: Int) {
   if from < to { counts_minutes(span, from, to - 1) }
 }
 
-pub fn minute_of(moment: Moment) -> Int { moment.ms().floor_div(60_000) }
+pub fn minute_of(moment: Moment) -> Int {
+  claim result * 60_000 <= moment.ms() < (result + 1) * 60_000
+
+  moment.ms().floor_div(60_000)
+}
 
 // Returns the moment at which a clock in UTC shows what the wall clock does at this minute.
 fn on_the_wall(minute: Int) -> Moment { Moment.from_ms((minute + minutes_ahead_of_utc) * 60_000) }

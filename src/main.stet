@@ -19,6 +19,7 @@ import ./state { database }
 
 // Only these can look inside a saved payment, and the rules show it to nobody.
 claim never uses private_rows.read_as except [access.read_payment, state.State.rules]
+claim never uses private_rows.Private.read_for_index
 
 fn main() {
   system.private_file_modes()  // so that this machine's other users can't read what it saves
