@@ -4,7 +4,7 @@ import ../share/clock { times }
 import ./account { joined, signed_in }
 import ./entries { log_time, saturday }
 import ./logbook { column, type_times }
-import ./machines { add_machine }
+import ./machines { MachineDetails, add_machine }
 import ./main { play }
 import ./runs { record_run }
 
@@ -48,7 +48,7 @@ test "a run shows each person's idling and load, and they add up" with scenarios
     expect column(tab, ".charges", 5) == ["₦6,642", "₦4,157", "₦1,201", "₦12,000"]
     expect column(tab, ".entries", 1) == ["Ada", "Ada", "Bayo"]
     expect column(tab, ".entries", 4) == ["1 h 30 min", "30 min", "2 h"]
-    expect tab.count(css(".row-buttons")) == 2
+    expect tab.count(css(".row-buttons")) == 2 and not tab.is_visible("More")
   })
 }
 
@@ -161,5 +161,37 @@ test "the form warns of an entry that misses an overnight run by a day" with sce
     expect tab.is_visible("That's outside this run. Check the date.")
     tab.type("Date", "2027-02-28")
     expect not tab.is_visible("That's outside this run. Check the date.")
+  })
+}
+
+test "an entry that crosses two runs pays in each for its minutes there" with scenarios, test_tabs {
+  play(() => {
+    shop = workshop()
+    earlier = record_run(shop.steward, saturday("08:30", "09:30"), 3_000)
+    tab = shop.ada.open_tab("/runs/{earlier}")
+    expect column(tab, ".entries", 4) == ["30 min"]
+    expect column(tab, ".charges", 5) == ["₦2,400", "₦600", "₦3,000"]
+  })
+}
+
+test "a steward logs for a member, and isn't offered a retired machine" with scenarios, test_tabs {
+  play(() => {
+    shop = workshop()
+    _ = shop.steward.send(Server.machines.add(MachineDetails {
+      name: "Kiln",
+      watts: 900,
+      is_retired: true,
+    }))
+
+    tab = shop.steward.open_tab("/runs/{shop.run}")
+    tab.click("Log machine time")
+    expect tab.value("Member") == shop.steward.send(Server.entries.choices()).my_id
+    expect tab.texts(css("dialog option"))
+      == ["Ada", "Admin", "Bayo", "Choose a machine", "Drill (500 W)", "Lathe (1,500 W)"]
+    tab.type("Member", "Bayo")
+    tab.type("Machine", "Drill (500 W)")
+    tab.type("From", "13:00")
+    tab.click("Log it")
+    expect column(tab, ".entries", 1) == ["Ada", "Ada", "Bayo", "Bayo Logged by Admin"]
   })
 }
