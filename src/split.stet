@@ -62,6 +62,7 @@ pub fn split(fuel: Fuel, usages: [Usage]) -> Bill {
   prove every id in members { 0 < energy_of(id, run, usages) <= all_energy }
   prove charges.sum(it => it.watt_minutes) == all_energy
   prove every charge in charges { 0 < charge.watt_minutes <= all_energy }
+  prove every charge in charges { charge.load == load * charge.watt_minutes / all_energy }
   prove charges.map(it => it.member_id) == members
   proof load_fits(charges, load)
   proof parts_are_equal(run, members, usages, crews)
