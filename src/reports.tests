@@ -31,6 +31,15 @@ pub fn workshop() -> Workshop {
   Workshop { steward, ada, bayo, lathe, drill, run }
 }
 
+// The same run, in which the only entry is ten minutes of Ada's on a 60 W soldering iron.
+pub fn quiet_workshop() -> Workshop {
+  (steward, ada, bayo) = (signed_in("admin"), joined("Ada"), joined("Bayo"))
+  (lathe, drill) = (add_machine(steward, "Lathe", 1_500), add_machine(steward, "Drill", 500))
+  _ = log_time(ada, add_machine(steward, "Iron", 60), saturday("10:00", "10:10"))
+  run = record_run(steward, saturday("10:00", "14:00"), 12_000)
+  Workshop { steward, ada, bayo, lathe, drill, run }
+}
+
 test "a run shows each person's idling and load, and they add up" with scenarios, test_tabs {
   play(() => {
     shop = workshop()
@@ -67,6 +76,16 @@ test "one member logs time from the run's screen, and another's share drops as t
       15s,
       () => column(adas, ".charges", 5) == ["₦5,100", "₦3,540", "₦3,360", "₦0", "₦12,000"],
     )
+  })
+}
+
+test "the only member to log time doesn't pay for the empty minutes" with scenarios, test_tabs {
+  play(() => {
+    shop = quiet_workshop()
+    tab = shop.ada.open_tab("/runs/{shop.run}")
+    expect column(tab, ".charges", 5) == ["₦500", "₦11,500", "₦12,000"]
+    expect column(tab, ".charges", 3) == ["₦200", "₦4,600", "₦4,800"]
+    expect column(tab, ".charges", 4) == ["₦300", "₦6,900", "₦7,200"]
   })
 }
 
