@@ -8,6 +8,10 @@ pub fn bill_for(db: State, run: Run) -> Bill {
   // Each run's charges equal its fuel cost.
   claim result.total() == run.fuel_cost
 
+  // No open run's bill leaves the members with any of the unclaimed minutes' fuel.
+  claim run.is_settled()
+    or result.makerspace_total() * run.span.minutes() >= run.fuel_cost * result.unclaimed_minutes
+
   run.settlement?.bill else bill_from_entries(db, run)
 }
 

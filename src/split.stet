@@ -49,6 +49,10 @@ pub fn split(fuel: Fuel, usages: [Usage]) -> Bill {
   claim result.makerspace_idling * fuel.span.minutes()
     >= result.idling() * empty_minutes(fuel.span, usages)
 
+  // The makerspace pays at least the unclaimed minutes' share of the whole fuel cost.
+  claim result.unclaimed_minutes == empty_minutes(fuel.span, usages)
+  claim result.makerspace_total() * fuel.span.minutes() >= fuel.cost * result.unclaimed_minutes
+
   run = fuel.span
   idling = fuel.cost * fuel.idling_percent / 100
   load = fuel.cost - idling
