@@ -1,16 +1,12 @@
 # Notes
 
 ## Open questions
-1. **Should a thinly used run still put its whole load portion on the few who logged?** The spec
-   shares "the rest by energy used", so it does, and an unclaimed minute costs the makerspace only
-   its idling. Someone who solders for ten minutes of an otherwise empty run then gets the whole load
-   portion. So nothing is owed until a steward settles the run, and a run that's under half claimed
-   carries a warning. The other reading is to charge the makerspace for unclaimed minutes in full.
-2. **Is the fixed idling portion a percentage or a price per hour?** It's taken to be a percentage
-   of the run's fuel cost. The steward gives it with each run, and the form offers the latest run's,
-   or 40% at first.
-3. **What does "on alone" mean?** It could be the cost of idling by itself, or what one person paid
-   while nobody else was working. Each run shows both.
+None. The owner has decided these three:
+1. **The makerspace pays for an unclaimed minute in full,** both its idling and its load.
+2. **The idling portion is a percentage of each run's fuel cost,** and not a price per hour. The
+   steward gives it with each run, and the form offers the latest run's, or 40% at first.
+3. **"On alone" is shown both ways:** the cost of idling by itself, and what one person paid while
+   nobody else was working.
 
 ## Rules that always hold
 ### Who may see and do what
@@ -26,9 +22,14 @@
 - Each run's charges add up to its fuel cost, to the naira, and none is negative.
 - Each minute's idling is shared equally among the people working in it, however many machines each
   of them has on.
-- The rest of the fuel is shared by energy used, which is watts times minutes.
+- The rest of the fuel is the load. The members' load is that, times the claimed minutes, divided by
+  the run's minutes. A minute is claimed if anyone has a machine logged in it, and it counts once.
+- The members' load is shared by energy used over the whole run, which is watts times minutes. So a
+  share may rise when someone else claims an empty minute.
+- In a run with every minute claimed, the members' load is all of the load.
 - Machine time outside a run costs nothing.
-- Minutes that nobody claims are charged to the makerspace.
+- The makerspace pays at least the unclaimed minutes' share of a run's whole fuel cost. The one
+  exception is a run that was settled before this was the rule, until a steward reopens it.
 - A member's share of either portion is never rounded up.
 
 ### Records
@@ -44,9 +45,9 @@
   person can stop at 14:30 and the next start at 14:30.
 - An end that's earlier than its start is on the next day. So a run or an entry is under 24 hours,
   and a longer one is recorded in parts. Dates begin in 2020.
-- Money is in whole naira, up to ₦10,000,000 at a time. The idling portion and each member's two
-  shares are rounded down, and the makerspace pays what's left over. In a minute with more than 16
-  people, each one's part of it is rounded down too, to a 720,720th.
+- Money is in whole naira, up to ₦10,000,000 at a time. The idling portion, the members' load and
+  each member's two shares are rounded down, and the makerspace pays what's left over. In a minute
+  with more than 16 people, each one's part of it is rounded down too, to a 720,720th.
 - If nobody logged anything in a run, the makerspace pays for all of it.
 - Working means having a machine logged. To charge for a bench's light, list it as a machine.
 - An entry can be logged before its run is recorded, and counts as soon as it is.

@@ -6,7 +6,7 @@ Each run's screen draws it minute by minute, with who pays what for idling and f
 cost anyone who kept the generator on alone. Once the steward settles a run, its charges go on the
 members' statements, against their payments.
 
-NOTES.md has the rules, and the questions that the spec leaves open.
+NOTES.md has the rules, and the owner's answers to what the spec left open.
 
 ## Starting it
 It's written in Stet, and needs Node 22.15 or later to run this way. Some tests need Chromium, and
@@ -24,10 +24,11 @@ give roles, and can demote or disable each other.
 **Of the split** (src/split.stet), for any run and any entries:
 - A run's charges add up to its fuel cost, and none is negative.
 - Each person who had a machine on during the run gets one charge, and no other member does.
-- Each minute's idling is shared equally by the people working in it, and the load by the energy
-  used inside the run. Shares are rounded down.
-- Nobody pays more idling than they would have alone, and the makerspace pays at least the idling of
-  the unclaimed minutes.
+- Each minute's idling is shared equally by the people working in it. The claimed minutes' part of
+  the load, which is all of it if every minute is claimed, is shared by the energy used inside the
+  run. Shares are rounded down.
+- Nobody pays more idling than they would have alone.
+- The makerspace pays at least the unclaimed minutes' share of the whole fuel cost.
 
 **Of every mutation** (src/rules.stet), and checked again at each save:
 - No machine is claimed twice for the same minute, and no two runs share a minute.

@@ -21,19 +21,19 @@ test "a balance is the settled charges, less the payments that stand" with scena
     expect account_of(shop.bayo).owed == 0
 
     settle_run(shop.steward, shop.run)
-    _ = shop.steward.send(Server.payments.record(bayo_id, 4_000, "Cash"))
+    _ = shop.steward.send(Server.payments.record(bayo_id, 3_500, "Cash"))
     mistake = shop.steward.send(Server.payments.record(bayo_id, 900, ""))
-    expect account_of(shop.bayo).owed == -743
+    expect account_of(shop.bayo).owed == -758
     for _ in 0..2 { shop.steward.send(Server.payments.void(mistake)) }
     kill()
     start([])
     lines = shop.bayo.send(Server.balances.statement(none)).lines
     expect lines.map(line => (line.change, line.balance))
-      == [(0, 157), (-4_000, 157), (4_157, 4_157)]
-    expect account_of(shop.ada).owed == 6_642
+      == [(0, 142), (-3_500, 142), (3_642, 3_642)]
+    expect account_of(shop.ada).owed == 5_357
 
     shop.steward.send(Server.settling.reopen(shop.run, settled_at(shop.steward, shop.run)))
-    expect account_of(shop.bayo).owed == -4_000
+    expect account_of(shop.bayo).owed == -3_500
   })
 }
 
@@ -68,29 +68,29 @@ test "a steward sees who owes what, records a payment and voids it" with scenari
     settle_run(shop.steward, shop.run)
     _ = shop.steward.send(Server.payments.record(account_of(shop.ada).member_id, 7_000, ""))
     tab = shop.steward.open_tab("/balances")
-    expect tab.texts(css(".stats dd")) == ["₦4,157", "From 1 member", "₦7,000", "₦358"]
+    expect tab.texts(css(".stats dd")) == ["₦3,642", "From 1 member", "₦7,000", "₦1,643"]
     expect tab.texts(css(".row-link")) == ["Bayo", "Admin", "Ada"]
-    expect column(tab, ".balances", 2) == ["₦4,157", "₦0", "₦6,642"]
+    expect column(tab, ".balances", 2) == ["₦3,642", "₦0", "₦5,357"]
     expect column(tab, ".balances", 3) == ["₦0", "₦0", "₦7,000"]
-    expect column(tab, ".balances", 4) == ["₦4,157", "₦0", "₦358 credit"]
+    expect column(tab, ".balances", 4) == ["₦3,642", "₦0", "₦1,643 credit"]
 
     tab.click("Bayo")
     tab.click("Record a payment")
-    expect tab.value("Amount (₦)") == "4157"
+    expect tab.value("Amount (₦)") == "3642"
     tab.type("Amount (₦)", "0")
     tab.click("Record")
     expect tab.is_visible("Enter whole naira, from 1 to 10,000,000.")
     tab.type("Amount (₦)", "3000")
     tab.click("Record")
-    expect tab.texts(css(".stats dd")) == ["₦1,157", "₦4,157", "₦3,000"]
+    expect tab.texts(css(".stats dd")) == ["₦642", "₦3,642", "₦3,000"]
     expect column(tab, ".statement", 2) == ["Mon 1 Mar 2027", "Sat 27 Feb 2027"]
-    expect column(tab, ".statement", 3) == ["−₦3,000", "₦4,157"]
-    expect column(tab, ".statement", 4) == ["₦1,157", "₦4,157"]
+    expect column(tab, ".statement", 3) == ["−₦3,000", "₦3,642"]
+    expect column(tab, ".statement", 4) == ["₦642", "₦3,642"]
 
     tab.click("Void the payment of ₦3,000")
     tab.click("Void")
     expect column(tab, ".statement", 1) == ["Payment of ₦3,000 Voided by Admin", "Run, 10:00–14:00"]
-    expect column(tab, ".statement", 4) == ["₦4,157", "₦4,157"]
+    expect column(tab, ".statement", 4) == ["₦3,642", "₦3,642"]
     expect shop.bayo.open_tab("/balances").is_visible("Only a steward can do that.")
   })
 }
@@ -105,8 +105,8 @@ test "the first screen keeps what's owed apart from what's still open" with scen
     tab = shop.bayo.open_tab("/")
     expect tab.texts(css(".stats dt"))
       == ["In credit", "Charged so far", "Paid so far", "In open runs"]
-    expect tab.texts(css(".stats dt + dd")) == ["₦843", "₦4,157", "₦5,000", "₦2,400"]
-    expect column(tab, ".runs", 4) == ["–", "₦2,400"]
+    expect tab.texts(css(".stats dt + dd")) == ["₦1,358", "₦3,642", "₦5,000", "₦1,500"]
+    expect column(tab, ".runs", 4) == ["–", "₦1,500"]
     expect column(tab, ".statement", 1) == ["Payment: Cash Recorded by Admin", "Run, 10:00–14:00"]
   })
 }

@@ -19,7 +19,7 @@ pub data Workshop {
 
 // The run is from 10:00 to 14:00, idles away ₦20 a minute and has ₦7,200 of load. Ada is alone for
 // an hour, Bayo joins her for 30 minutes and then goes on alone for 90, and the last hour is empty.
-// In the run, Ada uses 2.5 kWh and Bayo 1 kWh.
+// So they share ₦5,400 of the load. In the run, Ada uses 2.5 kWh and Bayo 1 kWh.
 pub fn workshop() -> Workshop {
   (steward, ada, bayo) = (signed_in("admin"), joined("Ada"), joined("Bayo"))
   (lathe, drill) = (add_machine(steward, "Lathe", 1_500), add_machine(steward, "Drill", 500))
@@ -46,15 +46,15 @@ test "a run shows each person's idling and load, and they add up" with scenarios
     tab = shop.ada.open_tab("/runs/{shop.run}")
     expect tab.texts(css(".stats dd")) == [
       "₦12,000", "₦3,000 an hour", "₦4,800", "40%, just to keep it on", "₦7,200",
-      "For 3.50 kWh of work", "₦6,642", "₦1,200 of it to keep it on alone",
+      "For 3.50 kWh of work", "₦5,357", "₦1,200 of it to keep it on alone",
     ]
     expect tab.texts(css(".payer-name")) == ["Ada", "Bayo", "The makerspace", "The whole run"]
     expect tab.texts(css(".payer small"))
       == ["1 h 30 min, 2.50 kWh", "2 h, 1.00 kWh", "1 h unclaimed", "4 h, 3.50 kWh"]
     expect column(tab, ".charges", 2) == ["₦1,200 for 1 h", "₦1,800 for 1 h 30 min", "–", "–"]
     expect column(tab, ".charges", 3) == ["₦1,500", "₦2,100", "₦1,200", "₦4,800"]
-    expect column(tab, ".charges", 4) == ["₦5,142", "₦2,057", "₦1", "₦7,200"]
-    expect column(tab, ".charges", 5) == ["₦6,642", "₦4,157", "₦1,201", "₦12,000"]
+    expect column(tab, ".charges", 4) == ["₦3,857", "₦1,542", "₦1,801", "₦7,200"]
+    expect column(tab, ".charges", 5) == ["₦5,357", "₦3,642", "₦3,001", "₦12,000"]
     expect column(tab, ".entries", 1) == ["Ada", "Ada", "Bayo"]
     expect column(tab, ".entries", 4) == ["1 h 30 min", "30 min", "2 h"]
     expect tab.count(css(".row-buttons")) == 2 and not tab.is_visible("More")
@@ -110,11 +110,11 @@ test "a month lists the runs that began in it, and adds them up" with scenarios,
 
     tab.click("Earlier")
     expect tab.texts(css(".stats dd"))
-      == ["₦14,000", "2 runs, 4 h 45 min", "₦3,600", "₦7,199", "₦3,201"]
+      == ["₦14,000", "2 runs, 4 h 45 min", "₦3,600", "₦5,399", "₦5,001"]
     expect column(tab, ".runs", 1)
       == ["Sun 28 Feb 2027 23:30–00:15, 45 min", "Sat 27 Feb 2027 10:00–14:00, 4 h"]
-    expect column(tab, ".runs", 4) == ["–", "₦4,157"]
-    for (part, naira) in [("idling", 3_600), ("load", 7_199), ("unclaimed", 1_201)] {
+    expect column(tab, ".runs", 4) == ["–", "₦3,642"]
+    for (part, naira) in [("idling", 3_600), ("load", 5_399), ("unclaimed", 3_001)] {
       style = tab.attribute(css("tr:has(strong) .split-bar .{part}"), "style")
       expect style == "flex-grow: {naira};"
     }
@@ -189,7 +189,7 @@ test "an entry that crosses two runs pays in each for its minutes there" with sc
     earlier = record_run(shop.steward, saturday("08:30", "09:30"), 3_000)
     tab = shop.ada.open_tab("/runs/{earlier}")
     expect column(tab, ".entries", 4) == ["30 min"]
-    expect column(tab, ".charges", 5) == ["₦2,400", "₦600", "₦3,000"]
+    expect column(tab, ".charges", 5) == ["₦1,500", "₦1,500", "₦3,000"]
   })
 }
 

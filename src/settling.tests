@@ -64,7 +64,7 @@ test "a corrected wattage changes an open run, and not a settled one" with scena
     expect report_of(shop) == as_settled
 
     shop.steward.send(Server.settling.reopen(shop.run, settled_at(shop.steward, shop.run)))
-    expect report_of(shop).bill.charges.map(charge => Int(charge.load)) == [3_600, 3_600]
+    expect report_of(shop).bill.charges.map(charge => Int(charge.load)) == [2_700, 2_700]
   })
 }
 
@@ -96,7 +96,7 @@ test "a steward settles a run, and a member's buttons go until it's reopened"
       (shop.steward.open_tab("/runs/{shop.run}"), shop.ada.open_tab("/runs/{shop.run}"))
     expect adas.is_visible("Log machine time") and not adas.is_visible("Settle the run")
     office.click("Settle the run")
-    expect office.has_text(css("dialog"), "Members will owe ₦10,799 between them")
+    expect office.has_text(css("dialog"), "Members will owe ₦8,999 between them")
     office.click("Settle")
     expect becomes_true(
       15s,

@@ -33,11 +33,19 @@ pub fn split(fuel: Fuel, usages: [Usage]) -> Bill {
     charge.idling == result.idling() * parts / (fuel.span.minutes() * parts_in_minute)
   }
 
-  // Load goes by the energy that was used during the run.
+  // The claimed minutes' part of the load goes by the energy that was used during the run.
+  spec claimed_minutes = fuel.span.minutes() - empty_minutes(fuel.span, usages)
   claim every charge in result.charges {
+    shared = result.load() * claimed_minutes / fuel.span.minutes()
     charge.watt_minutes == energy_used(fuel.span, charge.member_id, usages)
-      and charge.load
-        == result.load() * charge.watt_minutes / result.charges.sum(it => it.watt_minutes)
+      and charge.load == shared * charge.watt_minutes / result.charges.sum(it => it.watt_minutes)
+  }
+
+  // When every minute is claimed, that's all of the load.
+  claim every charge in result.charges {
+    if empty_minutes(fuel.span, usages) == 0 {
+      charge.load == result.load() * charge.watt_minutes / result.charges.sum(it => it.watt_minutes)
+    }
   }
 
   // Nobody pays more idling than they would have alone, and nobody pays for an empty minute's.
@@ -59,22 +67,28 @@ pub fn split(fuel: Fuel, usages: [Usage]) -> Bill {
 
   members = members_in(run, usages)
   crews = crews_in(run, members, usages)
+  unclaimed_minutes = crews.count(crew => crew.is_empty())
+  claimed_load = share(load, run.minutes() - unclaimed_minutes, run.minutes())
   all_energy = members.sum(id => energy_of(id, run, usages))
-  charges =
-    members.map(id => charge_for(id, idling, load, crews, energy_of(id, run, usages), all_energy))
+  charges = members.map(id => {
+    charge_for(id, idling, claimed_load, crews, energy_of(id, run, usages), all_energy)
+  })
 
   prove every id in members { 0 < energy_of(id, run, usages) <= all_energy }
   prove charges.sum(it => it.watt_minutes) == all_energy
   prove every charge in charges { 0 < charge.watt_minutes <= all_energy }
-  prove every charge in charges { charge.load == load * charge.watt_minutes / all_energy }
+  prove every charge in charges {
+    charge.load == claimed_load * charge.watt_minutes / all_energy
+  }
+
   prove charges.map(it => it.member_id) == members
-  proof load_fits(charges, load)
+  proof load_fits(charges, claimed_load)
   proof parts_are_equal(run, members, usages, crews)
   proof crews_are_right(run, members, usages, crews)
   proof idling_fits(charges, members, idling, crews)
 
   Bill {
-    unclaimed_minutes: crews.count(crew => crew.is_empty()),
+    unclaimed_minutes,
     makerspace_idling: left_over(idling, charges.sum(charge => charge.idling)),
     makerspace_load: left_over(load, charges.sum(charge => charge.load)),
     charges,
@@ -84,7 +98,7 @@ pub fn split(fuel: Fuel, usages: [Usage]) -> Bill {
 fn charge_for(
   member_id: Str,
   idling: Naira,
-  load: Naira,
+  claimed_load: Naira,
   crews: [Crew],
   watt_minutes: Int,
   all_energy: Int,
@@ -97,7 +111,7 @@ fn charge_for(
     watt_minutes,
     idling: share(idling, idling_parts(member_id, crews), crews.size * parts_in_minute),
     idling_alone: share(idling, minutes_alone, crews.size),
-    load: share(load, watt_minutes, all_energy),
+    load: share(claimed_load, watt_minutes, all_energy),
   }
 }
 

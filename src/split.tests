@@ -15,9 +15,10 @@ fn shares(bill: Bill) -> List<(Text, Int, Int)> {
 
 test "idling goes by the minute, and load by energy" {
   bill = split(usual_run(), [used("ada", 100, 0, 100), used("bayo", 400, 50, 150)])
-  expect shares(bill) == [("ada", 1_500, 1_200), ("bayo", 1_500, 4_800)]
+  expect shares(bill) == [("ada", 1_500, 900), ("bayo", 1_500, 3_600)]
   expect bill.charges.all(charge => charge.minutes_alone == 50 and charge.idling_alone == 1_000)
-  expect (bill.unclaimed_minutes, bill.makerspace_idling, bill.makerspace_load) == (50, 1_000, 0)
+  expect (bill.unclaimed_minutes, bill.makerspace_idling, bill.makerspace_load)
+    == (50, 1_000, 1_500)
 }
 
 test "a second machine adds to someone's load, and not to their idling" {
@@ -37,6 +38,36 @@ test "the makerspace pays for all of a run that nobody claims" {
     makerspace_idling: 4_000,
     makerspace_load: 6_000,
   }
+}
+
+// This idles away ₦20 a minute, and has ₦30 a minute of load.
+fn four_hours() -> Fuel {
+  Fuel { span: minutes(0, 240), cost: 12_000, idling_percent: 40 }
+}
+
+test "a claimed minute counts once, however many people or machines are in it" {
+  usages = [used("ada", 1_500, 0, 60), used("ada", 500, 0, 60), used("bayo", 60, 0, 60)]
+  bill = split(four_hours(), usages)
+  expect shares(bill) == [("ada", 600, 1_747), ("bayo", 600, 52)]
+  expect (bill.makerspace_idling, bill.makerspace_load) == (3_600, 5_401)
+}
+
+test "the members' load is rounded down, and then each share of it" {
+  fuel = Fuel { span: minutes(0, 7), cost: 1_000, idling_percent: 0 }
+  bill = split(fuel, [used("ada", 1_500, 0, 2), used("bayo", 500, 0, 2)])
+  expect shares(bill) == [("ada", 0, 213), ("bayo", 0, 71)] and bill.makerspace_total() == 716
+}
+
+test "an entry that begins as the run ends claims none of it" {
+  bill = split(four_hours(), [used("ada", 60, 240, 300)])
+  expect bill.charges.is_empty() and bill.makerspace_total() == 12_000
+}
+
+test "a share can rise when someone else claims an empty minute" {
+  on_lathe = used("ada", 1_500, 0, 60)
+  expect shares(split(four_hours(), [on_lathe])) == [("ada", 1_200, 1_800)]
+  expect shares(split(four_hours(), [on_lathe, used("bayo", 60, 60, 120)]))
+    == [("ada", 1_200, 3_461), ("bayo", 1_200, 138)]
 }
 
 test "equal work costs the same, and the makerspace pays the odd naira" {
@@ -78,16 +109,18 @@ test "it matches a tally that's kept by hand" (
     stints.map(it => used(it.person.name, it.watts, it.start, it.start + it.extra_minutes + 1))
   bill = split(Fuel { span: minutes(15, 45), cost, idling_percent: percent }, usages)
   idling = cost * percent / 100
+  members_load = (cost - idling) * (30 - unclaimed) / 30
   expected = Person.all
     .filter(person => energy[Int(person)] > 0)
     .map(
       person => (
         Text(person.name),
         idling * twelfths[Int(person)] / (30 * 12),
-        (cost - idling) * energy[Int(person)] / energy.sum(),
+        members_load * energy[Int(person)] / energy.sum(),
       )
     )
 
   expect shares(bill).sorted() == expected
   expect bill.unclaimed_minutes == unclaimed and bill.total() == cost
+  expect bill.makerspace_total() * 30 >= cost * unclaimed
 }

@@ -79,16 +79,19 @@ def check_largest_run(steward, members, machines):
 
     bill = steward.settle(steward.record(times(400, 0, LONGEST), DEAREST))
     idling = DEAREST * IDLING_PERCENT // 100
+    claimed = sum(1 for crew in crews if crew)
+    members_load = (DEAREST - idling) * claimed // LONGEST
     assert len(bill["charges"]) == sum(used > 0 for used in energy.values())
     for charge in bill["charges"]:
         member = charge["member_id"]
         exact = idling * sum(Fraction(1, len(crew)) for crew in crews if member in crew) / LONGEST
         # A crew of over 16 may not divide a minute's parts, which loses under 1/720,720 of it.
         assert 0 <= exact - charge["idling"] < 1 + Fraction(idling, 720_720), (charge, float(exact))
-        assert charge["load"] == (DEAREST - idling) * energy[member] // sum(energy.values())
+        assert charge["load"] == members_load * energy[member] // sum(energy.values())
 
     charged = sum(charge["idling"] + charge["load"] for charge in bill["charges"])
     assert charged + bill["makerspace_idling"] + bill["makerspace_load"] == DEAREST
+    assert claimed < LONGEST and charged * LONGEST <= DEAREST * claimed
     return charged
 
 
