@@ -49,6 +49,8 @@ None. The owner has decided these three:
   each member's two shares are rounded down, and the makerspace pays what's left over. In a minute
   with more than 16 people, each one's part of it is rounded down too, to a 720,720th.
 - If nobody logged anything in a run, the makerspace pays for all of it.
+- An open run that's under half claimed warns that entries may be missing, and says what the
+  makerspace is paying. That includes a run with no entries, and one that's all idling.
 - Working means having a machine logged. To charge for a bench's light, list it as a machine.
 - An entry can be logged before its run is recorded, and counts as soon as it is.
 - A corrected wattage applies to every open run. A settled run keeps the wattages it was settled with.

@@ -46,7 +46,7 @@ test "a run shows each person's idling and load, and they add up" with scenarios
     tab = shop.ada.open_tab("/runs/{shop.run}")
     expect tab.texts(css(".stats dd")) == [
       "₦12,000", "₦3,000 an hour", "₦4,800", "40%, just to keep it on", "₦7,200",
-      "For 3.50 kWh of work", "₦5,357", "₦1,200 of it to keep it on alone",
+      "₦5,399 of it for 3.50 kWh of work", "₦5,357", "₦1,200 of it to keep it on alone",
     ]
     expect tab.texts(css(".payer-name")) == ["Ada", "Bayo", "The makerspace", "The whole run"]
     expect tab.texts(css(".payer small"))
@@ -86,6 +86,9 @@ test "the only member to log time doesn't pay for the empty minutes" with scenar
     expect column(tab, ".charges", 5) == ["₦500", "₦11,500", "₦12,000"]
     expect column(tab, ".charges", 3) == ["₦200", "₦4,600", "₦4,800"]
     expect column(tab, ".charges", 4) == ["₦300", "₦6,900", "₦7,200"]
+    expect tab.texts(css(".alert")) == [
+      "Only 10 min of this run is claimed, so the makerspace is paying ₦11,500 of its ₦12,000. Entries may be missing.",
+    ]
   })
 }
 

@@ -128,13 +128,15 @@ test "Settle is stopped if an entry arrives while the steward is confirming"
 test "a run that's under half claimed carries a warning" with scenarios, test_tabs {
   play(() => {
     shop = workshop()
-    run = record_run(shop.steward, saturday("18:00", "20:00"), 6_000)
-    _ = log_time(shop.ada, shop.drill, saturday("18:00", "18:30"))
+    run = record_run(shop.steward, saturday("18:00", "20:00"), 6_000, idling_percent: each(40, 100))
     tab = shop.steward.open_tab("/runs/{run}")
-    expect tab.has_text(
-      css(".alert"),
-      "Only 30 min of this run is claimed, so all ₦3,600 of its load falls on 250 Wh of work.",
-    )
+    expect tab.texts(css(".alert")) == [
+      "None of this run is claimed, so the makerspace is paying ₦6,000 of its ₦6,000. Entries may be missing.",
+    ]
+    _ = log_time(shop.ada, shop.drill, saturday("18:00", "18:30"))
+    warning =
+      "Only 30 min of this run is claimed, so the makerspace is paying ₦4,500 of its ₦6,000."
+    expect becomes_true(15s, () => tab.has_text(css(".alert"), warning))
     _ = log_time(shop.bayo, shop.drill, saturday("18:30", "19:00"))
     expect becomes_true(15s, () => tab.count(css(".alert")) == 0)
   })

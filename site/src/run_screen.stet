@@ -76,7 +76,7 @@ view RunFigures(report: RunReport) {
     <div>
       <dt><span class="swatch load"></span>"Load"</dt>
       <dd>"{naira(@bill.load())}"</dd>
-      <dd>"For {energy(@bill.watt_minutes())} of work"</dd>
+      <dd>"{naira(@bill.members_load())} of it for {energy(@bill.watt_minutes())} of work"</dd>
     </div>
     <div>
       <dt>"Your share"</dt>

@@ -3,7 +3,7 @@ import calls
 import icons { Icon }
 import widgets/dialog
 import ../../share/clock { length_text }
-import ../../share/units { energy, naira }
+import ../../share/units { naira }
 import ../../src/reports { RunReport, Settled }
 import ../../src/settling
 
@@ -62,14 +62,15 @@ view SettledNotice(id: Text, settled: Settled, is_steward: Bool) {
   </div>
 }
 
-// The load portion is shared in full however little was logged, which can be hard on those who did.
+// The makerspace pays for any time that people forgot to log, so a steward should look first.
 view ThinUseWarning(report: RunReport) {
   live bill = report.bill
   live claimed = report.span.minutes() - @bill.unclaimed_minutes
 
-  if @bill.members_load() > 0 and @claimed < @bill.unclaimed_minutes {
+  if @claimed < @bill.unclaimed_minutes {
     <p class="alert warning">
-      "Only {length_text(@claimed)} of this run is claimed, so all {naira(@bill.load())} of its load falls on {energy(@bill.watt_minutes())} of work. Entries may be missing, or its idling portion may be too low."
+      if @claimed == 0 { "None" } else { "Only {length_text(@claimed)}" }
+      " of this run is claimed, so the makerspace is paying {naira(@bill.makerspace_total())} of its {naira(@bill.total())}. Entries may be missing."
     </p>
   }
 }
