@@ -54,6 +54,8 @@ None. The owner has decided these three:
 - Working means having a machine logged. To charge for a bench's light, list it as a machine.
 - An entry can be logged before its run is recorded, and counts as soon as it is.
 - A corrected wattage applies to every open run. A settled run keeps the wattages it was settled with.
+- Where a settled run's charges are from the earlier rule, in which members shared all of the load,
+  and today's would give others, the explanation under them gives the earlier rule.
 - A run belongs to the month in which it began, and so does an entry.
 - A machine is retired, and never deleted. It then takes no new entries, and its old ones still count.
 - A balance is the settled charges less the payments. Paying ahead leaves a credit. Reopening a run

@@ -7,17 +7,19 @@ import ./account { name_of }
 import ./billing { bill_for }
 import ./logbook { ShownEntry, show_entry }
 import ./runs { RunDetails, find_run }
+import ./split { follows_load_rule }
 import ./state { Run, State }
 
 pub data Settled { by: Text, at: Moment }
 
 // `names` has everyone on the bill, by id. An entry's watts and minutes are those that count in
-// this run.
+// this run. Under the earlier rule, members shared the unclaimed minutes' load too.
 pub data RunReport {
   id: Text,
   details: RunDetails,
   span: Span,
   bill: Bill,
+  is_under_earlier_rule: Bool,
   names: Map<Text, Text>,
   entries: List<ShownEntry>,
   settled: Settled?,
@@ -38,6 +40,7 @@ export query of_run(user: User, db: State, id: Text) -> RunReport {
     details: runs.details_of(run),
     span: run.span,
     names: Map.of(bill.charges, charge => (copy charge.member_id, name_of(db, charge.member_id))),
+    is_under_earlier_rule: not follows_load_rule(bill, run.span),
     bill,
     entries,
     settled: run.settlement.map(it => Settled {

@@ -89,6 +89,9 @@ test "the only member to log time doesn't pay for the empty minutes" with scenar
     expect tab.texts(css(".alert")) == [
       "Only 10 min of this run is claimed, so the makerspace is paying ₦11,500 of its ₦12,000. Entries may be missing.",
     ]
+    expect tab.texts(css("section > p.muted")) == [
+      "Each minute's idling is shared equally by the people working in it, so someone who kept it on alone pays all of those minutes' idling. The makerspace pays for an unclaimed minute in full, both its idling and its load. A minute is claimed if anyone has a machine logged in it. The members' load is the run's load, times the claimed minutes, divided by the run's minutes. That sum is shared by the energy used over the whole run. The sum and each share are rounded down, and the makerspace pays the rest.",
+    ]
   })
 }
 

@@ -61,6 +61,9 @@ pub fn split(fuel: Fuel, usages: [Usage]) -> Bill {
   claim result.unclaimed_minutes == empty_minutes(fuel.span, usages)
   claim result.makerspace_total() * fuel.span.minutes() >= fuel.cost * result.unclaimed_minutes
 
+  // No new bill is taken for one that was settled under the earlier rule.
+  claim if follows_load_rule(result, fuel.span) returns follows { follows }
+
   run = fuel.span
   idling = fuel.cost * fuel.idling_percent / 100
   load = fuel.cost - idling
@@ -68,7 +71,7 @@ pub fn split(fuel: Fuel, usages: [Usage]) -> Bill {
   members = members_in(run, usages)
   crews = crews_in(run, members, usages)
   unclaimed_minutes = crews.count(crew => crew.is_empty())
-  claimed_load = share(load, run.minutes() - unclaimed_minutes, run.minutes())
+  claimed_load = claimed_part(load, run, unclaimed_minutes)
   all_energy = members.sum(id => energy_of(id, run, usages))
   charges = members.map(id => {
     charge_for(id, idling, claimed_load, crews, energy_of(id, run, usages), all_energy)
@@ -93,6 +96,17 @@ pub fn split(fuel: Fuel, usages: [Usage]) -> Bill {
     makerspace_load: left_over(load, charges.sum(charge => charge.load)),
     charges,
   }
+}
+
+// A saved bill may not, if it's from when members shared the unclaimed minutes' load too.
+pub fn follows_load_rule(bill: Bill, run: Span) -> Bool {
+  claimed_load = claimed_part(bill.load(), run, bill.unclaimed_minutes)
+  all_energy = bill.watt_minutes()
+  bill.charges.all(charge => charge.load == share(claimed_load, charge.watt_minutes, all_energy))
+}
+
+fn claimed_part(load: Naira, run: Span, unclaimed_minutes: Int) -> Naira {
+  share(load, run.minutes() - unclaimed_minutes, run.minutes())
 }
 
 fn charge_for(

@@ -70,6 +70,15 @@ test "a share can rise when someone else claims an empty minute" {
     == [("ada", 1_200, 3_461), ("bayo", 1_200, 138)]
 }
 
+test "a bill is from the earlier rule if any share is off, even by a naira" {
+  fuel = four_hours()
+  var bill = split(fuel, [used("ada", 1_500, 0, 239), used("bayo", 60, 0, 10)])
+  expect follows_load_rule(bill, fuel.span) and follows_load_rule(split(fuel, []), fuel.span)
+  bill.charges[each(0, 1)].load += 1
+  bill.makerspace_load -= 1
+  expect not follows_load_rule(bill, fuel.span)
+}
+
 test "equal work costs the same, and the makerspace pays the odd naira" {
   bill = split(usual_run(), ["ada", "bayo", "chi"].map(id => used(id, 100, 0, 200)))
   expect bill.charges.all(charge => charge.total() == 3_333) and bill.makerspace_idling == 1

@@ -42,9 +42,7 @@ view RunScreen(id: Text) at "/runs/{id}" in Shell {
   <section>
     <h2>"Who pays what"</h2>
     <ChargesTable report={@report}/>
-    <p class="muted">
-      "Each minute's idling is shared equally by the people working in it, so someone who kept it on alone pays all of those minutes' idling. The load goes by energy. Shares are rounded down, and the makerspace pays the odd naira."
-    </p>
+    <Explanation is_under_earlier_rule={@report.is_under_earlier_rule}/>
   </section>
   <section>
     <h2>"Entries"</h2>
@@ -57,6 +55,17 @@ view RunScreen(id: Text) at "/runs/{id}" in Shell {
   if @is_logging {
     <NewEntry during={@span} on.saved={@is_logging = false} on.close={@is_logging = false}/>
   }
+}
+
+view Explanation(is_under_earlier_rule: Bool) {
+  <p class="muted">
+    "Each minute's idling is shared equally by the people working in it, so someone who kept it on alone pays all of those minutes' idling. "
+    if is_under_earlier_rule {
+      "This run was settled under an earlier rule: members shared all of its load by energy, and the makerspace paid only the idling of unclaimed minutes. Shares were rounded down, and it paid the odd naira. If a steward reopens the run, the makerspace will pay for unclaimed minutes in full."
+    } else {
+      "The makerspace pays for an unclaimed minute in full, both its idling and its load. A minute is claimed if anyone has a machine logged in it. The members' load is the run's load, times the claimed minutes, divided by the run's minutes. That sum is shared by the energy used over the whole run. The sum and each share are rounded down, and the makerspace pays the rest."
+    }
+  </p>
 }
 
 view RunFigures(report: RunReport) {

@@ -1,0 +1,2 @@
+
+3340490276 9537 14 2 5015
