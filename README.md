@@ -21,15 +21,15 @@ and stewards under People. `stet run` prints each invitation's link in place of 
 give roles, and can demote or disable each other.
 
 ## What's proved
-**Of the split** (src/split.stet), for any run and any entries. It gives every open
-run its charges, and a settled run keeps those that it was settled with.
+**Of the split** (src/split.stet), for any run and any entries:
 - A run's charges add up to its fuel cost, and none is negative.
 - Each person who had a machine on during the run gets one charge, and no other member does.
 - Each minute's idling is shared equally by the people working in it. The claimed minutes' part of
   the load, which is all of it if every minute is claimed, is shared by the energy used inside the
   run. Shares are rounded down.
 - Nobody pays more idling than they would have alone.
-- The makerspace pays at least the unclaimed minutes' share of the whole fuel cost.
+- The makerspace pays at least the unclaimed minutes' share of the whole fuel cost. A run that was
+  settled before this was the rule isn't split again until it's reopened, so it may fall short.
 
 **Of every mutation** (src/rules.stet), and checked again at each save:
 - No machine is claimed twice for the same minute, and no two runs share a minute.
@@ -45,8 +45,8 @@ trust, and are about calls that return.
 - Handing the split a run's entries and wattages, and turning typed times into minutes.
 - The figures for time alone, the balances, the spreadsheet and all that the page shows. Page tests
   compare them with answers that were worked out by hand.
-- That a run which was settled under the earlier rule, when members shared all of the load, keeps its
-  charges and explains them until it's reopened. That test opens src/earlier_store/, a small data
+- That a run which was settled under the earlier rule, when members shared all of the load, shows
+  and explains those charges until it's reopened. That test opens src/earlier_store/, a small data
   folder which an earlier build saved.
 - That valid calls are accepted, that refusals explain themselves, and that races, lost replies,
   crashes and stale screens do no harm.
