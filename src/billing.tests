@@ -2,7 +2,7 @@ import test_tabs { BrowserTab, css }
 import server/scenarios
 import ./account { signed_in }
 import ./logbook { column }
-import ./main { play }
+import ./main { play_with_files }
 
 // A data folder that was saved when members still shared the unclaimed minutes' load. Its one run
 // is that of `quiet_workshop`, on 2 January 2027, and is settled. No later build can make it again.
@@ -22,7 +22,7 @@ test "a run that was settled under the earlier rule keeps its charges until it's
     ("data/state.1", store_1),
     ("data/state.end", store_end),
   ]
-  play(files: files, () => {
+  play_with_files(files, () => {
     steward = signed_in("admin")
     expect steward.get("/charges/2027-01").body.lines()[1..] == [
       "2027-01-02,10:00,14:00,Settled,Ada,10,200,7200,7400",

@@ -2,8 +2,11 @@
 import server/scenarios
 import ./account { joined }  // so that stet eval has it
 
-// Starts the server and runs a scene. Put any settings that the server needs here, as in "LIMIT=5".
-pub fn play(files: [(Str, [u8])] = [], scene: fn()) {
+// Starts the server and runs a scene. stet eval only uses this if the scene is its one parameter.
+pub fn play(scene: fn()) { play_with_files([], scene) }
+
+// Starts it on a disk that has these files. Put any settings that it needs here, as in "LIMIT=5".
+pub fn play_with_files(files: [(Str, [u8])], scene: fn()) {
   settings: [Str] = [
     "ADMIN_EMAIL=admin@example.com",
     "ADMIN_PASSWORD=a-password",
