@@ -10,7 +10,7 @@ import ./entries { own_entry }
 import ./machines { add_machine }
 import ./main { play }
 import ./payments
-import ./people { invited }
+import ./people { invited, not_yet_joined }
 import ./runs { RunDetails, record_run }
 import ./settling { settle_run }
 
@@ -63,7 +63,7 @@ test "a member can't tell what another has paid, or whether they have" with scen
 // own.
 test "no request breaks a rule" (seed: request_search.Seed) with scenarios {
   set_time_limit(5m)
-  request_search.run(play, seed, set_up_users)
+  request_search.run(play, seed, set_up_and_correct)
 }
 
 // List what a lower role may use after `except`, so that a route that's added later is refused too.
@@ -96,6 +96,21 @@ fn set_up_users(name: Str) -> Customer {
     refused: [(signed_out, "/_calls/account/my_name"), (clerk, only_for_admins)],
     leavers: [(leaver, admin.new_call(Server.people.set_disabled(leaver_id, true)))],
   }
+}
+
+// The search replays these calls with other values, and seldom gets one of them to work by chance.
+fn set_up_and_correct(name: Str) -> Customer {
+  (customer, admin) = (set_up_users(name), signed_in("admin"))
+  day = if name == access_test.names[0] { "2027-02-10" } else { "2027-02-11" }
+  typed = RunDetails { times: times(day, "15:00", "16:00"), fuel_cost: 5_000, idling_percent: 40 }
+  moved = RunDetails { ..typed, times: times(day, "09:00", "10:00") }
+  run_id = admin.send(Server.runs.record(typed))
+  _ = admin.send(Server.runs.update(run_id, Edit.of(typed, moved)))
+  admin.send(Server.runs.delete(run_id, Seen.of(moved)))
+
+  admin.send(Server.people.withdraw(not_yet_joined(admin, "guest-{name}")))
+  admin.send(Server.people.set_role(not_yet_joined(admin, "late-{name}"), :steward))
+  customer
 }
 
 fn use_the_log(member: TestClient, machine_id: Str, day: Str) {
