@@ -33,6 +33,19 @@ pub fn split(fuel: Fuel, usages: [Usage]) -> Bill {
     charge.idling == result.idling() * parts / (fuel.span.minutes() * parts_in_minute)
   }
 
+  // A charge counts each minute that its member worked, and each in which nobody else did. Keeping
+  // the generator on alone costs all of those minutes' idling.
+  claim every charge in result.charges {
+    charge.minutes == minutes_worked(fuel.span, charge.member_id, usages)
+      and charge.minutes_alone == minutes_by_themselves(fuel.span, charge.member_id, usages)
+      and charge.idling_alone == result.idling() * charge.minutes_alone / fuel.span.minutes()
+  }
+
+  // The time alone is part of their time, and its cost is part of their idling and never an extra.
+  claim every charge in result.charges {
+    charge.minutes_alone <= charge.minutes and charge.idling_alone <= charge.idling
+  }
+
   // The claimed minutes' part of the load goes by the energy that was used during the run.
   spec claimed_minutes = fuel.span.minutes() - empty_minutes(fuel.span, usages)
   claim every charge in result.charges {
@@ -84,10 +97,15 @@ pub fn split(fuel: Fuel, usages: [Usage]) -> Bill {
     charge.load == claimed_load * charge.watt_minutes / all_energy
   }
 
+  prove every charge in charges {
+    charge.idling_alone == idling * charge.minutes_alone / run.minutes()
+  }
+
   prove charges.map(it => it.member_id) == members
   proof load_fits(charges, claimed_load)
   proof parts_are_equal(run, members, usages, crews)
   proof crews_are_right(run, members, usages, crews)
+  proof alone_is_right(run, members, usages, crews)
   proof idling_fits(charges, members, idling, crews)
 
   Bill {
@@ -117,6 +135,9 @@ fn charge_for(
   watt_minutes: Int,
   all_energy: Int,
 ) -> Charge {
+  claim result.minutes_alone <= result.minutes and result.idling_alone <= result.idling
+
+  proof alone_costs_most(member_id, crews)
   minutes_alone = crews.count(crew => crew.size == 1 and crew.has(member_id))
   Charge {
     member_id,

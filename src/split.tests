@@ -26,6 +26,13 @@ test "a second machine adds to someone's load, and not to their idling" {
   expect shares(split(usual_run(), usages)) == [("ada", 2_000, 4_000), ("bayo", 2_000, 2_000)]
 }
 
+test "someone is alone until another person starts, however many machines they have on" {
+  usages = [used("ada", 100, -20, 90), used("ada", 100, 10, 70), used("bayo", 400, 61, 90)]
+  charges = split(usual_run(), usages).charges
+  expect charges.map(it => (it.minutes, it.minutes_alone, Int(it.idling_alone)))
+    == [(90, 61, 1_220), (29, 0, 0)]
+}
+
 test "machine time outside the run costs nothing" {
   usages = [used("ada", 100, -500, 100), used("bayo", 100, 100, 900), used("chi", 9_000, 200, 300)]
   expect shares(split(usual_run(), usages)) == [("ada", 2_000, 3_000), ("bayo", 2_000, 3_000)]

@@ -13,6 +13,15 @@ spec fn minutes_worked(run: Span, member_id: Str, usages: [Usage]) -> Int {
   range_list(run.start, run.end).count(minute => is_working(member_id, minute, usages))
 }
 
+spec fn is_alone(member_id: Str, minute: Int, usages: [Usage]) -> Bool {
+  is_working(member_id, minute, usages)
+    and usages.all(usage => usage.member_id == member_id or not usage.span.has(minute))
+}
+
+spec fn minutes_by_themselves(run: Span, member_id: Str, usages: [Usage]) -> Int {
+  range_list(run.start, run.end).count(minute => is_alone(member_id, minute, usages))
+}
+
 // Counts a machine's watts once for each minute of the run in which it was on.
 spec fn energy_used(run: Span, member_id: Str, usages: [Usage]) -> Int {
   usages.sum(usage => {
@@ -122,6 +131,66 @@ proof fn crews_are_right(run: Span, members: [Text], usages: [Usage], crews: [Cr
     crew => crew.is_empty(),
     minute => not usages.any(usage => usage.span.has(minute)),
   )
+}
+
+proof fn alone_is_right(run: Span, members: [Text], usages: [Usage], crews: [Crew]) {
+  require are_crews(crews, run, members, usages)
+  require every id: Text {
+    members.count(it => it == id) == if worked_in(run, id, usages) { 1 } else { 0 }
+  }
+
+  claim every id in members {
+    crews.count(crew => crew.size == 1 and crew.has(id)) == minutes_by_themselves(run, id, usages)
+  }
+
+  minutes = range_list(run.start, run.end)
+  prove every id in members {
+    crews.count(crew => crew.size == 1 and crew.has(id)) == minutes_by_themselves(run, id, usages)
+  } by {
+    prove every i, crew in crews {
+      (crew.size == 1 and crew.has(id)) == is_alone(id, minutes[i], usages)
+    } by {
+      crew_of_one(run, members, usages, id, minutes[i])
+    }
+
+    counts_match(
+      crews,
+      minutes,
+      crew => crew.size == 1 and crew.has(id),
+      minute => is_alone(id, minute, usages),
+    )
+  }
+}
+
+proof fn crew_of_one(run: Span, members: [Text], usages: [Usage], member_id: Text, minute: Int) {
+  require run.has(minute) and members.has(member_id)
+  require every id: Text {
+    members.count(it => it == id) == if worked_in(run, id, usages) { 1 } else { 0 }
+  }
+
+  spec crew = members.filter(id => is_working(id, minute, usages))
+  claim (crew.size == 1 and crew.has(member_id)) == is_alone(member_id, minute, usages)
+
+  prove every usage in usages {
+    if usage.span.has(minute) { crew.has(usage.member_id) }
+  } by {
+    prove worked_in(run, usage.member_id, usages) or not usage.span.has(minute)
+    prove members.count(it => it == usage.member_id) == 1 or not usage.span.has(minute)
+    prove members.has(usage.member_id) or not usage.span.has(minute)
+  }
+
+  if is_alone(member_id, minute, usages) {
+    count_same(members, id => is_working(id, minute, usages), id => id == member_id)
+  }
+}
+
+// Someone who is alone gets all of a minute's parts.
+proof fn alone_costs_most(member_id: Str, crews: [Crew]) {
+  spec minutes_alone = crews.count(crew => crew.size == 1 and crew.has(member_id))
+  claim minutes_alone <= crews.count(crew => crew.has(member_id))
+  claim minutes_alone * parts_in_minute <= parts_of(member_id, crews)
+
+  if crews.size > 0 { alone_costs_most(member_id, crews[1..]) }
 }
 
 // Shares that are rounded down add up to no more than exact ones would.
