@@ -1,5 +1,6 @@
 // What the server saves. Every change to it has to pass rules.stet.
 part rules
+part state_proofs
 
 import time
 import unicode
@@ -143,13 +144,19 @@ pub fn State.settled_run_during(self, span: Span) -> Run? {
 
 // Returns the entries that share a minute with `span`, with their ids, earliest first.
 pub fn State.entries_during(self, span: Span) -> List<(Text, Entry)> {
+  claim is_permutation(result, @entries_touching(span))
   claim every (id, entry) in result { @entries.row(id) == entry and entry.span.overlaps(span) }
   claim every id: Text {
     if @entries.row(id) is some(entry) and entry.span.overlaps(span) { result.has((id, entry)) }
   }
 
+  // A proof doesn't know that an index gives no row twice, and it does know that of a Map.
   nearby = @entries.all_by(it => it.start).after(span.start - clock.minutes_in_day).before(span.end)
-  nearby.to_list().filter(((_, entry)) => entry.span.overlaps(span))
+  rows = nearby.to_map().into_list()
+  touching = rows.filter(((_, entry)) => entry.span.overlaps(span))
+  prove rows.all_distinct(row => row.0)
+  proof lists_each_once(self, span, touching)
+  touching
 }
 
 // Returns an entry that's in the way of saving this one under `id`.
