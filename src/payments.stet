@@ -27,10 +27,10 @@ export mutation record(
 }
 
 // A payment is never edited, so a screen that's out of date can't have shown a different one.
-export mutation void(user: User, edit db: State, id: Text) {
+export mutation void(user: User, edit db: State, edit tx: Tx, id: Text) {
   access.check_steward(user)
   stored = db.payments.get(id) else fail calls.not_found("There's no such payment.")
   payment = access.read_payment(user, stored) else panic("a steward reads every payment")
   if payment.voided_by is not none { return }
-  db.payments.put(id, Private(stored.owner, Payment { ..payment, voided_by: user.id }))
+  db.payments.put(id, Private(stored.owner, Payment { ..payment, voided_by: tx.user_id }))
 }

@@ -14,7 +14,9 @@ pub State is saved_state.Stored {
     // ## Who may change what
 
     only_own_name = names.all_changes(before.names, (member_id, _, _) => member_id == tx.user_id)
-    tx.guard_rule("only a steward can set someone else's name", only_own_name or is_steward)
+    kept_own_name =
+      tx.keeps_rule("only a steward can set someone else's name", only_own_name or is_steward)
+    proved require kept_own_name
 
     by_steward = machines.all_changes(before.machines, (_, _, _) => is_steward)
       and runs.all_changes(before.runs, (_, _, _) => is_steward)
@@ -64,7 +66,8 @@ pub State is saved_state.Stored {
         and new_row == Private(stored.owner, Payment { ..payment, voided_by: tx.user_id })
     })
 
-    tx.guard_rule("a payment can only be voided", payments_stay)
+    kept_payments_stay = tx.keeps_rule("a payment can only be voided", payments_stay)
+    proved require kept_payments_stay
 
     // ## What can be saved
 
@@ -73,7 +76,9 @@ pub State is saved_state.Stored {
       not run.is_settled() or run.settlement?.bill == billing.bill_from_entries(after, run)
     })
 
-    tx.guard_rule("a run is settled with the charges that its entries give", settled_as_split)
+    kept_settled_as_split =
+      tx.keeps_rule("a run is settled with the charges that its entries give", settled_as_split)
+    proved require kept_settled_as_split
 
     now = clock.minute_of(tx.now)
     in_the_past = runs.all_new_values(before.runs, run => run.span.end, end => end <= now)
@@ -114,7 +119,9 @@ pub State is saved_state.Stored {
         before.names,
         (id, _, _) => names.has(id) or not after.has_records_of(id),
       )
-    checks.guard_rule("a record's member and machine exist", references_exist)
+    kept_references_exist =
+      checks.keeps_rule("a record's member and machine exist", references_exist)
+    proved require kept_references_exist
 
     // A start counts every row as new. This walks them in a way that the proof below can follow.
     is_start = before.runs.size() == 0 and before.entries.size() == 0

@@ -24,6 +24,7 @@ fn sample_state() -> State {
   sample.entries.insert("locked", on_lathe("ada", 590, 610))
   sample.runs.insert("settled", settled(sample, run_from(500, 600)))
   sample.payments.insert("cash", paid_by("ada", 500))
+  sample.payments.insert("voided", paid_by("ada", 500, voided_by: "another steward"))
   sample
 }
 
@@ -164,6 +165,12 @@ test "a payment can only be voided" {
     each(paid_by("ada", 900), paid_by("bayo", 500), paid_by("ada", 900, voided_by: "steward"))
   expect not is_allowed("steward", db => db.payments.put("cash", changed))
   expect not is_allowed("steward", db => db.payments.remove("cash"))
+}
+
+test "a voided payment stays as it is" {
+  changed = each(paid_by("ada", 500), paid_by("ada", 500, voided_by: "steward"))
+  expect not is_allowed("steward", db => db.payments.put("voided", changed))
+  expect not is_allowed("steward", db => db.payments.remove("voided"))
 }
 
 test "a payment's member exists" {
