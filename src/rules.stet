@@ -38,6 +38,17 @@ pub State is saved_state.Stored {
     kept_signed_entries = tx.keeps_rule("an entry says who logged it", signed_entries)
     proved require kept_signed_entries
 
+    signed_payments = payments.all_changes(before.payments, (_, old_row, new_row) => {
+      if old_row is not none { return true }
+      stored = new_row else return true
+      payment = stored.read(private_rows.read_as(stored.owner)) else return false
+      payment.recorded_by == tx.user_id and payment.voided_by is none
+    })
+
+    kept_signed_payments =
+      tx.keeps_rule("a new payment stands, and says who recorded it", signed_payments)
+    proved require kept_signed_payments
+
     // ## What can't be changed
 
     machines_stay = machines.all_changes(before.machines, (id, _, _) => machines.has(id))
@@ -79,6 +90,25 @@ pub State is saved_state.Stored {
     kept_settled_as_split =
       tx.keeps_rule("a run is settled with the charges that its entries give", settled_as_split)
     proved require kept_settled_as_split
+
+    wattages_kept = runs.all_changes(before.runs, (_, _, saved) => {
+      run = saved else return true
+      settlement = run.settlement else return true
+      after.entries_during(run.span).all(((_, entry)) => {
+        settlement.wattages.get(entry.machine_id) == machines.get(entry.machine_id)?.watts
+      })
+    })
+
+    kept_wattages = tx.keeps_rule("a run is settled with the wattages that it used", wattages_kept)
+    proved require kept_wattages
+
+    in_use = entries.all_new_values(
+      before.entries,
+      entry => entry.machine_id,
+      id => machines.get(id)?.is_retired != true,
+    )
+    kept_in_use = tx.keeps_rule("a retired machine takes no new entries", in_use)
+    proved require kept_in_use
 
     now = clock.minute_of(tx.now)
     in_the_past = runs.all_new_values(before.runs, run => run.span.end, end => end <= now)

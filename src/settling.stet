@@ -35,6 +35,10 @@ export mutation reopen(_: Staff, edit db: State, id: Text, settled_at: Seen<Mome
 }
 
 fn wattages_in(db: State, run: Run) -> Map<Text, Watts> {
+  claim every (_, entry) in db.entries_during(run.span) {
+    result.get(entry.machine_id) == db.machines.row(entry.machine_id)?.watts
+  }
+
   var wattages = Map<Text, Watts>()
   for (_, entry) in db.entries_during(run.span) {
     wattages[entry.machine_id] = db.machine(entry.machine_id).watts

@@ -19,6 +19,8 @@ fn sample_state() -> State {
   var sample = State {}
   for id in ["ada", "bayo", "steward"] { sample.names.insert(id, "Someone") }
   sample.machines.insert("lathe", Machine { name: "Lathe", watts: 1_500 })
+  sample.machines.insert("kiln", Machine { name: "Kiln", watts: 900, is_retired: true })
+  sample.entries.insert("firing", Entry { ..on_lathe("ada", 10, 20), machine_id: "kiln" })
   sample.runs.insert("open", run_from(100, 200))
   sample.entries.insert("ada's", on_lathe("ada", 100, 150))
   sample.entries.insert("locked", on_lathe("ada", 590, 610))
@@ -28,26 +30,28 @@ fn sample_state() -> State {
   sample
 }
 
-fn paid_by(member_id: Str, amount: Amount, voided_by: Text? = none) -> Private<Payment> {
+fn paid_by(
+  member_id: Str,
+  amount: Amount,
+  recorded_by: Text = "steward",
+  voided_by: Text? = none,
+) -> Private<Payment> {
   Private(member_id, Payment {
     amount,
     note: "",
-    recorded_by: "steward",
+    recorded_by,
     recorded_at: Moment.epoch(),
     voided_by,
   })
 }
 
-fn settled(db: State, run: Run) -> Run {
+fn settled(db: State, run: Run, lathe_watts: Watts? = 1_500) -> Run {
+  var wattages = Map<Text, Watts>()
+  if lathe_watts is some(watts) { wattages["lathe"] = watts }
   bill = billing.bill_from_entries(db, run)
   Run {
     ..run,
-    settlement: Settlement {
-      bill,
-      wattages: Map(),
-      settled_by: "steward",
-      settled_at: Moment.epoch(),
-    },
+    settlement: Settlement { bill, wattages, settled_by: "steward", settled_at: Moment.epoch() },
   }
 }
 
@@ -150,10 +154,30 @@ test "a run is settled with the charges that its entries give" {
   expect not is_allowed("steward", db => db.runs.put("open", settled(State {}, run)))
 }
 
+test "a run is settled with the wattages that it used" {
+  run = settled(sample_state(), run_from(100, 200), lathe_watts: each(none, some(500)))
+  expect not is_allowed("steward", db => db.runs.put("open", run))
+}
+
+test "a retired machine takes no new entries, and its old ones can be corrected" {
+  on_kiln = Entry { ..on_lathe("ada", 30, 40), machine_id: "kiln" }
+  expect not is_allowed("ada", db => db.entries.put(each("new", "ada's"), on_kiln))
+  expect is_allowed("ada", db => db.entries.put("firing", on_kiln))
+}
+
 test "only a steward records or voids a payment" {
   expect is_allowed("steward", db => db.payments.put("new", paid_by("ada", 900)))
-  expect not is_allowed("ada", db => db.payments.put("new", paid_by("ada", 900)))
+  expect not is_allowed(
+    "ada",
+    db => db.payments.put("new", paid_by("ada", 900, recorded_by: "ada")),
+  )
   expect not is_allowed("ada", db => db.payments.put("cash", paid_by("ada", 500, voided_by: "ada")))
+}
+
+test "a new payment stands, and says who recorded it" {
+  payment =
+    each(paid_by("ada", 900, recorded_by: "bayo"), paid_by("ada", 900, voided_by: "steward"))
+  expect not is_allowed("steward", db => db.payments.put("new", payment))
 }
 
 test "a payment can only be voided" {
