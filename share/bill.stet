@@ -33,5 +33,10 @@ pub fn Bill.makerspace_total(self) -> Int { @makerspace_idling + @makerspace_loa
 pub fn Bill.watt_minutes(self) -> Int { @charges.sum(charge => charge.watt_minutes) }
 
 pub fn Bill.charge_of(self, member_id: Str) -> Charge? {
+  claim match result {
+    some(charge) => @charges.has(charge) and charge.member_id == member_id
+    none => every charge in @charges { charge.member_id != member_id }
+  }
+
   @charges.first_where(charge => charge.member_id == member_id)
 }

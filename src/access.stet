@@ -4,7 +4,7 @@ import calls
 import server/backend { User }
 import server/private_rows { Private }
 import ./roles { Role }
-import ./state { Entry, Payment, State }
+import ./state { Entry, Payment, State, contents_of, standing }
 
 pub fn is_steward(user: User) -> Bool { user.role >= Role.steward.rank() }
 
@@ -34,6 +34,7 @@ pub fn check_may_see_balance(user: User, member_id: Str) {
 
 pub fn read_payment(user: User, stored: Private<Payment>) -> Payment? {
   claim (result is not none) == (stored.owner == user.id or user.role >= Role.steward.rank())
+  claim result is none or result == contents_of(stored)
 
   if not may_act_for(user, stored.owner) { return none }
   stored.read(private_rows.read_as(stored.owner))
@@ -41,6 +42,19 @@ pub fn read_payment(user: User, stored: Private<Payment>) -> Payment? {
 
 // Returns the member's payments that this user may see, with their ids, oldest first.
 pub fn payments_of(db: State, user: User, member_id: Str) -> List<(Text, Payment)> {
-  rows = db.payments.all_with_key(it => it.member, member_id).to_list()
-  rows.filter_map(((id, stored)) => (copy id, try read_payment(user, stored)))
+  claim if user.id == member_id or user.role >= Role.steward.rank() {
+    result.sum(row => standing(row.1)) == db.paid_by(member_id)
+  }
+
+  rows = db.payments_owned_by(member_id)
+  var readable = List<(Text, Payment)>()
+  for done, (id, stored) in rows {
+    invariant if may_act_for(user, member_id) {
+      readable.sum(row => standing(row.1)) == rows[..done].sum(row => standing(contents_of(row.1)))
+    }
+
+    if read_payment(user, stored) is some(payment) { readable.push((id, payment)) }
+  }
+
+  readable
 }

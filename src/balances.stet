@@ -1,10 +1,14 @@
-// What members owe: their charges in settled runs, less their payments.
+// What members owe: their charges in settled runs, less their payments. balances_proofs.stet has
+// the claims' terms.
+part balances_proofs
+
 import calls
 import server/backend { User }
 import ../share/clock { Span }
 import ./access
 import ./account { name_of }
-import ./state { Payment, State }
+import ./roles { Role }
+import ./state { Payment, Run, State, standing }
 
 pub type Reason =
   | run(span: Span)
@@ -21,6 +25,16 @@ pub data Statement { account: Account, lines: List<Line> }
 
 // With no id, it's the user's own.
 export query statement(user: User, db: State, member_id: Text?) -> Statement {
+  spec asked_for = member_id else user.id
+  claim succeeds
+    == ((asked_for == user.id or user.role >= Role.steward.rank())
+      and db.names.row(asked_for) is not none)
+  claim if succeeds {
+    result.account.member_id == asked_for and is_right(result.account, db)
+  }
+
+  claim if succeeds { adds_up(result.lines, result.account.owed) }
+
   id = member_id else user.id
   access.check_may_see_balance(user, id)
   if not db.names.has(id) { fail calls.not_found("There's no such member.") }
@@ -29,22 +43,31 @@ export query statement(user: User, db: State, member_id: Text?) -> Statement {
 
 // Whoever owes most comes first.
 export query everyone(user: User, db: State) -> List<Account> {
+  claim succeeds == (user.role >= Role.steward.rank())
+  claim if succeeds {
+    every account in result { is_right(account, db) }
+  }
+
+  claim if succeeds {
+    is_permutation(result.map(it => it.member_id), db.names.entries().map(row => row.0))
+  }
+
   access.check_steward(user)
   accounts = db.names.all().keys().map(id => statement_of(db, user, id).account)
-  accounts.sorted_by(it => (-it.owed, it.name.lower_ascii()))
+  prove identical(accounts.map(it => it.member_id), db.names.entries().map(row => row.0))
+  spec unsorted = accounts
+  sorted = accounts.sorted_by(it => (-it.owed, it.name.lower_ascii()))
+  proof permutation_map(sorted, unsorted, it => it.member_id)
+  sorted
 }
 
 fn statement_of(db: State, user: User, member_id: Str) -> Statement {
-  charges = charge_lines(db, member_id)
-  payments =
-    access.payments_of(db, user, member_id).map(((id, payment)) => payment_line(db, id, payment))
-  (charged, paid) = (charges.sum(line => line.change), -payments.sum(line => line.change))
+  claim result.account.member_id == member_id and adds_up(result.lines, result.account.owed)
+  claim if access.may_act_for(user, member_id) { is_right(result.account, db) }
 
-  var lines = (charges + payments).sorted_by(line => line.minute), balance = 0
-  for edit line in lines {
-    balance += line.change
-    line.balance = balance
-  }
+  charges = charge_lines(db, member_id)
+  payments = payment_lines(db, user, member_id)
+  (charged, paid) = (charges.sum(line => line.change), -payments.sum(line => line.change))
 
   Statement {
     account: Account {
@@ -54,24 +77,58 @@ fn statement_of(db: State, user: User, member_id: Str) -> Statement {
       paid,
       owed: charged - paid,
     },
-    lines: lines.reversed(),
+    lines: with_balances(charges + payments),
   }
 }
 
-fn charge_lines(db: State, member_id: Str) -> List<Line> {
-  var lines = List<Line>()
-  for row in db.runs.all() {
-    charge = row.read(run => run.settlement?.bill.charge_of(member_id)) else continue
-    span = row.read(run => run.span)
-    lines.push(Line {
-      id: row.key(),
-      minute: span.start,
-      reason: :run(span),
-      change: charge.total(),
-    })
+// Puts the newest line first, and gives each the balance that it left.
+fn with_balances(changes: [Line]) -> List<Line> {
+  claim adds_up(result, changes.sum(line => line.change))
+
+  var lines = changes.sorted_by(line => line.minute).reversed(), balance = 0
+  for i in reverse 0..lines.size {
+    invariant lines.sum(line => line.change) == changes.sum(line => line.change)
+    invariant balance == lines[i..].sum(it => it.change)
+    invariant every j in i..lines.size { lines[j].balance == lines[j..].sum(it => it.change) }
+
+    balance += lines[i].change
+    lines[i].balance = balance
   }
 
   lines
+}
+
+fn payment_lines(db: State, user: User, member_id: Str) -> List<Line> {
+  claim if access.may_act_for(user, member_id) {
+    -result.sum(line => line.change) == db.paid_by(member_id)
+  }
+
+  payments = access.payments_of(db, user, member_id)
+  lines = payments.map(((id, payment)) => payment_line(db, id, payment))
+  prove every i, line in lines { line.change == -standing(payments[i].1) }
+  lines
+}
+
+fn charge_lines(db: State, member_id: Str) -> List<Line> {
+  claim result.sum(line => line.change) == settled_charges(db, member_id)
+
+  var lines = List<Line>()
+  ids = db.runs.all().keys()
+  for done, id in ids {
+    invariant lines.sum(line => line.change)
+      == db.runs.entries()[..done].sum(row => settled_charge(row.1, member_id))
+
+    if db.runs.read(id, run => charge_line(id, run, member_id)) is some(some(line)) {
+      lines.push(line)
+    }
+  }
+
+  lines
+}
+
+fn charge_line(id: Str, run: Run, member_id: Str) -> Line? {
+  charge = try run.settlement?.bill.charge_of(member_id)
+  Line { id, minute: run.span.start, reason: :run(run.span), change: charge.total() }
 }
 
 fn payment_line(db: State, id: Str, payment: Payment) -> Line {

@@ -155,7 +155,11 @@ pub fn State.entries_during(self, span: Span) -> List<(Text, Entry)> {
   rows = nearby.to_map().into_list()
   touching = rows.filter(((_, entry)) => entry.span.overlaps(span))
   prove rows.all_distinct(row => row.0)
-  proof lists_each_once(self, span, touching)
+  prove every (id, entry) in @entries.entries() {
+    if entry.span.overlaps(span) { rows.has((id, entry)) }
+  }
+
+  proof lists_each_once(@entries.entries(), touching, row => row.1.span.overlaps(span))
   touching
 }
 
@@ -173,6 +177,16 @@ pub fn State.clashing_entry(self, id: Str, entry: Entry) -> Entry? {
     .first_where(((other_id, other)) => {
       other_id != id and other.machine_id == entry.machine_id
     })?.1
+}
+
+// Returns a member's payments, with their ids, oldest first. access.stet says who may look inside.
+pub fn State.payments_owned_by(self, member_id: Str) -> List<(Text, Private<Payment>)> {
+  claim is_permutation(result, @payments.entries().filter(row => row.1.owner == member_id))
+
+  rows = @payments.all_with_key(it => it.member, member_id).to_list()
+  prove rows.all_distinct(row => row.0)
+  proof lists_each_once(@payments.entries(), rows, row => row.1.owner == member_id)
+  rows
 }
 
 pub fn State.has_records_of(self, member_id: Str) -> Bool {

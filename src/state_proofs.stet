@@ -14,25 +14,43 @@ pub spec fn State.entries_touching(self, span: Span) -> [(Text, Entry)] {
   @entries.entries().filter(((_, entry)) => entry.span.overlaps(span))
 }
 
-proof fn lists_each_once(db: State, span: Span, rows: [(Text, Entry)]) {
-  require rows.all_distinct(row => row.0)
-  require every (id, entry) in rows { db.entries.row(id) == entry and entry.span.overlaps(span) }
-  require every id: Text {
-    if db.entries.row(id) is some(entry) and entry.span.overlaps(span) { rows.has((id, entry)) }
+pub spec fn contents_of(stored: Private<Payment>) -> Payment? {
+  stored.read(private_rows.read_as(stored.owner))
+}
+
+pub spec fn standing(payment: Payment?) -> Int {
+  if payment is some(it) and it.voided_by is none { it.amount } else { 0 }
+}
+
+pub spec fn State.paid_by(self, member_id: Str) -> Int {
+  @payments.entries()
+    .filter(row => row.1.owner == member_id)
+    .sum(row => standing(contents_of(row.1)))
+}
+
+// A lookup that finds the right rows, and none of them twice, has what a full search would.
+proof fn lists_each_once<V: Exact + Equal>(
+  table: [(Text, V)],
+  found: [(Text, V)],
+  is_wanted: fn((Text, V)) -> Bool,
+) {
+  require table.all_distinct(row => row.0) and found.all_distinct(row => row.0)
+  require every row in found { table.has(row) and is_wanted(row) }
+  require every row in table {
+    if is_wanted(row) { found.has(row) }
   }
 
-  claim is_permutation(rows, db.entries_touching(span))
+  claim is_permutation(found, table.filter(is_wanted))
 
-  touching = db.entries_touching(span)
-  prove every row in rows + touching { rows.count_of(row) == touching.count_of(row) } by {
-    prove db.entries.row(row.0) == row.1 and row.1.span.overlaps(span)
-    prove rows.has(row) and touching.has(row)
-    is_there_once(rows, row)
-    is_there_once(touching, row)
+  wanted = table.filter(is_wanted)
+  prove every row in found + wanted { found.count_of(row) == wanted.count_of(row) } by {
+    prove found.has(row) and wanted.has(row)
+    is_there_once(found, row)
+    is_there_once(wanted, row)
   }
 }
 
-proof fn is_there_once(rows: [(Text, Entry)], wanted: (Text, Entry)) {
+proof fn is_there_once<V: Exact + Equal>(rows: [(Text, V)], wanted: (Text, V)) {
   require rows.all_distinct(row => row.0)
   claim rows.count_of(wanted) == if rows.has(wanted) { 1 } else { 0 }
 
