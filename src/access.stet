@@ -46,10 +46,18 @@ pub fn payments_of(db: State, user: User, member_id: Str) -> List<(Text, Payment
     result.sum(row => standing(row.1)) == db.paid_by(member_id)
   }
 
-  rows = db.payments_owned_by(member_id)
+  read_payments(user, db.payments_owned_by(member_id))
+}
+
+fn read_payments(user: User, rows: [(Text, Private<Payment>)]) -> List<(Text, Payment)> {
+  spec may_read_all = every row in rows { may_act_for(user, row.1.owner) }
+  claim if may_read_all {
+    result.sum(row => standing(row.1)) == rows.sum(row => standing(contents_of(row.1)))
+  }
+
   var readable = List<(Text, Payment)>()
   for done, (id, stored) in rows {
-    invariant if may_act_for(user, member_id) {
+    invariant if may_read_all {
       readable.sum(row => standing(row.1)) == rows[..done].sum(row => standing(contents_of(row.1)))
     }
 

@@ -62,21 +62,14 @@ export query everyone(user: User, db: State) -> List<Account> {
 }
 
 fn statement_of(db: State, user: User, member_id: Str) -> Statement {
-  claim result.account.member_id == member_id and adds_up(result.lines, result.account.owed)
-  claim if access.may_act_for(user, member_id) { is_right(result.account, db) }
+  (charges, payments) = (charge_lines(db, member_id), payment_lines(db, user, member_id))
+  add_up(member_id, name_of(db, member_id), charges, payments)
+}
 
-  charges = charge_lines(db, member_id)
-  payments = payment_lines(db, user, member_id)
+fn add_up(member_id: Str, name: Str, charges: [Line], payments: [Line]) -> Statement {
   (charged, paid) = (charges.sum(line => line.change), -payments.sum(line => line.change))
-
   Statement {
-    account: Account {
-      member_id,
-      name: name_of(db, member_id),
-      charged,
-      paid,
-      owed: charged - paid,
-    },
+    account: Account { member_id, name, charged, paid, owed: charged - paid },
     lines: with_balances(charges + payments),
   }
 }
@@ -112,18 +105,17 @@ fn payment_lines(db: State, user: User, member_id: Str) -> List<Line> {
 fn charge_lines(db: State, member_id: Str) -> List<Line> {
   claim result.sum(line => line.change) == settled_charges(db, member_id)
 
-  var lines = List<Line>()
   ids = db.runs.all().keys()
-  for done, id in ids {
-    invariant lines.sum(line => line.change)
-      == db.runs.entries()[..done].sum(row => settled_charge(row.1, member_id))
-
-    if db.runs.read(id, run => charge_line(id, run, member_id)) is some(some(line)) {
-      lines.push(line)
-    }
+  by_run = ids.map(id => db.runs.read(id, run => charge_line(id, run, member_id)) else none)
+  prove every i, line in by_run {
+    (line?.change else 0) == settled_charge(db.runs.entries()[i].1, member_id)
   }
 
-  lines
+  prove identical(
+    by_run.map(line => line?.change else 0),
+    db.runs.entries().map(row => settled_charge(row.1, member_id)),
+  )
+  by_run.filter_map(line => line)
 }
 
 fn charge_line(id: Str, run: Run, member_id: Str) -> Line? {

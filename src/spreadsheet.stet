@@ -20,7 +20,7 @@ pub fn add_download(edit router: backend.Router) {
   )
 }
 
-fn sheet_for(db: State, month: time.YearMonth) -> csv.Writer {
+pub fn sheet_for(db: State, month: time.YearMonth) -> csv.Writer {
   var sheet = csv.Writer.for_people(',', [:general, :general, :general, :words, :words])
   sheet.write_row([
     "Date", "From", "Until", "Status", "Who", "Minutes", "Idling (NGN)", "Load (NGN)",

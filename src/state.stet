@@ -182,6 +182,11 @@ pub fn State.clashing_entry(self, id: Str, entry: Entry) -> Entry? {
 // Returns a member's payments, with their ids, oldest first. access.stet says who may look inside.
 pub fn State.payments_owned_by(self, member_id: Str) -> List<(Text, Private<Payment>)> {
   claim is_permutation(result, @payments.entries().filter(row => row.1.owner == member_id))
+  claim result.strictly_sorted((a, b) => a.0 < b.0)
+  claim every (id, stored) in result { @payments.row(id) == stored and stored.owner == member_id }
+  claim every id: Text {
+    if @payments.row(id) is some(stored) and stored.owner == member_id { result.has((id, stored)) }
+  }
 
   rows = @payments.all_with_key(it => it.member, member_id).to_list()
   prove rows.all_distinct(row => row.0)

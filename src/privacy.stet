@@ -1,0 +1,94 @@
+// Proves that nothing which a member can read depends on anyone else's payments. Nothing calls this
+// code, and main.stet imports it so that it's proved.
+import csv
+import time
+import server/backend { Now, User }
+import server/private_rows { Private }
+import ./account { Profile }
+import ./balances { Account, Statement }
+import ./entries { Choices }
+import ./logbook { LogMonth }
+import ./machines { ListedMachine }
+import ./reports { RunReport, RunSummary, RunsMonth }
+import ./roles { Role }
+import ./spreadsheet
+import ./state { Payment, State }
+
+// Each read of the tables that doesn't take `Staff`, with its arguments. Add a case for a new one.
+pub type Read =
+  | my_name
+  | my_profile
+  | statement(member_id: Text?)
+  | everyone
+  | choices
+  | my_log(month: time.YearMonth?)
+  | machines
+  | run(id: Text)
+  | month(month: time.YearMonth?)
+  | open_runs
+  | sheet(month: time.YearMonth)
+
+type Reply =
+  | name(Text)
+  | profile(Profile)
+  | statement(Statement)
+  | accounts(List<Account>)
+  | choices(Choices)
+  | log(LogMonth)
+  | machines(List<ListedMachine>)
+  | run(RunReport)
+  | month(RunsMonth)
+  | runs(List<RunSummary>)
+  | sheet(csv.Writer)
+
+fn reply_to(db: State, user: User, now: Now, asked: Read) -> Reply {
+  match asked {
+    :my_name => :name(account.my_name(user, db))
+    :my_profile => :profile(account.my_profile(user, db))
+    :statement(member_id) => :statement(balances.statement(user, db, member_id))
+    :everyone => :accounts(balances.everyone(user, db))
+    :choices => :choices(entries.choices(user, db))
+    :my_log(month) => :log(logbook.mine(user, db, now, month))
+    :machines => :machines(machines.list(user, db))
+    :run(id) => :run(reports.of_run(user, db, id))
+    :month(month) => :month(reports.of_month(user, db, now, month))
+    :open_runs => :runs(reports.open_runs(user, db))
+    :sheet(month) => :sheet(spreadsheet.sheet_for(db, month))
+  }
+}
+
+type Outcome<E> = replied(Reply) | refused(E)
+
+fn outcome<E>(call: fn() -> Reply fails E) -> Outcome<E> {
+  :replied(call() catch refusal { return :refused(refusal) })
+}
+
+// Adding, changing or removing someone else's payment changes no reply to a member, and no refusal.
+pub fn hidden_payment_changes_no_reply(
+  edit db: State,
+  user: User,
+  now: Now,
+  asked: Read,
+  payment_id: Text,
+  other: Private<Payment>?,
+) -> ProofOnly<Bool> fails nothing {
+  claim result
+
+  // This doesn't ask access.stet, or a mistake there would change the rule along with the code.
+  is_own = db.payments.get(payment_id)?.owner == user.id or other?.owner == user.id
+  if is_own or user.role >= Role.steward.rank() { return proof_only(true) }
+
+  before = outcome(() => reply_to(db, user, now, asked))
+  own_before = db.payments_owned_by(user.id)
+  if other is some(row) { db.payments.put(payment_id, row) } else { db.payments.remove(payment_id) }
+  own_after = db.payments_owned_by(user.id)
+  after = outcome(() => reply_to(db, user, now, asked))
+
+  // The index finds the member's own payments as it did before, and in the same order.
+  prove every (id, stored) in own_before { id != payment_id and db.payments.row(id) == stored }
+  prove every (id, stored) in own_after { id != payment_id and (old db).payments.row(id) == stored }
+  prove every (id, stored) in own_before { own_after.has((id, stored)) }
+  prove every (id, stored) in own_after { own_before.has((id, stored)) }
+  proof same_members_sorted(own_before, own_after, (a, b) => a.0 < b.0)
+  proof_only(identical(before, after))
+}
