@@ -67,12 +67,26 @@ pub data Times { date: time.Date, from: time.TimeOfDay, to: time.TimeOfDay }
 
 // Returns none if the two times are in the same minute, or the date is before 1970.
 pub fn Times.span(self) -> Span? {
+  // It begins on that date, and a clock that's an hour ahead of UTC shows the two times at its
+  // ends.
+  claim if result is some(span) {
+    (span.start + 60) / 1_440 == @date.day_number()
+      and wall_clock(span.start) == (@from.hour, @from.minute)
+      and wall_clock(span.end) == (@to.hour, @to.minute)
+  }
+
+  claim if @date.day_number() > 0 {
+    (result is none) == (@from.hour == @to.hour and @from.minute == @to.minute)
+  }
+
   (from, to) = (@from.hour * 60 + @from.minute, @to.hour * 60 + @to.minute)
   if from == to { return none }
   length = if from < to { to - from } else { to + minutes_in_day - from }
   start = try Minute.of(midnight_before(@date) + from)
   Span { start, end: start + length }
 }
+
+spec fn wall_clock(minute: Int) -> (Int, Int) { ((minute / 60 + 1) % 24, minute % 60) }
 
 pub fn Span.times(self) -> Times {
   Times {

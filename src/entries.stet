@@ -29,6 +29,8 @@ export query choices(user: User, db: State) -> Choices {
 }
 
 export mutation log(user: User, edit db: State, edit tx: Tx, details: EntryDetails) -> Text {
+  claim if succeeds { is_saved_as(db, result, details) }
+
   entry = checked_entry(db, user, details, tx.now)
   check_in_use(db, entry.machine_id)
   id = tx.new_id()
@@ -91,4 +93,11 @@ fn check_time_is_free(db: State, id: Str, entry: Entry) {
     (who, machine) = (name_of(db, other.member_id), db.machine(other.machine_id))
     fail calls.invalid("{who} has already claimed {machine.name} for {other.span.full_text()}.")
   }
+}
+
+spec fn is_saved_as(db: State, id: Str, details: EntryDetails) -> Bool {
+  db.entries.row(id) is some(entry)
+    and entry.member_id == details.member_id
+    and entry.machine_id == details.machine_id
+    and entry.span == details.times.span()
 }

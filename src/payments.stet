@@ -4,7 +4,7 @@ import server/backend { Staff, Tx, User }
 import server/private_rows { Private }
 import ../share/units { Amount }
 import ./access
-import ./state { Note, Payment, State }
+import ./state { Note, Payment, State, contents_of, standing }
 
 export mutation record(
   _: Staff,
@@ -14,6 +14,12 @@ export mutation record(
   amount: Amount,
   note: Note,
 ) -> Text {
+  claim if succeeds {
+    db.payments.row(result) is some(stored)
+      and stored.owner == member_id
+      and standing(contents_of(stored)) == amount
+  }
+
   if not db.names.has(member_id) { fail calls.not_found("There's no such member.") }
   id = tx.new_id()
   db.payments.insert(id, Private(member_id, Payment {

@@ -27,6 +27,8 @@ pub data RunReport {
 }
 
 export query of_run(user: User, db: State, id: Text) -> RunReport {
+  claim if db.runs.row(id) is some(run) { succeeds and result.bill == bill_for(db, run) }
+
   run = find_run(db, id)
   bill = bill_for(db, run)
   entries = db.entries_during(run.span).map(((entry_id, entry)) => ShownEntry {
@@ -86,6 +88,9 @@ export query open_runs(user: User, db: State) -> List<RunSummary> {
 }
 
 fn summarize(db: State, user: User, id: Str, run: Run) -> RunSummary {
+  claim result.members_idling + result.members_load + result.makerspace == result.fuel_cost
+  claim result.fuel_cost == run.fuel_cost
+
   bill = bill_for(db, run)
   RunSummary {
     id,

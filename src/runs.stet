@@ -38,6 +38,13 @@ export query usual_idling(_: Staff, db: State) -> Percent {
 }
 
 export mutation record(_: Staff, edit db: State, edit tx: Tx, details: RunDetails) -> Text {
+  claim if succeeds {
+    db.runs.row(result) is some(run)
+      and run.span == details.times.span()
+      and (run.fuel_cost, run.idling_percent) == (details.fuel_cost, details.idling_percent)
+      and not run.is_settled()
+  }
+
   id = tx.new_id()
   db.runs.insert(id, checked_run(db, id, details, tx.now))
   id
