@@ -38,7 +38,9 @@ None. The owner has decided these three:
 - Nobody records a run or an entry that hasn't ended yet.
 - A settled run and its charges don't change until a steward reopens it, and nor do the entries that
   touch it.
-- A payment is never changed or erased. A mistaken one is voided, and stays on the statement.
+- A run is settled with the charges that its entries give.
+- A payment says who recorded it, and is never changed or erased. A mistaken one is voided, and stays
+  on the statement.
 
 ## Other rules that a user would notice
 - Every time is Nigerian time (UTC+1), whatever the device's zone, and is in whole minutes. One

@@ -28,37 +28,65 @@ give roles, and can demote or disable each other.
   the load, which is all of it if every minute is claimed, is shared by the energy used inside the
   run. Shares are rounded down.
 - Nobody pays more idling than they would have alone.
+- A charge counts the minutes that its member worked, and those in which nobody else did. The cost of
+  keeping it on alone is all of those minutes' idling, rounded down, and is never more than their
+  whole idling.
 - The makerspace pays at least the unclaimed minutes' share of the whole fuel cost. A run that was
   settled before this was the rule isn't split again until it's reopened, so it may fall short.
 
+**Of a run's bill** (src/billing.stet), which is the one that its screen is sent:
+- An open run's is the split of exactly the saved entries that touch it, each once, for its own
+  member and at its machine's listed wattage. Its unclaimed minutes are those that no entry covers.
+- A settled run's is the one that was saved with it.
+
+**Of balances** (src/balances.stet):
+- A balance is the member's charges in settled runs, less their payments that aren't voided. A
+  statement's lines add up to it, and each shows the running total.
+- A member gets their own statement and is refused anyone else's. A steward gets anyone's, and a list
+  that has each person once.
+
+**Of what's typed:** a new entry, run or payment is saved with the member, machine, times and amounts
+that were sent. The times are read on a Nigerian clock.
+
 **Of every mutation** (src/rules.stet), and checked again at each save:
 - No machine is claimed twice for the same minute, and no two runs share a minute.
+- A run is settled with the charges that its entries give, and with the wattages that they used.
 - A settled run can only be reopened, and until then no entry that touches it changes.
-- Only a steward changes machines, runs, payments or someone else's entry. An entry says who saved
-  it, and no machine is deleted.
+- A payment can only be voided, once. It says who recorded it, and who voided it.
+- Only a steward changes machines, runs, payments, or someone else's entry or name. An entry says who
+  saved it.
+- A record's member and machine exist. No machine is deleted, and a retired one takes no new entries.
 - No run or entry is saved with an end that's in the future.
 
-A saved payment can be read only for its own member or a steward. These proofs take Stet's store on
-trust, and are about calls that return.
+**Of privacy** (src/privacy.stet): no query that a member can call, nor the spreadsheet, depends on
+anyone else's payments, even in how it refuses. That covers the reads that the file lists, which are
+all of today's, and says nothing of how long a reply takes. In any code, a saved payment can be read
+only for its own member or a steward.
+
+These proofs take Stet's store on trust, and its word for who is signed in. They're about calls that
+return. Rows that an earlier build saved aren't covered by the proofs about mutations. A new build
+checks them as it starts, but only for clashes and for missing members and machines.
 
 ## What's only tested
-- Handing the split a run's entries and wattages, and turning typed times into minutes.
-- The figures for time alone, the balances, the spreadsheet and all that the page shows. Page tests
-  compare them with answers that were worked out by hand.
+- That valid changes are accepted, that a correction saves what was sent, and which runs a month
+  lists. src/model.tests sends generated calls to the server and to a plain model of the rules, and
+  compares every bill and balance after each one.
+- The spreadsheet's cells, a run's figures in a list, a statement's dates, words and order, and all
+  that the page shows. Tests compare them with answers that were worked out by hand.
 - That a run which was settled under the earlier rule, when members shared all of the load, shows
   and explains those charges until it's reopened. That test opens src/earlier_store/, a small data
   folder which an earlier build saved.
-- That valid calls are accepted, that refusals explain themselves, and that races, lost replies,
-  crashes and stale screens do no harm.
-- That no reply tells a member about another's payments.
-- Three rules that are checked at each save, but not proved: a run is settled with the charges that
-  its entries give, a payment can only be voided, and a record's member and machine exist.
+- Signing in, invitations and roles, and that a name which is taken is refused.
+- That refusals explain themselves, and that races, lost replies, crashes and stale screens do no harm.
+- That no mutation's reply tells a member about another's payments, and that no reply gives them
+  another's email address.
 
 test/busy_year.py gives the built server a year of runs, and the largest run that it allows.
 
 ## Where things are
 - src/ is the server. Start with split.stet, then state.stet for the saved data, rules.stet and
-  access.stet. After changing a saved type, run `stet accept`.
+  access.stet. A file that ends in _proofs has the terms and lemmas for the claims in its namesake.
+  After changing a saved type, run `stet accept`.
 - site/ is the page, and share/ has what both sides use.
 
 The page uses Stet's look, data tables, dialogs, menus, toasts, tooltips, avatars and icons. The
