@@ -61,7 +61,7 @@ export query everyone(user: User, db: State) -> List<Account> {
   sorted
 }
 
-fn statement_of(db: State, user: User, member_id: Str) -> Statement {
+pub fn statement_of(db: State, user: User, member_id: Str) -> Statement {
   (charges, payments) = (charge_lines(db, member_id), payment_lines(db, user, member_id))
   add_up(member_id, name_of(db, member_id), charges, payments)
 }
@@ -91,7 +91,7 @@ fn with_balances(changes: [Line]) -> List<Line> {
   lines
 }
 
-fn payment_lines(db: State, user: User, member_id: Str) -> List<Line> {
+pub fn payment_lines(db: State, user: User, member_id: Str) -> List<Line> {
   claim if access.may_act_for(user, member_id) {
     -result.sum(line => line.change) == db.paid_by(member_id)
   }
@@ -102,7 +102,7 @@ fn payment_lines(db: State, user: User, member_id: Str) -> List<Line> {
   lines
 }
 
-fn charge_lines(db: State, member_id: Str) -> List<Line> {
+pub fn charge_lines(db: State, member_id: Str) -> List<Line> {
   claim result.sum(line => line.change) == settled_charges(db, member_id)
 
   ids = db.runs.all().keys()

@@ -1,7 +1,6 @@
 // Sends generated calls to the server and to a plain model of NOTES.md, which shares no code with
 // it. They have to accept the same calls, and agree on every bill and balance after each one.
 import calls { CallError, Edit, Seen }
-import time
 import server/scenarios { TestClient, kill, start }
 import ../share/clock { Times, times }
 import ../share/units { Amount, Percent, Watts }

@@ -4,6 +4,7 @@ import csv
 import time
 import server/backend { Now, User }
 import server/private_rows { Private }
+import ./access
 import ./account { Profile }
 import ./balances { Account, Statement }
 import ./entries { Choices }
@@ -90,5 +91,18 @@ pub fn hidden_payment_changes_no_reply(
   prove every (id, stored) in own_before { own_after.has((id, stored)) }
   prove every (id, stored) in own_after { own_before.has((id, stored)) }
   proof same_members_sorted(own_before, own_after, (a, b) => a.0 < b.0)
+
+  // So each part of their own statement is the same. No other read looks at a payment.
+  prove identical(access.payments_of(old db, user, user.id), access.payments_of(db, user, user.id))
+  prove identical(
+    balances.payment_lines(old db, user, user.id),
+    balances.payment_lines(db, user, user.id),
+  )
+  prove identical(balances.charge_lines(old db, user.id), balances.charge_lines(db, user.id))
+  prove identical(
+    balances.statement_of(old db, user, user.id),
+    balances.statement_of(db, user, user.id),
+  )
+  prove if asked is :statement(_) { identical(before, after) }
   proof_only(identical(before, after))
 }
