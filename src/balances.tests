@@ -1,5 +1,5 @@
 import test_tabs { css }
-import server/scenarios { TestClient, kill, start }
+import server/scenarios { TestClient, becomes_true, kill, start }
 import ./account { signed_in }
 import ./entries { saturday }
 import ./logbook { column }
@@ -118,5 +118,22 @@ test "a new makerspace tells its steward how to begin" with scenarios, test_tabs
     expect tab.is_visible("No runs are waiting to be settled.")
     tab.click("List the machines")
     expect tab.is_visible("Add a machine")
+  })
+}
+
+test "a payment is saved for the amount that its form opened with, if a run is settled meanwhile"
+    with scenarios, test_tabs {
+  play(() => {
+    shop = workshop()
+    settle_run(shop.steward, shop.run)
+    tab = shop.steward.open_tab("/balances/{account_of(shop.bayo).member_id}")
+    tab.click("Record a payment")
+    expect tab.value("Amount (₦)") == "3642"
+    tab.type("Note", "Cash")
+
+    settle_run(shop.steward, record_run(shop.steward, saturday("15:00", "16:00"), 3_000))
+    expect becomes_true(15s, () => tab.has_text(css(".stats"), "₦6,642"))
+    tab.click("Record")
+    expect (account_of(shop.bayo).paid, account_of(shop.bayo).owed) == (3_642, 3_000)
   })
 }
