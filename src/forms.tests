@@ -1,0 +1,71 @@
+// The screens follow what others save, even behind an open form. What that form is about to send
+// must stay as the person last read it.
+import calls { Edit }
+import test_tabs { wait }
+import server/scenarios
+import ./balances { account_of }
+import ./entries { saturday }
+import ./machines { MachineDetails, add_machine }
+import ./main { play }
+import ./people { not_yet_joined }
+import ./reports { Workshop, workshop }
+import ./runs { RunDetails, record_run }
+import ./settling { settle_run }
+import ./payments
+
+type Form = payment | run | entry
+
+table Form.button(self) -> Str {
+  :payment => "Record a payment"
+  :run     => "Record a run"
+  :entry   => "Log machine time"
+}
+
+fn Form.labels(self) -> List<Text> {
+  match self {
+    :payment => ["Amount (₦)", "Note"]
+    :run => ["Date", "From", "Until", "Fuel cost (₦)", "Idling portion (%)", "Note"]
+    :entry => ["Member", "Machine", "Date", "From", "Until"]
+  }
+}
+
+fn Form.address(self, shop: Workshop) -> Text {
+  match self {
+    :payment => "/balances/{account_of(shop.bayo).member_id}"
+    :run => "/runs"
+    :entry => "/runs/{shop.run}"
+  }
+}
+
+// Changes every table, and so each value that a form could have begun with.
+fn change_the_books(shop: Workshop) {
+  steward = shop.steward
+  saved = steward.send(Server.reports.of_run(shop.run)).details
+  moved = RunDetails { ..saved, times: saturday("09:30", "13:30") }
+  _ = steward.send(Server.runs.update(shop.run, Edit.of(saved, moved)))
+  settle_run(steward, shop.run)
+  _ = record_run(steward, saturday("20:00", "21:00"), 3_000, idling_percent: 25)
+  _ = steward.send(Server.payments.record(account_of(shop.bayo).member_id, 700, ""))
+
+  listed = MachineDetails { name: "Drill", watts: 500 }
+  retired = MachineDetails { ..listed, is_retired: true }
+  _ = steward.send(Server.machines.update(shop.drill, Edit.of(listed, retired)))
+  _ = add_machine(steward, "Bandsaw", 900)
+  _ = not_yet_joined(steward, "Abeni")
+}
+
+test "no field of a form that adds a record changes by itself" with scenarios, test_tabs {
+  form = each(Form.all)
+  play(() => {
+    shop = workshop()
+    settle_run(shop.steward, record_run(shop.steward, saturday("15:00", "16:00"), 3_000))
+    tab = shop.steward.open_tab(form.address(shop))
+    tab.click(form.button())
+    if form is :entry { tab.type("Machine", "Drill (500 W)") }
+    as_read = form.labels().map(label => tab.value(label))
+
+    change_the_books(shop)
+    wait(15s)
+    expect form.labels().map(label => tab.value(label)) == as_read
+  })
+}
