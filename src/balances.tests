@@ -130,9 +130,12 @@ test "a payment is saved for the amount that its form opened with, if a run is s
     tab.click("Record a payment")
     expect tab.value("Amount (₦)") == "3642"
     tab.type("Note", "Cash")
+    expect tab.count(css(".alert")) == 0
 
     settle_run(shop.steward, record_run(shop.steward, saturday("15:00", "16:00"), 3_000))
     expect becomes_true(15s, () => tab.has_text(css(".stats"), "₦6,642"))
+    expect tab.texts(css(".alert"))
+      == ["Their balance has just changed to ₦6,642. Check the amount."]
     tab.click("Record")
     expect (account_of(shop.bayo).paid, account_of(shop.bayo).owed) == (3_642, 3_000)
   })

@@ -55,13 +55,16 @@ fn change_the_books(shop: Workshop) {
 }
 
 test "no field of a form that adds a record changes by itself" with scenarios, test_tabs {
-  form = each(Form.all)
+  (form, has_begun) = (each(Form.all), each(false, true))
   play(() => {
     shop = workshop()
     settle_run(shop.steward, record_run(shop.steward, saturday("15:00", "16:00"), 3_000))
     tab = shop.steward.open_tab(form.address(shop))
     tab.click(form.button())
-    if form is :entry { tab.type("Machine", "Drill (500 W)") }
+    if has_begun {
+      if form is :entry { tab.type("Machine", "Drill (500 W)") } else { tab.type("Note", "Cash") }
+    }
+
     as_read = form.labels().map(label => tab.value(label))
 
     change_the_books(shop)

@@ -79,13 +79,16 @@ view StatementScreen(member_id: Text) at "/balances/{member_id}" in Shell {
   <dl class="stats"><AccountFigures account={@shown.account}/></dl>
   <StatementTable lines={@shown.lines} may_void={@is_steward}/>
   if @is_recording {
-    <NewPayment payer={@shown.account} on.close={@is_recording = false}/>
+    <NewPayment key={member_id} payer={@shown.account} on.close={@is_recording = false}/>
   }
 }
 
 view NewPayment(payer: Account, on.close) {
+  // The balance follows what others save, and the amount mustn't change once it has been read.
+  var owed_at_first = payer.owed
+
   <FormDialog title="Record a payment from {payer.name}" on.close={on.close()}>
-    // allow(unchecked-edit): This adds a payment, and only suggests what is owed as its amount.
+    // allow(unchecked-edit): This adds a payment, and only suggests what was owed as its amount.
     <form
       on.submit={
         _ = await Server.payments.record(payer.member_id, form)
@@ -96,7 +99,7 @@ view NewPayment(payer: Account, on.close) {
       <Field
         label="Amount (₦)"
         name="amount"
-        value={if payer.owed > 0 { "{payer.owed}" } else { "" }}
+        value={if @owed_at_first > 0 { "{@owed_at_first}" } else { "" }}
         inputmode="numeric"
         required
       />
@@ -106,6 +109,12 @@ view NewPayment(payer: Account, on.close) {
         placeholder="Such as cash, or a transfer's reference"
         autocomplete="off"
       />
+      // Another steward may have just recorded this same payment.
+      if payer.owed != @owed_at_first {
+        <p class="alert warning" role="status">
+          "Their balance has just changed to " <Balance owed={payer.owed}/> ". Check the amount."
+        </p>
+      }
       <FormButtons submit="Record" on.cancel={on.close()}/>
     </form>
   </FormDialog>

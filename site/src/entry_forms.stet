@@ -34,10 +34,12 @@ view NewEntryForm(
   on.saved,
   on.cancel,
 ) {
+  // A preset follows what it reads, so it's given vars, which don't change under the member.
   var today = calendar.today()
+  var first_times = during.map(run => run.times())
   var draft = Draft<EntryDetails>.blank().preset((edit entry) => {
     entry.member_id.set(choices.my_id)
-    if during is some(run) { entry.times.set(run.times()) } else { entry.times.date.set(@today) }
+    if @first_times is some(times) { entry.times.set(times) } else { entry.times.date.set(@today) }
   })
 
   <form

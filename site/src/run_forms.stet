@@ -22,10 +22,12 @@ pub view NewRun(on.close) {
 }
 
 view NewRunForm(idling_percent: Percent, on.cancel) {
+  // A preset follows what it reads, so it's given vars, which don't change under the steward.
   var today = calendar.today()
+  var first_percent = idling_percent
   var draft = Draft<RunDetails>.blank().preset((edit run) => {
     run.times.date.set(@today)
-    run.idling_percent.set(idling_percent)
+    run.idling_percent.set(@first_percent)
   })
 
   <form
