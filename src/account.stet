@@ -1,7 +1,6 @@
 // Joining, signing in, and a user's own account.
 import calls { Edit }
 import error
-import unicode
 import server/backend { Password, Session, User }
 import ../share/joining { anyone_may_join }
 import ./access
@@ -17,16 +16,13 @@ pub fn name_of(db: State, user_id: Str) -> Text { db.names.get(user_id) else "" 
 
 // Bills go by name, so two people with the same one could be taken for each other.
 pub fn set_name(edit db: State, user_id: Str, name: UserName) {
-  for (other_id, other_name) in db.names.all().to_list() {
-    if other_id != user_id and unicode.name_key(other_name) == unicode.name_key(name) {
-      fail calls.invalid(
-        "Someone here already has that name. Add a surname or an initial.",
-        field: "name",
-      )
-    }
-  }
-
   db.names.put(user_id, name)
+  if db.has_namesake(user_id) {
+    fail calls.invalid(
+      "Someone here already has that name. Add a surname or an initial.",
+      field: "name",
+    )
+  }
 }
 
 export mutation rename(user: User, edit db: State, change: Edit<Profile>) -> Profile {

@@ -82,6 +82,11 @@ pub State is saved_state.Stored {
 
     // ## What can be saved
 
+    // This isn't an invariant, since an earlier build may have saved namesakes.
+    names_apart = names.all_changes(before.names, (id, _, _) => not after.has_namesake(id))
+    kept_names_apart = tx.keeps_rule("nobody is given a name that's taken", names_apart)
+    proved require kept_names_apart
+
     settled_as_split = runs.all_changes(before.runs, (_, _, saved) => {
       run = saved else return true
       not run.is_settled() or run.settlement?.bill == billing.bill_from_entries(after, run)

@@ -194,6 +194,12 @@ pub fn State.payments_owned_by(self, member_id: Str) -> List<(Text, Private<Paym
   rows
 }
 
+// Returns whether this member's name could be taken for anyone else's.
+pub fn State.has_namesake(self, member_id: Str) -> Bool {
+  key = unicode.name_key(@names.get(member_id) else return false)
+  @names.all().to_list().any(((id, name)) => id != member_id and unicode.name_key(name) == key)
+}
+
 pub fn State.has_records_of(self, member_id: Str) -> Bool {
   @entries.count_by(it => it.member, member_id) > 0
     or @payments.count_by(it => it.member, member_id) > 0

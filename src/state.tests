@@ -17,7 +17,8 @@ fn on_lathe(member_id: Str, start: Int, end: Int, logged_by: Str? = none) -> Ent
 
 fn sample_state() -> State {
   var sample = State {}
-  for id in ["ada", "bayo", "steward"] { sample.names.insert(id, "Someone") }
+  sample.names.insert("ada", "Ada Obi")
+  for id in ["bayo", "steward"] { sample.names.insert(id, "Someone") }
   sample.machines.insert("lathe", Machine { name: "Lathe", watts: 1_500 })
   sample.machines.insert("kiln", Machine { name: "Kiln", watts: 900, is_retired: true })
   sample.entries.insert("firing", Entry { ..on_lathe("ada", 10, 20), machine_id: "kiln" })
@@ -68,6 +69,12 @@ fn is_allowed(user_id: Str, make_edit: fn(edit State)) -> Bool {
 test "only a steward can set someone else's name" {
   expect is_allowed(each("ada", "steward"), db => db.names.put("ada", "Ada"))
   expect not is_allowed("bayo", db => db.names.put("ada", "Ada"))
+}
+
+test "nobody is given a name that's taken, and saved namesakes can be told apart" {
+  expect not is_allowed("steward", db => db.names.put(each("bayo", "new"), "ADA OBI"))
+  expect is_allowed("ada", db => db.names.put("ada", "ADA OBI"))
+  expect is_allowed("bayo", db => db.names.put("bayo", "Bayo"))
 }
 
 test "only a steward lists machines, and none is deleted" {
