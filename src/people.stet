@@ -23,8 +23,20 @@ pub fn add_first_admin() {
     "ADMIN_PASSWORD",
     database,
     Role.admin.rank(),
-    (draft, admin) => { draft.state.names.insert(admin.id, "Admin") },
+    (draft, admin) => name_admin(edit draft.state, admin.id),
   )
+}
+
+// This can't refuse, or whoever had the name could keep a new admin out.
+fn name_admin(edit db: State, id: Str) {
+  db.names.put(id, "Admin")
+  var number = 1
+  while db.has_namesake(id) {
+    invariant db.names.differs_only_at(old db.names, id)
+
+    number += 1
+    db.names.put(id, UserName.of("Admin {number}") else panic("that's a name"))
+  }
 }
 
 pub data Person {
