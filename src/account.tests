@@ -1,10 +1,12 @@
 // Scenes get their users from `joined`, `signed_in` and `join_by_form`, and from people.tests.
-import test_tabs { BrowserTab, open_tab }
+import test_tabs { BrowserTab, css, open_tab }
 import server/scenarios {
   Checkpoint, Reply, TestClient, anonymous, as_user, becomes_true, checkpoint, last_as_reply,
 }
+import ./entries { saturday }
 import ./main { play }
 import ./people { invited }
+import ./runs { record_run }
 
 // `Server.FILE.NAME(…)` makes the call that the page would. A client's `send` sends it and returns
 // the result, or fails as it would on the page. `post_call` returns the whole reply.
@@ -94,5 +96,26 @@ test "a member can change their name, but nobody is given another's" with scenar
 
     inviting = Server.people.invite("ada", "another@example.com", :member)
     expect signed_in("admin").send(inviting) fails e and e.message.contains("already has that name")
+  })
+}
+
+// A run with no entries has only the rows that aren't anyone's, so this finds one that's added
+// later.
+test "nobody is named like a bill's own rows, on the page or in the spreadsheet"
+    with scenarios, test_tabs {
+  play(() => {
+    (steward, ada) = (signed_in("admin"), joined("Ada"))
+    run = record_run(steward, saturday("10:00", "11:00"), 2_500)
+    on_page = ada.open_tab("/runs/{run}").texts(css(".payer-name"))
+    sheet = ada.get("/charges/2027-02").body
+    in_sheet = sheet.lines()[1..].map(row => Text(row.split(',').list()[4]))
+    expect not on_page.is_empty() and not in_sheet.is_empty()
+    for label in on_page + in_sheet {
+      name = UserName.of(label.upper_ascii()) else panic("that's a name")
+      renaming = Server.account.rename(Edit.of(Profile { name: "Ada" }, Profile { name }))
+      inviting = Server.people.invite(name, "new@example.com", :member)
+      expect ada.send(renaming) fails e and e.kind is :invalid
+      expect steward.send(inviting) fails e and e.kind is :invalid
+    }
   })
 }
