@@ -1,6 +1,10 @@
 // Who pays what for one run. src/split.stet works it out.
 import ./units { Naira }
 
+// What a bill calls the rows that aren't a person's. Nobody may take these names.
+pub const makerspace_name = "The makerspace"
+pub const whole_run_name = "The whole run"
+
 // One member's part. `idling_alone` is how much of `idling` was for their `minutes_alone`.
 pub data Charge {
   key member_id: Text,

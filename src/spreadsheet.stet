@@ -6,6 +6,7 @@ import server/backend
 import server/http { Request, SignedIn }
 import server/sheets
 import server/verbs { Verbs }
+import ../share/bill { makerspace_name }
 import ../share/clock
 import ./account { name_of }
 import ./billing { bill_for }
@@ -36,11 +37,7 @@ pub fn sheet_for(db: State, month: time.YearMonth) -> csv.Writer {
 
     sheet.write_row(
       cells(
-        run,
-        "The makerspace",
-        bill.unclaimed_minutes,
-        bill.makerspace_idling,
-        bill.makerspace_load,
+        run, makerspace_name, bill.unclaimed_minutes, bill.makerspace_idling, bill.makerspace_load,
       )
     )
   }

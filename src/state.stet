@@ -8,7 +8,7 @@ import server/members
 import server/private_rows { Private }
 import server/saved_state
 import server/store
-import ../share/bill { Bill }
+import ../share/bill { Bill, makerspace_name, whole_run_name }
 import ../share/clock { Span }
 import ../share/units { Amount, Percent, Watts }
 import ./billing
@@ -194,10 +194,11 @@ pub fn State.payments_owned_by(self, member_id: Str) -> List<(Text, Private<Paym
   rows
 }
 
-// Returns whether this member's name could be taken for anyone else's.
+// Returns whether this member's name could be taken for anyone else's, or for a bill's own row.
 pub fn State.has_namesake(self, member_id: Str) -> Bool {
   key = unicode.name_key(@names.get(member_id) else return false)
-  @names.all().to_list().any(((id, name)) => id != member_id and unicode.name_key(name) == key)
+  [makerspace_name, whole_run_name].any(name => unicode.name_key(name) == key)
+    or @names.all().to_list().any(((id, name)) => id != member_id and unicode.name_key(name) == key)
 }
 
 pub fn State.has_records_of(self, member_id: Str) -> Bool {

@@ -3,7 +3,7 @@ import avatar { Avatar }
 import fields
 import icons { Icon }
 import extra/data_table
-import ../../share/bill { Bill, Charge }
+import ../../share/bill { Bill, Charge, makerspace_name, whole_run_name }
 import ../../share/clock { length_text }
 import ../../share/units { energy, naira }
 import ../../src/reports { RunReport }
@@ -88,7 +88,7 @@ fn makerspace_row(bill: Bill) -> ChargeRow {
   ChargeRow {
     id: "makerspace",
     payer: :makerspace,
-    name: "The makerspace",
+    name: makerspace_name,
     work: "{length_text(bill.unclaimed_minutes)} unclaimed",
     idling: bill.makerspace_idling,
     load: bill.makerspace_load,
@@ -99,7 +99,7 @@ fn total_row(report: RunReport) -> ChargeRow {
   ChargeRow {
     id: "everyone",
     payer: :everyone,
-    name: "The whole run",
+    name: whole_run_name,
     work: "{length_text(report.span.minutes())}, {energy(report.bill.watt_minutes())}",
     idling: report.bill.idling(),
     load: report.bill.load(),
