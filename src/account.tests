@@ -119,3 +119,12 @@ test "nobody is named like a bill's own rows, on the page or in the spreadsheet"
     }
   })
 }
+
+test "a member can't take another's name by doubling its space" with scenarios {
+  play(() => {
+    signed_in("admin").send(Server.people.invite("Ada Obi", "ada@example.com", :member))
+    renaming = Edit.of(Profile { name: "Bayo" }, Profile { name: "Ada  Obi" })
+    expect joined("Bayo").send(Server.account.rename(renaming)) fails e
+      and e.message.contains("already has that name")
+  })
+}

@@ -58,3 +58,12 @@ test "a member sees the machines, and can't change them" with scenarios, test_ta
     expect add_machine(ada, "Drill", 500) fails e and e.kind is :forbidden
   })
 }
+
+test "a machine can't be listed twice by doubling the space in its name" with scenarios {
+  play(() => {
+    steward = signed_in("admin")
+    _ = add_machine(steward, "Drill press", 500)
+    expect add_machine(steward, "Drill  press", 500) fails e
+      and e.message.contains("Another machine has that name")
+  })
+}
