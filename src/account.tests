@@ -5,6 +5,7 @@ import server/scenarios {
 }
 import ./entries { saturday }
 import ./main { play }
+import ./names { lookalikes }
 import ./people { invited }
 import ./runs { record_run }
 
@@ -127,4 +128,23 @@ test "a member can't take another's name by doubling its space" with scenarios {
     expect joined("Bayo").send(Server.account.rename(renaming)) fails e
       and e.message.contains("already has that name")
   })
+}
+
+test "nobody is given a name that only looks different to a computer" {
+  var db = State {}
+  set_name(edit db, "ada", "Ada Obi")
+  for spelling in lookalikes("Ada", "Obi") + lookalikes("The", "makerspace") {
+    name = UserName.of(spelling) else panic("that's a name")
+    expect set_name(edit db, "bayo", name) fails e and e.kind is :invalid
+  }
+}
+
+test "names that look different are all allowed, even if only by an accent" {
+  var db = State {}
+  names: List<UserName> = [
+    "Ola", "Ọla", "Ọlá", "Ɗanjuma", "Danjuma", "Ada Obi", "Adaobi", "Ada-Obi", "Ada  O. ", "موسى",
+    "Tobi 🤖",
+  ]
+  for i, name in names { set_name(edit db, i.zero_pad(2), name) }
+  expect db.names.all().values() == names
 }

@@ -2,6 +2,7 @@ import test_tabs { css }
 import server/scenarios { TestClient }
 import ./account { joined, signed_in }
 import ./main { play }
+import ./names { lookalikes }
 
 pub fn add_machine(steward: TestClient, name: MachineName, watts: Watts) -> Text {
   steward.send(Server.machines.add(MachineDetails { name, watts }))
@@ -66,4 +67,14 @@ test "a machine can't be listed twice by doubling the space in its name" with sc
     expect add_machine(steward, "Drill  press", 500) fails e
       and e.message.contains("Another machine has that name")
   })
+}
+
+test "no machine is given a name that only looks different to a computer" {
+  var db = State {}
+  save(edit db, "first", MachineDetails { name: "Drill press", watts: 500 })
+  for spelling in lookalikes("Drill", "press") {
+    name = MachineName.of(spelling) else panic("that's a name")
+    expect save(edit db, "second", MachineDetails { name, watts: 500 }) fails e
+      and e.kind is :invalid
+  }
 }
