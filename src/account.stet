@@ -5,6 +5,7 @@ import server/backend { Password, Session, User }
 import ../share/joining { anyone_may_join }
 import ./access
 import ./account_mail
+import ./names { check_visible }
 import ./roles { Role }
 import ./state { database, State }
 
@@ -16,6 +17,7 @@ pub fn name_of(db: State, user_id: Str) -> Text { db.names.get(user_id) else "" 
 
 // Bills go by name, so two people with the same one could be taken for each other.
 pub fn set_name(edit db: State, user_id: Str, name: UserName) {
+  check_visible(name)
   db.names.put(user_id, name)
   if db.has_namesake(user_id) {
     fail calls.invalid(

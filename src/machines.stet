@@ -1,8 +1,8 @@
 // The makerspace's machines. Every member sees them, and a steward keeps the list.
 import calls { Edit }
-import unicode
 import server/backend { Staff, Tx, User }
 import ../share/units { Watts }
+import ./names { check_visible, key_of }
 import ./state { Machine, MachineName, State }
 
 pub data MachineDetails { name: MachineName, watts: Watts, is_retired: Bool = false }
@@ -38,17 +38,24 @@ fn details_of(machine: Machine) -> MachineDetails {
 }
 
 fn save(edit db: State, id: Str, details: MachineDetails) {
-  namesake = db.machines.find(it => it.name, unicode.name_key(details.name))
-  if namesake is some((other_id, _)) and other_id != id {
-    fail calls.invalid(
-      "Another machine has that name. Add a number to tell them apart.",
-      field: "name",
-    )
-  }
-
+  // An earlier build may have saved namesakes, and those can still be corrected or retired.
+  if db.machines.get(id)?.name != details.name { check_name(db, id, details.name) }
   db.machines.put(id, Machine {
     name: details.name,
     watts: details.watts,
     is_retired: details.is_retired,
   })
+}
+
+fn check_name(db: State, id: Str, name: Str) {
+  check_visible(name)
+  key = key_of(name)
+  if db.machines.all()
+      .to_list()
+      .any(((other_id, other)) => other_id != id and key_of(other.name) == key) {
+    fail calls.invalid(
+      "Another machine has that name. Add a number to tell them apart.",
+      field: "name",
+    )
+  }
 }

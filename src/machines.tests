@@ -78,3 +78,18 @@ test "no machine is given a name that only looks different to a computer" {
       and e.kind is :invalid
   }
 }
+
+test "a namesake that's already saved can be retired or renamed, and still holds its name" {
+  var db = State {}
+  db.machines.put("first", Machine { name: "Drill press", watts: 500 })
+  db.machines.put("second", Machine { name: "Drill\u{200B} press", watts: 500 })
+  save(edit db, "second", MachineDetails {
+    name: "Drill\u{200B} press",
+    watts: 500,
+    is_retired: true,
+  })
+
+  save(edit db, "first", MachineDetails { name: "Pillar drill", watts: 500 })
+  expect save(edit db, "third", MachineDetails { name: "Drill press", watts: 500 }) fails e
+    and e.message.contains("Another machine has that name")
+}

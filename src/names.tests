@@ -1,5 +1,3 @@
-import unicode
-
 // Returns other spellings of `first` and `last` with a space between, which a screen shows alike.
 pub fn lookalikes(first: Str, last: Str) -> List<Text> {
   var found = List<Text>()

@@ -12,6 +12,7 @@ import ../share/bill { Bill, makerspace_name, whole_run_name }
 import ../share/clock { Span }
 import ../share/units { Amount, Percent, Watts }
 import ./billing
+import ./names { key_of }
 import ./roles { Role }
 
 // A form shows the message that follows each `where`.
@@ -196,9 +197,9 @@ pub fn State.payments_owned_by(self, member_id: Str) -> List<(Text, Private<Paym
 
 // Returns whether this member's name could be taken for anyone else's, or for a bill's own row.
 pub fn State.has_namesake(self, member_id: Str) -> Bool {
-  key = unicode.name_key(@names.get(member_id) else return false)
-  [makerspace_name, whole_run_name].any(name => unicode.name_key(name) == key)
-    or @names.all().to_list().any(((id, name)) => id != member_id and unicode.name_key(name) == key)
+  key = key_of(@names.get(member_id) else return false)
+  [makerspace_name, whole_run_name].any(name => key_of(name) == key)
+    or @names.all().to_list().any(((id, name)) => id != member_id and key_of(name) == key)
 }
 
 pub fn State.has_records_of(self, member_id: Str) -> Bool {

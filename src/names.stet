@@ -1,0 +1,24 @@
+// People and machines go by name on every screen, so their names have to differ to the eye.
+import calls
+import unicode
+import server/account { is_visible_name }
+
+// Names have the same key if they differ only in case, spacing, characters that don't show, or a
+// letter's form, such as a ligature.
+pub fn key_of(name: Str) -> Text {
+  var shown = ""
+  for c in unicode.nfkc(name).chars {
+    if not unicode.is_default_ignorable(c) { shown.push_char(c) }
+  }
+
+  unicode.name_key(single_spaced(shown))
+}
+
+// A key can't allow for every such character, since one of them reverses the letters after it.
+pub fn check_visible(name: Str) {
+  if not is_visible_name(single_spaced(name)) {
+    fail calls.invalid("That name has a character that doesn't show. Type it again.", field: "name")
+  }
+}
+
+fn single_spaced(name: Str) -> Text { unicode.words(name).join(" ") }
