@@ -2,12 +2,14 @@ import calls { Edit }
 import tasks
 import test_tabs { css }
 import server/scenarios { TestClient, becomes_true }
+import ../share/clock { times }
+import ./account { signed_in }
 import ./entries { EntryDetails, log_time, own_entry, saturday }
 import ./logbook { column }
 import ./machines { MachineDetails }
 import ./main { play }
 import ./reports { RunReport, Workshop, workshop }
-import ./runs { record_run }
+import ./runs { RunDetails, record_run }
 
 fn report_of(shop: Workshop) -> RunReport { shop.steward.send(Server.reports.of_run(shop.run)) }
 
@@ -122,6 +124,22 @@ test "Settle is stopped if an entry arrives while the steward is confirming"
     _ = log_time(shop.ada, shop.lathe, saturday("13:00", "14:00"))
     office.click("Settle")
     expect office.has_text(css("body"), "changed") and report_of(shop).settled is none
+  })
+}
+
+test "Settle is stopped if the run is moved to another day while the steward is confirming"
+    with scenarios, test_tabs {
+  play(() => {
+    steward = signed_in("admin")
+    shown = RunDetails { times: saturday("10:00", "14:00"), fuel_cost: 12_000, idling_percent: 40 }
+    id = steward.send(Server.runs.record(shown))
+    office = steward.open_tab("/runs/{id}")
+    office.click("Settle the run")
+    moved = RunDetails { ..shown, times: times("2027-02-28", "10:00", "14:00") }
+    _ = steward.send(Server.runs.update(id, Edit.of(shown, moved)))
+    office.click("Settle")
+    expect steward.send(Server.reports.of_run(id)).settled is none
+    expect office.has_text(css("body"), "changed")
   })
 }
 
