@@ -1,12 +1,12 @@
 import calls { Edit }
 import tasks
-import test_tabs { css }
+import test_tabs { css, wait }
 import server/scenarios { TestClient, becomes_true }
 import ../share/clock { times }
 import ./account { signed_in }
 import ./entries { EntryDetails, log_time, own_entry, saturday }
 import ./logbook { column }
-import ./machines { MachineDetails }
+import ./machines { MachineDetails, add_machine }
 import ./main { play }
 import ./reports { RunReport, Workshop, workshop }
 import ./runs { RunDetails, record_run }
@@ -140,6 +140,38 @@ test "Settle is stopped if the run is moved to another day while the steward is 
     office.click("Settle")
     expect steward.send(Server.reports.of_run(id)).settled is none
     expect office.has_text(css("body"), "changed")
+  })
+}
+
+type Correction = date | hours | length | fuel_cost | idling_percent | note
+
+fn corrected(run: RunDetails, correction: Correction) -> RunDetails {
+  match correction {
+    :date => RunDetails { ..run, times: times("2027-02-28", "10:00", "14:00") }
+    :hours => RunDetails { ..run, times: saturday("10:30", "14:30") }
+    :length => RunDetails { ..run, times: saturday("10:00", "14:01") }
+    :fuel_cost => RunDetails { ..run, fuel_cost: 12_001 }
+    :idling_percent => RunDetails { ..run, idling_percent: 41 }
+    :note => RunDetails { ..run, note: "Diesel" }
+  }
+}
+
+// A run that's all claimed by one person, or by nobody, keeps its bill when it's moved.
+test "a run is only settled with the times and charges that the steward was shown"
+    with scenarios, test_tabs {
+  (correction, is_claimed, delay) = (each(Correction.all), each(false, true), each(0s, 15s))
+  play(() => {
+    steward = signed_in("admin")
+    lathe = add_machine(steward, "Lathe", 1_500)
+    if is_claimed { _ = log_time(steward, lathe, saturday("09:00", "15:00")) }
+    id = record_run(steward, saturday("10:00", "14:00"), 12_000)
+    shown = steward.send(Server.reports.of_run(id)).details
+    office = steward.open_tab("/runs/{id}")
+    office.click("Settle the run")
+    _ = steward.send(Server.runs.update(id, Edit.of(shown, corrected(shown, correction))))
+    wait(delay)
+    office.click("Settle")
+    expect (steward.send(Server.reports.of_run(id)).settled is not none) == (correction is :note)
   })
 }
 
