@@ -3,18 +3,22 @@
 import calls { Seen }
 import server/backend { Staff, Tx }
 import ../share/bill { Bill }
+import ../share/clock { Span }
 import ../share/units { Watts }
 import ./billing
 import ./runs { find_open_run, find_run }
 import ./state { Run, Settlement, State }
 
-// An entry may arrive while the steward is reading the bill, so they pass the one that they saw.
-export mutation settle(staff: Staff, edit db: State, edit tx: Tx, id: Text, seen: Seen<Bill>) {
+// What settling makes final: the minutes that it closes to new entries, and their charges.
+pub data Terms { span: Span, bill: Bill }
+
+// An entry or a correction may arrive while the steward is reading, so they pass what they saw.
+export mutation settle(staff: Staff, edit db: State, edit tx: Tx, id: Text, seen: Seen<Terms>) {
   run = find_open_run(db, id)
   bill = billing.bill_from_entries(db, run)
   seen.check_unchanged(
-    bill,
-    message: "The charges have just changed. Check them, and settle again.",
+    Terms { span: run.span, bill },
+    message: "The run or its charges have just changed. Check them, and settle again.",
   )
   settlement = Settlement {
     bill,

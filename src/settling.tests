@@ -13,8 +13,12 @@ import ./runs { RunDetails, record_run }
 
 fn report_of(shop: Workshop) -> RunReport { shop.steward.send(Server.reports.of_run(shop.run)) }
 
+fn terms_in(report: RunReport) -> Seen<Terms> {
+  Seen.of(Terms { span: report.span, bill: report.bill })
+}
+
 pub fn settle_run(steward: TestClient, id: Str) {
-  steward.send(Server.settling.settle(id, Seen.of(steward.send(Server.reports.of_run(id)).bill)))
+  steward.send(Server.settling.settle(id, terms_in(steward.send(Server.reports.of_run(id)))))
 }
 
 pub fn settled_at(steward: TestClient, id: Str) -> Seen<Moment> {
@@ -73,7 +77,7 @@ test "a corrected wattage changes an open run, and not a settled one" with scena
 test "when an entry races a settlement, just one of them is saved" with scenarios {
   play(() => {
     shop = workshop()
-    settling = Server.settling.settle(shop.run, Seen.of(report_of(shop).bill))
+    settling = Server.settling.settle(shop.run, terms_in(report_of(shop)))
     logging = Server.entries.log(own_entry(shop.ada, shop.lathe, saturday("13:00", "14:00")))
     simulate(only: [], () => {
       replies = tasks.map_index(2, i => {

@@ -50,9 +50,9 @@ class Steward:
         self.call("entries/log", details={"member_id": member, "machine_id": machine, "times": when})
 
     def settle(self, run):
-        bill = self.call("reports/of_run", id=run)["bill"]
-        self.call("settling/settle", id=run, seen=bill)
-        return bill
+        report = self.call("reports/of_run", id=run)
+        self.call("settling/settle", id=run, seen={"span": report["span"], "bill": report["bill"]})
+        return report["bill"]
 
 
 def times(day, start, end):

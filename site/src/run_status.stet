@@ -5,7 +5,7 @@ import widgets/dialog
 import ../../share/clock { length_text }
 import ../../share/units { naira }
 import ../../src/reports { RunReport, Settled }
-import ../../src/settling
+import ../../src/settling { Terms }
 
 pub view RunStatus(report: RunReport, is_steward: Bool) {
   if report.settled is some(settled) {
@@ -17,7 +17,7 @@ pub view RunStatus(report: RunReport, is_steward: Bool) {
 }
 
 view OpenNotice(report: RunReport, is_steward: Bool) {
-  live decision = calls.deciding_on(report.bill)
+  live decision = calls.deciding_on(Terms { span: report.span, bill: report.bill })
 
   fn settle() {
     owed = report.bill.total() - report.bill.makerspace_total()
