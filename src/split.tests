@@ -140,3 +140,9 @@ test "it matches a tally that's kept by hand" (
   expect bill.unclaimed_minutes == unclaimed and bill.total() == cost
   expect bill.makerspace_total() * 30 >= cost * unclaimed
 }
+
+test "the dearest run adds up, however much energy one person used" {
+  fuel = Fuel { span: minutes(0, 1_439), cost: 10_000_000, idling_percent: 0 }
+  bill = split(fuel, List.filled(6_500, used("ada", 100_000, 0, 1_439)))
+  expect shares(bill) == [("ada", 0, 10_000_000)]
+}
