@@ -146,3 +146,14 @@ test "the dearest run adds up, however much energy one person used" {
   bill = split(fuel, List.filled(6_500, used("ada", 100_000, 0, 1_439)))
   expect shares(bill) == [("ada", 0, 10_000_000)]
 }
+
+// Every portion is divided by `share`, and nothing limits how many machines there are.
+test "a share is rounded down to the naira, however large its whole" (
+  amount: Naira,
+  part: Size,
+  rest: Size,
+) {
+  whole = part + rest + 1
+  dropped = i128(amount) * part - i128(share(amount, part, whole)) * whole
+  expect 0 <= dropped < whole
+}
