@@ -106,6 +106,12 @@ pub fn split(fuel: Fuel, usages: [Usage]) -> Bill {
   proof parts_are_equal(run, members, usages, crews)
   proof crews_are_right(run, members, usages, crews)
   proof alone_is_right(run, members, usages, crews)
+  prove every i, charge in charges {
+    charge.member_id == members[i]
+      and charge.minutes_alone == crews.count(crew => crew.size == 1 and crew.has(members[i]))
+      and charge.minutes_alone == minutes_by_themselves(run, members[i], usages)
+  }
+
   proof idling_fits(charges, members, idling, crews)
 
   Bill {
@@ -200,7 +206,7 @@ fn energy_of(member_id: Str, run: Span, usages: [Usage]) -> Int {
 }
 
 // Rounding down treats equal work equally, whatever order the members come in.
-fn share(amount: Naira, part: Int, whole: Int) -> Naira { amount * part / whole }
+fn share(amount: Naira, part: Int, whole: Int) -> Naira { Int(i128(amount) * part / whole) }
 
 fn left_over(portion: Naira, charged: Int) -> Naira {
   // The members are never charged more than there is, so the makerspace never makes a profit.
