@@ -207,3 +207,25 @@ test "a voided payment stays as it is" {
 test "a payment's member exists" {
   expect not is_allowed("steward", db => db.payments.put("new", paid_by("nobody", 900)))
 }
+
+// Ada has logged every minute separately, on every machine.
+fn crowded_day(machine_count: Int, minutes: Int) -> State {
+  var crowded = State {}
+  crowded.names.insert("ada", "Ada")
+  for number in 0..machine_count {
+    machine_id = "{number}"
+    crowded.machines.insert(machine_id, Machine { name: "Machine {number}", watts: 500 })
+    for minute in 0..minutes {
+      entry = Entry { ..on_lathe("ada", minute, minute + 1), machine_id }
+      crowded.entries.insert("{number} at {minute}", entry)
+    }
+  }
+
+  crowded
+}
+
+// This takes about a second, or many minutes if each entry is compared with all of that day's.
+test "a day with 20,000 entries doesn't hold up the check at a start" {
+  set_time_limit(1m)
+  expect crowded_day(1_000, 20).finds_no_clashes()
+}
