@@ -1,5 +1,8 @@
 // These tests break each rule on purpose. The mutations never do, so nothing else would notice if a
 // rule were weakened or removed.
+import server/backend
+import ./reports
+import ./spreadsheet
 
 // The rules are run 1,000 minutes after the start of 1970.
 fn run_from(start: Int, end: Int) -> Run {
@@ -228,4 +231,19 @@ fn crowded_day(machine_count: Int, minutes: Int) -> State {
 test "a day with 20,000 entries doesn't hold up the check at a start" {
   set_time_limit(1m)
   expect crowded_day(1_000, 20).finds_no_clashes()
+}
+
+test "a day with 20,000 entries doesn't hold up any rule, or any read of that day" {
+  set_time_limit(1m)
+  var crowded = crowded_day(200, 100)
+  crowded.runs.insert("run", run_from(0, 100))
+  var tx = saved_state.fake_tx("ada", Moment.epoch() + 1_000m, Role.steward.rank())
+  saved_state.run_rules(crowded_day(200, 0), crowded, edit tx)
+  expect tx.broken_rule is none
+
+  ada = backend.fake_user("ada")
+  expect reports.of_run(ada, crowded, "run").entries.size == 20_000
+  expect reports.open_runs(ada, crowded).map(run => run.my_share else 0) == [5_000]
+  var sheet = spreadsheet.sheet_for(crowded, clock.month_at(0))
+  expect sheet.take_text().lines().size == 3
 }
