@@ -57,12 +57,17 @@ pub RunIndexes is store.Indexes<Text, Run> {
 // One member's time on one machine. `logged_by` is whoever saved it last, who may be a steward.
 pub data Entry { member_id: Text, machine_id: Text, span: Span, logged_by: Text }
 
-pub data EntryIndexes { start: store.Index<Int>, member: store.Index<Text> }
+pub data EntryIndexes {
+  start: store.Index<Int>,
+  member: store.Index<Text>,
+  machine_and_start: store.Index<(Text, Int)>,
+}
 
 pub EntryIndexes is store.Indexes<Text, Entry> {
   fn add_keys(edit self, _id: Text, entry: Entry) {
     @start.add(entry.span.start)
     @member.add(entry.member_id)
+    @machine_and_start.add((entry.machine_id, entry.span.start))
   }
 }
 
@@ -174,10 +179,18 @@ pub fn State.clashing_entry(self, id: Str, entry: Entry) -> Entry? {
     }
   }
 
-  @entries_during(entry.span)
-    .first_where(((other_id, other)) => {
-      other_id != id and other.machine_id == entry.machine_id
-    })?.1
+  // A start runs this for every entry, so it reads only this machine's, however busy the day was.
+  Entry { machine_id, span, .. } = entry
+  nearby = @entries
+    .all_by(it => it.machine_and_start)
+    .after((machine_id, span.start - clock.minutes_in_day))
+    .before((machine_id, span.end))
+    .to_list()
+  prove every (other_id, other) in nearby {
+    @entries.row(other_id) == other and other.machine_id == machine_id
+  }
+
+  nearby.first_where(((other_id, other)) => other_id != id and other.span.overlaps(span))?.1
 }
 
 // Returns a member's payments, with their ids, oldest first. access.stet says who may look inside.
