@@ -11,6 +11,9 @@ pub table Role.rank(self) -> Int {
   :admin   => 5
 }
 
+// Every claim about stewards goes by these ranks, and a new account has rank 0.
+claim 0 == Role.member.rank() < Role.steward.rank() < Role.admin.rank()
+
 pub fn with_rank(rank: Int) -> Role {
   Role.all.filter(role => role.rank() <= rank).max_by(role => role.rank()) else :member
 }

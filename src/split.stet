@@ -17,6 +17,9 @@ type Crew = List<Text>
 // A minute's idling is counted in this many parts, which any crew of up to 16 divides exactly.
 const parts_in_minute = 720_720
 
+// The split's claim counts in these parts too, so it would allow coarse ones to drop shared idling.
+claim parts_in_minute > 0 and every headcount in 1..=16 { parts_in_minute % headcount == 0 }
+
 pub fn split(fuel: Fuel, usages: [Usage]) -> Bill {
   // The charges add up to the fuel cost, and the idling ones to its fixed portion.
   claim result.total() == fuel.cost and result.idling() == fuel.cost * fuel.idling_percent / 100
