@@ -13,7 +13,9 @@ pub type UserName = state.UserName
 
 pub data Profile { name: UserName }
 
-pub fn name_of(db: State, user_id: Str) -> Text { db.names.get(user_id) else "" }
+pub fn name_of(db: State, user_id: Str) -> UserName {
+  db.names.get(user_id) else panic("a name is only removed with an invitation that has no records")
+}
 
 // Bills go by name, so two people with the same one could be taken for each other.
 pub fn set_name(edit db: State, user_id: Str, name: UserName) {
@@ -33,9 +35,7 @@ export mutation rename(user: User, edit db: State, change: Edit<Profile>) -> Pro
   profile
 }
 
-fn profile_of(db: State, user_id: Str) -> Profile {
-  Profile { name: db.names.get(user_id) else panic("every account is saved with a name") }
-}
+fn profile_of(db: State, user_id: Str) -> Profile { Profile { name: name_of(db, user_id) } }
 
 export query my_profile(user: User, db: State) -> Profile { profile_of(db, user.id) }
 

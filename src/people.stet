@@ -52,7 +52,8 @@ pub data Person {
 export query list(staff: Staff) -> List<Person> {
   database.members().list().items.map(member => Person {
     id: member.id,
-    name: account.name_of(database.state(), member.id),
+    // Their invitation may have been deleted since the members were read.
+    name: database.state().names.get(member.id) else "",
     email: member.name,
     role: roles.with_rank(member.role),
     is_invited: member.invited,

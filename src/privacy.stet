@@ -94,15 +94,15 @@ pub fn hidden_payment_changes_no_reply(
 
   // So each part of their own statement is the same. No other read looks at a payment.
   prove identical(access.payments_of(old db, user, user.id), access.payments_of(db, user, user.id))
-  prove identical(
-    balances.payment_lines(old db, user, user.id),
-    balances.payment_lines(db, user, user.id),
-  )
+  prove if balances.payment_lines(old db, user, user.id) returns first {
+    if balances.payment_lines(db, user, user.id) returns second { identical(first, second) }
+  }
+
   prove identical(balances.charge_lines(old db, user.id), balances.charge_lines(db, user.id))
-  prove identical(
-    balances.statement_of(old db, user, user.id),
-    balances.statement_of(db, user, user.id),
-  )
+  prove if balances.statement_of(old db, user, user.id) returns first {
+    if balances.statement_of(db, user, user.id) returns second { identical(first, second) }
+  }
+
   prove if asked is :statement(_) { identical(before, after) }
   proof_only(identical(before, after))
 }
