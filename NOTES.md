@@ -1,7 +1,21 @@
 # Notes
 
 ## Open questions
-None. The owner has decided these three:
+The spec is silent on these. Each says what the program does today, and then the alternative.
+1. **May a steward write off their own debt?** They can record a payment from themselves, and only
+   stewards see it. Another steward could be required to record it.
+2. **Should taking back a charge leave a record?** A steward can reopen a run, and then remove an
+   entry or delete the run, and no statement shows that it was ever charged. Such changes could stay
+   on the statement, as a voided payment does.
+3. **May an entry on a retired machine be moved to any time?** It can, even to after the machine was
+   retired, which is much like a new entry. A correction could be limited to shortening it.
+4. **Should there be a limit on one member's entries?** There's none, so a script can log every
+   minute of every machine, and a steward would have to remove them one by one. With 30,000 in a run,
+   its screen is sent 11 MB. There could be a limit for each day.
+5. **Should a name be refused if it only differs by a look-alike letter,** such as a Cyrillic А or a
+   capital I for an l? It's accepted. A steward could approve each change of name.
+
+The owner has decided these three:
 1. **The makerspace pays for an unclaimed minute in full,** both its idling and its load.
 2. **The idling portion is a percentage of each run's fuel cost,** and not a price per hour. The
    steward gives it with each run, and the form offers the latest run's, or 40% at first.
@@ -38,7 +52,8 @@ None. The owner has decided these three:
 - Nobody records a run or an entry that hasn't ended yet.
 - A settled run and its charges don't change until a steward reopens it, and nor do the entries that
   touch it.
-- A run is settled with the charges that its entries give.
+- A run is settled with the charges that its entries give, and only if its times and charges are
+  those that the steward was shown.
 - A payment says who recorded it, and is never changed or erased. A mistaken one is voided, and stays
   on the statement.
 
@@ -62,6 +77,11 @@ None. The owner has decided these three:
 - A machine is retired, and never deleted. It then takes no new entries, and its old ones still count.
 - A balance is the settled charges less the payments. Paying ahead leaves a credit. Reopening a run
   takes its charges off the balances until it's settled again.
-- No two machines have the same name. People can change their own, but not to someone else's, and
-  nobody is invited under a name that's taken.
+- No machine is given another's name. People can change their own, but not to someone else's, and
+  nobody is invited under a name that's taken. "The makerspace" and "The whole run" count as taken.
+- Names that differ only in case or spacing are the same, and one with an invisible character is
+  refused. A name that an earlier build saved stays until it's changed.
+- An admin who is added by ADMIN_EMAIL is named "Admin", or else "Admin 2" and so on.
+- A form that adds a record keeps what it suggested when it opened. If a member's balance changes
+  while their payment is being typed, the form says so.
 - An invitation can't be deleted once that person has an entry or a payment. Disable them instead.

@@ -26,7 +26,7 @@ give roles, and can demote or disable each other.
 - Each person who had a machine on during the run gets one charge, and no other member does.
 - Each minute's idling is shared equally by the people working in it. The claimed minutes' part of
   the load, which is all of it if every minute is claimed, is shared by the energy used inside the
-  run. Shares are rounded down.
+  run. Shares are rounded down, and in a minute with over 16 people, so is each one's part of it.
 - Nobody pays more idling than they would have alone.
 - A charge counts the minutes that its member worked, and those in which nobody else did. The cost of
   keeping it on alone is all of those minutes' idling, rounded down, and is never more than their
@@ -57,11 +57,15 @@ that were sent. The times are read on a Nigerian clock.
   saved it.
 - A record's member and machine exist. No machine is deleted, and a retired one takes no new entries.
 - No run or entry is saved with an end that's in the future.
+- A person's name is only saved once it has been checked against everyone else's. Which names count
+  as the same is only tested.
 
 **Of privacy** (src/privacy.stet): no query that a member can call, nor the spreadsheet, depends on
 anyone else's payments, even in how it refuses. That covers the reads that the file lists, which are
-all of today's, and says nothing of how long a reply takes. In any code, a saved payment can be read
-only for its own member or a steward.
+all of today's, and says nothing of how long a reply takes. Apart from the rules, any code can
+read a saved payment's amount and note only for its own member or a steward. It can still tell whose
+a payment is, so a query that's missing from the list could give away that someone has paid. A test
+in src/access.tests looks for that in every query, listed or not.
 
 These proofs take Stet's store on trust, and its word for who is signed in. They're about calls that
 return. Rows that an earlier build saved aren't covered by the proofs about mutations. A new build
@@ -76,7 +80,12 @@ checks them as it starts, but only for clashes and for missing members and machi
 - That a run which was settled under the earlier rule, when members shared all of the load, shows
   and explains those charges until it's reopened. That test opens src/earlier_store/, a small data
   folder which an earlier build saved.
-- Signing in, invitations and roles, and that a name which is taken is refused.
+- Signing in, invitations and roles.
+- That a name which looks like another person's or machine's is refused, with every kind of space
+  and invisible character.
+- That a form which adds a record doesn't change under its user, and that Settle is stopped if the
+  run's times or charges have changed.
+- That a day with 20,000 entries doesn't hold up the rules, the check at a start or that day's run.
 - That refusals explain themselves, and that races, lost replies, crashes and stale screens do no harm.
 - That no mutation's reply tells a member about another's payments, and that no reply gives them
   another's email address.
