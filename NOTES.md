@@ -1,32 +1,31 @@
 # Notes
 
 ## Open questions
-The spec is silent on these. Each says what the program does today, and then the alternative.
-1. **May a steward write off their own debt?** They can record a payment from themselves, and only
-   stewards see it. Another steward could be required to record it.
-2. **Should taking back a charge leave a record?** A steward can reopen a run, and then remove an
-   entry or delete the run, and no statement shows that it was ever charged. Such changes could stay
-   on the statement, as a voided payment does.
-3. **May an entry on a retired machine be moved to any time?** It can, even to after the machine was
-   retired, which is much like a new entry. A correction could be limited to shortening it.
-4. **Should there be a limit on one member's entries?** There's none, so a script can log every
-   minute of every machine, and a steward would have to remove them one by one. With 30,000 in a run,
-   its screen is sent 11 MB. There could be a limit for each day.
-5. **Should a name be refused if it only differs by a look-alike letter,** such as a Cyrillic А or a
-   capital I for an l? It's accepted. A steward could approve each change of name.
+The spec is silent on this. It says what the program does today, and then the alternative.
+1. **Should the record of a reopening keep the names that people had then?** It keeps who they are,
+   and shows the names that they have now, as a payment does. It could show the old name as well.
 
-The owner has decided these three:
+The owner has decided these eight:
 1. **The makerspace pays for an unclaimed minute in full,** both its idling and its load.
 2. **The idling portion is a percentage of each run's fuel cost,** and not a price per hour. The
    steward gives it with each run, and the form offers the latest run's, or 40% at first.
 3. **"On alone" is shown both ways:** the cost of idling by itself, and what one person paid while
    nobody else was working.
+4. **Taking back a charge leaves a record.** Changing an entry, or deleting a run that was never
+   settled, needs none of its own.
+5. **A steward may record their own payment.** Often there's only one, who keeps the cash, and the
+   payment says who recorded it.
+6. **An entry on a retired machine may be corrected to any past time,** since its date may be the
+   mistake.
+7. **A member's entries aren't limited.** Everyone is invited, and can be disabled.
+8. **A name that differs only by a look-alike letter is accepted.**
 
 ## Rules that always hold
 ### Who may see and do what
 - A **visitor** sees only the sign-in form. Nobody joins without an invitation.
-- A **member** sees every machine, run, entry and charge, so that they can check a split. They log,
-  correct and remove their own entries. They see their own payments and balance, and nobody else's.
+- A **member** sees every machine, run, entry and charge, and each run's earlier settlements, so that
+  they can check a split. They log, correct and remove their own entries. They see their own payments
+  and balance, and learn nothing about anyone else's payments.
 - A **steward** also lists machines, records, settles and reopens runs, records payments, sees every
   balance, and invites and disables members. They can log or correct anyone's entry, which then
   carries the steward's name, or remove it.
@@ -45,6 +44,8 @@ The owner has decided these three:
 - The makerspace pays at least the unclaimed minutes' share of a run's whole fuel cost. The one
   exception is a run that was settled before this was the rule, until a steward reopens it.
 - A member's share of either portion is never rounded up.
+- A member's balance is their charges in the runs that are settled now, less their payments that
+  aren't voided.
 
 ### Records
 - No machine is claimed twice for the same minute, whether by two members or by one.
@@ -54,6 +55,9 @@ The owner has decided these three:
   touch it.
 - A run is settled with the charges that its entries give, and only if its times and charges are
   those that the steward was shown.
+- A charge that was once on a member's statement never disappears from it. Each reopening leaves a
+  record of the settlement that it took back, and that record never changes, even if the run is
+  corrected, settled again or deleted.
 - A payment says who recorded it, and is never changed or erased. A mistaken one is voided, and stays
   on the statement.
 
@@ -75,8 +79,17 @@ The owner has decided these three:
   and today's would give others, the explanation under them gives the earlier rule.
 - A run belongs to the month in which it began, and so does an entry.
 - A machine is retired, and never deleted. It then takes no new entries, and its old ones still count.
-- A balance is the settled charges less the payments. Paying ahead leaves a credit. Reopening a run
-  takes its charges off the balances until it's settled again.
+- Paying ahead leaves a credit. Reopening a run takes its charges off the balances until it's settled
+  again, and the question before it says that they'll stay on record.
+- A charge that was taken back, even one of ₦0, stays where it was on the statement, struck through,
+  and counts for nothing. It gives the amount, the run's date and times as they were settled, and who
+  reopened it on what day. Once the run is deleted it says so, and no longer links to it.
+- Where a statement's charges have the same start, the standing one is on top, and then the latest to
+  be taken back, even if they're from different runs.
+- A run that has been reopened shows its earlier settlements, latest first: who settled and who
+  reopened each, on what days, the run's times and fuel cost then, and each person's total and the
+  makerspace's.
+- A reopening from before these records were kept has none.
 - No machine is given another's name. People can change their own, but not to someone else's, and
   nobody is invited under a name that's taken. "The makerspace" and "The whole run" count as taken.
 - Names that differ only in case or spacing are the same, and one with an invisible character is
@@ -84,4 +97,5 @@ The owner has decided these three:
 - An admin who is added by ADMIN_EMAIL is named "Admin", or else "Admin 2" and so on.
 - A form that adds a record keeps what it suggested when it opened. If a member's balance changes
   while their payment is being typed, the form says so.
-- An invitation can't be deleted once that person has an entry or a payment. Disable them instead.
+- An invitation can't be deleted once that person is in the books: they have an entry, a payment or a
+  charge that was taken back, or they've settled or reopened a run. Disable them instead.
