@@ -8,7 +8,7 @@ pub State is saved_state.Stored {
   staff_role = Role.steward.rank()  // The lowest rank for an export that takes `Staff`.
 
   fn rules(before: State, after: State, edit tx: saved_state.Tx) {
-    State { names, machines, runs, entries, payments } = after
+    State { names, machines, runs, entries, payments, reopenings } = after
     is_steward = tx.role >= Role.steward.rank()
 
     // ## Who may change what
@@ -80,6 +80,42 @@ pub State is saved_state.Stored {
     kept_payments_stay = tx.keeps_rule("a payment can only be voided", payments_stay)
     proved require kept_payments_stay
 
+    reopenings_stay = reopenings.all_old_rows(before.reopenings, _ => false)
+    kept_reopenings_stay = tx.keeps_rule("the record of a reopening never changes", reopenings_stay)
+    proved require kept_reopenings_stay
+
+    // ## What has to be recorded
+
+    next_number = before.reopenings.size()
+    leaves_record = runs.all_changes(before.runs, (id, old_run, _) => {
+      run = old_run else return true
+      settlement = run.settlement else return true
+      reopenings.get(next_number) == Reopening {
+        run_id: id,
+        span: run.span,
+        fuel_cost: run.fuel_cost,
+        settlement,
+        reopened_by: tx.user_id,
+        reopened_at: tx.now,
+      }
+    })
+
+    kept_leaves_record = tx.keeps_rule(
+      "reopening a run records how it was settled, and who reopened it",
+      leaves_record,
+    )
+    proved require kept_leaves_record
+
+    none_made_up = reopenings.all_changes(before.reopenings, (number, _, saved) => {
+      id = saved?.run_id else return true
+      number == next_number
+        and before.runs.get(id)?.is_settled() == true
+        and runs.get(id) != before.runs.get(id)
+    })
+
+    kept_none_made_up = tx.keeps_rule("only reopening a run adds such a record", none_made_up)
+    proved require kept_none_made_up
+
     // ## What can be saved
 
     // This isn't an invariant, since an earlier build may have saved namesakes.
@@ -124,7 +160,7 @@ pub State is saved_state.Stored {
 
   // These hold for all the rows, so a new release tests them when it starts too.
   fn invariants(before: State, after: State, edit checks: saved_state.Checks) {
-    State { names, machines, runs, entries, payments } = after
+    State { names, machines, runs, entries, payments, reopenings: _ } = after
 
     runs_apart = runs.all_changes(before.runs, (id, old_run, saved) => {
       run = saved else return true

@@ -7,7 +7,7 @@ import ../share/clock { Span }
 import ../share/units { Watts }
 import ./billing
 import ./runs { find_open_run, find_run }
-import ./state { Run, Settlement, State }
+import ./state { Reopening, Run, Settlement, State }
 
 // What settling makes final: the minutes that it closes to new entries, and their charges.
 pub data Terms { span: Span, bill: Bill }
@@ -31,10 +31,19 @@ export mutation settle(staff: Staff, edit db: State, edit tx: Tx, id: Text, seen
 }
 
 // Passing the time keeps a late Reopen from undoing a newer settlement.
-export mutation reopen(_: Staff, edit db: State, id: Text, settled_at: Seen<Moment>) {
+export mutation reopen(_: Staff, edit db: State, edit tx: Tx, id: Text, settled_at: Seen<Moment>) {
   run = find_run(db, id)
   settlement = run.settlement else fail calls.invalid("This run is already open.")
   settled_at.check_unchanged(settlement.settled_at)
+  db.reopenings.insert(db.reopenings.size(), Reopening {
+    run_id: id,
+    span: run.span,
+    fuel_cost: run.fuel_cost,
+    settlement,
+    reopened_by: tx.user_id,
+    reopened_at: tx.now,
+  })
+
   db.runs.put(id, Run { ..run, settlement: none })
 }
 

@@ -54,6 +54,23 @@ pub RunIndexes is store.Indexes<Text, Run> {
   fn add_keys(edit self, _id: Text, run: Run) { @start.add(run.span.start) }
 }
 
+// A settlement that a steward took back, with the run's times and fuel cost as they were settled.
+// It outlives its run.
+pub data Reopening {
+  run_id: Text,
+  span: Span,
+  fuel_cost: Amount,
+  settlement: Settlement,
+  reopened_by: Text,
+  reopened_at: Moment,
+}
+
+pub data ReopeningIndexes { run: store.Index<Text> }
+
+pub ReopeningIndexes is store.Indexes<Int, Reopening> {
+  fn add_keys(edit self, _number: Int, reopening: Reopening) { @run.add(reopening.run_id) }
+}
+
 // One member's time on one machine. `logged_by` is whoever saved it last, who may be a steward.
 pub data Entry { member_id: Text, machine_id: Text, span: Span, logged_by: Text }
 
@@ -94,6 +111,9 @@ pub type State {
   pub runs: store.Table<Text, Run, store.InMemory, RunIndexes> = store.Table(),
   pub entries: store.Table<Text, Entry, store.InMemory, EntryIndexes> = store.Table(),
   pub payments: store.Table<Text, Private<Payment>, store.InMemory, PaymentIndexes> = store.Table(),
+
+  // These are numbered from 0, in the order that they happened.
+  pub reopenings: store.Table<Int, Reopening, store.InMemory, ReopeningIndexes> = store.Table(),
 }
 
 pub State is store.Tables

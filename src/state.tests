@@ -29,6 +29,7 @@ fn sample_state() -> State {
   sample.entries.insert("ada's", on_lathe("ada", 100, 150))
   sample.entries.insert("locked", on_lathe("ada", 590, 610))
   sample.runs.insert("settled", settled(sample, run_from(500, 600)))
+  sample.reopenings.insert(0, Reopening { ..reopening_of(sample), run_id: "deleted" })
   sample.payments.insert("cash", paid_by("ada", 500))
   sample.payments.insert("voided", paid_by("ada", 500, voided_by: "another steward"))
   sample
@@ -57,6 +58,23 @@ fn settled(db: State, run: Run, lathe_watts: Watts? = 1_500) -> Run {
     ..run,
     settlement: Settlement { bill, wattages, settled_by: "steward", settled_at: Moment.epoch() },
   }
+}
+
+// The record that the steward should leave, if they reopen the sample's settled run.
+fn reopening_of(db: State) -> Reopening {
+  Reopening {
+    run_id: "settled",
+    span: Span { start: 500, end: 600 },
+    fuel_cost: 5_000,
+    settlement: db.runs.get("settled")?.settlement else panic("it's settled"),
+    reopened_by: "steward",
+    reopened_at: Moment.epoch() + 1_000m,
+  }
+}
+
+fn reopen_as(edit db: State, run: Run) {
+  db.reopenings.put(1, reopening_of(db))
+  db.runs.put("settled", run)
 }
 
 // Returns whether the rules let this user make the edit. Only "steward" has that rank.
@@ -142,13 +160,50 @@ test "an entry's member and machine exist" {
 }
 
 test "a settled run can only be reopened" {
-  expect is_allowed("steward", db => db.runs.put("settled", run_from(500, 600)))
-  expect not is_allowed("steward", db => db.runs.put("settled", run_from(500, 601)))
+  expect is_allowed("steward", db => reopen_as(edit db, run_from(500, 600)))
+  expect not is_allowed("steward", db => reopen_as(edit db, run_from(500, 601)))
   expect not is_allowed(
     "steward",
-    db => db.runs.put("settled", settled(sample_state(), run_from(500, 601))),
+    db => reopen_as(edit db, settled(sample_state(), run_from(500, 601))),
   )
-  expect not is_allowed("steward", db => db.runs.remove("settled"))
+  expect not is_allowed("steward", db => {
+    db.reopenings.put(1, reopening_of(db))
+    db.runs.remove("settled")
+  })
+}
+
+test "reopening a run records how it was settled, and who reopened it" {
+  expect not is_allowed("steward", db => db.runs.put("settled", run_from(500, 600)))
+
+  right = reopening_of(sample_state())
+  other_bill = billing.bill_from_entries(State {}, run_from(500, 600))
+  wrong = each(
+    Reopening { ..right, run_id: "open" },
+    Reopening { ..right, span: Span { start: 500, end: 601 } },
+    Reopening { ..right, fuel_cost: 5_001 },
+    Reopening { ..right, settlement: Settlement { ..right.settlement, bill: other_bill } },
+    Reopening { ..right, settlement: Settlement { ..right.settlement, settled_by: "bayo" } },
+    Reopening { ..right, reopened_by: "bayo" },
+    Reopening { ..right, reopened_at: Moment.epoch() },
+  )
+  expect not is_allowed("steward", db => {
+    db.runs.put("settled", run_from(500, 600))
+    db.reopenings.put(1, wrong)
+  })
+}
+
+test "only reopening a run adds such a record" {
+  record = Reopening { ..reopening_of(sample_state()), run_id: each("settled", "open", "deleted") }
+  expect not is_allowed(each("ada", "steward"), db => db.reopenings.put(1, record))
+  expect not is_allowed("steward", db => {
+    reopen_as(edit db, run_from(500, 600))
+    db.reopenings.put(2, record)
+  })
+}
+
+test "the record of a reopening never changes" {
+  expect not is_allowed("steward", db => db.reopenings.put(0, reopening_of(sample_state())))
+  expect not is_allowed("steward", db => db.reopenings.remove(0))
 }
 
 test "no entry changes in a settled run" {
