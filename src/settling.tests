@@ -25,6 +25,10 @@ pub fn settled_at(steward: TestClient, id: Str) -> Seen<Moment> {
   Seen.of(steward.send(Server.reports.of_run(id)).settled?.at else panic("it isn't settled"))
 }
 
+pub fn reopen_run(steward: TestClient, id: Str) {
+  steward.send(Server.settling.reopen(id, settled_at(steward, id)))
+}
+
 test "a settled run and its entries can't be changed until it's reopened" with scenarios {
   play(() => {
     shop = workshop()

@@ -65,6 +65,12 @@ pub data Reopening {
   reopened_at: Moment,
 }
 
+pub fn Reopening.mentions(self, member_id: Str) -> Bool {
+  @reopened_by == member_id
+    or @settlement.settled_by == member_id
+    or @settlement.bill.charge_of(member_id) is not none
+}
+
 pub data ReopeningIndexes { run: store.Index<Text> }
 
 pub ReopeningIndexes is store.Indexes<Int, Reopening> {
@@ -235,9 +241,12 @@ pub fn State.has_namesake(self, member_id: Str) -> Bool {
     or @names.all().to_list().any(((id, name)) => id != member_id and key_of(name) == key)
 }
 
+// This is only asked when an invitation is deleted, so it can afford to read every run.
 pub fn State.has_records_of(self, member_id: Str) -> Bool {
   @entries.count_by(it => it.member, member_id) > 0
     or @payments.count_by(it => it.member, member_id) > 0
+    or @runs.all().values().any(run => run.settlement?.settled_by == member_id)
+    or @reopenings.all().values().any(reopening => reopening.mentions(member_id))
 }
 
 pub fn State.machine(self, id: Str) -> Machine {

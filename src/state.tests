@@ -159,6 +159,26 @@ test "an entry's member and machine exist" {
   expect is_allowed("steward", db => db.names.remove("bayo"))
 }
 
+test "someone who settled or reopened a run, or had a charge taken back, keeps their name" {
+  var db = sample_state()
+  for id in ["settler", "first settler", "reopener", "charged", "stranger"] {
+    db.names.insert(id, "Someone")
+  }
+
+  record = reopening_of(db)
+  settlement = Settlement { ..record.settlement, settled_by: "settler" }
+  db.runs.put("settled", Run { ..run_from(500, 600), settlement })
+  var earlier = Settlement { ..settlement, settled_by: "first settler" }
+  earlier.bill.charges[0].member_id = "charged"
+  db.reopenings.put(0, Reopening { ..record, settlement: earlier, reopened_by: "reopener" })
+
+  id = each("settler", "first settler", "reopener", "charged", "stranger")
+  var after = copy db, tx = saved_state.fake_tx("steward", Moment.epoch(), Role.steward.rank())
+  after.names.remove(id)
+  saved_state.run_rules(db, after, edit tx)
+  expect (tx.broken_rule is none) == (id == "stranger")
+}
+
 test "a settled run can only be reopened" {
   expect is_allowed("steward", db => reopen_as(edit db, run_from(500, 600)))
   expect not is_allowed("steward", db => reopen_as(edit db, run_from(500, 601)))
