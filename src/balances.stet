@@ -8,14 +8,25 @@ import ../share/clock { Span }
 import ./access
 import ./account { name_of }
 import ./roles { Role }
-import ./state { Payment, Run, State, standing }
+import ./state { Payment, Reopening, Run, State, standing }
+
+// A charge in a run that was then reopened. `run_id` is none once that run has been deleted.
+pub data TakenBack {
+  amount: Int,
+  span: Span,
+  run_id: Text?,
+  reopened_by: Text,
+  reopened_at: Moment,
+}
 
 pub type Reason =
   | run(span: Span)
+  | taken_back(TakenBack)
   | payment(note: Text, recorded_by: Text)
   | voided_payment(amount: Int, voided_by: Text)
 
-// `id` is the run's or the payment's. `change` is what it added to the balance.
+// `id` is the run's or the payment's, or the reopening's number. `change` is what it added to the
+// balance.
 pub data Line { key id: Text, minute: Int, reason: Reason, change: Int, balance: Int = 0 }
 
 pub data Account { key member_id: Text, name: Text, charged: Int, paid: Int, owed: Int }
@@ -53,7 +64,10 @@ export query everyone(user: User, db: State) -> List<Account> {
   }
 
   access.check_steward(user)
-  accounts = db.names.all().keys().map(id => statement_of(db, user, id).account)
+  accounts = db.names.all().keys().map(id => {
+    add_up(id, name_of(db, id), charge_lines(db, id), payment_lines(db, user, id))
+  })
+
   prove identical(accounts.map(it => it.member_id), db.names.entries().map(row => row.0))
   spec unsorted = accounts
   sorted = accounts.sorted_by(it => (-it.owed, it.name.lower_ascii()))
@@ -63,18 +77,19 @@ export query everyone(user: User, db: State) -> List<Account> {
 
 pub fn statement_of(db: State, user: User, member_id: Str) -> Statement {
   (charges, payments) = (charge_lines(db, member_id), payment_lines(db, user, member_id))
-  add_up(member_id, name_of(db, member_id), charges, payments)
-}
-
-fn add_up(member_id: Str, name: Str, charges: [Line], payments: [Line]) -> Statement {
-  (charged, paid) = (charges.sum(line => line.change), -payments.sum(line => line.change))
   Statement {
-    account: Account { member_id, name, charged, paid, owed: charged - paid },
-    lines: with_balances(charges + payments),
+    account: add_up(member_id, name_of(db, member_id), charges, payments),
+    lines: with_balances(taken_back_lines(db, member_id) + charges + payments),
   }
 }
 
-// Puts the newest line first, and gives each the balance that it left.
+fn add_up(member_id: Str, name: Str, charges: [Line], payments: [Line]) -> Account {
+  (charged, paid) = (charges.sum(line => line.change), -payments.sum(line => line.change))
+  Account { member_id, name, charged, paid, owed: charged - paid }
+}
+
+// Puts the newest line first, and gives each the balance that it left. Of those in the same minute,
+// the last to be given goes on top.
 fn with_balances(changes: [Line]) -> List<Line> {
   claim adds_up(result, changes.sum(line => line.change))
 
@@ -121,6 +136,26 @@ pub fn charge_lines(db: State, member_id: Str) -> List<Line> {
 fn charge_line(id: Str, run: Run, member_id: Str) -> Line? {
   charge = try run.settlement?.bill.charge_of(member_id)
   Line { id, minute: run.span.start, reason: :run(run.span), change: charge.total() }
+}
+
+// The first to be taken back comes first.
+pub fn taken_back_lines(db: State, member_id: Str) -> List<Line> {
+  db.reopenings.all()
+    .to_list()
+    .filter_map(((number, reopening)) => { taken_back_line(db, number, reopening, member_id) })
+}
+
+fn taken_back_line(db: State, number: Int, reopening: Reopening, member_id: Str) -> Line? {
+  charge = try reopening.settlement.bill.charge_of(member_id)
+  taken_back = TakenBack {
+    amount: charge.total(),
+    span: reopening.span,
+    run_id: if db.runs.has(reopening.run_id) { reopening.run_id } else { none },
+    reopened_by: name_of(db, reopening.reopened_by),
+    reopened_at: reopening.reopened_at,
+  }
+
+  Line { id: "{number}", minute: reopening.span.start, reason: :taken_back(taken_back), change: 0 }
 }
 
 fn payment_line(db: State, id: Str, payment: Payment) -> Line {

@@ -51,5 +51,12 @@ test "a run that was settled under the earlier rule keeps its charges until it's
     expect says(tab, todays_rule) and not says(tab, earlier_rule)
     tab.visit(adas_statement)
     expect tab.texts(css(".stats dd")) == ["₦500", "₦500", "₦0"]
+
+    // The folder has an Admin already, so this steward is the second.
+    expect column(tab, ".statement", 1) == [
+      "Run, 10:00–14:00",
+      "Run, 10:00–14:00, charged ₦7,400 Reopened by Admin 2 on Mon 1 Mar 2027",
+    ]
+    expect column(tab, ".statement", 3) == ["₦500", "₦0"]
   })
 }

@@ -1,16 +1,74 @@
 // What's left on record when a steward takes a run's charges back.
-import calls { Seen }
-import server/scenarios { TestClient }
+import calls { Edit, Seen }
+import tasks
+import test_tabs { BrowserTab, css, wait }
+import server/scenarios { TestClient, kill, start }
 import ../share/clock { Times, times }
-import ./entries { EntryDetails }
+import ../share/units { Amount }
+import ./account { joined, signed_in }
+import ./balances { account_of }
+import ./entries { EntryDetails, log_time }
+import ./logbook { column }
 import ./machines { add_machine }
 import ./main { play }
+import ./payments
 import ./people { invited, not_yet_joined }
-import ./runs { record_run }
-import ./settling { reopen_run, settle_run }
+import ./runs { RunDetails, record_run }
+import ./settling { reopen_run, settle_run, settled_at }
 import ./reports
 
 fn new_years_day(from: Str, to: Str) -> Times { times("2026-01-01", from, to) }
+
+data Space { sade: TestClient, ada: TestClient, bayo: TestClient, run: Text }
+
+// Sade, a steward, has the lathe for the whole run, and Ada has the drill. Their shares are ₦7,800
+// and ₦4,200. Bayo logs nothing.
+fn open_space() -> Space {
+  ((sade, _), ada, bayo) = (invited("Sade", :steward), joined("Ada"), joined("Bayo"))
+  when = new_years_day("10:00", "14:00")
+  _ = log_time(sade, add_machine(sade, "Lathe", 1_500), when)
+  _ = log_time(ada, add_machine(sade, "Drill", 500), when)
+  run = record_run(sade, when, 12_000)
+  Space { sade, ada, bayo, run }
+}
+
+// Sade settles the run, Ada pays, and Sade reopens it.
+fn reopened_space() -> Space {
+  space = open_space()
+  settle_run(space.sade, space.run)
+  _ = space.sade.send(Server.payments.record(account_of(space.ada).member_id, 4_200, "Cash"))
+  reopen_run(space.sade, space.run)
+  space
+}
+
+// Sade then removes her own entry, and settles it again.
+fn resettled_space() -> Space {
+  space = reopened_space()
+  remove_entry(space.sade, space.run, account_of(space.sade).member_id)
+  settle_run(space.sade, space.run)
+  space
+}
+
+fn move_run(steward: TestClient, run: Str, when: Times, fuel_cost: Amount = 12_000) {
+  saved = steward.send(Server.reports.of_run(run)).details
+  moved = RunDetails { ..saved, times: when, fuel_cost }
+  _ = steward.send(Server.runs.update(run, Edit.of(saved, moved)))
+}
+
+fn delete_run(steward: TestClient, run: Str) {
+  steward.send(Server.runs.delete(run, Seen.of(steward.send(Server.reports.of_run(run)).details)))
+}
+
+// Reads a statement from the top, with a bar between each line's cells.
+fn statement_in(tab: BrowserTab) -> List<Text> {
+  tab.texts(css(".statement tbody td")).chunks(4).map(cells => cells.join(" | "))
+}
+
+fn figures_in(tab: BrowserTab) -> List<Text> { tab.texts(css(".stats dt, .stats dt + dd"))[..4] }
+
+fn has_no_lines(member: TestClient) -> Bool {
+  member.send(Server.balances.statement(none)).lines.is_empty()
+}
 
 fn remove_entry(steward: TestClient, run: Str, member_id: Str) {
   entries = steward.send(Server.reports.of_run(run)).entries
@@ -18,7 +76,140 @@ fn remove_entry(steward: TestClient, run: Str, member_id: Str) {
   steward.send(Server.entries.remove(entry.id, Seen.of(entry.details)))
 }
 
-test "an invitation can't be deleted once a charge of theirs has been taken back" with scenarios {
+const by_sade = "Reopened by Sade on Mon 1 Mar 2027"
+
+test "reopening leaves each charge on its statement, struck through" with scenarios, test_tabs {
+  play(() => {
+    Space { sade, ada, bayo, run } = reopened_space()
+    adas = ada.open_tab("/")
+    expect statement_in(adas) == [
+      "Payment: Cash Recorded by Sade | Mon 1 Mar 2027 | −₦4,200 | ₦4,200 credit",
+      "Run, 10:00–14:00, charged ₦4,200 {by_sade} | Thu 1 Jan 2026 | ₦0 | ₦0",
+    ]
+    expect adas.texts(css("del")) == ["Run, 10:00–14:00, charged ₦4,200"]
+    expect adas.attribute(css("del a"), "href") == "/runs/{run}"
+    expect figures_in(adas) == ["In credit", "₦4,200", "Charged so far", "₦0"]
+    expect sade.open_tab("/").texts(css("del")) == ["Run, 10:00–14:00, charged ₦7,800"]
+    expect has_no_lines(bayo)
+  })
+}
+
+test "a new settlement goes above the old one, and only it counts" with scenarios, test_tabs {
+  play(() => {
+    Space { sade, ada, bayo, .. } = resettled_space()
+    expect statement_in(ada.open_tab("/")) == [
+      "Payment: Cash Recorded by Sade | Mon 1 Mar 2027 | −₦4,200 | ₦7,800",
+      "Run, 10:00–14:00 | Thu 1 Jan 2026 | ₦12,000 | ₦12,000",
+      "Run, 10:00–14:00, charged ₦4,200 {by_sade} | Thu 1 Jan 2026 | ₦0 | ₦0",
+    ]
+
+    sades = sade.open_tab("/")
+    expect statement_in(sades)
+      == ["Run, 10:00–14:00, charged ₦7,800 {by_sade} | Thu 1 Jan 2026 | ₦0 | ₦0"]
+    expect figures_in(sades) == ["To pay", "₦0", "Charged so far", "₦0"]
+    sades.visit("/balances")
+    expect column(sades, ".balances", 2) == ["₦12,000", "₦0", "₦0", "₦0"]
+    expect bayo.get("/charges/2026-01").body.lines()[1..] == [
+      "2026-01-01,10:00,14:00,Settled,Ada,240,4800,7200,12000",
+      "2026-01-01,10:00,14:00,Settled,The makerspace,0,0,0,0",
+    ]
+  })
+}
+
+test "the lines stay as they were when the run is moved and deleted" with scenarios, test_tabs {
+  play(() => {
+    Space { sade, ada, run, .. } = resettled_space()
+    reopen_run(sade, run)
+    move_run(sade, run, times("2026-01-02", "11:00", "15:00"))
+    delete_run(sade, run)
+    if each(false, true) {
+      kill()
+      start([])
+    }
+
+    adas = ada.open_tab("/")
+    rest = "{by_sade} · The run was deleted | Thu 1 Jan 2026 | ₦0 | ₦0"
+    expect statement_in(adas) == [
+      "Payment: Cash Recorded by Sade | Mon 1 Mar 2027 | −₦4,200 | ₦4,200 credit",
+      "Run, 10:00–14:00, charged ₦12,000 {rest}",
+      "Run, 10:00–14:00, charged ₦4,200 {rest}",
+    ]
+    expect adas.count(css(".statement a")) == 0
+    expect figures_in(adas) == ["In credit", "₦4,200", "Charged so far", "₦0"]
+  })
+}
+
+test "of two runs with the same start, the latest charge to be taken back is on top"
+    with scenarios, test_tabs {
+  play(() => {
+    Space { sade, ada, run, .. } = open_space()
+    move_run(sade, run, new_years_day("18:00", "19:00"))
+    newer = record_run(sade, new_years_day("10:00", "12:00"), 6_000)
+    settle_run(sade, newer)
+    reopen_run(sade, newer)
+    delete_run(sade, newer)
+    move_run(sade, run, new_years_day("10:00", "14:00"))
+    settle_run(sade, run)
+    reopen_run(sade, run)
+    expect ada.open_tab("/").texts(css("del"))
+      == ["Run, 10:00–14:00, charged ₦4,200", "Run, 10:00–12:00, charged ₦2,100"]
+  })
+}
+
+test "even a charge of nothing stays, and says who reopened it and when" with scenarios, test_tabs {
+  play(() => {
+    Space { sade, run, .. } = open_space()
+    move_run(sade, run, new_years_day("10:00", "14:00"), fuel_cost: 1)
+    settle_run(sade, run)
+    wait(14h + 30m)  // It's then Tuesday in Nigeria, and still Monday in UTC.
+    reopen_run(signed_in("admin"), run)
+    expect column(signed_in("Ada").open_tab("/"), ".statement", 1)
+      == ["Run, 10:00–14:00, charged ₦0 Reopened by Admin on Tue 2 Mar 2027"]
+  })
+}
+
+test "when two stewards reopen a run at once, one of them leaves one record" with scenarios {
+  play(() => {
+    Space { sade, ada, run, .. } = open_space()
+    settle_run(sade, run)
+    (stewards, reopening) =
+      ([copy sade, signed_in("admin")], Server.settling.reopen(run, settled_at(sade, run)))
+    replies = simulate(only: [], () => tasks.map_index(2, i => stewards[i].post_call(reopening)))
+    expect replies.map(reply => reply.status()).sorted() == [200, 400]
+
+    settle_run(sade, run)
+    statement = ada.send(Server.balances.statement(none))
+    expect statement.lines.map(line => line.change) == [4_200, 0]
+    expect statement.lines[1].reason is :taken_back(charge)
+      and charge.amount == 4_200
+      and charge.reopened_by == if replies[0].status() == 200 { "Sade" } else { "Admin" }
+    expect statement.account.owed == 4_200
+  })
+}
+
+test "a reopening leaves one record, even if the server crashes or its disk fails" with scenarios {
+  play(() => {
+    Space { sade, ada, run, .. } = open_space()
+    settle_run(sade, run)
+    reopening = Server.settling.reopen(run, settled_at(sade, run))
+    same_call = sade.with_header("idempotency-key", "first-try")
+    _ = simulate(() => same_call.post_call(reopening))
+    expect ada.send(Server.balances.statement(none)).lines.size == 1
+    same_call.send(reopening)
+    expect ada.send(Server.balances.statement(none)).lines.map(line => line.change) == [0]
+  })
+}
+
+test "deleting a run that was never settled leaves no line" with scenarios {
+  play(() => {
+    Space { sade, ada, bayo, run } = open_space()
+    delete_run(sade, run)
+    expect [sade, ada, bayo].all(has_no_lines)
+  })
+}
+
+test "an invitation can't be deleted once a charge of theirs has been taken back"
+    with scenarios, test_tabs {
   play(() => {
     (sade, _) = invited("Sade", :steward)
     (chi_id, stranger_id) = (not_yet_joined(sade, "Chi"), not_yet_joined(sade, "Zainab"))
@@ -34,6 +225,8 @@ test "an invitation can't be deleted once a charge of theirs has been taken back
     remove_entry(sade, run, chi_id)
     expect sade.send(Server.people.withdraw(chi_id)) fails e
       and e.message == "They're already in the books, so disable them instead."
+    expect sade.open_tab("/balances/{chi_id}").texts(css("del"))
+      == ["Run, 10:00–14:00, charged ₦500"]
     sade.send(Server.people.set_disabled(chi_id, true))
     sade.send(Server.people.withdraw(stranger_id))
   })

@@ -118,6 +118,7 @@ test "a steward settles a run, and a member's buttons go until it's reopened"
     adas.click("Runs")
     expect column(adas, ".runs", 5) == ["Settled"]
     office.click("Reopen the run")
+    expect office.has_text(css("dialog"), "The old charges will stay on record")
     office.click("Reopen")
     expect becomes_true(15s, () => column(adas, ".runs", 5) == ["Open"])
   })

@@ -44,7 +44,7 @@ view SettledNotice(id: Text, settled: Settled, is_steward: Bool) {
   live decision = calls.deciding_on(settled.at)
 
   fn reopen() {
-    detail = "Its charges come off everyone's balance until it's settled again, at the wattages listed then."
+    detail = "Its charges come off everyone's balance until it's settled again, at the wattages listed then. The old charges will stay on record, struck through on each statement."
     if await dialog.confirm("Reopen this run?", detail: detail, accept: "Reopen") {
       await Server.settling.reopen(id, @decision.seen)
     }

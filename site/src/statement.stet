@@ -4,7 +4,7 @@ import extra/data_table
 import widgets/dialog
 import ../../share/clock
 import ../../share/units { naira }
-import ../../src/balances { Account, Line }
+import ../../src/balances { Account, Line, TakenBack }
 import ../../src/payments
 import ./pager { Pager }
 
@@ -74,6 +74,7 @@ view LineReason(line: Line, may_void: Bool) {
 
   match line.reason {
     :run(span) => <a href="/runs/{line.id}">"Run, {span.hours_text()}"</a>
+    :taken_back(charge) => <StruckCharge charge={charge}/>
     :payment(note, steward) => {
       if note.is_blank() { "Payment" } else { "Payment: {note}" }
       <small>
@@ -91,4 +92,17 @@ view LineReason(line: Line, may_void: Bool) {
       <small>"Voided by {steward}"</small>
     }
   }
+}
+
+view StruckCharge(charge: TakenBack) {
+  live run = "Run, {charge.span.hours_text()}"
+
+  <del>
+    if charge.run_id is some(id) { <a href="/runs/{id}">{@run}</a> } else { {@run} }
+    ", charged {naira(charge.amount)}"
+  </del>
+  <small>
+    "Reopened by {charge.reopened_by} on {clock.day_text(clock.minute_of(charge.reopened_at))}"
+    if charge.run_id is none { " · The run was deleted" }
+  </small>
 }
