@@ -43,6 +43,11 @@ td small { display: block; color: var(--muted-foreground); font-weight: normal }
 .payer .avatar { flex: none; width: 1.6rem; height: 1.6rem }
 .payer-me { font-weight: 600 }
 tr:has(.payer-everyone) { --row-background: var(--muted); font-weight: 600 }
+.earlier td { padding-block: 0.4rem; vertical-align: top }
+.earlier td:has(.shares) { flex-basis: 100%; grid-column: 1 / -1 }
+.shares { display: grid; grid-template-columns: 1fr auto; gap: 0.15rem 1rem; margin: 0 }
+.shares > * { margin: 0; color: inherit; font: inherit }
+.shares dd { font-variant-numeric: tabular-nums; text-align: end }
 .row-buttons { display: flex; justify-content: end }
 .month-nav { display: flex; align-items: center; gap: 0.25rem }
 .month-nav h2 { margin: 0; margin-inline-end: auto }

@@ -59,10 +59,12 @@ fn delete_run(steward: TestClient, run: Str) {
   steward.send(Server.runs.delete(run, Seen.of(steward.send(Server.reports.of_run(run)).details)))
 }
 
-// Reads a statement from the top, with a bar between each line's cells.
-fn statement_in(tab: BrowserTab) -> List<Text> {
-  tab.texts(css(".statement tbody td")).chunks(4).map(cells => cells.join(" | "))
+// Reads a table of four columns from the top, with a bar between each row's cells.
+fn rows_in(tab: BrowserTab, table: Str) -> List<Text> {
+  tab.texts(css("{table} tbody td")).chunks(4).map(cells => cells.join(" | "))
 }
+
+fn statement_in(tab: BrowserTab) -> List<Text> { rows_in(tab, ".statement") }
 
 fn figures_in(tab: BrowserTab) -> List<Text> { tab.texts(css(".stats dt, .stats dt + dd"))[..4] }
 
@@ -113,6 +115,40 @@ test "a new settlement goes above the old one, and only it counts" with scenario
       "2026-01-01,10:00,14:00,Settled,Ada,240,4800,7200,12000",
       "2026-01-01,10:00,14:00,Settled,The makerspace,0,0,0,0",
     ]
+  })
+}
+
+test "a run's screen shows any member its earlier settlements, latest first"
+    with scenarios, test_tabs {
+  play(() => {
+    Space { sade, bayo, run, .. } = resettled_space()
+    tab = bayo.open_tab("/runs/{run}")
+    first = "Thu 1 Jan 2026, 10:00–14:00 ₦12,000 of fuel | Sade Mon 1 Mar 2027 | Sade Mon 1 Mar 2027 | Sade ₦7,800 Ada ₦4,200 The makerspace ₦0"
+    expect rows_in(tab, ".earlier") == [first]
+    expect not tab.screen().contains("Cash") and not tab.screen().contains("Payment")
+    tab.close()
+
+    reopen_run(sade, run)
+    move_run(sade, run, new_years_day("12:00", "15:00"), fuel_cost: 9_000)
+    settle_run(sade, run)
+    wait(14h + 30m)
+    reopen_run(signed_in("admin"), run)
+    move_run(sade, run, times("2026-01-02", "08:00", "09:00"), fuel_cost: 500)
+    expect rows_in(bayo.open_tab("/runs/{run}"), ".earlier") == [
+      "Thu 1 Jan 2026, 12:00–15:00 ₦9,000 of fuel | Sade Mon 1 Mar 2027 | Admin Tue 2 Mar 2027 | Ada ₦6,000 The makerspace ₦3,000",
+      "Thu 1 Jan 2026, 10:00–14:00 ₦12,000 of fuel | Sade Mon 1 Mar 2027 | Sade Mon 1 Mar 2027 | Ada ₦12,000 The makerspace ₦0",
+      first,
+    ]
+  })
+}
+
+test "a run that was never reopened shows no earlier settlements" with scenarios, test_tabs {
+  play(() => {
+    Space { sade, bayo, .. } = reopened_space()
+    other = record_run(sade, new_years_day("15:00", "16:00"), 3_000)
+    if each(false, true) { settle_run(sade, other) }
+    expect bayo.open_tab("/runs/{other}").texts(css("main h2"))
+      == ["Minute by minute", "Who pays what", "Entries"]
   })
 }
 

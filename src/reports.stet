@@ -8,9 +8,23 @@ import ./billing { bill_for }
 import ./logbook { ShownEntry, show_entry }
 import ./runs { RunDetails, find_run }
 import ./split { follows_load_rule }
-import ./state { Run, State }
+import ./state { Reopening, Run, Settlement, State }
 
 pub data Settled { by: Text, at: Moment }
+
+pub data Share { key member_id: Text, name: Text, total: Int }
+
+// A settlement that was taken back, with the run's times and fuel cost as they were then.
+pub data EarlierSettlement {
+  key number: Int,
+  span: Span,
+  fuel_cost: Int,
+  shares: List<Share>,
+  makerspace: Int,
+  settled: Settled,
+  reopened_by: Text,
+  reopened_at: Moment,
+}
 
 // `names` has everyone on the bill, by id. An entry's watts and minutes are those that count in
 // this run. Under the earlier rule, members shared the unclaimed minutes' load too.
@@ -23,6 +37,7 @@ pub data RunReport {
   names: Map<Text, Text>,
   entries: List<ShownEntry>,
   settled: Settled?,
+  earlier: List<EarlierSettlement>,  // The latest comes first.
   my_id: Text,
 }
 
@@ -45,11 +60,31 @@ export query of_run(user: User, db: State, id: Text) -> RunReport {
     is_under_earlier_rule: not follows_load_rule(bill, run.span),
     bill,
     entries,
-    settled: run.settlement.map(it => Settled {
-      by: name_of(db, it.settled_by),
-      at: it.settled_at,
-    }),
+    settled: run.settlement.map(it => show_settled(db, it)),
+    earlier: db.reopenings_of(id).reversed().map(((number, it)) => show_earlier(db, number, it)),
     my_id: user.id,
+  }
+}
+
+fn show_settled(db: State, settlement: Settlement) -> Settled {
+  Settled { by: name_of(db, settlement.settled_by), at: settlement.settled_at }
+}
+
+fn show_earlier(db: State, number: Int, reopening: Reopening) -> EarlierSettlement {
+  bill = reopening.settlement.bill
+  EarlierSettlement {
+    number,
+    span: reopening.span,
+    fuel_cost: reopening.fuel_cost,
+    shares: bill.charges.map(charge => Share {
+      member_id: charge.member_id,
+      name: name_of(db, charge.member_id),
+      total: charge.total(),
+    }),
+    makerspace: bill.makerspace_total(),
+    settled: show_settled(db, reopening.settlement),
+    reopened_by: name_of(db, reopening.reopened_by),
+    reopened_at: reopening.reopened_at,
   }
 }
 

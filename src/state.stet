@@ -234,6 +234,11 @@ pub fn State.payments_owned_by(self, member_id: Str) -> List<(Text, Private<Paym
   rows
 }
 
+// Returns the settlements that were taken back from a run, with their numbers, oldest first.
+pub fn State.reopenings_of(self, run_id: Str) -> List<(Int, Reopening)> {
+  @reopenings.all_with_key(it => it.run, run_id).to_list()
+}
+
 // Returns whether this member's name could be taken for anyone else's, or for a bill's own row.
 pub fn State.has_namesake(self, member_id: Str) -> Bool {
   key = key_of(@names.get(member_id) else return false)

@@ -5,6 +5,7 @@ import ../../share/units { energy, naira }
 import ../../src/account
 import ../../src/reports { RunReport }
 import ./charges_table { ChargesTable }
+import ./earlier_table { EarlierTable }
 import ./entry_forms { NewEntry }
 import ./entry_table { EntryTable, generator_column, machine_column, member_column, time_column }
 import ./layout { Shell }
@@ -52,6 +53,13 @@ view RunScreen(id: Text) at "/runs/{id}" in Shell {
       empty="Nobody has logged any time in this run."
     />
   </section>
+  if not @report.earlier.is_empty() {
+    <section>
+      <h2>"Earlier settlements"</h2>
+      <p class="muted">"These were taken back when the run was reopened, and count for nothing."</p>
+      <EarlierTable settlements={@report.earlier}/>
+    </section>
+  }
   if @is_logging {
     <NewEntry during={@span} on.saved={@is_logging = false} on.close={@is_logging = false}/>
   }
