@@ -3,16 +3,16 @@ import server/access_test { Customer }
 import server/request_search
 import server/scenarios { TestClient, anonymous }
 import server/two_worlds
-import ../share/clock { times }
+import ../share/clock { Times, times }
 import ./account { joined, signed_in }
 import ./balances { account_of }
-import ./entries { own_entry }
+import ./entries { log_time, own_entry }
 import ./machines { add_machine }
 import ./main { play }
 import ./payments
 import ./people { invited, not_yet_joined }
 import ./runs { RunDetails, record_run }
-import ./settling { settle_run }
+import ./settling { reopen_run, settle_run }
 
 // This fails if a member can see or change what's another's, or use what's only for stewards. It
 // finds each export by itself, and the list has what members are meant to share.
@@ -49,7 +49,11 @@ test "only staff can tell what a member's email address is" with scenarios {
 test "a member can't tell what another has paid, or whether they have" with scenarios {
   set_time_limit(5m)
   two_worlds.run(play, worlds => {
-    (admin, (_, ada_id), bayo) = (signed_in("admin"), invited("ada"), joined("bayo"))
+    (admin, (ada, ada_id), bayo) = (signed_in("admin"), invited("ada"), joined("bayo"))
+    when = times("2027-02-09", "10:00", "11:00")
+    _ = log_time(ada, add_machine(admin, "Drill", 500), when)
+    _ = log_time(bayo, add_machine(admin, "Iron", 60), when)
+    add_reopened_run(admin, when)
     _ = worlds.secretly(
       owner: admin,
       outsiders: [bayo, anonymous()],
@@ -87,7 +91,8 @@ fn set_up_users(name: Str) -> Customer {
   day = if name == access_test.names[0] { "2027-02-10" } else { "2027-02-11" }
   use_the_log(user, add_machine(admin, "lathe-{name}", 1_500), day)
   _ = admin.send(Server.payments.record(account_of(user).member_id, 700, "Cash from {name}"))
-  _ = record_run(admin, times(day, "10:00", "12:00"), 5_000)
+  add_reopened_run(admin, times(day, "10:00", "10:30"))
+  _ = record_run(admin, times(day, "10:30", "12:00"), 5_000)
   settle_run(admin, record_run(admin, times(day, "13:00", "14:00"), 5_000))
   Customer {
     people: [user],
@@ -111,6 +116,12 @@ fn set_up_and_correct(name: Str) -> Customer {
   admin.send(Server.people.withdraw(not_yet_joined(admin, "guest-{name}")))
   admin.send(Server.people.set_role(not_yet_joined(admin, "late-{name}"), :steward))
   customer
+}
+
+fn add_reopened_run(steward: TestClient, when: Times) {
+  id = record_run(steward, when, 5_000)
+  settle_run(steward, id)
+  reopen_run(steward, id)
 }
 
 fn use_the_log(member: TestClient, machine_id: Str, day: Str) {

@@ -1,17 +1,18 @@
 // Sends generated calls to the server and to a plain model of NOTES.md, which shares no code with
-// it. They have to accept the same calls, and agree on every bill and balance after each one.
+// it. They have to accept the same calls, and agree on every bill, statement and earlier
+// settlement after each one.
 import calls { CallError, Edit, Seen }
 import server/scenarios { TestClient, kill, start }
 import ../share/clock { Times, times }
 import ../share/units { Amount, Percent, Watts }
-import ./balances
+import ./balances { Line }
 import ./entries { EntryDetails }
 import ./machines { MachineDetails, add_machine }
 import ./main { play }
 import ./payments
 import ./people { invited }
 import ./account { signed_in }
-import ./reports
+import ./reports { RunReport }
 import ./runs { RunDetails }
 import ./settling
 import ./state { MachineName }
@@ -69,15 +70,20 @@ data Listed { id: Text, name: MachineName, watts: Watts, is_retired: Bool = fals
 data Logged { id: Text, use: Use }
 data Recorded { id: Text, burn: Burn, settled: List<Share>? = none }
 data Paid { id: Text, member: Person, amount: Int, is_void: Bool = false }
+data Undone { run_id: Text, burn: Burn, shares: List<Share> }
 
-// `members` has each Person's id, and `tools` has each Tool.
+// `members` has each Person's id, and `tools` has each Tool. `undone` has the latest first.
 data Books {
   members: List<Text>,
   tools: List<Listed>,
   entries: List<Logged> = [],
   runs: List<Recorded> = [],
   payments: List<Paid> = [],
+  undone: List<Undone> = [],
 }
+
+// A statement's line for a run. One that's struck through loses its link when the run is deleted.
+data Charged { when: Times, amount: Int, is_struck: Bool, link: Text? }
 
 // Gives a Share for each Person. Sixths of a minute are exact for up to three people.
 fn Books.shares(self, run: Recorded) -> List<Share> {
@@ -111,6 +117,33 @@ fn Books.owed_by(self, person: Person) -> Int {
   shares = @runs.filter_map(run => run.settled.map(it => it[Int(person)]))
   standing = @payments.filter(it => it.member == person and not it.is_void)
   shares.sum(it => it.idling + it.load) - standing.sum(it => it.amount)
+}
+
+// The latest run is on top. With the same start, the standing charge is, and then the latest
+// undone.
+fn Books.charged(self, person: Person) -> List<Charged> {
+  var lines = List<(Int, Charged)>()
+  for run in @runs {
+    shares = run.settled else continue
+    Share { minutes, idling, load, .. } = shares[Int(person)]
+    line = Charged {
+      when: run.burn.when.times(),
+      amount: idling + load,
+      is_struck: false,
+      link: run.id,
+    }
+
+    if minutes > 0 { lines.push((run.burn.when.start(), line)) }
+  }
+
+  for Undone { run_id, burn, shares } in @undone {
+    Share { minutes, idling, load, .. } = shares[Int(person)]
+    link = @runs.first_where(run => run.id == run_id)?.id
+    line = Charged { when: burn.when.times(), amount: idling + load, is_struck: true, link }
+    if minutes > 0 { lines.push((burn.when.start(), line)) }
+  }
+
+  lines.sorted_by(it => -it.0).map(it => it.1)
 }
 
 fn Books.may_touch(self, caller: Person, use: Use) -> Bool {
@@ -214,7 +247,8 @@ fn Books.act(edit self, clients: [TestClient], action: Action) {
       settled_at = steward.send(Server.reports.of_run(@runs[i].id)).settled?.at else Moment.epoch()
       reopening = Server.settling.reopen(@runs[i].id, Seen.of(settled_at))
       _ = answer(@runs[i].settled is not none, () => steward.send(reopening)) else return
-      @runs[i].settled = none
+      shares = @runs[i].settled.take() else panic("it was settled")
+      @undone.insert(0, Undone { run_id: @runs[i].id, burn: @runs[i].burn, shares })
     }
     :relist(tool, watts, is_retired) => {
       saved = @tools[Int(tool)]
@@ -241,7 +275,7 @@ fn Books.act(edit self, clients: [TestClient], action: Action) {
 fn Books.compare(self, clients: [TestClient]) {
   ada = clients[Int(Person.ada)]
   for run in @runs {
-    bill = ada.send(Server.reports.of_run(run.id)).bill
+    RunReport { bill, earlier, .. } = ada.send(Server.reports.of_run(run.id))
     shown = @members.map(id => match bill.charge_of(id) {
       some(it) => Share {
         minutes: it.minutes,
@@ -254,6 +288,16 @@ fn Books.compare(self, clients: [TestClient]) {
 
     expect shown == @shares(run)
     expect bill.makerspace_total() == run.burn.cost - shown.sum(it => it.idling + it.load)
+
+    undone = @undone.filter(it => it.run_id == run.id)
+    expect earlier.size == undone.size
+    for i, Undone { burn, shares, .. } in undone {
+      totals = shares.map(it => if it.minutes > 0 { it.idling + it.load } else { none })
+      expect @members.map(id => earlier[i].shares.first_where(it => it.member_id == id)?.total)
+        == totals
+      expect (earlier[i].span.times(), earlier[i].fuel_cost) == (burn.when.times(), Int(burn.cost))
+      expect earlier[i].makerspace == burn.cost - totals.sum(total => total else 0)
+    }
   }
 
   for day in ["2027-01-31", "2027-02-01"] {
@@ -267,11 +311,30 @@ fn Books.compare(self, clients: [TestClient]) {
   for person in Person.all {
     statement = clients[Int(person)].send(Server.balances.statement(none))
     expect statement.account.owed == @owed_by(person)
+    expect statement.lines.filter_map(as_charged) == @charged(person)
   }
 }
 
-// Few generated lists get this far by themselves, so each begins with a settled run and an open
-// one.
+fn as_charged(line: Line) -> Charged? {
+  match line.reason {
+    :run(span) => Charged {
+      when: span.times(),
+      amount: line.change,
+      is_struck: false,
+      link: line.id,
+    }
+    :taken_back(it) => Charged {
+      when: it.span.times(),
+      amount: it.amount,
+      is_struck: true,
+      link: it.run_id,
+    }
+    else => none
+  }
+}
+
+// Few generated lists get this far by themselves, so each begins with a settled run and one
+// that has been reopened.
 const opening: List<Action> = [
   :log(:ada, Use { member: :ada, tool: :lathe, when: When { slot: 0 } }),
   :log(:bayo, Use { member: :bayo, tool: :drill, when: When { slot: 1, is_late: true } }),
@@ -279,6 +342,8 @@ const opening: List<Action> = [
   :record_run(Burn { when: When { slot: 0 }, cost: 9_001, percent: 40 }),
   :record_run(Burn { when: When { slot: 4 }, cost: 7_000, percent: 35 }),
   :settle(0),
+  :settle(1),
+  :reopen(1),
   :pay(:ada, 2_000),
 ]
 
