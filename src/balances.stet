@@ -46,6 +46,11 @@ export query statement(user: User, db: State, member_id: Text?) -> Statement {
 
   claim if succeeds { adds_up(result.lines, result.account.owed) }
 
+  // A charge is on the statement while its run is settled, and for good once it's taken back.
+  claim if succeeds { has_standing_charges(result.lines, db, asked_for) }
+  claim if succeeds { has_struck_charges(result.lines, db, asked_for) }
+  claim if succeeds { has_no_other_struck_charges(result.lines, db, asked_for) }
+
   id = member_id else user.id
   access.check_may_see_balance(user, id)
   if not db.names.has(id) { fail calls.not_found("There's no such member.") }
@@ -92,9 +97,14 @@ fn add_up(member_id: Str, name: Str, charges: [Line], payments: [Line]) -> Accou
 // the last to be given goes on top.
 fn with_balances(changes: [Line]) -> List<Line> {
   claim adds_up(result, changes.sum(line => line.change))
+  claim every change in changes { result.any(line => is_same_change(line, change)) }
+  claim every line in result { changes.any(change => is_same_change(line, change)) }
 
   var lines = changes.sorted_by(line => line.minute).reversed(), balance = 0
+  spec ordered = lines
   for i in reverse 0..lines.size {
+    invariant lines.size == ordered.size
+    invariant every j, line in lines { is_same_change(line, ordered[j]) }
     invariant lines.sum(line => line.change) == changes.sum(line => line.change)
     invariant balance == lines[i..].sum(it => it.change)
     invariant every j in i..lines.size { lines[j].balance == lines[j..].sum(it => it.change) }
@@ -107,6 +117,7 @@ fn with_balances(changes: [Line]) -> List<Line> {
 }
 
 pub fn payment_lines(db: State, user: User, member_id: Str) -> List<Line> {
+  claim every line in result { line.reason is not :taken_back(_) }
   claim if access.may_act_for(user, member_id) {
     -result.sum(line => line.change) == db.paid_by(member_id)
   }
@@ -119,6 +130,8 @@ pub fn payment_lines(db: State, user: User, member_id: Str) -> List<Line> {
 
 pub fn charge_lines(db: State, member_id: Str) -> List<Line> {
   claim result.sum(line => line.change) == settled_charges(db, member_id)
+  claim has_standing_charges(result, db, member_id)
+  claim every line in result { line.reason is :run(_) }
 
   ids = db.runs.all().keys()
   by_run = ids.map(id => db.runs.read(id, run => charge_line(id, run, member_id)) else none)
@@ -140,6 +153,10 @@ fn charge_line(id: Str, run: Run, member_id: Str) -> Line? {
 
 // The first to be taken back comes first.
 pub fn taken_back_lines(db: State, member_id: Str) -> List<Line> {
+  claim has_struck_charges(result, db, member_id)
+  claim has_no_other_struck_charges(result, db, member_id)
+  claim result.sum(line => line.change) == 0
+
   db.reopenings.all()
     .to_list()
     .filter_map(((number, reopening)) => { taken_back_line(db, number, reopening, member_id) })

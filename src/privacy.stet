@@ -99,6 +99,10 @@ pub fn hidden_payment_changes_no_reply(
   }
 
   prove identical(balances.charge_lines(old db, user.id), balances.charge_lines(db, user.id))
+  prove identical(
+    balances.taken_back_lines(old db, user.id),
+    balances.taken_back_lines(db, user.id),
+  )
   prove if balances.statement_of(old db, user, user.id) returns first {
     if balances.statement_of(db, user, user.id) returns second { identical(first, second) }
   }

@@ -44,6 +44,23 @@ pub data RunReport {
 export query of_run(user: User, db: State, id: Text) -> RunReport {
   claim if db.runs.row(id) is some(run) { succeeds and result.bill == bill_for(db, run) }
 
+  // It lists each settlement that was taken back from this run and no other, latest first.
+  claim if succeeds {
+    every number: Int {
+      result.earlier.any(it => it.number == number) == (db.reopenings.row(number)?.run_id == id)
+    }
+  }
+
+  claim if succeeds {
+    result.earlier.strictly_sorted((a, b) => a.number > b.number)
+  }
+
+  claim if succeeds {
+    every shown in result.earlier {
+      db.reopenings.row(shown.number) is some(record) and has_figures_of(shown, record)
+    }
+  }
+
   run = find_run(db, id)
   bill = bill_for(db, run)
   entries = db.entries_during(run.span).map(((entry_id, entry)) => ShownEntry {
@@ -64,6 +81,18 @@ export query of_run(user: User, db: State, id: Text) -> RunReport {
     earlier: db.reopenings_of(id).reversed().map(((number, it)) => show_earlier(db, number, it)),
     my_id: user.id,
   }
+}
+
+spec fn has_figures_of(shown: EarlierSettlement, record: Reopening) -> Bool {
+  bill = record.settlement.bill
+  shown.span == record.span
+    and shown.fuel_cost == record.fuel_cost
+    and shown.makerspace == bill.makerspace_idling + bill.makerspace_load
+    and shown.shares.size == bill.charges.size
+    and every i, charge in bill.charges {
+      shown.shares[i].member_id == charge.member_id
+        and shown.shares[i].total == charge.idling + charge.load
+    }
 }
 
 fn show_settled(db: State, settlement: Settlement) -> Settled {

@@ -116,6 +116,10 @@ pub State is saved_state.Stored {
     kept_none_made_up = tx.keeps_rule("only reopening a run adds such a record", none_made_up)
     proved require kept_none_made_up
 
+    if not tx.skips_proof {
+      proved require loses_no_settlement(before, after)
+    }
+
     // ## What can be saved
 
     // This isn't an invariant, since an earlier build may have saved namesakes.
@@ -230,6 +234,23 @@ spec fn State.share_machine(self, first: Text, second: Text) -> Bool {
     and @entries.row(second) is some(b)
     and a.machine_id == b.machine_id
     and a.span.overlaps(b.span)
+}
+
+// A bill that stood or was on record is still one or the other, with the same times.
+spec fn loses_no_settlement(before: State, after: State) -> Bool {
+  (every number: Int {
+    if before.reopenings.row(number) is some(record) { after.reopenings.row(number) == record }
+  })
+    and every id: Text {
+      if before.runs.row(id) is some(run) and run.settlement is some(settlement) {
+        after.runs.row(id) == run or any number: Int {
+          after.reopenings.row(number) is some(record)
+            and record.run_id == id
+            and record.span == run.span
+            and record.settlement.bill == settlement.bill
+        }
+      }
+    }
 }
 
 pub proof fn new_state_has_no_clashes() { claim State {}.has_no_clashes() }

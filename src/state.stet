@@ -236,6 +236,12 @@ pub fn State.payments_owned_by(self, member_id: Str) -> List<(Text, Private<Paym
 
 // Returns the settlements that were taken back from a run, with their numbers, oldest first.
 pub fn State.reopenings_of(self, run_id: Str) -> List<(Int, Reopening)> {
+  claim result.strictly_sorted((a, b) => a.0 < b.0)
+  claim every (number, it) in result { @reopenings.row(number) == it and it.run_id == run_id }
+  claim every number: Int {
+    if @reopenings.row(number) is some(it) and it.run_id == run_id { result.has((number, it)) }
+  }
+
   @reopenings.all_with_key(it => it.run, run_id).to_list()
 }
 
