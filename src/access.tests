@@ -91,8 +91,7 @@ fn set_up_users(name: Str) -> Customer {
   day = if name == access_test.names[0] { "2027-02-10" } else { "2027-02-11" }
   use_the_log(user, add_machine(admin, "lathe-{name}", 1_500), day)
   _ = admin.send(Server.payments.record(account_of(user).member_id, 700, "Cash from {name}"))
-  add_reopened_run(admin, times(day, "10:00", "10:30"))
-  _ = record_run(admin, times(day, "10:30", "12:00"), 5_000)
+  _ = record_run(admin, times(day, "10:00", "12:00"), 5_000)
   settle_run(admin, record_run(admin, times(day, "13:00", "14:00"), 5_000))
   Customer {
     people: [user],
@@ -112,6 +111,10 @@ fn set_up_and_correct(name: Str) -> Customer {
   run_id = admin.send(Server.runs.record(typed))
   _ = admin.send(Server.runs.update(run_id, Edit.of(typed, moved)))
   admin.send(Server.runs.delete(run_id, Seen.of(moved)))
+
+  early = times(day, "07:00", "08:00")
+  _ = log_time(customer.people[0], add_machine(admin, "iron-{name}", 60), early)
+  add_reopened_run(admin, early)
 
   admin.send(Server.people.withdraw(not_yet_joined(admin, "guest-{name}")))
   admin.send(Server.people.set_role(not_yet_joined(admin, "late-{name}"), :steward))
