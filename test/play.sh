@@ -4,15 +4,6 @@
 # It's skipped if Chromium doesn't start. To have it fail instead, as in CI, remove --skip-without-chromium.
 cd "$(dirname "$0")/.." || exit
 
-# The toolchain's script sometimes fails to remove Chromium's profile as it tidies up, which says
-# nothing about the page. Only that error gets another try, and one whole run still has to pass.
-for _ in 1 2 3 4 5; do
-  output=$(node "$STET_ROOT/web/browser/screenshots.mjs" --skip-without-chromium "$PROGRAM" tmp/frames.png 2>&1)
-  status=$?
-  printf '%s\n' "$output"
-  case $output in
-    *"ENOTEMPTY: directory not empty, rmdir "*/browser-*) ;;
-    *) break ;;
-  esac
-done
-exit $status
+# The page gets one try, so that none of its failures is forgiven.
+exec node --import ./test/patient_removal.mjs \
+  "$STET_ROOT/web/browser/screenshots.mjs" --skip-without-chromium "$PROGRAM" tmp/frames.png
