@@ -2,6 +2,7 @@
 """Gives the built server a year of runs, and then the longest and dearest run that it allows.
 
 That run is shared by 40 members. Its bill is compared with one worked out in exact fractions.
+Every run is then reopened and settled again, and that one many times.
 """
 import datetime
 import http.client
@@ -13,6 +14,7 @@ import uuid
 from fractions import Fraction
 
 MEMBERS, LONGEST, DEAREST, IDLING_PERCENT = 40, 1439, 10_000_000, 37
+REOPENINGS = 100
 
 
 class Steward:
@@ -53,6 +55,10 @@ class Steward:
         report = self.call("reports/of_run", id=run)
         self.call("settling/settle", id=run, seen={"span": report["span"], "bill": report["bill"]})
         return report["bill"]
+
+    def reopen(self, run):
+        settled_at = self.call("reports/of_run", id=run)["settled"]["at"]
+        self.call("settling/reopen", id=run, settled_at=settled_at)
 
 
 def times(day, start, end):
@@ -108,6 +114,25 @@ def check_year(steward, members, machines):
     return sum(run["members_idling"] + run["members_load"] for run in runs)
 
 
+def check_reopenings(steward, members):
+    months = [f"2020-{month:02}" for month in range(1, 13)] + ["2021-02"]
+    runs = [run["id"] for month in months for run in steward.call("reports/of_month", month=month)["runs"]]
+    largest = runs[-1]
+    before = [steward.call("balances/statement", member_id=member) for member in members]
+    for run in runs + [largest] * (REOPENINGS - 1):
+        steward.reopen(run)
+        steward.settle(run)
+
+    report = steward.call("reports/of_run", id=largest)
+    totals = {charge["member_id"]: charge["idling"] + charge["load"] for charge in report["bill"]["charges"]}
+    earlier = [{share["member_id"]: share["total"] for share in it["shares"]} for it in report["earlier"]]
+    assert earlier == [totals] * REOPENINGS
+    for member, old in zip(members, before):
+        new = steward.call("balances/statement", member_id=member)
+        assert new["account"] == old["account"]
+        assert len(new["lines"]) == 2 * len(old["lines"]) + (REOPENINGS - 1) * (member in totals)
+
+
 def check(steward):
     for i in range(1, MEMBERS):
         steward.call("people/invite", name=f"Member {i}", email=f"m{i}@example.com", role="member")
@@ -117,6 +142,7 @@ def check(steward):
         for i in range(MEMBERS)
     ]
     charged = check_year(steward, members, machines) + check_largest_run(steward, members, machines)
+    check_reopenings(steward, members)
     assert sum(account["owed"] for account in steward.call("balances/everyone")) == charged
 
 
