@@ -4,7 +4,8 @@ A web app that divides a makerspace's generator fuel among the people who worked
 cut. The steward lists the machines and records each run, and members log what they used and when.
 Each run's screen draws it minute by minute, with who pays what for idling and for load, and what it
 cost anyone who kept the generator on alone. Once the steward settles a run, its charges go on the
-members' statements, against their payments.
+members' statements, against their payments. If it's reopened, they stay there, struck through, and
+the run's screen shows how it was settled before.
 
 NOTES.md has the rules, and the owner's answers to what the spec left open.
 
@@ -38,10 +39,17 @@ give roles, and can demote or disable each other.
 - An open run's is the split of exactly the saved entries that touch it, each once, for its own
   member and at its machine's listed wattage. Its unclaimed minutes are those that no entry covers.
 - A settled run's is the one that was saved with it.
+- Its screen is also sent each of that run's earlier settlements and no other's, latest first, with
+  the times, fuel cost and totals that were recorded (src/reports.stet). The names and days beside
+  them are only tested.
 
 **Of balances** (src/balances.stet):
 - A balance is the member's charges in settled runs, less their payments that aren't voided. A
   statement's lines add up to it, and each shows the running total.
+- A statement has a line for the member's charge in each settled run, and for each charge of theirs
+  that was taken back. One that was taken back counts for nothing, and has the amount and times that
+  were recorded, and who reopened the run and when. It links to the run until that's deleted. No such
+  line is made up.
 - A member gets their own statement and is refused anyone else's. A steward gets anyone's, and a list
   that has each person once.
 
@@ -52,10 +60,13 @@ that were sent. The times are read on a Nigerian clock.
 - No machine is claimed twice for the same minute, and no two runs share a minute.
 - A run is settled with the charges that its entries give, and with the wattages that they used.
 - A settled run can only be reopened, and until then no entry that touches it changes.
+- Reopening a run records its settlement, times and fuel cost, and who reopened it and when. Nothing
+  else adds such a record, and none is ever changed or removed. So no settled charge is ever lost.
 - A payment can only be voided, once. It says who recorded it, and who voided it.
 - Only a steward changes machines, runs, payments, or someone else's entry or name. An entry says who
   saved it.
-- A record's member and machine exist. No machine is deleted, and a retired one takes no new entries.
+- An entry's member and machine exist, and so does a payment's member. No machine is deleted, and a
+  retired one takes no new entries.
 - No run or entry is saved with an end that's in the future.
 - A person's name is only saved once it has been checked against everyone else's. Which names count
   as the same is only tested.
@@ -74,13 +85,13 @@ checks them as it starts, but only for clashes and for missing members and machi
 ## What's only tested
 - That valid changes are accepted, that a correction saves what was sent, and which runs a month
   lists. src/model.tests sends generated calls to the server and to a plain model of the rules, and
-  compares every bill and balance after each one.
+  compares every bill, balance, charge on a statement and earlier settlement after each one.
 - The spreadsheet's cells, a run's figures in a list, a statement's dates, words and order, and all
   that the page shows. Tests compare them with answers that were worked out by hand.
 - That a run which was settled under the earlier rule, when members shared all of the load, shows
-  and explains those charges until it's reopened. That test opens src/earlier_store/, a small data
-  folder which an earlier build saved.
-- Signing in, invitations and roles.
+  and explains those charges until it's reopened, and that they then stay on record. That test opens
+  src/earlier_store/, a small data folder which an earlier build saved.
+- Signing in, invitations and roles, and that nobody who is in the books has their invitation deleted.
 - That a name which looks like another person's or machine's is refused, with every kind of space
   and invisible character.
 - That a form which adds a record doesn't change under its user, and that Settle is stopped if the
@@ -90,7 +101,17 @@ checks them as it starts, but only for clashes and for missing members and machi
 - That no mutation's reply tells a member about another's payments, and that no reply gives them
   another's email address.
 
-test/busy_year.py gives the built server a year of runs, and the largest run that it allows.
+test/busy_year.py gives the built server a year of runs, and the largest run that it allows, and
+reopens them all. test/play.sh opens the first screen in Chromium, and gives it one try.
+
+## Limits
+- **A member's entries aren't limited.** A script could log every minute of every machine, and with
+  30,000 entries in a run, its screen is sent 11 MB. Everyone is invited, and can be disabled, but a
+  steward would have to remove those entries one by one.
+- **A name that differs only by a look-alike letter is accepted,** such as a Cyrillic А, or a capital
+  I for an l.
+- **Once a run has been reopened, a release from before reopenings were recorded won't start** on that
+  data, unless it's told to drop those records (`stet doc STORE-MIGRATIONS.back`).
 
 ## Where things are
 - src/ is the server. Start with split.stet, then state.stet for the saved data, rules.stet and
