@@ -1,11 +1,13 @@
 # Notes
 
 ## Open questions
-The spec is silent on this. It says what the program does today, and then the alternative.
-1. **Should the record of a reopening keep the names that people had then?** It keeps who they are,
-   and shows the names that they have now, as a payment does. It could show the old name as well.
+The spec is silent on these. Each says what the program does today, and then the alternative.
+1. **Should a run say who marked the generator on and off?** Those names go when its waiting run is
+   recorded, and a timer or a waiting run that's discarded leaves no record. They could be kept.
+2. **Should a steward be able to start a timer for someone who is disabled?** They can, just as they
+   can log time for them. It could be refused.
 
-The owner has decided these eight:
+The owner has decided these nine:
 1. **The makerspace pays for an unclaimed minute in full,** both its idling and its load.
 2. **The idling portion is a percentage of each run's fuel cost,** and not a price per hour. The
    steward gives it with each run, and the form offers the latest run's, or 40% at first.
@@ -19,6 +21,7 @@ The owner has decided these eight:
    mistake.
 7. **A member's entries aren't limited.** Everyone is invited, and can be disabled.
 8. **A name that differs only by a look-alike letter is accepted.**
+9. **The record of a reopening shows people's current names,** as a payment does.
 
 ## Rules that always hold
 ### Who may see and do what
@@ -26,9 +29,12 @@ The owner has decided these eight:
 - A **member** sees every machine, run, entry and charge, and each run's earlier settlements, so that
   they can check a split. They log, correct and remove their own entries. They see their own payments
   and balance, and learn nothing about anyone else's payments.
+- A **member** also sees every timer and waiting run. They start, stop and discard their own timers,
+  mark the generator on or off, and discard its timer if they marked it on.
 - A **steward** also lists machines, records, settles and reopens runs, records payments, sees every
   balance, and invites and disables members. They can log or correct anyone's entry, which then
-  carries the steward's name, or remove it.
+  carries the steward's name, or remove it. They can start, stop or discard anyone's timer, and only
+  they record or discard a waiting run.
 - An **admin** is a steward who also gives out roles.
 
 ### Charges
@@ -61,6 +67,17 @@ The owner has decided these eight:
 - A payment says who recorded it, and is never changed or erased. A mistaken one is voided, and stays
   on the statement.
 
+### Timers
+- Nobody can take the minutes that a member is timing. While their timer is going, stopping it with
+  any later end that has come, under 24 hours from its start, saves their entry.
+- So a timer holds its machine from its start onward. Nobody, including its member, can start that
+  machine again, save an entry on it that ends after that start, or retire it.
+- Once a run is settled, no machine's timer that began before its end is still going.
+- A timer or a waiting run charges nobody, and becomes at most one entry or run.
+- No run ends after the generator's timer began, or shares a minute with a waiting run.
+- A timer begins in the current minute by the server's clock, survives a restart and never stops by
+  itself. An action from a stale screen never touches a later timer.
+
 ## Other rules that a user would notice
 - Every time is Nigerian time (UTC+1), whatever the device's zone, and is in whole minutes. One
   person can stop at 14:30 and the next start at 14:30.
@@ -73,6 +90,18 @@ The owner has decided these eight:
 - An open run that's under half claimed warns that entries may be missing, and says what the
   makerspace is paying. That includes a run with no entries, and one that's all idling.
 - Working means having a machine logged. To charge for a bench's light, list it as a machine.
+- Home shows the generator, then the member's own timers, then everyone else's, each oldest first.
+- Stop ends a timer in the current minute, and leaves nothing in the minute that it began. A typed end
+  follows the usual rules, so it can't be the start's own time. After 24 hours the end has to be
+  typed, and any time beyond it is logged by hand. The entry is logged by whoever stopped it.
+- Marking the generator off follows the same rules, and leaves a waiting run. Marking it on or off
+  starts and stops no machine.
+- A waiting run's times can be corrected to any that a run could have. The run replaces all of it.
+- A refusal that a timer causes says who has it, and since when. An open run's screen names the timers
+  that keep it from being settled, and says that its shares leave them out.
+- Disabling someone leaves their timers going, for a steward to stop.
+- If the server's clock is set back, nothing can be started before the end of a record that would
+  be in its way, and no timer can be stopped before its start. It works again once that time comes.
 - An entry can be logged before its run is recorded, and counts as soon as it is.
 - A corrected wattage applies to every open run. A settled run keeps the wattages it was settled with.
 - Where a settled run's charges are from the earlier rule, in which members shared all of the load,
@@ -97,5 +126,6 @@ The owner has decided these eight:
 - An admin who is added by ADMIN_EMAIL is named "Admin", or else "Admin 2" and so on.
 - A form that adds a record keeps what it suggested when it opened. If a member's balance changes
   while their payment is being typed, the form says so.
-- An invitation can't be deleted once that person is in the books: they have an entry, a payment or a
-  charge that was taken back, or they've settled or reopened a run. Disable them instead.
+- An invitation can't be deleted once that person is in the books: they have an entry, a payment, a
+  timer that's going or a charge that was taken back, or they've settled or reopened a run. Disable
+  them instead.
