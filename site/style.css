@@ -48,6 +48,8 @@ tr:has(.payer-everyone) { --row-background: var(--muted); font-weight: 600 }
 .shares { display: grid; grid-template-columns: 1fr auto; gap: 0.15rem 1rem; margin: 0 }
 .shares > * { margin: 0; color: inherit; font: inherit }
 .shares dd { font-variant-numeric: tabular-nums; text-align: end }
+.one-line { display: flex; flex-flow: row; align-items: baseline; justify-content: space-between; gap: 1rem }
+.one-line > * { margin: 0 }
 .row-buttons { display: flex; justify-content: end }
 .month-nav { display: flex; align-items: center; gap: 0.25rem }
 .month-nav h2 { margin: 0; margin-inline-end: auto }

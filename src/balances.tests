@@ -115,9 +115,19 @@ test "a new makerspace tells its steward how to begin" with scenarios, test_tabs
   play(() => {
     tab = signed_in("admin").open_tab("/")
     expect tab.texts(css(".stats dt + dd")) == ["₦0", "₦0", "₦0", "₦0"]
-    expect tab.is_visible("No runs are waiting to be settled.")
+    expect tab.texts(css(".one-line > *")) == ["Open runs", "None to settle"]
     tab.click("List the machines")
     expect tab.is_visible("Add a machine")
+  })
+}
+
+test "with no open runs, their section is one line on a small phone" with scenarios, test_tabs {
+  play(() => {
+    tab = signed_in("admin").open_tab("/")
+    tab.resize(320, 640)
+    (heading, words) = (tab.bounding_box(css(".one-line h2")), tab.bounding_box(css(".one-line p")))
+    expect heading.y < words.y + words.height and words.y < heading.y + heading.height
+    expect heading.height < 32.0 and words.height < 32.0
   })
 }
 

@@ -42,10 +42,11 @@ view HomeScreen() at "/" in Shell {
       <dd>"Not owed until they're settled"</dd>
     </div>
   </dl>
-  <section>
-    <h2>"Open runs"</h2>
-    <RunsTable runs={@open_runs} empty="No runs are waiting to be settled."/>
-  </section>
+  if @open_runs.is_empty() {
+    <section class="one-line"><h2>"Open runs"</h2><p class="muted">"None to settle"</p></section>
+  } else {
+    <section><h2>"Open runs"</h2><RunsTable runs={@open_runs}/></section>
+  }
   <section><h2>"Your statement"</h2><StatementTable lines={@mine.lines} may_void={false}/></section>
   if @is_logging {
     <NewEntry on.saved={@is_logging = false} on.close={@is_logging = false}/>

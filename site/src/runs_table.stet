@@ -18,7 +18,7 @@ const columns = [
   data_table.column("run.is_settled", "Status", sortable: false),
 ]
 
-pub view RunsTable(runs: List<RunSummary>, empty: Str) {
+pub view RunsTable(runs: List<RunSummary>, empty: Str = "") {
   live rows = runs.map(run => RunRow { run })
   live table = data_table.table(@rows, row => row.run.id, columns)
 
