@@ -102,6 +102,8 @@ pub fn time_text(minute: Int) -> Text { zone.format("%H:%M", on_the_wall(minute)
 
 pub fn day_text(minute: Int) -> Text { zone.format("%a %-d %b %Y", on_the_wall(minute)) }
 
+pub fn minute_text(minute: Int) -> Text { "{day_text(minute)}, {time_text(minute)}" }
+
 pub fn month_text(month: time.YearMonth) -> Text {
   zone.format("%B %Y", month.first_day().start_of_day())
 }

@@ -4,7 +4,7 @@ import calls
 import server/backend { User }
 import server/private_rows { Private }
 import ./roles { Role }
-import ./state { Entry, Payment, State, contents_of, standing }
+import ./state { Entry, Payment, State, Timer, contents_of, standing }
 
 pub fn is_steward(user: User) -> Bool { user.role >= Role.steward.rank() }
 
@@ -24,6 +24,16 @@ pub fn entry_to_change(db: State, user: User, id: Str) -> Entry {
   entry = db.entries.get(id) else fail calls.not_found("That entry has been removed.")
   check_may_log_for(user, entry.member_id)
   entry
+}
+
+// A screen that's out of date sends an earlier timer's id, and so can't touch a later one.
+pub fn timer_to_change(db: State, user: User, machine_id: Str, id: Str) -> Timer {
+  if db.timers.get(machine_id) is some(timer) and timer.id == id {
+    check_may_log_for(user, timer.member_id)
+    return timer
+  }
+
+  fail calls.not_found("That timer has already been stopped or discarded.")
 }
 
 pub fn check_may_see_balance(user: User, member_id: Str) {

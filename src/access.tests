@@ -13,6 +13,7 @@ import ./payments
 import ./people { invited, not_yet_joined }
 import ./runs { RunDetails, record_run }
 import ./settling { reopen_run, settle_run }
+import ./timers { start_timer }
 
 // This fails if a member can see or change what's another's, or use what's only for stewards. It
 // finds each export by itself, and the list has what members are meant to share.
@@ -24,9 +25,11 @@ test "each route keeps users apart" with scenarios {
     :shared("/_calls/machines/list"),
     :shared("/_calls/reports/*"),
     :shared("/charges/*"),
+    :shared("/_calls/timers/going"),
     :shared_reply("/_calls/entries/choices"),
     :shared_input("/_calls/entries/*", "machine_id"),
     :shared_input("/_calls/entries/*", "date"),
+    :shared_input("/_calls/timers/start", "machine_id"),
   ])
 }
 
@@ -90,6 +93,7 @@ fn set_up_users(name: Str) -> Customer {
     (invited("clerk-{name}", :steward), invited("left-{name}", :steward))
   day = if name == access_test.names[0] { "2027-02-10" } else { "2027-02-11" }
   use_the_log(user, add_machine(admin, "lathe-{name}", 1_500), day)
+  use_a_timer(user, add_machine(admin, "saw-{name}", 900))
   _ = admin.send(Server.payments.record(account_of(user).member_id, 700, "Cash from {name}"))
   _ = record_run(admin, times(day, "10:00", "12:00"), 5_000)
   settle_run(admin, record_run(admin, times(day, "13:00", "14:00"), 5_000))
@@ -132,6 +136,11 @@ fn use_the_log(member: TestClient, machine_id: Str, day: Str) {
   member.send(Server.entries.remove(member.send(Server.entries.log(entry)), Seen.of(entry)))
   id = member.send(Server.entries.log(entry))
   _ = member.send(Server.entries.update(id, Edit.of(entry, entry)))
+}
+
+fn use_a_timer(member: TestClient, machine_id: Str) {
+  member.send(Server.timers.discard(machine_id, start_timer(member, machine_id)))
+  _ = start_timer(member, machine_id)
 }
 
 // The tests of secrets can't make up valid times, so the outsiders send these calls in the scene.

@@ -4,6 +4,7 @@ import server/backend { Tx, User }
 import ../share/clock { Span, Times }
 import ./access
 import ./account { name_of }
+import ./holds
 import ./past { past_span }
 import ./state { Entry, State }
 
@@ -64,16 +65,19 @@ export mutation remove(user: User, edit db: State, id: Text, seen: Seen<EntryDet
 
 fn checked_entry(db: State, user: User, details: EntryDetails, now: Moment) -> Entry {
   EntryDetails { member_id, machine_id, times } = details
+  check_choices(db, user, member_id, machine_id)
+  Entry { member_id, machine_id, span: past_span(times, now), logged_by: user.id }
+}
+
+pub fn check_choices(db: State, user: User, member_id: Str, machine_id: Str) {
   access.check_may_log_for(user, member_id)
   if not db.names.has(member_id) { fail calls.invalid("Choose a member.", field: "member_id") }
   if not db.machines.has(machine_id) {
     fail calls.invalid("Choose a machine.", field: "machine_id")
   }
-
-  Entry { member_id, machine_id, span: past_span(times, now), logged_by: user.id }
 }
 
-fn check_in_use(db: State, machine_id: Str) {
+pub fn check_in_use(db: State, machine_id: Str) {
   if db.machine(machine_id).is_retired {
     fail calls.invalid("That machine has been retired.", field: "machine_id")
   }
@@ -88,6 +92,11 @@ fn check_unsettled(db: State, span: Span) {
 }
 
 fn check_time_is_free(db: State, id: Str, entry: Entry) {
+  if db.timer_holding(entry) is some(timer) {
+    holder = holds.describe(db, entry.machine_id, timer)
+    fail calls.invalid("{holder}, so no entry on it can end after that.")
+  }
+
   check_unsettled(db, entry.span)
   if db.clashing_entry(id, entry) is some(other) {
     (who, machine) = (name_of(db, other.member_id), db.machine(other.machine_id))

@@ -2,6 +2,7 @@
 import calls { Edit }
 import server/backend { Staff, Tx, User }
 import ../share/units { Watts }
+import ./holds
 import ./names { check_visible, key_of }
 import ./state { Machine, MachineName, State }
 
@@ -40,6 +41,10 @@ fn details_of(machine: Machine) -> MachineDetails {
 fn save(edit db: State, id: Str, details: MachineDetails) {
   // An earlier build may have saved namesakes, and those can still be corrected or retired.
   if db.machines.get(id)?.name != details.name { check_name(db, id, details.name) }
+  if details.is_retired and db.timers.get(id) is some(timer) {
+    fail calls.invalid("{holds.describe(db, id, timer)}, so it can't be retired yet.")
+  }
+
   db.machines.put(id, Machine {
     name: details.name,
     watts: details.watts,

@@ -1,6 +1,6 @@
-// Checks the times that someone typed for a run or an entry.
-import calls
-import ../share/clock { Span, Times }
+// Checks the times of a run, an entry or a timer against the server's clock.
+import calls { CallError }
+import ../share/clock { Minute, Span, Times }
 
 // This catches a mistyped year, which would otherwise hide a record where nobody looks.
 const first_year = 2020
@@ -19,4 +19,13 @@ pub fn past_span(times: Times, now: Moment) -> Span {
   }
 
   span
+}
+
+pub fn current_minute(now: Moment) -> Minute {
+  Minute.of(clock.minute_of(now)) else panic("the server's clock is after 1970")
+}
+
+// Nothing is saved before its time, so a record is only ahead of a clock that has been set back.
+pub fn clock_is_behind() -> CallError {
+  calls.invalid("The server's clock is behind what's already recorded. Try again later.")
 }

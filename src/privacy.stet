@@ -8,12 +8,14 @@ import ./access
 import ./account { Profile }
 import ./balances { Account, Statement }
 import ./entries { Choices }
+import ./holds { ShownTimer }
 import ./logbook { LogMonth }
 import ./machines { ListedMachine }
 import ./reports { RunReport, RunSummary, RunsMonth }
 import ./roles { Role }
 import ./spreadsheet
 import ./state { Payment, State }
+import ./timers
 
 // Each read of the tables that doesn't take `Staff`, with its arguments. Add a case for a new one.
 pub type Read =
@@ -28,6 +30,7 @@ pub type Read =
   | month(month: time.YearMonth?)
   | open_runs
   | sheet(month: time.YearMonth)
+  | timers
 
 type Reply =
   | name(Text)
@@ -41,6 +44,7 @@ type Reply =
   | month(RunsMonth)
   | runs(List<RunSummary>)
   | sheet(csv.Writer)
+  | timers(List<ShownTimer>)
 
 fn reply_to(db: State, user: User, now: Now, asked: Read) -> Reply {
   match asked {
@@ -55,6 +59,7 @@ fn reply_to(db: State, user: User, now: Now, asked: Read) -> Reply {
     :month(month) => :month(reports.of_month(user, db, now, month))
     :open_runs => :runs(reports.open_runs(user, db))
     :sheet(month) => :sheet(spreadsheet.sheet_for(db, month))
+    :timers => :timers(timers.going(user, db))
   }
 }
 

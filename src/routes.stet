@@ -15,6 +15,7 @@ import ./runs
 import ./settling
 import ./spreadsheet
 import ./state { database }
+import ./timers
 
 // To keep one user from filling the server, add `calls_per_tenant` (`stet doc OVERLOAD`).
 pub fn config() -> http.Config {
@@ -36,6 +37,7 @@ pub fn add(edit router: backend.Router) {
   reset.add_routes(edit router)
   runs.add_routes(edit router)
   settling.add_routes(edit router)
+  timers.add_routes(edit router)
   spreadsheet.add_download(edit router)
   backend.add_sign_out(edit router, database)
   router.background(() => account_mail.send_codes(database))

@@ -8,7 +8,7 @@ pub State is saved_state.Stored {
   staff_role = Role.steward.rank()  // The lowest rank for an export that takes `Staff`.
 
   fn rules(before: State, after: State, edit tx: saved_state.Tx) {
-    State { names, machines, runs, entries, payments, reopenings } = after
+    State { names, machines, runs, entries, payments, reopenings, timers } = after
     is_steward = tx.role >= Role.steward.rank()
 
     // ## Who may change what
@@ -30,6 +30,15 @@ pub State is saved_state.Stored {
     kept_own_entries =
       tx.keeps_rule("only a steward touches someone else's entry", own_entries or is_steward)
     proved require kept_own_entries
+
+    own_timers = timers.all_changes(before.timers, (_, old_timer, new_timer) => {
+      (old_timer is none or old_timer?.member_id == tx.user_id)
+        and (new_timer is none or new_timer?.member_id == tx.user_id)
+    })
+
+    kept_own_timers =
+      tx.keeps_rule("only a steward touches someone else's timer", own_timers or is_steward)
+    proved require kept_own_timers
 
     signed_entries = entries.all_changes(before.entries, (_, _, entry) => {
       entry is none or entry?.logged_by == tx.user_id
@@ -160,11 +169,20 @@ pub State is saved_state.Stored {
       and entries.all_new_values(before.entries, entry => entry.span.end, end => end <= now)
     kept_in_the_past = tx.keeps_rule("nobody records what hasn't ended", in_the_past)
     proved require kept_in_the_past
+
+    timed_from_now = timers.all_changes(before.timers, (_, old_timer, saved) => {
+      timer = saved else return true
+      old_timer is none and timer.start == now
+    })
+
+    kept_timed_from_now =
+      tx.keeps_rule("a timer begins in the current minute, and never changes", timed_from_now)
+    proved require kept_timed_from_now
   }
 
   // These hold for all the rows, so a new release tests them when it starts too.
   fn invariants(before: State, after: State, edit checks: saved_state.Checks) {
-    State { names, machines, runs, entries, payments, reopenings: _ } = after
+    State { names, machines, runs, entries, payments, reopenings: _, timers } = after
 
     runs_apart = runs.all_changes(before.runs, (id, old_run, saved) => {
       run = saved else return true
@@ -190,6 +208,7 @@ pub State is saved_state.Stored {
     )
       and entries.all_new_values(before.entries, it => it.member_id, id => names.has(id))
       and payments.all_new_values(before.payments, it => it.owner, id => names.has(id))
+      and timers.all_new_values(before.timers, it => it.member_id, id => names.has(id))
       and names.all_changes(
         before.names,
         (id, _, _) => names.has(id) or not after.has_records_of(id),
@@ -197,6 +216,31 @@ pub State is saved_state.Stored {
     kept_references_exist =
       checks.keeps_rule("a record's member and machine exist", references_exist)
     proved require kept_references_exist
+
+    machines_held = timers.all_changes(before.timers, (machine_id, _, saved) => {
+      timer = saved else return true
+      machines.get(machine_id)?.is_retired == false and after.is_free_from(machine_id, timer.start)
+    })
+      and entries.all_changes(before.entries, (_, _, saved) => {
+        entry = saved else return true
+        after.timer_holding(entry) is none
+      })
+      and machines.all_changes(before.machines, (id, _, machine) => {
+        machine?.is_retired == false or not timers.has(id)
+      })
+
+    kept_machines_held =
+      checks.keeps_rule("a timer holds its machine from its start onward", machines_held)
+    proved require kept_machines_held
+
+    none_left_out = runs.all_changes(before.runs, (_, _, saved) => {
+      run = saved else return true
+      not run.is_settled() or after.timers_before(run.span.end).is_empty()
+    })
+
+    kept_none_left_out =
+      checks.keeps_rule("no run is settled while an earlier timer is going", none_left_out)
+    proved require kept_none_left_out
 
     // A start counts every row as new. This walks them in a way that the proof below can follow.
     is_start = before.runs.size() == 0 and before.entries.size() == 0

@@ -6,6 +6,7 @@ import ../share/bill { Bill }
 import ../share/clock { Span }
 import ../share/units { Watts }
 import ./billing
+import ./holds
 import ./runs { find_open_run, find_run }
 import ./state { Reopening, Run, Settlement, State }
 
@@ -15,6 +16,11 @@ pub data Terms { span: Span, bill: Bill }
 // An entry or a correction may arrive while the steward is reading, so they pass what they saw.
 export mutation settle(staff: Staff, edit db: State, edit tx: Tx, id: Text, seen: Seen<Terms>) {
   run = find_open_run(db, id)
+  if db.timers_before(run.span.end).first() is some((machine_id, timer)) {
+    holder = holds.describe(db, machine_id, timer)
+    fail calls.invalid("{holder}. Stop or discard that timer before you settle this run.")
+  }
+
   bill = billing.bill_from_entries(db, run)
   seen.check_unchanged(
     Terms { span: run.span, bill },

@@ -9,7 +9,7 @@ import server/private_rows { Private }
 import server/saved_state
 import server/store
 import ../share/bill { Bill, makerspace_name, whole_run_name }
-import ../share/clock { Span }
+import ../share/clock { Minute, Span }
 import ../share/units { Amount, Percent, Watts }
 import ./billing
 import ./names { key_of }
@@ -94,6 +94,9 @@ pub EntryIndexes is store.Indexes<Text, Entry> {
   }
 }
 
+// A machine that's in use now. `id` tells this timer from a later one on the same machine.
+pub data Timer { id: Text, member_id: Text, start: Minute }
+
 // Money that a member has handed over. It no longer counts once it's voided.
 pub data Payment {
   amount: Amount,
@@ -120,6 +123,9 @@ pub type State {
 
   // These are numbered from 0, in the order that they happened.
   pub reopenings: store.Table<Int, Reopening, store.InMemory, ReopeningIndexes> = store.Table(),
+
+  // These are by their machine's id, so no machine has two.
+  pub timers: store.Table<Text, Timer> = store.Table(),
 }
 
 pub State is store.Tables
@@ -219,6 +225,30 @@ pub fn State.clashing_entry(self, id: Str, entry: Entry) -> Entry? {
   nearby.first_where(((other_id, other)) => other_id != id and other.span.overlaps(span))?.1
 }
 
+// Returns the timer that holds some of this entry's minutes.
+pub fn State.timer_holding(self, entry: Entry) -> Timer? {
+  timer = try @timers.get(entry.machine_id)
+  if timer.start < entry.span.end { timer } else { none }
+}
+
+// Returns the timers that began before `minute`, with their machines' ids.
+pub fn State.timers_before(self, minute: Int) -> List<(Text, Timer)> {
+  @timers.all().to_list().filter(((_, timer)) => timer.start < minute)
+}
+
+// Returns whether no entry on this machine, and no settled run, ends after `minute`.
+pub fn State.is_free_from(self, machine_id: Str, minute: Minute) -> Bool {
+  day_before = minute - clock.minutes_in_day
+  entries = @entries
+    .all_by(it => it.machine_and_start)
+    .after((machine_id, day_before))
+    .through((machine_id, Int.max_value()))
+    .to_list()
+  runs = @runs.all_by(it => it.start).after(day_before).to_list()
+  entries.all(((_, entry)) => entry.span.end <= minute)
+    and runs.all(((_, run)) => run.span.end <= minute or not run.is_settled())
+}
+
 // Returns a member's payments, with their ids, oldest first. access.stet says who may look inside.
 pub fn State.payments_owned_by(self, member_id: Str) -> List<(Text, Private<Payment>)> {
   claim is_permutation(result, @payments.entries().filter(row => row.1.owner == member_id))
@@ -256,6 +286,7 @@ pub fn State.has_namesake(self, member_id: Str) -> Bool {
 pub fn State.has_records_of(self, member_id: Str) -> Bool {
   @entries.count_by(it => it.member, member_id) > 0
     or @payments.count_by(it => it.member, member_id) > 0
+    or @timers.all().to_list().any(((_, timer)) => timer.member_id == member_id)
     or @runs.all().values().any(run => run.settlement?.settled_by == member_id)
     or @reopenings.all().values().any(reopening => reopening.mentions(member_id))
 }

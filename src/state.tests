@@ -77,10 +77,13 @@ fn reopen_as(edit db: State, run: Run) {
   db.runs.put("settled", run)
 }
 
-// Returns whether the rules let this user make the edit. Only "steward" has that rank.
 fn is_allowed(user_id: Str, make_edit: fn(edit State)) -> Bool {
+  is_allowed_in(sample_state(), user_id, make_edit)
+}
+
+// Returns whether the rules let this user make the edit. Only "steward" has that rank.
+fn is_allowed_in(before: State, user_id: Str, make_edit: fn(edit State)) -> Bool {
   role: Role = if user_id == "steward" { :steward } else { :member }
-  before = sample_state()
   var after = copy before, tx = saved_state.fake_tx(user_id, Moment.epoch() + 1_000m, role.rank())
   make_edit(edit after)
   saved_state.run_rules(before, after, edit tx)
@@ -285,6 +288,72 @@ test "a voided payment stays as it is" {
 test "a payment's member exists" {
   expect not is_allowed("steward", db => db.payments.put("new", paid_by("nobody", 900)))
 }
+
+// ## Timers
+
+fn timer_of(member_id: Str, start: Minute = 1_000) -> Timer {
+  Timer { id: "timer", member_id, start }
+}
+
+// Bayo has had the lathe since minute 700.
+fn timed_state() -> State {
+  var timed = sample_state()
+  timed.timers.insert("lathe", timer_of("bayo", start: 700))
+  timed
+}
+
+test "only a steward touches someone else's timer" {
+  user = each("ada", "bayo", "steward")
+  expect is_allowed(user, db => db.timers.put("lathe", timer_of("bayo"))) == (user != "ada")
+  expect is_allowed_in(timed_state(), user, db => db.timers.remove("lathe")) == (user != "ada")
+}
+
+test "a timer begins in the current minute, and never changes" {
+  expect not is_allowed(
+    "ada",
+    db => db.timers.put("lathe", timer_of("ada", start: each(999, 1_001))),
+  )
+  changed = each(timer_of("bayo"), timer_of("ada", start: 700))
+  expect not is_allowed_in(timed_state(), "steward", db => db.timers.put("lathe", changed))
+}
+
+test "a timer's member and machine exist, and the machine is in use" {
+  expect not is_allowed("steward", db => db.timers.put("lathe", timer_of("nobody")))
+  expect not is_allowed("ada", db => db.timers.put(each("nothing", "kiln"), timer_of("ada")))
+  expect not is_allowed_in(timed_state(), "steward", db => db.names.remove("bayo"))
+
+  is_retired = each(false, true)
+  lathe = Machine { name: "Lathe", watts: 900, is_retired }
+  expect is_allowed_in(timed_state(), "steward", db => db.machines.put("lathe", lathe))
+    == not is_retired
+}
+
+test "no entry ends after its machine's timer began" {
+  (who, end) = (each("ada", "bayo"), each(700, 701))
+  expect is_allowed_in(timed_state(), who, db => db.entries.put("new", on_lathe(who, 650, end)))
+    == (end == 700)
+}
+
+test "no run is settled while an earlier timer is going" {
+  end = each(700, 701)
+  run = settled(timed_state(), run_from(650, end))
+  expect is_allowed_in(timed_state(), "steward", db => db.runs.put("new", run)) == (end == 700)
+}
+
+test "no timer begins before the end of its machine's entry, or of a settled run" {
+  (is_entry, end) = (each(false, true), each(1_000, 1_001))
+  var ahead = sample_state()
+  if is_entry {
+    ahead.entries.insert("late", on_lathe("ada", 900, end))
+  } else {
+    ahead.runs.insert("late", settled(ahead, run_from(900, end)))
+  }
+
+  expect is_allowed_in(ahead, "ada", db => db.timers.put("lathe", timer_of("ada")))
+    == (end == 1_000)
+}
+
+// ## A crowded day
 
 // Ada has logged every minute separately, on every machine.
 fn crowded_day(machine_count: Int, minutes: Int) -> State {

@@ -1,0 +1,33 @@
+// Says who is holding a machine with a timer, on a screen or in a refusal.
+import server/backend { User }
+import ../share/clock
+import ./access
+import ./account { name_of }
+import ./state { State, Timer }
+
+pub data ShownTimer {
+  key id: Text,
+  machine_id: Text,
+  machine: Text,
+  member: Text,
+  start: Int,
+  is_mine: Bool,
+  may_change: Bool,
+}
+
+pub fn show(db: State, user: User, machine_id: Str, timer: Timer) -> ShownTimer {
+  ShownTimer {
+    id: timer.id,
+    machine_id,
+    machine: db.machine(machine_id).name,
+    member: name_of(db, timer.member_id),
+    start: timer.start,
+    is_mine: timer.member_id == user.id,
+    may_change: access.may_act_for(user, timer.member_id),
+  }
+}
+
+pub fn describe(db: State, machine_id: Str, timer: Timer) -> Text {
+  (who, machine) = (name_of(db, timer.member_id), db.machine(machine_id).name)
+  "{who} has had {machine} since {clock.minute_text(timer.start)}"
+}

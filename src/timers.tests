@@ -1,0 +1,156 @@
+// A scene starts on Monday 1 March 2027, just after 10:00 in Nigeria.
+import calls { Edit }
+import tasks
+import server/scenarios { TestClient, move_clock, wait }
+import ../share/clock { Times, times }
+import ./account { joined }
+import ./entries { EntryDetails, log_time, own_entry }
+import ./machines { MachineDetails, add_machine }
+import ./main { play }
+import ./people { invited, not_yet_joined }
+import ./runs { record_run }
+import ./settling { settle_run }
+
+pub data Floor { sade: TestClient, ada: TestClient, bayo: TestClient, lathe: Text, drill: Text }
+
+// Sade is a steward, and nothing is on.
+pub fn shop_floor() -> Floor {
+  ((sade, _), ada, bayo) = (invited("Sade", :steward), joined("Ada"), joined("Bayo"))
+  (lathe, drill) = (add_machine(sade, "Lathe", 1_500), add_machine(sade, "Drill", 500))
+  Floor { sade, ada, bayo, lathe, drill }
+}
+
+pub fn monday(from: Str, to: Str) -> Times { times("2027-03-01", from, to) }
+
+fn id_of(member: TestClient) -> Text { member.send(Server.entries.choices()).my_id }
+
+pub fn start_timer(member: TestClient, machine_id: Str) -> Text {
+  member.send(Server.timers.start(id_of(member), machine_id))
+}
+
+pub fn timers_seen_by(member: TestClient) -> List<Text> {
+  member.send(Server.timers.going())
+    .map(it => "{it.member}, {it.machine}, {clock.time_text(it.start)}")
+}
+
+fn retire(steward: TestClient, machine_id: Str) {
+  listed = steward.send(Server.machines.list()).first_where(it => it.id == machine_id)
+  saved = listed?.details else panic("it's listed")
+  retired = MachineDetails { ..saved, is_retired: true }
+  _ = steward.send(Server.machines.update(machine_id, Edit.of(saved, retired)))
+}
+
+const adas_hold = "Ada has had Lathe since Mon 1 Mar 2027, 10:00"
+
+test "everyone sees each timer, with their own first and then the oldest" with scenarios {
+  play(() => {
+    Floor { sade, ada, bayo, lathe, drill } = shop_floor()
+    iron = add_machine(sade, "Iron", 60)
+    for (member, machine) in [(copy ada, iron), (copy bayo, drill), (copy ada, lathe)] {
+      _ = start_timer(member, machine)
+      wait(1m)
+    }
+
+    (first, second, third) = ("Ada, Iron, 10:00", "Bayo, Drill, 10:01", "Ada, Lathe, 10:02")
+    expect timers_seen_by(sade) == [first, second, third]
+    expect timers_seen_by(ada) == [first, third, second]
+    expect timers_seen_by(bayo) == [second, first, third]
+  })
+}
+
+test "a timer holds its machine from its start onward" with scenarios {
+  play(() => {
+    Floor { sade, ada, bayo, lathe, drill } = shop_floor()
+    timer = start_timer(ada, lathe)
+    wait(1h)
+    expect start_timer(each(copy ada, copy bayo), lathe) fails e and e.message == "{adas_hold}."
+    expect bayo.send(Server.timers.discard(lathe, timer)) fails e and e.kind is :forbidden
+
+    held = "{adas_hold}, so no entry on it can end after that."
+    expect log_time(bayo, lathe, monday("09:30", "10:01")) fails e and e.message == held
+    early = own_entry(bayo, lathe, monday("09:00", "10:00"))
+    longer = Edit.of(early, EntryDetails { ..early, times: monday("09:00", "10:30") })
+    expect bayo.send(Server.entries.update(bayo.send(Server.entries.log(early)), longer)) fails e
+      and e.message == held
+    drilled = own_entry(bayo, drill, monday("10:15", "10:45"))
+    moved = Edit.of(drilled, EntryDetails { ..drilled, machine_id: lathe })
+    expect bayo.send(Server.entries.update(bayo.send(Server.entries.log(drilled)), moved)) fails e
+      and e.message == held
+    expect log_time(ada, lathe, monday("10:15", "10:30")) fails e and e.message == held
+    expect retire(sade, lathe) fails e and e.message == "{adas_hold}, so it can't be retired yet."
+    expect timers_seen_by(bayo) == ["Ada, Lathe, 10:00"]
+  })
+}
+
+test "two people start the lathe at once, and the other is told who has it" with scenarios {
+  play(() => {
+    Floor { ada, bayo, lathe, .. } = shop_floor()
+    members = [copy ada, bayo]
+    starts = members.map(member => Server.timers.start(id_of(member), lathe))
+    replies = simulate(only: [], () => tasks.map_index(2, i => members[i].post_call(starts[i])))
+    expect replies.map(reply => reply.status()).sorted() == [200, 400]
+    (winner, refusal) = if replies[0].status() == 200 {
+      ("Ada", replies[1])
+    } else {
+      ("Bayo", replies[0])
+    }
+
+    expect refusal.contains("{winner} has had Lathe since Mon 1 Mar 2027, 10:00.")
+    expect timers_seen_by(ada) == ["{winner}, Lathe, 10:00"]
+  })
+}
+
+test "only a steward starts someone else's timer, and they're in the books while it's going"
+    with scenarios {
+  play(() => {
+    Floor { sade, ada, drill, .. } = shop_floor()
+    chi_id = not_yet_joined(sade, "Chi")
+    expect ada.send(Server.timers.start(chi_id, drill)) fails e and e.kind is :forbidden
+    timer = sade.send(Server.timers.start(chi_id, drill))
+    wait(10m)
+    expect sade.send(Server.people.withdraw(chi_id)) fails e
+      and e.message == "They're already in the books, so disable them instead."
+
+    // She'd still be in the books if this left an entry.
+    sade.send(Server.timers.discard(drill, timer))
+    sade.send(Server.people.withdraw(chi_id))
+    expect sade.send(Server.timers.start(chi_id, drill)) fails e and e.message == "Choose a member."
+  })
+}
+
+test "a timer needs a machine that's in use" with scenarios {
+  play(() => {
+    Floor { sade, ada, lathe, .. } = shop_floor()
+    retire(sade, lathe)
+    expect start_timer(ada, lathe) fails e and e.message == "That machine has been retired."
+    expect start_timer(ada, "nothing") fails e and e.message == "Choose a machine."
+  })
+}
+
+test "a run isn't settled while a timer that began before its end is going" with scenarios {
+  play(() => {
+    Floor { sade, ada, bayo, lathe, drill } = shop_floor()
+    timer = start_timer(ada, lathe)
+    wait(2h)
+    _ = start_timer(bayo, drill)
+    settle_run(sade, record_run(sade, monday("09:00", "10:00"), 3_000))
+    run = record_run(sade, monday("11:00", "12:00"), 3_000)
+    expect settle_run(sade, run) fails e
+      and e.message == "{adas_hold}. Stop or discard that timer before you settle this run."
+    ada.send(Server.timers.discard(lathe, timer))
+    settle_run(sade, run)
+  })
+}
+
+test "no timer begins inside an entry or a settled run when the clock is set back" with scenarios {
+  play(() => {
+    Floor { sade, ada, bayo, lathe, drill } = shop_floor()
+    _ = log_time(bayo, lathe, monday("09:00", "10:00"))
+    settle_run(sade, record_run(sade, monday("09:00", "09:45"), 3_000))
+    move_clock(-30m)
+    expect start_timer(ada, drill) fails e and e.message.contains("clock is behind")
+    wait(15m)
+    _ = start_timer(ada, drill)
+    expect start_timer(ada, lathe) fails e and e.message.contains("clock is behind")
+  })
+}
