@@ -7,6 +7,9 @@ const minutes_ahead_of_utc = 60
 
 pub const minutes_in_day = 24 * 60
 
+// The code of the refusal to stop a timer that has run for longer than a Span can.
+pub const needs_end = "needs_end"
+
 // Counts from the start of 1970 in UTC, and reaches past the last day that a Date can have.
 pub type Minute = Int where 0 <= it <= 5_000_000_000
 
@@ -84,6 +87,13 @@ pub fn Times.span(self) -> Span? {
   length = if from < to { to - from } else { to + minutes_in_day - from }
   start = try Minute.of(midnight_before(@date) + from)
   Span { start, end: start + length }
+}
+
+// Ends when the clock next shows `to`. Returns none if it shows that at `start`.
+pub fn span_until(start: Minute, to: time.TimeOfDay) -> Span? {
+  shown_at_start = (start + minutes_ahead_of_utc) % minutes_in_day
+  length = (to.hour * 60 + to.minute - shown_at_start).floor_mod(minutes_in_day)
+  if length == 0 { none } else { Span { start, end: start + length } }
 }
 
 spec fn wall_clock(minute: Int) -> (Int, Int) { ((minute / 60 + 1) % 24, minute % 60) }

@@ -37,4 +37,11 @@ test "a span's times give the same span back" (typed: Times) {
   if typed.span() is some(saved) { expect saved.times().span() == saved }
 }
 
+test "a timer's typed end is read as a form's is" (typed: Times) {
+  if typed.span() is some(saved) {
+    expect span_until(saved.start, typed.to) == saved
+    expect span_until(saved.start, typed.from) is none
+  }
+}
+
 expect [0, 59, 60, 135].map(length_text) == ["0 min", "59 min", "1 h", "2 h 15 min"]

@@ -1,7 +1,8 @@
 import calls { Edit, Seen }
+import time
 import server/access_test { Customer }
 import server/request_search
-import server/scenarios { TestClient, anonymous }
+import server/scenarios { TestClient, anonymous, wait }
 import server/two_worlds
 import ../share/clock { Times, times }
 import ./account { joined, signed_in }
@@ -140,7 +141,16 @@ fn use_the_log(member: TestClient, machine_id: Str, day: Str) {
 
 fn use_a_timer(member: TestClient, machine_id: Str) {
   member.send(Server.timers.discard(machine_id, start_timer(member, machine_id)))
+  _ = member.send(Server.timers.stop(machine_id, start_timer(member, machine_id), none))
+  id = start_timer(member, machine_id)
+  wait(1m)
+  end = minute_after(member.send(Server.timers.going())[0].start)
+  _ = member.send(Server.timers.stop(machine_id, id, end))
   _ = start_timer(member, machine_id)
+}
+
+fn minute_after(start: Int) -> time.TimeOfDay {
+  time.TimeOfDay.parse(clock.time_text(start + 1)) else panic("that's a time")
 }
 
 // The tests of secrets can't make up valid times, so the outsiders send these calls in the scene.

@@ -33,6 +33,10 @@ export mutation log(user: User, edit db: State, edit tx: Tx, details: EntryDetai
   claim if succeeds { is_saved_as(db, result, details) }
 
   entry = checked_entry(db, user, details, tx.now)
+  add(edit db, edit tx, entry)
+}
+
+pub fn add(edit db: State, edit tx: Tx, entry: Entry) -> Text {
   check_in_use(db, entry.machine_id)
   id = tx.new_id()
   check_time_is_free(db, id, entry)

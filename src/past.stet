@@ -1,24 +1,47 @@
 // Checks the times of a run, an entry or a timer against the server's clock.
 import calls { CallError }
+import time
 import ../share/clock { Minute, Span, Times }
 
 // This catches a mistyped year, which would otherwise hide a record where nobody looks.
 const first_year = 2020
+
+const no_length = "It can't end in the minute that it starts."
 
 pub fn past_span(times: Times, now: Moment) -> Span {
   if times.date.year < first_year {
     fail calls.invalid("Check the year. Records begin in {first_year}.", field: "times.date")
   }
 
-  span = times.span()
-    else fail calls.invalid("It can't end in the minute that it starts.", field: "times.to")
-  minute = clock.minute_of(now)
-  if span.end > minute {
+  span = times.span() else fail calls.invalid(no_length, field: "times.to")
+  check_has_ended(span, now)
+  span
+}
+
+// Returns the minutes of a timer that's stopped now, or at an end that was typed. Returns none if
+// it's stopped in the minute that it began.
+pub fn timed_span(start: Minute, typed_end: time.TimeOfDay?, now: Moment) -> Span? {
+  if typed_end is some(to) {
+    span = clock.span_until(start, to) else fail calls.invalid(no_length, field: "end")
+    check_has_ended(span, now)
+    return span
+  }
+
+  end = current_minute(now)
+  if end < start { fail clock_is_behind() }
+  if end - start >= clock.minutes_in_day {
+    fail calls.invalid("It has been on for 24 hours or more, so type when it ended.")
+      .with_code(clock.needs_end)
+  }
+
+  if end == start { none } else { Span { start, end } }
+}
+
+fn check_has_ended(span: Span, now: Moment) {
+  if span.end > clock.minute_of(now) {
     ending = "{clock.day_text(span.end)} at {clock.time_text(span.end)}"
     fail calls.invalid("That ends on {ending}, which hasn't come yet. Record it once it's over.")
   }
-
-  span
 }
 
 pub fn current_minute(now: Moment) -> Minute {

@@ -1,12 +1,14 @@
-// Members start a timer on a machine as they begin to use it.
+// Members start a timer on a machine as they begin to use it, and stopping it logs their time.
 import calls
+import time
 import server/backend { Tx, User }
 
+import ../share/clock { Span }
 import ./access
 import ./entries
 import ./holds { ShownTimer }
-import ./past { current_minute }
-import ./state { State, Timer }
+import ./past { current_minute, timed_span }
+import ./state { Entry, State, Timer }
 
 // The user's own come first, and then the oldest.
 export query going(user: User, db: State) -> List<ShownTimer> {
@@ -31,6 +33,22 @@ export mutation start(
   if not db.is_free_from(machine_id, timer.start) { fail past.clock_is_behind() }
   db.timers.insert(machine_id, timer)
   timer.id
+}
+
+// With no `end`, it ends now. Returns the entry's times, or none if it left no entry.
+export mutation stop(
+  user: User,
+  edit db: State,
+  edit tx: Tx,
+  machine_id: Text,
+  id: Text,
+  end: time.TimeOfDay?,
+) -> Span? {
+  Timer { member_id, start, .. } = access.timer_to_change(db, user, machine_id, id)
+  db.timers.remove(machine_id)
+  span = try timed_span(start, end, tx.now)
+  _ = entries.add(edit db, edit tx, Entry { member_id, machine_id, span, logged_by: user.id })
+  span
 }
 
 export mutation discard(user: User, edit db: State, machine_id: Text, id: Text) {

@@ -1,10 +1,11 @@
 // A scene starts on Monday 1 March 2027, just after 10:00 in Nigeria.
 import calls { Edit }
 import tasks
-import server/scenarios { TestClient, move_clock, wait }
+import server/scenarios { TestClient, kill, move_clock, start, wait }
 import ../share/clock { Times, times }
-import ./account { joined }
+import ./account { joined, signed_in }
 import ./entries { EntryDetails, log_time, own_entry }
+import ./logbook
 import ./machines { MachineDetails, add_machine }
 import ./main { play }
 import ./people { invited, not_yet_joined }
@@ -26,6 +27,17 @@ fn id_of(member: TestClient) -> Text { member.send(Server.entries.choices()).my_
 
 pub fn start_timer(member: TestClient, machine_id: Str) -> Text {
   member.send(Server.timers.start(id_of(member), machine_id))
+}
+
+pub fn stop_timer(member: TestClient, machine_id: Str, id: Str, end: Str = "") -> Span? {
+  member.send(Server.timers.stop(machine_id, id, time.TimeOfDay.parse(end)))
+}
+
+// Gives the latest first.
+pub fn log_of(member: TestClient) -> List<Text> {
+  member.send(Server.logbook.mine(none)).entries.map(entry => {
+    "{entry.machine}, {entry.span.full_text()}, by {entry.logged_by else entry.member}"
+  })
 }
 
 pub fn timers_seen_by(member: TestClient) -> List<Text> {
@@ -64,6 +76,7 @@ test "a timer holds its machine from its start onward" with scenarios {
     timer = start_timer(ada, lathe)
     wait(1h)
     expect start_timer(each(copy ada, copy bayo), lathe) fails e and e.message == "{adas_hold}."
+    expect stop_timer(bayo, lathe, timer) fails e and e.kind is :forbidden
     expect bayo.send(Server.timers.discard(lathe, timer)) fails e and e.kind is :forbidden
 
     held = "{adas_hold}, so no entry on it can end after that."
@@ -79,6 +92,11 @@ test "a timer holds its machine from its start onward" with scenarios {
     expect log_time(ada, lathe, monday("10:15", "10:30")) fails e and e.message == held
     expect retire(sade, lathe) fails e and e.message == "{adas_hold}, so it can't be retired yet."
     expect timers_seen_by(bayo) == ["Ada, Lathe, 10:00"]
+
+    _ = stop_timer(ada, lathe, timer)
+    _ = start_timer(bayo, lathe)
+    expect log_of(ada) == ["Lathe, Mon 1 Mar 2027, 10:00–11:00, by Ada"]
+    expect timers_seen_by(ada) == ["Bayo, Lathe, 11:00"]
   })
 }
 
@@ -152,5 +170,108 @@ test "no timer begins inside an entry or a settled run when the clock is set bac
     wait(15m)
     _ = start_timer(ada, drill)
     expect start_timer(ada, lathe) fails e and e.message.contains("clock is behind")
+  })
+}
+
+// ## Stopping
+
+test "a timer survives a restart, and needs its end typed once 24 hours have passed"
+    with scenarios {
+  play(() => {
+    Floor { ada, lathe, drill, .. } = shop_floor()
+    wait(12h)
+    (turning, drilling) = (start_timer(ada, lathe), start_timer(ada, drill))
+    kill()
+    start([])
+    wait(1h)
+    expect stop_timer(ada, lathe, turning, end: "21:00") fails e
+      and e.message.starts_with("That ends on Tue 2 Mar 2027 at 21:00, which hasn't come yet.")
+    expect stop_timer(ada, lathe, turning, end: "22:00") fails e
+      and e.message == "It can't end in the minute that it starts."
+    expect stop_timer(ada, lathe, turning, end: "23:01") fails e
+      and e.message.contains("hasn't come yet")
+    expect timers_seen_by(ada) == ["Ada, Lathe, 22:00", "Ada, Drill, 22:00"]
+
+    wait(22h + 59m)
+    expect stop_timer(ada, drill, drilling)?.minutes() == 23 * 60 + 59
+    wait(1m)
+    expect stop_timer(ada, lathe, turning) fails e and e.code == "needs_end"
+    expect log_of(ada) == ["Drill, Mon 1 Mar 2027, 22:00–21:59, by Ada"]
+    expect stop_timer(ada, lathe, turning, end: "01:30")?.minutes() == 3 * 60 + 30
+    expect log_of(ada).has("Lathe, Mon 1 Mar 2027, 22:00–01:30, by Ada")
+    expect timers_seen_by(ada).is_empty()
+  })
+}
+
+test "a late Stop or Discard leaves a later timer going, and under a minute leaves nothing"
+    with scenarios {
+  play(() => {
+    Floor { ada, lathe, .. } = shop_floor()
+    first = start_timer(ada, lathe)
+    wait(30m)
+    _ = stop_timer(ada, lathe, first)
+    second = start_timer(ada, lathe)
+    expect stop_timer(ada, lathe, first) fails e
+      and e.message == "That timer has already been stopped or discarded."
+    expect ada.send(Server.timers.discard(lathe, first)) fails e and e.kind is :not_found
+    expect timers_seen_by(ada) == ["Ada, Lathe, 10:30"]
+
+    expect stop_timer(ada, lathe, second) is none and timers_seen_by(ada).is_empty()
+    expect log_of(ada) == ["Lathe, Mon 1 Mar 2027, 10:00–10:30, by Ada"]
+  })
+}
+
+test "a disabled member's timer goes on, and a steward's name is on its entry" with scenarios {
+  play(() => {
+    Floor { sade, ada, lathe, .. } = shop_floor()
+    (ada_id, timer) = (id_of(ada), start_timer(ada, lathe))
+    sade.send(Server.people.set_disabled(ada_id, true))
+    wait(20m)
+    expect timers_seen_by(sade) == ["Ada, Lathe, 10:00"]
+    _ = stop_timer(sade, lathe, timer)
+    sade.send(Server.people.set_disabled(ada_id, false))
+    expect log_of(signed_in("Ada")) == ["Lathe, Mon 1 Mar 2027, 10:00–10:20, by Sade"]
+  })
+}
+
+test "a member and a steward stop a timer at once, with ends that differ, for one entry"
+    with scenarios {
+  play(() => {
+    Floor { sade, ada, lathe, .. } = shop_floor()
+    timer = start_timer(ada, lathe)
+    wait(5m)
+    stops = [
+      (copy ada, Server.timers.stop(lathe, timer, none)),
+      (sade, Server.timers.stop(lathe, timer, time.TimeOfDay.parse("10:02"))),
+    ]
+    replies = simulate(only: [], () => tasks.map_index(2, i => stops[i].0.post_call(stops[i].1)))
+    expect replies.map(reply => reply.status()).sorted() == [200, 404]
+    ending = if replies[0].status() == 200 { "10:05, by Ada" } else { "10:02, by Sade" }
+    expect log_of(ada) == ["Lathe, Mon 1 Mar 2027, 10:00–{ending}"]
+  })
+}
+
+test "a timer is still going or is one entry, even if the server crashes or its disk fails"
+    with scenarios {
+  play(() => {
+    Floor { ada, lathe, .. } = shop_floor()
+    stopping = Server.timers.stop(lathe, start_timer(ada, lathe), time.TimeOfDay.parse("10:02"))
+    wait(2m)
+    same_call = ada.with_header("idempotency-key", "first-try")
+    _ = simulate(() => same_call.post_call(stopping))
+    expect log_of(ada).size + timers_seen_by(ada).size == 1
+    _ = same_call.send(stopping)
+    expect log_of(ada) == ["Lathe, Mon 1 Mar 2027, 10:00–10:02, by Ada"]
+  })
+}
+
+test "a timer isn't lost if it's stopped while the clock is set back" with scenarios {
+  play(() => {
+    Floor { ada, lathe, .. } = shop_floor()
+    timer = start_timer(ada, lathe)
+    move_clock(-30m)
+    expect stop_timer(ada, lathe, timer) fails e and e.message.contains("clock is behind")
+    wait(40m)
+    expect stop_timer(ada, lathe, timer)?.minutes() == 10
   })
 }
