@@ -127,5 +127,5 @@ The owner has decided these nine:
 - A form that adds a record keeps what it suggested when it opened. If a member's balance changes
   while their payment is being typed, the form says so.
 - An invitation can't be deleted once that person is in the books: they have an entry, a payment, a
-  timer that's going or a charge that was taken back, or they've settled or reopened a run. Disable
-  them instead.
+  timer that's going or a charge that was taken back, they've settled or reopened a run, or a
+  waiting run names them. Disable them instead.

@@ -4,7 +4,7 @@ import calls
 import server/backend { User }
 import server/private_rows { Private }
 import ./roles { Role }
-import ./state { Entry, Payment, State, Timer, contents_of, standing }
+import ./state { Entry, GeneratorTimer, Payment, State, Timer, contents_of, standing }
 
 pub fn is_steward(user: User) -> Bool { user.role >= Role.steward.rank() }
 
@@ -34,6 +34,12 @@ pub fn timer_to_change(db: State, user: User, machine_id: Str, id: Str) -> Timer
   }
 
   fail calls.not_found("That timer has already been stopped or discarded.")
+}
+
+pub fn check_may_discard_generator(user: User, timer: GeneratorTimer) {
+  if not may_act_for(user, timer.marked_on_by) {
+    fail calls.forbidden("Only whoever marked it on, or a steward, can discard that timer.")
+  }
 }
 
 pub fn check_may_see_balance(user: User, member_id: Str) {

@@ -8,6 +8,7 @@ import ../share/clock { Times, times }
 import ./account { joined, signed_in }
 import ./balances { account_of }
 import ./entries { log_time, own_entry }
+import ./generator
 import ./machines { add_machine }
 import ./main { play }
 import ./payments
@@ -27,6 +28,10 @@ test "each route keeps users apart" with scenarios {
     :shared("/_calls/reports/*"),
     :shared("/charges/*"),
     :shared("/_calls/timers/going"),
+    :shared("/_calls/generator/running"),
+    :shared("/_calls/generator/waiting"),
+    :shared("/_calls/generator/mark_on"),
+    :shared("/_calls/generator/mark_off"),
     :shared_reply("/_calls/entries/choices"),
     :shared_input("/_calls/entries/*", "machine_id"),
     :shared_input("/_calls/entries/*", "date"),
@@ -95,6 +100,7 @@ fn set_up_users(name: Str) -> Customer {
   day = if name == access_test.names[0] { "2027-02-10" } else { "2027-02-11" }
   use_the_log(user, add_machine(admin, "lathe-{name}", 1_500), day)
   use_a_timer(user, add_machine(admin, "saw-{name}", 900))
+  _ = use_the_generator(user)
   _ = admin.send(Server.payments.record(account_of(user).member_id, 700, "Cash from {name}"))
   _ = record_run(admin, times(day, "10:00", "12:00"), 5_000)
   settle_run(admin, record_run(admin, times(day, "13:00", "14:00"), 5_000))
@@ -147,6 +153,16 @@ fn use_a_timer(member: TestClient, machine_id: Str) {
   end = minute_after(member.send(Server.timers.going())[0].start)
   _ = member.send(Server.timers.stop(machine_id, id, end))
   _ = start_timer(member, machine_id)
+}
+
+// Returns the id of the waiting run that it leaves.
+fn use_the_generator(member: TestClient) -> Text {
+  member.send(Server.generator.discard(member.send(Server.generator.mark_on())))
+  id = member.send(Server.generator.mark_on())
+  wait(1m)
+  end = member.send(Server.generator.running()).map(timer => minute_after(timer.start))
+  _ = member.send(Server.generator.mark_off(id, end))
+  id
 }
 
 fn minute_after(start: Int) -> time.TimeOfDay {

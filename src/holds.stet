@@ -1,9 +1,9 @@
-// Says who is holding a machine with a timer, on a screen or in a refusal.
+// Says who has a timer going and since when, on a screen or in a refusal.
 import server/backend { User }
 import ../share/clock
 import ./access
 import ./account { name_of }
-import ./state { State, Timer }
+import ./state { GeneratorTimer, State, Timer }
 
 pub data ShownTimer {
   key id: Text,
@@ -30,4 +30,9 @@ pub fn show(db: State, user: User, machine_id: Str, timer: Timer) -> ShownTimer 
 pub fn describe(db: State, machine_id: Str, timer: Timer) -> Text {
   (who, machine) = (name_of(db, timer.member_id), db.machine(machine_id).name)
   "{who} has had {machine} since {clock.minute_text(timer.start)}"
+}
+
+pub fn describe_generator(db: State, timer: GeneratorTimer) -> Text {
+  who = name_of(db, timer.marked_on_by)
+  "The generator has been on since {clock.minute_text(timer.start)}, when {who} marked it on"
 }

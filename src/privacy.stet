@@ -8,6 +8,7 @@ import ./access
 import ./account { Profile }
 import ./balances { Account, Statement }
 import ./entries { Choices }
+import ./generator { ShownGenerator, ShownWaitingRun }
 import ./holds { ShownTimer }
 import ./logbook { LogMonth }
 import ./machines { ListedMachine }
@@ -31,6 +32,8 @@ pub type Read =
   | open_runs
   | sheet(month: time.YearMonth)
   | timers
+  | generator
+  | waiting_runs
 
 type Reply =
   | name(Text)
@@ -45,6 +48,8 @@ type Reply =
   | runs(List<RunSummary>)
   | sheet(csv.Writer)
   | timers(List<ShownTimer>)
+  | generator(ShownGenerator?)
+  | waiting_runs(List<ShownWaitingRun>)
 
 fn reply_to(db: State, user: User, now: Now, asked: Read) -> Reply {
   match asked {
@@ -60,6 +65,8 @@ fn reply_to(db: State, user: User, now: Now, asked: Read) -> Reply {
     :open_runs => :runs(reports.open_runs(user, db))
     :sheet(month) => :sheet(spreadsheet.sheet_for(db, month))
     :timers => :timers(timers.going(user, db))
+    :generator => :generator(generator.running(user, db))
+    :waiting_runs => :waiting_runs(generator.waiting(user, db))
   }
 }
 

@@ -5,6 +5,7 @@ import ./account
 import ./account_mail
 import ./balances
 import ./entries
+import ./generator
 import ./logbook
 import ./machines
 import ./payments
@@ -29,6 +30,7 @@ pub fn add(edit router: backend.Router) {
   account.add_routes(edit router)
   balances.add_routes(edit router)
   entries.add_routes(edit router)
+  generator.add_routes(edit router)
   logbook.add_routes(edit router)
   machines.add_routes(edit router)
   payments.add_routes(edit router)

@@ -8,7 +8,18 @@ pub State is saved_state.Stored {
   staff_role = Role.steward.rank()  // The lowest rank for an export that takes `Staff`.
 
   fn rules(before: State, after: State, edit tx: saved_state.Tx) {
-    State { names, machines, runs, entries, payments, reopenings, timers } = after
+    State {
+      names,
+      machines,
+      runs,
+      entries,
+      payments,
+      reopenings,
+      timers,
+      generator,
+      waiting_runs,
+    } = after
+
     is_steward = tx.role >= Role.steward.rank()
 
     // ## Who may change what
@@ -178,11 +189,63 @@ pub State is saved_state.Stored {
     kept_timed_from_now =
       tx.keeps_rule("a timer begins in the current minute, and never changes", timed_from_now)
     proved require kept_timed_from_now
+
+    // ## The generator
+
+    marked_on_now = generator == before.generator
+      or generator is none
+      or (before.generator is none
+        and generator?.start == now
+        and generator?.marked_on_by == tx.user_id)
+    kept_marked_on_now = tx.keeps_rule(
+      "the generator's timer begins now, says who marked it on, and never changes",
+      marked_on_now,
+    )
+    proved require kept_marked_on_now
+
+    // Anyone may mark it off, which only leaves no run in the minute that it began.
+    own_to_discard = match (before.generator, generator) {
+      (some(timer), none) =>
+        waiting_runs.has(timer.id) or timer.start == now or timer.marked_on_by == tx.user_id
+      else => true
+    }
+
+    kept_own_to_discard = tx.keeps_rule(
+      "only a steward discards the generator's timer for someone else",
+      own_to_discard or is_steward,
+    )
+    proved require kept_own_to_discard
+
+    marked_off = waiting_runs.all_changes(before.waiting_runs, (id, old_run, saved) => {
+      run = saved else return is_steward
+      old_run is none
+        and before.generator
+          == GeneratorTimer { id, marked_on_by: run.marked_on_by, start: run.span.start }
+        and generator is none
+        and run.marked_off_by == tx.user_id
+        and run.span.end <= now
+    })
+
+    kept_marked_off = tx.keeps_rule(
+      "a waiting run comes from marking the generator off, and stays until a steward removes it",
+      marked_off,
+    )
+    proved require kept_marked_off
   }
 
   // These hold for all the rows, so a new release tests them when it starts too.
   fn invariants(before: State, after: State, edit checks: saved_state.Checks) {
-    State { names, machines, runs, entries, payments, reopenings: _, timers } = after
+    State {
+      names,
+      machines,
+      runs,
+      entries,
+      payments,
+      reopenings: _,
+      timers,
+      generator,
+      waiting_runs: _,
+    } = after
 
     runs_apart = runs.all_changes(before.runs, (id, old_run, saved) => {
       run = saved else return true
@@ -241,6 +304,25 @@ pub State is saved_state.Stored {
     kept_none_left_out =
       checks.keeps_rule("no run is settled while an earlier timer is going", none_left_out)
     proved require kept_none_left_out
+
+    begins_after_runs = match generator {
+      some(timer) => generator == before.generator or after.has_no_runs_from(timer.start)
+      none => true
+    }
+
+    generator_held = begins_after_runs
+      and runs.all_new_values(
+        before.runs,
+        run => run.span,
+        span => {
+          after.generator_holding(span) is none and after.waiting_run_during(span) is none
+        },
+      )
+    kept_generator_held = checks.keeps_rule(
+      "no run takes a minute from the generator's timer or from a waiting run",
+      generator_held,
+    )
+    proved require kept_generator_held
 
     // A start counts every row as new. This walks them in a way that the proof below can follow.
     is_start = before.runs.size() == 0 and before.entries.size() == 0

@@ -3,6 +3,7 @@ import calls { Edit, Seen }
 import server/backend { Staff, Tx }
 import ../share/clock { Times }
 import ../share/units { Amount, Percent }
+import ./holds
 import ./past { past_span }
 import ./state { Note, Run, State }
 
@@ -72,6 +73,16 @@ fn checked_run(db: State, id: Str, details: RunDetails, now: Moment) -> Run {
   span = past_span(details.times, now)
   if db.clashing_run(id, span) is some(other) {
     fail calls.invalid("That overlaps the run of {other.span.full_text()}.")
+  }
+
+  if db.waiting_run_during(span) is some(other) {
+    fail calls.invalid(
+      "That overlaps the waiting run of {other.span.full_text()}. Record or discard it on Home."
+    )
+  }
+
+  if db.generator_holding(span) is some(timer) {
+    fail calls.invalid("{holds.describe_generator(db, timer)}, so no run can end after that.")
   }
 
   RunDetails { fuel_cost, idling_percent, note, .. } = details

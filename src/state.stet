@@ -97,6 +97,18 @@ pub EntryIndexes is store.Indexes<Text, Entry> {
 // A machine that's in use now. `id` tells this timer from a later one on the same machine.
 pub data Timer { id: Text, member_id: Text, start: Minute }
 
+// The generator, while it's marked on.
+pub data GeneratorTimer { id: Text, marked_on_by: Text, start: Minute }
+
+// A run that has times but no fuel cost. It has the id of the timer that it came from.
+pub data WaitingRun { span: Span, marked_on_by: Text, marked_off_by: Text }
+
+pub data WaitingRunIndexes { start: store.Index<Int> }
+
+pub WaitingRunIndexes is store.Indexes<Text, WaitingRun> {
+  fn add_keys(edit self, _id: Text, run: WaitingRun) { @start.add(run.span.start) }
+}
+
 // Money that a member has handed over. It no longer counts once it's voided.
 pub data Payment {
   amount: Amount,
@@ -126,6 +138,10 @@ pub type State {
 
   // These are by their machine's id, so no machine has two.
   pub timers: store.Table<Text, Timer> = store.Table(),
+
+  pub generator: GeneratorTimer? = none,
+  pub waiting_runs: store.Table<Text, WaitingRun, store.InMemory, WaitingRunIndexes> =
+    store.Table(),
 }
 
 pub State is store.Tables
@@ -249,6 +265,27 @@ pub fn State.is_free_from(self, machine_id: Str, minute: Minute) -> Bool {
     and runs.all(((_, run)) => run.span.end <= minute or not run.is_settled())
 }
 
+// Returns whether no run, recorded or waiting, ends after `minute`.
+pub fn State.has_no_runs_from(self, minute: Minute) -> Bool {
+  day_before = minute - clock.minutes_in_day
+  runs = @runs.all_by(it => it.start).after(day_before).to_list()
+  waiting = @waiting_runs.all_by(it => it.start).after(day_before).to_list()
+  runs.all(((_, run)) => run.span.end <= minute)
+    and waiting.all(((_, run)) => run.span.end <= minute)
+}
+
+// Returns the generator's timer, if it began before this span's end.
+pub fn State.generator_holding(self, span: Span) -> GeneratorTimer? {
+  timer = try @generator
+  if timer.start < span.end { timer } else { none }
+}
+
+pub fn State.waiting_run_during(self, span: Span) -> WaitingRun? {
+  nearby =
+    @waiting_runs.all_by(it => it.start).after(span.start - clock.minutes_in_day).before(span.end)
+  nearby.to_list().first_where(((_, run)) => run.span.overlaps(span))?.1
+}
+
 // Returns a member's payments, with their ids, oldest first. access.stet says who may look inside.
 pub fn State.payments_owned_by(self, member_id: Str) -> List<(Text, Private<Payment>)> {
   claim is_permutation(result, @payments.entries().filter(row => row.1.owner == member_id))
@@ -287,6 +324,10 @@ pub fn State.has_records_of(self, member_id: Str) -> Bool {
   @entries.count_by(it => it.member, member_id) > 0
     or @payments.count_by(it => it.member, member_id) > 0
     or @timers.all().to_list().any(((_, timer)) => timer.member_id == member_id)
+    or @generator?.marked_on_by == member_id
+    or @waiting_runs.all().values().any(run => {
+      run.marked_on_by == member_id or run.marked_off_by == member_id
+    })
     or @runs.all().values().any(run => run.settlement?.settled_by == member_id)
     or @reopenings.all().values().any(reopening => reopening.mentions(member_id))
 }

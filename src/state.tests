@@ -353,6 +353,98 @@ test "no timer begins before the end of its machine's entry, or of a settled run
     == (end == 1_000)
 }
 
+// ## The generator
+
+fn marked_on(member_id: Str, start: Minute) -> GeneratorTimer {
+  GeneratorTimer { id: "timer", marked_on_by: member_id, start }
+}
+
+fn waiting_from(start: Int, end: Int) -> WaitingRun {
+  WaitingRun { span: Span { start, end }, marked_on_by: "bayo", marked_off_by: "ada" }
+}
+
+// A run is waiting from 700 to 800, and Bayo marked the generator on again at 900.
+fn powered_state() -> State {
+  var powered = sample_state()
+  powered.waiting_runs.insert("waiting", waiting_from(700, 800))
+  powered.generator = marked_on("bayo", 900)
+  powered
+}
+
+test "the generator's timer begins now, says who marked it on, and never changes" {
+  expect is_allowed("ada", db => { db.generator = marked_on("ada", 1_000) })
+  wrong = each(marked_on("ada", 999), marked_on("ada", 1_001), marked_on("bayo", 1_000))
+  expect not is_allowed("ada", db => { db.generator = wrong })
+  expect not is_allowed_in(powered_state(), "bayo", db => {
+    db.generator = marked_on("bayo", 1_000)
+  })
+}
+
+test "only a steward discards the generator's timer for someone else" {
+  user = each("ada", "bayo", "steward")
+  expect is_allowed_in(powered_state(), user, db => { db.generator = none }) == (user != "ada")
+}
+
+fn may_leave(id: Str, run: WaitingRun, stays_on: Bool = false) -> Bool {
+  is_allowed_in(powered_state(), "ada", db => {
+    if not stays_on { db.generator = none }
+    db.waiting_runs.put("timer", waiting_from(900, 1_000))
+    db.waiting_runs.put(id, run)
+  })
+}
+
+test "a waiting run comes from marking the generator off, and stays until a steward removes it" {
+  right = waiting_from(900, 1_000)
+  expect may_leave("timer", right) and not may_leave("timer", right, stays_on: true)
+  expect not may_leave(each("second", "waiting"), right)
+  expect not may_leave(
+    "timer",
+    each(
+      waiting_from(899, 1_000),
+      waiting_from(900, 1_001),
+      WaitingRun { ..right, marked_on_by: "ada" },
+      WaitingRun { ..right, marked_off_by: "bayo" },
+    ),
+  )
+  expect is_allowed_in(powered_state(), "steward", db => db.waiting_runs.remove("waiting"))
+  expect not is_allowed_in(powered_state(), "bayo", db => db.waiting_runs.remove("waiting"))
+}
+
+test "no run takes a minute from the generator's timer or from a waiting run" {
+  id = each("open", "new")
+  (start, end) = each((650, 701), (799, 850), (850, 901), (950, 960))
+  expect not is_allowed_in(powered_state(), "steward", db => db.runs.put(id, run_from(start, end)))
+  expect is_allowed_in(powered_state(), "steward", db => db.runs.put(id, run_from(800, 900)))
+}
+
+test "the generator's timer doesn't begin before the end of a run, recorded or waiting" {
+  (is_waiting, end) = (each(false, true), each(1_000, 1_001))
+  var ahead = sample_state()
+  if is_waiting {
+    ahead.waiting_runs.insert("late", waiting_from(900, end))
+  } else {
+    ahead.runs.insert("late", run_from(900, end))
+  }
+
+  expect is_allowed_in(ahead, "ada", db => { db.generator = marked_on("ada", 1_000) })
+    == (end == 1_000)
+}
+
+test "someone who marked the generator on or off keeps their name" {
+  var db = sample_state()
+  match each(0..3) {
+    0 => db.generator = marked_on("bayo", 900)
+    1 => db.waiting_runs.put("waiting", waiting_from(700, 800))
+    else => db.waiting_runs.put("waiting", WaitingRun {
+      ..waiting_from(700, 800),
+      marked_on_by: "ada",
+      marked_off_by: "bayo",
+    })
+  }
+
+  expect not is_allowed_in(db, "steward", after => after.names.remove("bayo"))
+}
+
 // ## A crowded day
 
 // Ada has logged every minute separately, on every machine.

@@ -1,0 +1,67 @@
+// Members mark the generator on and off. That leaves a waiting run, for a steward to record.
+import calls
+import time
+import server/backend { Tx, User }
+import ../share/clock { Span }
+import ./access
+import ./account { name_of }
+import ./holds
+import ./past { current_minute, timed_span }
+import ./state { GeneratorTimer, State, WaitingRun }
+
+pub data ShownGenerator { id: Text, marked_on_by: Text, start: Int, may_discard: Bool }
+pub data ShownWaitingRun { key id: Text, span: Span, marked_on_by: Text, marked_off_by: Text }
+
+// Gives none if it's off.
+export query running(user: User, db: State) -> ShownGenerator? {
+  db.generator.map(timer => ShownGenerator {
+    id: timer.id,
+    marked_on_by: name_of(db, timer.marked_on_by),
+    start: timer.start,
+    may_discard: access.may_act_for(user, timer.marked_on_by),
+  })
+}
+
+// The oldest comes first.
+export query waiting(_: User, db: State) -> List<ShownWaitingRun> {
+  db.waiting_runs.all_by(it => it.start).to_list().map(((id, run)) => ShownWaitingRun {
+    id,
+    span: run.span,
+    marked_on_by: name_of(db, run.marked_on_by),
+    marked_off_by: name_of(db, run.marked_off_by),
+  })
+}
+
+export mutation mark_on(user: User, edit db: State, edit tx: Tx) -> Text {
+  if db.generator is some(other) { fail calls.invalid("{holds.describe_generator(db, other)}.") }
+  timer = GeneratorTimer { id: tx.new_id(), marked_on_by: user.id, start: current_minute(tx.now) }
+  if not db.has_no_runs_from(timer.start) { fail past.clock_is_behind() }
+  db.generator = timer
+  timer.id
+}
+
+// With no `end`, it ends now. Returns the waiting run's times, or none if it left no run.
+export mutation mark_off(
+  user: User,
+  edit db: State,
+  edit tx: Tx,
+  id: Text,
+  end: time.TimeOfDay?,
+) -> Span? {
+  GeneratorTimer { marked_on_by, start, .. } = find_timer(db, id)
+  db.generator = none
+  span = try timed_span(start, end, tx.now)
+  db.waiting_runs.insert(id, WaitingRun { span, marked_on_by, marked_off_by: user.id })
+  span
+}
+
+export mutation discard(user: User, edit db: State, id: Text) {
+  access.check_may_discard_generator(user, find_timer(db, id))
+  db.generator = none
+}
+
+// A screen that's out of date sends an earlier timer's id, and so can't touch a later one.
+fn find_timer(db: State, id: Str) -> GeneratorTimer {
+  if db.generator is some(timer) and timer.id == id { return timer }
+  fail calls.not_found("That timer has already been marked off or discarded.")
+}

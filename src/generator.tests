@@ -1,0 +1,139 @@
+// A scene starts on Monday 1 March 2027, just after 10:00 in Nigeria.
+import calls { Edit }
+import tasks
+import server/scenarios { TestClient, kill, move_clock, start, wait }
+import ./main { play }
+import ./runs { RunDetails, record_run }
+import ./timers { Floor, monday, shop_floor, start_timer, timers_seen_by }
+
+pub fn turn_on(member: TestClient) -> Text { member.send(Server.generator.mark_on()) }
+
+pub fn turn_off(member: TestClient, id: Str, end: Str = "") -> Span? {
+  member.send(Server.generator.mark_off(id, time.TimeOfDay.parse(end)))
+}
+
+fn on_since(member: TestClient) -> Text? {
+  member.send(Server.generator.running()).map(timer => clock.time_text(timer.start))
+}
+
+pub fn waiting_seen_by(member: TestClient) -> List<Text> {
+  member.send(Server.generator.waiting())
+    .map(run => "{run.span.full_text()}, {run.marked_on_by} to {run.marked_off_by}")
+}
+
+test "anyone marks the generator on or off, which leaves a waiting run and stops no machine"
+    with scenarios {
+  play(() => {
+    Floor { sade, ada, bayo, drill, .. } = shop_floor()
+    first = turn_on(bayo)
+    _ = start_timer(bayo, drill)
+    wait(2h)
+    _ = turn_off(ada, first)
+    expect on_since(sade) is none and timers_seen_by(sade) == ["Bayo, Drill, 10:00"]
+    second = turn_on(ada)
+    kill()
+    start([])
+    wait(1h)
+    expect on_since(sade) == "12:00"
+    _ = turn_off(sade, second, end: "12:30")
+    expect turn_off(bayo, turn_on(ada)) is none and on_since(sade) is none
+    expect waiting_seen_by(bayo)
+      == ["Mon 1 Mar 2027, 10:00–12:00, Bayo to Ada", "Mon 1 Mar 2027, 12:00–12:30, Ada to Sade"]
+  })
+}
+
+test "the generator's end follows the same rules as a machine's" with scenarios {
+  play(() => {
+    Floor { ada, bayo, .. } = shop_floor()
+    id = turn_on(bayo)
+    wait(1h)
+    expect turn_off(ada, id, end: each("09:00", "10:00", "11:01")) fails e and e.kind is :invalid
+    wait(23h)
+    expect turn_off(ada, id) fails e and e.code == "needs_end"
+    _ = turn_off(ada, id, end: "09:59")
+    expect waiting_seen_by(ada) == ["Mon 1 Mar 2027, 10:00–09:59, Bayo to Ada"]
+  })
+}
+
+test "whoever marked it on, or a steward, discards its timer, and never a later one"
+    with scenarios {
+  play(() => {
+    Floor { sade, ada, bayo, .. } = shop_floor()
+    first = turn_on(bayo)
+    wait(10m)
+    expect [copy ada, copy bayo, copy sade].map(
+      it => it.send(Server.generator.running())?.may_discard == true
+    ) == [false, true, true]
+    expect ada.send(Server.generator.discard(first)) fails e and e.kind is :forbidden
+    each(copy bayo, copy sade).send(Server.generator.discard(first))
+
+    _ = turn_on(bayo)
+    wait(10m)
+    expect bayo.send(Server.generator.discard(first)) fails e and e.kind is :not_found
+    expect turn_off(bayo, first) fails e and e.kind is :not_found
+    expect on_since(ada) == "10:10" and waiting_seen_by(ada).is_empty()
+  })
+}
+
+test "two people mark it on at once, and later off at once, for one waiting run" with scenarios {
+  play(() => {
+    Floor { sade, ada, bayo, .. } = shop_floor()
+    members = [ada, bayo]
+    simulate(only: [], () => {
+      ons = tasks.map_index(2, i => members[i].post_call(Server.generator.mark_on()))
+      expect ons.map(reply => reply.status()).sorted() == [200, 400]
+      wait(1m)
+      id = sade.send(Server.generator.running())?.id else panic("it's on")
+      offs = tasks.map_index(2, i => members[i].post_call(Server.generator.mark_off(id, none)))
+      expect offs.map(reply => reply.status()).sorted() == [200, 404]
+    })
+
+    expect waiting_seen_by(sade).size == 1
+  })
+}
+
+// The generator was on from 10:00 to 12:00, and has been on again since. It's now 13:00.
+fn one_waiting_and_on_again(floor: Floor) -> Text {
+  first = turn_on(floor.bayo)
+  wait(2h)
+  _ = turn_off(floor.ada, first)
+  _ = turn_on(floor.ada)
+  wait(1h)
+  first
+}
+
+const in_a_waiting_run =
+  "That overlaps the waiting run of Mon 1 Mar 2027, 10:00–12:00. Record or discard it on Home."
+
+const already_on = "The generator has been on since Mon 1 Mar 2027, 12:00, when Ada marked it on"
+
+test "no run is recorded or corrected into a waiting run, or past the start of the timer"
+    with scenarios {
+  play(() => {
+    floor = shop_floor()
+    _ = one_waiting_and_on_again(floor)
+    expect turn_on(floor.bayo) fails e and e.message == "{already_on}."
+
+    saved = RunDetails { times: monday("09:00", "10:00"), fuel_cost: 3_000, idling_percent: 40 }
+    id = floor.sade.send(Server.runs.record(saved))
+    for (times, reason) in [
+      (monday("11:00", "11:30"), Text(in_a_waiting_run)),
+      (monday("12:30", "12:45"), "{already_on}, so no run can end after that."),
+    ] {
+      expect record_run(floor.sade, times, 3_000) fails e and e.message == reason
+      moved = Edit.of(saved, RunDetails { ..saved, times })
+      expect floor.sade.send(Server.runs.update(id, moved)) fails e and e.message == reason
+    }
+  })
+}
+
+test "the generator isn't marked on inside a run when the clock is set back" with scenarios {
+  play(() => {
+    Floor { sade, ada, .. } = shop_floor()
+    _ = record_run(sade, monday("09:00", "10:00"), 3_000)
+    move_clock(-30m)
+    expect turn_on(ada) fails e and e.message.contains("clock is behind")
+    wait(30m)
+    _ = turn_on(ada)
+  })
+}
