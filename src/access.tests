@@ -122,6 +122,8 @@ fn set_up_and_correct(name: Str) -> Customer {
   run_id = admin.send(Server.runs.record(typed))
   _ = admin.send(Server.runs.update(run_id, Edit.of(typed, moved)))
   admin.send(Server.runs.delete(run_id, Seen.of(moved)))
+  evening = RunDetails { ..typed, times: times(day, "17:00", "18:00") }
+  _ = admin.send(Server.runs.record_waiting(use_the_generator(customer.people[0]), evening))
 
   early = times(day, "07:00", "08:00")
   _ = log_time(customer.people[0], add_machine(admin, "iron-{name}", 60), early)
@@ -183,6 +185,7 @@ fn try_timed_writes(steward: TestClient, member: TestClient) {
     _ = outsider.post_call(Server.entries.update(entry_id, Edit.of(entry, entry)))
     _ = outsider.post_call(Server.entries.remove(entry_id, Seen.of(entry)))
     _ = outsider.post_call(Server.runs.record(run))
+    _ = outsider.post_call(Server.runs.record_waiting(run_id, run))
     _ = outsider.post_call(Server.runs.update(run_id, Edit.of(run, run)))
     _ = outsider.post_call(Server.runs.delete(run_id, Seen.of(run)))
   }

@@ -2,9 +2,12 @@
 import calls { Edit }
 import tasks
 import server/scenarios { TestClient, kill, move_clock, start, wait }
+import ./account { signed_in }
+import ./balances { account_of }
 import ./main { play }
+import ./reports
 import ./runs { RunDetails, record_run }
-import ./timers { Floor, monday, shop_floor, start_timer, timers_seen_by }
+import ./timers { Floor, monday, shop_floor, start_timer, stop_timer, timers_seen_by }
 
 pub fn turn_on(member: TestClient) -> Text { member.send(Server.generator.mark_on()) }
 
@@ -135,5 +138,83 @@ test "the generator isn't marked on inside a run when the clock is set back" wit
     expect turn_on(ada) fails e and e.message.contains("clock is behind")
     wait(30m)
     _ = turn_on(ada)
+  })
+}
+
+// ## Recording a waiting run
+
+fn fueled(from: Str, to: Str) -> RunDetails {
+  RunDetails { times: monday(from, to), fuel_cost: 12_000, idling_percent: 40 }
+}
+
+fn runs_seen_by(member: TestClient) -> List<Text> {
+  member.send(Server.reports.of_month(none)).runs.map(run => run.span.hours_text())
+}
+
+test "only a steward records or discards a waiting run, and it waits on after a refusal"
+    with scenarios {
+  play(() => {
+    floor = shop_floor()
+    (id, Floor { sade, ada, .. }) = (one_waiting_and_on_again(floor), floor)
+    expect ada.send(Server.runs.record_waiting(id, fueled("10:00", "12:00"))) fails e
+      and e.kind is :forbidden
+    expect ada.send(Server.runs.discard_waiting(id)) fails e and e.kind is :forbidden
+    expect sade.send(Server.runs.record_waiting(id, fueled("10:00", "12:10"))) fails e
+      and e.message == "{already_on}, so no run can end after that."
+    expect waiting_seen_by(ada) == ["Mon 1 Mar 2027, 10:00–12:00, Bayo to Ada"]
+
+    sade.send(Server.runs.discard_waiting(id))
+    expect sade.send(Server.runs.record_waiting(id, fueled("10:00", "12:00"))) fails e
+      and e.message == "That waiting run has already been recorded or discarded."
+    expect waiting_seen_by(ada).is_empty() and runs_seen_by(ada).is_empty()
+  })
+}
+
+test "a waiting run can't be stretched over another one" with scenarios {
+  play(() => {
+    floor = shop_floor()
+    _ = one_waiting_and_on_again(floor)
+    second = floor.ada.send(Server.generator.running())?.id else panic("it's on")
+    _ = turn_off(floor.ada, second)
+    expect floor.sade.send(Server.runs.record_waiting(second, fueled("11:59", "13:00"))) fails e
+      and e.message == in_a_waiting_run
+    _ = floor.sade.send(Server.runs.record_waiting(second, fueled("12:00", "13:00")))
+    expect waiting_seen_by(floor.ada) == ["Mon 1 Mar 2027, 10:00–12:00, Bayo to Ada"]
+  })
+}
+
+test "two stewards record a waiting run at once, with times apart, for one run" with scenarios {
+  play(() => {
+    floor = shop_floor()
+    id = one_waiting_and_on_again(floor)
+    stewards = [copy floor.sade, signed_in("admin")]
+    typed = [fueled("10:05", "11:00"), fueled("11:00", "12:00")]
+    replies = simulate(only: [], () => {
+      tasks.map_index(2, i => stewards[i].post_call(Server.runs.record_waiting(id, typed[i])))
+    })
+
+    expect replies.map(reply => reply.status()).sorted() == [200, 404]
+    saved = if replies[0].status() == 200 { "10:05–11:00" } else { "11:00–12:00" }
+    expect runs_seen_by(floor.ada) == [saved] and waiting_seen_by(floor.ada).is_empty()
+  })
+}
+
+test "timers and waiting runs are in no bill, balance or spreadsheet" with scenarios {
+  play(() => {
+    Floor { sade, ada, bayo, lathe, drill } = shop_floor()
+    (id, drilling) = (turn_on(bayo), start_timer(bayo, drill))
+    _ = start_timer(ada, lathe)
+    wait(4h)
+    _ = turn_off(ada, id)
+    _ = stop_timer(bayo, drill, drilling)
+    _ = turn_on(bayo)
+    expect runs_seen_by(ada).is_empty() and ada.get("/charges/2027-03").body.lines().size == 1
+    expect account_of(ada).owed == 0 and account_of(bayo).owed == 0
+
+    _ = sade.send(Server.runs.record_waiting(id, fueled("10:00", "14:00")))
+    expect ada.get("/charges/2027-03").body.lines()[1..] == [
+      "2027-03-01,10:00,14:00,Open,Bayo,240,4800,7200,12000",
+      "2027-03-01,10:00,14:00,Open,The makerspace,0,0,0,0",
+    ]
   })
 }

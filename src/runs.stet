@@ -51,6 +51,27 @@ export mutation record(_: Staff, edit db: State, edit tx: Tx, details: RunDetail
   id
 }
 
+// The run replaces the waiting one, whatever its times have been corrected to.
+export mutation record_waiting(
+  staff: Staff,
+  edit db: State,
+  edit tx: Tx,
+  waiting_id: Text,
+  details: RunDetails,
+) -> Text {
+  discard_waiting(staff, edit db, waiting_id)
+  record(staff, edit db, edit tx, details)
+}
+
+// A waiting run is never edited, so a screen that's out of date can't have shown a different one.
+export mutation discard_waiting(_: Staff, edit db: State, id: Text) {
+  if not db.waiting_runs.has(id) {
+    fail calls.not_found("That waiting run has already been recorded or discarded.")
+  }
+
+  db.waiting_runs.remove(id)
+}
+
 export mutation update(
   _: Staff,
   edit db: State,
