@@ -54,6 +54,21 @@ tr:has(.payer-everyone) { --row-background: var(--muted); font-weight: 600 }
 .month-nav { display: flex; align-items: center; gap: 0.25rem }
 .month-nav h2 { margin: 0; margin-inline-end: auto }
 
+/* What's on now */
+.on-now > .row { justify-content: space-between }
+.on-now h2 { margin: 0 }
+.on-now .list > li { align-items: center }
+.on-now li > svg { flex: none; color: var(--muted-foreground) }
+.on-now .is-on > svg { color: var(--idling); fill: var(--idling) }
+.on-now .is-mine > svg { color: var(--load) }
+.timer { flex: 1; min-width: 0; overflow-wrap: anywhere }
+.on-now .timer small { white-space: normal }
+.timer-buttons { display: flex; flex: none; gap: 0.25rem }
+.on-now > .row > button, .generator > button, .timer-buttons > button { min-width: 2.75rem; min-height: 2.75rem }
+.machine-buttons { display: grid; grid-template-columns: 1fr 1fr; gap: 0.5rem }
+.machine-buttons > button { flex-direction: column; gap: 0; min-width: 0; height: auto; min-height: 3.5rem; overflow-wrap: anywhere; white-space: normal }
+.by-hand { --gap: 0.5rem }
+
 /* A run's cost in three parts */
 .split-bar { display: flex; gap: 1px; width: 90%; height: 0.65rem; overflow: hidden; border-radius: 3px }
 @media (width >= 40rem) { .split-bar { min-width: 12vw } }

@@ -2,14 +2,14 @@
 import calls
 import time
 import server/backend { Tx, User }
-import ../share/clock { Span }
+import ../share/clock { Minute, Span }
 import ./access
 import ./account { name_of }
 import ./holds
 import ./past { current_minute, timed_span }
 import ./state { GeneratorTimer, State, WaitingRun }
 
-pub data ShownGenerator { id: Text, marked_on_by: Text, start: Int, may_discard: Bool }
+pub data ShownGenerator { id: Text, marked_on_by: Text, start: Minute, may_discard: Bool }
 pub data ShownWaitingRun { key id: Text, span: Span, marked_on_by: Text, marked_off_by: Text }
 
 // Gives none if it's off.

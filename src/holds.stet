@@ -1,6 +1,6 @@
 // Says who has a timer going and since when, on a screen or in a refusal.
 import server/backend { User }
-import ../share/clock
+import ../share/clock { Minute }
 import ./access
 import ./account { name_of }
 import ./state { GeneratorTimer, State, Timer }
@@ -10,7 +10,7 @@ pub data ShownTimer {
   machine_id: Text,
   machine: Text,
   member: Text,
-  start: Int,
+  start: Minute,
   is_mine: Bool,
   may_change: Bool,
 }

@@ -23,7 +23,7 @@ pub fn shop_floor() -> Floor {
 
 pub fn monday(from: Str, to: Str) -> Times { times("2027-03-01", from, to) }
 
-fn id_of(member: TestClient) -> Text { member.send(Server.entries.choices()).my_id }
+pub fn id_of(member: TestClient) -> Text { member.send(Server.entries.choices()).my_id }
 
 pub fn start_timer(member: TestClient, machine_id: Str) -> Text {
   member.send(Server.timers.start(id_of(member), machine_id))
@@ -45,7 +45,7 @@ pub fn timers_seen_by(member: TestClient) -> List<Text> {
     .map(it => "{it.member}, {it.machine}, {clock.time_text(it.start)}")
 }
 
-fn retire(steward: TestClient, machine_id: Str) {
+pub fn retire(steward: TestClient, machine_id: Str) {
   listed = steward.send(Server.machines.list()).first_where(it => it.id == machine_id)
   saved = listed?.details else panic("it's listed")
   retired = MachineDetails { ..saved, is_retired: true }

@@ -2,20 +2,24 @@
 import editing { Draft }
 import icons { Icon }
 import time
-import ../../share/clock { Times }
+import ../../share/clock { Span, Times }
 import ./layout { Field }
 
 pub fn today() -> time.Date { clock.date_at(clock.minute_of(Clock.now())) }
 
-// Says how long the times come to as they're typed, so that swapped ones are noticed.
 pub view TimesFields(edit times: Draft<Times>) {
   <Field label="Date" type="date" value={edit @times.date} required/>
   <div class="pair">
     <Field label="From" type="time" value={edit @times.from} required/>
     <Field label="Until" type="time" value={edit @times.to} required/>
   </div>
+  <SpanLength typed={@times.value()?.span()}/>
+}
+
+// Says how long the times come to as they're typed, so that swapped ones are noticed.
+pub view SpanLength(typed: Span?) {
   <output class="muted">
-    if @times.value()?.span() is some(span) {
+    if typed is some(span) {
       "That's {clock.length_text(span.minutes())}"
       if clock.date_at(span.end) != clock.date_at(span.start) {
         ", " <strong class="warning">"ending the next day"</strong>

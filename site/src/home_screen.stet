@@ -1,17 +1,23 @@
-// The first screen: what this member owes, and the runs that still need everyone's entries.
+// The first screen: what's on now, what this member owes, and the runs that still need everyone's
+// entries.
 import icons { Icon }
 import ../../share/units { naira }
 import ../../src/account
 import ../../src/balances
+import ../../src/generator
 import ../../src/machines
 import ../../src/reports
+import ../../src/timers
 import ./entry_forms { NewEntry }
 import ./layout { Shell }
+import ./on_now { OnNow }
 import ./run_forms { NewRun }
 import ./runs_table { RunsTable }
 import ./statement { AccountFigures, StatementTable }
 
 view HomeScreen() at "/" in Shell {
+  live running = await Server.generator.running()
+  live going = await Server.timers.going()
   live mine = await Server.balances.statement(none)
   live open_runs = await Server.reports.open_runs()
   live listed = await Server.machines.list()
@@ -19,20 +25,17 @@ view HomeScreen() at "/" in Shell {
   var is_logging = false
   var is_recording = false
 
-  <header>
-    <hgroup>
-      <h1>"Hello, {@mine.account.name}"</h1>
-      <p>"Log what you used and when, and you pay for your part of the fuel."</p>
-    </hgroup>
+  <h1>"Hello, {@mine.account.name}"</h1>
+  <OnNow running={@running} going={@going} listed={@listed}/>
+  <div class="stack by-hand">
+    <p class="muted">"Log what you used and when, and you pay for your part of the fuel."</p>
     <div class="row">
-      <button class="primary" on.click={@is_logging = true}>
-        <Icon name={icons.plus}/>"Log machine time"
-      </button>
+      <button on.click={@is_logging = true}><Icon name={icons.plus}/>"Log machine time"</button>
       if @is_steward {
         <button on.click={@is_recording = true}>"Record a run"</button>
       }
     </div>
-  </header>
+  </div>
   if @is_steward and @listed.is_empty() { <FirstSteps/> }
   <dl class="stats">
     <AccountFigures account={@mine.account}/>

@@ -1,0 +1,123 @@
+// What's on now: the generator, and each machine that's in use.
+import icons { Icon }
+import ../../share/clock { minute_text }
+import ../../src/entries { Choices }
+import ../../src/generator { ShownGenerator }
+import ../../src/holds { ShownTimer }
+import ../../src/machines { ListedMachine }
+import ../../src/timers
+import ./layout { FormDialog }
+import ./timer_controls { Timed, TimerControls }
+
+pub view OnNow(running: ShownGenerator?, going: List<ShownTimer>, listed: List<ListedMachine>) {
+  var is_starting = false
+
+  <section class="on-now">
+    <div class="row">
+      <h2>"On now"</h2>
+      <button class="primary" on.click={@is_starting = true}>
+        <Icon name={icons.play}/>"Start a machine"
+      </button>
+    </div>
+    <ul class="list">
+      <GeneratorRow running={running}/>
+      for timer in going { <TimerRow timer={timer}/> }
+      if going.is_empty() { <li class="muted">"No machine is in use."</li> }
+    </ul>
+  </section>
+  if @is_starting {
+    <NewTimer listed={listed} going={going} on.close={@is_starting = false}/>
+  }
+}
+
+view GeneratorRow(running: ShownGenerator?) {
+  <li class="generator" class.is-on={running is not none}>
+    <Icon name={if running is none { icons.zap_off } else { icons.zap }}/>
+    if running is some(timer) {
+      <div class="timer">
+        "The generator is on"
+        <small>"{timer.marked_on_by}, since {minute_text(timer.start)}"</small>
+      </div>
+      <TimerControls
+        key={timer.id}
+        timed={Timed { id: timer.id, machine_id: none, name: "Generator", start: timer.start }}
+        may_discard={timer.may_discard}
+      />
+    } else {
+      <div class="timer">"The generator is off"</div>
+      <button aria-label="Mark on Generator" on.click={_ = await Server.generator.mark_on()}>
+        "Mark on"
+      </button>
+    }
+  </li>
+}
+
+view TimerRow(timer: ShownTimer) {
+  live timed = Timed {
+    id: timer.id,
+    machine_id: timer.machine_id,
+    name: timer.machine,
+    start: timer.start,
+  }
+
+  <li class.is-mine={timer.is_mine}>
+    <Icon name={icons.timer}/>
+    <div class="timer">
+      {timer.machine}
+      <small>"{timer.member}, since {minute_text(timer.start)}"</small>
+    </div>
+    if timer.may_change { <TimerControls timed={@timed} may_discard={true}/> }
+  </li>
+}
+
+view NewTimer(listed: List<ListedMachine>, going: List<ShownTimer>, on.close) {
+  live choices = Server.entries.choices()
+
+  if @choices is some(choices) {
+    <MachinePicker choices={choices} listed={listed} going={going} on.close={on.close()}/>
+  }
+}
+
+// A machine that's in use keeps its place, so that no other button moves under a finger.
+view MachinePicker(
+  choices: Choices,
+  listed: List<ListedMachine>,
+  going: List<ShownTimer>,
+  on.close,
+) {
+  live offered = listed.filter(machine => not machine.details.is_retired)
+  var member_id = choices.my_id
+
+  <FormDialog title="Start a machine" on.close={on.close()}>
+    <div class="stack">
+      if @offered.is_empty() {
+        <p class="alert warning">"A steward has to list the machines first."</p>
+      }
+      if choices.members.size > 1 {
+        <label>
+          "Member"
+          <select value={edit @member_id}>
+            for member in choices.members { <option value={member.id}>{member.name}</option> }
+          </select>
+        </label>
+      }
+      <div class="machine-buttons">
+        for machine in @offered {
+          holder = going.first_where(timer => timer.machine_id == machine.id)?.member
+          <button
+            aria-label="Start {machine.details.name}"
+            disabled={holder is not none}
+            on.click={
+              _ = await Server.timers.start(@member_id, machine.id)
+              await on.close()
+            }
+          >
+            {machine.details.name}
+            if holder is some(name) { <small>"{name} has it"</small> }
+          </button>
+        }
+      </div>
+      <footer><button on.click={on.close()}>"Cancel"</button></footer>
+    </div>
+  </FormDialog>
+}

@@ -1,0 +1,105 @@
+// The buttons that stop or discard a timer, whether it's a machine's or the generator's.
+import icons { Icon }
+import time
+import widgets/dialog
+import widgets/menus
+import widgets/toasts
+import ../../share/clock { Minute, Span, minute_text }
+import ../../src/generator
+import ../../src/timers
+import ./calendar { SpanLength }
+import ./layout { Field, FormButtons, FormDialog }
+
+// `machine_id` is none for the generator.
+pub data Timed { id: Text, machine_id: Text?, name: Text, start: Minute }
+
+fn Timed.verb(self) -> Str {
+  if @machine_id is none { "Mark off" } else { "Stop" }
+}
+
+fn stop(timed: Timed, end: time.TimeOfDay?) {
+  saved: Span? = match timed.machine_id {
+    some(machine_id) => await Server.timers.stop(machine_id, timed.id, end)
+    none => await Server.generator.mark_off(timed.id, end)
+  }
+
+  if saved is some(span) {
+    toasts.show("Saved: {timed.name}, {span.hours_text()}", kind: :success)
+  } else {
+    toasts.show("That was under a minute, so nothing was saved.")
+  }
+}
+
+// This takes its own copy, since the screen may show a later timer by the time of the answer.
+fn discard(take timed: Timed) {
+  if not await dialog.confirm(
+    "Discard this timer?",
+    detail: "{timed.name}, on since {minute_text(timed.start)}. None of that time will be saved.",
+    accept: "Discard",
+    is_destructive: true,
+  ) {
+    return
+  }
+
+  match timed.machine_id {
+    some(machine_id) => await Server.timers.discard(machine_id, timed.id)
+    none => await Server.generator.discard(timed.id)
+  }
+}
+
+pub view TimerControls(timed: Timed, may_discard: Bool) {
+  var asking_about: Timed? = none
+  var why_asking: Text? = none
+
+  // The server's clock says whether 24 hours have passed, since the device's may be wrong.
+  fn stop_now() {
+    pressed = copy timed
+    await stop(pressed, none) catch refusal {
+      if refusal.code != clock.needs_end { fail refusal }
+      (@asking_about, @why_asking) = (pressed, refusal.message)
+    }
+  }
+
+  <div class="timer-buttons">
+    <button aria-label="{timed.verb()} {timed.name}" on.click={await stop_now()}>
+      {timed.verb()}
+    </button>
+    <menus.Menu aria-label="More for {timed.name}" class="ghost icon">
+      view label() { <Icon name={icons.ellipsis}/> }
+      <menus.MenuItem on.click={(@asking_about, @why_asking) = (timed, none)}>
+        "Type the end"
+      </menus.MenuItem>
+      if may_discard {
+        <menus.MenuItem on.click={await discard(timed)}>"Discard the timer"</menus.MenuItem>
+      }
+    </menus.Menu>
+  </div>
+  if @asking_about is some(asked) {
+    <EndForm timed={asked} why={@why_asking} on.close={@asking_about = none}/>
+  }
+}
+
+view EndForm(timed: Timed, why: Text?, on.close) {
+  var typed: time.TimeOfDay? = none
+
+  fn save(end: time.TimeOfDay) { await stop(timed, end) }
+
+  <FormDialog title="When did it end?" on.close={on.close()}>
+    <form key={timed.id} on.submit={await save(form)}>
+      if why is some(reason) { <p class="alert warning">{reason}</p> }
+      <p>"{timed.name}, on since {minute_text(timed.start)}."</p>
+      <Field
+        label="Until"
+        name="end"
+        type="time"
+        on.input={@typed = time.TimeOfDay.parse(value)}
+        required
+        autofocus
+      />
+      <SpanLength
+        typed={if @typed is some(to) { clock.span_until(timed.start, to) } else { none }}
+      />
+      <FormButtons submit="Save" on.cancel={on.close()}/>
+    </form>
+  </FormDialog>
+}
