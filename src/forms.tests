@@ -5,27 +5,32 @@ import test_tabs { wait }
 import server/scenarios
 import ./balances { account_of }
 import ./entries { saturday }
+import ./generator { turn_off, turn_on }
 import ./machines { MachineDetails, add_machine }
 import ./main { play }
 import ./people { not_yet_joined }
 import ./reports { Workshop, workshop }
 import ./runs { RunDetails, record_run }
 import ./settling { settle_run }
+import ./timers { start_timer }
 import ./payments
 
-type Form = payment | run | entry
+type Form = payment | run | entry | waiting_run | timer
 
 table Form.button(self) -> Str {
-  :payment => "Record a payment"
-  :run     => "Record a run"
-  :entry   => "Log machine time"
+  :payment     => "Record a payment"
+  :run         => "Record a run"
+  :entry       => "Log machine time"
+  :waiting_run => "Record Mon 1 Mar 2027, 10:00–10:05"
+  :timer       => "Start a machine"
 }
 
 fn Form.labels(self) -> List<Text> {
   match self {
     :payment => ["Amount (₦)", "Note"]
-    :run => ["Date", "From", "Until", "Fuel cost (₦)", "Idling portion (%)", "Note"]
+    :run | :waiting_run => ["Date", "From", "Until", "Fuel cost (₦)", "Idling portion (%)", "Note"]
     :entry => ["Member", "Machine", "Date", "From", "Until"]
+    :timer => ["Member"]
   }
 }
 
@@ -34,6 +39,7 @@ fn Form.address(self, shop: Workshop) -> Text {
     :payment => "/balances/{account_of(shop.bayo).member_id}"
     :run => "/runs"
     :entry => "/runs/{shop.run}"
+    :waiting_run | :timer => "/"
   }
 }
 
@@ -52,6 +58,8 @@ fn change_the_books(shop: Workshop) {
   _ = steward.send(Server.machines.update(shop.drill, Edit.of(listed, retired)))
   _ = add_machine(steward, "Bandsaw", 900)
   _ = not_yet_joined(steward, "Abeni")
+  _ = start_timer(shop.ada, shop.lathe)
+  _ = turn_on(shop.ada)
 }
 
 test "no field of a form that adds a record changes by itself" with scenarios, test_tabs {
@@ -59,10 +67,17 @@ test "no field of a form that adds a record changes by itself" with scenarios, t
   play(() => {
     shop = workshop()
     settle_run(shop.steward, record_run(shop.steward, saturday("15:00", "16:00"), 3_000))
+    running = turn_on(shop.bayo)
+    wait(5m)
+    _ = turn_off(shop.bayo, running)
     tab = shop.steward.open_tab(form.address(shop))
     tab.click(form.button())
     if has_begun {
-      if form is :entry { tab.type("Machine", "Drill (500 W)") } else { tab.type("Note", "Cash") }
+      match form {
+        :entry => tab.type("Machine", "Drill (500 W)")
+        :timer => tab.type("Member", "Bayo")
+        else => tab.type("Note", "Cash")
+      }
     }
 
     as_read = form.labels().map(label => tab.value(label))

@@ -2,9 +2,11 @@
 import test_tabs { BrowserTab, css }
 import server/scenarios { becomes_true, wait }
 import ./generator { turn_off, turn_on, waiting_seen_by }
+import ./logbook { column }
 import ./machines { add_machine }
 import ./main { play }
 import ./people { not_yet_joined }
+import ./runs
 import ./state { MachineName }
 import ./timers { Floor, log_of, retire, shop_floor, start_timer, stop_timer, timers_seen_by }
 
@@ -199,5 +201,100 @@ test "on a small phone, Stop is large and in view, and no words are cut off"
     expect stop.width >= 44.0 and stop.height >= 44.0 and stop.y + stop.height < 500.0
     expect not tab.overflows_horizontally(css("html"))
     expect not tab.overflows_horizontally(css(".generator small"))
+  })
+}
+
+// ## Waiting runs
+
+test "a power cut is timed as it happens, and a steward adds only its fuel"
+    with scenarios, test_tabs {
+  play(() => {
+    Floor { sade, ada, bayo, lathe, drill } = shop_floor()
+    (running, turning) = (turn_on(bayo), start_timer(ada, lathe))
+    wait(1h)
+    drilling = start_timer(bayo, drill)
+    wait(1h)
+    _ = stop_timer(ada, lathe, turning)
+    wait(2h)
+    tab = sade.open_tab("/")
+    _ = turn_off(ada, running)
+    expect shows(tab, [is_off, bayos_drill])
+    _ = stop_timer(bayo, drill, drilling)
+    expect shows(tab, [is_off])
+    expect tab.texts(css(".waiting td"))
+      == ["Mon 1 Mar 2027 10:00–14:00, 4 h", "Bayo", "Ada", "Record"]
+    expect ada.open_tab("/runs").is_visible("No runs are recorded in this month.")
+    expect ada.get("/charges/2027-03").body.lines().size == 1
+
+    wait(1s)
+    tab.click("Record Mon 1 Mar 2027, 10:00–14:00")
+    expect ["Date", "From", "Until", "Idling portion (%)"].map(label => tab.value(label))
+      == ["2027-03-01", "10:00", "14:00", "40"]
+    tab.type("Fuel cost (₦)", "12000")
+    tab.click(css("dialog button", text: "Record"))
+    expect tab.texts(css(".payer-name")) == ["Ada", "Bayo", "The makerspace", "The whole run"]
+    expect column(tab, ".charges", 5) == ["₦6,600", "₦5,400", "₦0", "₦12,000"]
+    tab.click("Home")
+    expect not tab.is_visible("Waiting runs") and column(tab, ".runs", 5) == ["Open"]
+  })
+}
+
+// Returns the ids of the runs that it leaves waiting, 10:00–11:00 and 11:00–12:00.
+fn two_waiting(floor: Floor) -> List<Text> {
+  [floor.bayo, floor.ada].map(member => {
+    id = turn_on(member)
+    wait(1h)
+    _ = turn_off(floor.ada, id)
+    id
+  })
+}
+
+test "everyone sees the waiting runs, oldest first, and a steward discards one after a question"
+    with scenarios, test_tabs {
+  play(() => {
+    floor = shop_floor()
+    _ = two_waiting(floor)
+    (sades, adas) = (floor.sade.open_tab("/"), floor.ada.open_tab("/"))
+    expect adas.texts(css(".waiting td")) == [
+      "Mon 1 Mar 2027 10:00–11:00, 1 h",
+      "Bayo",
+      "Ada",
+      "Mon 1 Mar 2027 11:00–12:00, 1 h",
+      "Ada",
+      "Ada",
+    ]
+    sades.click("Discard Mon 1 Mar 2027, 10:00–11:00")
+    expect waiting_seen_by(floor.ada).size == 2
+    sades.click("Discard")
+    expect becomes_true(
+      5s,
+      () => column(adas, ".waiting", 1) == ["Mon 1 Mar 2027 11:00–12:00, 1 h"],
+    )
+  })
+}
+
+test "a waiting run's form keeps its own run and times, and says if that has gone"
+    with scenarios, test_tabs {
+  play(() => {
+    floor = shop_floor()
+    ids = two_waiting(floor)
+    tab = floor.sade.open_tab("/")
+    tab.click("Record Mon 1 Mar 2027, 10:00–11:00")
+    tab.type("From", "10:05")
+    tab.type("Fuel cost (₦)", "3000")
+    floor.sade.send(Server.runs.discard_waiting(ids[0]))
+    wait(15s)
+    expect (tab.value("From"), tab.value("Until")) == ("10:05", "11:00")
+    tab.click(css("dialog button", text: "Record"))
+    expect tab.is_visible("That waiting run has already been recorded or discarded.")
+    tab.click("Cancel")
+
+    tab.click("Record Mon 1 Mar 2027, 11:00–12:00")
+    expect (tab.value("From"), tab.value("Fuel cost (₦)")) == ("11:00", "")
+    tab.type("From", "11:10")
+    tab.type("Fuel cost (₦)", "3000")
+    tab.click(css("dialog button", text: "Record"))
+    expect tab.is_visible("The generator ran 11:10–12:00, for 50 min.")
+    expect waiting_seen_by(floor.ada).is_empty()
   })
 }

@@ -4,7 +4,7 @@ import icons { Icon }
 import ../../share/units { naira }
 import ../../src/account
 import ../../src/balances
-import ../../src/generator
+import ../../src/generator { ShownWaitingRun }
 import ../../src/machines
 import ../../src/reports
 import ../../src/timers
@@ -14,16 +14,21 @@ import ./on_now { OnNow }
 import ./run_forms { NewRun }
 import ./runs_table { RunsTable }
 import ./statement { AccountFigures, StatementTable }
+import ./waiting_table { WaitingTable }
 
 view HomeScreen() at "/" in Shell {
   live running = await Server.generator.running()
   live going = await Server.timers.going()
+  live waiting = await Server.generator.waiting()
   live mine = await Server.balances.statement(none)
   live open_runs = await Server.reports.open_runs()
   live listed = await Server.machines.list()
   live is_steward = await Server.account.is_steward()
   var is_logging = false
   var is_recording = false
+
+  // The form outlasts the row, so a steward is told if another has recorded it first.
+  var replacing: ShownWaitingRun? = none
 
   <h1>"Hello, {@mine.account.name}"</h1>
   <OnNow running={@running} going={@going} listed={@listed}/>
@@ -37,6 +42,13 @@ view HomeScreen() at "/" in Shell {
     </div>
   </div>
   if @is_steward and @listed.is_empty() { <FirstSteps/> }
+  if not @waiting.is_empty() {
+    <section>
+      <h2>"Waiting runs"</h2>
+      <p class="muted">"These charge nobody until a steward records their fuel cost."</p>
+      <WaitingTable waiting={@waiting} is_steward={@is_steward} on.record={@replacing = value}/>
+    </section>
+  }
   <dl class="stats">
     <AccountFigures account={@mine.account}/>
     <div>
@@ -55,6 +67,9 @@ view HomeScreen() at "/" in Shell {
     <NewEntry on.saved={@is_logging = false} on.close={@is_logging = false}/>
   }
   if @is_recording { <NewRun on.close={@is_recording = false}/> }
+  if @replacing is some(run) {
+    <NewRun key={run.id} waiting={run} on.close={@replacing = none}/>
+  }
 }
 
 view FirstSteps() {

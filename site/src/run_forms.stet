@@ -6,35 +6,42 @@ import router
 import widgets/dialog
 import widgets/menus
 import ../../share/units { Percent }
+import ../../src/generator { ShownWaitingRun }
 import ../../src/reports { RunReport }
 import ../../src/runs { RunDetails }
 import ./calendar { TimesFields }
 import ./layout { Field, FormButtons, FormDialog }
 
-pub view NewRun(on.close) {
+// `waiting` is a run that this one replaces, whose times the form begins with.
+pub view NewRun(waiting: ShownWaitingRun? = none, on.close) {
   live usual_idling = Server.runs.usual_idling()
 
   if @usual_idling is some(percent) {
     <FormDialog title="Record a run" on.close={on.close()}>
-      <NewRunForm idling_percent={percent} on.cancel={on.close()}/>
+      <NewRunForm waiting={waiting} idling_percent={percent} on.cancel={on.close()}/>
     </FormDialog>
   }
 }
 
-view NewRunForm(idling_percent: Percent, on.cancel) {
+view NewRunForm(waiting: ShownWaitingRun?, idling_percent: Percent, on.cancel) {
   // A preset follows what it reads, so it's given vars, which don't change under the steward.
   var today = calendar.today()
+  var first_times = waiting.map(run => run.span.times())
   var first_percent = idling_percent
   var draft = Draft<RunDetails>.blank().preset((edit run) => {
-    run.times.date.set(@today)
+    if @first_times is some(times) { run.times.set(times) } else { run.times.date.set(@today) }
     run.idling_percent.set(@first_percent)
   })
 
   <form
     edits={edit @draft}
-    key={0}
+    key={waiting?.id else ""}
     on.submit={
-      id = await Server.runs.record(form)
+      id = match waiting {
+        some(run) => await Server.runs.record_waiting(run.id, form)
+        none => await Server.runs.record(form)
+      }
+
       router.push("/runs/{id}")
     }
   >
