@@ -79,6 +79,7 @@ tr:has(.payer-everyone) { --row-background: var(--muted); font-weight: 600 }
 .run-status.settled { background: var(--success-soft) }
 .run-status p { flex: 1 1 14rem; max-width: none; margin: 0 }
 .run-status button { background: var(--card); box-shadow: 0 0 0 1px var(--border) }
+.still-going { flex-direction: column; align-items: stretch; gap: 0.25rem }
 
 /* The timeline */
 .timeline { display: grid; gap: 0.55rem; print-color-adjust: exact }

@@ -143,7 +143,7 @@ test "the generator isn't marked on inside a run when the clock is set back" wit
 
 // ## Recording a waiting run
 
-fn fueled(from: Str, to: Str) -> RunDetails {
+pub fn fueled(from: Str, to: Str) -> RunDetails {
   RunDetails { times: monday(from, to), fuel_cost: 12_000, idling_percent: 40 }
 }
 

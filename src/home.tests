@@ -1,12 +1,13 @@
 // What's on now, through the page. A scene starts on Monday 1 March 2027, just after 10:00.
 import test_tabs { BrowserTab, css }
 import server/scenarios { becomes_true, wait }
-import ./generator { turn_off, turn_on, waiting_seen_by }
+import ./generator { fueled, turn_off, turn_on, waiting_seen_by }
 import ./logbook { column }
 import ./machines { add_machine }
 import ./main { play }
 import ./people { not_yet_joined }
 import ./runs
+import ./settling { settle_run }
 import ./state { MachineName }
 import ./timers { Floor, log_of, retire, shop_floor, start_timer, stop_timer, timers_seen_by }
 
@@ -236,6 +237,41 @@ test "a power cut is timed as it happens, and a steward adds only its fuel"
     expect column(tab, ".charges", 5) == ["₦6,600", "₦5,400", "₦0", "₦12,000"]
     tab.click("Home")
     expect not tab.is_visible("Waiting runs") and column(tab, ".runs", 5) == ["Open"]
+  })
+}
+
+test "a run names a forgotten timer, and can be settled once a steward has stopped it"
+    with scenarios, test_tabs {
+  play(() => {
+    Floor { sade, ada, bayo, lathe, drill } = shop_floor()
+    running = turn_on(bayo)
+    _ = start_timer(ada, lathe)
+    wait(1h)
+    drilling = start_timer(bayo, drill)
+    wait(3h)
+    _ = (turn_off(ada, running), stop_timer(bayo, drill, drilling))
+    drilling_again = start_timer(bayo, drill)
+    run = sade.send(Server.runs.record_waiting(running, fueled("10:00", "14:00")))
+    wait(2h)
+
+    tab = sade.open_tab("/runs/{run}")
+    expect column(tab, ".charges", 5) == ["₦9,000", "₦3,000", "₦12,000"]
+    expect tab.has_text(css(".still-going"), "The shares leave out these timers")
+    expect tab.texts(css(".still-going li")) == ["Lathe: Ada, since Mon 1 Mar 2027, 10:00"]
+    expect tab.is_disabled("Settle the run")
+    expect settle_run(sade, run) fails e and e.message.starts_with("Ada has had Lathe since")
+
+    tab.click("on Home")
+    type_end(tab, "Lathe", "11:30")
+    tab.visit("/runs/{run}")
+    expect column(tab, ".entries", 1) == ["Ada Logged by Sade", "Bayo"]
+    expect tab.texts(css(".payer-name"))[..2] == ["Bayo", "Ada"]
+    expect column(tab, ".charges", 5) == ["₦6,180", "₦5,820", "₦0", "₦12,000"]
+    expect tab.count(css(".alert")) == 0
+    tab.click("Settle the run")
+    tab.click("Settle")
+    expect tab.is_visible("Reopen the run")
+    expect stop_timer(bayo, drill, drilling_again)?.hours_text() == "14:00–16:00"
   })
 }
 

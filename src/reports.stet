@@ -5,6 +5,7 @@ import ../share/bill { Bill }
 import ../share/clock { Span }
 import ./account { name_of }
 import ./billing { bill_for }
+import ./holds { ShownTimer }
 import ./logbook { ShownEntry, show_entry }
 import ./runs { RunDetails, find_run }
 import ./split { follows_load_rule }
@@ -36,6 +37,7 @@ pub data RunReport {
   is_under_earlier_rule: Bool,
   names: Map<Text, Text>,
   entries: List<ShownEntry>,
+  timers: List<ShownTimer>,  // Those that began before its end, oldest first.
   settled: Settled?,
   earlier: List<EarlierSettlement>,  // The latest comes first.
   my_id: Text,
@@ -69,6 +71,8 @@ export query of_run(user: User, db: State, id: Text) -> RunReport {
     generator_minutes: entry.span.minutes_within(run.span),
   })
 
+  timers =
+    db.timers_before(run.span.end).map(((machine_id, it)) => holds.show(db, user, machine_id, it))
   RunReport {
     id,
     details: runs.details_of(run),
@@ -77,6 +81,7 @@ export query of_run(user: User, db: State, id: Text) -> RunReport {
     is_under_earlier_rule: not follows_load_rule(bill, run.span),
     bill,
     entries,
+    timers: timers.sorted_by(timer => timer.start),
     settled: run.settlement.map(it => show_settled(db, it)),
     earlier: db.reopenings_of(id).reversed().map(((number, it)) => show_earlier(db, number, it)),
     my_id: user.id,

@@ -4,6 +4,7 @@ import icons { Icon }
 import widgets/dialog
 import ../../share/clock { length_text }
 import ../../share/units { naira }
+import ../../src/holds { ShownTimer }
 import ../../src/reports { RunReport, Settled }
 import ../../src/settling { Terms }
 
@@ -12,6 +13,7 @@ pub view RunStatus(report: RunReport, is_steward: Bool) {
     <SettledNotice id={report.id} settled={settled} is_steward={is_steward}/>
   } else {
     <OpenNotice report={report} is_steward={is_steward}/>
+    if not report.timers.is_empty() { <TimersWarning timers={report.timers}/> }
     <ThinUseWarning report={report}/>
   }
 }
@@ -35,7 +37,7 @@ view OpenNotice(report: RunReport, is_steward: Bool) {
       "The shares change as people log their time, and nothing is owed yet."
     </p>
     if is_steward {
-      <button on.click={await settle()}>"Settle the run"</button>
+      <button disabled={not report.timers.is_empty()} on.click={await settle()}>"Settle the run"</button>
     }
   </div>
 }
@@ -59,6 +61,20 @@ view SettledNotice(id: Text, settled: Settled, is_steward: Bool) {
     if is_steward {
       <button on.click={await reopen()}>"Reopen the run"</button>
     }
+  </div>
+}
+
+view TimersWarning(timers: List<ShownTimer>) {
+  <div class="alert warning still-going">
+    <p>
+      "The shares leave out these timers, which are still going. The run can't be settled until they're stopped or discarded "
+      <a href="/">"on Home"</a>"."
+    </p>
+    <ul>
+      for timer in timers {
+        <li>"{timer.machine}: {timer.member}, since {clock.minute_text(timer.start)}"</li>
+      }
+    </ul>
   </div>
 }
 
