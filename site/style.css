@@ -56,7 +56,7 @@ tr:has(.payer-everyone) { --row-background: var(--muted); font-weight: 600 }
 
 /* What's on now */
 .on-now > .row { justify-content: space-between }
-.on-now h2 { margin: 0 }
+.on-now > .row > h2 { margin: 0 }
 .on-now .list > li { align-items: center }
 .on-now li > svg { flex: none; color: var(--muted-foreground) }
 .on-now .is-on > svg { color: var(--idling); fill: var(--idling) }

@@ -163,7 +163,7 @@ test "a steward starts a timer for someone, isn't offered a retired machine, and
     expect on_now(tab) == [is_off, "Drill Chi, since Mon 1 Mar 2027, 10:00"]
 
     ask_to_discard(tab, "Drill")
-    expect tab.has_text(css("dialog"), "None of that time will be saved.")
+    expect tab.has_text(css("dialog"), "Drill: Chi, since Mon 1 Mar 2027, 10:00. None of that time")
     tab.click("Cancel")
     expect timers_seen_by(sade) == ["Chi, Drill, 10:00"]
     ask_to_discard(tab, "Drill")

@@ -42,13 +42,6 @@ view HomeScreen() at "/" in Shell {
     </div>
   </div>
   if @is_steward and @listed.is_empty() { <FirstSteps/> }
-  if not @waiting.is_empty() {
-    <section>
-      <h2>"Waiting runs"</h2>
-      <p class="muted">"These charge nobody until a steward records their fuel cost."</p>
-      <WaitingTable waiting={@waiting} is_steward={@is_steward} on.record={@replacing = value}/>
-    </section>
-  }
   <dl class="stats">
     <AccountFigures account={@mine.account}/>
     <div>
@@ -57,6 +50,13 @@ view HomeScreen() at "/" in Shell {
       <dd>"Not owed until they're settled"</dd>
     </div>
   </dl>
+  if not @waiting.is_empty() {
+    <section>
+      <h2>"Waiting runs"</h2>
+      <p class="muted">"These charge nobody until a steward records their fuel cost."</p>
+      <WaitingTable waiting={@waiting} is_steward={@is_steward} on.record={@replacing = value}/>
+    </section>
+  }
   if @open_runs.is_empty() {
     <section class="one-line"><h2>"Open runs"</h2><p class="muted">"None to settle"</p></section>
   } else {

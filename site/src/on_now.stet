@@ -40,7 +40,7 @@ view GeneratorRow(running: ShownGenerator?) {
       </div>
       <TimerControls
         key={timer.id}
-        timed={Timed { id: timer.id, machine_id: none, name: "Generator", start: timer.start }}
+        timed={Timed { id: timer.id, machine_id: none, name: "Generator", who: timer.marked_on_by, start: timer.start }}
         may_discard={timer.may_discard}
       />
     } else {
@@ -57,6 +57,7 @@ view TimerRow(timer: ShownTimer) {
     id: timer.id,
     machine_id: timer.machine_id,
     name: timer.machine,
+    who: timer.member,
     start: timer.start,
   }
 

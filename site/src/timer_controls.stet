@@ -11,7 +11,9 @@ import ./calendar { SpanLength }
 import ./layout { Field, FormButtons, FormDialog }
 
 // `machine_id` is none for the generator.
-pub data Timed { id: Text, machine_id: Text?, name: Text, start: Minute }
+pub data Timed { id: Text, machine_id: Text?, name: Text, who: Text, start: Minute }
+
+fn Timed.summary(self) -> Text { "{@name}: {@who}, since {minute_text(@start)}" }
 
 fn Timed.verb(self) -> Str {
   if @machine_id is none { "Mark off" } else { "Stop" }
@@ -34,7 +36,7 @@ fn stop(timed: Timed, end: time.TimeOfDay?) {
 fn discard(take timed: Timed) {
   if not await dialog.confirm(
     "Discard this timer?",
-    detail: "{timed.name}, on since {minute_text(timed.start)}. None of that time will be saved.",
+    detail: "{timed.summary()}. None of that time will be saved.",
     accept: "Discard",
     is_destructive: true,
   ) {
@@ -87,7 +89,7 @@ view EndForm(timed: Timed, why: Text?, on.close) {
   <FormDialog title="When did it end?" on.close={on.close()}>
     <form key={timed.id} on.submit={await save(form)}>
       if why is some(reason) { <p class="alert warning">{reason}</p> }
-      <p>"{timed.name}, on since {minute_text(timed.start)}."</p>
+      <p>"{timed.summary()}."</p>
       <Field
         label="Until"
         name="end"
