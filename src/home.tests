@@ -1,10 +1,11 @@
 // What's on now, through the page. A scene starts on Monday 1 March 2027, just after 10:00.
 import test_tabs { BrowserTab, css }
-import server/scenarios { becomes_true, wait }
+import server/scenarios { becomes_true, move_clock, wait }
+import ./account { signed_in }
 import ./generator { fueled, turn_off, turn_on, waiting_seen_by }
 import ./logbook { column }
 import ./machines { add_machine }
-import ./main { play }
+import ./main { play, play_with_files }
 import ./people { not_yet_joined }
 import ./runs
 import ./settling { settle_run }
@@ -47,7 +48,7 @@ test "Home follows what's on, with my own first, and buttons only where I may ac
     start_on_page(adas, "Lathe")
     expect shows(sades, [bayos_generator, adas_lathe])
 
-    wait(1h)
+    move_clock(1h)
     bayos.click("Start a machine")
     expect bayos.is_disabled("Start Lathe") and not bayos.is_visible("Member")
     bayos.click("Start Drill")
@@ -56,7 +57,7 @@ test "Home follows what's on, with my own first, and buttons only where I may ac
     expect sades.texts(css(".timer-buttons > :first-child")) == ["Mark off", "Stop", "Stop"]
     expect bayos.is_visible("Stop Drill") and not bayos.is_visible("Stop Lathe")
 
-    wait(1h)
+    move_clock(1h)
     adas.click("Stop Lathe")
     expect adas.has_text(css(".toasts"), "Saved: Lathe, 10:00–12:00")
     adas.click("More for Generator")
@@ -332,5 +333,50 @@ test "a waiting run's form keeps its own run and times, and says if that has gon
     tab.click(css("dialog button", text: "Record"))
     expect tab.is_visible("The generator ran 11:10–12:00, for 50 min.")
     expect waiting_seen_by(floor.ada).is_empty()
+  })
+}
+
+// ## Data from before there were timers
+
+// The build before them saved this folder. On 2 January 2027 a run was settled, reopened and
+// settled again with Ada's entry, another is open, and the kiln is retired.
+const store_0: [u8] = embed "store_before_timers/state.0"
+const store_1: [u8] = embed "store_before_timers/state.1"
+const store_end: [u8] = embed "store_before_timers/state.end"
+
+test "earlier data opens with nothing on or waiting, and the same bills and statements"
+    with scenarios, test_tabs {
+  files: [(Str, [u8])] = [
+    ("data/state.0", store_0),
+    ("data/state.1", store_1),
+    ("data/state.end", store_end),
+  ]
+  play_with_files(files, () => {
+    steward = signed_in("admin")
+    tab = steward.open_tab("/")
+    expect on_now(tab) == [is_off] and not tab.is_visible("Waiting runs")
+    tab.click("Start a machine")
+    expect tab.texts(css(".machine-buttons button")) == ["Drill", "Lathe"]
+    tab.click("Start Lathe")
+    expect start_timer(steward, steward.send(Server.machines.list())[2].id) fails e
+      and e.message == "That machine has been retired."
+
+    expect steward.get("/charges/2027-01").body.lines()[1..] == [
+      "2027-01-02,10:00,14:00,Settled,Ada,120,1800,4800,6600",
+      "2027-01-02,10:00,14:00,Settled,Bayo,180,3000,2400,5400",
+      "2027-01-02,10:00,14:00,Settled,The makerspace,0,0,0,0",
+      "2027-01-02,15:00,16:00,Open,Ada,30,600,900,1500",
+      "2027-01-02,15:00,16:00,Open,The makerspace,30,600,900,1500",
+    ]
+    tab.click("Balances")
+    expect column(tab, ".balances", 1)[..2] == ["A Ada", "B Bayo"]
+    expect column(tab, ".balances", 4)[..2] == ["₦6,600", "₦400"]
+    tab.click("Bayo")
+    expect column(tab, ".statement", 1) == [
+      "Payment: Cash Recorded by Admin · Void",
+      "Run, 10:00–14:00",
+      "Run, 10:00–14:00, charged ₦9,000 Reopened by Admin on Sat 9 Jan 2027",
+    ]
+    expect column(tab, ".statement", 4) == ["₦400", "₦5,400", "₦0"]
   })
 }

@@ -1,0 +1,2 @@
+
+3510977721 15565 25 2 5202
