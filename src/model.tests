@@ -1,12 +1,15 @@
 // Sends generated calls to the server and to a plain model of NOTES.md, which shares no code with
 // it. They have to accept the same calls, and agree on every bill, statement and earlier
-// settlement after each one.
+// settlement after each one, and on what's being timed.
 import calls { CallError, Edit, Seen }
-import server/scenarios { TestClient, kill, start }
+import time
+import server/scenarios { TestClient, kill, move_clock, start, wait }
 import ../share/clock { Times, times }
 import ../share/units { Amount, Percent, Watts }
 import ./balances { Line }
 import ./entries { EntryDetails }
+import ./generator
+import ./logbook
 import ./machines { MachineDetails, add_machine }
 import ./main { play }
 import ./payments
@@ -16,28 +19,30 @@ import ./reports { RunReport }
 import ./runs { RunDetails }
 import ./settling
 import ./state { MachineName }
+import ./timers
 
 type Person = ada | bayo | admin
 type Tool = lathe | drill
 
-// There are only a few times, so that they often meet. Minute 0 is 22:00 on 31 January.
+// Minute 0 is 22:00 on 31 March.
+data When { start: Int, end: Int }
+
+// There are only a few times to pick from, so that they often meet.
 type Slot = Int where 0 <= it < 8
-data When { slot: Slot, is_long: Bool = true, is_late: Bool = false }
+data Pick { slot: Slot, is_long: Bool = true, is_late: Bool = false }
 
-fn When.start(self) -> Int { @slot * 30 + Int(@is_late) }
-
-fn When.end(self) -> Int {
-  @slot * 30 + if @is_long { 90 } else { 30 }
+fn Pick.when(self) -> When {
+  When { start: @slot * 30 + Int(@is_late), end: @slot * 30 + if @is_long { 90 } else { 30 } }
 }
 
-fn When.has(self, minute: Int) -> Bool { @start() <= minute < @end() }
-fn When.meets(self, other: When) -> Bool { @start() < other.end() and other.start() < @end() }
+fn When.has(self, minute: Int) -> Bool { @start <= minute < @end }
+fn When.meets(self, other: When) -> Bool { @start < other.end and other.start < @end }
 
-fn When.date(self) -> Str {
-  if @start() < 120 { "2027-01-31" } else { "2027-02-01" }
+fn When.date(self) -> Text {
+  if @start < 120 { "2027-03-31" } else { "2027-04-{((@start - 120) / 1_440 + 1).zero_pad(2)}" }
 }
 
-fn When.times(self) -> Times { times(@date(), on_clock(@start()), on_clock(@end())) }
+fn When.times(self) -> Times { times(@date(), on_clock(@start), on_clock(@end)) }
 
 fn on_clock(minute: Int) -> Text {
   "{((22 + minute / 60) % 24).zero_pad(2)}:{(minute % 60).zero_pad(2)}"
@@ -45,14 +50,19 @@ fn on_clock(minute: Int) -> Text {
 
 data Use { member: Person, tool: Tool, when: When }
 data Burn { when: When, cost: Amount, percent: Percent }
+data PickedUse { member: Person, tool: Tool, when: Pick }
+data PickedBurn { when: Pick, cost: Amount, percent: Percent }
+
+fn PickedUse.use(self) -> Use { Use { member: @member, tool: @tool, when: @when.when() } }
+fn PickedBurn.burn(self) -> Burn { Burn { when: @when.when(), cost: @cost, percent: @percent } }
 
 // A number chooses one of the entries, runs or payments that there are.
 type Action =
-  | log(Person, Use)
-  | correct(Person, u8, Use)
+  | log(Person, PickedUse)
+  | correct(Person, u8, PickedUse)
   | remove(Person, u8)
-  | record_run(Burn)
-  | correct_run(u8, Burn)
+  | record_run(PickedBurn)
+  | correct_run(u8, PickedBurn)
   | delete_run(u8)
   | settle(u8)
   | reopen(u8)
@@ -63,6 +73,33 @@ type Action =
 
 type Actions = List<Action> where it.size <= 24
 
+// A number chooses one of the timers that there have been, or one of the waiting runs. With no
+// `End`, a timer is stopped now, and with no `Pick`, a waiting run keeps its times.
+type Step =
+  | by_hand(Action)
+  | start_timer(Person, Person, Tool)
+  | stop_timer(Person, u8, End?)
+  | discard_timer(Person, u8)
+  | mark_on(Person)
+  | record_waiting(u8, Pick?)
+  | discard_waiting(u8)
+  | pass(Pause)
+
+type Steps = List<Step> where it.size <= 24
+
+table End       | after_start: Int {
+  same_minute   | 0
+  soon          | 1
+  later         | 30
+  minute_before | 1_439
+}
+
+table Pause    | minutes: Int {
+  minute       | 1
+  half_hour    | 30
+  almost_a_day | 1_439
+}
+
 // ## The model
 
 data Share { minutes: Int = 0, alone: Int = 0, idling: Int = 0, load: Int = 0 }
@@ -71,8 +108,13 @@ data Logged { id: Text, use: Use }
 data Recorded { id: Text, burn: Burn, settled: List<Share>? = none }
 data Paid { id: Text, member: Person, amount: Int, is_void: Bool = false }
 data Undone { run_id: Text, burn: Burn, shares: List<Share> }
+data Waiting { id: Text, when: When, on_by: Person, off_by: Person }
 
-// `members` has each Person's id, and `tools` has each Tool. `undone` has the latest first.
+// It has no tool if it's the generator's.
+data Timed { id: Text, member: Person, tool: Tool?, start: Int, is_going: Bool = true }
+
+// `members` has each Person's id, and `tools` has each Tool. `undone` and `timers` have the latest
+// first.
 data Books {
   members: List<Text>,
   tools: List<Listed>,
@@ -80,6 +122,9 @@ data Books {
   runs: List<Recorded> = [],
   payments: List<Paid> = [],
   undone: List<Undone> = [],
+  timers: List<Timed> = [],
+  waiting: List<Waiting> = [],
+  now: Int,
 }
 
 // A statement's line for a run. One that's struck through loses its link when the run is deleted.
@@ -90,7 +135,7 @@ fn Books.shares(self, run: Recorded) -> List<Share> {
   if run.settled is some(shares) { return shares }
   Burn { when, cost, percent } = run.burn
   var shares = List.filled(3, Share {}), sixths = [0; 3], energy = [0; 3], claimed = 0
-  for minute in when.start()..when.end() {
+  for minute in when.start..when.end {
     uses = @entries.map(it => it.use).filter(use => use.when.has(minute))
     present = Person.all.filter(person => uses.any(use => use.member == person))
     for use in uses { energy[Int(use.member)] += @tools[Int(use.tool)].watts }
@@ -103,7 +148,7 @@ fn Books.shares(self, run: Recorded) -> List<Share> {
     claimed += Int(present.size > 0)
   }
 
-  (length, idling) = (when.end() - when.start(), cost * percent / 100)
+  (length, idling) = (when.end - when.start, cost * percent / 100)
   for i, edit share in shares {
     if share.minutes == 0 { continue }
     share.idling = idling * sixths[i] / (6 * length)
@@ -133,14 +178,14 @@ fn Books.charged(self, person: Person) -> List<Charged> {
       link: run.id,
     }
 
-    if minutes > 0 { lines.push((run.burn.when.start(), line)) }
+    if minutes > 0 { lines.push((run.burn.when.start, line)) }
   }
 
   for Undone { run_id, burn, shares } in @undone {
     Share { minutes, idling, load, .. } = shares[Int(person)]
     link = @runs.first_where(run => run.id == run_id)?.id
     line = Charged { when: burn.when.times(), amount: idling + load, is_struck: true, link }
-    if minutes > 0 { lines.push((burn.when.start(), line)) }
+    if minutes > 0 { lines.push((burn.when.start, line)) }
   }
 
   lines.sorted_by(it => -it.0).map(it => it.1)
@@ -153,11 +198,18 @@ fn Books.may_touch(self, caller: Person, use: Use) -> Bool {
 
 fn Books.is_free(self, id: Str, use: Use) -> Bool {
   not @entries.any(it => it.id != id and it.use.tool == use.tool and it.use.when.meets(use.when))
+    and use.when.end <= @now
+    and not @going().any(timer => timer.tool == use.tool and timer.start < use.when.end)
 }
 
 fn Books.has_room(self, id: Str, burn: Burn) -> Bool {
   not @runs.any(run => run.id != id and run.burn.when.meets(burn.when))
+    and burn.when.end <= @now
+    and not @waiting.any(run => run.id != id and run.when.meets(burn.when))
+    and not @going().any(timer => timer.tool is none and timer.start < burn.when.end)
 }
+
+fn Books.going(self) -> List<Timed> { @timers.filter(timer => timer.is_going) }
 
 // ## Taking a step in both
 
@@ -175,9 +227,10 @@ fn Listed.typed(self) -> MachineDetails {
 }
 
 // Expects the server to accept the call just when it's valid, and returns none if it isn't.
-fn answer<T>(is_valid: Bool, call: fn() -> T fails CallError) -> T? {
+fn answer<T>(is_valid: Bool, call: fn() -> T fails CallError, is_gone: Bool = false) -> T? {
   value = call() catch refusal {
-    expect not is_valid and refusal.kind is :invalid | :forbidden
+    expect not is_valid
+    expect if is_gone { refusal.kind is :not_found } else { refusal.kind is :invalid | :forbidden }
     return none
   }
 
@@ -192,14 +245,16 @@ fn pick(number: u8, count: Int) -> Int? {
 fn Books.act(edit self, clients: [TestClient], action: Action) {
   steward = clients[Int(Person.admin)]
   match action {
-    :log(caller, use) => {
+    :log(caller, picked) => {
+      use = picked.use()
       is_valid =
         @may_touch(caller, use) and @is_free("", use) and not @tools[Int(use.tool)].is_retired
       logging = Server.entries.log(@typed(use))
       id = answer(is_valid, () => clients[Int(caller)].send(logging)) else return
       @entries.push(Logged { id, use })
     }
-    :correct(caller, number, use) => {
+    :correct(caller, number, picked) => {
+      use = picked.use()
       i = pick(number, @entries.size) else return
       Logged { id, use: saved } = @entries[i]
       is_valid = @may_touch(caller, saved)
@@ -217,12 +272,14 @@ fn Books.act(edit self, clients: [TestClient], action: Action) {
       _ = answer(@may_touch(caller, use), () => clients[Int(caller)].send(removing)) else return
       _ = @entries.remove(i)
     }
-    :record_run(burn) => {
+    :record_run(picked) => {
+      burn = picked.burn()
       recording = Server.runs.record(burn.typed())
       id = answer(@has_room("", burn), () => steward.send(recording)) else return
       @runs.push(Recorded { id, burn })
     }
-    :correct_run(number, burn) => {
+    :correct_run(number, picked) => {
+      burn = picked.burn()
       i = pick(number, @runs.size) else return
       run = @runs[i]
       correcting = Server.runs.update(run.id, Edit.of(run.burn.typed(), burn.typed()))
@@ -238,8 +295,9 @@ fn Books.act(edit self, clients: [TestClient], action: Action) {
     }
     :settle(number) => {
       i = pick(number, @runs.size) else return
-      _ = answer(@runs[i].settled is none, () => settling.settle_run(steward, @runs[i].id))
-        else return
+      is_valid = @runs[i].settled is none
+        and not @going().any(it => it.tool is not none and it.start < @runs[i].burn.when.end)
+      _ = answer(is_valid, () => settling.settle_run(steward, @runs[i].id)) else return
       @runs[i].settled = @shares(@runs[i])
     }
     :reopen(number) => {
@@ -253,7 +311,9 @@ fn Books.act(edit self, clients: [TestClient], action: Action) {
     :relist(tool, watts, is_retired) => {
       saved = @tools[Int(tool)]
       changed = Listed { ..saved, watts, is_retired }
-      _ = steward.send(Server.machines.update(saved.id, Edit.of(saved.typed(), changed.typed())))
+      relisting = Server.machines.update(saved.id, Edit.of(saved.typed(), changed.typed()))
+      is_valid = not is_retired or not @going().any(timer => timer.tool == tool)
+      _ = answer(is_valid, () => steward.send(relisting)) else return
       @tools[Int(tool)] = changed
     }
     :pay(member, amount) => {
@@ -270,6 +330,98 @@ fn Books.act(edit self, clients: [TestClient], action: Action) {
       start([])
     }
   }
+}
+
+fn Books.take_step(edit self, clients: [TestClient], step: Step) {
+  steward = clients[Int(Person.admin)]
+  match step {
+    :by_hand(action) => @act(clients, action)
+    :start_timer(caller, member, tool) => {
+      is_valid = (caller == member or caller is :admin)
+        and not @tools[Int(tool)].is_retired
+        and not @going().any(timer => timer.tool == tool)
+      starting = Server.timers.start(@members[Int(member)], @tools[Int(tool)].id)
+      id = answer(is_valid, () => clients[Int(caller)].send(starting)) else return
+      @timers.insert(0, Timed { id, member, tool, start: @now })
+    }
+    :mark_on(member) => {
+      is_valid = not @going().any(timer => timer.tool is none)
+      id = answer(is_valid, () => clients[Int(member)].send(Server.generator.mark_on())) else return
+      @timers.insert(0, Timed { id, member, tool: none, start: @now })
+    }
+    :stop_timer(caller, number, end) => {
+      if pick(number, @timers.size) is some(i) { @stop_timer(clients, caller, i, end) }
+    }
+    :discard_timer(caller, number) => {
+      i = pick(number, @timers.size) else return
+      Timed { id, member, tool, is_going, .. } = @timers[i]
+      is_valid = is_going and (caller == member or caller is :admin)
+      _ = answer(is_valid, is_gone: not is_going, () => match tool {
+        some(it) => clients[Int(caller)].send(Server.timers.discard(@tools[Int(it)].id, id))
+        none => clients[Int(caller)].send(Server.generator.discard(id))
+      }) else return
+
+      @timers[i].is_going = false
+    }
+    :record_waiting(number, picked) => {
+      i = pick(number, @waiting.size) else return
+      burn = Burn { when: picked?.when() else @waiting[i].when, cost: 9_001, percent: 40 }
+      recording = Server.runs.record_waiting(@waiting[i].id, burn.typed())
+      id = answer(@has_room(@waiting[i].id, burn), () => steward.send(recording)) else return
+      _ = @waiting.remove(i)
+      @runs.push(Recorded { id, burn })
+    }
+    :discard_waiting(number) => {
+      i = pick(number, @waiting.size) else return
+      steward.send(Server.runs.discard_waiting(@waiting.remove(i).id))
+    }
+    :pass(pause) => {
+      wait(1m * pause.minutes, jumps: 2)
+      @now += pause.minutes
+    }
+  }
+}
+
+// Nothing that anyone else has done can be a reason to refuse this.
+fn Books.stop_timer(edit self, clients: [TestClient], caller: Person, i: Int, end: End?) {
+  Timed { id, member, tool, start: began, is_going } = copy @timers[i]
+  when = When { start: began, end: end.map(it => began + it.after_start) else @now }
+  is_valid = is_going
+    and (tool is none or caller == member or caller is :admin)
+    and when.end <= min(@now, began + 1_439)
+    and end != some(:same_minute)
+  typed = if end is none { none } else { time.TimeOfDay.parse(on_clock(when.end)) }
+  _ = answer(is_valid, is_gone: not is_going, () => {
+    saved = match tool {
+      some(it) => clients[Int(caller)].send(Server.timers.stop(@tools[Int(it)].id, id, typed))
+      none => clients[Int(caller)].send(Server.generator.mark_off(id, typed))
+    }
+
+    expect saved == when.times().span()
+  }) else return
+
+  @timers[i].is_going = false
+  if when.end == began { return }
+  if tool is some(it) {
+    use = Use { member, tool: it, when }
+    log = clients[Int(member)].send(Server.logbook.mine(none)).entries
+    entry = log.first_where(shown => shown.details == @typed(use)) else panic("it isn't in the log")
+    @entries.push(Logged { id: entry.id, use })
+  } else {
+    @waiting.push(Waiting { id, when, on_by: member, off_by: caller })
+  }
+}
+
+fn Books.compare_timers(self, member: TestClient) {
+  machines = member.send(Server.timers.going())
+    .map(it => (copy it.id, it.member.lower_ascii(), clock.time_text(it.start)))
+  running = member.send(Server.generator.running())
+    .map(it => (copy it.id, it.marked_on_by.lower_ascii(), clock.time_text(it.start)))
+  expect (machines + [running].filter_map(it => it)).sorted()
+    == @going().map(it => (copy it.id, Text(it.member.name), on_clock(it.start))).sorted()
+  expect member.send(Server.generator.waiting())
+      .map(it => (it.span.times(), "{it.marked_on_by} {it.marked_off_by}".lower_ascii()))
+    == @waiting.map(it => (it.when.times(), "{it.on_by.name} {it.off_by.name}"))
 }
 
 fn Books.compare(self, clients: [TestClient]) {
@@ -300,10 +452,11 @@ fn Books.compare(self, clients: [TestClient]) {
     }
   }
 
-  for day in ["2027-01-31", "2027-02-01"] {
+  for day in ["2027-03-31", "2027-04-01"] {
     month = times(day, "00:00", "00:00").date.year_month()
-    began =
-      @runs.filter(run => run.burn.when.date() == day).sorted_by(run => -run.burn.when.start())
+    began = @runs
+      .filter(run => run.burn.when.date()[..7] == day[..7])
+      .sorted_by(run => -run.burn.when.start)
     expect ada.send(Server.reports.of_month(month)).runs.map(it => (copy it.id, it.is_settled))
       == began.map(run => (copy run.id, run.settled is not none))
   }
@@ -336,35 +489,72 @@ fn as_charged(line: Line) -> Charged? {
 // Few generated lists get this far by themselves, so each begins with a settled run and one
 // that has been reopened.
 const opening: List<Action> = [
-  :log(:ada, Use { member: :ada, tool: :lathe, when: When { slot: 0 } }),
-  :log(:bayo, Use { member: :bayo, tool: :drill, when: When { slot: 1, is_late: true } }),
-  :log(:admin, Use { member: :bayo, tool: :lathe, when: When { slot: 5 } }),
-  :record_run(Burn { when: When { slot: 0 }, cost: 9_001, percent: 40 }),
-  :record_run(Burn { when: When { slot: 4 }, cost: 7_000, percent: 35 }),
+  :log(:ada, PickedUse { member: :ada, tool: :lathe, when: Pick { slot: 0 } }),
+  :log(:bayo, PickedUse { member: :bayo, tool: :drill, when: Pick { slot: 1, is_late: true } }),
+  :log(:admin, PickedUse { member: :bayo, tool: :lathe, when: Pick { slot: 5 } }),
+  :record_run(PickedBurn { when: Pick { slot: 0 }, cost: 9_001, percent: 40 }),
+  :record_run(PickedBurn { when: Pick { slot: 4 }, cost: 7_000, percent: 35 }),
   :settle(0),
   :settle(1),
   :reopen(1),
   :pay(:ada, 2_000),
 ]
 
+// Sets the clock to the model's minute `now`. A scene starts at 10:00 on 1 March.
+fn open_books(now: Int) -> (Books, List<TestClient>) {
+  move_clock(24h * 30 + 12h + 1m * now)
+  ((ada, ada_id), (bayo, bayo_id), admin) = (invited("Ada"), invited("Bayo"), signed_in("admin"))
+  books = Books {
+    members: [ada_id, bayo_id, admin.send(Server.entries.choices()).my_id],
+    tools: [
+      Listed { id: add_machine(admin, "Lathe", 1_500), name: "Lathe", watts: 1_500 },
+      Listed { id: add_machine(admin, "Drill", 500), name: "Drill", watts: 500 },
+    ],
+    now,
+  }
+
+  (books, [ada, bayo, admin])
+}
+
 test "the server agrees with books that are kept by hand" (actions: Actions) with scenarios {
   set_time_limit(2m)
   play(() => {
-    ((ada, ada_id), (bayo, bayo_id), admin) = (invited("Ada"), invited("Bayo"), signed_in("admin"))
-    var books = Books {
-      members: [ada_id, bayo_id, admin.send(Server.entries.choices()).my_id],
-      tools: [
-        Listed { id: add_machine(admin, "Lathe", 1_500), name: "Lathe", watts: 1_500 },
-        Listed { id: add_machine(admin, "Drill", 500), name: "Drill", watts: 500 },
-      ],
-    }
-
-    clients = [ada, bayo, admin]
+    var (books, clients) = open_books(now: 300)  // Every Pick has ended by then.
     for action in opening { books.act(clients, action) }
     books.compare(clients)
     for action in actions {
       books.act(clients, action)
       books.compare(clients)
     }
+  })
+}
+
+// This leaves an open run and a waiting one, with the generator and the lathe on.
+const timed_opening: List<Step> = [
+  :by_hand(:record_run(PickedBurn { when: Pick { slot: 0 }, cost: 9_001, percent: 40 })),
+  :mark_on(:bayo),
+  :pass(:half_hour),
+  :stop_timer(:ada, 0, none),
+  :start_timer(:ada, :ada, :lathe),
+  :pass(:half_hour),
+  :mark_on(:ada),
+  :pass(:half_hour),
+]
+
+test "the server agrees with books that are kept as it happens" (steps: Steps) with scenarios {
+  set_time_limit(2m)
+  play(() => {
+    var (books, clients) = open_books(now: 90)
+    for step in timed_opening { books.take_step(clients, step) }
+    for step in steps {
+      books.take_step(clients, step)
+      books.compare_timers(clients[Int(Person.ada)])
+      books.compare(clients)
+    }
+
+    // Whatever has happened, each machine's timer can still become its member's entry.
+    books.take_step(clients, :pass(:minute))
+    for i, timer in copy books.timers { books.stop_timer(clients, timer.member, i, :soon) }
+    expect books.going().is_empty()
   })
 }
