@@ -91,12 +91,17 @@ pub fn Times.span(self) -> Span? {
 
 // Ends when the clock next shows `to`. Returns none if it shows that at `start`.
 pub fn span_until(start: Minute, to: time.TimeOfDay) -> Span? {
+  claim match result {
+    some(span) => span.start == start and wall_clock(span.end) == (to.hour, to.minute)
+    none => wall_clock(start) == (to.hour, to.minute)
+  }
+
   shown_at_start = (start + minutes_ahead_of_utc) % minutes_in_day
   length = (to.hour * 60 + to.minute - shown_at_start).floor_mod(minutes_in_day)
   if length == 0 { none } else { Span { start, end: start + length } }
 }
 
-spec fn wall_clock(minute: Int) -> (Int, Int) { ((minute / 60 + 1) % 24, minute % 60) }
+pub spec fn wall_clock(minute: Int) -> (Int, Int) { ((minute / 60 + 1) % 24, minute % 60) }
 
 pub fn Span.times(self) -> Times {
   Times {

@@ -6,7 +6,7 @@ import ../share/clock { Minute, Span }
 import ./access
 import ./account { name_of }
 import ./holds
-import ./past { current_minute, timed_span }
+import ./past { current_minute, is_end, timed_span }
 import ./state { GeneratorTimer, State, WaitingRun }
 
 pub data ShownGenerator { id: Text, marked_on_by: Text, start: Minute, may_discard: Bool }
@@ -33,6 +33,8 @@ export query waiting(_: User, db: State) -> List<ShownWaitingRun> {
 }
 
 export mutation mark_on(user: User, edit db: State, edit tx: Tx) -> Text {
+  claim identical(db, State { ..old db, generator: db.generator })
+
   if db.generator is some(other) { fail calls.invalid("{holds.describe_generator(db, other)}.") }
   timer = GeneratorTimer { id: tx.new_id(), marked_on_by: user.id, start: current_minute(tx.now) }
   if not db.has_no_runs_from(timer.start) { fail past.clock_is_behind() }
@@ -48,6 +50,19 @@ export mutation mark_off(
   id: Text,
   end: time.TimeOfDay?,
 ) -> Span? {
+  // Anyone can mark it off at any later end that has come.
+  claim if (old db).generator is some(timer) and timer.id == id {
+    every minute in timer.start + 1..timer.start + 24 * 60 {
+      if is_end(minute, end, tx.now) { succeeds and result is some(span) and span.end == minute }
+    }
+  }
+
+  // That timer becomes at most one waiting run, and no machine starts or stops.
+  claim if succeeds { (old db).generator?.id == id and db.generator is none }
+  claim if succeeds and result is some(span) { db.waiting_runs.row(id)?.span == span }
+  claim db.waiting_runs.differs_only_at((old db).waiting_runs, id)
+  claim identical(db, State { ..old db, generator: db.generator, waiting_runs: db.waiting_runs })
+
   GeneratorTimer { marked_on_by, start, .. } = find_timer(db, id)
   db.generator = none
   span = try timed_span(start, end, tx.now)
@@ -56,6 +71,10 @@ export mutation mark_off(
 }
 
 export mutation discard(user: User, edit db: State, id: Text) {
+  claim if succeeds {
+    (old db).generator?.id == id and identical(db, State { ..old db, generator: none })
+  }
+
   access.check_may_discard_generator(user, find_timer(db, id))
   db.generator = none
 }

@@ -21,6 +21,17 @@ pub fn past_span(times: Times, now: Moment) -> Span {
 // Returns the minutes of a timer that's stopped now, or at an end that was typed. Returns none if
 // it's stopped in the minute that it began.
 pub fn timed_span(start: Minute, typed_end: time.TimeOfDay?, now: Moment) -> Span? {
+  claim every end in start + 1..start + 1_440 {
+    if is_end(end, typed_end, now) { succeeds and result is some(span) and span.end == end }
+  }
+
+  claim if succeeds {
+    match result {
+      some(span) => span.start == start and is_end(span.end, typed_end, now)
+      none => typed_end is none and start == clock.minute_of(now)
+    }
+  }
+
   if typed_end is some(to) {
     span = clock.span_until(start, to) else fail calls.invalid(no_length, field: "end")
     check_has_ended(span, now)
@@ -35,6 +46,14 @@ pub fn timed_span(start: Minute, typed_end: time.TimeOfDay?, now: Moment) -> Spa
   }
 
   if end == start { none } else { Span { start, end } }
+}
+
+// Whether this minute has come, and has the time that was typed, or else is the current one.
+pub spec fn is_end(minute: Int, typed: time.TimeOfDay?, now: Moment) -> Bool {
+  match typed {
+    some(to) => minute <= clock.minute_of(now) and clock.wall_clock(minute) == (to.hour, to.minute)
+    none => minute == clock.minute_of(now)
+  }
 }
 
 fn check_has_ended(span: Span, now: Moment) {

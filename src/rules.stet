@@ -327,7 +327,15 @@ pub State is saved_state.Stored {
     // A start counts every row as new. This walks them in a way that the proof below can follow.
     is_start = before.runs.size() == 0 and before.entries.size() == 0
     checks.guard_rule("no saved rows clash", not is_start or after.finds_no_clashes())
+    checks.guard_rule("no saved row has a timed minute", not is_start or after.finds_timers_kept())
     proved require if before.has_no_clashes() and checks.have_passed() { after.has_no_clashes() }
+    proved require if before.keeps_timed_minutes() and checks.have_passed() {
+      after.keeps_timed_minutes()
+    }
+
+    proved require if before.keeps_generator_minutes() and checks.have_passed() {
+      after.keeps_generator_minutes()
+    }
   }
 }
 
@@ -340,6 +348,18 @@ fn State.finds_no_clashes(self) -> Bool {
 
   @runs.all().to_list().all(((id, run)) => @clashing_run(id, run.span) is none)
     and @entries.all().to_list().all(((id, entry)) => @clashing_entry(id, entry) is none)
+}
+
+fn State.finds_timers_kept(self) -> Bool {
+  claim if result { @keeps_timed_minutes() and @keeps_generator_minutes() }
+
+  if @generator is some(timer) and not @has_no_runs_from(timer.start) { return false }
+  @runs.all().to_list().all(((_, run)) => @waiting_run_during(run.span) is none)
+    and @timers.all().to_list().all(((machine_id, timer)) => {
+      @names.has(timer.member_id)
+        and @machines.get(machine_id)?.is_retired == false
+        and @is_free_from(machine_id, timer.start)
+    })
 }
 
 // This says what must never happen without using the lookups that the rules and mutations share.
@@ -362,6 +382,29 @@ spec fn State.share_machine(self, first: Text, second: Text) -> Bool {
     and a.span.overlaps(b.span)
 }
 
+// Nothing stands in the way of any timer's becoming an entry, which `timers.stop` relies on.
+pub spec fn State.keeps_timed_minutes(self) -> Bool {
+  every machine_id: Text {
+    if @timers.row(machine_id) is some(timer) {
+      @names.row(timer.member_id) is not none
+        and @machines.row(machine_id)?.is_retired == false
+        and @has_no_entry_after(machine_id, timer.start)
+        and @has_no_settled_run_after(timer.start)
+    }
+  }
+}
+
+// No run has a minute of the generator's timer, or of a waiting run.
+spec fn State.keeps_generator_minutes(self) -> Bool {
+  (if @generator is some(timer) { @has_no_run_after(timer.start) }) and every run_id: Text {
+    every waiting_id: Text {
+      if @runs.row(run_id) is some(run) and @waiting_runs.row(waiting_id) is some(waiting) {
+        not run.span.overlaps(waiting.span)
+      }
+    }
+  }
+}
+
 // A bill that stood or was on record is still one or the other, with the same times.
 spec fn loses_no_settlement(before: State, after: State) -> Bool {
   (every number: Int {
@@ -380,3 +423,7 @@ spec fn loses_no_settlement(before: State, after: State) -> Bool {
 }
 
 pub proof fn new_state_has_no_clashes() { claim State {}.has_no_clashes() }
+
+pub proof fn new_state_keeps_timed_minutes() {
+  claim State {}.keeps_timed_minutes() and State {}.keeps_generator_minutes()
+}

@@ -39,12 +39,7 @@ export query usual_idling(_: Staff, db: State) -> Percent {
 }
 
 export mutation record(_: Staff, edit db: State, edit tx: Tx, details: RunDetails) -> Text {
-  claim if succeeds {
-    db.runs.row(result) is some(run)
-      and run.span == details.times.span()
-      and (run.fuel_cost, run.idling_percent) == (details.fuel_cost, details.idling_percent)
-      and not run.is_settled()
-  }
+  claim if succeeds { is_saved_as(db, result, details) }
 
   id = tx.new_id()
   db.runs.insert(id, checked_run(db, id, details, tx.now))
@@ -59,6 +54,16 @@ export mutation record_waiting(
   waiting_id: Text,
   details: RunDetails,
 ) -> Text {
+  claim if succeeds { is_saved_as(db, result, details) }
+
+  // It becomes one run, and only once.
+  claim if succeeds {
+    (old db).waiting_runs.row(waiting_id) is not none
+      and db.waiting_runs.row(waiting_id) is none
+      and db.waiting_runs.differs_only_at((old db).waiting_runs, waiting_id)
+      and db.runs.differs_only_at((old db).runs, result)
+  }
+
   discard_waiting(staff, edit db, waiting_id)
   record(staff, edit db, edit tx, details)
 }
@@ -108,4 +113,11 @@ fn checked_run(db: State, id: Str, details: RunDetails, now: Moment) -> Run {
 
   RunDetails { fuel_cost, idling_percent, note, .. } = details
   Run { span, fuel_cost, idling_percent, note }
+}
+
+spec fn is_saved_as(db: State, id: Str, details: RunDetails) -> Bool {
+  db.runs.row(id) is some(run)
+    and run.span == details.times.span()
+    and (run.fuel_cost, run.idling_percent) == (details.fuel_cost, details.idling_percent)
+    and not run.is_settled()
 }

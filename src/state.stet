@@ -249,11 +249,18 @@ pub fn State.timer_holding(self, entry: Entry) -> Timer? {
 
 // Returns the timers that began before `minute`, with their machines' ids.
 pub fn State.timers_before(self, minute: Int) -> List<(Text, Timer)> {
+  claim every (id, timer) in result { @timers.row(id) == timer and timer.start < minute }
+  claim every id: Text {
+    if @timers.row(id) is some(timer) and timer.start < minute { result.has((id, timer)) }
+  }
+
   @timers.all().to_list().filter(((_, timer)) => timer.start < minute)
 }
 
 // Returns whether no entry on this machine, and no settled run, ends after `minute`.
 pub fn State.is_free_from(self, machine_id: Str, minute: Minute) -> Bool {
+  claim result == (@has_no_entry_after(machine_id, minute) and @has_no_settled_run_after(minute))
+
   day_before = minute - clock.minutes_in_day
   entries = @entries
     .all_by(it => it.machine_and_start)
@@ -261,12 +268,26 @@ pub fn State.is_free_from(self, machine_id: Str, minute: Minute) -> Bool {
     .through((machine_id, Int.max_value()))
     .to_list()
   runs = @runs.all_by(it => it.start).after(day_before).to_list()
+  prove every (id, entry) in entries {
+    @entries.row(id) == entry and entry.machine_id == machine_id
+  }
+
+  prove every id: Text {
+    if @entries.row(id) is some(entry)
+        and entry.machine_id == machine_id
+        and entry.span.end > minute {
+      entries.has((id, entry))
+    }
+  }
+
   entries.all(((_, entry)) => entry.span.end <= minute)
     and runs.all(((_, run)) => run.span.end <= minute or not run.is_settled())
 }
 
 // Returns whether no run, recorded or waiting, ends after `minute`.
 pub fn State.has_no_runs_from(self, minute: Minute) -> Bool {
+  claim result == @has_no_run_after(minute)
+
   day_before = minute - clock.minutes_in_day
   runs = @runs.all_by(it => it.start).after(day_before).to_list()
   waiting = @waiting_runs.all_by(it => it.start).after(day_before).to_list()
@@ -281,6 +302,10 @@ pub fn State.generator_holding(self, span: Span) -> GeneratorTimer? {
 }
 
 pub fn State.waiting_run_during(self, span: Span) -> WaitingRun? {
+  claim (result is none) == every id: Text {
+    if @waiting_runs.row(id) is some(run) { not run.span.overlaps(span) }
+  }
+
   nearby =
     @waiting_runs.all_by(it => it.start).after(span.start - clock.minutes_in_day).before(span.end)
   nearby.to_list().first_where(((_, run)) => run.span.overlaps(span))?.1

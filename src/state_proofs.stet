@@ -28,6 +28,29 @@ pub spec fn State.paid_by(self, member_id: Str) -> Int {
     .sum(row => standing(contents_of(row.1)))
 }
 
+pub spec fn State.has_no_entry_after(self, machine_id: Str, minute: Int) -> Bool {
+  every id: Text {
+    if @entries.row(id) is some(entry) and entry.machine_id == machine_id {
+      entry.span.end <= minute
+    }
+  }
+}
+
+pub spec fn State.has_no_settled_run_after(self, minute: Int) -> Bool {
+  every id: Text {
+    if @runs.row(id) is some(run) and run.settlement is not none { run.span.end <= minute }
+  }
+}
+
+pub spec fn State.has_no_run_after(self, minute: Int) -> Bool {
+  (every id: Text {
+    if @runs.row(id) is some(run) { run.span.end <= minute }
+  })
+    and every id: Text {
+      if @waiting_runs.row(id) is some(run) { run.span.end <= minute }
+    }
+}
+
 // A lookup that finds the right rows, and none of them twice, has what a full search would.
 proof fn lists_each_once<V: Exact + Equal>(
   table: [(Text, V)],

@@ -7,7 +7,8 @@ import ../share/clock { Span }
 import ./access
 import ./entries
 import ./holds { ShownTimer }
-import ./past { current_minute, timed_span }
+import ./past { current_minute, is_end, timed_span }
+import ./roles { Role }
 import ./state { Entry, State, Timer }
 
 // The user's own come first, and then the oldest.
@@ -23,6 +24,13 @@ export mutation start(
   member_id: Text,
   machine_id: Text,
 ) -> Text {
+  claim if succeeds {
+    db.timers.row(machine_id) is some(timer) and timer.id == result and timer.member_id == member_id
+  }
+
+  claim db.timers.differs_only_at((old db).timers, machine_id)
+  claim identical(db, State { ..old db, timers: db.timers })
+
   entries.check_choices(db, user, member_id, machine_id)
   entries.check_in_use(db, machine_id)
   if db.timers.get(machine_id) is some(other) {
@@ -44,14 +52,60 @@ export mutation stop(
   id: Text,
   end: time.TimeOfDay?,
 ) -> Span? {
+  // Nobody can take the minutes that a member is timing: any later end that has come is saved.
+  claim if (old db).keeps_timed_minutes()
+      and (old db).timers.row(machine_id) is some(timer)
+      and timer.id == id
+      and (user.id == timer.member_id or user.role >= Role.steward.rank()) {
+    every minute in timer.start + 1..timer.start + 24 * 60 {
+      if is_end(minute, end, tx.now) { succeeds and result is some(span) and span.end == minute }
+    }
+  }
+
+  // That timer becomes one entry, or none in the minute that it began. Nothing else changes.
+  claim if succeeds { removes_timer(old db, db, machine_id, id) }
+  claim if succeeds and (old db).timers.row(machine_id) is some(timer) {
+    match result {
+      some(span) => span.start == timer.start
+        and is_end(span.end, end, tx.now)
+        and adds_entry(old db, db, Entry {
+          member_id: timer.member_id,
+          machine_id,
+          span,
+          logged_by: user.id,
+        })
+      none => timer.start == clock.minute_of(tx.now) and identical(db.entries, (old db).entries)
+    }
+  }
+
+  claim identical(db, State { ..old db, timers: db.timers, entries: db.entries })
+
   Timer { member_id, start, .. } = access.timer_to_change(db, user, machine_id, id)
   db.timers.remove(machine_id)
   span = try timed_span(start, end, tx.now)
+  entries.check_choices(db, user, member_id, machine_id)
   _ = entries.add(edit db, edit tx, Entry { member_id, machine_id, span, logged_by: user.id })
   span
 }
 
 export mutation discard(user: User, edit db: State, machine_id: Text, id: Text) {
+  claim if succeeds { removes_timer(old db, db, machine_id, id) }
+  claim identical(db, State { ..old db, timers: db.timers })
+
   _ = access.timer_to_change(db, user, machine_id, id)
   db.timers.remove(machine_id)
+}
+
+spec fn removes_timer(before: State, after: State, machine_id: Text, id: Text) -> Bool {
+  before.timers.row(machine_id)?.id == id
+    and after.timers.row(machine_id) is none
+    and after.timers.differs_only_at(before.timers, machine_id)
+}
+
+spec fn adds_entry(before: State, after: State, entry: Entry) -> Bool {
+  any id: Text {
+    before.entries.row(id) is none
+      and after.entries.row(id) == entry
+      and after.entries.differs_only_at(before.entries, id)
+  }
 }

@@ -40,7 +40,13 @@ view GeneratorRow(running: ShownGenerator?) {
       </div>
       <TimerControls
         key={timer.id}
-        timed={Timed { id: timer.id, machine_id: none, name: "Generator", who: timer.marked_on_by, start: timer.start }}
+        timed={Timed {
+          id: timer.id,
+          machine_id: none,
+          name: "Generator",
+          who: timer.marked_on_by,
+          start: timer.start,
+        }}
         may_discard={timer.may_discard}
       />
     } else {

@@ -37,7 +37,9 @@ view OpenNotice(report: RunReport, is_steward: Bool) {
       "The shares change as people log their time, and nothing is owed yet."
     </p>
     if is_steward {
-      <button disabled={not report.timers.is_empty()} on.click={await settle()}>"Settle the run"</button>
+      <button disabled={not report.timers.is_empty()} on.click={await settle()}>
+        "Settle the run"
+      </button>
     }
   </div>
 }
