@@ -1,8 +1,10 @@
 // These tests break each rule on purpose. The mutations never do, so nothing else would notice if a
 // rule were weakened or removed.
 import server/backend
+import ./generator
 import ./reports
 import ./spreadsheet
+import ./timers
 
 // The rules are run 1,000 minutes after the start of 1970.
 fn run_from(start: Int, end: Int) -> Run {
@@ -482,4 +484,25 @@ test "a day with 20,000 entries doesn't hold up any rule, or any read of that da
   expect reports.open_runs(ada, crowded).map(run => run.my_share else 0) == [5_000]
   var sheet = spreadsheet.sheet_for(crowded, clock.month_at(0))
   expect sheet.take_text().lines().size == 3
+}
+
+// Only one run can be left waiting each minute, so this is two weeks of doing nothing else.
+test "1,000 timers and 20,000 waiting runs don't hold up the check at a start, or Home" {
+  set_time_limit(1m)
+  var crowded = crowded_day(1_000, 20)
+  crowded.runs.insert("run", run_from(0, 100))
+  for number in 0..1_000 {
+    crowded.timers.insert("{number}", timer_of("ada", start: 20))
+  }
+
+  for minute in 100..20_100 {
+    waiting = WaitingRun { ..waiting_from(minute, minute + 1), marked_on_by: "ada" }
+    crowded.waiting_runs.insert("{minute}", waiting)
+  }
+
+  crowded.generator = marked_on("ada", 20_100)
+  expect crowded.finds_timers_kept()
+  ada = backend.fake_user("ada")
+  expect timers.going(ada, crowded).size == 1_000 and generator.waiting(ada, crowded).size == 20_000
+  expect reports.of_run(ada, crowded, "run").timers.size == 1_000
 }

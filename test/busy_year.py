@@ -2,7 +2,8 @@
 """Gives the built server a year of runs, and then the longest and dearest run that it allows.
 
 That run is shared by 40 members. Its bill is compared with one worked out in exact fractions.
-Every run is then reopened and settled again, and that one many times.
+Every run is then reopened and settled again, and that one many times. The reopenings happen with
+the generator on and a timer on every machine.
 """
 import datetime
 import http.client
@@ -133,6 +134,25 @@ def check_reopenings(steward, members):
         assert len(new["lines"]) == 2 * len(old["lines"]) + (REOPENINGS - 1) * (member in totals)
 
 
+def start_everything(steward, members, machines):
+    steward.call("generator/mark_on")
+    for member, machine in zip(members, machines):
+        steward.call("timers/start", member_id=member, machine_id=machine)
+    timers = steward.call("timers/going")
+    assert sorted(timer["machine_id"] for timer in timers) == sorted(machines)
+    return timers
+
+
+def stop_everything(steward, timers):
+    assert steward.call("timers/going") == timers
+    for timer in timers:
+        steward.call("timers/stop", machine_id=timer["machine_id"], id=timer["id"])
+    saved = steward.call("generator/mark_off", id=steward.call("generator/running")["id"])
+    assert steward.call("timers/going") == [] and steward.call("generator/running") is None
+    # This goes by the real clock, which may still be in the minute that it began.
+    assert [run["span"] for run in steward.call("generator/waiting")] == ([saved] if saved else [])
+
+
 def check(steward):
     for i in range(1, MEMBERS):
         steward.call("people/invite", name=f"Member {i}", email=f"m{i}@example.com", role="member")
@@ -142,7 +162,9 @@ def check(steward):
         for i in range(MEMBERS)
     ]
     charged = check_year(steward, members, machines) + check_largest_run(steward, members, machines)
+    timers = start_everything(steward, members, machines)
     check_reopenings(steward, members)
+    stop_everything(steward, timers)
     assert sum(account["owed"] for account in steward.call("balances/everyone")) == charged
 
 
