@@ -7,6 +7,10 @@ cost anyone who kept the generator on alone. Once the steward settles a run, its
 members' statements, against their payments. If it's reopened, they stay there, struck through, and
 the run's screen shows how it was settled before.
 
+It can all be timed as it happens, too. Home shows what's on now, and members start and stop machines
+there, and mark the generator on and off. A machine's timer becomes an entry. The generator's becomes
+a waiting run, to which a steward adds the fuel cost.
+
 NOTES.md has the rules, and the owner's answers to what the spec left open.
 
 ## Starting it
@@ -56,6 +60,15 @@ give roles, and can demote or disable each other.
 **Of what's typed:** a new entry, run or payment is saved with the member, machine, times and amounts
 that were sent. The times are read on a Nigerian clock.
 
+**Of timers** (src/timers.stet, src/generator.stet and src/runs.stet):
+- While a machine's timer is going, its member or a steward can stop it with any later end that has
+  come, under 24 hours from its start. That saves one entry, for that member and machine, from that
+  start to that end, under the name of whoever stopped it. Anyone can mark the generator off likewise.
+- Stopping or discarding removes just the timer that was named, and never a later one. A timer
+  leaves at most one entry or waiting run, and recording a waiting run replaces it with one run.
+- Starting or discarding a timer changes nothing else, and marking the generator off only adds a
+  waiting run. Neither kind is among the things that bills and balances are proved to come from.
+
 **Of every mutation** (src/rules.stet), and checked again at each save:
 - No machine is claimed twice for the same minute, and no two runs share a minute.
 - A run is settled with the charges that its entries give, and with the wattages that they used.
@@ -68,6 +81,11 @@ that were sent. The times are read on a Nigerian clock.
 - An entry's member and machine exist, and so does a payment's member. No machine is deleted, and a
   retired one takes no new entries.
 - No run or entry is saved with an end that's in the future.
+- A timer begins in the current minute and never changes. Its member exists, its machine isn't
+  retired, and no entry on that machine ends after its start. Nor does any settled run.
+- No run ends after the generator's timer began, or shares a minute with a waiting run.
+- Only a steward touches someone else's timer, discards the generator's for someone else, or removes
+  a waiting run. Anyone may mark it off, and a waiting run says who marked it on and off.
 - A person's name is only saved once it has been checked against everyone else's. Which names count
   as the same is only tested.
 
@@ -80,12 +98,18 @@ in src/access.tests looks for that in every query, listed or not.
 
 These proofs take Stet's store on trust, and its word for who is signed in. They're about calls that
 return. Rows that an earlier build saved aren't covered by the proofs about mutations. A new build
-checks them as it starts, but only for clashes and for missing members and machines.
+checks them as it starts, but only for clashes, including those with timers and waiting runs, and for
+missing members and machines.
 
 ## What's only tested
 - That valid changes are accepted, that a correction saves what was sent, and which runs a month
   lists. src/model.tests sends generated calls to the server and to a plain model of the rules, and
-  compares every bill, balance, charge on a statement and earlier settlement after each one.
+  compares every bill, balance, charge on a statement and earlier settlement after each one. A second
+  test there adds timers, waiting runs and the passing of time.
+- That a free machine can be started, which timers Home and a run's screen list and in what order, and
+  that the page sends the timer that it showed.
+- That data from before timers opens with nothing on, and with the same bills and statements. That
+  test opens src/store_before_timers/, which the build before them saved.
 - The spreadsheet's cells, a run's figures in a list, a statement's dates, words and order, and all
   that the page shows. Tests compare them with answers that were worked out by hand.
 - That a run which was settled under the earlier rule, when members shared all of the load, shows
@@ -96,13 +120,15 @@ checks them as it starts, but only for clashes and for missing members and machi
   and invisible character.
 - That a form which adds a record doesn't change under its user, and that Settle is stopped if the
   run's times or charges have changed.
-- That a day with 20,000 entries doesn't hold up the rules, the check at a start or that day's run.
+- That a day with 20,000 entries doesn't hold up the rules, the check at a start or that day's run,
+  and that 1,000 timers and 20,000 waiting runs don't hold up that check or Home's queries.
 - That refusals explain themselves, and that races, lost replies, crashes and stale screens do no harm.
 - That no mutation's reply tells a member about another's payments, and that no reply gives them
   another's email address.
 
 test/busy_year.py gives the built server a year of runs, and the largest run that it allows, and
-reopens them all. test/play.sh opens the first screen in Chromium, and gives it one try.
+reopens them all, with a timer on every machine. test/play.sh opens the first screen in Chromium, and
+gives it one try.
 
 ## Limits
 - **A member's entries aren't limited.** A script could log every minute of every machine, and with
@@ -112,6 +138,8 @@ reopens them all. test/play.sh opens the first screen in Chromium, and gives it 
   I for an l.
 - **Once a run has been reopened, a release from before reopenings were recorded won't start** on that
   data, unless it's told to drop those records (`stet doc STORE-MIGRATIONS.back`).
+- **Nor will a release from before timers, while anything is on or waiting.** Stop every timer, and
+  record or discard the waiting runs, before you go back to one.
 
 ## Where things are
 - src/ is the server. Start with split.stet, then state.stet for the saved data, rules.stet and
@@ -125,6 +153,7 @@ timeline is drawn by hand, since there's no part for charts. These parts were le
 - range_slider, since entries need exact minutes, and may begin before their run.
 - zoomable, since the timeline fits its width, and each bar's times are in its tooltip.
 - tabs, since a run's drawing and its charges are meant to be read together.
+- relative_time, since it goes by the device's clock, and a timer goes by the server's.
 
 ## Putting it online
 Stet's pages are experimental, and `stet doc KNOWN.pages` lists their known bugs.
