@@ -67,7 +67,7 @@ that were sent. The times are read on a Nigerian clock.
 - Stopping or discarding removes just the timer that was named, and never a later one. A timer
   leaves at most one entry or waiting run, and recording a waiting run replaces it with one run.
 - Starting or discarding a timer changes nothing else, and marking the generator off only adds a
-  waiting run. Neither kind is among the things that bills and balances are proved to come from.
+  waiting run. So they charge nobody, since bills and balances come from the records above.
 
 **Of every mutation** (src/rules.stet), and checked again at each save:
 - No machine is claimed twice for the same minute, and no two runs share a minute.

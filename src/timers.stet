@@ -2,7 +2,6 @@
 import calls
 import time
 import server/backend { Tx, User }
-
 import ../share/clock { Span }
 import ./access
 import ./entries
