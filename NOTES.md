@@ -2,12 +2,11 @@
 
 ## Open questions
 The spec is silent on these. Each says what the program does today, and then the alternative.
-1. **Should a run say who marked the generator on and off?** Those names go when its waiting run is
-   recorded, and a timer or a waiting run that's discarded leaves no record. They could be kept.
-2. **Should a steward be able to start a timer for someone who is disabled?** They can, just as they
-   can log time for them. It could be refused.
+1. **Should retyping a timer's own time move it to a later day?** A time that's the same as the present
+   start's counts as unedited, however it got there. So moving yesterday's 10:00 to today's takes two
+   saves, by way of another time. Touching the field could count as an edit instead.
 
-The owner has decided these nine:
+The owner has decided these eleven:
 1. **The makerspace pays for an unclaimed minute in full,** both its idling and its load.
 2. **The idling portion is a percentage of each run's fuel cost,** and not a price per hour. The
    steward gives it with each run, and the form offers the latest run's, or 40% at first.
@@ -22,6 +21,8 @@ The owner has decided these nine:
 7. **A member's entries aren't limited.** Everyone is invited, and can be disabled.
 8. **A name that differs only by a look-alike letter is accepted.**
 9. **The record of a reopening shows people's current names,** as a payment does.
+10. **A recorded run needn't keep who marked the generator on and off.**
+11. **A steward may start a timer for someone who is disabled.**
 
 ## Rules that always hold
 ### Who may see and do what
@@ -30,11 +31,12 @@ The owner has decided these nine:
   they can check a split. They log, correct and remove their own entries. They see their own payments
   and balance, and learn nothing about anyone else's payments.
 - A **member** also sees every timer and waiting run. They start, stop and discard their own timers,
-  mark the generator on or off, and discard its timer if they marked it on.
+  and change their starts. They mark the generator on or off, and if they marked it on, they can
+  discard its timer or change its start.
 - A **steward** also lists machines, records, settles and reopens runs, records payments, sees every
   balance, and invites and disables members. They can log or correct anyone's entry, which then
-  carries the steward's name, or remove it. They can start, stop or discard anyone's timer, and only
-  they record or discard a waiting run.
+  carries the steward's name, or remove it. They can start, stop or discard anyone's timer, or change
+  its start, and only they record or discard a waiting run.
 - An **admin** is a steward who also gives out roles.
 
 ### Charges
@@ -77,6 +79,10 @@ The owner has decided these nine:
 - No run ends after the generator's timer began, or shares a minute with a waiting run.
 - A timer begins in the current minute by the server's clock, survives a restart and never stops by
   itself. An action from a stale screen never touches a later timer.
+- Changing a start changes only that timer's start, and charges nobody.
+- No timer is given a start that hasn't come yet, or that's over 12 hours ago.
+- The rules above hold for a changed start too. So a machine's can't be before the end of an entry on
+  it, or of a settled run, and the generator's can't be before the end of a run, recorded or waiting.
 
 ## Other rules that a user would notice
 - Every time is Nigerian time (UTC+1), whatever the device's zone, and is in whole minutes. One
@@ -96,6 +102,15 @@ The owner has decided these nine:
   typed, and any time beyond it is logged by hand. The entry is logged by whoever stopped it.
 - Marking the generator off follows the same rules, and leaves a waiting run. Marking it on or off
   starts and stops no machine.
+- "Change the start" asks only for a time, which means the latest minute with that time, up to and
+  including the current one. The form shows its date and how long ago it is, by the server's clock.
+  Saving the present start's time changes nothing, however old the timer is.
+- A timer whose start was changed is still the same person's, and a Stop from a screen that shows the
+  old start works. A typed end and the 24 hours count from the new start.
+- A start that's refused leaves the form open, even if the timer has gone. If records are in the way,
+  the refusal names the one that ends last.
+- If someone else changes a start while its form is open, the form follows, and asks before it saves
+  over their change. A save that arrives after theirs is refused.
 - A waiting run's times can be corrected to any that a run could have. The run replaces all of it.
 - A refusal that a timer causes says who has it, and since when. An open run's screen names the timers
   that keep it from being settled, and says that its shares leave them out.
