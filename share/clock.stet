@@ -7,6 +7,9 @@ const minutes_ahead_of_utc = 60
 
 pub const minutes_in_day = 24 * 60
 
+// How long ago a timer's start can be, when it's changed.
+pub const most_hours_back = 12
+
 // The code of the refusal to stop a timer that has run for longer than a Span can.
 pub const needs_end = "needs_end"
 
@@ -53,6 +56,8 @@ pub fn minute_of(moment: Moment) -> Int {
 fn on_the_wall(minute: Int) -> Moment { Moment.from_ms((minute + minutes_ahead_of_utc) * 60_000) }
 
 pub fn date_at(minute: Int) -> time.Date { time.date(on_the_wall(minute)) }
+
+pub fn time_at(minute: Int) -> time.TimeOfDay { time.time_of_day(on_the_wall(minute)) }
 
 pub fn midnight_before(date: time.Date) -> Int {
   date.day_number() * minutes_in_day - minutes_ahead_of_utc
@@ -101,14 +106,28 @@ pub fn span_until(start: Minute, to: time.TimeOfDay) -> Span? {
   if length == 0 { none } else { Span { start, end: start + length } }
 }
 
+// Returns the minute that a time means, when it's typed in place of a timer's start.
+pub fn meant_start(start: Minute, typed: time.TimeOfDay, now: Minute) -> Int {
+  // The start's own time means that start, however old it is. Any other means the latest minute
+  // with that time, up to and including the current one.
+  claim if wall_clock(start) == (typed.hour, typed.minute) {
+    result == start
+  } else {
+    now - 1_440 < result <= now and (result < 0 or wall_clock(result) == (typed.hour, typed.minute))
+  }
+
+  if minutes_since(typed, start) == 0 { start } else { now - minutes_since(typed, now) }
+}
+
+// How long it has been, at `minute`, since the clock last showed this time.
+fn minutes_since(shown: time.TimeOfDay, minute: Minute) -> Int {
+  (minute + minutes_ahead_of_utc - shown.hour * 60 - shown.minute).floor_mod(minutes_in_day)
+}
+
 pub spec fn wall_clock(minute: Int) -> (Int, Int) { ((minute / 60 + 1) % 24, minute % 60) }
 
 pub fn Span.times(self) -> Times {
-  Times {
-    date: date_at(@start),
-    from: time.time_of_day(on_the_wall(@start)),
-    to: time.time_of_day(on_the_wall(@end)),
-  }
+  Times { date: date_at(@start), from: time_at(@start), to: time_at(@end) }
 }
 
 // ## As text

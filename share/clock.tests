@@ -44,4 +44,18 @@ test "a timer's typed end is read as a form's is" (typed: Times) {
   }
 }
 
+test "a typed start is the latest minute with that time, unless it's the start's own" (
+  began: Times,
+  typed: time.TimeOfDay,
+  age: u16,
+) {
+  start = began.span()?.start else return
+  (now, wanted) = (start + age, "{typed.hour.zero_pad(2)}:{typed.minute.zero_pad(2)}")
+  expect meant_start(start, time_at(start), now) == start
+  if time_text(start) == wanted { return }
+  var latest = now
+  while time_text(latest) != wanted { latest -= 1 }
+  expect meant_start(start, typed, now) == latest
+}
+
 expect [0, 59, 60, 135].map(length_text) == ["0 min", "59 min", "1 h", "2 h 15 min"]

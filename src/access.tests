@@ -154,7 +154,13 @@ fn use_a_timer(member: TestClient, machine_id: Str) {
   wait(1m)
   end = minute_after(member.send(Server.timers.going())[0].start)
   _ = member.send(Server.timers.stop(machine_id, id, end))
-  _ = start_timer(member, machine_id)
+
+  // The start is put back, so that the first change still works when the search replays it.
+  last = start_timer(member, machine_id)
+  wait(1m)
+  for change in [Edit.of(end, end.plus(1m)), Edit.of(end.plus(1m), end)] {
+    _ = member.send(Server.timers.change_start(machine_id, last, change))
+  }
 }
 
 // Returns the id of the waiting run that it leaves.

@@ -56,6 +56,32 @@ pub spec fn is_end(minute: Int, typed: time.TimeOfDay?, now: Moment) -> Bool {
   }
 }
 
+// Returns the start that a timer gets when this time is saved in place of its own.
+pub fn changed_start(start: Minute, typed: time.TimeOfDay, now: Moment) -> Minute {
+  claim if succeeds { is_changed_start(result, start, typed, now) }
+
+  current = current_minute(now)
+  meant = clock.meant_start(start, typed, current)
+  if meant != start and current - meant > clock.most_hours_back * 60 {
+    fail calls.invalid(
+      "That's {clock.minute_text(meant)}, which is over {clock.most_hours_back} hours ago."
+    )
+  }
+
+  meant
+}
+
+// Whether this minute has the time that was typed. If the old start has that time too, it's that
+// one. Otherwise it has come, and is at most 12 hours ago.
+pub spec fn is_changed_start(minute: Int, was: Int, typed: time.TimeOfDay, now: Moment) -> Bool {
+  clock.wall_clock(minute) == (typed.hour, typed.minute)
+    and if clock.wall_clock(was) == (typed.hour, typed.minute) {
+      minute == was
+    } else {
+      clock.minute_of(now) - 12 * 60 <= minute <= clock.minute_of(now)
+    }
+}
+
 fn check_has_ended(span: Span, now: Moment) {
   if span.end > clock.minute_of(now) {
     ending = "{clock.day_text(span.end)} at {clock.time_text(span.end)}"
@@ -65,6 +91,10 @@ fn check_has_ended(span: Span, now: Moment) {
 
 pub fn current_minute(now: Moment) -> Minute {
   Minute.of(clock.minute_of(now)) else panic("the server's clock is after 1970")
+}
+
+pub fn starts_too_early(reason: Str, in_the_way: Span) -> CallError {
+  calls.invalid("{reason}, so this timer can't start before {clock.time_text(in_the_way.end)}.")
 }
 
 // Nothing is saved before its time, so a record is only ahead of a clock that has been set back.

@@ -183,11 +183,14 @@ pub State is saved_state.Stored {
 
     timed_from_now = timers.all_changes(before.timers, (_, old_timer, saved) => {
       timer = saved else return true
-      old_timer is none and timer.start == now
+      was = old_timer else return timer.start == now
+      timer == Timer { ..was, start: timer.start } and is_recent(timer.start, now)
     })
 
-    kept_timed_from_now =
-      tx.keeps_rule("a timer begins in the current minute, and never changes", timed_from_now)
+    kept_timed_from_now = tx.keeps_rule(
+      "a timer begins in the current minute, and only its start changes, to a recent one",
+      timed_from_now,
+    )
     proved require kept_timed_from_now
 
     // ## The generator
@@ -338,6 +341,9 @@ pub State is saved_state.Stored {
     }
   }
 }
+
+// This has its own 12 hours, so that a slip in the mutations' limit breaks a rule.
+fn is_recent(start: Int, now: Int) -> Bool { now - 12 * 60 <= start <= now }
 
 fn State.is_locked(self, saved: Entry?) -> Bool {
   saved is some(entry) and @settled_run_during(entry.span) is not none

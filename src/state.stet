@@ -257,17 +257,15 @@ pub fn State.timers_before(self, minute: Int) -> List<(Text, Timer)> {
   @timers.all().to_list().filter(((_, timer)) => timer.start < minute)
 }
 
-// Returns whether no entry on this machine, and no settled run, ends after `minute`.
-pub fn State.is_free_from(self, machine_id: Str, minute: Minute) -> Bool {
-  claim result == (@has_no_entry_after(machine_id, minute) and @has_no_settled_run_after(minute))
+// Returns this machine's last entry, if it ends after `minute`.
+pub fn State.entry_ending_after(self, machine_id: Str, minute: Minute) -> Entry? {
+  claim (result is none) == @has_no_entry_after(machine_id, minute)
 
-  day_before = minute - clock.minutes_in_day
   entries = @entries
     .all_by(it => it.machine_and_start)
-    .after((machine_id, day_before))
+    .after((machine_id, minute - clock.minutes_in_day))
     .through((machine_id, Int.max_value()))
     .to_list()
-  runs = @runs.all_by(it => it.start).after(day_before).to_list()
   prove every (id, entry) in entries {
     @entries.row(id) == entry and entry.machine_id == machine_id
   }
@@ -280,8 +278,22 @@ pub fn State.is_free_from(self, machine_id: Str, minute: Minute) -> Bool {
     }
   }
 
-  entries.all(((_, entry)) => entry.span.end <= minute)
-    and runs.all(((_, run)) => run.span.end <= minute or not run.is_settled())
+  entries.last_where(((_, entry)) => entry.span.end > minute)?.1
+}
+
+// Returns the last settled run, if it ends after `minute`.
+pub fn State.settled_run_ending_after(self, minute: Minute) -> Run? {
+  claim (result is none) == @has_no_settled_run_after(minute)
+
+  runs = @runs.all_by(it => it.start).after(minute - clock.minutes_in_day).to_list()
+  runs.last_where(((_, run)) => run.span.end > minute and run.is_settled())?.1
+}
+
+// Returns whether no entry on this machine, and no settled run, ends after `minute`.
+pub fn State.is_free_from(self, machine_id: Str, minute: Minute) -> Bool {
+  claim result == (@has_no_entry_after(machine_id, minute) and @has_no_settled_run_after(minute))
+
+  @entry_ending_after(machine_id, minute) is none and @settled_run_ending_after(minute) is none
 }
 
 // Returns whether no run, recorded or waiting, ends after `minute`.

@@ -310,13 +310,30 @@ test "only a steward touches someone else's timer" {
   expect is_allowed_in(timed_state(), user, db => db.timers.remove("lathe")) == (user != "ada")
 }
 
-test "a timer begins in the current minute, and never changes" {
+test "a timer begins in the current minute, and only its start changes" {
   expect not is_allowed(
     "ada",
     db => db.timers.put("lathe", timer_of("ada", start: each(999, 1_001))),
   )
-  changed = each(timer_of("bayo"), timer_of("ada", start: 700))
+  changed = each(Timer { ..timer_of("bayo"), id: "another" }, timer_of("ada", start: 700))
   expect not is_allowed_in(timed_state(), "steward", db => db.timers.put("lathe", changed))
+}
+
+test "a timer's member or a steward changes its start, to one in the last 12 hours" {
+  (user, start) = (each("ada", "bayo", "steward"), each(279, 280, 1_000, 1_001))
+  var timed = timed_state()
+  timed.entries.remove("locked")
+  timed.runs.remove("settled")
+  expect is_allowed_in(timed, user, db => db.timers.put("lathe", timer_of("bayo", start: start)))
+    == (user != "ada" and start is 280 | 1_000)
+}
+
+test "a timer's start isn't moved to before the end of its machine's entry, or of a settled run" {
+  (has_entry, start) = (each(false, true), each(400, 599, 600, 609, 610))
+  var timed = timed_state()
+  if not has_entry { timed.entries.remove("locked") }
+  expect is_allowed_in(timed, "bayo", db => db.timers.put("lathe", timer_of("bayo", start: start)))
+    == (start >= if has_entry { 610 } else { 600 })
 }
 
 test "a timer's member and machine exist, and the machine is in use" {

@@ -1,12 +1,13 @@
 // Members start a timer on a machine as they begin to use it, and stopping it logs their time.
-import calls
+import calls { Edit }
 import time
 import server/backend { Tx, User }
-import ../share/clock { Span }
+import ../share/clock { Minute, Span }
 import ./access
+import ./account { name_of }
 import ./entries
 import ./holds { ShownTimer }
-import ./past { current_minute, is_end, timed_span }
+import ./past { changed_start, current_minute, is_end, timed_span }
 import ./roles { Role }
 import ./state { Entry, State, Timer }
 
@@ -40,6 +41,40 @@ export mutation start(
   if not db.is_free_from(machine_id, timer.start) { fail past.clock_is_behind() }
   db.timers.insert(machine_id, timer)
   timer.id
+}
+
+// It keeps its id, so a screen that still shows the old start can stop it.
+export mutation change_start(
+  user: User,
+  edit db: State,
+  edit tx: Tx,
+  machine_id: Text,
+  id: Text,
+  change: Edit<time.TimeOfDay>,
+) -> time.TimeOfDay {
+  timer = access.timer_to_change(db, user, machine_id, id)
+  start = changed_start(timer.start, change.over(clock.time_at(timer.start)), tx.now)
+  if start != timer.start {
+    check_free_from(db, machine_id, start)
+    db.timers.put(machine_id, Timer { ..timer, start })
+  }
+
+  clock.time_at(start)
+}
+
+// This names whichever record ends last, so that the time it gives is one that would work.
+fn check_free_from(db: State, machine_id: Str, start: Minute) {
+  settled = db.settled_run_ending_after(start)
+  if db.entry_ending_after(machine_id, start) is some(entry)
+      and entry.span.end > (settled?.span.end else start) {
+    (who, machine) = (name_of(db, entry.member_id), db.machine(machine_id).name)
+    claimed = "{who} has already claimed {machine} for {entry.span.full_text()}"
+    fail past.starts_too_early(claimed, entry.span)
+  }
+
+  if settled is some(run) {
+    fail past.starts_too_early("The run of {run.span.full_text()} is settled", run.span)
+  }
 }
 
 // With no `end`, it ends now. Returns the entry's times, or none if it left no entry.

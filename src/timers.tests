@@ -10,7 +10,7 @@ import ./machines { MachineDetails, add_machine }
 import ./main { play }
 import ./people { invited, not_yet_joined }
 import ./runs { record_run }
-import ./settling { settle_run }
+import ./settling { reopen_run, settle_run }
 
 pub data Floor { sade: TestClient, ada: TestClient, bayo: TestClient, lathe: Text, drill: Text }
 
@@ -31,6 +31,16 @@ pub fn start_timer(member: TestClient, machine_id: Str) -> Text {
 
 pub fn stop_timer(member: TestClient, machine_id: Str, id: Str, end: Str = "") -> Span? {
   member.send(Server.timers.stop(machine_id, id, time.TimeOfDay.parse(end)))
+}
+
+pub fn start_edit(from: Str, to: Str) -> Edit<time.TimeOfDay> {
+  typed = monday(from, to)
+  Edit.of(typed.from, typed.to)
+}
+
+// `from` is the start that the member's form began with.
+pub fn move_start(member: TestClient, machine_id: Str, id: Str, from: Str, to: Str) {
+  _ = member.send(Server.timers.change_start(machine_id, id, start_edit(from, to)))
 }
 
 // Gives the latest first.
@@ -273,5 +283,168 @@ test "a timer isn't lost if it's stopped while the clock is set back" with scena
     expect stop_timer(ada, lathe, timer) fails e and e.message.contains("clock is behind")
     wait(40m)
     expect stop_timer(ada, lathe, timer)?.minutes() == 10
+  })
+}
+
+// ## Changing the start
+
+test "a later start survives a restart, and a typed end and Stop count from it" with scenarios {
+  play(() => {
+    Floor { ada, lathe, .. } = shop_floor()
+    first = start_timer(ada, lathe)
+    wait(45m)
+    move_start(ada, lathe, first, "10:00", "10:30")
+    kill()
+    start([])
+    wait(15m)
+    expect timers_seen_by(ada) == ["Ada, Lathe, 10:30"]
+    expect stop_timer(ada, lathe, first, end: "10:15") fails e
+      and e.message.starts_with("That ends on Tue 2 Mar 2027 at 10:15, which hasn't come yet.")
+    _ = stop_timer(ada, lathe, first)
+
+    second = start_timer(ada, lathe)
+    wait(10m)
+    move_start(ada, lathe, second, "11:00", "11:10")
+    expect stop_timer(ada, lathe, second) is none and timers_seen_by(ada).is_empty()
+    expect log_of(ada) == ["Lathe, Mon 1 Mar 2027, 10:30–11:00, by Ada"]
+  })
+}
+
+test "a new start is at most 12 hours ago, and the 24 hours count from it" with scenarios {
+  play(() => {
+    Floor { ada, lathe, .. } = shop_floor()
+    wait(12h)
+    timer = start_timer(ada, lathe)
+    expect move_start(ada, lathe, timer, "22:00", "22:01") fails e
+      and e.message == "That's Sun 28 Feb 2027, 22:01, which is over 12 hours ago."
+    expect move_start(ada, lathe, timer, "22:00", "09:59") fails e
+      and e.message == "That's Mon 1 Mar 2027, 09:59, which is over 12 hours ago."
+    expect timers_seen_by(ada) == ["Ada, Lathe, 22:00"]
+    move_start(ada, lathe, timer, "22:00", "10:00")
+
+    // The start's own time would be 23 h 59 min ago, and then the current minute.
+    wait(11h + 59m)
+    move_start(ada, lathe, timer, "10:00", "10:00")
+    wait(1m)
+    move_start(ada, lathe, timer, "10:00", each("10:00", "10:00:30"))
+    expect stop_timer(ada, lathe, timer) fails e and e.code == "needs_end"
+
+    move_start(ada, lathe, timer, "10:00", "08:00")
+    _ = stop_timer(ada, lathe, timer)
+    expect log_of(ada) == ["Lathe, Tue 2 Mar 2027, 08:00–10:00, by Ada"]
+  })
+}
+
+test "only its member or a steward changes a start, and it's still that member's timer"
+    with scenarios {
+  play(() => {
+    Floor { sade, ada, bayo, lathe, drill } = shop_floor()
+    wait(1h)
+    (timer, _) = (start_timer(ada, lathe), start_timer(ada, drill))
+    expect move_start(bayo, lathe, timer, "11:00", each("10:30", "11:00")) fails e
+      and e.kind is :forbidden
+    move_start(sade, lathe, timer, "11:00", "10:30")
+    expect timers_seen_by(bayo) == ["Ada, Lathe, 10:30", "Ada, Drill, 11:00"]
+    wait(30m)
+    _ = stop_timer(ada, lathe, timer)
+    expect log_of(ada) == ["Lathe, Mon 1 Mar 2027, 10:30–11:30, by Ada"]
+  })
+}
+
+test "a late change touches no entry or later timer, and doesn't undo a newer change"
+    with scenarios {
+  play(() => {
+    Floor { sade, ada, lathe, drill, .. } = shop_floor()
+    wait(1h)
+    first = start_timer(ada, lathe)
+    wait(10m)
+    _ = stop_timer(sade, lathe, first)
+    (drilling, _) = (start_timer(ada, drill), start_timer(ada, lathe))
+    expect move_start(
+      ada,
+      each(copy lathe, copy drill),
+      first,
+      each("11:00", "11:10"),
+      "10:00",
+    ) fails e and e.message == "That timer has already been stopped or discarded."
+    expect log_of(ada) == ["Lathe, Mon 1 Mar 2027, 11:00–11:10, by Sade"]
+
+    move_start(sade, drill, drilling, "11:10", "11:05")
+    expect move_start(ada, drill, drilling, "11:10", each("10:00", "11:10")) fails e
+      and e.code == "changed_elsewhere"
+    expect timers_seen_by(ada) == ["Ada, Drill, 11:05", "Ada, Lathe, 11:10"]
+  })
+}
+
+test "a start isn't moved into or past an entry or a settled run, and the last of them is named"
+    with scenarios {
+  play(() => {
+    Floor { sade, ada, bayo, lathe, drill } = shop_floor()
+    _ = log_time(ada, lathe, monday("06:00", "07:00"))
+    _ = log_time(bayo, lathe, monday("07:30", "08:00"))
+    _ = log_time(bayo, drill, monday("09:15", "09:30"))
+    run = record_run(sade, monday("08:30", "09:00"), 3_000)
+    settle_run(sade, run)
+    (turning, drilling) = (start_timer(ada, lathe), start_timer(ada, drill))
+
+    early = each("05:00", "06:30", "07:59")
+    expect move_start(ada, lathe, turning, "10:00", early) fails e
+      and e.message
+        == "The run of Mon 1 Mar 2027, 08:30–09:00 is settled, so this timer can't start before 09:00."
+    expect move_start(ada, drill, drilling, "10:00", early) fails e
+      and e.message.starts_with("Bayo has already claimed Drill for Mon 1 Mar 2027, 09:15–09:30")
+    expect move_start(sade, lathe, turning, "10:00", "08:59") fails e and e.kind is :invalid
+    expect timers_seen_by(ada) == ["Ada, Lathe, 10:00", "Ada, Drill, 10:00"]
+    move_start(ada, lathe, turning, "10:00", "09:00")
+
+    reopen_run(sade, run)
+    expect move_start(ada, lathe, turning, "09:00", early) fails e
+      and e.message.ends_with("07:30–08:00, so this timer can't start before 08:00.")
+    move_start(ada, lathe, turning, "09:00", "08:00")
+    expect timers_seen_by(ada) == ["Ada, Lathe, 08:00", "Ada, Drill, 10:00"]
+  })
+}
+
+test "a timer holds its machine, and holds up a run, from its new start" with scenarios {
+  play(() => {
+    Floor { sade, ada, bayo, lathe, .. } = shop_floor()
+    (run, timer) = (record_run(sade, monday("09:00", "09:30"), 3_000), start_timer(ada, lathe))
+    move_start(ada, lathe, timer, "10:00", "09:00")
+    held = "Ada has had Lathe since Mon 1 Mar 2027, 09:00"
+    expect log_time(bayo, lathe, monday("09:00", "09:30")) fails e and e.message.starts_with(held)
+    expect settle_run(sade, run) fails e and e.message.starts_with(held)
+
+    move_start(ada, lathe, timer, "09:00", "09:30")
+    _ = log_time(bayo, lathe, monday("09:00", "09:30"))
+    settle_run(sade, run)
+  })
+}
+
+test "one member moves a start back as another logs those minutes, and only one gets them"
+    with scenarios {
+  play(() => {
+    Floor { ada, bayo, lathe, .. } = shop_floor()
+    moving =
+      Server.timers.change_start(lathe, start_timer(ada, lathe), start_edit("10:00", "09:00"))
+    logging = Server.entries.log(own_entry(bayo, lathe, monday("09:15", "09:45")))
+    replies = simulate(only: [], () => {
+      tasks.map_index(2, i => if i == 0 { ada.post_call(moving) } else { bayo.post_call(logging) })
+    })
+
+    expect replies.map(reply => reply.status()).sorted() == [200, 400]
+    (since, entry_count) = if replies[0].status() == 200 { ("09:00", 0) } else { ("10:00", 1) }
+    expect timers_seen_by(ada) == ["Ada, Lathe, {since}"] and log_of(bayo).size == entry_count
+  })
+}
+
+test "a member and a steward change a start at once, and one of them is told" with scenarios {
+  play(() => {
+    Floor { sade, ada, lathe, .. } = shop_floor()
+    (timer, callers, starts) = (start_timer(ada, lathe), [copy ada, sade], ["09:00", "09:30"])
+    changes = starts.map(to => Server.timers.change_start(lathe, timer, start_edit("10:00", to)))
+    replies = simulate(only: [], () => tasks.map_index(2, i => callers[i].post_call(changes[i])))
+    expect replies.map(reply => reply.status()).sorted() == [200, 400]
+    expect replies.count(reply => reply.contains("changed_elsewhere")) == 1
+    expect timers_seen_by(ada) == ["Ada, Lathe, {starts[Int(replies[1].status() == 200)]}"]
   })
 }
