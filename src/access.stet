@@ -42,6 +42,12 @@ pub fn check_may_discard_generator(user: User, timer: GeneratorTimer) {
   }
 }
 
+pub fn check_may_change_generator_start(user: User, timer: GeneratorTimer) {
+  if not may_act_for(user, timer.marked_on_by) {
+    fail calls.forbidden("Only whoever marked it on, or a steward, can change its start.")
+  }
+}
+
 pub fn check_may_see_balance(user: User, member_id: Str) {
   if not may_act_for(user, member_id) {
     fail calls.forbidden("Only a steward can see someone else's balance.")

@@ -169,6 +169,11 @@ fn use_the_generator(member: TestClient) -> Text {
   id = member.send(Server.generator.mark_on())
   wait(1m)
   end = member.send(Server.generator.running()).map(timer => minute_after(timer.start))
+  began = end?.plus(-1m) else panic("it's on")
+  for change in [Edit.of(began, began.plus(1m)), Edit.of(began.plus(1m), began)] {
+    _ = member.send(Server.generator.change_start(id, change))
+  }
+
   _ = member.send(Server.generator.mark_off(id, end))
   id
 }

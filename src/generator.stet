@@ -1,15 +1,22 @@
 // Members mark the generator on and off. That leaves a waiting run, for a steward to record.
-import calls
+import calls { Edit }
 import time
 import server/backend { Tx, User }
 import ../share/clock { Minute, Span }
 import ./access
 import ./account { name_of }
 import ./holds
-import ./past { current_minute, is_end, timed_span }
+import ./past { changed_start, current_minute, is_end, timed_span }
 import ./state { GeneratorTimer, State, WaitingRun }
 
-pub data ShownGenerator { id: Text, marked_on_by: Text, start: Minute, may_discard: Bool }
+pub data ShownGenerator {
+  id: Text,
+  marked_on_by: Text,
+  start: Minute,
+  may_discard: Bool,
+  may_change_start: Bool,
+}
+
 pub data ShownWaitingRun { key id: Text, span: Span, marked_on_by: Text, marked_off_by: Text }
 
 // Gives none if it's off.
@@ -19,6 +26,7 @@ export query running(user: User, db: State) -> ShownGenerator? {
     marked_on_by: name_of(db, timer.marked_on_by),
     start: timer.start,
     may_discard: access.may_act_for(user, timer.marked_on_by),
+    may_change_start: access.may_act_for(user, timer.marked_on_by),
   })
 }
 
@@ -40,6 +48,38 @@ export mutation mark_on(user: User, edit db: State, edit tx: Tx) -> Text {
   if not db.has_no_runs_from(timer.start) { fail past.clock_is_behind() }
   db.generator = timer
   timer.id
+}
+
+// It keeps its id, so a screen that still shows the old start can mark it off.
+export mutation change_start(
+  user: User,
+  edit db: State,
+  edit tx: Tx,
+  id: Text,
+  change: Edit<time.TimeOfDay>,
+) -> time.TimeOfDay {
+  timer = find_timer(db, id)
+  access.check_may_change_generator_start(user, timer)
+  start = changed_start(timer.start, change.over(clock.time_at(timer.start)), tx.now)
+  if start != timer.start {
+    check_no_runs_from(db, start)
+    db.generator = GeneratorTimer { ..timer, start }
+  }
+
+  clock.time_at(start)
+}
+
+// This names whichever run ends last, so that the time it gives is one that would work.
+fn check_no_runs_from(db: State, start: Minute) {
+  recorded = db.run_ending_after(start)
+  if db.waiting_run_ending_after(start) is some(run)
+      and run.span.end > (recorded?.span.end else start) {
+    fail past.starts_too_early("The run of {run.span.full_text()} is waiting", run.span)
+  }
+
+  if recorded is some(run) {
+    fail past.starts_too_early("The run of {run.span.full_text()} is recorded", run.span)
+  }
 }
 
 // With no `end`, it ends now. Returns the waiting run's times, or none if it left no run.

@@ -7,12 +7,17 @@ import ./balances { account_of }
 import ./main { play }
 import ./reports
 import ./runs { RunDetails, record_run }
-import ./timers { Floor, monday, shop_floor, start_timer, stop_timer, timers_seen_by }
+import ./timers { Floor, monday, shop_floor, start_edit, start_timer, stop_timer, timers_seen_by }
 
 pub fn turn_on(member: TestClient) -> Text { member.send(Server.generator.mark_on()) }
 
 pub fn turn_off(member: TestClient, id: Str, end: Str = "") -> Span? {
   member.send(Server.generator.mark_off(id, time.TimeOfDay.parse(end)))
+}
+
+// `from` is the start that the member's form began with.
+pub fn move_generator_start(member: TestClient, id: Str, from: Str, to: Str) {
+  _ = member.send(Server.generator.change_start(id, start_edit(from, to)))
 }
 
 fn on_since(member: TestClient) -> Text? {
@@ -138,6 +143,93 @@ test "the generator isn't marked on inside a run when the clock is set back" wit
     expect turn_on(ada) fails e and e.message.contains("clock is behind")
     wait(30m)
     _ = turn_on(ada)
+  })
+}
+
+// ## Changing the start
+
+test "whoever marked it on, or a steward, changes its start, and never a later timer's"
+    with scenarios {
+  play(() => {
+    Floor { sade, ada, bayo, .. } = shop_floor()
+    wait(1h)
+    first = turn_on(bayo)
+    expect move_generator_start(ada, first, "11:00", each("10:30", "11:00")) fails e
+      and e.kind is :forbidden
+    move_generator_start(each(copy bayo, copy sade), first, "11:00", "10:30")
+    expect move_generator_start(bayo, first, "11:00", "10:00") fails e
+      and e.code == "changed_elsewhere"
+    kill()
+    start([])
+    _ = turn_off(ada, first)
+    _ = turn_on(bayo)
+    expect move_generator_start(bayo, first, "11:00", "10:00") fails e and e.kind is :not_found
+    expect on_since(ada) == "11:00"
+    expect waiting_seen_by(ada) == ["Mon 1 Mar 2027, 10:30–11:00, Bayo to Ada"]
+  })
+}
+
+test "the generator's new start follows the same rules as a machine's" with scenarios {
+  play(() => {
+    Floor { ada, bayo, .. } = shop_floor()
+    wait(12h)
+    id = turn_on(bayo)
+    expect move_generator_start(bayo, id, "22:00", each("22:01", "09:59")) fails e
+      and e.message.ends_with("which is over 12 hours ago.")
+    move_generator_start(bayo, id, "22:00", "10:00")
+    wait(12h)
+    move_generator_start(bayo, id, "10:00", "10:00")
+    expect turn_off(ada, id) fails e and e.code == "needs_end"
+
+    move_generator_start(bayo, id, "10:00", "09:00")
+    expect turn_off(ada, id, end: "08:00") fails e and e.message.contains("hasn't come yet")
+    _ = turn_off(ada, id, end: "09:30")
+    expect waiting_seen_by(ada) == ["Tue 2 Mar 2027, 09:00–09:30, Bayo to Ada"]
+  })
+}
+
+test "its start isn't moved into or past a run, recorded or waiting, and the last one is named"
+    with scenarios {
+  play(() => {
+    Floor { sade, ada, bayo, .. } = shop_floor()
+    _ = record_run(sade, monday("08:00", "09:00"), 3_000)
+    first = turn_on(bayo)
+    wait(1h)
+    _ = turn_off(ada, first)
+    wait(2h)
+    (id, early) = (turn_on(ada), each("07:00", "08:30", "10:59"))
+    expect move_generator_start(ada, id, "13:00", early) fails e
+      and e.message
+        == "The run of Mon 1 Mar 2027, 10:00–11:00 is waiting, so this timer can't start before 11:00."
+    move_generator_start(ada, id, "13:00", "11:00")
+    expect record_run(sade, monday("11:30", "12:00"), 3_000) fails e
+      and e.message.starts_with("The generator has been on since Mon 1 Mar 2027, 11:00")
+
+    move_generator_start(ada, id, "11:00", "12:30")
+    _ = record_run(sade, monday("11:30", "12:00"), 3_000)
+    expect move_generator_start(sade, id, "12:30", early) fails e
+      and e.message.ends_with("11:30–12:00 is recorded, so this timer can't start before 12:00.")
+    expect on_since(bayo) == "12:30"
+  })
+}
+
+test "its start is moved back as a steward records those minutes, and only one gets them"
+    with scenarios {
+  play(() => {
+    Floor { sade, ada, .. } = shop_floor()
+    moving = Server.generator.change_start(turn_on(ada), start_edit("10:00", "09:00"))
+    recording = Server.runs.record(fueled("09:15", "09:45"))
+    replies = simulate(only: [], () => {
+      tasks.map_index(2, i => if i == 0 {
+        ada.post_call(moving)
+      } else {
+        sade.post_call(recording)
+      })
+    })
+
+    expect replies.map(reply => reply.status()).sorted() == [200, 400]
+    (since, run_count) = if replies[0].status() == 200 { ("09:00", 0) } else { ("10:00", 1) }
+    expect on_since(ada) == since and runs_seen_by(ada).size == run_count
   })
 }
 

@@ -195,16 +195,28 @@ pub State is saved_state.Stored {
 
     // ## The generator
 
-    marked_on_now = generator == before.generator
-      or generator is none
-      or (before.generator is none
-        and generator?.start == now
-        and generator?.marked_on_by == tx.user_id)
-    kept_marked_on_now = tx.keeps_rule(
-      "the generator's timer begins now, says who marked it on, and never changes",
-      marked_on_now,
-    )
+    marked_on_now = match (before.generator, generator) {
+      (none, some(timer)) => timer.start == now and timer.marked_on_by == tx.user_id
+      else => true
+    }
+
+    kept_marked_on_now =
+      tx.keeps_rule("the generator's timer begins now, and says who marked it on", marked_on_now)
     proved require kept_marked_on_now
+
+    only_start_moves = match (before.generator, generator) {
+      (some(was), some(timer)) if timer != was => timer
+          == GeneratorTimer { ..was, start: timer.start }
+        and is_recent(timer.start, now)
+        and (was.marked_on_by == tx.user_id or is_steward)
+      else => true
+    }
+
+    kept_only_start_moves = tx.keeps_rule(
+      "only the generator's start changes, to a recent one, by whoever marked it on or a steward",
+      only_start_moves,
+    )
+    proved require kept_only_start_moves
 
     // Anyone may mark it off, which only leaves no run in the minute that it began.
     own_to_discard = match (before.generator, generator) {

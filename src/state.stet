@@ -296,15 +296,22 @@ pub fn State.is_free_from(self, machine_id: Str, minute: Minute) -> Bool {
   @entry_ending_after(machine_id, minute) is none and @settled_run_ending_after(minute) is none
 }
 
+// Returns the last recorded run, if it ends after `minute`.
+pub fn State.run_ending_after(self, minute: Minute) -> Run? {
+  runs = @runs.all_by(it => it.start).after(minute - clock.minutes_in_day).to_list()
+  runs.last_where(((_, run)) => run.span.end > minute)?.1
+}
+
+pub fn State.waiting_run_ending_after(self, minute: Minute) -> WaitingRun? {
+  waiting = @waiting_runs.all_by(it => it.start).after(minute - clock.minutes_in_day).to_list()
+  waiting.last_where(((_, run)) => run.span.end > minute)?.1
+}
+
 // Returns whether no run, recorded or waiting, ends after `minute`.
 pub fn State.has_no_runs_from(self, minute: Minute) -> Bool {
   claim result == @has_no_run_after(minute)
 
-  day_before = minute - clock.minutes_in_day
-  runs = @runs.all_by(it => it.start).after(day_before).to_list()
-  waiting = @waiting_runs.all_by(it => it.start).after(day_before).to_list()
-  runs.all(((_, run)) => run.span.end <= minute)
-    and waiting.all(((_, run)) => run.span.end <= minute)
+  @run_ending_after(minute) is none and @waiting_run_ending_after(minute) is none
 }
 
 // Returns the generator's timer, if it began before this span's end.

@@ -390,13 +390,30 @@ fn powered_state() -> State {
   powered
 }
 
-test "the generator's timer begins now, says who marked it on, and never changes" {
+test "the generator's timer begins now, says who marked it on, and only its start changes" {
   expect is_allowed("ada", db => { db.generator = marked_on("ada", 1_000) })
   wrong = each(marked_on("ada", 999), marked_on("ada", 1_001), marked_on("bayo", 1_000))
   expect not is_allowed("ada", db => { db.generator = wrong })
-  expect not is_allowed_in(powered_state(), "bayo", db => {
-    db.generator = marked_on("bayo", 1_000)
-  })
+  changed =
+    each(GeneratorTimer { ..marked_on("bayo", 1_000), id: "another" }, marked_on("ada", 900))
+  expect not is_allowed_in(powered_state(), "steward", db => { db.generator = changed })
+}
+
+test "whoever marked it on, or a steward, changes its start, to one in the last 12 hours" {
+  (user, start) = (each("ada", "bayo", "steward"), each(279, 280, 1_000, 1_001))
+  var powered = powered_state()
+  powered.waiting_runs.remove("waiting")
+  powered.runs.remove("settled")
+  expect is_allowed_in(powered, user, db => { db.generator = marked_on("bayo", start) })
+    == (user != "ada" and start is 280 | 1_000)
+}
+
+test "the generator's start isn't moved to before the end of a run, recorded or waiting" {
+  (is_waiting, start) = (each(false, true), each(400, 599, 600, 799, 800))
+  var powered = powered_state()
+  if not is_waiting { powered.waiting_runs.remove("waiting") }
+  expect is_allowed_in(powered, "bayo", db => { db.generator = marked_on("bayo", start) })
+    == (start >= if is_waiting { 800 } else { 600 })
 }
 
 test "only a steward discards the generator's timer for someone else" {
