@@ -15,7 +15,7 @@ import ./settling { settle_run }
 import ./timers { start_timer }
 import ./payments
 
-type Form = payment | run | entry | waiting_run | timer
+type Form = payment | run | entry | waiting_run | timer | start
 
 table Form.button(self) -> Str {
   :payment     => "Record a payment"
@@ -23,6 +23,7 @@ table Form.button(self) -> Str {
   :entry       => "Log machine time"
   :waiting_run => "Record Mon 1 Mar 2027, 10:00–10:05"
   :timer       => "Start a machine"
+  :start       => "More for Iron"
 }
 
 fn Form.labels(self) -> List<Text> {
@@ -31,6 +32,7 @@ fn Form.labels(self) -> List<Text> {
     :run | :waiting_run => ["Date", "From", "Until", "Fuel cost (₦)", "Idling portion (%)", "Note"]
     :entry => ["Member", "Machine", "Date", "From", "Until"]
     :timer => ["Member"]
+    :start => ["From"]
   }
 }
 
@@ -39,7 +41,7 @@ fn Form.address(self, shop: Workshop) -> Text {
     :payment => "/balances/{account_of(shop.bayo).member_id}"
     :run => "/runs"
     :entry => "/runs/{shop.run}"
-    :waiting_run | :timer => "/"
+    :waiting_run | :timer | :start => "/"
   }
 }
 
@@ -62,7 +64,7 @@ fn change_the_books(shop: Workshop) {
   _ = turn_on(shop.ada)
 }
 
-test "no field of a form that adds a record changes by itself" with scenarios, test_tabs {
+test "no field of a form that suggests a value changes by itself" with scenarios, test_tabs {
   (form, has_begun) = (each(Form.all), each(false, true))
   play(() => {
     shop = workshop()
@@ -70,12 +72,18 @@ test "no field of a form that adds a record changes by itself" with scenarios, t
     running = turn_on(shop.bayo)
     wait(5m)
     _ = turn_off(shop.bayo, running)
+    if form is :start {
+      _ = start_timer(shop.bayo, add_machine(shop.steward, "Iron", 60))
+    }
+
     tab = shop.steward.open_tab(form.address(shop))
     tab.click(form.button())
+    if form is :start { tab.click("Change the start") }
     if has_begun {
       match form {
         :entry => tab.type("Machine", "Drill (500 W)")
         :timer => tab.type("Member", "Bayo")
+        :start => tab.type("From", "09:30")
         else => tab.type("Note", "Cash")
       }
     }

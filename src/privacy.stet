@@ -32,6 +32,7 @@ pub type Read =
   | open_runs
   | sheet(month: time.YearMonth)
   | timers
+  | server_minute
   | generator
   | waiting_runs
 
@@ -48,6 +49,7 @@ type Reply =
   | runs(List<RunSummary>)
   | sheet(csv.Writer)
   | timers(List<ShownTimer>)
+  | minute(Int)
   | generator(ShownGenerator?)
   | waiting_runs(List<ShownWaitingRun>)
 
@@ -65,6 +67,7 @@ fn reply_to(db: State, user: User, now: Now, asked: Read) -> Reply {
     :open_runs => :runs(reports.open_runs(user, db))
     :sheet(month) => :sheet(spreadsheet.sheet_for(db, month))
     :timers => :timers(timers.going(user, db))
+    :server_minute => :minute(timers.server_minute(user, now))
     :generator => :generator(generator.running(user, db))
     :waiting_runs => :waiting_runs(generator.waiting(user, db))
   }

@@ -1,7 +1,7 @@
 // Members start a timer on a machine as they begin to use it, and stopping it logs their time.
 import calls { Edit }
 import time
-import server/backend { Tx, User }
+import server/backend { Now, Tx, User }
 import ../share/clock { Minute, Span }
 import ./access
 import ./account { name_of }
@@ -16,6 +16,10 @@ export query going(user: User, db: State) -> List<ShownTimer> {
   shown = db.timers.all().to_list().map(((machine_id, it)) => holds.show(db, user, machine_id, it))
   shown.sorted_by(timer => (not timer.is_mine, timer.start))
 }
+
+// This is a query of its own, since one that takes the time is run every few seconds while it's
+// shown.
+export query server_minute(_: User, now: Now) -> Minute { current_minute(now) }
 
 export mutation start(
   user: User,

@@ -7,10 +7,39 @@ import ../../src/holds { ShownTimer }
 import ../../src/machines { ListedMachine }
 import ../../src/timers
 import ./layout { FormDialog }
+import ./start_form { StartForm }
 import ./timer_controls { Timed, TimerControls }
+
+fn timed_generator(timer: ShownGenerator) -> Timed {
+  Timed {
+    id: timer.id,
+    machine_id: none,
+    name: "Generator",
+    who: timer.marked_on_by,
+    start: timer.start,
+  }
+}
+
+fn timed_machine(timer: ShownTimer) -> Timed {
+  Timed {
+    id: timer.id,
+    machine_id: timer.machine_id,
+    name: timer.machine,
+    who: timer.member,
+    start: timer.start,
+  }
+}
+
+fn find_timed(running: ShownGenerator?, going: [ShownTimer], id: Str) -> Timed? {
+  if running is some(timer) and timer.id == id { return timed_generator(timer) }
+  going.first_where(timer => timer.id == id).map(timed_machine)
+}
 
 pub view OnNow(running: ShownGenerator?, going: List<ShownTimer>, listed: List<ListedMachine>) {
   var is_starting = false
+
+  // The form follows its timer, and outlasts it, so that it can say if that has been stopped.
+  var changing: Timed? = none
 
   <section class="on-now">
     <div class="row">
@@ -20,17 +49,22 @@ pub view OnNow(running: ShownGenerator?, going: List<ShownTimer>, listed: List<L
       </button>
     </div>
     <ul class="list">
-      <GeneratorRow running={running}/>
-      for timer in going { <TimerRow timer={timer}/> }
+      <GeneratorRow running={running} on.change_start={@changing = value}/>
+      for timer in going {
+        <TimerRow timer={timer} on.change_start={@changing = value}/>
+      }
       if going.is_empty() { <li class="muted">"No machine is in use."</li> }
     </ul>
   </section>
   if @is_starting {
     <NewTimer listed={listed} going={going} on.close={@is_starting = false}/>
   }
+  if @changing is some(opened) {
+    <StartForm key={opened.id} timed={find_timed(running, going, opened.id) else opened} on.close={@changing = none}/>
+  }
 }
 
-view GeneratorRow(running: ShownGenerator?) {
+view GeneratorRow(running: ShownGenerator?, on.change_start: Timed) {
   <li class="generator" class.is-on={running is not none}>
     <Icon name={if running is none { icons.zap_off } else { icons.zap }}/>
     if running is some(timer) {
@@ -40,14 +74,10 @@ view GeneratorRow(running: ShownGenerator?) {
       </div>
       <TimerControls
         key={timer.id}
-        timed={Timed {
-          id: timer.id,
-          machine_id: none,
-          name: "Generator",
-          who: timer.marked_on_by,
-          start: timer.start,
-        }}
+        timed={timed_generator(timer)}
         may_discard={timer.may_discard}
+        may_change_start={timer.may_change_start}
+        on.change_start={on.change_start(timed_generator(timer))}
       />
     } else {
       <div class="timer">"The generator is off"</div>
@@ -58,14 +88,8 @@ view GeneratorRow(running: ShownGenerator?) {
   </li>
 }
 
-view TimerRow(timer: ShownTimer) {
-  live timed = Timed {
-    id: timer.id,
-    machine_id: timer.machine_id,
-    name: timer.machine,
-    who: timer.member,
-    start: timer.start,
-  }
+view TimerRow(timer: ShownTimer, on.change_start: Timed) {
+  live timed = timed_machine(timer)
 
   <li class.is-mine={timer.is_mine}>
     <Icon name={icons.timer}/>
@@ -73,7 +97,14 @@ view TimerRow(timer: ShownTimer) {
       {timer.machine}
       <small>"{timer.member}, since {minute_text(timer.start)}"</small>
     </div>
-    if timer.may_change { <TimerControls timed={@timed} may_discard={true}/> }
+    if timer.may_change {
+      <TimerControls
+        timed={@timed}
+        may_discard={true}
+        may_change_start={true}
+        on.change_start={on.change_start(@timed)}
+      />
+    }
   </li>
 }
 

@@ -1,4 +1,4 @@
-// The buttons that stop or discard a timer, whether it's a machine's or the generator's.
+// The buttons that stop, correct or discard a timer, whether it's a machine's or the generator's.
 import icons { Icon }
 import time
 import widgets/dialog
@@ -13,7 +13,7 @@ import ./layout { Field, FormButtons, FormDialog }
 // `machine_id` is none for the generator.
 pub data Timed { id: Text, machine_id: Text?, name: Text, who: Text, start: Minute }
 
-fn Timed.summary(self) -> Text { "{@name}: {@who}, since {minute_text(@start)}" }
+pub fn Timed.summary(self) -> Text { "{@name}: {@who}, since {minute_text(@start)}" }
 
 fn Timed.verb(self) -> Str {
   if @machine_id is none { "Mark off" } else { "Stop" }
@@ -49,7 +49,7 @@ fn discard(take timed: Timed) {
   }
 }
 
-pub view TimerControls(timed: Timed, may_discard: Bool) {
+pub view TimerControls(timed: Timed, may_discard: Bool, may_change_start: Bool, on.change_start) {
   var asking_about: Timed? = none
   var why_asking: Text? = none
 
@@ -68,6 +68,9 @@ pub view TimerControls(timed: Timed, may_discard: Bool) {
     </button>
     <menus.Menu aria-label="More for {timed.name}" class="ghost icon">
       view label() { <Icon name={icons.ellipsis}/> }
+      if may_change_start {
+        <menus.MenuItem on.click={on.change_start()}>"Change the start"</menus.MenuItem>
+      }
       <menus.MenuItem on.click={(@asking_about, @why_asking) = (timed, none)}>
         "Type the end"
       </menus.MenuItem>
