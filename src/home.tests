@@ -561,6 +561,28 @@ test "an open form follows someone else's change, and doesn't save over it unask
   })
 }
 
+test "a form for the end counts from a start that's changed while it's open"
+    with scenarios, test_tabs {
+  name = each("Lathe", "Generator")
+  play(() => {
+    Floor { sade, ada, lathe, drill, .. } = shop_floor()
+    (_, turning, running) = (start_timer(ada, drill), start_timer(ada, lathe), turn_on(ada))
+    wait(1h)
+    tab = ada.open_tab("/")
+    tab.click("More for {name}")
+    tab.click("Type the end")
+    tab.type("Until", "10:30")
+    expect meaning(tab) == "That's 30 min."
+    move_start(sade, lathe, turning, "10:00", "09:00")
+    move_generator_start(sade, running, "10:00", "09:00")
+    wait(5s)
+    expect tab.is_visible("{name}: Ada, since Mon 1 Mar 2027, 09:00.")
+    expect meaning(tab) == "That's 1 h 30 min."
+    tab.click("Save")
+    expect tab.has_text(css(".toasts"), "Saved: {name}, 09:00–10:30")
+  })
+}
+
 // ## Data from before there were timers
 
 // The build before them saved this folder. On 2 January 2027 a run was settled, reopened and

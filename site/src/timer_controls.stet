@@ -49,16 +49,16 @@ fn discard(take timed: Timed) {
   }
 }
 
+// This is drawn with its timer's id as its key, so its form goes when that timer does.
 pub view TimerControls(timed: Timed, may_discard: Bool, may_change_start: Bool, on.change_start) {
-  var asking_about: Timed? = none
+  var is_asking = false
   var why_asking: Text? = none
 
   // The server's clock says whether 24 hours have passed, since the device's may be wrong.
   fn stop_now() {
-    pressed = copy timed
-    await stop(pressed, none) catch refusal {
+    await stop(timed, none) catch refusal {
       if refusal.code != clock.needs_end { fail refusal }
-      (@asking_about, @why_asking) = (pressed, refusal.message)
+      (@is_asking, @why_asking) = (true, refusal.message)
     }
   }
 
@@ -71,7 +71,7 @@ pub view TimerControls(timed: Timed, may_discard: Bool, may_change_start: Bool, 
       if may_change_start {
         <menus.MenuItem on.click={on.change_start()}>"Change the start"</menus.MenuItem>
       }
-      <menus.MenuItem on.click={(@asking_about, @why_asking) = (timed, none)}>
+      <menus.MenuItem on.click={(@is_asking, @why_asking) = (true, none)}>
         "Type the end"
       </menus.MenuItem>
       if may_discard {
@@ -79,8 +79,8 @@ pub view TimerControls(timed: Timed, may_discard: Bool, may_change_start: Bool, 
       }
     </menus.Menu>
   </div>
-  if @asking_about is some(asked) {
-    <EndForm timed={asked} why={@why_asking} on.close={@asking_about = none}/>
+  if @is_asking {
+    <EndForm timed={timed} why={@why_asking} on.close={@is_asking = false}/>
   }
 }
 
