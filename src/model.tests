@@ -45,7 +45,8 @@ fn When.date(self) -> Text {
 fn When.times(self) -> Times { times(@date(), on_clock(@start), on_clock(@end)) }
 
 fn on_clock(minute: Int) -> Text {
-  "{((22 + minute / 60) % 24).zero_pad(2)}:{(minute % 60).zero_pad(2)}"
+  of_day = (22 * 60 + minute) % 1_440
+  "{(of_day / 60).zero_pad(2)}:{(of_day % 60).zero_pad(2)}"
 }
 
 data Use { member: Person, tool: Tool, when: When }
@@ -74,10 +75,12 @@ type Action =
 type Actions = List<Action> where it.size <= 24
 
 // A number chooses one of the timers that there have been, or one of the waiting runs. With no
-// `End`, a timer is stopped now, and with no `Pick`, a waiting run keeps its times.
+// `End`, a timer is stopped now. With no `Start`, its form is saved unedited, and with no `Pick`, a
+// waiting run keeps its times.
 type Step =
   | by_hand(Action)
   | start_timer(Person, Person, Tool)
+  | change_start(Person, u8, Start?)
   | stop_timer(Person, u8, End?)
   | discard_timer(Person, u8)
   | mark_on(Person)
@@ -92,6 +95,17 @@ table End       | after_start: Int {
   soon          | 1
   later         | 30
   minute_before | 1_439
+}
+
+table Start         | minutes_ago: Int {
+  now               | 0
+  just_now          | 1
+  half_an_hour      | 30
+  an_hour           | 60
+  just_over_an_hour | 61
+  twelve_hours      | 720
+  too_early         | 721
+  next_minute       | 1_439
 }
 
 table Pause    | minutes: Int {
@@ -207,6 +221,17 @@ fn Books.has_room(self, id: Str, burn: Burn) -> Bool {
     and burn.when.end <= @now
     and not @waiting.any(run => run.id != id and run.when.meets(burn.when))
     and not @going().any(timer => timer.tool is none and timer.start < burn.when.end)
+}
+
+// Whether nothing that's saved would be in the way of a timer with this start.
+fn Books.is_clear_from(self, tool: Tool?, start: Int) -> Bool {
+  if tool is none {
+    return @runs.all(run => run.burn.when.end <= start)
+      and @waiting.all(run => run.when.end <= start)
+  }
+
+  @entries.all(it => it.use.tool != tool or it.use.when.end <= start)
+    and @runs.all(run => run.settled is none or run.burn.when.end <= start)
 }
 
 fn Books.going(self) -> List<Timed> { @timers.filter(timer => timer.is_going) }
@@ -349,6 +374,9 @@ fn Books.take_step(edit self, clients: [TestClient], step: Step) {
       id = answer(is_valid, () => clients[Int(member)].send(Server.generator.mark_on())) else return
       @timers.insert(0, Timed { id, member, tool: none, start: @now })
     }
+    :change_start(caller, number, typed) => {
+      if pick(number, @timers.size) is some(i) { @change_start(clients, caller, i, typed) }
+    }
     :stop_timer(caller, number, end) => {
       if pick(number, @timers.size) is some(i) { @stop_timer(clients, caller, i, end) }
     }
@@ -382,6 +410,23 @@ fn Books.take_step(edit self, clients: [TestClient], step: Step) {
   }
 }
 
+fn Books.change_start(edit self, clients: [TestClient], caller: Person, i: Int, typed: Start?) {
+  Timed { id, member, tool, start: began, is_going } = copy @timers[i]
+  wanted = typed.map(it => @now - it.minutes_ago) else began
+  is_edited = on_clock(wanted) != on_clock(began)
+  is_valid = is_going
+    and (caller == member or caller is :admin)
+    and (not is_edited or (@now - wanted <= 12 * 60 and @is_clear_from(tool, wanted)))
+  change = timers.start_edit(on_clock(began), on_clock(wanted))
+  _ = answer(is_valid, is_gone: not is_going, () => match tool {
+    some(it) =>
+      clients[Int(caller)].send(Server.timers.change_start(@tools[Int(it)].id, id, change))
+    none => clients[Int(caller)].send(Server.generator.change_start(id, change))
+  }) else return
+
+  if is_edited { @timers[i].start = wanted }
+}
+
 // Nothing that anyone else has done can be a reason to refuse this.
 fn Books.stop_timer(edit self, clients: [TestClient], caller: Person, i: Int, end: End?) {
   Timed { id, member, tool, start: began, is_going } = copy @timers[i]
@@ -404,7 +449,7 @@ fn Books.stop_timer(edit self, clients: [TestClient], caller: Person, i: Int, en
   if when.end == began { return }
   if tool is some(it) {
     use = Use { member, tool: it, when }
-    log = clients[Int(member)].send(Server.logbook.mine(none)).entries
+    log = clients[Int(member)].send(Server.logbook.mine(when.times().date.year_month())).entries
     entry = log.first_where(shown => shown.details == @typed(use)) else panic("it isn't in the log")
     @entries.push(Logged { id: entry.id, use })
   } else {
