@@ -6,7 +6,8 @@ import ../share/clock { Minute, Span }
 import ./access
 import ./account { name_of }
 import ./holds
-import ./past { changed_start, current_minute, is_end, timed_span }
+import ./past { changed_start, current_minute, is_changed_start, is_end, timed_span }
+import ./roles { Role }
 import ./state { GeneratorTimer, State, WaitingRun }
 
 pub data ShownGenerator {
@@ -58,6 +59,32 @@ export mutation change_start(
   id: Text,
   change: Edit<time.TimeOfDay>,
 ) -> time.TimeOfDay {
+  // Whoever marked it on, or a steward, can give it any start in the last 12 hours that no run ends
+  // after.
+  claim if (old db).generator is some(was)
+      and was.id == id
+      and (user.id == was.marked_on_by or user.role >= Role.steward.rank())
+      and change.over(clock.time_at(was.start)) returns typed {
+    every minute: Minute {
+      if is_changed_start(minute, was.start, typed, tx.now) and (old db).has_no_run_after(minute) {
+        succeeds
+      }
+    }
+  }
+
+  // That timer gets the start that was typed. Nothing else changes, so nobody is charged.
+  claim if succeeds {
+    (old db).generator is some(was)
+      and was.id == id
+      and db.generator is some(timer)
+      and timer == GeneratorTimer { ..was, start: timer.start }
+      and change.over(clock.time_at(was.start)) returns typed
+      and is_changed_start(timer.start, was.start, typed, tx.now)
+  }
+
+  claim if fails { identical(db, old db) }
+  claim identical(db, State { ..old db, generator: db.generator })
+
   timer = find_timer(db, id)
   access.check_may_change_generator_start(user, timer)
   start = changed_start(timer.start, change.over(clock.time_at(timer.start)), tx.now)

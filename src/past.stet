@@ -59,6 +59,9 @@ pub spec fn is_end(minute: Int, typed: time.TimeOfDay?, now: Moment) -> Bool {
 // Returns the start that a timer gets when this time is saved in place of its own.
 pub fn changed_start(start: Minute, typed: time.TimeOfDay, now: Moment) -> Minute {
   claim if succeeds { is_changed_start(result, start, typed, now) }
+  claim every minute: Minute {
+    if is_changed_start(minute, start, typed, now) { succeeds and result == minute }
+  }
 
   current = current_minute(now)
   meant = clock.meant_start(start, typed, current)

@@ -7,7 +7,7 @@ import ./access
 import ./account { name_of }
 import ./entries
 import ./holds { ShownTimer }
-import ./past { changed_start, current_minute, is_end, timed_span }
+import ./past { changed_start, current_minute, is_changed_start, is_end, timed_span }
 import ./roles { Role }
 import ./state { Entry, State, Timer }
 
@@ -56,9 +56,40 @@ export mutation change_start(
   id: Text,
   change: Edit<time.TimeOfDay>,
 ) -> time.TimeOfDay {
+  // Its member or a steward can give it any start in the last 12 hours that no record ends after.
+  claim if (old db).keeps_timed_minutes()
+      and (old db).timers.row(machine_id) is some(was)
+      and was.id == id
+      and (user.id == was.member_id or user.role >= Role.steward.rank())
+      and change.over(clock.time_at(was.start)) returns typed {
+    every minute: Minute {
+      if is_changed_start(minute, was.start, typed, tx.now)
+          and (old db).has_no_entry_after(machine_id, minute)
+          and (old db).has_no_settled_run_after(minute) {
+        succeeds
+      }
+    }
+  }
+
+  // That timer gets the start that was typed. Nothing else changes, so nobody is charged.
+  claim if succeeds {
+    (old db).timers.row(machine_id) is some(was)
+      and was.id == id
+      and db.timers.row(machine_id) is some(timer)
+      and timer == Timer { ..was, start: timer.start }
+      and change.over(clock.time_at(was.start)) returns typed
+      and is_changed_start(timer.start, was.start, typed, tx.now)
+  }
+
+  claim if fails { identical(db, old db) }
+  claim db.timers.differs_only_at((old db).timers, machine_id)
+  claim identical(db, State { ..old db, timers: db.timers })
+
   timer = access.timer_to_change(db, user, machine_id, id)
   start = changed_start(timer.start, change.over(clock.time_at(timer.start)), tx.now)
   if start != timer.start {
+    // It always is, but a proof can't assume that of saved rows.
+    entries.check_in_use(db, machine_id)
     check_free_from(db, machine_id, start)
     db.timers.put(machine_id, Timer { ..timer, start })
   }

@@ -60,7 +60,11 @@ pub view OnNow(running: ShownGenerator?, going: List<ShownTimer>, listed: List<L
     <NewTimer listed={listed} going={going} on.close={@is_starting = false}/>
   }
   if @changing is some(opened) {
-    <StartForm key={opened.id} timed={find_timed(running, going, opened.id) else opened} on.close={@changing = none}/>
+    <StartForm
+      key={opened.id}
+      timed={find_timed(running, going, opened.id) else opened}
+      on.close={@changing = none}
+    />
   }
 }
 
