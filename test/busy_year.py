@@ -3,7 +3,7 @@
 
 That run is shared by 40 members. Its bill is compared with one worked out in exact fractions.
 Every run is then reopened and settled again, and that one many times. The reopenings happen with
-the generator on and a timer on every machine.
+the generator on and a timer on every machine, whose starts have been moved back 11 hours.
 """
 import datetime
 import http.client
@@ -15,7 +15,7 @@ import uuid
 from fractions import Fraction
 
 MEMBERS, LONGEST, DEAREST, IDLING_PERCENT = 40, 1439, 10_000_000, 37
-REOPENINGS = 100
+REOPENINGS, MOVED_BACK = 100, 11 * 60
 
 
 class Steward:
@@ -134,23 +134,35 @@ def check_reopenings(steward, members):
         assert len(new["lines"]) == 2 * len(old["lines"]) + (REOPENINGS - 1) * (member in totals)
 
 
+def move_start_back(steward, path, timer, **arguments):
+    def clock(minute):
+        return f"{(minute // 60 + 1) % 24:02}:{minute % 60:02}"
+
+    change = {"was": clock(timer["start"]), "now": clock(timer["start"] - MOVED_BACK)}
+    steward.call(path, id=timer["id"], change=change, **arguments)
+    return timer | {"start": timer["start"] - MOVED_BACK}
+
+
 def start_everything(steward, members, machines):
     steward.call("generator/mark_on")
     for member, machine in zip(members, machines):
         steward.call("timers/start", member_id=member, machine_id=machine)
     timers = steward.call("timers/going")
     assert sorted(timer["machine_id"] for timer in timers) == sorted(machines)
-    return timers
+    running = move_start_back(steward, "generator/change_start", steward.call("generator/running"))
+    assert steward.call("generator/running") == running
+    return [move_start_back(steward, "timers/change_start", it, machine_id=it["machine_id"]) for it in timers]
 
 
 def stop_everything(steward, timers):
     assert steward.call("timers/going") == timers
     for timer in timers:
-        steward.call("timers/stop", machine_id=timer["machine_id"], id=timer["id"])
+        saved = steward.call("timers/stop", machine_id=timer["machine_id"], id=timer["id"])
+        assert saved["start"] == timer["start"]
     saved = steward.call("generator/mark_off", id=steward.call("generator/running")["id"])
     assert steward.call("timers/going") == [] and steward.call("generator/running") is None
-    # This goes by the real clock, which may still be in the minute that it began.
-    assert [run["span"] for run in steward.call("generator/waiting")] == ([saved] if saved else [])
+    assert [run["span"] for run in steward.call("generator/waiting")] == [saved]
+    assert saved["end"] - saved["start"] >= MOVED_BACK
 
 
 def check(steward):
