@@ -107,10 +107,11 @@ The owner has decided these eleven:
   Saving the present start's time changes nothing, however old the timer is.
 - A timer whose start was changed is still the same person's, and a Stop from a screen that shows the
   old start works. A typed end and the 24 hours count from the new start.
+- An open form for a timer's end follows a change of its start.
 - A start that's refused leaves the form open, even if the timer has gone. If records are in the way,
   the refusal names the one that ends last.
 - If someone else changes a start while its form is open, the form follows, and asks before it saves
-  over their change. A save that arrives after theirs is refused.
+  over their change. A save from a form that hadn't heard of their change is refused.
 - A waiting run's times can be corrected to any that a run could have. The run replaces all of it.
 - A refusal that a timer causes says who has it, and since when. An open run's screen names the timers
   that keep it from being settled, and says that its shares leave them out.

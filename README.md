@@ -9,7 +9,8 @@ the run's screen shows how it was settled before.
 
 It can all be timed as it happens, too. Home shows what's on now, and members start and stop machines
 there, and mark the generator on and off. A machine's timer becomes an entry. The generator's becomes
-a waiting run, to which a steward adds the fuel cost.
+a waiting run, to which a steward adds the fuel cost. If a timer was started late or early, its menu
+has "Change the start".
 
 NOTES.md has the rules, and the owner's answers to what the spec left open.
 
@@ -68,6 +69,12 @@ that were sent. The times are read on a Nigerian clock.
   leaves at most one entry or waiting run, and recording a waiting run replaces it with one run.
 - Starting or discarding a timer changes nothing else, and marking the generator off only adds a
   waiting run. So they charge nobody, since bills and balances come from the records above.
+- Changing a start changes only the start of the timer that was named, so it charges nobody either.
+  The new start has the time that was sent, has come, and is at most 12 hours ago. Sending the
+  start's own time changes nothing, however old the timer is, and nor does a refusal.
+- Its member or a steward can give a machine's timer any such start, unless an entry on that machine
+  or a settled run ends after it, or the start is no longer the one that they saw. So can whoever
+  marked the generator on, or a steward, unless a run ends after it, recorded or waiting.
 
 **Of every mutation** (src/rules.stet), and checked again at each save:
 - No machine is claimed twice for the same minute, and no two runs share a minute.
@@ -81,11 +88,14 @@ that were sent. The times are read on a Nigerian clock.
 - An entry's member and machine exist, and so does a payment's member. No machine is deleted, and a
   retired one takes no new entries.
 - No run or entry is saved with an end that's in the future.
-- A timer begins in the current minute and never changes. Its member exists, its machine isn't
-  retired, and no entry on that machine ends after its start. Nor does any settled run.
+- A timer begins in the current minute. Only its start ever changes, and never to one that hasn't
+  come or is over 12 hours ago.
+- A timer's member exists, its machine isn't retired, and no entry on that machine ends after its
+  start. Nor does any settled run.
 - No run ends after the generator's timer began, or shares a minute with a waiting run.
-- Only a steward touches someone else's timer, discards the generator's for someone else, or removes
-  a waiting run. Anyone may mark it off, and a waiting run says who marked it on and off.
+- Only a steward touches someone else's timer, discards the generator's or changes its start for
+  someone else, or removes a waiting run. Anyone may mark it off, and a waiting run says who marked
+  it on and off.
 - A person's name is only saved once it has been checked against everyone else's. Which names count
   as the same is only tested.
 
@@ -105,9 +115,12 @@ missing members and machines.
 - That valid changes are accepted, that a correction saves what was sent, and which runs a month
   lists. src/model.tests sends generated calls to the server and to a plain model of the rules, and
   compares every bill, balance, charge on a statement and earlier settlement after each one. A second
-  test there adds timers, waiting runs and the passing of time.
+  test there adds timers, changes of start, waiting runs and the passing of time.
 - That a free machine can be started, which timers Home and a run's screen list and in what order, and
   that the page sends the timer that it showed.
+- That the form for a start is filled in with the present one, and says what date a time means and
+  how long ago, even on a phone whose clock is wrong. Which record a refused start names, and that a
+  late change doesn't undo a newer one.
 - That data from before timers opens with nothing on, and with the same bills and statements. That
   test opens src/store_before_timers/, which the build before them saved.
 - The spreadsheet's cells, a run's figures in a list, a statement's dates, words and order, and all
@@ -127,8 +140,8 @@ missing members and machines.
   another's email address.
 
 test/busy_year.py gives the built server a year of runs, and the largest run that it allows, and
-reopens them all, with a timer on every machine. test/play.sh opens the first screen in Chromium, and
-gives it one try.
+reopens them all, with a timer on every machine whose start it has changed. test/play.sh opens the
+first screen in Chromium, and gives it one try.
 
 ## Limits
 - **A member's entries aren't limited.** A script could log every minute of every machine, and with
