@@ -44,17 +44,22 @@ test "a timer's typed end is read as a form's is" (typed: Times) {
   }
 }
 
+// This uses no Moment, since those are only shown rightly until the end of 9999.
+fn shows(minute: Int, typed: time.TimeOfDay) -> Bool {
+  (minute.floor_div(60) + 1).floor_mod(24) == typed.hour and minute.floor_mod(60) == typed.minute
+}
+
 test "a typed start is the latest minute with that time, unless it's the start's own" (
   began: Times,
   typed: time.TimeOfDay,
   age: u16,
 ) {
   start = began.span()?.start else return
-  (now, wanted) = (start + age, "{typed.hour.zero_pad(2)}:{typed.minute.zero_pad(2)}")
+  now = start + age
   expect meant_start(start, time_at(start), now) == start
-  if time_text(start) == wanted { return }
+  if shows(start, typed) { return }
   var latest = now
-  while time_text(latest) != wanted { latest -= 1 }
+  while not shows(latest, typed) { latest -= 1 }
   expect meant_start(start, typed, now) == latest
 }
 
