@@ -29,28 +29,31 @@ give roles, and can demote or disable each other.
 ## What's proved
 **Of the split** (src/split.stet), for any run and any entries:
 - A run's charges add up to its fuel cost, and none is negative.
-- Each person who had a machine on during the run gets one charge, and no other member does.
-- Each minute's idling is shared equally by the people working in it. The claimed minutes' part of
-  the load, which is all of it if every minute is claimed, is shared by the energy used inside the
-  run. Shares are rounded down, and in a minute with over 16 people, so is each one's part of it.
+- Each member with an entry in the run gets one charge, and no other member does. A timer that's
+  still going isn't an entry yet.
+- Idling is the run's set percentage of its fuel cost. Each minute's idling is shared equally by the
+  people working in it.
+- The rest of the fuel cost is the load. Members pay the claimed minutes' part of it, and share that
+  by the energy that they used during the run.
+- Shares are rounded down. In a minute with over 16 people, so is each person's part of that minute.
 - Nobody pays more idling than they would have alone.
-- A charge counts the minutes that its member worked, and those in which nobody else did. The cost of
-  keeping it on alone is all of those minutes' idling, rounded down, and is never more than their
-  whole idling.
+- A charge says how many minutes its member worked, and how many of those they worked alone. The cost
+  of keeping the generator on alone is all the idling of their minutes alone, rounded down. It's part
+  of their idling, and never an extra.
 - The makerspace pays at least the unclaimed minutes' share of the whole fuel cost. A run that was
   settled before this was the rule isn't split again until it's reopened, so it may fall short.
 
-**Of a run's bill** (src/billing.stet), which is the one that its screen is sent:
-- An open run's is the split of exactly the saved entries that touch it, each once, for its own
-  member and at its machine's listed wattage. Its unclaimed minutes are those that no entry covers.
-- A settled run's is the one that was saved with it.
-- Its screen is also sent each of that run's earlier settlements and no other's, latest first, with
-  the times, fuel cost and totals that were recorded (src/reports.stet). The names and days beside
-  them are only tested.
+**Of what a run's screen is sent** (src/billing.stet and src/reports.stet):
+- An open run's bill is the split of exactly the entries that overlap it. Each counts once, for its
+  own member, at its machine's listed wattage. The unclaimed minutes are those that no entry covers.
+- A settled run's bill is the one that was saved when it was settled.
+- The screen gets all of that run's earlier settlements and no other run's, latest first, with the
+  times, fuel cost and totals that were recorded. The names and days beside them are only tested.
 
 **Of balances** (src/balances.stet):
 - A balance is the member's charges in settled runs, less their payments that aren't voided. A
-  statement's lines add up to it, and each shows the running total.
+  statement's lines add up to it, and each shows the running total. That each payment has a line of
+  its own, even once it's voided, is only tested.
 - A statement has a line for the member's charge in each settled run, and for each charge of theirs
   that was taken back. One that was taken back counts for nothing, and has the amount and times that
   were recorded, and who reopened the run and when. It links to the run until that's deleted. No such
@@ -58,31 +61,36 @@ give roles, and can demote or disable each other.
 - A member gets their own statement and is refused anyone else's. A steward gets anyone's, and a list
   that has each person once.
 
-**Of what's typed:** a new entry, run or payment is saved with the member, machine, times and amounts
-that were sent. The times are read on a Nigerian clock.
+**Of new records:** a new entry, run or payment is saved with the member, machine, times and amounts
+that the server was sent. The times are read on a Nigerian clock. Saving a correction or a machine's
+wattage as it was sent is only tested.
 
 **Of timers** (src/timers.stet, src/generator.stet and src/runs.stet):
 - While a machine's timer is going, its member or a steward can stop it with any later end that has
   come, under 24 hours from its start. That saves one entry, for that member and machine, from that
   start to that end, under the name of whoever stopped it. Anyone can mark the generator off likewise.
-- Stopping or discarding removes just the timer that was named, and never a later one. A timer
-  leaves at most one entry or waiting run, and recording a waiting run replaces it with one run.
+- Stopping or discarding removes just the timer whose id was sent. That a later timer gets a new id,
+  so that a screen which is out of date can't stop, discard or change it, is only tested.
+- A timer leaves at most one entry or waiting run, and recording a waiting run replaces it with one
+  run.
 - Starting or discarding a timer changes nothing else, and marking the generator off only adds a
   waiting run. So they charge nobody, since bills and balances come from the records above.
-- Changing a start changes only the start of the timer that was named, so it charges nobody either.
-  The new start has the time that was sent, has come, and is at most 12 hours ago. Sending the
-  start's own time changes nothing, however old the timer is, and nor does a refusal.
-- Its member or a steward can give a machine's timer any such start, unless an entry on that machine
-  or a settled run ends after it, or the start is no longer the one that they saw. So can whoever
-  marked the generator on, or a steward, unless a run ends after it, recorded or waiting.
+- Changing a timer's start changes nothing else, so it charges nobody either. The new start has the
+  time that was sent, isn't in the future, and is at most 12 hours ago. A refusal changes nothing, and
+  nor does sending the start's own time, however old the timer is.
+- A machine's timer can be given any start in the last 12 hours by its member or a steward, unless an
+  entry on that machine or a settled run ends after that start.
+- The generator's can be given one by whoever marked it on or a steward, unless a run ends after that
+  start, recorded or waiting. Both of these assume that nobody has changed the start since they saw it.
 
-**Of every mutation** (src/rules.stet), and checked again at each save:
+**Of every change to the saved data** (src/rules.stet), and checked again at each save:
 - No machine is claimed twice for the same minute, and no two runs share a minute.
 - A run is settled with the charges that its entries give, and with the wattages that they used.
 - A settled run can only be reopened, and until then no entry that touches it changes.
 - Reopening a run records its settlement, times and fuel cost, and who reopened it and when. Nothing
   else adds such a record, and none is ever changed or removed. So no settled charge is ever lost.
-- A payment can only be voided, once. It says who recorded it, and who voided it.
+- A payment is never edited or erased, and can be voided only once. It says who recorded it, and who
+  voided it.
 - Only a steward changes machines, runs, payments, or someone else's entry or name. An entry says who
   saved it.
 - An entry's member and machine exist, and so does a payment's member. No machine is deleted, and a
@@ -90,26 +98,27 @@ that were sent. The times are read on a Nigerian clock.
 - No run or entry is saved with an end that's in the future.
 - A timer begins in the current minute. Only its start ever changes, and never to one that hasn't
   come or is over 12 hours ago.
-- A timer's member exists, its machine isn't retired, and no entry on that machine ends after its
-  start. Nor does any settled run.
+- While a machine's timer is going, its member exists and its machine isn't retired. No entry on that
+  machine, and no settled run, ends after its start.
 - No run ends after the generator's timer began, or shares a minute with a waiting run.
-- Only a steward touches someone else's timer, discards the generator's or changes its start for
-  someone else, or removes a waiting run. Anyone may mark it off, and a waiting run says who marked
-  it on and off.
+- Only a steward touches someone else's machine timer, or removes a waiting run.
+- Only a steward, or whoever marked the generator on, discards its timer or changes its start. Anyone
+  may mark it off, and a waiting run says who marked it on and off.
 - A person's name is only saved once it has been checked against everyone else's. Which names count
   as the same is only tested.
 
-**Of privacy** (src/privacy.stet): no query that a member can call, nor the spreadsheet, depends on
-anyone else's payments, even in how it refuses. That covers the reads that the file lists, which are
-all of today's, and says nothing of how long a reply takes. Apart from the rules, any code can
-read a saved payment's amount and note only for its own member or a steward. It can still tell whose
-a payment is, so a query that's missing from the list could give away that someone has paid. A test
-in src/access.tests looks for that in every query, listed or not.
+**Of privacy** (src/privacy.stet and src/main.stet):
+- Nothing that a member can look up, including the spreadsheet, depends on anyone else's payments,
+  even when it's refused. The replies to saves are only tested, and how long a reply takes isn't covered.
+- That proof goes by a list of queries, which has all of today's that read the books. A query that was
+  left off the list could give away that someone has paid, so src/access.tests tests every query too.
+- A payment's amount and note can be read only for its own member or a steward, or by the checks in
+  src/rules.stet, which show them to nobody.
 
-These proofs take Stet's store on trust, and its word for who is signed in. They're about calls that
-return. Rows that an earlier build saved aren't covered by the proofs about mutations. A new build
-checks them as it starts, but only for clashes, including those with timers and waiting runs, and for
-missing members and machines.
+These proofs trust Stet to store the data, and to say who is signed in. They're about the server, and
+not the page, and say nothing about a call that crashes or never ends. The rules about changes don't
+cover what an earlier build saved. A new build checks that as it starts, but only for clashes,
+including those with timers and waiting runs, and for missing members and machines.
 
 ## What's only tested
 - That valid changes are accepted, that a correction saves what was sent, and which runs a month
@@ -129,8 +138,8 @@ missing members and machines.
   and explains those charges until it's reopened, and that they then stay on record. That test opens
   src/earlier_store/, a small data folder which an earlier build saved.
 - Signing in, invitations and roles, and that nobody who is in the books has their invitation deleted.
-- That a name which looks like another person's or machine's is refused, with every kind of space
-  and invisible character.
+- That a name which looks like another person's or machine's is refused, with each character that
+  Unicode counts as a space or says to ignore. That isn't every character that doesn't show.
 - That a form which adds a record doesn't change under its user, and that Settle is stopped if the
   run's times or charges have changed.
 - That a day with 20,000 entries doesn't hold up the rules, the check at a start or that day's run,
