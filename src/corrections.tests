@@ -1,0 +1,86 @@
+// A form has one date, so a start that's corrected across midnight moves the record by a day.
+import test_tabs { BrowserTab, css }
+import server/scenarios { wait }
+import ../share/clock { times }
+import ./entries { log_time, saturday }
+import ./generator { turn_off, turn_on }
+import ./logbook { column, type_times }
+import ./main { play }
+import ./runs { record_run }
+import ./timers { Floor, log_of, shop_floor }
+
+fn warnings(tab: BrowserTab) -> List<Text> { tab.texts(css("dialog .alert")) }
+
+fn moved_to(day_and_times: Str) -> List<Text> {
+  ["That moves it to {day_and_times}. Check the date."]
+}
+
+test "a start that's corrected across midnight warns, on the run's screen and in My log"
+    with scenarios, test_tabs {
+  play(() => {
+    Floor { sade, ada, bayo, lathe, drill } = shop_floor()
+    run = record_run(sade, times("2027-02-26", "22:00", "02:00"), 12_000)
+    _ = log_time(bayo, drill, times("2027-02-26", "22:00", "02:00"))
+    _ = log_time(ada, lathe, times("2027-02-26", "23:30", "02:00"))
+    tab = ada.open_tab("/runs/{run}")
+    tab.click("Correct Lathe, Fri 26 Feb 2027, 23:30–02:00")
+    tab.type("From", "00:15")
+    expect warnings(tab) == moved_to("Fri 26 Feb 2027, 00:15–02:00")
+    tab.type("Date", "2027-02-27")
+    expect warnings(tab).is_empty()
+    tab.click("Save")
+    expect tab.texts(css(".payer-name")) == ["Bayo", "Ada", "The makerspace", "The whole run"]
+    expect column(tab, ".charges", 5) == ["₦6,863", "₦5,136", "₦1", "₦12,000"]
+
+    tab.click("My log")
+    tab.click("Correct Lathe, Sat 27 Feb 2027, 00:15–02:00")
+    tab.type("From", "23:45")
+    expect warnings(tab) == moved_to("Sat 27 Feb 2027, 23:45–02:00")
+    tab.type("Date", "2027-02-26")
+    tab.click("Save")
+    tab.visit("/runs/{run}")
+    expect tab.texts(css(".payer-name")) == ["Bayo", "Ada", "The makerspace", "The whole run"]
+    expect column(tab, ".charges", 5) == ["₦6,129", "₦5,870", "₦1", "₦12,000"]
+  })
+}
+
+test "one shared minute needs no warning, and a warning doesn't stop Save"
+    with scenarios, test_tabs {
+  play(() => {
+    Floor { ada, lathe, .. } = shop_floor()
+    _ = log_time(ada, lathe, saturday("10:00", "11:00"))
+    tab = ada.open_tab("/log")
+    tab.click("Correct Lathe, Sat 27 Feb 2027, 10:00–11:00")
+    type_times(tab, "2027-02-27", "10:59", "12:00")
+    expect warnings(tab).is_empty()
+    tab.type("From", "11:00")
+    expect warnings(tab) == moved_to("Sat 27 Feb 2027, 11:00–12:00")
+    tab.click("Save")
+    expect log_of(ada) == ["Lathe, Sat 27 Feb 2027, 11:00–12:00, by Ada"]
+  })
+}
+
+test "a steward is warned of a run that slips back a day, whether it's recorded or waiting"
+    with scenarios, test_tabs {
+  play(() => {
+    Floor { sade, bayo, .. } = shop_floor()
+    run = record_run(sade, times("2027-02-25", "23:30", "02:00"), 12_000)
+    wait(13h + 30m)
+    running = turn_on(bayo)
+    wait(2h + 30m)
+    _ = turn_off(bayo, running)
+
+    tab = sade.open_tab("/runs/{run}")
+    tab.click("More")
+    tab.click("Correct the run")
+    tab.type("From", "00:15")
+    expect warnings(tab) == moved_to("Thu 25 Feb 2027, 00:15–02:00")
+    tab.click("Cancel")
+
+    tab.click("Home")
+    tab.click("Record Mon 1 Mar 2027, 23:30–02:00")
+    expect warnings(tab).is_empty()
+    tab.type("From", "00:15")
+    expect warnings(tab) == moved_to("Mon 1 Mar 2027, 00:15–02:00")
+  })
+}
