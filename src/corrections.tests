@@ -7,7 +7,7 @@ import ./generator { turn_off, turn_on }
 import ./logbook { column, type_times }
 import ./main { play }
 import ./runs { record_run }
-import ./timers { Floor, log_of, shop_floor }
+import ./timers { Floor, log_of, monday, shop_floor }
 
 fn warnings(tab: BrowserTab) -> List<Text> { tab.texts(css("dialog .alert")) }
 
@@ -82,5 +82,70 @@ test "a steward is warned of a run that slips back a day, whether it's recorded 
     expect warnings(tab).is_empty()
     tab.type("From", "00:15")
     expect warnings(tab) == moved_to("Mon 1 Mar 2027, 00:15–02:00")
+  })
+}
+
+type Correction = entry_in_my_log | entry_in_a_run | run | waiting_run
+
+// Opens it for a record of Monday 1 March, 23:30–02:00.
+fn Correction.open(self) -> BrowserTab {
+  Floor { sade, lathe, .. } = shop_floor()
+  wait(13h + 30m)
+  running = turn_on(sade)
+  wait(2h + 30m)
+  _ = turn_off(sade, running)
+  _ = log_time(sade, lathe, monday("23:30", "02:00"))
+  label = "Mon 1 Mar 2027, 23:30–02:00"
+  tab = sade.open_tab("/")
+  tab.click("Record {label}")
+  if self is :waiting_run { return tab }
+
+  tab.type("Fuel cost (₦)", "12000")
+  tab.click("Record")
+  wait(1s)
+  if self is :entry_in_my_log { tab.click("My log") }
+  if self is :run { tab.click("More") }
+  tab.click(if self is :run { "Correct the run" } else { "Correct Lathe, {label}" })
+  tab
+}
+
+// Walks the clock from `from` to `until`, and counts each minute from Monday's first.
+fn minutes_covered(days_after_monday: Int, from: Str, until: Str) -> List<Int> {
+  typed = monday(from, until)
+  var minute = days_after_monday * 1_440 + typed.from.hour * 60 + typed.from.minute
+  var covered = List<Int>()
+  while minute.floor_mod(1_440) != typed.to.hour * 60 + typed.to.minute {
+    covered.push(minute)
+    minute += 1
+  }
+
+  covered
+}
+
+test "every correction warns just when the typed times have none of the old minutes"
+    with scenarios, test_tabs {
+  correction = each(Correction.all)
+  play(() => {
+    tab = correction.open()
+    old_minutes = Set.of(minutes_covered(0, "23:30", "02:00"))
+    edges = ["23:29", "23:30", "23:31", "00:00", "01:59", "02:00"]
+    for (days, date, day) in [
+      (-1, "2027-02-28", "Sun 28 Feb 2027"),
+      (0, "2027-03-01", "Mon 1 Mar 2027"),
+      (1, "2027-03-02", "Tue 2 Mar 2027"),
+    ] {
+      tab.type("Date", date)
+      for from in edges {
+        tab.type("From", from)
+        for until in edges.filter(it => it != from) {
+          tab.type("Until", until)
+          if minutes_covered(days, from, until).any(minute => old_minutes.has(minute)) {
+            expect warnings(tab).is_empty()
+          } else {
+            expect warnings(tab) == moved_to("{day}, {from}–{until}")
+          }
+        }
+      }
+    }
   })
 }
