@@ -59,6 +59,7 @@ The owner has decided these eleven:
 - No machine is claimed twice for the same minute, whether by two members or by one.
 - No two runs share a minute, so no minute is paid for twice.
 - Nobody records a run or an entry that hasn't ended yet.
+- No correction moves an entry or a run off all of its old minutes without a warning first.
 - A settled run and its charges don't change until a steward reopens it, and nor do the entries that
   touch it.
 - A run is settled with the charges that its entries give, and only if its times and charges are
@@ -89,6 +90,9 @@ The owner has decided these eleven:
   person can stop at 14:30 and the next start at 14:30.
 - An end that's earlier than its start is on the next day. So a run or an entry is under 24 hours,
   and a longer one is recorded in parts. Dates begin in 2020.
+- A correction never guesses the date. While its times share no minute with the saved ones, or with
+  a waiting run's marked ones, its form gives the new day and times and says "Check the date." Saving
+  still saves what the form shows.
 - Money is in whole naira, up to ₦10,000,000 at a time. The idling portion, the members' load and
   each member's two shares are rounded down, and the makerspace pays what's left over. In a minute
   with more than 16 people, each one's part of it is rounded down too, to a 720,720th.

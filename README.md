@@ -140,6 +140,8 @@ including those with timers and waiting runs, and for missing members and machin
 - Signing in, invitations and roles, and that nobody who is in the books has their invitation deleted.
 - That a name which looks like another person's or machine's is refused, with each character that
   Unicode counts as a space or says to ignore. That isn't every character that doesn't show.
+- That a correction warns just when its times share no minute with the old ones, in each form that
+  has them.
 - That a form which adds a record doesn't change under its user, and that Settle is stopped if the
   run's times or charges have changed.
 - That a day with 20,000 entries doesn't hold up the rules, the check at a start or that day's run,

@@ -1,8 +1,9 @@
 // A form has one date, so a start that's corrected across midnight moves the record by a day.
+import calls { Edit }
 import test_tabs { BrowserTab, css }
 import server/scenarios { wait }
 import ../share/clock { times }
-import ./entries { log_time, saturday }
+import ./entries { log_time, own_entry, saturday }
 import ./generator { turn_off, turn_on }
 import ./logbook { column, type_times }
 import ./main { play }
@@ -82,6 +83,22 @@ test "a steward is warned of a run that slips back a day, whether it's recorded 
     expect warnings(tab).is_empty()
     tab.type("From", "00:15")
     expect warnings(tab) == moved_to("Mon 1 Mar 2027, 00:15–02:00")
+  })
+}
+
+test "the old times are those that are saved now, if someone else has just moved the entry"
+    with scenarios, test_tabs {
+  play(() => {
+    Floor { sade, ada, lathe, .. } = shop_floor()
+    id = log_time(ada, lathe, saturday("10:00", "11:00"))
+    tab = ada.open_tab("/log")
+    tab.click("Correct Lathe, Sat 27 Feb 2027, 10:00–11:00")
+    type_times(tab, "2027-02-27", "10:30", "11:30")
+    saved = own_entry(ada, lathe, saturday("10:00", "11:00"))
+    moved = own_entry(ada, lathe, saturday("14:00", "15:00"))
+    _ = sade.send(Server.entries.update(id, Edit.of(saved, moved)))
+    wait(5s)
+    expect warnings(tab) == moved_to("Sat 27 Feb 2027, 10:30–11:30")
   })
 }
 

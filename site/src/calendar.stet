@@ -7,13 +7,23 @@ import ./layout { Field }
 
 pub fn today() -> time.Date { clock.date_at(clock.minute_of(Clock.now())) }
 
-pub view TimesFields(edit times: Draft<Times>) {
+// `was` is the span that these times replace, or none for a new record.
+pub view TimesFields(edit times: Draft<Times>, was: Span?) {
+  live typed = @times.value()?.span()
+
   <Field label="Date" type="date" value={edit @times.date} required/>
   <div class="pair">
     <Field label="From" type="time" value={edit @times.from} required/>
     <Field label="Until" type="time" value={edit @times.to} required/>
   </div>
-  <SpanLength typed={@times.value()?.span()}/>
+  <SpanLength typed={@typed}/>
+
+  // A start that's corrected across midnight keeps its date, and so moves the record by a day.
+  if was is some(before) and @typed is some(span) and not span.overlaps(before) {
+    <p class="alert warning" role="status">
+      "That moves it to {span.full_text()}. Check the date."
+    </p>
+  }
 }
 
 // Says how long the times come to as they're typed, so that swapped ones are noticed.

@@ -51,7 +51,7 @@ view NewEntryForm(
       on.saved()
     }
   >
-    <EntryFields entry={edit @draft} choices={choices} listed={listed}/>
+    <EntryFields entry={edit @draft} was={none} choices={choices} listed={listed}/>
     // This is easy to do in a run that passes midnight, and the entry would then cost nothing.
     if during is some(run)
         and @draft.times.value()?.span() is some(span)
@@ -77,14 +77,19 @@ pub view EntryEditor(entry: ShownEntry, on.close) {
           on.close()
         }
       >
-        <EntryFields entry={edit @draft} choices={choices} listed={listed}/>
+        <EntryFields entry={edit @draft} was={entry.span} choices={choices} listed={listed}/>
         <FormButtons submit="Save" on.cancel={on.close()}/>
       </form>
     </FormDialog>
   }
 }
 
-view EntryFields(edit entry: Draft<EntryDetails>, choices: Choices, listed: List<ListedMachine>) {
+view EntryFields(
+  edit entry: Draft<EntryDetails>,
+  was: Span?,
+  choices: Choices,
+  listed: List<ListedMachine>,
+) {
   live offered = listed.filter(it => not it.details.is_retired or it.id == @entry.machine_id.text())
 
   if @offered.is_empty() {
@@ -109,5 +114,5 @@ view EntryFields(edit entry: Draft<EntryDetails>, choices: Choices, listed: List
       }
     </select>
   </label>
-  <TimesFields times={edit @entry.times}/>
+  <TimesFields times={edit @entry.times} was={was}/>
 }

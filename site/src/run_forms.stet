@@ -5,6 +5,7 @@ import icons { Icon }
 import router
 import widgets/dialog
 import widgets/menus
+import ../../share/clock { Span }
 import ../../share/units { Percent }
 import ../../src/generator { ShownWaitingRun }
 import ../../src/reports { RunReport }
@@ -45,7 +46,7 @@ view NewRunForm(waiting: ShownWaitingRun?, idling_percent: Percent, on.cancel) {
       router.push("/runs/{id}")
     }
   >
-    <RunFields run={edit @draft}/>
+    <RunFields run={edit @draft} was={waiting?.span}/>
     <FormButtons submit="Record" on.cancel={on.cancel()}/>
   </form>
 }
@@ -89,14 +90,14 @@ view RunEditor(report: RunReport, on.close) {
         on.close()
       }
     >
-      <RunFields run={edit @draft}/>
+      <RunFields run={edit @draft} was={report.span}/>
       <FormButtons submit="Save" on.cancel={on.close()}/>
     </form>
   </FormDialog>
 }
 
-view RunFields(edit run: Draft<RunDetails>) {
-  <TimesFields times={edit @run.times}/>
+view RunFields(edit run: Draft<RunDetails>, was: Span?) {
+  <TimesFields times={edit @run.times} was={was}/>
   <div class="pair">
     <Field label="Fuel cost (₦)" value={edit @run.fuel_cost} inputmode="numeric" required/>
     <Field
