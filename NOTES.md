@@ -60,6 +60,7 @@ The owner has decided these eleven:
 - No two runs share a minute, so no minute is paid for twice.
 - Nobody records a run or an entry that hasn't ended yet.
 - No correction moves an entry or a run off all of its old minutes without a warning first.
+- The app never says that something was recorded when it wasn't, and one request is never saved twice.
 - A settled run and its charges don't change until a steward reopens it, and nor do the entries that
   touch it.
 - A run is settled with the charges that its entries give, and only if its times and charges are
@@ -144,6 +145,12 @@ The owner has decided these eleven:
 - Names that differ only in case or spacing are the same, and one with an invisible character is
   refused. A name that an earlier build saved stays until it's changed.
 - An admin who is added by ADMIN_EMAIL is named "Admin", or else "Admin 2" and so on.
+- After a save whose replies were lost, pressing again in a form that never closed is the same request.
+  A form that's opened again is a new one, and so is starting, settling or disabling again once the
+  first has been undone. The forms on People and Your account close when their screen is left.
+- Where the page can't tell, it stops one press, says that this one wasn't sent, and leaves its form
+  open. That includes a form that has been edited since such a save, or left open for a day. The next
+  press is then a new request.
 - A form that adds a record keeps what it suggested when it opened. If a member's balance changes
   while their payment is being typed, the form says so.
 - An invitation can't be deleted once that person is in the books: they have an entry, a payment, a

@@ -146,6 +146,8 @@ including those with timers and waiting runs, and for missing members and machin
   run's times or charges have changed.
 - That a day with 20,000 entries doesn't hold up the rules, the check at a start or that day's run,
   and that 1,000 timers and 20,000 waiting runs don't hold up that check or Home's queries.
+- That after lost replies, a form that never closed is saved once, and whatever is really done a second
+  time is saved again. src/requests.tests tries each form and button that can send the same call twice.
 - That refusals explain themselves, and that races, lost replies, crashes and stale screens do no harm.
 - That no mutation's reply tells a member about another's payments, and that no reply gives them
   another's email address.

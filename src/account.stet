@@ -3,6 +3,7 @@ import calls { Edit }
 import error
 import server/backend { Password, Session, User }
 import ../share/joining { anyone_may_join }
+import ../share/requests { RequestId }
 import ./access
 import ./account_mail
 import ./names { check_visible }
@@ -29,7 +30,12 @@ pub fn set_name(edit db: State, user_id: Str, name: UserName) {
   }
 }
 
-export mutation rename(user: User, edit db: State, change: Edit<Profile>) -> Profile {
+export mutation rename(
+  user: User,
+  edit db: State,
+  change: Edit<Profile>,
+  _request: RequestId = "",
+) -> Profile {
   profile = change.over(profile_of(db, user.id))
   set_name(edit db, user.id, profile.name)
   profile

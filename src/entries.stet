@@ -2,6 +2,7 @@
 import calls { Edit, Seen }
 import server/backend { Tx, User }
 import ../share/clock { Span, Times }
+import ../share/requests { RequestId }
 import ./access
 import ./account { name_of }
 import ./holds
@@ -29,7 +30,13 @@ export query choices(user: User, db: State) -> Choices {
   Choices { my_id: user.id, members: members.sorted_by(member => member.name.lower_ascii()) }
 }
 
-export mutation log(user: User, edit db: State, edit tx: Tx, details: EntryDetails) -> Text {
+export mutation log(
+  user: User,
+  edit db: State,
+  edit tx: Tx,
+  details: EntryDetails,
+  _request: RequestId = "",
+) -> Text {
   claim if succeeds { is_saved_as(db, result, details) }
 
   entry = checked_entry(db, user, details, tx.now)
@@ -50,6 +57,7 @@ export mutation update(
   edit tx: Tx,
   id: Text,
   change: Edit<EntryDetails>,
+  _request: RequestId = "",
 ) -> EntryDetails {
   saved = access.entry_to_change(db, user, id)
   check_unsettled(db, saved.span)

@@ -3,6 +3,7 @@ import calls { Edit }
 import time
 import server/backend { Tx, User }
 import ../share/clock { Minute, Span }
+import ../share/requests { RequestId }
 import ./access
 import ./account { name_of }
 import ./holds
@@ -41,7 +42,7 @@ export query waiting(_: User, db: State) -> List<ShownWaitingRun> {
   })
 }
 
-export mutation mark_on(user: User, edit db: State, edit tx: Tx) -> Text {
+export mutation mark_on(user: User, edit db: State, edit tx: Tx, _request: RequestId = "") -> Text {
   claim identical(db, State { ..old db, generator: db.generator })
 
   if db.generator is some(other) { fail calls.invalid("{holds.describe_generator(db, other)}.") }
@@ -58,6 +59,7 @@ export mutation change_start(
   edit tx: Tx,
   id: Text,
   change: Edit<time.TimeOfDay>,
+  _request: RequestId = "",
 ) -> time.TimeOfDay {
   // Whoever marked it on, or a steward, can give it any start in the last 12 hours that no run ends
   // after.

@@ -1,6 +1,7 @@
 // The makerspace's machines. Every member sees them, and a steward keeps the list.
 import calls { Edit }
 import server/backend { Staff, Tx, User }
+import ../share/requests { RequestId }
 import ../share/units { Watts }
 import ./holds
 import ./names { check_visible, key_of }
@@ -16,7 +17,13 @@ export query list(_: User, db: State) -> List<ListedMachine> {
   listed.sorted_by(machine => machine.details.is_retired)
 }
 
-export mutation add(_: Staff, edit db: State, edit tx: Tx, details: MachineDetails) -> Text {
+export mutation add(
+  _: Staff,
+  edit db: State,
+  edit tx: Tx,
+  details: MachineDetails,
+  _request: RequestId = "",
+) -> Text {
   id = tx.new_id()
   save(edit db, id, details)
   id
@@ -27,6 +34,7 @@ export mutation update(
   edit db: State,
   id: Text,
   change: Edit<MachineDetails>,
+  _request: RequestId = "",
 ) -> MachineDetails {
   saved = db.machines.get(id) else fail calls.not_found("There's no such machine.")
   details = change.over(details_of(saved))

@@ -2,6 +2,7 @@
 import calls
 import server/backend { Staff, Tx, User }
 import server/private_rows { Private }
+import ../share/requests { RequestId }
 import ../share/units { Amount }
 import ./access
 import ./state { Note, Payment, State, contents_of, standing }
@@ -13,6 +14,7 @@ export mutation record(
   member_id: Text,
   amount: Amount,
   note: Note,
+  _request: RequestId = "",
 ) -> Text {
   claim if succeeds {
     db.payments.row(result) is some(stored)

@@ -18,7 +18,9 @@ import ./reports
 import ./runs { RunDetails, record_run }
 import ./settling { reopen_run }
 import ./state { MachineName }
-import ./timers { Floor, id_of, log_of, move_start, shop_floor, start_timer }
+import ./timers {
+  Floor, id_of, log_of, move_start, shop_floor, start_timer, stop_timer, timers_seen_by,
+}
 
 const wasnt_sent = "Your earlier try was saved, so this one wasn't sent. Please check."
 
@@ -84,6 +86,38 @@ test "after lost replies, the same machine is started the next time" with scenar
     tab.click("Start Lathe")
     expect tab.texts(css(".is-mine .timer")) == ["Lathe Ada, since Mon 1 Mar 2027, 14:00"]
     expect log_of(ada) == ["Lathe, Mon 1 Mar 2027, 10:00–11:00, by Ada"]
+  })
+}
+
+test "a form that's opened again is saved once, even if its own replies are lost too"
+    with scenarios, test_tabs {
+  play(() => {
+    Floor { sade, ada, .. } = shop_floor()
+    tab = sade.open_tab("/balances/{id_of(ada)}")
+    fill_in_payment(tab)
+    press_and_lose_replies(tab, "Record")
+    tab.click("Cancel")
+    fill_in_payment(tab)
+    press_and_lose_replies(tab, "Record")
+    tab.click("Record")
+    expect account_of(ada).paid == 1_000 and not tab.is_visible("Cancel")
+  })
+}
+
+test "a Start that the page can't tell from a repeat is stopped once, and the list stays open"
+    with scenarios, test_tabs {
+  play(() => {
+    Floor { sade, ada, lathe, .. } = shop_floor()
+    tab = ada.open_tab("/")
+    tab.click("Start a machine")
+    press_and_lose_replies(tab, "Start Lathe")
+    _ = stop_timer(sade, lathe, sade.send(Server.timers.going())[0].id)
+    wait(5m)
+    tab.click("Start Lathe")
+    expect tab.is_visible(wasnt_sent) and timers_seen_by(ada).is_empty()
+    wait(1s)
+    tab.click("Start Lathe")
+    expect timers_seen_by(ada) == ["Ada, Lathe, 10:06"]
   })
 }
 

@@ -2,6 +2,7 @@
 import calls { Edit, Seen }
 import server/backend { Staff, Tx }
 import ../share/clock { Times }
+import ../share/requests { RequestId }
 import ../share/units { Amount, Percent }
 import ./holds
 import ./past { past_span }
@@ -38,7 +39,13 @@ export query usual_idling(_: Staff, db: State) -> Percent {
   db.latest_run()?.idling_percent else first_idling_percent
 }
 
-export mutation record(_: Staff, edit db: State, edit tx: Tx, details: RunDetails) -> Text {
+export mutation record(
+  _: Staff,
+  edit db: State,
+  edit tx: Tx,
+  details: RunDetails,
+  _request: RequestId = "",
+) -> Text {
   claim if succeeds { is_saved_as(db, result, details) }
 
   id = tx.new_id()
@@ -83,6 +90,7 @@ export mutation update(
   edit tx: Tx,
   id: Text,
   change: Edit<RunDetails>,
+  _request: RequestId = "",
 ) -> RunDetails {
   run = checked_run(db, id, change.over(details_of(find_open_run(db, id))), tx.now)
   db.runs.put(id, run)

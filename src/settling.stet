@@ -4,6 +4,7 @@ import calls { Seen }
 import server/backend { Staff, Tx }
 import ../share/bill { Bill }
 import ../share/clock { Span }
+import ../share/requests { RequestId }
 import ../share/units { Watts }
 import ./billing
 import ./holds
@@ -14,7 +15,14 @@ import ./state { Reopening, Run, Settlement, State }
 pub data Terms { span: Span, bill: Bill }
 
 // An entry or a correction may arrive while the steward is reading, so they pass what they saw.
-export mutation settle(staff: Staff, edit db: State, edit tx: Tx, id: Text, seen: Seen<Terms>) {
+export mutation settle(
+  staff: Staff,
+  edit db: State,
+  edit tx: Tx,
+  id: Text,
+  seen: Seen<Terms>,
+  _request: RequestId = "",
+) {
   run = find_open_run(db, id)
   if db.timers_before(run.span.end).first() is some((machine_id, timer)) {
     holder = holds.describe(db, machine_id, timer)

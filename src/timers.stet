@@ -3,6 +3,7 @@ import calls { Edit }
 import time
 import server/backend { Now, Tx, User }
 import ../share/clock { Minute, Span }
+import ../share/requests { RequestId }
 import ./access
 import ./account { name_of }
 import ./entries
@@ -27,6 +28,7 @@ export mutation start(
   edit tx: Tx,
   member_id: Text,
   machine_id: Text,
+  _request: RequestId = "",
 ) -> Text {
   claim if succeeds {
     db.timers.row(machine_id) is some(timer) and timer.id == result and timer.member_id == member_id
@@ -55,6 +57,7 @@ export mutation change_start(
   machine_id: Text,
   id: Text,
   change: Edit<time.TimeOfDay>,
+  _request: RequestId = "",
 ) -> time.TimeOfDay {
   // Its member or a steward can give it any start in the last 12 hours that no record ends after.
   claim if (old db).keeps_timed_minutes()

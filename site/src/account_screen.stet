@@ -1,5 +1,6 @@
 // A user's own account.
 import editing { Draft }
+import page
 import widgets/toasts
 import ../../src/account
 import ./layout { Field, Shell }
@@ -7,6 +8,7 @@ import ./layout { Field, Shell }
 view AccountScreen() at "/account" in Shell {
   live profile = await Server.account.my_profile()
   var draft = Draft.of(@profile)
+  var request = page.uuid()
   var is_changed = false
 
   <title>"Your account"</title>
@@ -16,7 +18,7 @@ view AccountScreen() at "/account" in Shell {
     edits={edit @draft}
     key={0}
     on.submit={
-      await Server.account.rename(form)
+      await Server.account.rename(form, _request: @request)
       toasts.show("Your name has been changed.", kind: :success)
     }
   >

@@ -2,6 +2,7 @@
 import avatar { Avatar }
 import fields
 import icons { Icon }
+import page
 import extra/data_table
 import widgets/toasts
 import ../../share/units { naira }
@@ -86,12 +87,13 @@ view StatementScreen(member_id: Text) at "/balances/{member_id}" in Shell {
 view NewPayment(payer: Account, on.close) {
   // The balance follows what others save, and the amount mustn't change once it has been read.
   var owed_at_first = payer.owed
+  var request = page.uuid()
 
   <FormDialog title="Record a payment from {payer.name}" on.close={on.close()}>
     // allow(unchecked-edit): This adds a payment, and only suggests what was owed as its amount.
     <form
       on.submit={
-        _ = await Server.payments.record(payer.member_id, form)
+        _ = await Server.payments.record(payer.member_id, form, _request: @request)
         toasts.show("Payment recorded", kind: :success)
         on.close()
       }

@@ -1,5 +1,6 @@
 // The forms that log machine time and correct it.
 import editing { Draft }
+import page
 import widgets/toasts
 import ../../share/clock { Span }
 import ../../share/units
@@ -42,11 +43,13 @@ view NewEntryForm(
     if @first_times is some(times) { entry.times.set(times) } else { entry.times.date.set(@today) }
   })
 
+  var request = page.uuid()
+
   <form
     edits={edit @draft}
     key={0}
     on.submit={
-      _ = await Server.entries.log(form)
+      _ = await Server.entries.log(form, _request: @request)
       toasts.show("Logged", kind: :success)
       on.saved()
     }
@@ -66,6 +69,7 @@ pub view EntryEditor(entry: ShownEntry, on.close) {
   live choices = Server.entries.choices()
   live listed = Server.machines.list()
   var draft = Draft.of(entry.details)
+  var request = page.uuid()
 
   if @choices is some(choices) and @listed is some(listed) {
     <FormDialog title="Correct an entry" on.close={on.close()}>
@@ -73,7 +77,7 @@ pub view EntryEditor(entry: ShownEntry, on.close) {
         edits={edit @draft}
         key={entry.id}
         on.submit={
-          await Server.entries.update(entry.id, form)
+          await Server.entries.update(entry.id, form, _request: @request)
           on.close()
         }
       >

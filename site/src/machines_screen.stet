@@ -2,6 +2,7 @@
 import editing { Draft }
 import fields
 import icons { Icon }
+import page
 import extra/data_table
 import ../../share/units
 import ../../src/account
@@ -72,13 +73,14 @@ view MachinesScreen() at "/machines" in Shell {
 
 view NewMachine(on.close) {
   var draft = Draft<MachineDetails>.blank()
+  var request = page.uuid()
 
   <FormDialog title="Add a machine" on.close={on.close()}>
     <form
       edits={edit @draft}
       key={0}
       on.submit={
-        _ = await Server.machines.add(form)
+        _ = await Server.machines.add(form, _request: @request)
         on.close()
       }
     >
@@ -90,13 +92,14 @@ view NewMachine(on.close) {
 
 view MachineEditor(machine: ListedMachine, on.close) {
   var draft = Draft.of(machine.details)
+  var request = page.uuid()
 
   <FormDialog title="Edit {machine.details.name}" on.close={on.close()}>
     <form
       edits={edit @draft}
       key={machine.id}
       on.submit={
-        await Server.machines.update(machine.id, form)
+        await Server.machines.update(machine.id, form, _request: @request)
         on.close()
       }
     >

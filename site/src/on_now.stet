@@ -1,5 +1,6 @@
 // What's on now: the generator, and each machine that's in use.
 import icons { Icon }
+import page
 import ../../share/clock { minute_text }
 import ../../src/entries { Choices }
 import ../../src/generator { ShownGenerator }
@@ -85,7 +86,10 @@ view GeneratorRow(running: ShownGenerator?, on.change_start: Timed) {
       />
     } else {
       <div class="timer">"The generator is off"</div>
-      <button aria-label="Mark on Generator" on.click={_ = await Server.generator.mark_on()}>
+      <button
+        aria-label="Mark on Generator"
+        on.click={_ = await Server.generator.mark_on(_request: page.uuid())}
+      >
         "Mark on"
       </button>
     }
@@ -150,7 +154,7 @@ view MachinePicker(
             aria-label="Start {machine.details.name}"
             disabled={holder is not none}
             on.click={
-              _ = await Server.timers.start(@member_id, machine.id)
+              _ = await Server.timers.start(@member_id, machine.id, _request: page.uuid())
               await on.close()
             }
           >

@@ -1,6 +1,7 @@
 // The stewards' list of accounts. For anyone else the query is refused, and they get the error
 // page.
 import avatar { Avatar }
+import page
 import widgets/toasts
 import ../../src/account
 import ../../src/people { Person }
@@ -29,9 +30,11 @@ view PeopleScreen() at "/people" in Shell {
 }
 
 view InviteForm(is_admin: Bool) {
+  var request = page.uuid()
+
   <form
     on.submit={
-      await Server.people.invite(form)
+      await Server.people.invite(form, _request: @request)
       form.reset()
       toasts.show("The invitation is on its way.", kind: :success)
     }
@@ -74,7 +77,7 @@ view PersonButtons(person: Person, is_admin: Bool) {
       <button
         class="small"
         aria-label="Make {person.email} {role.name}"
-        on.click={await Server.people.set_role(person.id, role)}
+        on.click={await Server.people.set_role(person.id, role, _request: page.uuid())}
       >
         "Make {role.name}"
       </button>
@@ -83,7 +86,9 @@ view PersonButtons(person: Person, is_admin: Bool) {
     <button
       class="small"
       aria-label="{verb} {person.email}"
-      on.click={await Server.people.set_disabled(person.id, not person.is_disabled)}
+      on.click={
+        await Server.people.set_disabled(person.id, not person.is_disabled, _request: page.uuid())
+      }
     >
       {verb}
     </button>

@@ -2,6 +2,7 @@
 import calls
 import editing { Draft }
 import icons { Icon }
+import page
 import router
 import widgets/dialog
 import widgets/menus
@@ -34,13 +35,15 @@ view NewRunForm(waiting: ShownWaitingRun?, idling_percent: Percent, on.cancel) {
     run.idling_percent.set(@first_percent)
   })
 
+  var request = page.uuid()
+
   <form
     edits={edit @draft}
     key={waiting?.id else ""}
     on.submit={
       id = match waiting {
         some(run) => await Server.runs.record_waiting(run.id, form)
-        none => await Server.runs.record(form)
+        none => await Server.runs.record(form, _request: @request)
       }
 
       router.push("/runs/{id}")
@@ -80,13 +83,14 @@ pub view RunMenu(report: RunReport) {
 
 view RunEditor(report: RunReport, on.close) {
   var draft = Draft.of(report.details)
+  var request = page.uuid()
 
   <FormDialog title="Correct this run" on.close={on.close()}>
     <form
       edits={edit @draft}
       key={report.id}
       on.submit={
-        await Server.runs.update(report.id, form)
+        await Server.runs.update(report.id, form, _request: @request)
         on.close()
       }
     >

@@ -1,6 +1,7 @@
 // Says whether a run's charges are final, and lets a steward settle it or reopen it.
 import calls
 import icons { Icon }
+import page
 import widgets/dialog
 import ../../share/clock { length_text }
 import ../../share/units { naira }
@@ -26,7 +27,7 @@ view OpenNotice(report: RunReport, is_steward: Bool) {
     detail =
       "Members will owe {naira(owed)} between them, and nobody can log time in it after that."
     if await dialog.confirm("Settle this run?", detail: detail, accept: "Settle") {
-      await Server.settling.settle(report.id, @decision.seen)
+      await Server.settling.settle(report.id, @decision.seen, _request: page.uuid())
     }
   }
 

@@ -1,5 +1,6 @@
 // The form that changes a timer's start, whether it's a machine's or the generator's.
 import editing { Draft }
+import page
 import time
 import ../../share/clock { Minute }
 import ../../src/generator
@@ -11,6 +12,7 @@ pub view StartForm(timed: Timed, on.close) {
   // The device's clock may be wrong.
   live now = Server.timers.server_minute()
   var draft = Draft.of(clock.time_at(timed.start))
+  var request = page.uuid()
 
   if @now is some(now) {
     <FormDialog title="When did it start?" on.close={on.close()}>
@@ -19,8 +21,9 @@ pub view StartForm(timed: Timed, on.close) {
         key={timed.id}
         on.submit={
           match timed.machine_id {
-            some(machine_id) => await Server.timers.change_start(machine_id, timed.id, form)
-            none => await Server.generator.change_start(timed.id, form)
+            some(machine_id) =>
+              await Server.timers.change_start(machine_id, timed.id, form, _request: @request)
+            none => await Server.generator.change_start(timed.id, form, _request: @request)
           }
 
           on.close()
