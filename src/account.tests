@@ -4,10 +4,12 @@ import server/scenarios {
   Checkpoint, Reply, TestClient, anonymous, as_user, becomes_true, checkpoint, last_as_reply,
 }
 import ./entries { saturday }
+import ./machines { add_machine }
 import ./main { play }
 import ./names { lookalikes }
 import ./people { invited }
 import ./runs { record_run }
+import ./timers { Floor, shop_floor }
 
 // `Server.FILE.NAME(…)` makes the call that the page would. A client's `send` sends it and returns
 // the result, or fails as it would on the page. `post_call` returns the whole reply.
@@ -127,6 +129,30 @@ test "a member can't take another's name by doubling its space" with scenarios {
     renaming = Edit.of(Profile { name: "Bayo" }, Profile { name: "Ada  Obi" })
     expect joined("Bayo").send(Server.account.rename(renaming)) fails e
       and e.message.contains("already has that name")
+  })
+}
+
+test "U+FFFC, which doesn't show, is refused in a name, an invitation and a machine's name"
+    with scenarios {
+  play(() => {
+    Floor { sade, ada, .. } = shop_floor()
+    why = "That name has a character that doesn't show. Type it again."
+    hidden: List<UserName> = ["Bayo\u{FFFC}", "The makerspace\u{FFFC}", "Kemi\u{FFFC}", "\u{FFFC}"]
+    for name in hidden {
+      renaming = Edit.of(Profile { name: "Ada" }, Profile { name })
+      expect ada.send(Server.account.rename(renaming)) fails e and e.message == why
+    }
+
+    expect ada.send(Server.account.my_name()) == "Ada"
+    inviting = Server.people.invite("Bayo\u{FFFC}", "new@example.com", :member)
+    expect sade.send(inviting) fails e and e.message == why
+    expect add_machine(sade, "Lathe\u{FFFC}", 1_500) fails e and e.message == why
+
+    accented: List<UserName> = ["Ọ̀ṣúntọ́lá Adéyẹmí", "Ɗanjuma Ƙabiru", "Chiọma Ṅnamdị"]
+    for name in accented {
+      renaming = Edit.of(ada.send(Server.account.my_profile()), Profile { name })
+      expect ada.send(Server.account.rename(renaming)).name == name
+    }
   })
 }
 
