@@ -6,7 +6,7 @@ import server/scenarios {
 import ./entries { saturday }
 import ./machines { add_machine }
 import ./main { play }
-import ./names { lookalikes }
+import ./names { hidden_characters, lookalikes }
 import ./people { invited }
 import ./runs { record_run }
 import ./timers { Floor, shop_floor }
@@ -162,6 +162,17 @@ test "nobody is given a name that only looks different to a computer" {
   for spelling in lookalikes("Ada", "Obi") + lookalikes("The", "makerspace") {
     name = UserName.of(spelling) else panic("that's a name")
     expect set_name(edit db, "bayo", name) fails e and e.kind is :invalid
+  }
+}
+
+test "a name that was saved with a hidden character stays, and holds the name that it shows" {
+  for c in hidden_characters() {
+    saved = UserName.of("Kemi{c}") else panic("that's a name")
+    var db = State {}
+    db.names.put("ada", saved)
+    set_name(edit db, "bayo", "Bayo")
+    expect db.names.get("ada") == saved
+    expect set_name(edit db, "bayo", "Kemi") fails e and e.message.contains("already has that name")
   }
 }
 
