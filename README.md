@@ -139,7 +139,7 @@ including those with timers and waiting runs, and for missing members and machin
   src/earlier_store/, a small data folder which an earlier build saved.
 - Signing in, invitations and roles, and that nobody who is in the books has their invitation deleted.
 - That a name which looks like another person's or machine's is refused, with each character that
-  Unicode counts as a space or says to ignore. That isn't every character that doesn't show.
+  Unicode counts as a space or says to ignore, and six more that it defines as blank.
 - That a correction warns just when its times share no minute with the old ones, in each form that
   has them.
 - That a form which adds a record doesn't change under its user, and that Settle is stopped if the
@@ -162,6 +162,10 @@ first screen in Chromium, and gives it one try.
   steward would have to remove those entries one by one.
 - **A name that differs only by a look-alike letter is accepted,** such as a Cyrillic А, or a capital
   I for an l.
+- **The check for invisible characters goes by Unicode, and fonts differ.** It refuses those that
+  Unicode says to ignore, but for a joiner inside a word that needs one, and six blanks such as U+FFFC,
+  which src/names.stet lists. Another character may draw as nothing in some font, as the unassigned
+  U+FB37 can, and is accepted.
 - **Once a run has been reopened, a release from before reopenings were recorded won't start** on that
   data, unless it's told to drop those records (`stet doc STORE-MIGRATIONS.back`).
 - **Nor will a release from before timers, while anything is on or waiting.** Stop every timer, and
