@@ -144,6 +144,8 @@ including those with timers and waiting runs, and for missing members and machin
   has them.
 - That a form which adds a record doesn't change under its user, and that Settle is stopped if the
   run's times or charges have changed.
+- That a run's screen, the runs, the balances and a statement need no sideways scrolling, with the
+  longest names and notes and the largest amounts. That's at 16 widths from 360 pixels up, in Chromium.
 - That a day with 20,000 entries doesn't hold up the rules, the check at a start or that day's run,
   and that 1,000 timers and 20,000 waiting runs don't hold up that check or Home's queries.
 - That after lost replies, a form that never closed is saved once, and whatever is really done a second

@@ -31,8 +31,13 @@
 .pair { display: grid; grid-template-columns: 1fr 1fr; gap: 1rem }
 .form-dialog form > .muted { margin-block: -0.6rem 0 }
 
+/* A name or a link may have no space to break at. */
+hgroup, td.wrap, .run-status, .alert { overflow-wrap: anywhere }
+td.wrap { min-width: 5rem }
+
 /* Tables and lists */
-.flow > .stats { grid-template-columns: repeat(auto-fit, minmax(8.25rem, 1fr)); column-gap: 1.25rem; margin-block: 1.5rem }
+.flow > .stats { display: flex; flex-wrap: wrap; column-gap: 1.25rem; margin-block: 1.5rem }
+.flow > .stats > div { flex: 1 1 8.25rem; min-width: min-content }
 .flow > .alert { max-width: none }
 .list > li:has(.person) { flex-wrap: wrap; gap: 0.5rem 0.75rem }
 .person { flex: 1 1 14rem }
@@ -71,7 +76,7 @@ tr:has(.payer-everyone) { --row-background: var(--muted); font-weight: 600 }
 
 /* A run's cost in three parts */
 .split-bar { display: flex; gap: 1px; width: 90%; height: 0.65rem; overflow: hidden; border-radius: 3px }
-@media (width >= 40rem) { .split-bar { min-width: 12vw } }
+@media (width >= 58rem) { .split-bar { min-width: 12vw } }
 .legend { display: flex; flex-wrap: wrap; gap: 0.25rem 1.25rem; padding: 0; list-style: none; color: var(--muted-foreground); font-size: 0.9em }
 
 /* Whether a run is open */

@@ -18,7 +18,7 @@ data AccountRow { account: Account }
 AccountRow is fields.Fields
 
 const columns = [
-  data_table.column("account.name", "Member"),
+  data_table.column("account.name", "Member", cell_class: "wrap"),
   data_table.column("account.charged", "Charged"),
   data_table.column("account.paid", "Paid"),
   data_table.column("account.owed", "To pay", cell_class: "card-top"),

@@ -35,7 +35,7 @@ pub view ChargesTable(report: RunReport) {
   live one_page = data_table.Query { page_size: report.bill.charges.size + 2 }
   live table = data_table.table(rows_for(report), row => row.id, columns, @one_page)
 
-  <data_table.Table table={@table} label="Charges" class="charges">
+  <data_table.Table table={@table} label="Charges" class="charges in-pane">
     view cell(row, field) {
       match field {
         "name" => <PayerName row={row}/>

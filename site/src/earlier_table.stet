@@ -23,7 +23,7 @@ pub view EarlierTable(settlements: List<EarlierSettlement>) {
   live rows = settlements.map(earlier => EarlierRow { earlier })
   live table = data_table.table(@rows, row => "{row.earlier.number}", columns)
 
-  <data_table.Table table={@table} label="Earlier settlements" class="earlier">
+  <data_table.Table table={@table} label="Earlier settlements" class="earlier in-pane">
     view cell(row, field) { <EarlierCell earlier={row.earlier} field={field}/> }
   </data_table.Table>
   <Pager table={@table}/>

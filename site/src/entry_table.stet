@@ -16,7 +16,9 @@ data EntryRow { entry: ShownEntry }
 EntryRow is fields.Fields
 
 pub const day_column = data_table.column("day", "Day", has_data: false)
-pub const member_column = data_table.column("entry.member", "Who", sortable: false)
+
+pub const member_column =
+  data_table.column("entry.member", "Who", sortable: false, cell_class: "wrap")
 
 pub const machine_column =
   data_table.column("entry.machine", "Machine", sortable: false, cell_class: "wrap")

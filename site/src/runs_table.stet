@@ -11,7 +11,7 @@ data RunRow { run: RunSummary }
 RunRow is fields.Fields
 
 const columns = [
-  data_table.column("when", "Run", has_data: false),
+  data_table.column("when", "Run", cell_class: "wrap", has_data: false),
   data_table.column("split", "Split", has_data: false),
   data_table.column("run.fuel_cost", "Fuel", sortable: false, cell_class: "card-top"),
   data_table.column("run.my_share", "Your share", sortable: false),
