@@ -6,6 +6,7 @@ import ./entries { log_time, own_entry, saturday }
 import ./machines { add_machine }
 import ./main { play }
 import ./runs { record_run }
+import ./timers { Floor, shop_floor, start_timer, stop_timer }
 
 // Reads a column of a table from top to bottom. The first is 1.
 pub fn column(tab: BrowserTab, table: Str, number: Int) -> List<Text> {
@@ -79,5 +80,35 @@ test "an entry is logged once, whatever the network does" with scenarios, test_t
     tab.click("Log it")
     wait(45s)
     expect column(tab, ".entries", 2) == ["08:00–09:00"] and not tab.is_visible("Log it")
+  })
+}
+
+fn month_in(tab: BrowserTab) -> Text { tab.texts(css(".month-nav h2")).join("") }
+
+fn has_form(tab: BrowserTab) -> Bool { tab.count(css("dialog[open]")) > 0 }
+
+const saturdays_lathe = "Correct Lathe, Sat 27 Feb 2027, 10:00–11:00"
+
+test "My log keeps February and my correction when a steward stops my March timer"
+    with scenarios, test_tabs {
+  play(() => {
+    Floor { sade, ada, lathe, drill, .. } = shop_floor()
+    _ = log_time(ada, lathe, saturday("10:00", "11:00"))
+    drilling = start_timer(ada, drill)
+    wait(1h)
+    tab = ada.open_tab("/log")
+    tab.click(saturdays_lathe)
+    tab.type("Until", "12:00")
+    _ = stop_timer(sade, drill, drilling)
+    wait(5s)
+    expect month_in(tab) == "February 2027" and tab.value("Until") == "12:00"
+    tab.click("Save")
+    expect column(tab, ".entries", 2) == ["10:00–12:00"]
+
+    tab.click("Later")
+    expect month_in(tab) == "March 2027" and column(tab, ".entries", 2) == ["10:00–11:00"]
+    expect column(tab, ".entries", 3) == ["Drill 500 W"]
+    tab.click("Earlier")
+    expect month_in(tab) == "February 2027" and not has_form(tab)
   })
 }
