@@ -3,6 +3,7 @@
 import calls { Edit }
 import test_tabs { wait }
 import server/scenarios
+import ./account { signed_in }
 import ./balances { account_of }
 import ./entries { saturday }
 import ./generator { turn_off, turn_on }
@@ -10,9 +11,10 @@ import ./machines { MachineDetails, add_machine }
 import ./main { play }
 import ./people { not_yet_joined }
 import ./reports { Workshop, workshop }
+import ./roles { Role }
 import ./runs { RunDetails, record_run }
 import ./settling { settle_run }
-import ./timers { start_timer }
+import ./timers { id_of, shop_floor, start_timer }
 import ./payments
 
 type Form = payment | run | entry | waiting_run | timer | start
@@ -93,5 +95,20 @@ test "no field of a form that suggests a value changes by itself" with scenarios
     change_the_books(shop)
     wait(15s)
     expect form.labels().map(label => tab.value(label)) == as_read
+  })
+}
+
+test "a run's form that closed as its steward was demoted stays closed if they're promoted again"
+    with scenarios, test_tabs {
+  play(() => {
+    (sade, admin) = (shop_floor().sade, signed_in("admin"))
+    tab = sade.open_tab("/")
+    tab.click("Record a run")
+    expect tab.is_visible("Cancel")
+    for role in [Role.member, Role.steward] {
+      admin.send(Server.people.set_role(id_of(sade), role))
+      wait(15s)
+      expect not tab.is_visible("Cancel")
+    }
   })
 }
