@@ -61,6 +61,8 @@ The owner has decided these eleven:
 - Nobody records a run or an entry that hasn't ended yet.
 - No correction moves an entry or a run off all of its old minutes without a warning first.
 - The app never says that something was recorded when it wasn't, and one request is never saved twice.
+- In My log, what someone else saves never closes a member's correction of an entry that they left
+  alone.
 - A settled run and its charges don't change until a steward reopens it, and nor do the entries that
   touch it.
 - A run is settled with the charges that its entries give, and only if its times and charges are
@@ -128,6 +130,10 @@ The owner has decided these eleven:
 - Where a settled run's charges are from the earlier rule, in which members shared all of the load,
   and today's would give others, the explanation under them gives the earlier rule.
 - A run belongs to the month in which it began, and so does an entry.
+- My log opens on the month of the entry that was added last. It keeps its month until its member
+  chooses another or logs time there, even if they move or remove that month's last entry.
+- A correction's form closes if its entry leaves the screen. A form that has closed never opens by
+  itself.
 - A machine is retired, and never deleted. It then takes no new entries, and its old ones still count.
 - Paying ahead leaves a credit. Reopening a run takes its charges off the balances until it's settled
   again, and the question before it says that they'll stay on record.

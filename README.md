@@ -142,6 +142,8 @@ including those with timers and waiting runs, and for missing members and machin
   Unicode counts as a space or says to ignore, and six more that it defines as blank.
 - That a correction warns just when its times share no minute with the old ones, in each form that
   has them.
+- That My log keeps its month and an open correction while others save, and that a form which has
+  closed stays closed.
 - That a form which adds a record doesn't change under its user, and that Settle is stopped if the
   run's times or charges have changed.
 - That a run's screen, the runs, the balances and a statement need no sideways scrolling, with the

@@ -33,6 +33,14 @@ pub view EntryTable(shown: List<ShownEntry>, columns: List<Column>, empty: Str) 
   live rows = shown.map(entry => EntryRow { entry })
   live table = data_table.table(@rows, row => row.entry.id, @all_columns)
   var editing_id: Text? = none
+  live editing = shown.first_where(it => it.id == @editing_id)
+
+  // The form goes when its entry does, and mustn't come back with it.
+  task forget_a_missing_entry {
+    run while @editing_id is not none and @editing is none
+
+    @editing_id = none
+  }
 
   <data_table.Table table={@table} label="Entries" empty={empty} class="entries">
     view cell(row, field) {
@@ -40,7 +48,7 @@ pub view EntryTable(shown: List<ShownEntry>, columns: List<Column>, empty: Str) 
     }
   </data_table.Table>
   <Pager table={@table}/>
-  if shown.first_where(it => it.id == @editing_id) is some(entry) {
+  if @editing is some(entry) {
     <EntryEditor entry={entry} on.close={@editing_id = none}/>
   }
 }

@@ -8,9 +8,16 @@ import ./entry_forms { NewEntry }
 import ./entry_table { EntryTable, day_column, generator_column, machine_column, time_column }
 import ./layout { Shell }
 
-view LogScreen(month: time.YearMonth? = none) at "/log" in Shell {
-  live log = await Server.logbook.mine(month)
+view LogScreen(edit month: time.YearMonth? = none) at "/log" in Shell {
+  live log = await Server.logbook.mine(@month)
   var is_logging = false
+
+  // With no month, the server follows the latest entry, which someone else may add or move.
+  task keep_the_month {
+    run while @month is none
+
+    @month = @log.month
+  }
 
   <title>"My log"</title>
   <header>

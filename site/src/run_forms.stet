@@ -18,6 +18,13 @@ import ./layout { Field, FormButtons, FormDialog }
 pub view NewRun(waiting: ShownWaitingRun? = none, on.close) {
   live usual_idling = Server.runs.usual_idling()
 
+  // The form goes if its steward is demoted, and mustn't come back if they're promoted again.
+  task close_if_demoted {
+    run while @usual_idling.failure?.kind == :forbidden
+
+    on.close()
+  }
+
   if @usual_idling is some(percent) {
     <FormDialog title="Record a run" on.close={on.close()}>
       <NewRunForm waiting={waiting} idling_percent={percent} on.cancel={on.close()}/>
