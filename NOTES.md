@@ -2,11 +2,14 @@
 
 ## Open questions
 The spec is silent on these. Each says what the program does today, and then the alternative.
-1. **Should retyping a timer's own time move it to a later day?** A time that's the same as the present
-   start's counts as unedited, however it got there. So moving yesterday's 10:00 to today's takes two
-   saves, by way of another time. Touching the field could count as an edit instead.
+1. **Should a form be able to save again once it has said that its earlier try was saved?** If Sade
+   edits a payment after its replies were lost, Record says that the earlier try was saved and that this
+   one wasn't sent. Pressing once more records the edited payment as well. The form could refuse until
+   it's opened again instead.
+2. **Should Runs keep its month, as My log does?** Until a month is chosen, it follows the latest run,
+   whoever records it. No form is lost that way. It could stay on the month that it opened on instead.
 
-The owner has decided these eleven:
+The owner has decided these twelve:
 1. **The makerspace pays for an unclaimed minute in full,** both its idling and its load.
 2. **The idling portion is a percentage of each run's fuel cost,** and not a price per hour. The
    steward gives it with each run, and the form offers the latest run's, or 40% at first.
@@ -23,6 +26,8 @@ The owner has decided these eleven:
 9. **The record of a reopening shows people's current names,** as a payment does.
 10. **A recorded run needn't keep who marked the generator on and off.**
 11. **A steward may start a timer for someone who is disabled.**
+12. **Retyping a timer's own time counts as unedited.** So moving yesterday's 10:00 to today's takes
+    two saves, by way of another time.
 
 ## Rules that always hold
 ### Who may see and do what

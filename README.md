@@ -170,6 +170,11 @@ first screen in Chromium, and gives it one try.
   Unicode says to ignore, but for a joiner inside a word that needs one, and six blanks such as U+FFFC,
   which src/names.stet lists. Another character may draw as nothing in some font, as the unassigned
   U+FB37 can, and is accepted.
+- **A typed end can be refused without a word** if the start is changed to that minute just then.
+  Saving again says why.
+- **My log keeps its page number** when the month changes.
+- **Inviting someone again sets their role again,** and is refused while they're disabled.
+- **Only the server's log tells of an invitation that couldn't be delivered.**
 - **Once a run has been reopened, a release from before reopenings were recorded won't start** on that
   data, unless it's told to drop those records (`stet doc STORE-MIGRATIONS.back`).
 - **Nor will a release from before timers, while anything is on or waiting.** Stop every timer, and
