@@ -150,8 +150,8 @@ The owner has decided these twelve:
 - A run that has been reopened shows its earlier settlements, latest first: who settled and who
   reopened each, on what days, the run's times and fuel cost then, and each person's total and the
   makerspace's.
-- From 360 pixels up, a run's totals and its whole note can be read without scrolling sideways.
 - A reopening from before these records were kept has none.
+- From 360 pixels up, a run's totals and its whole note can be read without scrolling sideways.
 - No machine is given another's name. People can change their own, but not to someone else's, and
   nobody is invited under a name that's taken. "The makerspace" and "The whole run" count as taken.
 - Names that differ only in case or spacing are the same, and one with an invisible character is

@@ -150,8 +150,8 @@ including those with timers and waiting runs, and for missing members and machin
   longest names and notes and the largest amounts. That's at 16 widths from 360 pixels up, in Chromium.
 - That a day with 20,000 entries doesn't hold up the rules, the check at a start or that day's run,
   and that 1,000 timers and 20,000 waiting runs don't hold up that check or Home's queries.
-- That after lost replies, a form that never closed is saved once, and whatever is really done a second
-  time is saved again. src/requests.tests tries each form and button that can send the same call twice.
+- That after lost replies, pressing again in a form that never closed saves it once, and whatever is
+  really done a second time is saved again. src/requests.tests lists the forms and buttons that it tries.
 - That refusals explain themselves, and that races, lost replies, crashes and stale screens do no harm.
 - That no mutation's reply tells a member about another's payments, and that no reply gives them
   another's email address.
@@ -166,10 +166,10 @@ first screen in Chromium, and gives it one try.
   steward would have to remove those entries one by one.
 - **A name that differs only by a look-alike letter is accepted,** such as a Cyrillic А, or a capital
   I for an l.
-- **The check for invisible characters goes by Unicode, and fonts differ.** It refuses those that
-  Unicode says to ignore, but for a joiner inside a word that needs one, and six blanks such as U+FFFC,
-  which src/names.stet lists. Another character may draw as nothing in some font, as the unassigned
-  U+FB37 can, and is accepted.
+- **The check for invisible characters goes by Unicode, and fonts differ.** It refuses six blanks such
+  as U+FFFC, which src/names.stet lists, and those that Unicode says to ignore, except a joiner inside
+  a Persian or Indic word. Any other is accepted, even if some font draws it as nothing, as with the
+  unassigned U+FB37.
 - **A typed end can be refused without a word** if the start is changed to that minute just then.
   Saving again says why.
 - **My log keeps its page number** when the month changes.
