@@ -12,7 +12,7 @@ there, and mark the generator on and off. A machine's timer becomes an entry. Th
 a waiting run, to which a steward adds the fuel cost. If a timer was started late or early, its menu
 has "Change the start".
 
-NOTES.md has the rules, and the owner's answers to what the spec left open.
+NOTES.md has the rules.
 
 ## Starting it
 It's written in Stet, and needs Node 22.15 or later to run this way. Some tests need Chromium, and
