@@ -5,17 +5,17 @@ import server/request_search
 import server/scenarios { TestClient, anonymous, wait }
 import server/two_worlds
 import ../share/clock { Times, times }
-import ./account { joined, signed_in }
 import ./balances { account_of }
 import ./entries { log_time, own_entry }
 import ./generator
 import ./machines { add_machine }
 import ./main { play }
 import ./payments
-import ./people { invited, not_yet_joined }
+import ./people
 import ./runs { RunDetails, record_run }
 import ./settling { reopen_run, settle_run }
 import ./timers { start_timer }
+import ./helpers/accounts { id_of, invited, not_yet_joined, signed_in }
 
 // This fails if a member can see or change what's another's, or use what's only for stewards. It
 // finds each export by itself, and the list has what members are meant to share.
@@ -44,7 +44,7 @@ test "each route keeps users apart" with scenarios {
 test "only staff can tell what a member's email address is" with scenarios {
   set_time_limit(5m)
   two_worlds.run(play, worlds => {
-    (admin, (bo, _)) = (signed_in("admin"), invited("bo"))
+    (admin, bo) = (signed_in("admin"), invited("bo"))
     _ = worlds.secretly_either(
       owner: admin,
       outsiders: [bo, anonymous()],
@@ -58,7 +58,8 @@ test "only staff can tell what a member's email address is" with scenarios {
 test "a member can't tell what another has paid, or whether they have" with scenarios {
   set_time_limit(5m)
   two_worlds.run(play, worlds => {
-    (admin, (ada, ada_id), bayo) = (signed_in("admin"), invited("ada"), joined("bayo"))
+    (admin, ada, bayo) = (signed_in("admin"), invited("ada"), invited("bayo"))
+    ada_id = id_of(ada)
     when = times("2027-02-09", "10:00", "11:00")
     _ = log_time(ada, add_machine(admin, "Drill", 500), when)
     _ = log_time(bayo, add_machine(admin, "Iron", 60), when)
@@ -93,15 +94,15 @@ const only_for_admins = """
 // This is called for each of two users, on one server. If the test can't make an export work, it
 // prints a line to add here, and a release waits for that.
 fn set_up_users(name: Str) -> Customer {
-  (user, signed_out, admin) = (joined(name), joined("old-{name}"), signed_in("admin"))
+  (user, signed_out, admin) = (invited(name), invited("old-{name}"), signed_in("admin"))
   expect signed_out.post("/_calls/sign_out", "").status() == 204
-  ((clerk, _), (leaver, leaver_id)) =
-    (invited("clerk-{name}", :steward), invited("left-{name}", :steward))
+  (clerk, leaver) = (invited("clerk-{name}", :steward), invited("left-{name}", :steward))
   day = if name == access_test.names[0] { "2027-02-10" } else { "2027-02-11" }
   use_the_log(user, add_machine(admin, "lathe-{name}", 1_500), day)
   use_a_timer(user, add_machine(admin, "saw-{name}", 900))
   _ = use_the_generator(user)
-  _ = admin.send(Server.payments.record(account_of(user).member_id, 700, "Cash from {name}"))
+  _ = admin.send(Server.payments.record(id_of(user), 700, "Cash from {name}"))
+  _ = account_of(user)  // The request search takes its examples from these calls.
   _ = record_run(admin, times(day, "10:00", "12:00"), 5_000)
   settle_run(admin, record_run(admin, times(day, "13:00", "14:00"), 5_000))
   Customer {
@@ -109,7 +110,7 @@ fn set_up_users(name: Str) -> Customer {
     staff: [copy admin, copy clerk],  // They may see every user's data.
     staff_only: [only_for_stewards],
     refused: [(signed_out, "/_calls/account/my_name"), (clerk, only_for_admins)],
-    leavers: [(leaver, admin.new_call(Server.people.set_disabled(leaver_id, true)))],
+    leavers: [(leaver, admin.new_call(Server.people.set_disabled(id_of(leaver), true)))],
   }
 }
 

@@ -1,58 +1,16 @@
-// Scenes get their users from `joined`, `signed_in` and `join_by_form`, and from people.tests.
 import test_tabs { BrowserTab, css, open_tab }
-import server/scenarios {
-  Checkpoint, Reply, TestClient, anonymous, as_user, becomes_true, checkpoint, last_as_reply,
-}
+import server/scenarios { Reply, anonymous, checkpoint }
 import ./entries { saturday }
 import ./machines { add_machine }
 import ./main { play }
 import ./names { hidden_characters, lookalikes }
-import ./people { invited }
+import ./people
 import ./runs { record_run }
 import ./timers { Floor, shop_floor }
-
-// `Server.FILE.NAME(…)` makes the call that the page would. A client's `send` sends it and returns
-// the result, or fails as it would on the page. `post_call` returns the whole reply.
-pub fn joined(name: Str) -> TestClient {
-  if not anyone_may_join { return invited(name).0 }
-  since = checkpoint()
-  _ = post_join(name, none)
-  as_user(name).with_login(post_join(name, mailed_code(name, since)))
-}
+import ./helpers/accounts { invited, mailed_code, signed_in }
 
 fn post_join(name: Str, code: Text?) -> Reply {
   anonymous().post_call(Server.account.join(name, "{name}@example.com", "a-password", code))
-}
-
-// Returns the code in the newest mail to them, which starts with that or with a link that ends in
-// it.
-pub fn mailed_code(name: Str, since: Checkpoint) -> Text {
-  to_them: Text = "MAIL {name.lower_ascii()}@example.com"
-  expect becomes_true(20s, () => not since.outgoing_calls(to_them).is_empty())
-  line = copy last_as_reply(since.outgoing_calls(to_them)).body.lines()[0]
-  Text(line.cut('#').1 else line)
-}
-
-// The settings in `play` add an admin, who is `signed_in("admin")`.
-pub fn signed_in(name: Str) -> TestClient {
-  signing_in = Server.account.sign_in("{name}@example.com", "a-password")
-  as_user(name).with_login(anonymous().post_call(signing_in))
-}
-
-pub fn join_by_form(tab: BrowserTab, name: Str) {
-  if not anyone_may_join {
-    _ = invited(name)
-    return sign_in_by_form(tab, name, "a-password")
-  }
-
-  tab.click("Create an account")
-  tab.type("Email", "{name}@example.com")
-  tab.type("Name", name)
-  tab.type("Password", "a-password")
-  since = checkpoint()
-  tab.click("Join")
-  tab.type("Code", mailed_code(name, since))
-  tab.click("Join")
 }
 
 pub fn sign_in_by_form(tab: BrowserTab, name: Str, password: Str) {
@@ -63,7 +21,7 @@ pub fn sign_in_by_form(tab: BrowserTab, name: Str, password: Str) {
 
 test "signing in takes the right password, which its owner can change" with scenarios, test_tabs {
   play(() => {
-    (_, tab) = (joined("ann"), open_tab("/"))
+    (_, tab) = (invited("ann"), open_tab("/"))
     sign_in_by_form(tab, "ann", "a-wrong-one")
     expect tab.is_visible("Those details don't match an account.")
     sign_in_by_form(tab, "ann", "a-password")
@@ -88,7 +46,7 @@ test "nobody joins without the code that was mailed to their address" with scena
 
 test "a member can change their name, but nobody is given another's" with scenarios, test_tabs {
   play(() => {
-    (_, tab) = (joined("Ada"), joined("Bayo").open_tab("/account"))
+    (_, tab) = (invited("Ada"), invited("Bayo").open_tab("/account"))
     tab.type("Your name, as it appears on the bills", "ADA ")
     tab.click("Change name")
     expect tab.is_visible("Someone here already has that name. Add a surname or an initial.")
@@ -107,7 +65,7 @@ test "a member can change their name, but nobody is given another's" with scenar
 test "nobody is named like a bill's own rows, on the page or in the spreadsheet"
     with scenarios, test_tabs {
   play(() => {
-    (steward, ada) = (signed_in("admin"), joined("Ada"))
+    (steward, ada) = (signed_in("admin"), invited("Ada"))
     run = record_run(steward, saturday("10:00", "11:00"), 2_500)
     on_page = ada.open_tab("/runs/{run}").texts(css(".payer-name"))
     sheet = ada.get("/charges/2027-02").body
@@ -127,7 +85,7 @@ test "a member can't take another's name by doubling its space" with scenarios {
   play(() => {
     signed_in("admin").send(Server.people.invite("Ada Obi", "ada@example.com", :member))
     renaming = Edit.of(Profile { name: "Bayo" }, Profile { name: "Ada  Obi" })
-    expect joined("Bayo").send(Server.account.rename(renaming)) fails e
+    expect invited("Bayo").send(Server.account.rename(renaming)) fails e
       and e.message.contains("already has that name")
   })
 }

@@ -1,6 +1,5 @@
 import test_tabs { css }
 import server/scenarios { TestClient, becomes_true, kill, start }
-import ./account { signed_in }
 import ./entries { saturday }
 import ./logbook { column }
 import ./main { play }
@@ -8,6 +7,7 @@ import ./payments
 import ./reports { workshop }
 import ./runs { record_run }
 import ./settling { settle_run, settled_at }
+import ./helpers/accounts { id_of, signed_in }
 
 pub fn account_of(member: TestClient) -> Account {
   member.send(Server.balances.statement(none)).account
@@ -16,7 +16,7 @@ pub fn account_of(member: TestClient) -> Account {
 test "a balance is the settled charges, less the payments that stand" with scenarios {
   play(() => {
     shop = workshop()
-    bayo_id = account_of(shop.bayo).member_id
+    bayo_id = id_of(shop.bayo)
     _ = record_run(shop.steward, saturday("15:00", "16:00"), 3_000)
     expect account_of(shop.bayo).owed == 0
 
@@ -40,7 +40,7 @@ test "a balance is the settled charges, less the payments that stand" with scena
 test "a member can't record or void a payment, or see another's balance" with scenarios {
   play(() => {
     shop = workshop()
-    ada_id = account_of(shop.ada).member_id
+    ada_id = id_of(shop.ada)
     id = shop.steward.send(Server.payments.record(ada_id, 500, ""))
     expect shop.ada.send(Server.payments.record(ada_id, 500, "")) fails e and e.kind is :forbidden
     expect shop.ada.send(Server.payments.void(id)) fails e and e.kind is :forbidden
@@ -54,7 +54,7 @@ test "a member can't record or void a payment, or see another's balance" with sc
 test "a payment is recorded once, even if the server crashes or its disk fails" with scenarios {
   play(() => {
     shop = workshop()
-    paying = Server.payments.record(account_of(shop.ada).member_id, 500, "")
+    paying = Server.payments.record(id_of(shop.ada), 500, "")
     same_call = shop.steward.with_header("idempotency-key", "first-try")
     _ = simulate(() => same_call.post_call(paying))
     _ = same_call.send(paying)
@@ -66,7 +66,7 @@ test "a steward sees who owes what, records a payment and voids it" with scenari
   play(() => {
     shop = workshop()
     settle_run(shop.steward, shop.run)
-    _ = shop.steward.send(Server.payments.record(account_of(shop.ada).member_id, 7_000, ""))
+    _ = shop.steward.send(Server.payments.record(id_of(shop.ada), 7_000, ""))
     tab = shop.steward.open_tab("/balances")
     expect tab.texts(css(".stats dd")) == ["₦3,642", "From 1 member", "₦7,000", "₦1,643"]
     expect tab.texts(css(".row-link")) == ["Bayo", "Admin", "Ada"]
@@ -101,7 +101,7 @@ test "the first screen keeps what's owed apart from what's still open" with scen
     _ = record_run(shop.steward, saturday("15:00", "17:00"), 3_000)
     _ = record_run(shop.steward, saturday("20:00", "21:00"), 1_000)
     settle_run(shop.steward, shop.run)
-    _ = shop.steward.send(Server.payments.record(account_of(shop.bayo).member_id, 5_000, "Cash"))
+    _ = shop.steward.send(Server.payments.record(id_of(shop.bayo), 5_000, "Cash"))
     tab = shop.bayo.open_tab("/")
     expect tab.texts(css(".stats dt"))
       == ["In credit", "Charged so far", "Paid so far", "In open runs"]
@@ -136,7 +136,7 @@ test "a payment is saved for the amount that its form opened with, if a run is s
   play(() => {
     shop = workshop()
     settle_run(shop.steward, shop.run)
-    tab = shop.steward.open_tab("/balances/{account_of(shop.bayo).member_id}")
+    tab = shop.steward.open_tab("/balances/{id_of(shop.bayo)}")
     tab.click("Record a payment")
     expect tab.value("Amount (₦)") == "3642"
     tab.type("Note", "Cash")

@@ -1,13 +1,13 @@
 import tasks
 import server/scenarios { TestClient, kill, start }
 import ../share/clock { times }
-import ./account { joined, signed_in }
 import ./machines { MachineDetails, add_machine }
 import ./main { play }
-import ./people { invited }
+import ./people
+import ./helpers/accounts { id_of, invited, not_yet_joined, signed_in }
 
 pub fn own_entry(member: TestClient, machine_id: Str, when: Times) -> EntryDetails {
-  EntryDetails { member_id: member.send(Server.entries.choices()).my_id, machine_id, times: when }
+  EntryDetails { member_id: id_of(member), machine_id, times: when }
 }
 
 pub fn log_time(member: TestClient, machine_id: Str, when: Times) -> Text {
@@ -18,7 +18,7 @@ pub fn saturday(from: Str, to: Str) -> Times { times("2027-02-27", from, to) }
 
 test "a machine is one person's at a time, and the next can start as they stop" with scenarios {
   play(() => {
-    (steward, ada, bayo) = (signed_in("admin"), joined("Ada"), joined("Bayo"))
+    (steward, ada, bayo) = (signed_in("admin"), invited("Ada"), invited("Bayo"))
     (lathe, drill) = (add_machine(steward, "Lathe", 1_500), add_machine(steward, "Drill", 500))
     _ = log_time(ada, lathe, times("2027-02-26", "23:00", "10:30"))
     for member in [copy ada, copy bayo] {
@@ -41,7 +41,7 @@ test "a machine is one person's at a time, and the next can start as they stop" 
 test "four people claim the lathe at once, and just one gets it" with scenarios {
   play(() => {
     lathe = add_machine(signed_in("admin"), "Lathe", 1_500)
-    members = ["Ada", "Bayo", "Chi", "Dayo"].map(name => joined(name))
+    members = ["Ada", "Bayo", "Chi", "Dayo"].map(name => invited(name))
     claims = members.map(member => own_entry(member, lathe, saturday("10:00", "11:00")))
     simulate(only: [], () => {
       replies = tasks.map_index(4, i => members[i].post_call(Server.entries.log(claims[i])))
@@ -54,7 +54,7 @@ test "four people claim the lathe at once, and just one gets it" with scenarios 
 test "an entry that's sent again after a crash is saved once, and still holds its machine"
     with scenarios {
   play(() => {
-    (lathe, ada) = (add_machine(signed_in("admin"), "Lathe", 1_500), joined("Ada"))
+    (lathe, ada) = (add_machine(signed_in("admin"), "Lathe", 1_500), invited("Ada"))
     logging = Server.entries.log(own_entry(ada, lathe, saturday("10:00", "11:00")))
     same_call = ada.with_header("idempotency-key", "first-try")
     id = same_call.send(logging)
@@ -67,23 +67,23 @@ test "an entry that's sent again after a crash is saved once, and still holds it
 
 test "only a steward logs, changes or removes someone else's time" with scenarios {
   play(() => {
-    (steward, ada, (bayo, bayo_id)) = (signed_in("admin"), joined("Ada"), invited("Bayo"))
+    (steward, ada, bayo) = (signed_in("admin"), invited("Ada"), invited("Bayo"))
     adas = own_entry(ada, add_machine(steward, "Lathe", 1_500), saturday("10:00", "11:00"))
     expect bayo.send(Server.entries.log(adas)) fails e and e.kind is :forbidden
 
     id = steward.send(Server.entries.log(adas))
     handing_over =
-      Server.entries.update(id, Edit.of(adas, EntryDetails { ..adas, member_id: bayo_id }))
+      Server.entries.update(id, Edit.of(adas, EntryDetails { ..adas, member_id: id_of(bayo) }))
     expect ada.send(handing_over) fails e and e.kind is :forbidden
     expect bayo.send(handing_over) fails e and e.kind is :forbidden
     expect bayo.send(Server.entries.remove(id, Seen.of(adas))) fails e and e.kind is :forbidden
-    expect steward.send(handing_over).member_id == bayo_id
+    expect steward.send(handing_over).member_id == id_of(bayo)
   })
 }
 
 test "an entry needs a machine that's in use, and a time that's over" with scenarios {
   play(() => {
-    (steward, ada) = (signed_in("admin"), joined("Ada"))
+    (steward, ada) = (signed_in("admin"), invited("Ada"))
     lathe = add_machine(steward, "Lathe", 1_500)
     expect log_time(ada, "nothing", saturday("10:00", "11:00")) fails e
       and e.message == "Choose a machine."
@@ -108,8 +108,7 @@ test "an entry needs a machine that's in use, and a time that's over" with scena
 test "an invitation can't be deleted once time is logged for that person" with scenarios {
   play(() => {
     steward = signed_in("admin")
-    steward.send(Server.people.invite("Zainab", "zainab@example.com", :member))
-    member_id = copy steward.send(Server.entries.choices()).members[1].id
+    member_id = not_yet_joined(steward, "Zainab")
     machine_id = add_machine(steward, "Lathe", 1_500)
     _ = steward.send(Server.entries.log(EntryDetails {
       member_id,

@@ -3,19 +3,18 @@
 import calls { Edit }
 import test_tabs { wait }
 import server/scenarios
-import ./account { signed_in }
-import ./balances { account_of }
 import ./entries { saturday }
 import ./generator { turn_off, turn_on }
 import ./machines { MachineDetails, add_machine }
 import ./main { play }
-import ./people { not_yet_joined }
+import ./payments
+import ./people
 import ./reports { Workshop, workshop }
 import ./roles { Role }
 import ./runs { RunDetails, record_run }
 import ./settling { settle_run }
-import ./timers { id_of, shop_floor, start_timer }
-import ./payments
+import ./timers { shop_floor, start_timer }
+import ./helpers/accounts { id_of, not_yet_joined, signed_in }
 
 type Form = payment | run | entry | waiting_run | timer | start
 
@@ -40,7 +39,7 @@ fn Form.labels(self) -> List<Text> {
 
 fn Form.address(self, shop: Workshop) -> Text {
   match self {
-    :payment => "/balances/{account_of(shop.bayo).member_id}"
+    :payment => "/balances/{id_of(shop.bayo)}"
     :run => "/runs"
     :entry => "/runs/{shop.run}"
     :waiting_run | :timer | :start => "/"
@@ -55,7 +54,7 @@ fn change_the_books(shop: Workshop) {
   _ = steward.send(Server.runs.update(shop.run, Edit.of(saved, moved)))
   settle_run(steward, shop.run)
   _ = record_run(steward, saturday("20:00", "21:00"), 3_000, idling_percent: 25)
-  _ = steward.send(Server.payments.record(account_of(shop.bayo).member_id, 700, ""))
+  _ = steward.send(Server.payments.record(id_of(shop.bayo), 700, ""))
 
   listed = MachineDetails { name: "Drill", watts: 500 }
   retired = MachineDetails { ..listed, is_retired: true }

@@ -1,13 +1,12 @@
 // A scene starts on Monday 1 March 2027, just after 10:00 in Nigeria.
-import calls { Edit }
 import tasks
 import server/scenarios { TestClient, kill, move_clock, start, wait }
-import ./account { signed_in }
 import ./balances { account_of }
 import ./main { play }
 import ./reports
 import ./runs { RunDetails, record_run }
 import ./timers { Floor, monday, shop_floor, start_edit, start_timer, stop_timer, timers_seen_by }
+import ./helpers/accounts { signed_in }
 
 pub fn turn_on(member: TestClient) -> Text { member.send(Server.generator.mark_on()) }
 

@@ -1,18 +1,17 @@
 // What's on now, through the page. A scene starts on Monday 1 March 2027, just after 10:00.
 import test_tabs { BrowserTab, css }
 import server/scenarios { becomes_true, host, move_clock, wait }
-import ./account { signed_in }
 import ./generator { fueled, move_generator_start, turn_off, turn_on, waiting_seen_by }
 import ./logbook { column }
 import ./machines { add_machine }
 import ./main { play, play_with_files }
-import ./people { not_yet_joined }
 import ./runs
 import ./settling { settle_run }
 import ./state { MachineName }
 import ./timers {
   Floor, log_of, move_start, retire, shop_floor, start_timer, stop_timer, timers_seen_by,
 }
+import ./helpers/accounts { not_yet_joined, signed_in }
 
 fn on_now(tab: BrowserTab) -> List<Text> { tab.texts(css(".on-now .timer")) }
 

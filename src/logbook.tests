@@ -2,14 +2,14 @@ import calls { Edit, Seen }
 import test_tabs { BrowserTab, css, wait }
 import server/scenarios
 import ../share/clock { times }
-import ./account { joined, signed_in }
-import ./entries { EntryDetails, log_time, own_entry, saturday }
+import ./entries { log_time, own_entry, saturday }
 import ./machines { add_machine }
 import ./main { play }
 import ./people
 import ./runs { record_run }
 import ./settling { settle_run }
-import ./timers { Floor, id_of, monday, retire, shop_floor, start_timer, stop_timer }
+import ./timers { Floor, monday, retire, shop_floor, start_timer, stop_timer }
+import ./helpers/accounts { id_of, invited, signed_in }
 
 // Reads a column of a table from top to bottom. The first is 1.
 pub fn column(tab: BrowserTab, table: Str, number: Int) -> List<Text> {
@@ -24,13 +24,13 @@ pub fn type_times(tab: BrowserTab, date: Str, from: Str, until: Str) {
 
 test "a member's log shows how much of each entry was on the generator" with scenarios, test_tabs {
   play(() => {
-    (steward, ada) = (signed_in("admin"), joined("Ada"))
+    (steward, ada) = (signed_in("admin"), invited("Ada"))
     (lathe, drill) = (add_machine(steward, "Lathe", 1_500), add_machine(steward, "Drill", 500))
     _ = record_run(steward, saturday("09:00", "10:20"), 3_000)
     _ = record_run(steward, saturday("11:00", "14:00"), 6_000)
     _ = log_time(ada, lathe, times("2027-01-31", "23:59", "01:00"))
     _ = log_time(ada, lathe, saturday("10:00", "12:00"))
-    _ = log_time(joined("Bayo"), drill, saturday("10:00", "12:00"))
+    _ = log_time(invited("Bayo"), drill, saturday("10:00", "12:00"))
     _ = steward.send(
       Server.entries.log(own_entry(ada, drill, times("2027-02-01", "00:00", "00:45")))
     )
@@ -49,8 +49,8 @@ test "a member logs time, is told of a clash, corrects it and removes it"
     with scenarios, test_tabs {
   play(() => {
     lathe = add_machine(signed_in("admin"), "Lathe", 1_500)
-    _ = log_time(joined("Bayo"), lathe, saturday("10:00", "11:00"))
-    tab = joined("Ada").open_tab("/log")
+    _ = log_time(invited("Bayo"), lathe, saturday("10:00", "11:00"))
+    tab = invited("Ada").open_tab("/log")
     expect tab.is_visible("You have no entries in this month.")
     tab.click("Log machine time")
     expect tab.value("Date") == "2027-03-01" and not tab.is_visible("Member")
@@ -75,7 +75,7 @@ test "a member logs time, is told of a clash, corrects it and removes it"
 test "an entry is logged once, whatever the network does" with scenarios, test_tabs {
   play(() => {
     _ = add_machine(signed_in("admin"), "Lathe", 1_500)
-    tab = joined("Ada").open_tab("/log")
+    tab = invited("Ada").open_tab("/log")
     tab.click("Log machine time")
     tab.type("Machine", "Lathe (1,500 W)")
     type_times(tab, "2027-03-01", "08:00", "09:00")

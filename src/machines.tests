@@ -1,8 +1,8 @@
 import test_tabs { css }
 import server/scenarios { TestClient }
-import ./account { joined, signed_in }
 import ./main { play }
 import ./names { lookalikes }
+import ./helpers/accounts { invited, signed_in }
 
 pub fn add_machine(steward: TestClient, name: MachineName, watts: Watts) -> Text {
   steward.send(Server.machines.add(MachineDetails { name, watts }))
@@ -48,7 +48,7 @@ test "a machine needs a name of its own and a real wattage" with scenarios, test
 
 test "a member sees the machines, and can't change them" with scenarios, test_tabs {
   play(() => {
-    (lathe, ada) = (add_machine(signed_in("admin"), "Lathe", 1_500), joined("Ada"))
+    (lathe, ada) = (add_machine(signed_in("admin"), "Lathe", 1_500), invited("Ada"))
     tab = ada.open_tab("/machines")
     expect tab.is_visible("1,500 W")
     expect not tab.is_visible("Add a machine") and not tab.is_visible("Edit Lathe")

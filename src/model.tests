@@ -13,13 +13,12 @@ import ./logbook
 import ./machines { MachineDetails, add_machine }
 import ./main { play }
 import ./payments
-import ./people { invited }
-import ./account { signed_in }
 import ./reports { RunReport }
 import ./runs { RunDetails }
 import ./settling
 import ./state { MachineName }
 import ./timers
+import ./helpers/accounts { id_of, invited, signed_in }
 
 type Person = ada | bayo | admin
 type Tool = lathe | drill
@@ -548,9 +547,9 @@ const opening: List<Action> = [
 // Sets the clock to the model's minute `now`. A scene starts at 10:00 on 1 March.
 fn open_books(now: Int) -> (Books, List<TestClient>) {
   move_clock(24h * 30 + 12h + 1m * now)
-  ((ada, ada_id), (bayo, bayo_id), admin) = (invited("Ada"), invited("Bayo"), signed_in("admin"))
+  (ada, bayo, admin) = (invited("Ada"), invited("Bayo"), signed_in("admin"))
   books = Books {
-    members: [ada_id, bayo_id, admin.send(Server.entries.choices()).my_id],
+    members: [id_of(ada), id_of(bayo), id_of(admin)],
     tools: [
       Listed { id: add_machine(admin, "Lathe", 1_500), name: "Lathe", watts: 1_500 },
       Listed { id: add_machine(admin, "Drill", 500), name: "Drill", watts: 500 },

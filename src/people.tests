@@ -1,33 +1,11 @@
 import tasks
-import test_tabs { open_tab }
-import server/scenarios { TestClient, anonymous, checkpoint, kill, start }
-import ./account { mailed_code, signed_in }
-import ./main { play }
-import ./people
-import ./reset
-import ./roles { Role }
+import test_tabs
+import server/scenarios { anonymous, checkpoint, kill, start }
 import ./balances
+import ./main { play }
 import ./payments
-
-// Returns someone whom the admin has invited, and their account's id.
-pub fn invited(name: Str, role: Role = :member) -> (TestClient, Text) {
-  (admin, since) = (signed_in("admin"), checkpoint())
-  admin.send(Server.people.invite(name, "{name.lower_ascii()}@example.com", role))
-  anonymous().send(Server.reset.set_password(mailed_code(name, since), "a-password"))
-  (signed_in(name), id_of(admin, name))
-}
-
-// Invites a member who doesn't use their link, and returns their account's id.
-pub fn not_yet_joined(staff: TestClient, name: Str) -> Text {
-  staff.send(Server.people.invite(name, "{name.lower_ascii()}@example.com", :member))
-  id_of(staff, name)
-}
-
-fn id_of(staff: TestClient, name: Str) -> Text {
-  everyone = staff.send(Server.people.list())
-  copy (everyone.first_where(it => it.email == "{name.lower_ascii()}@example.com")
-    else panic("not listed")).id
-}
+import ./reset
+import ./helpers/accounts { id_of, invited, mailed_code, not_yet_joined, signed_in }
 
 test "an admin invites someone as a steward, demotes them, and disables them"
     with scenarios, test_tabs {
@@ -51,7 +29,7 @@ test "an admin invites someone as a steward, demotes them, and disables them"
 
 test "staff can't give a role, or change their equals or an admin" with scenarios {
   play(() => {
-    ((ann, _), _) = (invited("ann", :steward), invited("bo", :steward))
+    (ann, _) = (invited("ann", :steward), invited("bo", :steward))
     inviting = Server.people.invite("cy", "cy@example.com", :steward)
     expect ann.send(inviting) fails e and e.kind is :forbidden
     for person in ann.send(Server.people.list()) {
@@ -62,16 +40,16 @@ test "staff can't give a role, or change their equals or an admin" with scenario
 
 test "an admin can disable another, even the first, but not themselves" with scenarios {
   play(() => {
-    ((ann, ann_id), first) = (invited("ann", :admin), signed_in("admin"))
-    ann.send(Server.people.set_disabled(id_of(ann, "admin"), true))
+    (ann, first) = (invited("ann", :admin), signed_in("admin"))
+    ann.send(Server.people.set_disabled(id_of(first), true))
     expect first.send(Server.people.list()) fails e and e.kind is :signed_out
-    expect ann.send(Server.people.set_disabled(ann_id, true)) fails e and e.kind is :forbidden
+    expect ann.send(Server.people.set_disabled(id_of(ann), true)) fails e and e.kind is :forbidden
   })
 }
 
 test "deleting an invitation ends its link, and frees its name and address" with scenarios {
   play(() => {
-    ((steward, _), since) = (invited("Bayo", :steward), checkpoint())
+    (steward, since) = (invited("Bayo", :steward), checkpoint())
     id = not_yet_joined(steward, "Zainab")
     link = mailed_code("Zainab", since)
     steward.send(Server.people.withdraw(id))
@@ -82,18 +60,18 @@ test "deleting an invitation ends its link, and frees its name and address" with
     expect anonymous().send(Server.reset.set_password(link, "a-password")) fails e
       and e.kind is :invalid
 
-    (zainab, new_id) = invited("Zainab")
-    expect new_id != id and zainab.send(Server.account.my_name()) == "Zainab"
+    zainab = invited("Zainab")
+    expect id_of(zainab) != id and zainab.send(Server.account.my_name()) == "Zainab"
   })
 }
 
 test "an invitation can't be deleted by a member, once it's used, or after even a voided payment"
     with scenarios {
   play(() => {
-    (steward, (ada, ada_id)) = (signed_in("admin"), invited("Ada"))
+    (steward, ada) = (signed_in("admin"), invited("Ada"))
     id = not_yet_joined(steward, "Zainab")
     expect ada.send(Server.people.withdraw(id)) fails e and e.kind is :forbidden
-    expect steward.send(Server.people.withdraw(ada_id)) fails e
+    expect steward.send(Server.people.withdraw(id_of(ada))) fails e
       and e.message == "That account may be in use, so it can't be withdrawn."
 
     steward.send(Server.payments.void(steward.send(Server.payments.record(id, 500, ""))))

@@ -5,17 +5,17 @@ import test_tabs { BrowserTab, css, wait }
 import server/scenarios { TestClient, kill, start }
 import ../share/clock { Times, times }
 import ../share/units { Amount }
-import ./account { joined, signed_in }
-import ./balances { account_of }
+import ./balances
 import ./entries { EntryDetails, log_time }
 import ./logbook { column }
 import ./machines { add_machine }
 import ./main { play }
 import ./payments
-import ./people { invited, not_yet_joined }
+import ./people
+import ./reports
 import ./runs { RunDetails, record_run }
 import ./settling { reopen_run, settle_run, settled_at }
-import ./reports
+import ./helpers/accounts { id_of, invited, not_yet_joined, signed_in }
 
 fn new_years_day(from: Str, to: Str) -> Times { times("2026-01-01", from, to) }
 
@@ -24,7 +24,7 @@ data Space { sade: TestClient, ada: TestClient, bayo: TestClient, run: Text }
 // Sade, a steward, has the lathe for the whole run, and Ada has the drill. Their shares are ₦7,800
 // and ₦4,200. Bayo logs nothing.
 fn open_space() -> Space {
-  ((sade, _), ada, bayo) = (invited("Sade", :steward), joined("Ada"), joined("Bayo"))
+  (sade, ada, bayo) = (invited("Sade", :steward), invited("Ada"), invited("Bayo"))
   when = new_years_day("10:00", "14:00")
   _ = log_time(sade, add_machine(sade, "Lathe", 1_500), when)
   _ = log_time(ada, add_machine(sade, "Drill", 500), when)
@@ -36,7 +36,7 @@ fn open_space() -> Space {
 fn reopened_space() -> Space {
   space = open_space()
   settle_run(space.sade, space.run)
-  _ = space.sade.send(Server.payments.record(account_of(space.ada).member_id, 4_200, "Cash"))
+  _ = space.sade.send(Server.payments.record(id_of(space.ada), 4_200, "Cash"))
   reopen_run(space.sade, space.run)
   space
 }
@@ -44,7 +44,7 @@ fn reopened_space() -> Space {
 // Sade then removes her own entry, and settles it again.
 fn resettled_space() -> Space {
   space = reopened_space()
-  remove_entry(space.sade, space.run, account_of(space.sade).member_id)
+  remove_entry(space.sade, space.run, id_of(space.sade))
   settle_run(space.sade, space.run)
   space
 }
@@ -247,7 +247,7 @@ test "deleting a run that was never settled leaves no line" with scenarios {
 test "an invitation can't be deleted once a charge of theirs has been taken back"
     with scenarios, test_tabs {
   play(() => {
-    (sade, _) = invited("Sade", :steward)
+    sade = invited("Sade", :steward)
     (chi_id, stranger_id) = (not_yet_joined(sade, "Chi"), not_yet_joined(sade, "Zainab"))
     _ = sade.send(Server.entries.log(EntryDetails {
       member_id: chi_id,

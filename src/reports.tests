@@ -1,12 +1,12 @@
 import test_tabs { css }
 import server/scenarios { TestClient, becomes_true }
 import ../share/clock { times }
-import ./account { joined, signed_in }
 import ./entries { log_time, saturday }
 import ./logbook { column, type_times }
 import ./machines { MachineDetails, add_machine }
 import ./main { play }
 import ./runs { record_run }
+import ./helpers/accounts { id_of, invited, signed_in }
 
 pub data Workshop {
   steward: TestClient,
@@ -21,7 +21,7 @@ pub data Workshop {
 // an hour, Bayo joins her for 30 minutes and then goes on alone for 90, and the last hour is empty.
 // So they share ₦5,400 of the load. In the run, Ada uses 2.5 kWh and Bayo 1 kWh.
 pub fn workshop() -> Workshop {
-  (steward, ada, bayo) = (signed_in("admin"), joined("Ada"), joined("Bayo"))
+  (steward, ada, bayo) = (signed_in("admin"), invited("Ada"), invited("Bayo"))
   (lathe, drill) = (add_machine(steward, "Lathe", 1_500), add_machine(steward, "Drill", 500))
   _ = log_time(ada, lathe, saturday("09:00", "11:30"))
   _ = log_time(ada, drill, saturday("10:15", "10:45"))
@@ -33,7 +33,7 @@ pub fn workshop() -> Workshop {
 
 // The same run, in which the only entry is ten minutes of Ada's on a 60 W soldering iron.
 pub fn quiet_workshop() -> Workshop {
-  (steward, ada, bayo) = (signed_in("admin"), joined("Ada"), joined("Bayo"))
+  (steward, ada, bayo) = (signed_in("admin"), invited("Ada"), invited("Bayo"))
   (lathe, drill) = (add_machine(steward, "Lathe", 1_500), add_machine(steward, "Drill", 500))
   _ = log_time(ada, add_machine(steward, "Iron", 60), saturday("10:00", "10:10"))
   run = record_run(steward, saturday("10:00", "14:00"), 12_000)
@@ -66,7 +66,7 @@ test "one member logs time from the run's screen, and another's share drops as t
   play(() => {
     shop = workshop()
     (adas, chis) =
-      (shop.ada.open_tab("/runs/{shop.run}"), joined("Chi").open_tab("/runs/{shop.run}"))
+      (shop.ada.open_tab("/runs/{shop.run}"), invited("Chi").open_tab("/runs/{shop.run}"))
     chis.click("Log machine time")
     expect chis.value("Date") == "2027-02-27" and chis.value("Until") == "14:00"
     chis.type("Machine", "Lathe (1,500 W)")
@@ -98,7 +98,7 @@ test "the only member to log time doesn't pay for the empty minutes" with scenar
 test "the makerspace pays for a run with no entries" with scenarios, test_tabs {
   play(() => {
     run = record_run(signed_in("admin"), saturday("10:00", "11:00"), 2_500)
-    tab = joined("Ada").open_tab("/runs/{run}")
+    tab = invited("Ada").open_tab("/runs/{run}")
     expect column(tab, ".charges", 5) == ["₦2,500", "₦2,500"]
     expect tab.is_visible("You logged no time")
       and tab.is_visible("Nobody has logged any time in this run.")
@@ -180,7 +180,7 @@ test "the timeline draws who shared each minute, and cuts entries at the run's e
 test "the form warns of an entry that misses an overnight run by a day" with scenarios, test_tabs {
   play(() => {
     run = record_run(signed_in("admin"), saturday("23:00", "02:00"), 6_000)
-    tab = joined("Ada").open_tab("/runs/{run}")
+    tab = invited("Ada").open_tab("/runs/{run}")
     tab.click("Log machine time")
     tab.type("From", "01:00")
     expect tab.is_visible("That's outside this run. Check the date.")
@@ -210,7 +210,7 @@ test "a steward logs for a member, and isn't offered a retired machine" with sce
 
     tab = shop.steward.open_tab("/runs/{shop.run}")
     tab.click("Log machine time")
-    expect tab.value("Member") == shop.steward.send(Server.entries.choices()).my_id
+    expect tab.value("Member") == id_of(shop.steward)
     expect tab.texts(css("dialog option"))
       == ["Ada", "Admin", "Bayo", "Choose a machine", "Drill (500 W)", "Lathe (1,500 W)"]
     tab.type("Member", "Bayo")

@@ -5,7 +5,7 @@ import test_server { every_time }
 import test_tabs { BrowserTab, css }
 import server/scenarios { move_clock, wait }
 import ../share/clock { time_text }
-import ./account { Profile, signed_in }
+import ./account { Profile }
 import ./balances { account_of }
 import ./entries { EntryDetails, log_time, own_entry, saturday }
 import ./generator { move_generator_start, turn_on, waiting_seen_by }
@@ -18,9 +18,8 @@ import ./reports
 import ./runs { RunDetails, record_run }
 import ./settling { reopen_run }
 import ./state { MachineName }
-import ./timers {
-  Floor, id_of, log_of, move_start, shop_floor, start_timer, stop_timer, timers_seen_by,
-}
+import ./timers { Floor, log_of, move_start, shop_floor, start_timer, stop_timer, timers_seen_by }
+import ./helpers/accounts { id_of, signed_in }
 
 const wasnt_sent = "Your earlier try was saved, so this one wasn't sent. Please check."
 

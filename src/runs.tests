@@ -1,8 +1,8 @@
 // A scene starts on Monday 1 March 2027, just after 10:00 in Nigeria.
 import server/scenarios { TestClient }
 import ../share/clock { times }
-import ./account { joined, signed_in }
 import ./main { play }
+import ./helpers/accounts { invited, signed_in }
 
 pub fn record_run(
   steward: TestClient,
@@ -52,7 +52,7 @@ test "the idling portion that's offered is the latest run's" with scenarios {
 
 test "a run isn't changed or deleted by a member, or from a screen that's behind" with scenarios {
   play(() => {
-    (steward, ada) = (signed_in("admin"), joined("Ada"))
+    (steward, ada) = (signed_in("admin"), invited("Ada"))
     seen = RunDetails {
       times: times("2027-02-27", "09:00", "10:00"),
       fuel_cost: 3_000,

@@ -3,13 +3,13 @@ import tasks
 import test_tabs { css, wait }
 import server/scenarios { TestClient, becomes_true }
 import ../share/clock { times }
-import ./account { signed_in }
 import ./entries { EntryDetails, log_time, own_entry, saturday }
 import ./logbook { column }
 import ./machines { MachineDetails, add_machine }
 import ./main { play }
 import ./reports { RunReport, Workshop, workshop }
 import ./runs { RunDetails, record_run }
+import ./helpers/accounts { signed_in }
 
 fn report_of(shop: Workshop) -> RunReport { shop.steward.send(Server.reports.of_run(shop.run)) }
 

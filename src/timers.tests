@@ -1,29 +1,26 @@
 // A scene starts on Monday 1 March 2027, just after 10:00 in Nigeria.
-import calls { Edit }
 import tasks
 import server/scenarios { TestClient, kill, move_clock, start, wait }
 import ../share/clock { Times, times }
-import ./account { joined, signed_in }
 import ./entries { EntryDetails, log_time, own_entry }
 import ./logbook
 import ./machines { MachineDetails, add_machine }
 import ./main { play }
-import ./people { invited, not_yet_joined }
+import ./people
 import ./runs { record_run }
 import ./settling { reopen_run, settle_run }
+import ./helpers/accounts { id_of, invited, not_yet_joined, signed_in }
 
 pub data Floor { sade: TestClient, ada: TestClient, bayo: TestClient, lathe: Text, drill: Text }
 
 // Sade is a steward, and nothing is on.
 pub fn shop_floor() -> Floor {
-  ((sade, _), ada, bayo) = (invited("Sade", :steward), joined("Ada"), joined("Bayo"))
+  (sade, ada, bayo) = (invited("Sade", :steward), invited("Ada"), invited("Bayo"))
   (lathe, drill) = (add_machine(sade, "Lathe", 1_500), add_machine(sade, "Drill", 500))
   Floor { sade, ada, bayo, lathe, drill }
 }
 
 pub fn monday(from: Str, to: Str) -> Times { times("2027-03-01", from, to) }
-
-pub fn id_of(member: TestClient) -> Text { member.send(Server.entries.choices()).my_id }
 
 pub fn start_timer(member: TestClient, machine_id: Str) -> Text {
   member.send(Server.timers.start(id_of(member), machine_id))

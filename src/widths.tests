@@ -13,7 +13,8 @@ import ./reports { workshop }
 import ./runs { RunDetails }
 import ./settling { reopen_run, settle_run }
 import ./state { MachineName, Note, UserName }
-import ./timers { Floor, id_of, shop_floor }
+import ./timers { Floor, shop_floor }
+import ./helpers/accounts { id_of }
 
 // Whether each match lies between the window's sides, and all that it holds is inside it.
 fn fits(tab: BrowserTab, selector: Str, width: Int) -> Bool {
