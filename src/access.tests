@@ -5,17 +5,18 @@ import server/request_search
 import server/scenarios { TestClient, anonymous, wait }
 import server/two_worlds
 import ../share/clock { Times, times }
-import ./balances { account_of }
-import ./entries { log_time, own_entry }
+import ./entries
 import ./generator
-import ./machines { add_machine }
 import ./main { play }
 import ./payments
 import ./people
-import ./runs { RunDetails, record_run }
-import ./settling { reopen_run, settle_run }
-import ./timers { start_timer }
+import ./runs { RunDetails }
+import ./timers
 import ./helpers/accounts { id_of, invited, not_yet_joined, signed_in }
+import ./helpers/actions {
+  add_machine, log_time, own_entry, record_run, reopen_run, settle_run, start_timer,
+}
+import ./helpers/answers { account_of }
 
 // This fails if a member can see or change what's another's, or use what's only for stewards. It
 // finds each export by itself, and the list has what members are meant to share.

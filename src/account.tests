@@ -1,22 +1,16 @@
-import test_tabs { BrowserTab, css, open_tab }
+import test_tabs { css, open_tab }
 import server/scenarios { Reply, anonymous, checkpoint }
-import ./entries { saturday }
-import ./machines { add_machine }
 import ./main { play }
 import ./names { hidden_characters, lookalikes }
 import ./people
-import ./runs { record_run }
 import ./timers { Floor, shop_floor }
 import ./helpers/accounts { invited, mailed_code, signed_in }
+import ./helpers/actions { add_machine, record_run }
+import ./helpers/dates { saturday }
+import ./helpers/screens { sign_in_by_form }
 
 fn post_join(name: Str, code: Text?) -> Reply {
   anonymous().post_call(Server.account.join(name, "{name}@example.com", "a-password", code))
-}
-
-pub fn sign_in_by_form(tab: BrowserTab, name: Str, password: Str) {
-  tab.type("Email", "{name}@example.com")
-  tab.type("Password", password)
-  tab.click("Sign in")
 }
 
 test "signing in takes the right password, which its owner can change" with scenarios, test_tabs {

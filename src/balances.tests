@@ -1,17 +1,14 @@
 import test_tabs { css }
-import server/scenarios { TestClient, becomes_true, kill, start }
-import ./entries { saturday }
-import ./logbook { column }
+import server/scenarios { becomes_true, kill, start }
 import ./main { play }
 import ./payments
 import ./reports { workshop }
-import ./runs { record_run }
-import ./settling { settle_run, settled_at }
+import ./settling
 import ./helpers/accounts { id_of, signed_in }
-
-pub fn account_of(member: TestClient) -> Account {
-  member.send(Server.balances.statement(none)).account
-}
+import ./helpers/actions { record_run, settle_run, settled_at }
+import ./helpers/answers { account_of }
+import ./helpers/dates { saturday }
+import ./helpers/screens { column }
 
 test "a balance is the settled charges, less the payments that stand" with scenarios {
   play(() => {

@@ -1,8 +1,8 @@
 import test_tabs { BrowserTab, css }
 import server/scenarios
-import ./logbook { column }
 import ./main { play_with_files }
 import ./helpers/accounts { signed_in }
+import ./helpers/screens { column }
 
 // A data folder that was saved when members still shared the unclaimed minutes' load. Its one run
 // is that of `quiet_workshop`, on 2 January 2027, and is settled. No later build can make it again.

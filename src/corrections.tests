@@ -3,12 +3,13 @@ import calls { Edit }
 import test_tabs { BrowserTab, css }
 import server/scenarios { wait }
 import ../share/clock { times }
-import ./entries { log_time, own_entry, saturday }
-import ./generator { turn_off, turn_on }
-import ./logbook { column, type_times }
+import ./entries
 import ./main { play }
-import ./runs { record_run }
-import ./timers { Floor, log_of, monday, shop_floor }
+import ./timers { Floor, shop_floor }
+import ./helpers/actions { log_time, own_entry, record_run, turn_off, turn_on }
+import ./helpers/answers { log_of }
+import ./helpers/dates { monday, saturday }
+import ./helpers/screens { column, type_times }
 
 fn warnings(tab: BrowserTab) -> List<Text> { tab.texts(css("dialog .alert")) }
 

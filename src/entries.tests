@@ -1,20 +1,12 @@
 import tasks
-import server/scenarios { TestClient, kill, start }
+import server/scenarios { kill, start }
 import ../share/clock { times }
-import ./machines { MachineDetails, add_machine }
+import ./machines { MachineDetails }
 import ./main { play }
 import ./people
 import ./helpers/accounts { id_of, invited, not_yet_joined, signed_in }
-
-pub fn own_entry(member: TestClient, machine_id: Str, when: Times) -> EntryDetails {
-  EntryDetails { member_id: id_of(member), machine_id, times: when }
-}
-
-pub fn log_time(member: TestClient, machine_id: Str, when: Times) -> Text {
-  member.send(Server.entries.log(own_entry(member, machine_id, when)))
-}
-
-pub fn saturday(from: Str, to: Str) -> Times { times("2027-02-27", from, to) }
+import ./helpers/actions { add_machine, log_time, own_entry }
+import ./helpers/dates { saturday }
 
 test "a machine is one person's at a time, and the next can start as they stop" with scenarios {
   play(() => {

@@ -3,18 +3,17 @@
 import calls { Edit }
 import test_tabs { wait }
 import server/scenarios
-import ./entries { saturday }
-import ./generator { turn_off, turn_on }
-import ./machines { MachineDetails, add_machine }
+import ./machines { MachineDetails }
 import ./main { play }
 import ./payments
 import ./people
 import ./reports { Workshop, workshop }
 import ./roles { Role }
-import ./runs { RunDetails, record_run }
-import ./settling { settle_run }
-import ./timers { shop_floor, start_timer }
+import ./runs { RunDetails }
+import ./timers { shop_floor }
 import ./helpers/accounts { id_of, not_yet_joined, signed_in }
+import ./helpers/actions { add_machine, record_run, settle_run, start_timer, turn_off, turn_on }
+import ./helpers/dates { saturday }
 
 type Form = payment | run | entry | waiting_run | timer | start
 

@@ -1,31 +1,18 @@
-// A scene starts on Monday 1 March 2027, just after 10:00 in Nigeria.
 import tasks
 import server/scenarios { TestClient, kill, move_clock, start, wait }
-import ./balances { account_of }
 import ./main { play }
 import ./reports
-import ./runs { RunDetails, record_run }
-import ./timers { Floor, monday, shop_floor, start_edit, start_timer, stop_timer, timers_seen_by }
+import ./runs { RunDetails }
+import ./timers { Floor, shop_floor }
 import ./helpers/accounts { signed_in }
-
-pub fn turn_on(member: TestClient) -> Text { member.send(Server.generator.mark_on()) }
-
-pub fn turn_off(member: TestClient, id: Str, end: Str = "") -> Span? {
-  member.send(Server.generator.mark_off(id, time.TimeOfDay.parse(end)))
+import ./helpers/actions {
+  fueled, move_generator_start, record_run, start_edit, start_timer, stop_timer, turn_off, turn_on,
 }
-
-// `from` is the start that the member's form began with.
-pub fn move_generator_start(member: TestClient, id: Str, from: Str, to: Str) {
-  _ = member.send(Server.generator.change_start(id, start_edit(from, to)))
-}
+import ./helpers/answers { account_of, timers_seen_by, waiting_seen_by }
+import ./helpers/dates { monday }
 
 fn on_since(member: TestClient) -> Text? {
   member.send(Server.generator.running()).map(timer => clock.time_text(timer.start))
-}
-
-pub fn waiting_seen_by(member: TestClient) -> List<Text> {
-  member.send(Server.generator.waiting())
-    .map(run => "{run.span.full_text()}, {run.marked_on_by} to {run.marked_off_by}")
 }
 
 test "anyone marks the generator on or off, which leaves a waiting run and stops no machine"
@@ -233,10 +220,6 @@ test "its start is moved back as a steward records those minutes, and only one g
 }
 
 // ## Recording a waiting run
-
-pub fn fueled(from: Str, to: Str) -> RunDetails {
-  RunDetails { times: monday(from, to), fuel_cost: 12_000, idling_percent: 40 }
-}
 
 fn runs_seen_by(member: TestClient) -> List<Text> {
   member.send(Server.reports.of_month(none)).runs.map(run => run.span.hours_text())

@@ -1,17 +1,18 @@
 // What's on now, through the page. A scene starts on Monday 1 March 2027, just after 10:00.
 import test_tabs { BrowserTab, css }
 import server/scenarios { becomes_true, host, move_clock, wait }
-import ./generator { fueled, move_generator_start, turn_off, turn_on, waiting_seen_by }
-import ./logbook { column }
-import ./machines { add_machine }
+import ./machines
 import ./main { play, play_with_files }
 import ./runs
-import ./settling { settle_run }
 import ./state { MachineName }
-import ./timers {
-  Floor, log_of, move_start, retire, shop_floor, start_timer, stop_timer, timers_seen_by,
-}
+import ./timers { Floor, shop_floor }
 import ./helpers/accounts { not_yet_joined, signed_in }
+import ./helpers/actions {
+  add_machine, fueled, move_generator_start, move_start, retire, settle_run, start_timer,
+  stop_timer, turn_off, turn_on,
+}
+import ./helpers/answers { log_of, timers_seen_by, waiting_seen_by }
+import ./helpers/screens { column, has_form }
 
 fn on_now(tab: BrowserTab) -> List<Text> { tab.texts(css(".on-now .timer")) }
 
@@ -351,8 +352,6 @@ fn change_start(tab: BrowserTab, name: Str, start: Str) {
 }
 
 fn meaning(tab: BrowserTab) -> Text { tab.texts(css("dialog output")).join("|") }
-
-fn has_form(tab: BrowserTab) -> Bool { tab.count(css("dialog[open]")) > 0 }
 
 test "starts that were pressed late are put right, and the makerspace pays nothing"
     with scenarios, test_tabs {

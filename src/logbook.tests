@@ -2,25 +2,15 @@ import calls { Edit, Seen }
 import test_tabs { BrowserTab, css, wait }
 import server/scenarios
 import ../share/clock { times }
-import ./entries { log_time, own_entry, saturday }
-import ./machines { add_machine }
 import ./main { play }
 import ./people
-import ./runs { record_run }
-import ./settling { settle_run }
-import ./timers { Floor, monday, retire, shop_floor, start_timer, stop_timer }
+import ./timers { Floor, shop_floor }
 import ./helpers/accounts { id_of, invited, signed_in }
-
-// Reads a column of a table from top to bottom. The first is 1.
-pub fn column(tab: BrowserTab, table: Str, number: Int) -> List<Text> {
-  tab.texts(css("{table} tbody td:nth-child({number})"))
+import ./helpers/actions {
+  add_machine, log_time, own_entry, record_run, retire, settle_run, start_timer, stop_timer,
 }
-
-pub fn type_times(tab: BrowserTab, date: Str, from: Str, until: Str) {
-  tab.type("Date", date)
-  tab.type("From", from)
-  tab.type("Until", until)
-}
+import ./helpers/dates { monday, saturday }
+import ./helpers/screens { column, has_form, type_times }
 
 test "a member's log shows how much of each entry was on the generator" with scenarios, test_tabs {
   play(() => {
@@ -87,8 +77,6 @@ test "an entry is logged once, whatever the network does" with scenarios, test_t
 }
 
 fn month_in(tab: BrowserTab) -> Text { tab.texts(css(".month-nav h2")).join("") }
-
-fn has_form(tab: BrowserTab) -> Bool { tab.count(css("dialog[open]")) > 0 }
 
 const saturdays_lathe = "Correct Lathe, Sat 27 Feb 2027, 10:00–11:00"
 

@@ -1,12 +1,9 @@
 import test_tabs { css }
-import server/scenarios { TestClient }
+import server/scenarios
 import ./main { play }
 import ./names { lookalikes }
 import ./helpers/accounts { invited, signed_in }
-
-pub fn add_machine(steward: TestClient, name: MachineName, watts: Watts) -> Text {
-  steward.send(Server.machines.add(MachineDetails { name, watts }))
-}
+import ./helpers/actions { add_machine }
 
 test "a steward lists machines, corrects one and retires another" with scenarios, test_tabs {
   play(() => {

@@ -10,7 +10,7 @@ import ./balances { Line }
 import ./entries { EntryDetails }
 import ./generator
 import ./logbook
-import ./machines { MachineDetails, add_machine }
+import ./machines { MachineDetails }
 import ./main { play }
 import ./payments
 import ./reports { RunReport }
@@ -19,6 +19,9 @@ import ./settling
 import ./state { MachineName }
 import ./timers
 import ./helpers/accounts { id_of, invited, signed_in }
+import ./helpers/actions {
+  add_machine, record_run, settle_run, start_edit, start_timer, stop_timer,
+}
 
 type Person = ada | bayo | admin
 type Tool = lathe | drill
@@ -321,7 +324,7 @@ fn Books.act(edit self, clients: [TestClient], action: Action) {
       i = pick(number, @runs.size) else return
       is_valid = @runs[i].settled is none
         and not @going().any(it => it.tool is not none and it.start < @runs[i].burn.when.end)
-      _ = answer(is_valid, () => settling.settle_run(steward, @runs[i].id)) else return
+      _ = answer(is_valid, () => settle_run(steward, @runs[i].id)) else return
       @runs[i].settled = @shares(@runs[i])
     }
     :reopen(number) => {
@@ -416,7 +419,7 @@ fn Books.change_start(edit self, clients: [TestClient], caller: Person, i: Int, 
   is_valid = is_going
     and (caller == member or caller is :admin)
     and (not is_edited or (@now - wanted <= 12 * 60 and @is_clear_from(tool, wanted)))
-  change = timers.start_edit(on_clock(began), on_clock(wanted))
+  change = start_edit(on_clock(began), on_clock(wanted))
   _ = answer(is_valid, is_gone: not is_going, () => match tool {
     some(it) =>
       clients[Int(caller)].send(Server.timers.change_start(@tools[Int(it)].id, id, change))

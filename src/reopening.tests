@@ -6,16 +6,16 @@ import server/scenarios { TestClient, kill, start }
 import ../share/clock { Times, times }
 import ../share/units { Amount }
 import ./balances
-import ./entries { EntryDetails, log_time }
-import ./logbook { column }
-import ./machines { add_machine }
+import ./entries { EntryDetails }
 import ./main { play }
 import ./payments
 import ./people
 import ./reports
-import ./runs { RunDetails, record_run }
-import ./settling { reopen_run, settle_run, settled_at }
+import ./runs { RunDetails }
+import ./settling
 import ./helpers/accounts { id_of, invited, not_yet_joined, signed_in }
+import ./helpers/actions { add_machine, log_time, record_run, reopen_run, settle_run, settled_at }
+import ./helpers/screens { column }
 
 fn new_years_day(from: Str, to: Str) -> Times { times("2026-01-01", from, to) }
 

@@ -1,12 +1,12 @@
 import test_tabs { css }
 import server/scenarios { TestClient, becomes_true }
 import ../share/clock { times }
-import ./entries { log_time, saturday }
-import ./logbook { column, type_times }
-import ./machines { MachineDetails, add_machine }
+import ./machines { MachineDetails }
 import ./main { play }
-import ./runs { record_run }
 import ./helpers/accounts { id_of, invited, signed_in }
+import ./helpers/actions { add_machine, log_time, record_run }
+import ./helpers/dates { saturday }
+import ./helpers/screens { column, type_times }
 
 pub data Workshop {
   steward: TestClient,

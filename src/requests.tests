@@ -6,20 +6,26 @@ import test_tabs { BrowserTab, css }
 import server/scenarios { move_clock, wait }
 import ../share/clock { time_text }
 import ./account { Profile }
-import ./balances { account_of }
-import ./entries { EntryDetails, log_time, own_entry, saturday }
-import ./generator { move_generator_start, turn_on, waiting_seen_by }
-import ./logbook { type_times }
+import ./balances
+import ./entries { EntryDetails }
+import ./generator
+import ./logbook
 import ./machines { MachineDetails }
 import ./main { play }
 import ./payments
 import ./people
 import ./reports
-import ./runs { RunDetails, record_run }
-import ./settling { reopen_run }
+import ./runs { RunDetails }
 import ./state { MachineName }
-import ./timers { Floor, log_of, move_start, shop_floor, start_timer, stop_timer, timers_seen_by }
+import ./timers { Floor, shop_floor }
 import ./helpers/accounts { id_of, signed_in }
+import ./helpers/actions {
+  log_time, move_generator_start, move_start, own_entry, record_run, reopen_run, start_timer,
+  stop_timer, turn_on,
+}
+import ./helpers/answers { account_of, log_of, timers_seen_by, waiting_seen_by }
+import ./helpers/dates { saturday }
+import ./helpers/screens { type_times }
 
 const wasnt_sent = "Your earlier try was saved, so this one wasn't sent. Please check."
 

@@ -1,8 +1,9 @@
 import test_tabs { open_tab }
 import server/scenarios { anonymous, checkpoint }
-import ./account { sign_in_by_form }
+import ./account
 import ./main { play }
 import ./helpers/accounts { invited, mailed_code }
+import ./helpers/screens { sign_in_by_form }
 
 test "a mailed link replaces a forgotten password, and works once" with scenarios, test_tabs {
   play(() => {

@@ -1,17 +1,8 @@
-// A scene starts on Monday 1 March 2027, just after 10:00 in Nigeria.
-import server/scenarios { TestClient }
+import server/scenarios
 import ../share/clock { times }
 import ./main { play }
 import ./helpers/accounts { invited, signed_in }
-
-pub fn record_run(
-  steward: TestClient,
-  when: Times,
-  fuel_cost: Amount,
-  idling_percent: Percent = 40,
-) -> Text {
-  steward.send(Server.runs.record(RunDetails { times: when, fuel_cost, idling_percent }))
-}
+import ./helpers/actions { record_run }
 
 test "a run can't share a minute with another, even one from the night before" with scenarios {
   play(() => {

@@ -1,33 +1,21 @@
 import calls { Edit }
 import tasks
 import test_tabs { css, wait }
-import server/scenarios { TestClient, becomes_true }
+import server/scenarios { becomes_true }
 import ../share/clock { times }
-import ./entries { EntryDetails, log_time, own_entry, saturday }
-import ./logbook { column }
-import ./machines { MachineDetails, add_machine }
+import ./entries { EntryDetails }
+import ./machines { MachineDetails }
 import ./main { play }
 import ./reports { RunReport, Workshop, workshop }
-import ./runs { RunDetails, record_run }
+import ./runs { RunDetails }
 import ./helpers/accounts { signed_in }
+import ./helpers/actions {
+  add_machine, log_time, own_entry, record_run, settle_run, settled_at, terms_in,
+}
+import ./helpers/dates { saturday }
+import ./helpers/screens { column }
 
 fn report_of(shop: Workshop) -> RunReport { shop.steward.send(Server.reports.of_run(shop.run)) }
-
-fn terms_in(report: RunReport) -> Seen<Terms> {
-  Seen.of(Terms { span: report.span, bill: report.bill })
-}
-
-pub fn settle_run(steward: TestClient, id: Str) {
-  steward.send(Server.settling.settle(id, terms_in(steward.send(Server.reports.of_run(id)))))
-}
-
-pub fn settled_at(steward: TestClient, id: Str) -> Seen<Moment> {
-  Seen.of(steward.send(Server.reports.of_run(id)).settled?.at else panic("it isn't settled"))
-}
-
-pub fn reopen_run(steward: TestClient, id: Str) {
-  steward.send(Server.settling.reopen(id, settled_at(steward, id)))
-}
 
 test "a settled run and its entries can't be changed until it's reopened" with scenarios {
   play(() => {

@@ -1,15 +1,15 @@
-// A scene starts on Monday 1 March 2027, just after 10:00 in Nigeria.
 import tasks
 import server/scenarios { TestClient, kill, move_clock, start, wait }
-import ../share/clock { Times, times }
-import ./entries { EntryDetails, log_time, own_entry }
-import ./logbook
-import ./machines { MachineDetails, add_machine }
+import ./entries { EntryDetails }
 import ./main { play }
 import ./people
-import ./runs { record_run }
-import ./settling { reopen_run, settle_run }
 import ./helpers/accounts { id_of, invited, not_yet_joined, signed_in }
+import ./helpers/actions {
+  add_machine, log_time, move_start, own_entry, record_run, reopen_run, retire, settle_run,
+  start_edit, start_timer, stop_timer,
+}
+import ./helpers/answers { log_of, timers_seen_by }
+import ./helpers/dates { monday }
 
 pub data Floor { sade: TestClient, ada: TestClient, bayo: TestClient, lathe: Text, drill: Text }
 
@@ -18,45 +18,6 @@ pub fn shop_floor() -> Floor {
   (sade, ada, bayo) = (invited("Sade", :steward), invited("Ada"), invited("Bayo"))
   (lathe, drill) = (add_machine(sade, "Lathe", 1_500), add_machine(sade, "Drill", 500))
   Floor { sade, ada, bayo, lathe, drill }
-}
-
-pub fn monday(from: Str, to: Str) -> Times { times("2027-03-01", from, to) }
-
-pub fn start_timer(member: TestClient, machine_id: Str) -> Text {
-  member.send(Server.timers.start(id_of(member), machine_id))
-}
-
-pub fn stop_timer(member: TestClient, machine_id: Str, id: Str, end: Str = "") -> Span? {
-  member.send(Server.timers.stop(machine_id, id, time.TimeOfDay.parse(end)))
-}
-
-pub fn start_edit(from: Str, to: Str) -> Edit<time.TimeOfDay> {
-  typed = monday(from, to)
-  Edit.of(typed.from, typed.to)
-}
-
-// `from` is the start that the member's form began with.
-pub fn move_start(member: TestClient, machine_id: Str, id: Str, from: Str, to: Str) {
-  _ = member.send(Server.timers.change_start(machine_id, id, start_edit(from, to)))
-}
-
-// Gives the latest first.
-pub fn log_of(member: TestClient) -> List<Text> {
-  member.send(Server.logbook.mine(none)).entries.map(entry => {
-    "{entry.machine}, {entry.span.full_text()}, by {entry.logged_by else entry.member}"
-  })
-}
-
-pub fn timers_seen_by(member: TestClient) -> List<Text> {
-  member.send(Server.timers.going())
-    .map(it => "{it.member}, {it.machine}, {clock.time_text(it.start)}")
-}
-
-pub fn retire(steward: TestClient, machine_id: Str) {
-  listed = steward.send(Server.machines.list()).first_where(it => it.id == machine_id)
-  saved = listed?.details else panic("it's listed")
-  retired = MachineDetails { ..saved, is_retired: true }
-  _ = steward.send(Server.machines.update(machine_id, Edit.of(saved, retired)))
 }
 
 const adas_hold = "Ada has had Lathe since Mon 1 Mar 2027, 10:00"

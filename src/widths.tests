@@ -4,17 +4,15 @@ import test_tabs { BrowserTab, css }
 import server/scenarios
 import ../share/clock { times }
 import ./account { Profile }
-import ./entries { log_time }
-import ./logbook { column }
-import ./machines { add_machine }
 import ./main { play }
 import ./payments
 import ./reports { workshop }
 import ./runs { RunDetails }
-import ./settling { reopen_run, settle_run }
 import ./state { MachineName, Note, UserName }
 import ./timers { Floor, shop_floor }
 import ./helpers/accounts { id_of }
+import ./helpers/actions { add_machine, log_time, reopen_run, settle_run }
+import ./helpers/screens { column }
 
 // Whether each match lies between the window's sides, and all that it holds is inside it.
 fn fits(tab: BrowserTab, selector: Str, width: Int) -> Bool {
