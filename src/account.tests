@@ -3,10 +3,10 @@ import server/scenarios { Reply, anonymous, checkpoint }
 import ./main { play }
 import ./names { hidden_characters, lookalikes }
 import ./people
-import ./timers { Floor, shop_floor }
 import ./helpers/accounts { invited, mailed_code, signed_in }
 import ./helpers/actions { add_machine, record_run }
 import ./helpers/dates { saturday }
+import ./helpers/makerspace { Floor, shop_floor }
 import ./helpers/screens { sign_in_by_form }
 
 fn post_join(name: Str, code: Text?) -> Reply {

@@ -2,26 +2,26 @@ import test_tabs { css }
 import server/scenarios { becomes_true, kill, start }
 import ./main { play }
 import ./payments
-import ./reports { workshop }
 import ./settling
 import ./helpers/accounts { id_of, signed_in }
 import ./helpers/actions { record_run, settle_run, settled_at }
 import ./helpers/answers { account_of }
 import ./helpers/dates { saturday }
+import ./helpers/makerspace { workshop }
 import ./helpers/screens { column }
 
 test "a balance is the settled charges, less the payments that stand" with scenarios {
   play(() => {
     shop = workshop()
     bayo_id = id_of(shop.bayo)
-    _ = record_run(shop.steward, saturday("15:00", "16:00"), 3_000)
+    _ = record_run(shop.sade, saturday("15:00", "16:00"), 3_000)
     expect account_of(shop.bayo).owed == 0
 
-    settle_run(shop.steward, shop.run)
-    _ = shop.steward.send(Server.payments.record(bayo_id, 3_500, "Cash"))
-    mistake = shop.steward.send(Server.payments.record(bayo_id, 900, ""))
+    settle_run(shop.sade, shop.run)
+    _ = shop.sade.send(Server.payments.record(bayo_id, 3_500, "Cash"))
+    mistake = shop.sade.send(Server.payments.record(bayo_id, 900, ""))
     expect account_of(shop.bayo).owed == -758
-    for _ in 0..2 { shop.steward.send(Server.payments.void(mistake)) }
+    for _ in 0..2 { shop.sade.send(Server.payments.void(mistake)) }
     kill()
     start([])
     lines = shop.bayo.send(Server.balances.statement(none)).lines
@@ -29,7 +29,7 @@ test "a balance is the settled charges, less the payments that stand" with scena
       == [(0, 142), (-3_500, 142), (3_642, 3_642)]
     expect account_of(shop.ada).owed == 5_357
 
-    shop.steward.send(Server.settling.reopen(shop.run, settled_at(shop.steward, shop.run)))
+    shop.sade.send(Server.settling.reopen(shop.run, settled_at(shop.sade, shop.run)))
     expect account_of(shop.bayo).owed == -3_500
   })
 }
@@ -38,12 +38,12 @@ test "a member can't record or void a payment, or see another's balance" with sc
   play(() => {
     shop = workshop()
     ada_id = id_of(shop.ada)
-    id = shop.steward.send(Server.payments.record(ada_id, 500, ""))
+    id = shop.sade.send(Server.payments.record(ada_id, 500, ""))
     expect shop.ada.send(Server.payments.record(ada_id, 500, "")) fails e and e.kind is :forbidden
     expect shop.ada.send(Server.payments.void(id)) fails e and e.kind is :forbidden
     expect shop.ada.send(Server.balances.everyone()) fails e and e.kind is :forbidden
     expect shop.bayo.send(Server.balances.statement(ada_id)) fails e and e.kind is :forbidden
-    expect shop.steward.send(Server.payments.record("nobody", 500, "")) fails e
+    expect shop.sade.send(Server.payments.record("nobody", 500, "")) fails e
       and e.kind is :not_found
   })
 }
@@ -52,7 +52,7 @@ test "a payment is recorded once, even if the server crashes or its disk fails" 
   play(() => {
     shop = workshop()
     paying = Server.payments.record(id_of(shop.ada), 500, "")
-    same_call = shop.steward.with_header("idempotency-key", "first-try")
+    same_call = shop.sade.with_header("idempotency-key", "first-try")
     _ = simulate(() => same_call.post_call(paying))
     _ = same_call.send(paying)
     expect account_of(shop.ada).paid == 500
@@ -62,14 +62,14 @@ test "a payment is recorded once, even if the server crashes or its disk fails" 
 test "a steward sees who owes what, records a payment and voids it" with scenarios, test_tabs {
   play(() => {
     shop = workshop()
-    settle_run(shop.steward, shop.run)
-    _ = shop.steward.send(Server.payments.record(id_of(shop.ada), 7_000, ""))
-    tab = shop.steward.open_tab("/balances")
+    settle_run(shop.sade, shop.run)
+    _ = shop.sade.send(Server.payments.record(id_of(shop.ada), 7_000, ""))
+    tab = shop.sade.open_tab("/balances")
     expect tab.texts(css(".stats dd")) == ["₦3,642", "From 1 member", "₦7,000", "₦1,643"]
-    expect tab.texts(css(".row-link")) == ["Bayo", "Admin", "Ada"]
-    expect column(tab, ".balances", 2) == ["₦3,642", "₦0", "₦5,357"]
-    expect column(tab, ".balances", 3) == ["₦0", "₦0", "₦7,000"]
-    expect column(tab, ".balances", 4) == ["₦3,642", "₦0", "₦1,643 credit"]
+    expect tab.texts(css(".row-link")) == ["Bayo", "Admin", "Sade", "Ada"]
+    expect column(tab, ".balances", 2) == ["₦3,642", "₦0", "₦0", "₦5,357"]
+    expect column(tab, ".balances", 3) == ["₦0", "₦0", "₦0", "₦7,000"]
+    expect column(tab, ".balances", 4) == ["₦3,642", "₦0", "₦0", "₦1,643 credit"]
 
     tab.click("Bayo")
     tab.click("Record a payment")
@@ -86,7 +86,7 @@ test "a steward sees who owes what, records a payment and voids it" with scenari
 
     tab.click("Void the payment of ₦3,000")
     tab.click("Void")
-    expect column(tab, ".statement", 1) == ["Payment of ₦3,000 Voided by Admin", "Run, 10:00–14:00"]
+    expect column(tab, ".statement", 1) == ["Payment of ₦3,000 Voided by Sade", "Run, 10:00–14:00"]
     expect column(tab, ".statement", 4) == ["₦3,642", "₦3,642"]
     expect shop.bayo.open_tab("/balances").is_visible("Only a steward can do that.")
   })
@@ -95,16 +95,16 @@ test "a steward sees who owes what, records a payment and voids it" with scenari
 test "the first screen keeps what's owed apart from what's still open" with scenarios, test_tabs {
   play(() => {
     shop = workshop()
-    _ = record_run(shop.steward, saturday("15:00", "17:00"), 3_000)
-    _ = record_run(shop.steward, saturday("20:00", "21:00"), 1_000)
-    settle_run(shop.steward, shop.run)
-    _ = shop.steward.send(Server.payments.record(id_of(shop.bayo), 5_000, "Cash"))
+    _ = record_run(shop.sade, saturday("15:00", "17:00"), 3_000)
+    _ = record_run(shop.sade, saturday("20:00", "21:00"), 1_000)
+    settle_run(shop.sade, shop.run)
+    _ = shop.sade.send(Server.payments.record(id_of(shop.bayo), 5_000, "Cash"))
     tab = shop.bayo.open_tab("/")
     expect tab.texts(css(".stats dt"))
       == ["In credit", "Charged so far", "Paid so far", "In open runs"]
     expect tab.texts(css(".stats dt + dd")) == ["₦1,358", "₦3,642", "₦5,000", "₦1,500"]
     expect column(tab, ".runs", 4) == ["–", "₦1,500"]
-    expect column(tab, ".statement", 1) == ["Payment: Cash Recorded by Admin", "Run, 10:00–14:00"]
+    expect column(tab, ".statement", 1) == ["Payment: Cash Recorded by Sade", "Run, 10:00–14:00"]
   })
 }
 
@@ -132,14 +132,14 @@ test "a payment is saved for the amount that its form opened with, if a run is s
     with scenarios, test_tabs {
   play(() => {
     shop = workshop()
-    settle_run(shop.steward, shop.run)
-    tab = shop.steward.open_tab("/balances/{id_of(shop.bayo)}")
+    settle_run(shop.sade, shop.run)
+    tab = shop.sade.open_tab("/balances/{id_of(shop.bayo)}")
     tab.click("Record a payment")
     expect tab.value("Amount (₦)") == "3642"
     tab.type("Note", "Cash")
     expect tab.count(css(".alert")) == 0
 
-    settle_run(shop.steward, record_run(shop.steward, saturday("15:00", "16:00"), 3_000))
+    settle_run(shop.sade, record_run(shop.sade, saturday("15:00", "16:00"), 3_000))
     expect becomes_true(15s, () => tab.has_text(css(".stats"), "₦6,642"))
     expect tab.texts(css(".alert"))
       == ["Their balance has just changed to ₦6,642. Check the amount."]

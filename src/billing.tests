@@ -5,7 +5,8 @@ import ./helpers/accounts { signed_in }
 import ./helpers/screens { column }
 
 // A data folder that was saved when members still shared the unclaimed minutes' load. Its one run
-// is that of `quiet_workshop`, on 2 January 2027, and is settled. No later build can make it again.
+// is 10:00–14:00 on 2 January 2027, and was settled with only ten minutes of Ada's on a 60 W iron.
+// No later build can make it again.
 const store_0: [u8] = embed "earlier_store/state.0"
 const store_1: [u8] = embed "earlier_store/state.1"
 const store_end: [u8] = embed "earlier_store/state.end"

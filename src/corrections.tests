@@ -5,10 +5,10 @@ import server/scenarios { wait }
 import ../share/clock { times }
 import ./entries
 import ./main { play }
-import ./timers { Floor, shop_floor }
 import ./helpers/actions { log_time, own_entry, record_run, turn_off, turn_on }
 import ./helpers/answers { log_of }
 import ./helpers/dates { monday, saturday }
+import ./helpers/makerspace { Floor, shop_floor }
 import ./helpers/screens { column, type_times }
 
 fn warnings(tab: BrowserTab) -> List<Text> { tab.texts(css("dialog .alert")) }

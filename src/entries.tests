@@ -7,11 +7,11 @@ import ./people
 import ./helpers/accounts { id_of, invited, not_yet_joined, signed_in }
 import ./helpers/actions { add_machine, log_time, own_entry }
 import ./helpers/dates { saturday }
+import ./helpers/makerspace { Floor, shop_floor }
 
 test "a machine is one person's at a time, and the next can start as they stop" with scenarios {
   play(() => {
-    (steward, ada, bayo) = (signed_in("admin"), invited("Ada"), invited("Bayo"))
-    (lathe, drill) = (add_machine(steward, "Lathe", 1_500), add_machine(steward, "Drill", 500))
+    Floor { ada, bayo, lathe, drill, .. } = shop_floor()
     _ = log_time(ada, lathe, times("2027-02-26", "23:00", "10:30"))
     for member in [copy ada, copy bayo] {
       expect log_time(member, lathe, saturday("10:29", "11:00")) fails e
@@ -59,24 +59,23 @@ test "an entry that's sent again after a crash is saved once, and still holds it
 
 test "only a steward logs, changes or removes someone else's time" with scenarios {
   play(() => {
-    (steward, ada, bayo) = (signed_in("admin"), invited("Ada"), invited("Bayo"))
-    adas = own_entry(ada, add_machine(steward, "Lathe", 1_500), saturday("10:00", "11:00"))
+    Floor { sade, ada, bayo, lathe, .. } = shop_floor()
+    adas = own_entry(ada, lathe, saturday("10:00", "11:00"))
     expect bayo.send(Server.entries.log(adas)) fails e and e.kind is :forbidden
 
-    id = steward.send(Server.entries.log(adas))
+    id = sade.send(Server.entries.log(adas))
     handing_over =
       Server.entries.update(id, Edit.of(adas, EntryDetails { ..adas, member_id: id_of(bayo) }))
     expect ada.send(handing_over) fails e and e.kind is :forbidden
     expect bayo.send(handing_over) fails e and e.kind is :forbidden
     expect bayo.send(Server.entries.remove(id, Seen.of(adas))) fails e and e.kind is :forbidden
-    expect steward.send(handing_over).member_id == id_of(bayo)
+    expect sade.send(handing_over).member_id == id_of(bayo)
   })
 }
 
 test "an entry needs a machine that's in use, and a time that's over" with scenarios {
   play(() => {
-    (steward, ada) = (signed_in("admin"), invited("Ada"))
-    lathe = add_machine(steward, "Lathe", 1_500)
+    Floor { sade, ada, lathe, .. } = shop_floor()
     expect log_time(ada, "nothing", saturday("10:00", "11:00")) fails e
       and e.message == "Choose a machine."
     expect log_time(ada, lathe, times("2027-03-01", "09:00", "17:00")) fails e
@@ -85,7 +84,7 @@ test "an entry needs a machine that's in use, and a time that's over" with scena
     seen = own_entry(ada, lathe, saturday("10:00", "11:00"))
     id = ada.send(Server.entries.log(seen))
     listed = MachineDetails { name: "Lathe", watts: 1_500 }
-    _ = steward.send(Server.machines.update(lathe, Edit.of(listed, MachineDetails {
+    _ = sade.send(Server.machines.update(lathe, Edit.of(listed, MachineDetails {
       ..listed,
       is_retired: true,
     })))

@@ -7,13 +7,13 @@ import ./machines { MachineDetails }
 import ./main { play }
 import ./payments
 import ./people
-import ./reports { Workshop, workshop }
+import ./reports
 import ./roles { Role }
 import ./runs { RunDetails }
-import ./timers { shop_floor }
 import ./helpers/accounts { id_of, not_yet_joined, signed_in }
 import ./helpers/actions { add_machine, record_run, settle_run, start_timer, turn_off, turn_on }
 import ./helpers/dates { saturday }
+import ./helpers/makerspace { Workshop, shop_floor, workshop }
 
 type Form = payment | run | entry | waiting_run | timer | start
 
@@ -47,19 +47,19 @@ fn Form.address(self, shop: Workshop) -> Text {
 
 // Changes every table, and so each value that a form could have begun with.
 fn change_the_books(shop: Workshop) {
-  steward = shop.steward
-  saved = steward.send(Server.reports.of_run(shop.run)).details
+  sade = shop.sade
+  saved = sade.send(Server.reports.of_run(shop.run)).details
   moved = RunDetails { ..saved, times: saturday("09:30", "13:30") }
-  _ = steward.send(Server.runs.update(shop.run, Edit.of(saved, moved)))
-  settle_run(steward, shop.run)
-  _ = record_run(steward, saturday("20:00", "21:00"), 3_000, idling_percent: 25)
-  _ = steward.send(Server.payments.record(id_of(shop.bayo), 700, ""))
+  _ = sade.send(Server.runs.update(shop.run, Edit.of(saved, moved)))
+  settle_run(sade, shop.run)
+  _ = record_run(sade, saturday("20:00", "21:00"), 3_000, idling_percent: 25)
+  _ = sade.send(Server.payments.record(id_of(shop.bayo), 700, ""))
 
   listed = MachineDetails { name: "Drill", watts: 500 }
   retired = MachineDetails { ..listed, is_retired: true }
-  _ = steward.send(Server.machines.update(shop.drill, Edit.of(listed, retired)))
-  _ = add_machine(steward, "Bandsaw", 900)
-  _ = not_yet_joined(steward, "Abeni")
+  _ = sade.send(Server.machines.update(shop.drill, Edit.of(listed, retired)))
+  _ = add_machine(sade, "Bandsaw", 900)
+  _ = not_yet_joined(sade, "Abeni")
   _ = start_timer(shop.ada, shop.lathe)
   _ = turn_on(shop.ada)
 }
@@ -68,15 +68,15 @@ test "no field of a form that suggests a value changes by itself" with scenarios
   (form, has_begun) = (each(Form.all), each(false, true))
   play(() => {
     shop = workshop()
-    settle_run(shop.steward, record_run(shop.steward, saturday("15:00", "16:00"), 3_000))
+    settle_run(shop.sade, record_run(shop.sade, saturday("15:00", "16:00"), 3_000))
     running = turn_on(shop.bayo)
     wait(5m)
     _ = turn_off(shop.bayo, running)
     if form is :start {
-      _ = start_timer(shop.bayo, add_machine(shop.steward, "Iron", 60))
+      _ = start_timer(shop.bayo, add_machine(shop.sade, "Iron", 60))
     }
 
-    tab = shop.steward.open_tab(form.address(shop))
+    tab = shop.sade.open_tab(form.address(shop))
     tab.click(form.button())
     if form is :start { tab.click("Change the start") }
     if has_begun {

@@ -3,13 +3,13 @@ import server/scenarios { TestClient, kill, move_clock, start, wait }
 import ./main { play }
 import ./reports
 import ./runs { RunDetails }
-import ./timers { Floor, shop_floor }
 import ./helpers/accounts { signed_in }
 import ./helpers/actions {
   fueled, move_generator_start, record_run, start_edit, start_timer, stop_timer, turn_off, turn_on,
 }
 import ./helpers/answers { account_of, timers_seen_by, waiting_seen_by }
 import ./helpers/dates { monday }
+import ./helpers/makerspace { Floor, shop_floor }
 
 fn on_since(member: TestClient) -> Text? {
   member.send(Server.generator.running()).map(timer => clock.time_text(timer.start))

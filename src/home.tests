@@ -5,13 +5,13 @@ import ./machines
 import ./main { play, play_with_files }
 import ./runs
 import ./state { MachineName }
-import ./timers { Floor, shop_floor }
 import ./helpers/accounts { not_yet_joined, signed_in }
 import ./helpers/actions {
   add_machine, fueled, move_generator_start, move_start, retire, settle_run, start_timer,
   stop_timer, turn_off, turn_on,
 }
 import ./helpers/answers { log_of, timers_seen_by, waiting_seen_by }
+import ./helpers/makerspace { Floor, shop_floor }
 import ./helpers/screens { column, has_form }
 
 fn on_now(tab: BrowserTab) -> List<Text> { tab.texts(css(".on-now .timer")) }

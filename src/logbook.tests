@@ -4,29 +4,26 @@ import server/scenarios
 import ../share/clock { times }
 import ./main { play }
 import ./people
-import ./timers { Floor, shop_floor }
 import ./helpers/accounts { id_of, invited, signed_in }
 import ./helpers/actions {
   add_machine, log_time, own_entry, record_run, retire, settle_run, start_timer, stop_timer,
 }
 import ./helpers/dates { monday, saturday }
+import ./helpers/makerspace { Floor, shop_floor }
 import ./helpers/screens { column, has_form, type_times }
 
 test "a member's log shows how much of each entry was on the generator" with scenarios, test_tabs {
   play(() => {
-    (steward, ada) = (signed_in("admin"), invited("Ada"))
-    (lathe, drill) = (add_machine(steward, "Lathe", 1_500), add_machine(steward, "Drill", 500))
-    _ = record_run(steward, saturday("09:00", "10:20"), 3_000)
-    _ = record_run(steward, saturday("11:00", "14:00"), 6_000)
+    Floor { sade, ada, bayo, lathe, drill } = shop_floor()
+    _ = record_run(sade, saturday("09:00", "10:20"), 3_000)
+    _ = record_run(sade, saturday("11:00", "14:00"), 6_000)
     _ = log_time(ada, lathe, times("2027-01-31", "23:59", "01:00"))
     _ = log_time(ada, lathe, saturday("10:00", "12:00"))
-    _ = log_time(invited("Bayo"), drill, saturday("10:00", "12:00"))
-    _ = steward.send(
-      Server.entries.log(own_entry(ada, drill, times("2027-02-01", "00:00", "00:45")))
-    )
+    _ = log_time(bayo, drill, saturday("10:00", "12:00"))
+    _ = sade.send(Server.entries.log(own_entry(ada, drill, times("2027-02-01", "00:00", "00:45"))))
 
     tab = ada.open_tab("/log")
-    expect column(tab, ".entries", 1) == ["Sat 27 Feb 2027", "Mon 1 Feb 2027 Logged by Admin"]
+    expect column(tab, ".entries", 1) == ["Sat 27 Feb 2027", "Mon 1 Feb 2027 Logged by Sade"]
     expect column(tab, ".entries", 2) == ["10:00–12:00", "00:00–00:45"]
     expect column(tab, ".entries", 3) == ["Lathe 1,500 W", "Drill 500 W"]
     expect column(tab, ".entries", 4) == ["1 h 20 min", "No run"]

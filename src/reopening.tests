@@ -15,38 +15,35 @@ import ./runs { RunDetails }
 import ./settling
 import ./helpers/accounts { id_of, invited, not_yet_joined, signed_in }
 import ./helpers/actions { add_machine, log_time, record_run, reopen_run, settle_run, settled_at }
+import ./helpers/makerspace { Workshop, shop_floor }
 import ./helpers/screens { column }
 
 fn new_years_day(from: Str, to: Str) -> Times { times("2026-01-01", from, to) }
 
-data Space { sade: TestClient, ada: TestClient, bayo: TestClient, run: Text }
-
 // Sade, a steward, has the lathe for the whole run, and Ada has the drill. Their shares are ₦7,800
 // and ₦4,200. Bayo logs nothing.
-fn open_space() -> Space {
-  (sade, ada, bayo) = (invited("Sade", :steward), invited("Ada"), invited("Bayo"))
-  when = new_years_day("10:00", "14:00")
-  _ = log_time(sade, add_machine(sade, "Lathe", 1_500), when)
-  _ = log_time(ada, add_machine(sade, "Drill", 500), when)
-  run = record_run(sade, when, 12_000)
-  Space { sade, ada, bayo, run }
+fn new_years_run() -> Workshop {
+  (floor, when) = (shop_floor(), new_years_day("10:00", "14:00"))
+  _ = log_time(floor.sade, floor.lathe, when)
+  _ = log_time(floor.ada, floor.drill, when)
+  floor.with_run(when)
 }
 
 // Sade settles the run, Ada pays, and Sade reopens it.
-fn reopened_space() -> Space {
-  space = open_space()
-  settle_run(space.sade, space.run)
-  _ = space.sade.send(Server.payments.record(id_of(space.ada), 4_200, "Cash"))
-  reopen_run(space.sade, space.run)
-  space
+fn reopened_run() -> Workshop {
+  shop = new_years_run()
+  settle_run(shop.sade, shop.run)
+  _ = shop.sade.send(Server.payments.record(id_of(shop.ada), 4_200, "Cash"))
+  reopen_run(shop.sade, shop.run)
+  shop
 }
 
 // Sade then removes her own entry, and settles it again.
-fn resettled_space() -> Space {
-  space = reopened_space()
-  remove_entry(space.sade, space.run, id_of(space.sade))
-  settle_run(space.sade, space.run)
-  space
+fn resettled_run() -> Workshop {
+  shop = reopened_run()
+  remove_entry(shop.sade, shop.run, id_of(shop.sade))
+  settle_run(shop.sade, shop.run)
+  shop
 }
 
 fn move_run(steward: TestClient, run: Str, when: Times, fuel_cost: Amount = 12_000) {
@@ -82,7 +79,7 @@ const by_sade = "Reopened by Sade on Mon 1 Mar 2027"
 
 test "reopening leaves each charge on its statement, struck through" with scenarios, test_tabs {
   play(() => {
-    Space { sade, ada, bayo, run } = reopened_space()
+    Workshop { sade, ada, bayo, run, .. } = reopened_run()
     adas = ada.open_tab("/")
     expect statement_in(adas) == [
       "Payment: Cash Recorded by Sade | Mon 1 Mar 2027 | −₦4,200 | ₦4,200 credit",
@@ -98,7 +95,7 @@ test "reopening leaves each charge on its statement, struck through" with scenar
 
 test "a new settlement goes above the old one, and only it counts" with scenarios, test_tabs {
   play(() => {
-    Space { sade, ada, bayo, .. } = resettled_space()
+    Workshop { sade, ada, bayo, .. } = resettled_run()
     expect statement_in(ada.open_tab("/")) == [
       "Payment: Cash Recorded by Sade | Mon 1 Mar 2027 | −₦4,200 | ₦7,800",
       "Run, 10:00–14:00 | Thu 1 Jan 2026 | ₦12,000 | ₦12,000",
@@ -121,7 +118,7 @@ test "a new settlement goes above the old one, and only it counts" with scenario
 test "a run's screen shows any member its earlier settlements, latest first"
     with scenarios, test_tabs {
   play(() => {
-    Space { sade, bayo, run, .. } = resettled_space()
+    Workshop { sade, bayo, run, .. } = resettled_run()
     tab = bayo.open_tab("/runs/{run}")
     first = "Thu 1 Jan 2026, 10:00–14:00 ₦12,000 of fuel | Sade Mon 1 Mar 2027 | Sade Mon 1 Mar 2027 | Sade ₦7,800 Ada ₦4,200 The makerspace ₦0"
     expect rows_in(tab, ".earlier") == [first]
@@ -144,7 +141,7 @@ test "a run's screen shows any member its earlier settlements, latest first"
 
 test "a run that was never reopened shows no earlier settlements" with scenarios, test_tabs {
   play(() => {
-    Space { sade, bayo, .. } = reopened_space()
+    Workshop { sade, bayo, .. } = reopened_run()
     other = record_run(sade, new_years_day("15:00", "16:00"), 3_000)
     if each(false, true) { settle_run(sade, other) }
     expect bayo.open_tab("/runs/{other}").texts(css("main h2"))
@@ -154,7 +151,7 @@ test "a run that was never reopened shows no earlier settlements" with scenarios
 
 test "the lines stay as they were when the run is moved and deleted" with scenarios, test_tabs {
   play(() => {
-    Space { sade, ada, run, .. } = resettled_space()
+    Workshop { sade, ada, run, .. } = resettled_run()
     reopen_run(sade, run)
     move_run(sade, run, times("2026-01-02", "11:00", "15:00"))
     delete_run(sade, run)
@@ -178,7 +175,7 @@ test "the lines stay as they were when the run is moved and deleted" with scenar
 test "of two runs with the same start, the latest charge to be taken back is on top"
     with scenarios, test_tabs {
   play(() => {
-    Space { sade, ada, run, .. } = open_space()
+    Workshop { sade, ada, run, .. } = new_years_run()
     move_run(sade, run, new_years_day("18:00", "19:00"))
     newer = record_run(sade, new_years_day("10:00", "12:00"), 6_000)
     settle_run(sade, newer)
@@ -194,7 +191,7 @@ test "of two runs with the same start, the latest charge to be taken back is on 
 
 test "even a charge of nothing stays, and says who reopened it and when" with scenarios, test_tabs {
   play(() => {
-    Space { sade, run, .. } = open_space()
+    Workshop { sade, run, .. } = new_years_run()
     move_run(sade, run, new_years_day("10:00", "14:00"), fuel_cost: 1)
     settle_run(sade, run)
     wait(14h + 30m)  // It's then Tuesday in Nigeria, and still Monday in UTC.
@@ -206,7 +203,7 @@ test "even a charge of nothing stays, and says who reopened it and when" with sc
 
 test "when two stewards reopen a run at once, one of them leaves one record" with scenarios {
   play(() => {
-    Space { sade, ada, run, .. } = open_space()
+    Workshop { sade, ada, run, .. } = new_years_run()
     settle_run(sade, run)
     (stewards, reopening) =
       ([copy sade, signed_in("admin")], Server.settling.reopen(run, settled_at(sade, run)))
@@ -225,7 +222,7 @@ test "when two stewards reopen a run at once, one of them leaves one record" wit
 
 test "a reopening leaves one record, even if the server crashes or its disk fails" with scenarios {
   play(() => {
-    Space { sade, ada, run, .. } = open_space()
+    Workshop { sade, ada, run, .. } = new_years_run()
     settle_run(sade, run)
     reopening = Server.settling.reopen(run, settled_at(sade, run))
     same_call = sade.with_header("idempotency-key", "first-try")
@@ -238,7 +235,7 @@ test "a reopening leaves one record, even if the server crashes or its disk fail
 
 test "deleting a run that was never settled leaves no line" with scenarios {
   play(() => {
-    Space { sade, ada, bayo, run } = open_space()
+    Workshop { sade, ada, bayo, run, .. } = new_years_run()
     delete_run(sade, run)
     expect [sade, ada, bayo].all(has_no_lines)
   })

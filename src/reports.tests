@@ -1,44 +1,13 @@
 import test_tabs { css }
-import server/scenarios { TestClient, becomes_true }
+import server/scenarios { becomes_true }
 import ../share/clock { times }
 import ./machines { MachineDetails }
 import ./main { play }
 import ./helpers/accounts { id_of, invited, signed_in }
 import ./helpers/actions { add_machine, log_time, record_run }
 import ./helpers/dates { saturday }
+import ./helpers/makerspace { shop_floor, workshop }
 import ./helpers/screens { column, type_times }
-
-pub data Workshop {
-  steward: TestClient,
-  ada: TestClient,
-  bayo: TestClient,
-  lathe: Text,
-  drill: Text,
-  run: Text,
-}
-
-// The run is from 10:00 to 14:00, idles away ₦20 a minute and has ₦7,200 of load. Ada is alone for
-// an hour, Bayo joins her for 30 minutes and then goes on alone for 90, and the last hour is empty.
-// So they share ₦5,400 of the load. In the run, Ada uses 2.5 kWh and Bayo 1 kWh.
-pub fn workshop() -> Workshop {
-  (steward, ada, bayo) = (signed_in("admin"), invited("Ada"), invited("Bayo"))
-  (lathe, drill) = (add_machine(steward, "Lathe", 1_500), add_machine(steward, "Drill", 500))
-  _ = log_time(ada, lathe, saturday("09:00", "11:30"))
-  _ = log_time(ada, drill, saturday("10:15", "10:45"))
-  _ = log_time(bayo, drill, saturday("11:00", "13:00"))
-  _ = log_time(bayo, lathe, saturday("14:00", "16:00"))
-  run = record_run(steward, saturday("10:00", "14:00"), 12_000)
-  Workshop { steward, ada, bayo, lathe, drill, run }
-}
-
-// The same run, in which the only entry is ten minutes of Ada's on a 60 W soldering iron.
-pub fn quiet_workshop() -> Workshop {
-  (steward, ada, bayo) = (signed_in("admin"), invited("Ada"), invited("Bayo"))
-  (lathe, drill) = (add_machine(steward, "Lathe", 1_500), add_machine(steward, "Drill", 500))
-  _ = log_time(ada, add_machine(steward, "Iron", 60), saturday("10:00", "10:10"))
-  run = record_run(steward, saturday("10:00", "14:00"), 12_000)
-  Workshop { steward, ada, bayo, lathe, drill, run }
-}
 
 test "a run shows each person's idling and load, and they add up" with scenarios, test_tabs {
   play(() => {
@@ -81,7 +50,8 @@ test "one member logs time from the run's screen, and another's share drops as t
 
 test "the only member to log time doesn't pay for the empty minutes" with scenarios, test_tabs {
   play(() => {
-    shop = quiet_workshop()
+    shop = shop_floor().with_run(saturday("10:00", "14:00"))
+    _ = log_time(shop.ada, add_machine(shop.sade, "Iron", 60), saturday("10:00", "10:10"))
     tab = shop.ada.open_tab("/runs/{shop.run}")
     expect column(tab, ".charges", 5) == ["₦500", "₦11,500", "₦12,000"]
     expect column(tab, ".charges", 3) == ["₦200", "₦4,600", "₦4,800"]
@@ -108,8 +78,8 @@ test "the makerspace pays for a run with no entries" with scenarios, test_tabs {
 test "a month lists the runs that began in it, and adds them up" with scenarios, test_tabs {
   play(() => {
     shop = workshop()
-    _ = record_run(shop.steward, times("2027-02-28", "23:30", "00:15"), 2_000)
-    _ = record_run(shop.steward, times("2027-03-01", "00:15", "01:00"), 900)
+    _ = record_run(shop.sade, times("2027-02-28", "23:30", "00:15"), 2_000)
+    _ = record_run(shop.sade, times("2027-03-01", "00:15", "01:00"), 900)
     tab = shop.bayo.open_tab("/runs")
     expect column(tab, ".runs", 3) == ["₦900"] and not tab.is_visible("Later")
     expect not tab.is_visible("Record a run")
@@ -132,7 +102,7 @@ test "a month lists the runs that began in it, and adds them up" with scenarios,
 
 test "a steward records a run, corrects it and deletes it" with scenarios, test_tabs {
   play(() => {
-    tab = workshop().steward.open_tab("/runs")
+    tab = workshop().sade.open_tab("/runs")
     tab.click("Record a run")
     type_times(tab, "2027-02-27", "13:30", "15:00")
     tab.type("Fuel cost (₦)", "3000")
@@ -192,7 +162,7 @@ test "the form warns of an entry that misses an overnight run by a day" with sce
 test "an entry that crosses two runs pays in each for its minutes there" with scenarios, test_tabs {
   play(() => {
     shop = workshop()
-    earlier = record_run(shop.steward, saturday("08:30", "09:30"), 3_000)
+    earlier = record_run(shop.sade, saturday("08:30", "09:30"), 3_000)
     tab = shop.ada.open_tab("/runs/{earlier}")
     expect column(tab, ".entries", 4) == ["30 min"]
     expect column(tab, ".charges", 5) == ["₦1,500", "₦1,500", "₦3,000"]
@@ -202,21 +172,21 @@ test "an entry that crosses two runs pays in each for its minutes there" with sc
 test "a steward logs for a member, and isn't offered a retired machine" with scenarios, test_tabs {
   play(() => {
     shop = workshop()
-    _ = shop.steward.send(Server.machines.add(MachineDetails {
+    _ = shop.sade.send(Server.machines.add(MachineDetails {
       name: "Kiln",
       watts: 900,
       is_retired: true,
     }))
 
-    tab = shop.steward.open_tab("/runs/{shop.run}")
+    tab = shop.sade.open_tab("/runs/{shop.run}")
     tab.click("Log machine time")
-    expect tab.value("Member") == id_of(shop.steward)
+    expect tab.value("Member") == id_of(shop.sade)
     expect tab.texts(css("dialog option"))
-      == ["Ada", "Admin", "Bayo", "Choose a machine", "Drill (500 W)", "Lathe (1,500 W)"]
+      == ["Ada", "Admin", "Bayo", "Sade", "Choose a machine", "Drill (500 W)", "Lathe (1,500 W)"]
     tab.type("Member", "Bayo")
     tab.type("Machine", "Drill (500 W)")
     tab.type("From", "13:00")
     tab.click("Log it")
-    expect column(tab, ".entries", 1) == ["Ada", "Ada", "Bayo", "Bayo Logged by Admin"]
+    expect column(tab, ".entries", 1) == ["Ada", "Ada", "Bayo", "Bayo Logged by Sade"]
   })
 }

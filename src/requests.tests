@@ -17,7 +17,7 @@ import ./people
 import ./reports
 import ./runs { RunDetails }
 import ./state { MachineName }
-import ./timers { Floor, shop_floor }
+import ./timers
 import ./helpers/accounts { id_of, signed_in }
 import ./helpers/actions {
   log_time, move_generator_start, move_start, own_entry, record_run, reopen_run, start_timer,
@@ -25,6 +25,7 @@ import ./helpers/actions {
 }
 import ./helpers/answers { account_of, log_of, timers_seen_by, waiting_seen_by }
 import ./helpers/dates { saturday }
+import ./helpers/makerspace { Floor, shop_floor }
 import ./helpers/screens { type_times }
 
 const wasnt_sent = "Your earlier try was saved, so this one wasn't sent. Please check."

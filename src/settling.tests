@@ -6,26 +6,27 @@ import ../share/clock { times }
 import ./entries { EntryDetails }
 import ./machines { MachineDetails }
 import ./main { play }
-import ./reports { RunReport, Workshop, workshop }
+import ./reports { RunReport }
 import ./runs { RunDetails }
 import ./helpers/accounts { signed_in }
 import ./helpers/actions {
   add_machine, log_time, own_entry, record_run, settle_run, settled_at, terms_in,
 }
 import ./helpers/dates { saturday }
+import ./helpers/makerspace { Workshop, workshop }
 import ./helpers/screens { column }
 
-fn report_of(shop: Workshop) -> RunReport { shop.steward.send(Server.reports.of_run(shop.run)) }
+fn report_of(shop: Workshop) -> RunReport { shop.sade.send(Server.reports.of_run(shop.run)) }
 
 test "a settled run and its entries can't be changed until it's reopened" with scenarios {
   play(() => {
     shop = workshop()
-    settle_run(shop.steward, shop.run)
+    settle_run(shop.sade, shop.run)
     report = report_of(shop)
     (id, entry) = (report.entries[0].id, report.entries[0].details)
     moved_out = Edit.of(entry, EntryDetails { ..entry, times: saturday("07:00", "08:00") })
     locked = "The run of Sat 27 Feb 2027, 10:00–14:00 is settled. A steward has to reopen it first."
-    for caller in [copy shop.ada, copy shop.steward] {
+    for caller in [copy shop.ada, copy shop.sade] {
       expect caller.send(Server.entries.remove(id, Seen.of(entry))) fails e and e.message == locked
       expect caller.send(Server.entries.update(id, moved_out)) fails e and e.message == locked
       expect log_time(caller, shop.drill, saturday("13:59", "15:00")) fails e
@@ -34,34 +35,34 @@ test "a settled run and its entries can't be changed until it's reopened" with s
 
     correcting = Server.runs.update(shop.run, Edit.of(report.details, report.details))
     deleting = Server.runs.delete(shop.run, Seen.of(report.details))
-    expect shop.steward.send(correcting) fails e and e.message.contains("has been settled")
-    expect shop.steward.send(deleting) fails e and e.message.contains("has been settled")
+    expect shop.sade.send(correcting) fails e and e.message.contains("has been settled")
+    expect shop.sade.send(deleting) fails e and e.message.contains("has been settled")
     _ = log_time(shop.ada, shop.drill, saturday("14:00", "15:00"))
 
-    reopening = Server.settling.reopen(shop.run, settled_at(shop.steward, shop.run))
+    reopening = Server.settling.reopen(shop.run, settled_at(shop.sade, shop.run))
     expect shop.ada.send(reopening) fails e and e.kind is :forbidden
-    shop.steward.send(reopening)
+    shop.sade.send(reopening)
     _ = shop.ada.send(Server.entries.update(id, moved_out))
     expect settle_run(shop.ada, shop.run) fails e and e.kind is :forbidden
-    settle_run(shop.steward, shop.run)
-    expect shop.steward.send(reopening) fails e and e.code == "changed_elsewhere"
+    settle_run(shop.sade, shop.run)
+    expect shop.sade.send(reopening) fails e and e.code == "changed_elsewhere"
   })
 }
 
 test "a corrected wattage changes an open run, and not a settled one" with scenarios {
   play(() => {
     shop = workshop()
-    settle_run(shop.steward, shop.run)
+    settle_run(shop.sade, shop.run)
     as_settled = report_of(shop)
     listed = MachineDetails { name: "Lathe", watts: 1_500 }
-    _ = shop.steward.send(Server.machines.update(shop.lathe, Edit.of(listed, MachineDetails {
+    _ = shop.sade.send(Server.machines.update(shop.lathe, Edit.of(listed, MachineDetails {
       ..listed,
       watts: 500,
     })))
 
     expect report_of(shop) == as_settled
 
-    shop.steward.send(Server.settling.reopen(shop.run, settled_at(shop.steward, shop.run)))
+    shop.sade.send(Server.settling.reopen(shop.run, settled_at(shop.sade, shop.run)))
     expect report_of(shop).bill.charges.map(charge => Int(charge.load)) == [2_700, 2_700]
   })
 }
@@ -73,7 +74,7 @@ test "when an entry races a settlement, just one of them is saved" with scenario
     logging = Server.entries.log(own_entry(shop.ada, shop.lathe, saturday("13:00", "14:00")))
     simulate(only: [], () => {
       replies = tasks.map_index(2, i => {
-        if i == 0 { shop.steward.post_call(settling) } else { shop.ada.post_call(logging) }
+        if i == 0 { shop.sade.post_call(settling) } else { shop.ada.post_call(logging) }
       })
 
       expect replies.count(reply => reply.status() == 200) == 1
@@ -90,15 +91,14 @@ test "a steward settles a run, and a member's buttons go until it's reopened"
     with scenarios, test_tabs {
   play(() => {
     shop = workshop()
-    (office, adas) =
-      (shop.steward.open_tab("/runs/{shop.run}"), shop.ada.open_tab("/runs/{shop.run}"))
+    (office, adas) = (shop.sade.open_tab("/runs/{shop.run}"), shop.ada.open_tab("/runs/{shop.run}"))
     expect adas.is_visible("Log machine time") and not adas.is_visible("Settle the run")
     office.click("Settle the run")
     expect office.has_text(css("dialog"), "Members will owe ₦8,999 between them")
     office.click("Settle")
     expect becomes_true(
       15s,
-      () => adas.is_visible("Settled. Admin made these charges final on Mon 1 Mar 2027."),
+      () => adas.is_visible("Settled. Sade made these charges final on Mon 1 Mar 2027."),
     )
     expect adas.count(css(".row-buttons")) == 0
     expect not adas.is_visible("Log machine time") and not adas.is_visible("Reopen the run")
@@ -116,7 +116,7 @@ test "Settle is stopped if an entry arrives while the steward is confirming"
     with scenarios, test_tabs {
   play(() => {
     shop = workshop()
-    office = shop.steward.open_tab("/runs/{shop.run}")
+    office = shop.sade.open_tab("/runs/{shop.run}")
     office.click("Settle the run")
     _ = log_time(shop.ada, shop.lathe, saturday("13:00", "14:00"))
     office.click("Settle")
@@ -175,8 +175,8 @@ test "a run is only settled with the times and charges that the steward was show
 test "a run that's under half claimed carries a warning" with scenarios, test_tabs {
   play(() => {
     shop = workshop()
-    run = record_run(shop.steward, saturday("18:00", "20:00"), 6_000, idling_percent: each(40, 100))
-    tab = shop.steward.open_tab("/runs/{run}")
+    run = record_run(shop.sade, saturday("18:00", "20:00"), 6_000, idling_percent: each(40, 100))
+    tab = shop.sade.open_tab("/runs/{run}")
     expect tab.texts(css(".alert")) == [
       "None of this run is claimed, so the makerspace is paying ₦6,000 of its ₦6,000. Entries may be missing.",
     ]

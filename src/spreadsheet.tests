@@ -3,7 +3,7 @@ import test_tabs
 import server/scenarios { anonymous }
 import ./account { Profile }
 import ./main { play }
-import ./reports { workshop }
+import ./helpers/makerspace { workshop }
 
 test "the spreadsheet has each charge of the month, for members only" with scenarios, test_tabs {
   play(() => {

@@ -1,24 +1,16 @@
 import tasks
-import server/scenarios { TestClient, kill, move_clock, start, wait }
+import server/scenarios { kill, move_clock, start, wait }
 import ./entries { EntryDetails }
 import ./main { play }
 import ./people
-import ./helpers/accounts { id_of, invited, not_yet_joined, signed_in }
+import ./helpers/accounts { id_of, not_yet_joined, signed_in }
 import ./helpers/actions {
   add_machine, log_time, move_start, own_entry, record_run, reopen_run, retire, settle_run,
   start_edit, start_timer, stop_timer,
 }
 import ./helpers/answers { log_of, timers_seen_by }
 import ./helpers/dates { monday }
-
-pub data Floor { sade: TestClient, ada: TestClient, bayo: TestClient, lathe: Text, drill: Text }
-
-// Sade is a steward, and nothing is on.
-pub fn shop_floor() -> Floor {
-  (sade, ada, bayo) = (invited("Sade", :steward), invited("Ada"), invited("Bayo"))
-  (lathe, drill) = (add_machine(sade, "Lathe", 1_500), add_machine(sade, "Drill", 500))
-  Floor { sade, ada, bayo, lathe, drill }
-}
+import ./helpers/makerspace { Floor, shop_floor }
 
 const adas_hold = "Ada has had Lathe since Mon 1 Mar 2027, 10:00"
 

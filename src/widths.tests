@@ -6,12 +6,12 @@ import ../share/clock { times }
 import ./account { Profile }
 import ./main { play }
 import ./payments
-import ./reports { workshop }
+import ./reports
 import ./runs { RunDetails }
 import ./state { MachineName, Note, UserName }
-import ./timers { Floor, shop_floor }
 import ./helpers/accounts { id_of }
 import ./helpers/actions { add_machine, log_time, reopen_run, settle_run }
+import ./helpers/makerspace { Floor, shop_floor, workshop }
 import ./helpers/screens { column }
 
 // Whether each match lies between the window's sides, and all that it holds is inside it.
@@ -24,13 +24,13 @@ test "a bill's totals and a long link in the note fit a phone and a tablet"
     with scenarios, test_tabs {
   play(() => {
     shop = workshop()
-    saved = shop.steward.send(Server.reports.of_run(shop.run)).details
+    saved = shop.sade.send(Server.reports.of_run(shop.run)).details
     noted = RunDetails {
       ..saved,
       note: "Receipt: https://example.com/receipts/1a2B3c4D5e6F7g8H9i0JkLmNoPqRsTuVwXyZ0123456789/view",
     }
 
-    _ = shop.steward.send(Server.runs.update(shop.run, Edit.of(saved, noted)))
+    _ = shop.sade.send(Server.runs.update(shop.run, Edit.of(saved, noted)))
     tab = shop.ada.open_tab("/runs/{shop.run}")
     for width in [360, 768, 780, 800, 820, 1_280] {
       tab.resize(width, 800)
