@@ -4,7 +4,7 @@ import ./main { play }
 import ./names { hidden_characters, lookalikes }
 import ./people
 import ./helpers/accounts { invited, mailed_code, signed_in }
-import ./helpers/actions { add_machine, record_run }
+import ./helpers/actions { add_machine, change_name, record_run }
 import ./helpers/dates { saturday }
 import ./helpers/makerspace { Floor, shop_floor }
 import ./helpers/screens { sign_in_by_form }
@@ -67,9 +67,8 @@ test "nobody is named like a bill's own rows, on the page or in the spreadsheet"
     expect not on_page.is_empty() and not in_sheet.is_empty()
     for label in on_page + in_sheet {
       name = UserName.of(label.upper_ascii()) else panic("that's a name")
-      renaming = Server.account.rename(Edit.of(Profile { name: "Ada" }, Profile { name }))
       inviting = Server.people.invite(name, "new@example.com", :member)
-      expect ada.send(renaming) fails e and e.kind is :invalid
+      expect change_name(ada, name) fails e and e.kind is :invalid
       expect steward.send(inviting) fails e and e.kind is :invalid
     }
   })
@@ -78,8 +77,7 @@ test "nobody is named like a bill's own rows, on the page or in the spreadsheet"
 test "a member can't take another's name by doubling its space" with scenarios {
   play(() => {
     signed_in("admin").send(Server.people.invite("Ada Obi", "ada@example.com", :member))
-    renaming = Edit.of(Profile { name: "Bayo" }, Profile { name: "Ada  Obi" })
-    expect invited("Bayo").send(Server.account.rename(renaming)) fails e
+    expect change_name(invited("Bayo"), "Ada  Obi") fails e
       and e.message.contains("already has that name")
   })
 }
@@ -90,10 +88,7 @@ test "U+FFFC, which doesn't show, is refused in a name, an invitation and a mach
     Floor { sade, ada, .. } = shop_floor()
     why = "That name has a character that doesn't show. Type it again."
     hidden: List<UserName> = ["Bayo\u{FFFC}", "The makerspace\u{FFFC}", "Kemi\u{FFFC}", "\u{FFFC}"]
-    for name in hidden {
-      renaming = Edit.of(Profile { name: "Ada" }, Profile { name })
-      expect ada.send(Server.account.rename(renaming)) fails e and e.message == why
-    }
+    for name in hidden { expect change_name(ada, name) fails e and e.message == why }
 
     expect ada.send(Server.account.my_name()) == "Ada"
     inviting = Server.people.invite("Bayo\u{FFFC}", "new@example.com", :member)
@@ -101,10 +96,7 @@ test "U+FFFC, which doesn't show, is refused in a name, an invitation and a mach
     expect add_machine(sade, "Lathe\u{FFFC}", 1_500) fails e and e.message == why
 
     accented: List<UserName> = ["Ọ̀ṣúntọ́lá Adéyẹmí", "Ɗanjuma Ƙabiru", "Chiọma Ṅnamdị"]
-    for name in accented {
-      renaming = Edit.of(ada.send(Server.account.my_profile()), Profile { name })
-      expect ada.send(Server.account.rename(renaming)).name == name
-    }
+    for name in accented { expect change_name(ada, name).name == name }
   })
 }
 

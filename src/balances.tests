@@ -2,9 +2,8 @@ import test_tabs { css }
 import server/scenarios { becomes_true, kill, start }
 import ./main { play }
 import ./payments
-import ./settling
 import ./helpers/accounts { id_of, signed_in }
-import ./helpers/actions { record_run, settle_run, settled_at }
+import ./helpers/actions { record_run, reopen_run, settle_run }
 import ./helpers/answers { account_of }
 import ./helpers/dates { saturday }
 import ./helpers/makerspace { workshop }
@@ -29,7 +28,7 @@ test "a balance is the settled charges, less the payments that stand" with scena
       == [(0, 142), (-3_500, 142), (3_642, 3_642)]
     expect account_of(shop.ada).owed == 5_357
 
-    shop.sade.send(Server.settling.reopen(shop.run, settled_at(shop.sade, shop.run)))
+    reopen_run(shop.sade, shop.run)
     expect account_of(shop.bayo).owed == -3_500
   })
 }

@@ -1,11 +1,10 @@
 import tasks
 import server/scenarios { kill, start }
 import ../share/clock { times }
-import ./machines { MachineDetails }
 import ./main { play }
 import ./people
 import ./helpers/accounts { id_of, invited, not_yet_joined, signed_in }
-import ./helpers/actions { add_machine, log_time, own_entry }
+import ./helpers/actions { add_machine, log_time, own_entry, retire }
 import ./helpers/dates { saturday }
 import ./helpers/makerspace { Floor, shop_floor }
 
@@ -83,12 +82,7 @@ test "an entry needs a machine that's in use, and a time that's over" with scena
 
     seen = own_entry(ada, lathe, saturday("10:00", "11:00"))
     id = ada.send(Server.entries.log(seen))
-    listed = MachineDetails { name: "Lathe", watts: 1_500 }
-    _ = sade.send(Server.machines.update(lathe, Edit.of(listed, MachineDetails {
-      ..listed,
-      is_retired: true,
-    })))
-
+    retire(sade, lathe)
     expect log_time(ada, lathe, saturday("12:00", "13:00")) fails e
       and e.message == "That machine has been retired."
     shorter = EntryDetails { ..seen, times: saturday("10:00", "10:30") }

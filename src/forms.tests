@@ -1,17 +1,15 @@
 // The screens follow what others save, even behind an open form. What that form is about to send
 // must stay as the person last read it.
-import calls { Edit }
 import test_tabs { wait }
 import server/scenarios
-import ./machines { MachineDetails }
 import ./main { play }
 import ./payments
 import ./people
-import ./reports
 import ./roles { Role }
-import ./runs { RunDetails }
 import ./helpers/accounts { id_of, not_yet_joined, signed_in }
-import ./helpers/actions { add_machine, record_run, settle_run, start_timer, turn_off, turn_on }
+import ./helpers/actions {
+  add_machine, change_run, record_run, retire, settle_run, start_timer, turn_off, turn_on,
+}
 import ./helpers/dates { saturday }
 import ./helpers/makerspace { Workshop, shop_floor, workshop }
 
@@ -48,16 +46,12 @@ fn Form.address(self, shop: Workshop) -> Text {
 // Changes every table, and so each value that a form could have begun with.
 fn change_the_books(shop: Workshop) {
   sade = shop.sade
-  saved = sade.send(Server.reports.of_run(shop.run)).details
-  moved = RunDetails { ..saved, times: saturday("09:30", "13:30") }
-  _ = sade.send(Server.runs.update(shop.run, Edit.of(saved, moved)))
+  change_run(sade, shop.run, run => { run.times = saturday("09:30", "13:30") })
   settle_run(sade, shop.run)
   _ = record_run(sade, saturday("20:00", "21:00"), 3_000, idling_percent: 25)
   _ = sade.send(Server.payments.record(id_of(shop.bayo), 700, ""))
 
-  listed = MachineDetails { name: "Drill", watts: 500 }
-  retired = MachineDetails { ..listed, is_retired: true }
-  _ = sade.send(Server.machines.update(shop.drill, Edit.of(listed, retired)))
+  retire(sade, shop.drill)
   _ = add_machine(sade, "Bandsaw", 900)
   _ = not_yet_joined(sade, "Abeni")
   _ = start_timer(shop.ada, shop.lathe)

@@ -1,5 +1,5 @@
 // What's left on record when a steward takes a run's charges back.
-import calls { Edit, Seen }
+import calls { Seen }
 import tasks
 import test_tabs { BrowserTab, css, wait }
 import server/scenarios { TestClient, kill, start }
@@ -10,11 +10,13 @@ import ./entries { EntryDetails }
 import ./main { play }
 import ./payments
 import ./people
-import ./reports
-import ./runs { RunDetails }
+import ./runs
 import ./settling
 import ./helpers/accounts { id_of, invited, not_yet_joined, signed_in }
-import ./helpers/actions { add_machine, log_time, record_run, reopen_run, settle_run, settled_at }
+import ./helpers/actions {
+  add_machine, change_run, log_time, record_run, reopen_run, settle_run, settled_at,
+}
+import ./helpers/answers { report_of }
 import ./helpers/makerspace { Workshop, shop_floor }
 import ./helpers/screens { column }
 
@@ -47,13 +49,11 @@ fn resettled_run() -> Workshop {
 }
 
 fn move_run(steward: TestClient, run: Str, when: Times, fuel_cost: Amount = 12_000) {
-  saved = steward.send(Server.reports.of_run(run)).details
-  moved = RunDetails { ..saved, times: when, fuel_cost }
-  _ = steward.send(Server.runs.update(run, Edit.of(saved, moved)))
+  change_run(steward, run, it => { (it.times, it.fuel_cost) = (when, fuel_cost) })
 }
 
 fn delete_run(steward: TestClient, run: Str) {
-  steward.send(Server.runs.delete(run, Seen.of(steward.send(Server.reports.of_run(run)).details)))
+  steward.send(Server.runs.delete(run, Seen.of(report_of(steward, run).details)))
 }
 
 // Reads a table of four columns from the top, with a bar between each row's cells.
@@ -70,7 +70,7 @@ fn has_no_lines(member: TestClient) -> Bool {
 }
 
 fn remove_entry(steward: TestClient, run: Str, member_id: Str) {
-  entries = steward.send(Server.reports.of_run(run)).entries
+  entries = report_of(steward, run).entries
   entry = entries.first_where(it => it.details.member_id == member_id) else panic("they have none")
   steward.send(Server.entries.remove(entry.id, Seen.of(entry.details)))
 }

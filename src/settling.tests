@@ -4,25 +4,23 @@ import test_tabs { css, wait }
 import server/scenarios { becomes_true }
 import ../share/clock { times }
 import ./entries { EntryDetails }
-import ./machines { MachineDetails }
 import ./main { play }
-import ./reports { RunReport }
 import ./runs { RunDetails }
 import ./helpers/accounts { signed_in }
 import ./helpers/actions {
-  add_machine, log_time, own_entry, record_run, settle_run, settled_at, terms_in,
+  add_machine, change_machine, log_time, own_entry, record_run, reopen_run, settle_run, settled_at,
+  terms_in,
 }
+import ./helpers/answers { report_of }
 import ./helpers/dates { saturday }
-import ./helpers/makerspace { Workshop, workshop }
+import ./helpers/makerspace { workshop }
 import ./helpers/screens { column }
-
-fn report_of(shop: Workshop) -> RunReport { shop.sade.send(Server.reports.of_run(shop.run)) }
 
 test "a settled run and its entries can't be changed until it's reopened" with scenarios {
   play(() => {
     shop = workshop()
     settle_run(shop.sade, shop.run)
-    report = report_of(shop)
+    report = report_of(shop.sade, shop.run)
     (id, entry) = (report.entries[0].id, report.entries[0].details)
     moved_out = Edit.of(entry, EntryDetails { ..entry, times: saturday("07:00", "08:00") })
     locked = "The run of Sat 27 Feb 2027, 10:00–14:00 is settled. A steward has to reopen it first."
@@ -53,24 +51,20 @@ test "a corrected wattage changes an open run, and not a settled one" with scena
   play(() => {
     shop = workshop()
     settle_run(shop.sade, shop.run)
-    as_settled = report_of(shop)
-    listed = MachineDetails { name: "Lathe", watts: 1_500 }
-    _ = shop.sade.send(Server.machines.update(shop.lathe, Edit.of(listed, MachineDetails {
-      ..listed,
-      watts: 500,
-    })))
+    as_settled = report_of(shop.sade, shop.run)
+    change_machine(shop.sade, shop.lathe, lathe => { lathe.watts = 500 })
+    expect report_of(shop.sade, shop.run) == as_settled
 
-    expect report_of(shop) == as_settled
-
-    shop.sade.send(Server.settling.reopen(shop.run, settled_at(shop.sade, shop.run)))
-    expect report_of(shop).bill.charges.map(charge => Int(charge.load)) == [2_700, 2_700]
+    reopen_run(shop.sade, shop.run)
+    expect report_of(shop.sade, shop.run).bill.charges.map(charge => Int(charge.load))
+      == [2_700, 2_700]
   })
 }
 
 test "when an entry races a settlement, just one of them is saved" with scenarios {
   play(() => {
     shop = workshop()
-    settling = Server.settling.settle(shop.run, terms_in(report_of(shop)))
+    settling = Server.settling.settle(shop.run, terms_in(report_of(shop.sade, shop.run)))
     logging = Server.entries.log(own_entry(shop.ada, shop.lathe, saturday("13:00", "14:00")))
     simulate(only: [], () => {
       replies = tasks.map_index(2, i => {
@@ -80,7 +74,7 @@ test "when an entry races a settlement, just one of them is saved" with scenario
       expect replies.count(reply => reply.status() == 200) == 1
     })
 
-    report = report_of(shop)
+    report = report_of(shop.sade, shop.run)
     expect report.entries.size == if report.settled is none { 4 } else { 3 }
   })
 }
@@ -120,7 +114,8 @@ test "Settle is stopped if an entry arrives while the steward is confirming"
     office.click("Settle the run")
     _ = log_time(shop.ada, shop.lathe, saturday("13:00", "14:00"))
     office.click("Settle")
-    expect office.has_text(css("body"), "changed") and report_of(shop).settled is none
+    expect office.has_text(css("body"), "changed")
+      and report_of(shop.sade, shop.run).settled is none
   })
 }
 
@@ -135,7 +130,7 @@ test "Settle is stopped if the run is moved to another day while the steward is 
     moved = RunDetails { ..shown, times: times("2027-02-28", "10:00", "14:00") }
     _ = steward.send(Server.runs.update(id, Edit.of(shown, moved)))
     office.click("Settle")
-    expect steward.send(Server.reports.of_run(id)).settled is none
+    expect report_of(steward, id).settled is none
     expect office.has_text(css("body"), "changed")
   })
 }
@@ -162,13 +157,13 @@ test "a run is only settled with the times and charges that the steward was show
     lathe = add_machine(steward, "Lathe", 1_500)
     if is_claimed { _ = log_time(steward, lathe, saturday("09:00", "15:00")) }
     id = record_run(steward, saturday("10:00", "14:00"), 12_000)
-    shown = steward.send(Server.reports.of_run(id)).details
+    shown = report_of(steward, id).details
     office = steward.open_tab("/runs/{id}")
     office.click("Settle the run")
     _ = steward.send(Server.runs.update(id, Edit.of(shown, corrected(shown, correction))))
     wait(delay)
     office.click("Settle")
-    expect (steward.send(Server.reports.of_run(id)).settled is not none) == (correction is :note)
+    expect (report_of(steward, id).settled is not none) == (correction is :note)
   })
 }
 

@@ -1,16 +1,13 @@
 // From 360 pixels up, the totals and the notes can be read without scrolling sideways.
-import calls { Edit }
 import test_tabs { BrowserTab, css }
 import server/scenarios
 import ../share/clock { times }
-import ./account { Profile }
 import ./main { play }
 import ./payments
-import ./reports
 import ./runs { RunDetails }
 import ./state { MachineName, Note, UserName }
 import ./helpers/accounts { id_of }
-import ./helpers/actions { add_machine, log_time, reopen_run, settle_run }
+import ./helpers/actions { add_machine, change_name, change_run, log_time, reopen_run, settle_run }
 import ./helpers/makerspace { Floor, shop_floor, workshop }
 import ./helpers/screens { column }
 
@@ -24,18 +21,14 @@ test "a bill's totals and a long link in the note fit a phone and a tablet"
     with scenarios, test_tabs {
   play(() => {
     shop = workshop()
-    saved = shop.sade.send(Server.reports.of_run(shop.run)).details
-    noted = RunDetails {
-      ..saved,
-      note: "Receipt: https://example.com/receipts/1a2B3c4D5e6F7g8H9i0JkLmNoPqRsTuVwXyZ0123456789/view",
-    }
-
-    _ = shop.sade.send(Server.runs.update(shop.run, Edit.of(saved, noted)))
+    note: Note =
+      "Receipt: https://example.com/receipts/1a2B3c4D5e6F7g8H9i0JkLmNoPqRsTuVwXyZ0123456789/view"
+    change_run(shop.sade, shop.run, run => { run.note = note })
     tab = shop.ada.open_tab("/runs/{shop.run}")
     for width in [360, 768, 780, 800, 820, 1_280] {
       tab.resize(width, 800)
       expect column(tab, ".charges", 5) == ["₦5,357", "₦3,642", "₦3,001", "₦12,000"]
-      expect tab.texts(css("q")) == [noted.note]
+      expect tab.texts(css("q")) == [note]
       for selector in ["html", "q", ".charges", ".charges strong"] {
         expect fits(tab, selector, width)
       }
@@ -46,9 +39,7 @@ test "a bill's totals and a long link in the note fit a phone and a tablet"
 // Gives everything the widest text and the largest amount that it can have, and returns the run.
 fn fill_with_the_widest(floor: Floor) -> Text {
   for (member, letter) in [(copy floor.sade, "M"), (copy floor.ada, "W")] {
-    name = UserName.of(letter.repeat(100)) else panic("that's a name")
-    renaming = Edit.of(member.send(Server.account.my_profile()), Profile { name })
-    _ = member.send(Server.account.rename(renaming))
+    _ = change_name(member, UserName.of(letter.repeat(100)) else panic("that's a name"))
   }
 
   machine = MachineName.of("W".repeat(60)) else panic("that's a name")

@@ -4,16 +4,23 @@ import time
 import server/scenarios { TestClient }
 import ../../share/clock { Span, Times }
 import ../../share/units { Amount, Percent, Watts }
+import ../account { Profile }
 import ../entries { EntryDetails }
 import ../generator
 import ../machines { MachineDetails }
 import ../reports { RunReport }
 import ../runs { RunDetails }
 import ../settling { Terms }
-import ../state { MachineName }
+import ../state { MachineName, UserName }
 import ../timers
 import ./accounts { id_of }
+import ./answers { report_of }
 import ./dates { monday }
+
+pub fn change_name(member: TestClient, name: UserName) -> Profile {
+  saved = member.send(Server.account.my_profile())
+  member.send(Server.account.rename(Edit.of(saved, Profile { name })))
+}
 
 // ## Machines and entries
 
@@ -21,11 +28,16 @@ pub fn add_machine(steward: TestClient, name: MachineName, watts: Watts) -> Text
   steward.send(Server.machines.add(MachineDetails { name, watts }))
 }
 
-pub fn retire(steward: TestClient, machine_id: Str) {
-  listed = steward.send(Server.machines.list()).first_where(it => it.id == machine_id)
+pub fn change_machine(steward: TestClient, id: Str, change: fn(edit MachineDetails)) {
+  listed = steward.send(Server.machines.list()).first_where(it => it.id == id)
   saved = listed?.details else panic("it's listed")
-  retired = MachineDetails { ..saved, is_retired: true }
-  _ = steward.send(Server.machines.update(machine_id, Edit.of(saved, retired)))
+  var changed = copy saved
+  change(edit changed)
+  _ = steward.send(Server.machines.update(id, Edit.of(saved, changed)))
+}
+
+pub fn retire(steward: TestClient, id: Str) {
+  change_machine(steward, id, machine => { machine.is_retired = true })
 }
 
 pub fn own_entry(member: TestClient, machine_id: Str, when: Times) -> EntryDetails {
@@ -51,16 +63,23 @@ pub fn fueled(from: Str, to: Str) -> RunDetails {
   RunDetails { times: monday(from, to), fuel_cost: 12_000, idling_percent: 40 }
 }
 
+pub fn change_run(steward: TestClient, id: Str, change: fn(edit RunDetails)) {
+  saved = report_of(steward, id).details
+  var changed = copy saved
+  change(edit changed)
+  _ = steward.send(Server.runs.update(id, Edit.of(saved, changed)))
+}
+
 pub fn terms_in(report: RunReport) -> Seen<Terms> {
   Seen.of(Terms { span: report.span, bill: report.bill })
 }
 
 pub fn settle_run(steward: TestClient, id: Str) {
-  steward.send(Server.settling.settle(id, terms_in(steward.send(Server.reports.of_run(id)))))
+  steward.send(Server.settling.settle(id, terms_in(report_of(steward, id))))
 }
 
 pub fn settled_at(steward: TestClient, id: Str) -> Seen<Moment> {
-  Seen.of(steward.send(Server.reports.of_run(id)).settled?.at else panic("it isn't settled"))
+  Seen.of(report_of(steward, id).settled?.at else panic("it isn't settled"))
 }
 
 pub fn reopen_run(steward: TestClient, id: Str) {

@@ -4,6 +4,7 @@ import ../../share/clock
 import ../balances { Account }
 import ../generator
 import ../logbook
+import ../reports { RunReport }
 import ../timers
 
 pub fn account_of(member: TestClient) -> Account {
@@ -25,4 +26,8 @@ pub fn timers_seen_by(member: TestClient) -> List<Text> {
 pub fn waiting_seen_by(member: TestClient) -> List<Text> {
   member.send(Server.generator.waiting())
     .map(run => "{run.span.full_text()}, {run.marked_on_by} to {run.marked_off_by}")
+}
+
+pub fn report_of(member: TestClient, run_id: Str) -> RunReport {
+  member.send(Server.reports.of_run(run_id))
 }
