@@ -1,20 +1,17 @@
 // What's on now, through the page. A scene starts on Monday 1 March 2027, just after 10:00.
 import test_tabs { BrowserTab, css }
 import server/scenarios { becomes_true, host, move_clock, wait }
-import ./machines
-import ./main { play, play_with_files }
+import ./main { play }
 import ./runs
 import ./state { MachineName }
-import ./helpers/accounts { not_yet_joined, signed_in }
+import ./helpers/accounts { not_yet_joined }
 import ./helpers/actions {
   add_machine, fueled, move_generator_start, move_start, retire, settle_run, start_timer,
   stop_timer, turn_off, turn_on,
 }
 import ./helpers/answers { log_of, timers_seen_by, waiting_seen_by }
 import ./helpers/makerspace { Floor, shop_floor }
-import ./helpers/screens { column, has_form }
-
-fn on_now(tab: BrowserTab) -> List<Text> { tab.texts(css(".on-now .timer")) }
+import ./helpers/screens { column, has_form, is_off, on_now }
 
 fn shows(tab: BrowserTab, rows: List<Text>) -> Bool { becomes_true(5s, () => on_now(tab) == rows) }
 
@@ -35,7 +32,6 @@ fn ask_to_discard(tab: BrowserTab, name: Str) {
   tab.click("Discard the timer")
 }
 
-const is_off = "The generator is off"
 const bayos_generator = "The generator is on Bayo, since Mon 1 Mar 2027, 10:00"
 const adas_lathe = "Lathe Ada, since Mon 1 Mar 2027, 10:00"
 const bayos_drill = "Drill Bayo, since Mon 1 Mar 2027, 11:00"
@@ -578,50 +574,5 @@ test "a form for the end counts from a start that's changed while it's open"
     expect meaning(tab) == "That's 1 h 30 min."
     tab.click("Save")
     expect tab.has_text(css(".toasts"), "Saved: {name}, 09:00–10:30")
-  })
-}
-
-// ## Data from before there were timers
-
-// The build before them saved this folder. On 2 January 2027 a run was settled, reopened and
-// settled again with Ada's entry, another is open, and the kiln is retired.
-const store_0: [u8] = embed "store_before_timers/state.0"
-const store_1: [u8] = embed "store_before_timers/state.1"
-const store_end: [u8] = embed "store_before_timers/state.end"
-
-test "earlier data opens with nothing on or waiting, and the same bills and statements"
-    with scenarios, test_tabs {
-  files: [(Str, [u8])] = [
-    ("data/state.0", store_0),
-    ("data/state.1", store_1),
-    ("data/state.end", store_end),
-  ]
-  play_with_files(files, () => {
-    steward = signed_in("admin")
-    tab = steward.open_tab("/")
-    expect on_now(tab) == [is_off] and not tab.is_visible("Waiting runs")
-    tab.click("Start a machine")
-    expect tab.texts(css(".machine-buttons button")) == ["Drill", "Lathe"]
-    tab.click("Start Lathe")
-    expect start_timer(steward, steward.send(Server.machines.list())[2].id) fails e
-      and e.message == "That machine has been retired."
-
-    expect steward.get("/charges/2027-01").body.lines()[1..] == [
-      "2027-01-02,10:00,14:00,Settled,Ada,120,1800,4800,6600",
-      "2027-01-02,10:00,14:00,Settled,Bayo,180,3000,2400,5400",
-      "2027-01-02,10:00,14:00,Settled,The makerspace,0,0,0,0",
-      "2027-01-02,15:00,16:00,Open,Ada,30,600,900,1500",
-      "2027-01-02,15:00,16:00,Open,The makerspace,30,600,900,1500",
-    ]
-    tab.click("Balances")
-    expect column(tab, ".balances", 1)[..2] == ["A Ada", "B Bayo"]
-    expect column(tab, ".balances", 4)[..2] == ["₦6,600", "₦400"]
-    tab.click("Bayo")
-    expect column(tab, ".statement", 1) == [
-      "Payment: Cash Recorded by Admin · Void",
-      "Run, 10:00–14:00",
-      "Run, 10:00–14:00, charged ₦9,000 Reopened by Admin on Sat 9 Jan 2027",
-    ]
-    expect column(tab, ".statement", 4) == ["₦400", "₦5,400", "₦0"]
   })
 }

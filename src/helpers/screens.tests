@@ -19,3 +19,9 @@ pub fn sign_in_by_form(tab: BrowserTab, name: Str, password: Str) {
   tab.type("Password", password)
   tab.click("Sign in")
 }
+
+// ## What's on now, on Home
+
+pub fn on_now(tab: BrowserTab) -> List<Text> { tab.texts(css(".on-now .timer")) }
+
+pub const is_off = "The generator is off"
