@@ -6,15 +6,16 @@ import ../share/clock { times }
 import ./entries { EntryDetails }
 import ./main { play }
 import ./runs { RunDetails }
+import ./timers
 import ./helpers/accounts { signed_in }
 import ./helpers/actions {
-  add_machine, change_machine, log_time, own_entry, record_run, reopen_run, settle_run, settled_at,
-  terms_in,
+  add_machine, change_machine, fueled, log_time, own_entry, record_run, reopen_run, settle_run,
+  settled_at, start_timer, stop_timer, terms_in, turn_off, turn_on,
 }
 import ./helpers/answers { report_of }
-import ./helpers/dates { saturday }
-import ./helpers/makerspace { workshop }
-import ./helpers/screens { column }
+import ./helpers/dates { monday, saturday }
+import ./helpers/makerspace { Floor, shop_floor, workshop }
+import ./helpers/screens { column, type_end }
 
 test "a settled run and its entries can't be changed until it's reopened" with scenarios {
   play(() => {
@@ -79,6 +80,23 @@ test "when an entry races a settlement, just one of them is saved" with scenario
   })
 }
 
+test "a run isn't settled while a timer that began before its end is going"
+    with test_tabs, scenarios {
+  play(() => {
+    Floor { sade, ada, bayo, lathe, drill } = shop_floor()
+    timer = start_timer(ada, lathe)
+    wait(2h)
+    _ = start_timer(bayo, drill)
+    settle_run(sade, record_run(sade, monday("09:00", "10:00"), 3_000))
+    run = record_run(sade, monday("11:00", "12:00"), 3_000)
+    expect settle_run(sade, run) fails e
+      and e.message
+        == "Ada has had Lathe since Mon 1 Mar 2027, 10:00. Stop or discard that timer before you settle this run."
+    ada.send(Server.timers.discard(lathe, timer))
+    settle_run(sade, run)
+  })
+}
+
 // ## Through the page
 
 test "a steward settles a run, and a member's buttons go until it's reopened"
@@ -103,6 +121,41 @@ test "a steward settles a run, and a member's buttons go until it's reopened"
     expect office.has_text(css("dialog"), "The old charges will stay on record")
     office.click("Reopen")
     expect becomes_true(15s, () => column(adas, ".runs", 5) == ["Open"])
+  })
+}
+
+test "a run names a forgotten timer, and can be settled once a steward has stopped it"
+    with scenarios, test_tabs {
+  play(() => {
+    Floor { sade, ada, bayo, lathe, drill } = shop_floor()
+    running = turn_on(bayo)
+    _ = start_timer(ada, lathe)
+    wait(1h)
+    drilling = start_timer(bayo, drill)
+    wait(3h)
+    _ = (turn_off(ada, running), stop_timer(bayo, drill, drilling))
+    drilling_again = start_timer(bayo, drill)
+    run = sade.send(Server.runs.record_waiting(running, fueled("10:00", "14:00")))
+    wait(2h)
+
+    tab = sade.open_tab("/runs/{run}")
+    expect column(tab, ".charges", 5) == ["₦9,000", "₦3,000", "₦12,000"]
+    expect tab.has_text(css(".still-going"), "The shares leave out these timers")
+    expect tab.texts(css(".still-going li")) == ["Lathe: Ada, since Mon 1 Mar 2027, 10:00"]
+    expect tab.is_disabled("Settle the run")
+    expect settle_run(sade, run) fails e and e.message.starts_with("Ada has had Lathe since")
+
+    tab.click("on Home")
+    type_end(tab, "Lathe", "11:30")
+    tab.visit("/runs/{run}")
+    expect column(tab, ".entries", 1) == ["Ada Logged by Sade", "Bayo"]
+    expect tab.texts(css(".payer-name"))[..2] == ["Bayo", "Ada"]
+    expect column(tab, ".charges", 5) == ["₦6,180", "₦5,820", "₦0", "₦12,000"]
+    expect tab.count(css(".alert")) == 0
+    tab.click("Settle the run")
+    tab.click("Settle")
+    expect tab.is_visible("Reopen the run")
+    expect stop_timer(bayo, drill, drilling_again)?.hours_text() == "14:00–16:00"
   })
 }
 

@@ -105,21 +105,6 @@ test "a timer needs a machine that's in use" with scenarios {
   })
 }
 
-test "a run isn't settled while a timer that began before its end is going" with scenarios {
-  play(() => {
-    Floor { sade, ada, bayo, lathe, drill } = shop_floor()
-    timer = start_timer(ada, lathe)
-    wait(2h)
-    _ = start_timer(bayo, drill)
-    settle_run(sade, record_run(sade, monday("09:00", "10:00"), 3_000))
-    run = record_run(sade, monday("11:00", "12:00"), 3_000)
-    expect settle_run(sade, run) fails e
-      and e.message == "{adas_hold}. Stop or discard that timer before you settle this run."
-    ada.send(Server.timers.discard(lathe, timer))
-    settle_run(sade, run)
-  })
-}
-
 test "no timer begins inside an entry or a settled run when the clock is set back" with scenarios {
   play(() => {
     Floor { sade, ada, bayo, lathe, drill } = shop_floor()

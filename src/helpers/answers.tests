@@ -31,3 +31,7 @@ pub fn waiting_seen_by(member: TestClient) -> List<Text> {
 pub fn report_of(member: TestClient, run_id: Str) -> RunReport {
   member.send(Server.reports.of_run(run_id))
 }
+
+pub fn runs_seen_by(member: TestClient) -> List<Text> {
+  member.send(Server.reports.of_month(none)).runs.map(run => run.span.hours_text())
+}
