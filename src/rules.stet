@@ -361,14 +361,14 @@ fn State.is_locked(self, saved: Entry?) -> Bool {
   saved is some(entry) and @settled_run_during(entry.span) is not none
 }
 
-fn State.finds_no_clashes(self) -> Bool {
+pub fn State.finds_no_clashes(self) -> Bool {
   claim if result { @has_no_clashes() }
 
   @runs.all().to_list().all(((id, run)) => @clashing_run(id, run.span) is none)
     and @entries.all().to_list().all(((id, entry)) => @clashing_entry(id, entry) is none)
 }
 
-fn State.finds_timers_kept(self) -> Bool {
+pub fn State.finds_timers_kept(self) -> Bool {
   claim if result { @keeps_timed_minutes() and @keeps_generator_minutes() }
 
   if @generator is some(timer) and not @has_no_runs_from(timer.start) { return false }

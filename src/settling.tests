@@ -1,7 +1,7 @@
 import calls { Edit }
 import tasks
-import test_tabs { css, wait }
-import server/scenarios { becomes_true }
+import test_tabs { css }
+import server/scenarios { becomes_true, wait }
 import ../share/clock { times }
 import ./entries { EntryDetails }
 import ./main { play }
@@ -80,8 +80,7 @@ test "when an entry races a settlement, just one of them is saved" with scenario
   })
 }
 
-test "a run isn't settled while a timer that began before its end is going"
-    with test_tabs, scenarios {
+test "a run isn't settled while a timer that began before its end is going" with scenarios {
   play(() => {
     Floor { sade, ada, bayo, lathe, drill } = shop_floor()
     timer = start_timer(ada, lathe)

@@ -1,24 +1,6 @@
 // These tests break each rule on purpose. The mutations never do, so nothing else would notice if a
 // rule were weakened or removed.
-import server/backend
-import ./generator
-import ./reports
-import ./spreadsheet
-import ./timers
-
-// The rules are run 1,000 minutes after the start of 1970.
-fn run_from(start: Int, end: Int) -> Run {
-  Run { span: Span { start, end }, fuel_cost: 5_000, idling_percent: 40, note: "" }
-}
-
-fn on_lathe(member_id: Str, start: Int, end: Int, logged_by: Str? = none) -> Entry {
-  Entry {
-    member_id,
-    machine_id: "lathe",
-    span: Span { start, end },
-    logged_by: logged_by else member_id,
-  }
-}
+import ./helpers/rows { marked_on, on_lathe, run_from, timer_of, waiting_from }
 
 fn sample_state() -> State {
   var sample = State {}
@@ -79,6 +61,7 @@ fn reopen_as(edit db: State, run: Run) {
   db.runs.put("settled", run)
 }
 
+// The rules are run 1,000 minutes after the start of 1970.
 fn is_allowed(user_id: Str, make_edit: fn(edit State)) -> Bool {
   is_allowed_in(sample_state(), user_id, make_edit)
 }
@@ -293,10 +276,6 @@ test "a payment's member exists" {
 
 // ## Timers
 
-fn timer_of(member_id: Str, start: Minute = 1_000) -> Timer {
-  Timer { id: "timer", member_id, start }
-}
-
 // Bayo has had the lathe since minute 700.
 fn timed_state() -> State {
   var timed = sample_state()
@@ -373,14 +352,6 @@ test "no timer begins before the end of its machine's entry, or of a settled run
 }
 
 // ## The generator
-
-fn marked_on(member_id: Str, start: Minute) -> GeneratorTimer {
-  GeneratorTimer { id: "timer", marked_on_by: member_id, start }
-}
-
-fn waiting_from(start: Int, end: Int) -> WaitingRun {
-  WaitingRun { span: Span { start, end }, marked_on_by: "bayo", marked_off_by: "ada" }
-}
 
 // A run is waiting from 700 to 800, and Bayo marked the generator on again at 900.
 fn powered_state() -> State {
@@ -479,64 +450,4 @@ test "someone who marked the generator on or off keeps their name" {
   }
 
   expect not is_allowed_in(db, "steward", after => after.names.remove("bayo"))
-}
-
-// ## A crowded day
-
-// Ada has logged every minute separately, on every machine.
-fn crowded_day(machine_count: Int, minutes: Int) -> State {
-  var crowded = State {}
-  crowded.names.insert("ada", "Ada")
-  for number in 0..machine_count {
-    machine_id = "{number}"
-    crowded.machines.insert(machine_id, Machine { name: "Machine {number}", watts: 500 })
-    for minute in 0..minutes {
-      entry = Entry { ..on_lathe("ada", minute, minute + 1), machine_id }
-      crowded.entries.insert("{number} at {minute}", entry)
-    }
-  }
-
-  crowded
-}
-
-// This takes about a second, or many minutes if each entry is compared with all of that day's.
-test "a day with 20,000 entries doesn't hold up the check at a start" {
-  set_time_limit(1m)
-  expect crowded_day(1_000, 20).finds_no_clashes()
-}
-
-test "a day with 20,000 entries doesn't hold up any rule, or any read of that day" {
-  set_time_limit(1m)
-  var crowded = crowded_day(200, 100)
-  crowded.runs.insert("run", run_from(0, 100))
-  var tx = saved_state.fake_tx("ada", Moment.epoch() + 1_000m, Role.steward.rank())
-  saved_state.run_rules(crowded_day(200, 0), crowded, edit tx)
-  expect tx.broken_rule is none
-
-  ada = backend.fake_user("ada")
-  expect reports.of_run(ada, crowded, "run").entries.size == 20_000
-  expect reports.open_runs(ada, crowded).map(run => run.my_share else 0) == [5_000]
-  var sheet = spreadsheet.sheet_for(crowded, clock.month_at(0))
-  expect sheet.take_text().lines().size == 3
-}
-
-// Only one run can be left waiting each minute, so this is two weeks of doing nothing else.
-test "1,000 timers and 20,000 waiting runs don't hold up the check at a start, or Home" {
-  set_time_limit(1m)
-  var crowded = crowded_day(1_000, 20)
-  crowded.runs.insert("run", run_from(0, 100))
-  for number in 0..1_000 {
-    crowded.timers.insert("{number}", timer_of("ada", start: 20))
-  }
-
-  for minute in 100..20_100 {
-    waiting = WaitingRun { ..waiting_from(minute, minute + 1), marked_on_by: "ada" }
-    crowded.waiting_runs.insert("{minute}", waiting)
-  }
-
-  crowded.generator = marked_on("ada", 20_100)
-  expect crowded.finds_timers_kept()
-  ada = backend.fake_user("ada")
-  expect timers.going(ada, crowded).size == 1_000 and generator.waiting(ada, crowded).size == 20_000
-  expect reports.of_run(ada, crowded, "run").timers.size == 1_000
 }
