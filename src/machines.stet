@@ -46,7 +46,7 @@ fn details_of(machine: Machine) -> MachineDetails {
   MachineDetails { name: machine.name, watts: machine.watts, is_retired: machine.is_retired }
 }
 
-fn save(edit db: State, id: Str, details: MachineDetails) {
+pub fn save(edit db: State, id: Str, details: MachineDetails) {
   // An earlier build may have saved namesakes, and those can still be corrected or retired.
   if db.machines.get(id)?.name != details.name { check_name(db, id, details.name) }
   if details.is_retired and db.timers.get(id) is some(timer) {

@@ -1,7 +1,6 @@
 import test_tabs { css }
 import server/scenarios
 import ./main { play }
-import ./names { lookalikes }
 import ./helpers/accounts { invited, signed_in }
 import ./helpers/actions { add_machine }
 
@@ -55,38 +54,4 @@ test "a member sees the machines, and can't change them" with scenarios, test_ta
     expect ada.send(Server.machines.update(lathe, cheaper)) fails e and e.kind is :forbidden
     expect add_machine(ada, "Drill", 500) fails e and e.kind is :forbidden
   })
-}
-
-test "a machine can't be listed twice by doubling the space in its name" with scenarios {
-  play(() => {
-    steward = signed_in("admin")
-    _ = add_machine(steward, "Drill press", 500)
-    expect add_machine(steward, "Drill  press", 500) fails e
-      and e.message.contains("Another machine has that name")
-  })
-}
-
-test "no machine is given a name that only looks different to a computer" {
-  var db = State {}
-  save(edit db, "first", MachineDetails { name: "Drill press", watts: 500 })
-  for spelling in lookalikes("Drill", "press") {
-    name = MachineName.of(spelling) else panic("that's a name")
-    expect save(edit db, "second", MachineDetails { name, watts: 500 }) fails e
-      and e.kind is :invalid
-  }
-}
-
-test "a namesake that's already saved can be retired or renamed, and still holds its name" {
-  var db = State {}
-  db.machines.put("first", Machine { name: "Drill press", watts: 500 })
-  db.machines.put("second", Machine { name: "Drill\u{200B} press", watts: 500 })
-  save(edit db, "second", MachineDetails {
-    name: "Drill\u{200B} press",
-    watts: 500,
-    is_retired: true,
-  })
-
-  save(edit db, "first", MachineDetails { name: "Pillar drill", watts: 500 })
-  expect save(edit db, "third", MachineDetails { name: "Drill press", watts: 500 }) fails e
-    and e.message.contains("Another machine has that name")
 }

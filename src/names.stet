@@ -1,7 +1,7 @@
 // People and machines go by name on every screen, so their names have to differ to the eye.
 import calls
 import unicode
-import server/account { is_visible_name }
+import server/account as server_account { is_visible_name }
 
 // These have nothing to draw, though Unicode doesn't say to ignore them: an empty Braille cell, the
 // object replacement character, two Egyptian blanks, a Khitan filler and a null notehead.

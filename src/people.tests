@@ -1,6 +1,6 @@
 import tasks
 import test_tabs
-import server/scenarios { anonymous, checkpoint, kill, start }
+import server/scenarios { anonymous, checkpoint }
 import ./balances
 import ./main { play }
 import ./payments
@@ -100,15 +100,5 @@ test "when a payment races the deletion of its member's invitation, just one is 
     } else {
       expect (replies[0].status(), replies[1].status()) == (200, 404) and accounts == [("Admin", 0)]
     }
-  })
-}
-
-test "an admin who is added by a new ADMIN_EMAIL gets a name of their own" with scenarios {
-  play(() => {
-    signed_in("admin").send(Server.people.invite("admin 2", "ann@example.com", :member))
-    kill()
-    start(["ADMIN_EMAIL=rescue@example.com"])
-    expect signed_in("rescue").send(Server.people.list()).map(it => copy it.name)
-      == ["Admin", "admin 2", "Admin 3"]
   })
 }

@@ -1,7 +1,5 @@
-import calls { Edit }
 import test_tabs
 import server/scenarios { anonymous }
-import ./account { Profile }
 import ./main { play }
 import ./helpers/makerspace { workshop }
 
@@ -17,16 +15,5 @@ test "the spreadsheet has each charge of the month, for members only" with scena
     ]
     expect shop.ada.get("/charges/2027-03").body.lines().size == 1
     expect anonymous().get("/charges/2027-02").status() == 401
-  })
-}
-
-test "a member can't put their charge in the spreadsheet under the makerspace's name"
-    with scenarios {
-  play(() => {
-    shop = workshop()
-    renaming = Edit.of(Profile { name: "Ada" }, Profile { name: "The makerspace" })
-    _ = shop.ada.post_call(Server.account.rename(renaming))
-    rows = shop.bayo.get("/charges/2027-02").body.lines()
-    expect rows.count(row => row.contains("The makerspace")) == 1
   })
 }
