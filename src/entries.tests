@@ -1,12 +1,14 @@
 import tasks
-import server/scenarios { kill, start }
+import test_tabs { css }
+import server/scenarios { kill, start, wait }
 import ../share/clock { times }
+import ./machines { MachineDetails }
 import ./main { play }
-import ./people
-import ./helpers/accounts { id_of, invited, not_yet_joined, signed_in }
-import ./helpers/actions { add_machine, log_time, own_entry, retire }
+import ./helpers/accounts { id_of, invited, signed_in }
+import ./helpers/actions { add_machine, log_time, own_entry, record_run, retire }
 import ./helpers/dates { saturday }
-import ./helpers/makerspace { Floor, shop_floor }
+import ./helpers/makerspace { Floor, shop_floor, workshop }
+import ./helpers/screens { column, type_times }
 
 test "a machine is one person's at a time, and the next can start as they stop" with scenarios {
   play(() => {
@@ -90,18 +92,79 @@ test "an entry needs a machine that's in use, and a time that's over" with scena
   })
 }
 
-test "an invitation can't be deleted once time is logged for that person" with scenarios {
+// ## Through the page
+
+test "a member logs time, is told of a clash, corrects it and removes it"
+    with scenarios, test_tabs {
   play(() => {
-    steward = signed_in("admin")
-    member_id = not_yet_joined(steward, "Zainab")
-    machine_id = add_machine(steward, "Lathe", 1_500)
-    _ = steward.send(Server.entries.log(EntryDetails {
-      member_id,
-      machine_id,
-      times: saturday("10:00", "11:00"),
+    lathe = add_machine(signed_in("admin"), "Lathe", 1_500)
+    _ = log_time(invited("Bayo"), lathe, saturday("10:00", "11:00"))
+    tab = invited("Ada").open_tab("/log")
+    expect tab.is_visible("You have no entries in this month.")
+    tab.click("Log machine time")
+    expect tab.value("Date") == "2027-03-01" and not tab.is_visible("Member")
+    tab.type("Machine", "Lathe (1,500 W)")
+    type_times(tab, "2027-02-27", "12:00", "10:30")
+    expect tab.is_visible("That's 22 h 30 min, ending the next day.")
+    type_times(tab, "2027-02-27", "10:30", "12:00")
+    tab.click("Log it")
+    expect tab.is_visible("Bayo has already claimed Lathe for Sat 27 Feb 2027, 10:00–11:00.")
+    tab.type("From", "11:00")
+    tab.click("Log it")
+
+    tab.click("Correct Lathe, Sat 27 Feb 2027, 11:00–12:00")
+    tab.type("Until", "12:15")
+    tab.click("Save")
+    tab.click("Remove Lathe, Sat 27 Feb 2027, 11:00–12:15")
+    tab.click("Remove")
+    expect tab.is_visible("You have no entries in this month.")
+  })
+}
+
+test "an entry is logged once, whatever the network does" with scenarios, test_tabs {
+  play(() => {
+    _ = add_machine(signed_in("admin"), "Lathe", 1_500)
+    tab = invited("Ada").open_tab("/log")
+    tab.click("Log machine time")
+    tab.type("Machine", "Lathe (1,500 W)")
+    type_times(tab, "2027-03-01", "08:00", "09:00")
+    tab.set_network(each(:lost_request(1), :lost_reply(1)))
+    tab.click("Log it")
+    wait(45s)
+    expect column(tab, ".entries", 2) == ["08:00–09:00"] and not tab.is_visible("Log it")
+  })
+}
+
+test "a steward logs for a member, and isn't offered a retired machine" with scenarios, test_tabs {
+  play(() => {
+    shop = workshop()
+    _ = shop.sade.send(Server.machines.add(MachineDetails {
+      name: "Kiln",
+      watts: 900,
+      is_retired: true,
     }))
 
-    expect steward.send(Server.people.withdraw(member_id)) fails e
-      and e.message == "They're already in the books, so disable them instead."
+    tab = shop.sade.open_tab("/runs/{shop.run}")
+    tab.click("Log machine time")
+    expect tab.value("Member") == id_of(shop.sade)
+    expect tab.texts(css("dialog option"))
+      == ["Ada", "Admin", "Bayo", "Sade", "Choose a machine", "Drill (500 W)", "Lathe (1,500 W)"]
+    tab.type("Member", "Bayo")
+    tab.type("Machine", "Drill (500 W)")
+    tab.type("From", "13:00")
+    tab.click("Log it")
+    expect column(tab, ".entries", 1) == ["Ada", "Ada", "Bayo", "Bayo Logged by Sade"]
+  })
+}
+
+test "the form warns of an entry that misses an overnight run by a day" with scenarios, test_tabs {
+  play(() => {
+    run = record_run(signed_in("admin"), saturday("23:00", "02:00"), 6_000)
+    tab = invited("Ada").open_tab("/runs/{run}")
+    tab.click("Log machine time")
+    tab.type("From", "01:00")
+    expect tab.is_visible("That's outside this run. Check the date.")
+    tab.type("Date", "2027-02-28")
+    expect not tab.is_visible("That's outside this run. Check the date.")
   })
 }

@@ -4,9 +4,9 @@ import server/scenarios
 import ../share/clock { times }
 import ./main { play }
 import ./people
-import ./helpers/accounts { id_of, invited, signed_in }
+import ./helpers/accounts { id_of, signed_in }
 import ./helpers/actions {
-  add_machine, log_time, own_entry, record_run, retire, settle_run, start_timer, stop_timer,
+  log_time, own_entry, record_run, retire, settle_run, start_timer, stop_timer,
 }
 import ./helpers/dates { monday, saturday }
 import ./helpers/makerspace { Floor, shop_floor }
@@ -29,47 +29,6 @@ test "a member's log shows how much of each entry was on the generator" with sce
     expect column(tab, ".entries", 4) == ["1 h 20 min", "No run"]
     tab.click("Earlier")
     expect tab.is_visible("January 2027") and column(tab, ".entries", 2) == ["23:59–01:00"]
-  })
-}
-
-test "a member logs time, is told of a clash, corrects it and removes it"
-    with scenarios, test_tabs {
-  play(() => {
-    lathe = add_machine(signed_in("admin"), "Lathe", 1_500)
-    _ = log_time(invited("Bayo"), lathe, saturday("10:00", "11:00"))
-    tab = invited("Ada").open_tab("/log")
-    expect tab.is_visible("You have no entries in this month.")
-    tab.click("Log machine time")
-    expect tab.value("Date") == "2027-03-01" and not tab.is_visible("Member")
-    tab.type("Machine", "Lathe (1,500 W)")
-    type_times(tab, "2027-02-27", "12:00", "10:30")
-    expect tab.is_visible("That's 22 h 30 min, ending the next day.")
-    type_times(tab, "2027-02-27", "10:30", "12:00")
-    tab.click("Log it")
-    expect tab.is_visible("Bayo has already claimed Lathe for Sat 27 Feb 2027, 10:00–11:00.")
-    tab.type("From", "11:00")
-    tab.click("Log it")
-
-    tab.click("Correct Lathe, Sat 27 Feb 2027, 11:00–12:00")
-    tab.type("Until", "12:15")
-    tab.click("Save")
-    tab.click("Remove Lathe, Sat 27 Feb 2027, 11:00–12:15")
-    tab.click("Remove")
-    expect tab.is_visible("You have no entries in this month.")
-  })
-}
-
-test "an entry is logged once, whatever the network does" with scenarios, test_tabs {
-  play(() => {
-    _ = add_machine(signed_in("admin"), "Lathe", 1_500)
-    tab = invited("Ada").open_tab("/log")
-    tab.click("Log machine time")
-    tab.type("Machine", "Lathe (1,500 W)")
-    type_times(tab, "2027-03-01", "08:00", "09:00")
-    tab.set_network(each(:lost_request(1), :lost_reply(1)))
-    tab.click("Log it")
-    wait(45s)
-    expect column(tab, ".entries", 2) == ["08:00–09:00"] and not tab.is_visible("Log it")
   })
 }
 

@@ -1,11 +1,14 @@
 import tasks
-import test_tabs
+import test_tabs { css }
 import server/scenarios { anonymous, checkpoint }
 import ./balances
+import ./entries { EntryDetails }
 import ./main { play }
 import ./payments
 import ./reset
 import ./helpers/accounts { id_of, invited, mailed_code, not_yet_joined, signed_in }
+import ./helpers/actions { add_machine, record_run, remove_entry, reopen_run, settle_run }
+import ./helpers/dates { saturday }
 
 test "an admin invites someone as a steward, demotes them, and disables them"
     with scenarios, test_tabs {
@@ -79,6 +82,46 @@ test "an invitation can't be deleted by a member, once it's used, or after even 
       and e.message == "They're already in the books, so disable them instead."
     expect steward.send(Server.people.list()).map(it => copy it.name).sorted()
       == ["Ada", "Admin", "Zainab"]
+  })
+}
+
+test "an invitation can't be deleted once time is logged for that person" with scenarios {
+  play(() => {
+    steward = signed_in("admin")
+    member_id = not_yet_joined(steward, "Zainab")
+    machine_id = add_machine(steward, "Lathe", 1_500)
+    _ = steward.send(Server.entries.log(EntryDetails {
+      member_id,
+      machine_id,
+      times: saturday("10:00", "11:00"),
+    }))
+
+    expect steward.send(Server.people.withdraw(member_id)) fails e
+      and e.message == "They're already in the books, so disable them instead."
+  })
+}
+
+test "an invitation can't be deleted once a charge of theirs has been taken back"
+    with scenarios, test_tabs {
+  play(() => {
+    sade = invited("Sade", :steward)
+    (chi_id, stranger_id) = (not_yet_joined(sade, "Chi"), not_yet_joined(sade, "Zainab"))
+    _ = sade.send(Server.entries.log(EntryDetails {
+      member_id: chi_id,
+      machine_id: add_machine(sade, "Iron", 60),
+      times: saturday("10:00", "10:10"),
+    }))
+
+    run = record_run(sade, saturday("10:00", "14:00"), 12_000)
+    settle_run(sade, run)
+    reopen_run(sade, run)
+    remove_entry(sade, run, chi_id)
+    expect sade.send(Server.people.withdraw(chi_id)) fails e
+      and e.message == "They're already in the books, so disable them instead."
+    expect sade.open_tab("/balances/{chi_id}").texts(css("del"))
+      == ["Run, 10:00–14:00, charged ₦500"]
+    sade.send(Server.people.set_disabled(chi_id, true))
+    sade.send(Server.people.withdraw(stranger_id))
   })
 }
 

@@ -6,15 +6,13 @@ import server/scenarios { TestClient, kill, start }
 import ../share/clock { Times, times }
 import ../share/units { Amount }
 import ./balances
-import ./entries { EntryDetails }
 import ./main { play }
 import ./payments
-import ./people
 import ./runs
 import ./settling
-import ./helpers/accounts { id_of, invited, not_yet_joined, signed_in }
+import ./helpers/accounts { id_of, signed_in }
 import ./helpers/actions {
-  add_machine, change_run, log_time, record_run, reopen_run, settle_run, settled_at,
+  change_run, log_time, record_run, remove_entry, reopen_run, settle_run, settled_at,
 }
 import ./helpers/answers { report_of }
 import ./helpers/makerspace { Workshop, shop_floor }
@@ -67,12 +65,6 @@ fn figures_in(tab: BrowserTab) -> List<Text> { tab.texts(css(".stats dt, .stats 
 
 fn has_no_lines(member: TestClient) -> Bool {
   member.send(Server.balances.statement(none)).lines.is_empty()
-}
-
-fn remove_entry(steward: TestClient, run: Str, member_id: Str) {
-  entries = report_of(steward, run).entries
-  entry = entries.first_where(it => it.details.member_id == member_id) else panic("they have none")
-  steward.send(Server.entries.remove(entry.id, Seen.of(entry.details)))
 }
 
 const by_sade = "Reopened by Sade on Mon 1 Mar 2027"
@@ -238,29 +230,5 @@ test "deleting a run that was never settled leaves no line" with scenarios {
     Workshop { sade, ada, bayo, run, .. } = new_years_run()
     delete_run(sade, run)
     expect [sade, ada, bayo].all(has_no_lines)
-  })
-}
-
-test "an invitation can't be deleted once a charge of theirs has been taken back"
-    with scenarios, test_tabs {
-  play(() => {
-    sade = invited("Sade", :steward)
-    (chi_id, stranger_id) = (not_yet_joined(sade, "Chi"), not_yet_joined(sade, "Zainab"))
-    _ = sade.send(Server.entries.log(EntryDetails {
-      member_id: chi_id,
-      machine_id: add_machine(sade, "Iron", 60),
-      times: new_years_day("10:00", "10:10"),
-    }))
-
-    run = record_run(sade, new_years_day("10:00", "14:00"), 12_000)
-    settle_run(sade, run)
-    reopen_run(sade, run)
-    remove_entry(sade, run, chi_id)
-    expect sade.send(Server.people.withdraw(chi_id)) fails e
-      and e.message == "They're already in the books, so disable them instead."
-    expect sade.open_tab("/balances/{chi_id}").texts(css("del"))
-      == ["Run, 10:00–14:00, charged ₦500"]
-    sade.send(Server.people.set_disabled(chi_id, true))
-    sade.send(Server.people.withdraw(stranger_id))
   })
 }

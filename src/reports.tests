@@ -1,13 +1,12 @@
 import test_tabs { css }
 import server/scenarios { becomes_true }
 import ../share/clock { times }
-import ./machines { MachineDetails }
 import ./main { play }
-import ./helpers/accounts { id_of, invited, signed_in }
+import ./helpers/accounts { invited, signed_in }
 import ./helpers/actions { add_machine, log_time, record_run }
 import ./helpers/dates { saturday }
 import ./helpers/makerspace { shop_floor, workshop }
-import ./helpers/screens { column, type_times }
+import ./helpers/screens { column }
 
 test "a run shows each person's idling and load, and they add up" with scenarios, test_tabs {
   play(() => {
@@ -65,6 +64,23 @@ test "the only member to log time doesn't pay for the empty minutes" with scenar
   })
 }
 
+test "a run that's under half claimed carries a warning" with scenarios, test_tabs {
+  play(() => {
+    shop = workshop()
+    run = record_run(shop.sade, saturday("18:00", "20:00"), 6_000, idling_percent: each(40, 100))
+    tab = shop.sade.open_tab("/runs/{run}")
+    expect tab.texts(css(".alert")) == [
+      "None of this run is claimed, so the makerspace is paying ₦6,000 of its ₦6,000. Entries may be missing.",
+    ]
+    _ = log_time(shop.ada, shop.drill, saturday("18:00", "18:30"))
+    warning =
+      "Only 30 min of this run is claimed, so the makerspace is paying ₦4,500 of its ₦6,000."
+    expect becomes_true(15s, () => tab.has_text(css(".alert"), warning))
+    _ = log_time(shop.bayo, shop.drill, saturday("18:30", "19:00"))
+    expect becomes_true(15s, () => tab.count(css(".alert")) == 0)
+  })
+}
+
 test "the makerspace pays for a run with no entries" with scenarios, test_tabs {
   play(() => {
     run = record_run(signed_in("admin"), saturday("10:00", "11:00"), 2_500)
@@ -100,31 +116,6 @@ test "a month lists the runs that began in it, and adds them up" with scenarios,
   })
 }
 
-test "a steward records a run, corrects it and deletes it" with scenarios, test_tabs {
-  play(() => {
-    tab = workshop().sade.open_tab("/runs")
-    tab.click("Record a run")
-    type_times(tab, "2027-02-27", "13:30", "15:00")
-    tab.type("Fuel cost (₦)", "3000")
-    tab.click("Record")
-    expect tab.is_visible("That overlaps the run of Sat 27 Feb 2027, 10:00–14:00.")
-    tab.type("From", "14:00")
-    tab.click("Record")
-    expect column(tab, ".charges", 3) == ["₦1,200", "₦0", "₦1,200"]
-
-    tab.click("More")
-    tab.click("Correct the run")
-    tab.type("Idling portion (%)", "25")
-    tab.click("Save")
-    expect column(tab, ".charges", 3) == ["₦750", "₦0", "₦750"]
-
-    tab.click("More")
-    tab.click("Delete the run")
-    tab.click("Delete")
-    expect column(tab, ".runs", 3) == ["₦12,000"]
-  })
-}
-
 test "the timeline draws who shared each minute, and cuts entries at the run's ends"
     with scenarios, test_tabs {
   play(() => {
@@ -147,18 +138,6 @@ test "the timeline draws who shared each minute, and cuts entries at the run's e
   })
 }
 
-test "the form warns of an entry that misses an overnight run by a day" with scenarios, test_tabs {
-  play(() => {
-    run = record_run(signed_in("admin"), saturday("23:00", "02:00"), 6_000)
-    tab = invited("Ada").open_tab("/runs/{run}")
-    tab.click("Log machine time")
-    tab.type("From", "01:00")
-    expect tab.is_visible("That's outside this run. Check the date.")
-    tab.type("Date", "2027-02-28")
-    expect not tab.is_visible("That's outside this run. Check the date.")
-  })
-}
-
 test "an entry that crosses two runs pays in each for its minutes there" with scenarios, test_tabs {
   play(() => {
     shop = workshop()
@@ -166,27 +145,5 @@ test "an entry that crosses two runs pays in each for its minutes there" with sc
     tab = shop.ada.open_tab("/runs/{earlier}")
     expect column(tab, ".entries", 4) == ["30 min"]
     expect column(tab, ".charges", 5) == ["₦1,500", "₦1,500", "₦3,000"]
-  })
-}
-
-test "a steward logs for a member, and isn't offered a retired machine" with scenarios, test_tabs {
-  play(() => {
-    shop = workshop()
-    _ = shop.sade.send(Server.machines.add(MachineDetails {
-      name: "Kiln",
-      watts: 900,
-      is_retired: true,
-    }))
-
-    tab = shop.sade.open_tab("/runs/{shop.run}")
-    tab.click("Log machine time")
-    expect tab.value("Member") == id_of(shop.sade)
-    expect tab.texts(css("dialog option"))
-      == ["Ada", "Admin", "Bayo", "Sade", "Choose a machine", "Drill (500 W)", "Lathe (1,500 W)"]
-    tab.type("Member", "Bayo")
-    tab.type("Machine", "Drill (500 W)")
-    tab.type("From", "13:00")
-    tab.click("Log it")
-    expect column(tab, ".entries", 1) == ["Ada", "Ada", "Bayo", "Bayo Logged by Sade"]
   })
 }

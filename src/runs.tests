@@ -1,8 +1,11 @@
+import test_tabs
 import server/scenarios
 import ../share/clock { times }
 import ./main { play }
 import ./helpers/accounts { invited, signed_in }
 import ./helpers/actions { record_run }
+import ./helpers/makerspace { workshop }
+import ./helpers/screens { column, type_times }
 
 test "a run can't share a minute with another, even one from the night before" with scenarios {
   play(() => {
@@ -59,5 +62,30 @@ test "a run isn't changed or deleted by a member, or from a screen that's behind
     expect steward.send(correct).fuel_cost == 3_500
     expect steward.send(correct) fails e and e.code == "changed_elsewhere"
     expect steward.send(delete) fails e and e.code == "changed_elsewhere"
+  })
+}
+
+test "a steward records a run, corrects it and deletes it" with scenarios, test_tabs {
+  play(() => {
+    tab = workshop().sade.open_tab("/runs")
+    tab.click("Record a run")
+    type_times(tab, "2027-02-27", "13:30", "15:00")
+    tab.type("Fuel cost (₦)", "3000")
+    tab.click("Record")
+    expect tab.is_visible("That overlaps the run of Sat 27 Feb 2027, 10:00–14:00.")
+    tab.type("From", "14:00")
+    tab.click("Record")
+    expect column(tab, ".charges", 3) == ["₦1,200", "₦0", "₦1,200"]
+
+    tab.click("More")
+    tab.click("Correct the run")
+    tab.type("Idling portion (%)", "25")
+    tab.click("Save")
+    expect column(tab, ".charges", 3) == ["₦750", "₦0", "₦750"]
+
+    tab.click("More")
+    tab.click("Delete the run")
+    tab.click("Delete")
+    expect column(tab, ".runs", 3) == ["₦12,000"]
   })
 }

@@ -218,20 +218,3 @@ test "a run is only settled with the times and charges that the steward was show
     expect (report_of(steward, id).settled is not none) == (correction is :note)
   })
 }
-
-test "a run that's under half claimed carries a warning" with scenarios, test_tabs {
-  play(() => {
-    shop = workshop()
-    run = record_run(shop.sade, saturday("18:00", "20:00"), 6_000, idling_percent: each(40, 100))
-    tab = shop.sade.open_tab("/runs/{run}")
-    expect tab.texts(css(".alert")) == [
-      "None of this run is claimed, so the makerspace is paying ₦6,000 of its ₦6,000. Entries may be missing.",
-    ]
-    _ = log_time(shop.ada, shop.drill, saturday("18:00", "18:30"))
-    warning =
-      "Only 30 min of this run is claimed, so the makerspace is paying ₦4,500 of its ₦6,000."
-    expect becomes_true(15s, () => tab.has_text(css(".alert"), warning))
-    _ = log_time(shop.bayo, shop.drill, saturday("18:30", "19:00"))
-    expect becomes_true(15s, () => tab.count(css(".alert")) == 0)
-  })
-}

@@ -48,6 +48,13 @@ pub fn log_time(member: TestClient, machine_id: Str, when: Times) -> Text {
   member.send(Server.entries.log(own_entry(member, machine_id, when)))
 }
 
+// Removes their first entry in that run.
+pub fn remove_entry(steward: TestClient, run: Str, member_id: Str) {
+  entries = report_of(steward, run).entries
+  entry = entries.first_where(it => it.details.member_id == member_id) else panic("they have none")
+  steward.send(Server.entries.remove(entry.id, Seen.of(entry.details)))
+}
+
 // ## Runs
 
 pub fn record_run(
