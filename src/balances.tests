@@ -3,10 +3,10 @@ import server/scenarios { kill, start }
 import ./main { play }
 import ./payments
 import ./helpers/accounts { id_of }
-import ./helpers/actions { record_run, reopen_run, settle_run }
+import ./helpers/actions { log_time, record_run, reopen_run, settle_run }
 import ./helpers/answers { account_of }
 import ./helpers/dates { saturday }
-import ./helpers/makerspace { workshop }
+import ./helpers/makerspace { shop_floor, workshop }
 import ./helpers/screens { column }
 
 test "a balance is the settled charges, less the payments that stand" with scenarios {
@@ -63,5 +63,20 @@ test "a steward sees who owes what, records a payment and voids it" with scenari
     expect column(tab, ".statement", 1) == ["Payment of ₦3,000 Voided by Sade", "Run, 10:00–14:00"]
     expect column(tab, ".statement", 4) == ["₦3,642", "₦3,642"]
     expect shop.bayo.open_tab("/balances").is_visible("Only a steward can do that.")
+  })
+}
+
+test "finding a member leaves only their row, and the figures still cover everyone"
+    with scenarios, test_tabs {
+  play(() => {
+    shop = shop_floor().with_run(saturday("10:00", "14:00"))
+    _ = log_time(shop.ada, shop.lathe, saturday("10:00", "12:00"))
+    _ = log_time(shop.bayo, shop.drill, saturday("10:00", "14:00"))
+    settle_run(shop.sade, shop.run)
+    _ = shop.sade.send(Server.payments.record(id_of(shop.bayo), 1_000, ""))
+    tab = shop.sade.open_tab("/balances")
+    tab.type("Find a member", "bay")
+    expect tab.texts(css(".balances td")) == ["B Bayo", "₦6,480", "₦1,000", "₦5,480"]
+    expect tab.texts(css(".stats dd")) == ["₦11,000", "From 2 members", "₦1,000", "₦0"]
   })
 }

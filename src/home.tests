@@ -3,7 +3,7 @@ import test_tabs { css }
 import server/scenarios
 import ./main { play }
 import ./payments
-import ./helpers/accounts { id_of, signed_in }
+import ./helpers/accounts { id_of, invited, signed_in }
 import ./helpers/actions { record_run, settle_run }
 import ./helpers/dates { saturday }
 import ./helpers/makerspace { workshop }
@@ -32,6 +32,19 @@ test "a new makerspace tells its steward how to begin" with scenarios, test_tabs
     expect tab.texts(css(".one-line > *")) == ["Open runs", "None to settle"]
     tab.click("List the machines")
     expect tab.is_visible("Add a machine")
+  })
+}
+
+test "a new makerspace tells a member that a steward has to list the machines"
+    with scenarios, test_tabs {
+  play(() => {
+    tab = invited("Ada").open_tab("/")
+    expect tab.is_visible("Hello, Ada") and not tab.is_visible("Getting started")
+    for button in ["Start a machine", "Log machine time"] {
+      tab.click(button)
+      expect tab.texts(css("dialog .alert")) == ["A steward has to list the machines first."]
+      tab.click("Cancel")
+    }
   })
 }
 

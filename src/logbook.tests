@@ -1,5 +1,5 @@
 import calls { Edit, Seen }
-import test_tabs { BrowserTab, css, wait }
+import test_tabs { wait }
 import server/scenarios
 import ../share/clock { times }
 import ./main { play }
@@ -10,7 +10,7 @@ import ./helpers/actions {
 }
 import ./helpers/dates { monday, saturday }
 import ./helpers/makerspace { Floor, shop_floor }
-import ./helpers/screens { column, has_form, type_times }
+import ./helpers/screens { column, has_form, month_in, type_times }
 
 test "a member's log shows how much of each entry was on the generator" with scenarios, test_tabs {
   play(() => {
@@ -31,8 +31,6 @@ test "a member's log shows how much of each entry was on the generator" with sce
     expect tab.is_visible("January 2027") and column(tab, ".entries", 2) == ["23:59–01:00"]
   })
 }
-
-fn month_in(tab: BrowserTab) -> Text { tab.texts(css(".month-nav h2")).join("") }
 
 const saturdays_lathe = "Correct Lathe, Sat 27 Feb 2027, 10:00–11:00"
 

@@ -1,8 +1,11 @@
-import test_tabs { css }
-import server/scenarios
+import test_tabs { BrowserTab, css }
+import server/scenarios { wait }
 import ./main { play }
 import ./helpers/accounts { invited, signed_in }
-import ./helpers/actions { add_machine }
+import ./helpers/actions { add_machine, log_time, settle_run }
+import ./helpers/dates { saturday }
+import ./helpers/makerspace { Workshop, shop_floor }
+import ./helpers/screens { column }
 
 test "a steward lists machines, corrects one and retires another" with scenarios, test_tabs {
   play(() => {
@@ -53,5 +56,42 @@ test "a member sees the machines, and can't change them" with scenarios, test_ta
     cheaper = Edit.of(saved, MachineDetails { ..saved, watts: 1 })
     expect ada.send(Server.machines.update(lathe, cheaper)) fails e and e.kind is :forbidden
     expect add_machine(ada, "Drill", 500) fails e and e.kind is :forbidden
+  })
+}
+
+fn machines_offered(tab: BrowserTab, button: Str) -> List<Text> {
+  tab.click(button)
+  offered = tab.texts(css("dialog option"))
+  tab.click("Cancel")
+  offered
+}
+
+test "a settled entry keeps its wattage, and a retired machine is offered only for its own entries"
+    with scenarios, test_tabs {
+  play(() => {
+    Workshop { sade, ada, lathe, run, .. } = shop_floor().with_run(saturday("10:00", "14:00"))
+    _ = log_time(ada, lathe, saturday("10:00", "12:00"))
+    _ = log_time(ada, lathe, saturday("15:00", "16:00"))
+    settle_run(sade, run)
+    office = sade.open_tab("/machines")
+    office.click("Edit Lathe")
+    office.type("Power in watts", "2000")
+    office.click("Retired")
+    office.click("Save")
+
+    tab = ada.open_tab("/log")
+    expect column(tab, ".entries", 2) == ["15:00–16:00", "10:00–12:00"]
+    expect column(tab, ".entries", 3) == ["Lathe 2,000 W", "Lathe 1,500 W"]
+    expect column(tab, ".entries", 4) == ["No run", "2 h"]
+    expect column(tab, ".entries", 5) == ["", "Settled"]
+    both: List<Text> = ["Choose a machine", "Drill (500 W)", "Lathe (2,000 W)"]
+    expect machines_offered(tab, "Correct Lathe, Sat 27 Feb 2027, 15:00–16:00") == both
+    expect machines_offered(tab, "Log machine time") == both[..2]
+
+    office.click("Edit Lathe")
+    office.click("Retired")
+    office.click("Save")
+    wait(5s)
+    expect machines_offered(tab, "Log machine time") == both
   })
 }

@@ -1,12 +1,12 @@
 import test_tabs { css }
-import server/scenarios { becomes_true }
+import server/scenarios { becomes_true, wait }
 import ../share/clock { times }
 import ./main { play }
 import ./helpers/accounts { invited, signed_in }
 import ./helpers/actions { add_machine, log_time, record_run }
-import ./helpers/dates { saturday }
-import ./helpers/makerspace { shop_floor, workshop }
-import ./helpers/screens { column }
+import ./helpers/dates { monday, saturday }
+import ./helpers/makerspace { Workshop, shop_floor, workshop }
+import ./helpers/screens { column, month_in }
 
 test "a run shows each person's idling and load, and they add up" with scenarios, test_tabs {
   play(() => {
@@ -113,6 +113,19 @@ test "a month lists the runs that began in it, and adds them up" with scenarios,
 
     tab.click("Earlier")
     expect tab.is_visible("No runs are recorded in this month.")
+  })
+}
+
+test "Runs follows the latest run until a month is chosen" with scenarios, test_tabs {
+  play(() => {
+    Workshop { sade, ada, bayo, .. } = shop_floor().with_run(saturday("10:00", "14:00"))
+    (adas, bayos) = (ada.open_tab("/runs"), bayo.open_tab("/runs"))
+    expect month_in(adas) == "February 2027"
+    bayos.click("Later")
+    bayos.click("Earlier")
+    _ = record_run(sade, monday("08:00", "09:00"), 3_000)
+    wait(15s)
+    expect month_in(adas) == "March 2027" and month_in(bayos) == "February 2027"
   })
 }
 

@@ -26,7 +26,7 @@ import ./helpers/actions {
 import ./helpers/answers { account_of, log_of, timers_seen_by, waiting_seen_by }
 import ./helpers/dates { saturday }
 import ./helpers/makerspace { Floor, shop_floor }
-import ./helpers/screens { type_times }
+import ./helpers/screens { has_form, type_times }
 
 const wasnt_sent = "Your earlier try was saved, so this one wasn't sent. Please check."
 
@@ -58,6 +58,24 @@ test "after lost replies, a payment is a second one only if its form was opened 
     expect tab.has_text(css(".toasts"), "Payment recorded")
     expect account_of(ada).paid == if is_reopened { 1_000 } else { 500 }
     expect tab.count("Void the payment of ₦500") == if is_reopened { 2 } else { 1 }
+  })
+}
+
+test "a payment that's edited after lost replies is stopped once, and saved at the next press"
+    with scenarios, test_tabs {
+  (button, paid) = each(("Cancel", 500), ("Record", 1_100))
+  play(() => {
+    Floor { sade, ada, .. } = shop_floor()
+    tab = sade.open_tab("/balances/{id_of(ada)}")
+    fill_in_payment(tab)
+    press_and_lose_replies(tab, "Record")
+    wait(5m)
+    tab.type("Amount (₦)", "600")
+    tab.click("Record")
+    expect has_form(tab) and tab.is_visible(wasnt_sent) and account_of(ada).paid == 500
+    wait(1s)
+    tab.click(button)
+    expect not has_form(tab) and account_of(ada).paid == paid
   })
 }
 

@@ -1,10 +1,11 @@
-import test_tabs
-import server/scenarios
+import test_tabs { css }
+import server/scenarios { becomes_true }
 import ../share/clock { times }
 import ./main { play }
 import ./helpers/accounts { invited, signed_in }
 import ./helpers/actions { record_run }
-import ./helpers/makerspace { workshop }
+import ./helpers/dates { saturday }
+import ./helpers/makerspace { Workshop, shop_floor, workshop }
 import ./helpers/screens { column, type_times }
 
 test "a run can't share a minute with another, even one from the night before" with scenarios {
@@ -87,5 +88,22 @@ test "a steward records a run, corrects it and deletes it" with scenarios, test_
     tab.click("Delete the run")
     tab.click("Delete")
     expect column(tab, ".runs", 3) == ["₦12,000"]
+  })
+}
+
+test "a member who is looking at a run is told when it's deleted" with scenarios, test_tabs {
+  play(() => {
+    Workshop { sade, ada, run, .. } = shop_floor().with_run(saturday("10:00", "14:00"))
+    (sades, adas) = (sade.open_tab("/runs/{run}"), ada.open_tab("/runs/{run}"))
+    sades.click("More")
+    sades.click("Delete the run")
+    sades.click("Delete")
+    expect sades.address() == "/runs" and sades.texts(css("h1")) == ["Runs"]
+    expect becomes_true(
+      15s,
+      () => adas.is_visible("There's no such run. It may have been deleted."),
+    )
+    adas.click("Go to the first screen")
+    expect adas.address() == "/" and adas.is_visible("Hello, Ada")
   })
 }

@@ -9,6 +9,8 @@ pub fn column(tab: BrowserTab, table: Str, number: Int) -> List<Text> {
 
 pub fn has_form(tab: BrowserTab) -> Bool { tab.count(css("dialog[open]")) > 0 }
 
+pub fn month_in(tab: BrowserTab) -> Text { tab.texts(css(".month-nav h2")).join("") }
+
 pub fn type_times(tab: BrowserTab, date: Str, from: Str, until: Str) {
   tab.type("Date", date)
   tab.type("From", from)
