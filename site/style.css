@@ -120,4 +120,3 @@ tr:has(.payer-everyone) { --row-background: var(--muted); font-weight: 600 }
 .sign-in-again[open] { display: grid; gap: 1rem }
 .sign-in-again > .row { order: -1 }
 .sign-in-again::backdrop { background: var(--background) }
-fieldset[name=code] { display: contents }

@@ -1,14 +1,10 @@
 import test_tabs { css, open_tab }
-import server/scenarios { Reply, anonymous, becomes_true, checkpoint, wait }
+import server/scenarios { anonymous, becomes_true, wait }
 import ./main { play }
-import ./helpers/accounts { invited, mailed_code, signed_in }
+import ./helpers/accounts { invited, signed_in }
 import ./helpers/answers { log_of }
 import ./helpers/makerspace { Floor, shop_floor }
 import ./helpers/screens { sign_in_by_form, type_times }
-
-fn post_join(name: Str, code: Text?) -> Reply {
-  anonymous().post_call(Server.account.join(name, "{name}@example.com", "a-password", code))
-}
 
 test "signing in takes the right password, which its owner can change" with scenarios, test_tabs {
   play(() => {
@@ -53,13 +49,13 @@ test "a form keeps its typing while its member is disabled, and saves once they'
   })
 }
 
-test "nobody joins without the code that was mailed to their address" with scenarios {
+// This spells out the request, since `Server.account.join` would follow a change to its fields.
+test "a request to join is refused, and makes no account" with scenarios {
   play(() => {
-    since = checkpoint()
-    _ = post_join("ann", none)
-    code = if anyone_may_join { mailed_code("ann", since) } else { "" }
-    refusal = if anyone_may_join { "That code is wrong" } else { "You need an invitation" }
-    expect post_join("bo", code).contains(refusal)
+    code = each("null", `""`, `"k7qm-2x9d-ht4b"`)
+    request = `{"name":"bo","email":"bo@example.com","password":"a-password","code":` + code + "}"
+    reply = anonymous().post("/_calls/account/join", request)
+    expect reply.status() == 403 and reply.contains("You need an invitation to join.")
     expect anonymous().send(Server.account.sign_in("bo@example.com", "a-password")) fails _
   })
 }
