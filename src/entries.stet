@@ -4,7 +4,6 @@ import server/backend { Tx, User }
 import ../share/clock { Span, Times }
 import ../share/requests { RequestId }
 import ./access
-import ./account { name_of }
 import ./holds
 import ./past { past_span }
 import ./state { Entry, State }
@@ -44,7 +43,7 @@ export mutation log(
 }
 
 pub fn add(edit db: State, edit tx: Tx, entry: Entry) -> Text {
-  check_in_use(db, entry.machine_id)
+  check_not_retired(db, entry.machine_id)
   id = tx.new_id()
   check_time_is_free(db, id, entry)
   db.entries.insert(id, entry)
@@ -62,7 +61,7 @@ export mutation update(
   saved = access.entry_to_change(db, user, id)
   check_unsettled(db, saved.span)
   entry = checked_entry(db, user, change.over(details_of(saved)), tx.now)
-  if entry.machine_id != saved.machine_id { check_in_use(db, entry.machine_id) }
+  if entry.machine_id != saved.machine_id { check_not_retired(db, entry.machine_id) }
   check_time_is_free(db, id, entry)
   db.entries.put(id, entry)
   details_of(entry)
@@ -89,7 +88,7 @@ pub fn check_choices(db: State, user: User, member_id: Str, machine_id: Str) {
   }
 }
 
-pub fn check_in_use(db: State, machine_id: Str) {
+pub fn check_not_retired(db: State, machine_id: Str) {
   if db.machine(machine_id).is_retired {
     fail calls.invalid("That machine has been retired.", field: "machine_id")
   }
@@ -111,8 +110,7 @@ fn check_time_is_free(db: State, id: Str, entry: Entry) {
 
   check_unsettled(db, entry.span)
   if db.clashing_entry(id, entry) is some(other) {
-    (who, machine) = (name_of(db, other.member_id), db.machine(other.machine_id))
-    fail calls.invalid("{who} has already claimed {machine.name} for {other.span.full_text()}.")
+    fail calls.invalid("{holds.describe_entry(db, other)}.")
   }
 }
 

@@ -74,7 +74,7 @@ test "only a steward logs, changes or removes someone else's time" with scenario
   })
 }
 
-test "an entry needs a machine that's in use, and a time that's over" with scenarios {
+test "an entry needs a machine that isn't retired, and a time that's over" with scenarios {
   play(() => {
     Floor { sade, ada, lathe, .. } = shop_floor()
     expect log_time(ada, "nothing", saturday("10:00", "11:00")) fails e

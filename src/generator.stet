@@ -47,7 +47,7 @@ export mutation mark_on(user: User, edit db: State, edit tx: Tx, _request: Reque
 
   if db.generator is some(other) { fail calls.invalid("{holds.describe_generator(db, other)}.") }
   timer = GeneratorTimer { id: tx.new_id(), marked_on_by: user.id, start: current_minute(tx.now) }
-  if not db.has_no_runs_from(timer.start) { fail past.clock_is_behind() }
+  if not db.no_run_ends_after(timer.start) { fail past.clock_is_behind() }
   db.generator = timer
   timer.id
 }
@@ -68,7 +68,8 @@ export mutation change_start(
       and (user.id == was.marked_on_by or user.role >= Role.steward.rank())
       and change.over(clock.time_at(was.start)) returns typed {
     every minute: Minute {
-      if is_changed_start(minute, was.start, typed, tx.now) and (old db).has_no_run_after(minute) {
+      if is_changed_start(minute, was.start, typed, tx.now)
+          and (old db).spec_no_run_ends_after(minute) {
         succeeds
       }
     }
@@ -91,7 +92,7 @@ export mutation change_start(
   access.check_may_change_generator_start(user, timer)
   start = changed_start(timer.start, change.over(clock.time_at(timer.start)), tx.now)
   if start != timer.start {
-    check_no_runs_from(db, start)
+    check_no_run_ends_after(db, start)
     db.generator = GeneratorTimer { ..timer, start }
   }
 
@@ -99,7 +100,7 @@ export mutation change_start(
 }
 
 // This names whichever run ends last, so that the time it gives is one that would work.
-fn check_no_runs_from(db: State, start: Minute) {
+fn check_no_run_ends_after(db: State, start: Minute) {
   recorded = db.run_ending_after(start)
   if db.waiting_run_ending_after(start) is some(run)
       and run.span.end > (recorded?.span.end else start) {

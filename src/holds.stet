@@ -1,9 +1,9 @@
-// Says who has a timer going and since when, on a screen or in a refusal.
+// Says who holds a machine or the generator, and for what time, on a screen or in a refusal.
 import server/backend { User }
 import ../share/clock { Minute }
 import ./access
 import ./account { name_of }
-import ./state { GeneratorTimer, State, Timer }
+import ./state { Entry, GeneratorTimer, State, Timer }
 
 pub data ShownTimer {
   key id: Text,
@@ -30,6 +30,11 @@ pub fn show(db: State, user: User, machine_id: Str, timer: Timer) -> ShownTimer 
 pub fn describe(db: State, machine_id: Str, timer: Timer) -> Text {
   (who, machine) = (name_of(db, timer.member_id), db.machine(machine_id).name)
   "{who} has had {machine} since {clock.minute_text(timer.start)}"
+}
+
+pub fn describe_entry(db: State, entry: Entry) -> Text {
+  (who, machine) = (name_of(db, entry.member_id), db.machine(entry.machine_id).name)
+  "{who} has already claimed {machine} for {entry.span.full_text()}"
 }
 
 pub fn describe_generator(db: State, timer: GeneratorTimer) -> Text {

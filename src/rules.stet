@@ -297,7 +297,8 @@ pub State is saved_state.Stored {
 
     machines_held = timers.all_changes(before.timers, (machine_id, _, saved) => {
       timer = saved else return true
-      machines.get(machine_id)?.is_retired == false and after.is_free_from(machine_id, timer.start)
+      machines.get(machine_id)?.is_retired == false
+        and after.no_entry_or_settled_run_ends_after(machine_id, timer.start)
     })
       and entries.all_changes(before.entries, (_, _, saved) => {
         entry = saved else return true
@@ -321,7 +322,7 @@ pub State is saved_state.Stored {
     proved require kept_none_left_out
 
     begins_after_runs = match generator {
-      some(timer) => generator == before.generator or after.has_no_runs_from(timer.start)
+      some(timer) => generator == before.generator or after.no_run_ends_after(timer.start)
       none => true
     }
 
@@ -371,12 +372,12 @@ pub fn State.finds_no_clashes(self) -> Bool {
 pub fn State.finds_timers_kept(self) -> Bool {
   claim if result { @keeps_timed_minutes() and @keeps_generator_minutes() }
 
-  if @generator is some(timer) and not @has_no_runs_from(timer.start) { return false }
+  if @generator is some(timer) and not @no_run_ends_after(timer.start) { return false }
   @runs.all().to_list().all(((_, run)) => @waiting_run_during(run.span) is none)
     and @timers.all().to_list().all(((machine_id, timer)) => {
       @names.has(timer.member_id)
         and @machines.get(machine_id)?.is_retired == false
-        and @is_free_from(machine_id, timer.start)
+        and @no_entry_or_settled_run_ends_after(machine_id, timer.start)
     })
 }
 
@@ -406,15 +407,15 @@ pub spec fn State.keeps_timed_minutes(self) -> Bool {
     if @timers.row(machine_id) is some(timer) {
       @names.row(timer.member_id) is not none
         and @machines.row(machine_id)?.is_retired == false
-        and @has_no_entry_after(machine_id, timer.start)
-        and @has_no_settled_run_after(timer.start)
+        and @spec_no_entry_ends_after(machine_id, timer.start)
+        and @spec_no_settled_run_ends_after(timer.start)
     }
   }
 }
 
 // No run has a minute of the generator's timer, or of a waiting run.
 spec fn State.keeps_generator_minutes(self) -> Bool {
-  (if @generator is some(timer) { @has_no_run_after(timer.start) }) and every run_id: Text {
+  (if @generator is some(timer) { @spec_no_run_ends_after(timer.start) }) and every run_id: Text {
     every waiting_id: Text {
       if @runs.row(run_id) is some(run) and @waiting_runs.row(waiting_id) is some(waiting) {
         not run.span.overlaps(waiting.span)

@@ -315,7 +315,7 @@ test "a timer's start isn't moved to before the end of its machine's entry, or o
     == (start >= if has_entry { 610 } else { 600 })
 }
 
-test "a timer's member and machine exist, and the machine is in use" {
+test "a timer's member and machine exist, and the machine isn't retired" {
   expect not is_allowed("steward", db => db.timers.put("lathe", timer_of("nobody")))
   expect not is_allowed("ada", db => db.timers.put(each("nothing", "kiln"), timer_of("ada")))
   expect not is_allowed_in(timed_state(), "steward", db => db.names.remove("bayo"))

@@ -158,6 +158,11 @@ pub const store_options: saved_state.Options = saved_state.Options {
   },
 }
 
+// The indexes go by when a record starts, and the lookups below ask when it ends. A Span is under a
+// day long, so a record that ends after `minute` started after this, and earlier ones needn't be
+// read.
+fn start_cutoff(minute: Int) -> Int { minute - clock.minutes_in_day }
+
 pub fn State.latest_run(self) -> Run? {
   @runs.all_by(it => it.start).reversed().limit(1).values().first()
 }
@@ -175,7 +180,7 @@ pub fn State.runs_during(self, span: Span) -> List<(Text, Run)> {
     if @runs.row(id) is some(run) and run.span.overlaps(span) { result.has((id, run)) }
   }
 
-  nearby = @runs.all_by(it => it.start).after(span.start - clock.minutes_in_day).before(span.end)
+  nearby = @runs.all_by(it => it.start).after(start_cutoff(span.start)).before(span.end)
   nearby.to_list().filter(((_, run)) => run.span.overlaps(span))
 }
 
@@ -205,7 +210,7 @@ pub fn State.entries_during(self, span: Span) -> List<(Text, Entry)> {
   }
 
   // A proof doesn't know that an index gives no row twice, and it does know that of a Map.
-  nearby = @entries.all_by(it => it.start).after(span.start - clock.minutes_in_day).before(span.end)
+  nearby = @entries.all_by(it => it.start).after(start_cutoff(span.start)).before(span.end)
   rows = nearby.to_map().into_list()
   touching = rows.filter(((_, entry)) => entry.span.overlaps(span))
   prove rows.all_distinct(row => row.0)
@@ -231,7 +236,7 @@ pub fn State.clashing_entry(self, id: Str, entry: Entry) -> Entry? {
   Entry { machine_id, span, .. } = entry
   nearby = @entries
     .all_by(it => it.machine_and_start)
-    .after((machine_id, span.start - clock.minutes_in_day))
+    .after((machine_id, start_cutoff(span.start)))
     .before((machine_id, span.end))
     .to_list()
   prove every (other_id, other) in nearby {
@@ -259,11 +264,11 @@ pub fn State.timers_before(self, minute: Int) -> List<(Text, Timer)> {
 
 // Returns this machine's last entry, if it ends after `minute`.
 pub fn State.entry_ending_after(self, machine_id: Str, minute: Minute) -> Entry? {
-  claim (result is none) == @has_no_entry_after(machine_id, minute)
+  claim (result is none) == @spec_no_entry_ends_after(machine_id, minute)
 
   entries = @entries
     .all_by(it => it.machine_and_start)
-    .after((machine_id, minute - clock.minutes_in_day))
+    .after((machine_id, start_cutoff(minute)))
     .through((machine_id, Int.max_value()))
     .to_list()
   prove every (id, entry) in entries {
@@ -283,33 +288,34 @@ pub fn State.entry_ending_after(self, machine_id: Str, minute: Minute) -> Entry?
 
 // Returns the last settled run, if it ends after `minute`.
 pub fn State.settled_run_ending_after(self, minute: Minute) -> Run? {
-  claim (result is none) == @has_no_settled_run_after(minute)
+  claim (result is none) == @spec_no_settled_run_ends_after(minute)
 
-  runs = @runs.all_by(it => it.start).after(minute - clock.minutes_in_day).to_list()
+  runs = @runs.all_by(it => it.start).after(start_cutoff(minute)).to_list()
   runs.last_where(((_, run)) => run.span.end > minute and run.is_settled())?.1
 }
 
-// Returns whether no entry on this machine, and no settled run, ends after `minute`.
-pub fn State.is_free_from(self, machine_id: Str, minute: Minute) -> Bool {
-  claim result == (@has_no_entry_after(machine_id, minute) and @has_no_settled_run_after(minute))
+// A timer on this machine can only start at a minute for which this is true.
+pub fn State.no_entry_or_settled_run_ends_after(self, machine_id: Str, minute: Minute) -> Bool {
+  claim result
+    == (@spec_no_entry_ends_after(machine_id, minute) and @spec_no_settled_run_ends_after(minute))
 
   @entry_ending_after(machine_id, minute) is none and @settled_run_ending_after(minute) is none
 }
 
 // Returns the last recorded run, if it ends after `minute`.
 pub fn State.run_ending_after(self, minute: Minute) -> Run? {
-  runs = @runs.all_by(it => it.start).after(minute - clock.minutes_in_day).to_list()
+  runs = @runs.all_by(it => it.start).after(start_cutoff(minute)).to_list()
   runs.last_where(((_, run)) => run.span.end > minute)?.1
 }
 
 pub fn State.waiting_run_ending_after(self, minute: Minute) -> WaitingRun? {
-  waiting = @waiting_runs.all_by(it => it.start).after(minute - clock.minutes_in_day).to_list()
+  waiting = @waiting_runs.all_by(it => it.start).after(start_cutoff(minute)).to_list()
   waiting.last_where(((_, run)) => run.span.end > minute)?.1
 }
 
-// Returns whether no run, recorded or waiting, ends after `minute`.
-pub fn State.has_no_runs_from(self, minute: Minute) -> Bool {
-  claim result == @has_no_run_after(minute)
+// The generator's timer can only start at a minute for which this is true. Waiting runs count too.
+pub fn State.no_run_ends_after(self, minute: Minute) -> Bool {
+  claim result == @spec_no_run_ends_after(minute)
 
   @run_ending_after(minute) is none and @waiting_run_ending_after(minute) is none
 }
@@ -325,8 +331,7 @@ pub fn State.waiting_run_during(self, span: Span) -> WaitingRun? {
     if @waiting_runs.row(id) is some(run) { not run.span.overlaps(span) }
   }
 
-  nearby =
-    @waiting_runs.all_by(it => it.start).after(span.start - clock.minutes_in_day).before(span.end)
+  nearby = @waiting_runs.all_by(it => it.start).after(start_cutoff(span.start)).before(span.end)
   nearby.to_list().first_where(((_, run)) => run.span.overlaps(span))?.1
 }
 

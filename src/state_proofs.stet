@@ -28,7 +28,9 @@ pub spec fn State.paid_by(self, member_id: Str) -> Int {
     .sum(row => standing(contents_of(row.1)))
 }
 
-pub spec fn State.has_no_entry_after(self, machine_id: Str, minute: Int) -> Bool {
+// The next three specify the lookups in state.stet that ask whether a record ends after a minute.
+// They read every row and use no index, so that a slip in a lookup can't change them too.
+pub spec fn State.spec_no_entry_ends_after(self, machine_id: Str, minute: Int) -> Bool {
   every id: Text {
     if @entries.row(id) is some(entry) and entry.machine_id == machine_id {
       entry.span.end <= minute
@@ -36,13 +38,13 @@ pub spec fn State.has_no_entry_after(self, machine_id: Str, minute: Int) -> Bool
   }
 }
 
-pub spec fn State.has_no_settled_run_after(self, minute: Int) -> Bool {
+pub spec fn State.spec_no_settled_run_ends_after(self, minute: Int) -> Bool {
   every id: Text {
     if @runs.row(id) is some(run) and run.settlement is not none { run.span.end <= minute }
   }
 }
 
-pub spec fn State.has_no_run_after(self, minute: Int) -> Bool {
+pub spec fn State.spec_no_run_ends_after(self, minute: Int) -> Bool {
   (every id: Text {
     if @runs.row(id) is some(run) { run.span.end <= minute }
   })

@@ -5,7 +5,6 @@ import server/backend { Now, Tx, User }
 import ../share/clock { Minute, Span }
 import ../share/requests { RequestId }
 import ./access
-import ./account { name_of }
 import ./entries
 import ./holds { ShownTimer }
 import ./past { changed_start, current_minute, is_changed_start, is_end, timed_span }
@@ -38,13 +37,16 @@ export mutation start(
   claim identical(db, State { ..old db, timers: db.timers })
 
   entries.check_choices(db, user, member_id, machine_id)
-  entries.check_in_use(db, machine_id)
+  entries.check_not_retired(db, machine_id)
   if db.timers.get(machine_id) is some(other) {
     fail calls.invalid("{holds.describe(db, machine_id, other)}.")
   }
 
   timer = Timer { id: tx.new_id(), member_id, start: current_minute(tx.now) }
-  if not db.is_free_from(machine_id, timer.start) { fail past.clock_is_behind() }
+  if not db.no_entry_or_settled_run_ends_after(machine_id, timer.start) {
+    fail past.clock_is_behind()
+  }
+
   db.timers.insert(machine_id, timer)
   timer.id
 }
@@ -67,8 +69,8 @@ export mutation change_start(
       and change.over(clock.time_at(was.start)) returns typed {
     every minute: Minute {
       if is_changed_start(minute, was.start, typed, tx.now)
-          and (old db).has_no_entry_after(machine_id, minute)
-          and (old db).has_no_settled_run_after(minute) {
+          and (old db).spec_no_entry_ends_after(machine_id, minute)
+          and (old db).spec_no_settled_run_ends_after(minute) {
         succeeds
       }
     }
@@ -91,9 +93,9 @@ export mutation change_start(
   timer = access.timer_to_change(db, user, machine_id, id)
   start = changed_start(timer.start, change.over(clock.time_at(timer.start)), tx.now)
   if start != timer.start {
-    // It always is, but a proof can't assume that of saved rows.
-    entries.check_in_use(db, machine_id)
-    check_free_from(db, machine_id, start)
+    // A machine that has a timer is never retired, but the rules' proofs start from any saved rows.
+    entries.check_not_retired(db, machine_id)
+    check_no_entry_or_settled_run_ends_after(db, machine_id, start)
     db.timers.put(machine_id, Timer { ..timer, start })
   }
 
@@ -101,13 +103,11 @@ export mutation change_start(
 }
 
 // This names whichever record ends last, so that the time it gives is one that would work.
-fn check_free_from(db: State, machine_id: Str, start: Minute) {
+fn check_no_entry_or_settled_run_ends_after(db: State, machine_id: Str, start: Minute) {
   settled = db.settled_run_ending_after(start)
   if db.entry_ending_after(machine_id, start) is some(entry)
       and entry.span.end > (settled?.span.end else start) {
-    (who, machine) = (name_of(db, entry.member_id), db.machine(machine_id).name)
-    claimed = "{who} has already claimed {machine} for {entry.span.full_text()}"
-    fail past.starts_too_early(claimed, entry.span)
+    fail past.starts_too_early(holds.describe_entry(db, entry), entry.span)
   }
 
   if settled is some(run) {
@@ -155,6 +155,9 @@ export mutation stop(
   Timer { member_id, start, .. } = access.timer_to_change(db, user, machine_id, id)
   db.timers.remove(machine_id)
   span = try timed_span(start, end, tx.now)
+
+  // This never refuses, since a timer's member and machine exist. But the rules' proofs start from
+  // any saved rows, so they only know that of the new entry if it's checked here.
   entries.check_choices(db, user, member_id, machine_id)
   _ = entries.add(edit db, edit tx, Entry { member_id, machine_id, span, logged_by: user.id })
   span

@@ -96,7 +96,7 @@ test "only a steward starts someone else's timer, and they're in the books while
   })
 }
 
-test "a timer needs a machine that's in use" with scenarios {
+test "a timer needs a machine that isn't retired" with scenarios {
   play(() => {
     Floor { sade, ada, lathe, .. } = shop_floor()
     retire(sade, lathe)
