@@ -1,5 +1,5 @@
 // These tests break each rule on purpose. The mutations never do, so nothing else would notice if a
-// rule were weakened or removed.
+// rule were weakened or removed. The sections are those of rules.stet.
 import ./helpers/rows { marked_on, on_lathe, run_from, timer_of, waiting_from }
 
 fn sample_state() -> State {
@@ -75,6 +75,8 @@ fn is_allowed_in(before: State, user_id: Str, make_edit: fn(edit State)) -> Bool
   tx.broken_rule is none
 }
 
+// ## People's names
+
 test "only a steward can set someone else's name" {
   expect is_allowed(each("ada", "steward"), db => db.names.put("ada", "Ada"))
   expect not is_allowed("bayo", db => db.names.put("ada", "Ada"))
@@ -84,67 +86,6 @@ test "nobody is given a name that's taken, and saved namesakes can be told apart
   expect not is_allowed("steward", db => db.names.put(each("bayo", "new"), "ADA OBI"))
   expect is_allowed("ada", db => db.names.put("ada", "ADA OBI"))
   expect is_allowed("bayo", db => db.names.put("bayo", "Bayo"))
-}
-
-test "only a steward lists machines, and none is deleted" {
-  drill = Machine { name: "Drill", watts: 500 }
-  id = each("lathe", "drill")
-  expect is_allowed("steward", db => db.machines.put(id, drill))
-  expect not is_allowed("ada", db => db.machines.put(id, drill))
-  expect not is_allowed("steward", db => db.machines.remove("lathe"))
-}
-
-test "only a steward changes a run" {
-  id = each("open", "new")
-  expect is_allowed("steward", db => db.runs.put(id, run_from(200, 300)))
-  expect not is_allowed("ada", db => db.runs.put(id, run_from(200, 300)))
-  expect not is_allowed("ada", db => db.runs.remove("open"))
-}
-
-test "nobody records what hasn't ended" {
-  expect is_allowed("ada", db => db.entries.put("new", on_lathe("ada", 900, 1_000)))
-  expect not is_allowed("ada", db => db.entries.put("new", on_lathe("ada", 900, 1_001)))
-  expect is_allowed("steward", db => db.runs.put("new", run_from(900, 1_000)))
-  expect not is_allowed("steward", db => db.runs.put("new", run_from(900, 1_001)))
-}
-
-test "no two runs share a minute" {
-  (start, end) = each((0, 101), (199, 300), (120, 130), (0, 300))
-  expect not is_allowed("steward", db => db.runs.put("new", run_from(start, end)))
-  expect is_allowed("steward", db => db.runs.put("open", run_from(start, end)))
-}
-
-test "only a steward touches someone else's entry" {
-  expect is_allowed(each("ada", "steward"), db => db.entries.remove("ada's"))
-  expect not is_allowed("bayo", db => db.entries.remove("ada's"))
-  expect not is_allowed("bayo", db => db.entries.put("ada's", on_lathe("bayo", 100, 150)))
-  expect not is_allowed(
-    "bayo",
-    db => db.entries.put("new", on_lathe("ada", 150, 160, logged_by: "bayo")),
-  )
-}
-
-test "an entry says who logged it" {
-  expect is_allowed(
-    "steward",
-    db => db.entries.put("new", on_lathe("ada", 150, 160, logged_by: "steward")),
-  )
-  expect not is_allowed("steward", db => db.entries.put("new", on_lathe("ada", 150, 160)))
-}
-
-test "no machine is claimed twice for the same minute" {
-  who = each("ada", "bayo")
-  (start, end) = each((0, 101), (149, 300), (120, 130), (0, 300))
-  expect not is_allowed(who, db => db.entries.put("new", on_lathe(who, start, end)))
-  expect is_allowed(who, db => db.entries.put("new", on_lathe(who, 150, 300)))
-}
-
-test "an entry's member and machine exist" {
-  entry = on_lathe("ada", 150, 160, logged_by: "steward")
-  expect not is_allowed("steward", db => db.entries.put("new", Entry { ..entry, member_id: "x" }))
-  expect not is_allowed("steward", db => db.entries.put("new", Entry { ..entry, machine_id: "x" }))
-  expect not is_allowed("steward", db => db.names.remove("ada"))
-  expect is_allowed("steward", db => db.names.remove("bayo"))
 }
 
 test "someone who settled or reopened a run, or had a charge taken back, keeps their name" {
@@ -167,6 +108,110 @@ test "someone who settled or reopened a run, or had a charge taken back, keeps t
   expect (tx.broken_rule is none) == (id == "stranger")
 }
 
+test "someone who marked the generator on or off keeps their name" {
+  var db = sample_state()
+  match each(0..3) {
+    0 => db.generator = marked_on("bayo", 900)
+    1 => db.waiting_runs.put("waiting", waiting_from(700, 800))
+    else => db.waiting_runs.put("waiting", WaitingRun {
+      ..waiting_from(700, 800),
+      marked_on_by: "ada",
+      marked_off_by: "bayo",
+    })
+  }
+
+  expect not is_allowed_in(db, "steward", after => after.names.remove("bayo"))
+}
+
+// ## Machines
+
+test "only a steward lists machines, and none is deleted" {
+  drill = Machine { name: "Drill", watts: 500 }
+  id = each("lathe", "drill")
+  expect is_allowed("steward", db => db.machines.put(id, drill))
+  expect not is_allowed("ada", db => db.machines.put(id, drill))
+  expect not is_allowed("steward", db => db.machines.remove("lathe"))
+}
+
+// ## Entries
+
+test "only a steward touches someone else's entry" {
+  expect is_allowed(each("ada", "steward"), db => db.entries.remove("ada's"))
+  expect not is_allowed("bayo", db => db.entries.remove("ada's"))
+  expect not is_allowed("bayo", db => db.entries.put("ada's", on_lathe("bayo", 100, 150)))
+  expect not is_allowed(
+    "bayo",
+    db => db.entries.put("new", on_lathe("ada", 150, 160, logged_by: "bayo")),
+  )
+}
+
+test "an entry says who logged it" {
+  expect is_allowed(
+    "steward",
+    db => db.entries.put("new", on_lathe("ada", 150, 160, logged_by: "steward")),
+  )
+  expect not is_allowed("steward", db => db.entries.put("new", on_lathe("ada", 150, 160)))
+}
+
+test "a retired machine takes no new entries, and its old ones can be corrected" {
+  on_kiln = Entry { ..on_lathe("ada", 30, 40), machine_id: "kiln" }
+  expect not is_allowed("ada", db => db.entries.put(each("new", "ada's"), on_kiln))
+  expect is_allowed("ada", db => db.entries.put("firing", on_kiln))
+}
+
+test "nobody logs an entry that hasn't ended" {
+  expect is_allowed("ada", db => db.entries.put("new", on_lathe("ada", 900, 1_000)))
+  expect not is_allowed("ada", db => db.entries.put("new", on_lathe("ada", 900, 1_001)))
+}
+
+test "no machine is claimed twice for the same minute" {
+  who = each("ada", "bayo")
+  (start, end) = each((0, 101), (149, 300), (120, 130), (0, 300))
+  expect not is_allowed(who, db => db.entries.put("new", on_lathe(who, start, end)))
+  expect is_allowed(who, db => db.entries.put("new", on_lathe(who, 150, 300)))
+}
+
+test "an entry's member and machine exist" {
+  entry = on_lathe("ada", 150, 160, logged_by: "steward")
+  expect not is_allowed("steward", db => db.entries.put("new", Entry { ..entry, member_id: "x" }))
+  expect not is_allowed("steward", db => db.entries.put("new", Entry { ..entry, machine_id: "x" }))
+  expect not is_allowed("steward", db => db.names.remove("ada"))
+  expect is_allowed("steward", db => db.names.remove("bayo"))
+}
+
+// ## Recorded runs
+
+test "only a steward changes a run" {
+  id = each("open", "new")
+  expect is_allowed("steward", db => db.runs.put(id, run_from(200, 300)))
+  expect not is_allowed("ada", db => db.runs.put(id, run_from(200, 300)))
+  expect not is_allowed("ada", db => db.runs.remove("open"))
+}
+
+test "nobody records a run that hasn't ended" {
+  expect is_allowed("steward", db => db.runs.put("new", run_from(900, 1_000)))
+  expect not is_allowed("steward", db => db.runs.put("new", run_from(900, 1_001)))
+}
+
+test "no two runs share a minute" {
+  (start, end) = each((0, 101), (199, 300), (120, 130), (0, 300))
+  expect not is_allowed("steward", db => db.runs.put("new", run_from(start, end)))
+  expect is_allowed("steward", db => db.runs.put("open", run_from(start, end)))
+}
+
+// ## Settled runs, and the records of reopening them
+
+test "a run is settled with the charges that its entries give" {
+  run = run_from(100, 200)
+  expect is_allowed("steward", db => db.runs.put("open", settled(sample_state(), run)))
+  expect not is_allowed("steward", db => db.runs.put("open", settled(State {}, run)))
+}
+
+test "a run is settled with the wattages that it used" {
+  run = settled(sample_state(), run_from(100, 200), lathe_watts: each(none, some(500)))
+  expect not is_allowed("steward", db => db.runs.put("open", run))
+}
+
 test "a settled run can only be reopened" {
   expect is_allowed("steward", db => reopen_as(edit db, run_from(500, 600)))
   expect not is_allowed("steward", db => reopen_as(edit db, run_from(500, 601)))
@@ -178,6 +223,13 @@ test "a settled run can only be reopened" {
     db.reopenings.put(1, reopening_of(db))
     db.runs.remove("settled")
   })
+}
+
+test "no entry changes in a settled run" {
+  expect not is_allowed(each("ada", "steward"), db => db.entries.remove("locked"))
+  expect not is_allowed("ada", db => db.entries.put("locked", on_lathe("ada", 600, 610)))
+  expect not is_allowed("ada", db => db.entries.put("new", on_lathe("ada", 490, 501)))
+  expect is_allowed("ada", db => db.entries.put("new", on_lathe("ada", 490, 500)))
 }
 
 test "reopening a run records how it was settled, and who reopened it" {
@@ -214,29 +266,7 @@ test "the record of a reopening never changes" {
   expect not is_allowed("steward", db => db.reopenings.remove(0))
 }
 
-test "no entry changes in a settled run" {
-  expect not is_allowed(each("ada", "steward"), db => db.entries.remove("locked"))
-  expect not is_allowed("ada", db => db.entries.put("locked", on_lathe("ada", 600, 610)))
-  expect not is_allowed("ada", db => db.entries.put("new", on_lathe("ada", 490, 501)))
-  expect is_allowed("ada", db => db.entries.put("new", on_lathe("ada", 490, 500)))
-}
-
-test "a run is settled with the charges that its entries give" {
-  run = run_from(100, 200)
-  expect is_allowed("steward", db => db.runs.put("open", settled(sample_state(), run)))
-  expect not is_allowed("steward", db => db.runs.put("open", settled(State {}, run)))
-}
-
-test "a run is settled with the wattages that it used" {
-  run = settled(sample_state(), run_from(100, 200), lathe_watts: each(none, some(500)))
-  expect not is_allowed("steward", db => db.runs.put("open", run))
-}
-
-test "a retired machine takes no new entries, and its old ones can be corrected" {
-  on_kiln = Entry { ..on_lathe("ada", 30, 40), machine_id: "kiln" }
-  expect not is_allowed("ada", db => db.entries.put(each("new", "ada's"), on_kiln))
-  expect is_allowed("ada", db => db.entries.put("firing", on_kiln))
-}
+// ## Payments
 
 test "only a steward records or voids a payment" {
   expect is_allowed("steward", db => db.payments.put("new", paid_by("ada", 900)))
@@ -274,7 +304,7 @@ test "a payment's member exists" {
   expect not is_allowed("steward", db => db.payments.put("new", paid_by("nobody", 900)))
 }
 
-// ## Timers
+// ## A machine's timer
 
 // Bayo has had the lathe since minute 700.
 fn timed_state() -> State {
@@ -351,7 +381,7 @@ test "no timer begins before the end of its machine's entry, or of a settled run
     == (end == 1_000)
 }
 
-// ## The generator
+// ## The generator's timer, and waiting runs
 
 // A run is waiting from 700 to 800, and Bayo marked the generator on again at 900.
 fn powered_state() -> State {
@@ -435,19 +465,4 @@ test "the generator's timer doesn't begin before the end of a run, recorded or w
 
   expect is_allowed_in(ahead, "ada", db => { db.generator = marked_on("ada", 1_000) })
     == (end == 1_000)
-}
-
-test "someone who marked the generator on or off keeps their name" {
-  var db = sample_state()
-  match each(0..3) {
-    0 => db.generator = marked_on("bayo", 900)
-    1 => db.waiting_runs.put("waiting", waiting_from(700, 800))
-    else => db.waiting_runs.put("waiting", WaitingRun {
-      ..waiting_from(700, 800),
-      marked_on_by: "ada",
-      marked_off_by: "bayo",
-    })
-  }
-
-  expect not is_allowed_in(db, "steward", after => after.names.remove("bayo"))
 }
