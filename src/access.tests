@@ -98,6 +98,7 @@ fn set_up_users(name: Str) -> Customer {
   (user, signed_out, admin) = (invited(name), invited("old-{name}"), signed_in("admin"))
   expect signed_out.post("/_calls/sign_out", "").status() == 204
   (clerk, leaver) = (invited("clerk-{name}", :steward), invited("left-{name}", :steward))
+  leaver_id = id_of(leaver)  // If this call came last, the test would leave two routes untried.
   day = if name == access_test.names[0] { "2027-02-10" } else { "2027-02-11" }
   use_the_log(user, add_machine(admin, "lathe-{name}", 1_500), day)
   use_a_timer(user, add_machine(admin, "saw-{name}", 900))
@@ -111,7 +112,7 @@ fn set_up_users(name: Str) -> Customer {
     staff: [copy admin, copy clerk],  // They may see every user's data.
     staff_only: [only_for_stewards],
     refused: [(signed_out, "/_calls/account/my_name"), (clerk, only_for_admins)],
-    leavers: [(leaver, admin.new_call(Server.people.set_disabled(id_of(leaver), true)))],
+    leavers: [(leaver, admin.new_call(Server.people.set_disabled(leaver_id, true)))],
   }
 }
 
