@@ -7,8 +7,11 @@ import ./layout { Field }
 
 pub fn today() -> time.Date { clock.date_at(clock.minute_of(Clock.now())) }
 
-// `was` is the span that these times replace, or none for a new record.
-pub view TimesFields(edit times: Draft<Times>, was: Span?) {
+// What a form's times should share a minute with: those that they replace, or the run that a new
+// entry is meant for.
+pub type Anchor = old_times(Span) | run(Span)
+
+pub view TimesFields(edit times: Draft<Times>, anchor: Anchor?) {
   live typed = @times.value()?.span()
 
   <Field label="Date" type="date" value={edit @times.date} required/>
@@ -17,11 +20,20 @@ pub view TimesFields(edit times: Draft<Times>, was: Span?) {
     <Field label="Until" type="time" value={edit @times.to} required/>
   </div>
   <SpanLength typed={@typed}/>
+  if anchor is some(near) and @typed is some(span) { <DateWarning typed={span} anchor={near}/> }
+}
 
-  // A start that's corrected across midnight keeps its date, and so moves the record by a day.
-  if was is some(before) and @typed is some(span) and not span.overlaps(before) {
-    <p class="alert warning" role="status">
-      "That moves it to {span.full_text()}. Check the date."
+// A form has one date, so a start that's typed across midnight is a day out. That would move a
+// record by a day, or leave an entry outside its run, where it costs nothing.
+view DateWarning(typed: Span, anchor: Anchor) {
+  (span, slip) = match anchor {
+    :old_times(was) => (was, "That moves it to {typed.full_text()}.")
+    :run(during) => (during, "That's outside this run.")
+  }
+
+  if not typed.overlaps(span) {
+    <p class="alert warning" role={if anchor is :old_times(_) { "status" }}>
+      "{slip} Check the date."
     </p>
   }
 }

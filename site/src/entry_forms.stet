@@ -7,7 +7,8 @@ import ../../share/units
 import ../../src/entries { Choices, EntryDetails }
 import ../../src/logbook { ShownEntry }
 import ../../src/machines { ListedMachine }
-import ./calendar { TimesFields }
+import ./calendar { Anchor, TimesFields }
+import ./choice_fields { MemberField, NoMachinesWarning }
 import ./layout { FormButtons, FormDialog }
 
 // `during` is a run that the entry is meant for, whose times the form begins with.
@@ -54,13 +55,12 @@ view NewEntryForm(
       on.saved()
     }
   >
-    <EntryFields entry={edit @draft} was={none} choices={choices} listed={listed}/>
-    // This is easy to do in a run that passes midnight, and the entry would then cost nothing.
-    if during is some(run)
-        and @draft.times.value()?.span() is some(span)
-        and not span.overlaps(run) {
-      <p class="alert warning">"That's outside this run. Check the date."</p>
-    }
+    <EntryFields
+      entry={edit @draft}
+      anchor={during.map(run => Anchor.run(run))}
+      choices={choices}
+      listed={listed}
+    />
     <FormButtons submit="Log it" on.cancel={on.cancel()}/>
   </form>
 }
@@ -81,7 +81,12 @@ pub view EntryEditor(entry: ShownEntry, on.close) {
           on.close()
         }
       >
-        <EntryFields entry={edit @draft} was={entry.span} choices={choices} listed={listed}/>
+        <EntryFields
+          entry={edit @draft}
+          anchor={:old_times(entry.span)}
+          choices={choices}
+          listed={listed}
+        />
         <FormButtons submit="Save" on.cancel={on.close()}/>
       </form>
     </FormDialog>
@@ -90,23 +95,14 @@ pub view EntryEditor(entry: ShownEntry, on.close) {
 
 view EntryFields(
   edit entry: Draft<EntryDetails>,
-  was: Span?,
+  anchor: Anchor?,
   choices: Choices,
   listed: List<ListedMachine>,
 ) {
   live offered = listed.filter(it => not it.details.is_retired or it.id == @entry.machine_id.text())
 
-  if @offered.is_empty() {
-    <p class="alert warning">"A steward has to list the machines first."</p>
-  }
-  if choices.members.size > 1 {
-    <label>
-      "Member"
-      <select value={edit @entry.member_id} required>
-        for member in choices.members { <option value={member.id}>{member.name}</option> }
-      </select>
-    </label>
-  }
+  <NoMachinesWarning offered={@offered}/>
+  <MemberField choices={choices} value={edit @entry.member_id} required/>
   <label>
     "Machine"
     <select value={edit @entry.machine_id} required autofocus>
@@ -118,5 +114,5 @@ view EntryFields(
       }
     </select>
   </label>
-  <TimesFields times={edit @entry.times} was={was}/>
+  <TimesFields times={edit @entry.times} anchor={anchor}/>
 }

@@ -7,6 +7,7 @@ import ../../src/generator { ShownGenerator }
 import ../../src/holds { ShownTimer }
 import ../../src/machines { ListedMachine }
 import ../../src/timers
+import ./choice_fields { MemberField, NoMachinesWarning }
 import ./layout { FormDialog }
 import ./start_form { StartForm }
 import ./timer_controls { Timed, TimerControls }
@@ -136,17 +137,8 @@ view MachinePicker(
 
   <FormDialog title="Start a machine" on.close={on.close()}>
     <div class="stack">
-      if @offered.is_empty() {
-        <p class="alert warning">"A steward has to list the machines first."</p>
-      }
-      if choices.members.size > 1 {
-        <label>
-          "Member"
-          <select value={edit @member_id}>
-            for member in choices.members { <option value={member.id}>{member.name}</option> }
-          </select>
-        </label>
-      }
+      <NoMachinesWarning offered={@offered}/>
+      <MemberField choices={choices} value={edit @member_id}/>
       <div class="machine-buttons">
         for machine in @offered {
           holder = going.first_where(timer => timer.machine_id == machine.id)?.member

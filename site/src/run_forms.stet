@@ -11,7 +11,7 @@ import ../../share/units { Percent }
 import ../../src/generator { ShownWaitingRun }
 import ../../src/reports { RunReport }
 import ../../src/runs { RunDetails }
-import ./calendar { TimesFields }
+import ./calendar { Anchor, TimesFields }
 import ./layout { Field, FormButtons, FormDialog }
 
 // `waiting` is a run that this one replaces, whose times the form begins with.
@@ -107,8 +107,9 @@ view RunEditor(report: RunReport, on.close) {
   </FormDialog>
 }
 
+// `was` is the span that these times replace, or none for a new run.
 view RunFields(edit run: Draft<RunDetails>, was: Span?) {
-  <TimesFields times={edit @run.times} was={was}/>
+  <TimesFields times={edit @run.times} anchor={was.map(span => Anchor.old_times(span))}/>
   <div class="pair">
     <Field label="Fuel cost (₦)" value={edit @run.fuel_cost} inputmode="numeric" required/>
     <Field
