@@ -11,31 +11,21 @@ import ./calendar { Anchor, TimesFields }
 import ./choice_fields { MemberField, NoMachinesWarning }
 import ./layout { FormButtons, FormDialog }
 
+pub type Outcome = saved | canceled
+
 // `during` is a run that the entry is meant for, whose times the form begins with.
-pub view NewEntry(during: Span? = none, on.saved, on.close) {
+pub view NewEntry(during: Span? = none, on.close: Outcome) {
   live choices = Server.entries.choices()
   live listed = Server.machines.list()
 
   if @choices is some(choices) and @listed is some(listed) {
-    <FormDialog title="Log machine time" on.close={on.close()}>
-      <NewEntryForm
-        choices={choices}
-        listed={listed}
-        during={during}
-        on.saved={on.saved()}
-        on.cancel={on.close()}
-      />
+    <FormDialog title="Log machine time" on.close={on.close(:canceled)}>
+      <NewEntryForm choices={choices} listed={listed} during={during} on.close={on.close(value)}/>
     </FormDialog>
   }
 }
 
-view NewEntryForm(
-  choices: Choices,
-  listed: List<ListedMachine>,
-  during: Span?,
-  on.saved,
-  on.cancel,
-) {
+view NewEntryForm(choices: Choices, listed: List<ListedMachine>, during: Span?, on.close: Outcome) {
   // A preset follows what it reads, so it's given vars, which don't change under the member.
   var today = calendar.today()
   var first_times = during.map(run => run.times())
@@ -52,7 +42,7 @@ view NewEntryForm(
     on.submit={
       _ = await Server.entries.log(form, _request: @request)
       toasts.show("Logged", kind: :success)
-      on.saved()
+      on.close(:saved)
     }
   >
     <EntryFields
@@ -61,7 +51,7 @@ view NewEntryForm(
       choices={choices}
       listed={listed}
     />
-    <FormButtons submit="Log it" on.cancel={on.cancel()}/>
+    <FormButtons submit="Log it" on.cancel={on.close(:canceled)}/>
   </form>
 }
 

@@ -64,7 +64,7 @@ view HomeScreen() at "/" in Shell {
   }
   <section><h2>"Your statement"</h2><StatementTable lines={@mine.lines} may_void={false}/></section>
   if @is_logging {
-    <NewEntry on.saved={@is_logging = false} on.close={@is_logging = false}/>
+    <NewEntry on.close={@is_logging = false}/>
   }
   if @is_recording { <NewRun on.close={@is_recording = false}/> }
   if @replacing is some(run) {

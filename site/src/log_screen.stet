@@ -39,11 +39,12 @@ view LogScreen(edit month: time.YearMonth? = none) at "/log" in Shell {
   />
   if @is_logging {
     <NewEntry
-      on.saved={
+      on.close={
         @is_logging = false
-        router.replace("/log")
+
+        // The new entry may be in another month. Dropping this one from the address shows that.
+        if value is :saved { router.replace("/log") }
       }
-      on.close={@is_logging = false}
     />
   }
 }

@@ -61,7 +61,7 @@ view RunScreen(id: Text) at "/runs/{id}" in Shell {
     </section>
   }
   if @is_logging {
-    <NewEntry during={@span} on.saved={@is_logging = false} on.close={@is_logging = false}/>
+    <NewEntry during={@span} on.close={@is_logging = false}/>
   }
 }
 
