@@ -10,27 +10,8 @@ import ../../src/timers
 import ./choice_fields { MemberField, NoMachinesWarning }
 import ./layout { FormDialog }
 import ./start_form { StartForm }
-import ./timer_controls { Timed, TimerControls }
-
-fn timed_generator(timer: ShownGenerator) -> Timed {
-  Timed {
-    id: timer.id,
-    machine_id: none,
-    name: "Generator",
-    who: timer.marked_on_by,
-    start: timer.start,
-  }
-}
-
-fn timed_machine(timer: ShownTimer) -> Timed {
-  Timed {
-    id: timer.id,
-    machine_id: timer.machine_id,
-    name: timer.machine,
-    who: timer.member,
-    start: timer.start,
-  }
-}
+import ./timed { Timed, timed_generator, timed_machine }
+import ./timer_controls { TimerControls }
 
 fn find_timed(running: ShownGenerator?, going: [ShownTimer], id: Str) -> Timed? {
   if running is some(timer) and timer.id == id { return timed_generator(timer) }

@@ -6,7 +6,7 @@ import ../../share/clock { Minute }
 import ../../src/generator
 import ../../src/timers
 import ./layout { Field, FormButtons, FormDialog }
-import ./timer_controls { Timed }
+import ./timed { Timed }
 
 pub view StartForm(timed: Timed, on.close) {
   // The device's clock may be wrong.
@@ -20,10 +20,10 @@ pub view StartForm(timed: Timed, on.close) {
         edits={edit @draft}
         key={timed.id}
         on.submit={
-          match timed.machine_id {
-            some(machine_id) =>
+          match timed.kind {
+            :machine(machine_id) =>
               await Server.timers.change_start(machine_id, timed.id, form, _request: @request)
-            none => await Server.generator.change_start(timed.id, form, _request: @request)
+            :generator => await Server.generator.change_start(timed.id, form, _request: @request)
           }
 
           on.close()

@@ -4,28 +4,13 @@ import time
 import widgets/dialog
 import widgets/menus
 import widgets/toasts
-import ../../share/clock { Minute, Span, minute_text }
-import ../../src/generator
-import ../../src/timers
+import ../../share/clock
 import ./calendar { SpanLength }
 import ./layout { Field, FormButtons, FormDialog }
-
-// `machine_id` is none for the generator.
-pub data Timed { id: Text, machine_id: Text?, name: Text, who: Text, start: Minute }
-
-pub fn Timed.summary(self) -> Text { "{@name}: {@who}, since {minute_text(@start)}" }
-
-fn Timed.verb(self) -> Str {
-  if @machine_id is none { "Mark off" } else { "Stop" }
-}
+import ./timed { Timed }
 
 fn stop(timed: Timed, end: time.TimeOfDay?) {
-  saved: Span? = match timed.machine_id {
-    some(machine_id) => await Server.timers.stop(machine_id, timed.id, end)
-    none => await Server.generator.mark_off(timed.id, end)
-  }
-
-  if saved is some(span) {
+  if await timed.stop(end) is some(span) {
     toasts.show("Saved: {timed.name}, {span.hours_text()}", kind: :success)
   } else {
     toasts.show("That was under a minute, so nothing was saved.")
@@ -43,10 +28,7 @@ fn discard(take timed: Timed) {
     return
   }
 
-  match timed.machine_id {
-    some(machine_id) => await Server.timers.discard(machine_id, timed.id)
-    none => await Server.generator.discard(timed.id)
-  }
+  await timed.discard()
 }
 
 // This is drawn with its timer's id as its key, so its form goes when that timer does.
@@ -63,8 +45,8 @@ pub view TimerControls(timed: Timed, may_discard: Bool, may_change_start: Bool, 
   }
 
   <div class="timer-buttons">
-    <button aria-label="{timed.verb()} {timed.name}" on.click={await stop_now()}>
-      {timed.verb()}
+    <button aria-label="{timed.stop_label()} {timed.name}" on.click={await stop_now()}>
+      {timed.stop_label()}
     </button>
     <menus.Menu aria-label="More for {timed.name}" class="ghost icon">
       view label() { <Icon name={icons.ellipsis}/> }
