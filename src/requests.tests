@@ -269,7 +269,7 @@ fn Deed.records(self, floor: Floor) -> List<Text> {
   }
 }
 
-fn adas_lathe(floor: Floor, until: Str) -> EntryDetails {
+fn adas_entry(floor: Floor, until: Str) -> EntryDetails {
   own_entry(floor.ada, floor.lathe, saturday("10:00", until))
 }
 
@@ -280,9 +280,9 @@ fn Deed.take_back(self, floor: Floor, id: Str) {
   saw = MachineDetails { name: "Saw", watts: 1_500 }
   match self {
     :payment => admin.send(Server.payments.void(id))
-    :entry => admin.send(Server.entries.remove(id, Seen.of(adas_lathe(floor, "10:30"))))
+    :entry => admin.send(Server.entries.remove(id, Seen.of(adas_entry(floor, "10:30"))))
     :entry_change => {
-      undoing = Edit.of(adas_lathe(floor, "10:30"), adas_lathe(floor, "11:00"))
+      undoing = Edit.of(adas_entry(floor, "10:30"), adas_entry(floor, "11:00"))
       _ = admin.send(Server.entries.update(id, undoing))
     }
     :run => admin.send(Server.runs.delete(id, Seen.of(run)))
