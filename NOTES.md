@@ -14,7 +14,7 @@ There are no open questions about the spec.
 - A **steward** can do all of that for anyone, and an entry that they save carries their name. They
   also list machines, record, settle and reopen runs, record or discard waiting runs, record payments,
   including their own, see every balance, and invite and disable members.
-- An **admin** is a steward who also gives out roles.
+- An **admin** is a steward who also gives out roles. Admins can demote or disable each other.
 
 ### Charges
 - Each run's charges add up to its fuel cost, to the naira, and none is negative. Machine time

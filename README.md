@@ -1,164 +1,97 @@
 # Who Ran the Generator
 
-A web app that divides a makerspace's generator fuel among the people who worked through each power
-cut. The steward lists the machines and records each run, and members log what they used and when.
-Each run's screen draws it minute by minute, with who pays what for idling and for load, and what it
-cost anyone who kept the generator on alone. Once the steward settles a run, its charges go on the
-members' statements, against their payments. If it's reopened, they stay there, struck through, and
-the run's screen shows how it was settled before.
+This web app divides a makerspace's generator fuel among the people who worked through each power
+cut. A steward lists the machines and records each run of the generator, and members log what they
+used and when. Part of the fuel only keeps the generator idling, and that's shared by whoever was
+working each minute. The rest is shared by the energy that their machines used, and the makerspace
+pays for the minutes that nobody claims. Once a steward settles a run, its charges go on the members'
+statements, against their payments.
 
-It can all be timed as it happens, too. Home shows what's on now, and members start and stop machines
-there, and mark the generator on and off. A machine's timer becomes an entry. The generator's becomes
-a waiting run, to which a steward adds the fuel cost. If a timer was started late or early, its menu
-has "Change the start".
+It can all be timed as it happens, too. On Home, members start and stop machines, and mark the
+generator on and off. A machine's timer becomes an entry. The generator's becomes a waiting run, to
+which a steward adds the fuel cost. If a timer was started late or early, its menu has "Change the
+start".
 
-NOTES.md has the rules.
+NOTES.md has the rules in full.
 
-## Starting it
-It's written in Stet, and needs Node 22.15 or later to run this way. Some tests need Chromium, and
-one script needs Python 3.
+## From an empty server to a settled run
+The app is written in Stet, and needs Node 22.15 or later to run this way. Start it in this folder:
 
     ADMIN_EMAIL=you@example.com ADMIN_PASSWORD=a-long-password stet run --watch
-    stet prove && stet test --scripts
 
-Open http://127.0.0.1:8081, and sign in as that admin. The server starts without those two settings,
-but people join only by invitation, so nobody could sign in. List the machines, and invite members
-and stewards under People. `stet run` prints each invitation's link in place of mailing it. Admins
-give roles, and can demote or disable each other.
+It saves in the folder data/, and starts empty if that isn't there. The two settings add an admin, who
+can do all that a steward can. People join only by invitation, so without them nobody could sign in.
+
+1. Open http://127.0.0.1:8081, and sign in with that email address and password.
+2. Under **Machines**, press **Add a machine**, and add a Lathe of 1500 watts. Add a Drill of 500 too.
+3. Under **People**, invite Ada at ada@example.com, and Bayo at bayo@example.com. `stet run` prints
+   each invitation's link in place of mailing it. You don't need the links here, since a steward can
+   log time for anyone.
+4. Under **Runs**, press **Record a run**. Give it yesterday's date, from 10:00 until 14:00, and a fuel
+   cost of 12000. Leave the idling portion at 40%, and press **Record**.
+5. On the run's screen, press **Log machine time**, and log Ada on the lathe from 10:00 until 12:00.
+   Then log Bayo on the drill from 11:00 until 13:00. "Who pays what" now shows these amounts:
+
+   | Who            | Kept it on alone | Idling | Load   | Pays    |
+   |----------------|------------------|--------|--------|---------|
+   | Ada            | ₦1,200 for 1 h   | ₦1,800 | ₦4,050 | ₦5,850  |
+   | Bayo           | ₦1,200 for 1 h   | ₦1,800 | ₦1,350 | ₦3,150  |
+   | The makerspace | –                | ₦1,200 | ₦1,800 | ₦3,000  |
+   | The whole run  | –                | ₦4,800 | ₦7,200 | ₦12,000 |
+
+6. Press **Settle the run**, and then **Settle**. **Balances** now shows ₦9,000 to collect from 2
+   members, which is ₦5,850 from Ada and ₦3,150 from Bayo.
+
+An hour of that run costs ₦1,200 of idling and ₦1,800 of load. Ada and Bayo each pay for an hour's
+idling alone, and for half of the hour that they shared. Nobody claimed the last hour, so the
+makerspace pays for it. The other three hours' load is ₦5,400, and Ada pays three quarters of that,
+since she used 3 kWh and Bayo used 1 kWh.
 
 ## What's proved
-**Of the split** (src/split.stet), for any run and any entries:
-- A run's charges add up to its fuel cost, and none is negative.
-- Each member with an entry in the run gets one charge, and no other member does. A timer that's
-  still going isn't an entry yet.
-- Idling is the run's set percentage of its fuel cost. Each minute's idling is shared equally by the
-  people working in it.
-- The rest of the fuel cost is the load. Members pay the claimed minutes' part of it, and share that
-  by the energy that they used during the run.
-- Shares are rounded down. In a minute with over 16 people, so is each person's part of that minute.
-- Nobody pays more idling than they would have alone.
-- A charge says how many minutes its member worked, and how many of those they worked alone. The cost
-  of keeping the generator on alone is all the idling of their minutes alone, rounded down. It's part
-  of their idling, and never an extra.
-- The makerspace pays at least the unclaimed minutes' share of the whole fuel cost. A run that was
-  settled before this was the rule isn't split again until it's reopened, so it may fall short.
+`stet prove` shows that the following hold for every input.
 
-**Of what a run's screen is sent** (src/billing.stet and src/reports.stet):
-- An open run's bill is the split of exactly the entries that overlap it. Each counts once, for its
-  own member, at its machine's listed wattage. The unclaimed minutes are those that no entry covers.
-- A settled run's bill is the one that was saved when it was settled.
-- The screen gets all of that run's earlier settlements and no other run's, latest first, with the
-  times, fuel cost and totals that were recorded. The names and days beside them are only tested.
+**The split is right.** A run's charges add up to its fuel cost, and none is negative. An open run's
+bill comes from exactly the entries that overlap it, at the listed wattages, and shares the idling and
+the load as above, rounded down. Nobody pays more idling than they would have alone, and the makerspace
+pays at least the unclaimed minutes' share. A settled run shows the bill that it was settled with, which
+may be from before that last rule.
 
-**Of balances** (src/balances.stet):
-- A balance is the member's charges in settled runs, less their payments that aren't voided. A
-  statement's lines add up to it, and each shows the running total. That each payment has a line of
-  its own, even once it's voided, is only tested.
-- A statement has a line for the member's charge in each settled run, and for each charge of theirs
-  that was taken back. One that was taken back counts for nothing, and has the amount and times that
-  were recorded, and who reopened the run and when. It links to the run until that's deleted. No such
-  line is made up.
-- A member gets their own statement and is refused anyone else's. A steward gets anyone's, and a list
-  that has each person once.
+**The books add up, and lose nothing.** A new entry, run or payment is saved with the member, machine,
+times and amounts that were sent. A balance is the member's settled charges, less their payments that
+aren't voided, and their statement adds up to it. A settled run and its entries don't change until it's
+reopened, and its charges then stay on record and on the statements. A payment can be voided, but
+never edited or erased.
 
-**Of new records:** a new entry, run or payment is saved with the member, machine, times and amounts
-that the server was sent. The times are read on a Nigerian clock. Saving a correction or a machine's
-wattage as it was sent is only tested.
+**No minute is taken twice.** No machine is claimed twice for the same minute, no two runs share one,
+and nothing is recorded before it has ended. While a member's timer is going, they can stop it with
+any later end that has come, under 24 hours from its start, and that saves one entry. Starting or
+discarding a timer, or changing its start, charges nobody. A changed start is never in the future or
+over 12 hours ago.
 
-**Of timers** (src/timers.stet, src/generator.stet and src/runs.stet):
-- While a machine's timer is going, its member or a steward can stop it with any later end that has
-  come, under 24 hours from its start. That saves one entry, for that member and machine, from that
-  start to that end, under the name of whoever stopped it. Anyone can mark the generator off likewise.
-- Stopping or discarding removes just the timer whose id was sent. That a later timer gets a new id,
-  so that a screen which is out of date can't stop, discard or change it, is only tested.
-- A timer leaves at most one entry or waiting run, and recording a waiting run replaces it with one
-  run.
-- Starting or discarding a timer changes nothing else, and marking the generator off only adds a
-  waiting run. So they charge nobody, since bills and balances come from the records above.
-- Changing a timer's start changes nothing else, so it charges nobody either. The new start has the
-  time that was sent, isn't in the future, and is at most 12 hours ago. A refusal changes nothing, and
-  nor does sending the start's own time, however old the timer is.
-- A machine's timer can be given any start in the last 12 hours by its member or a steward, unless an
-  entry on that machine or a settled run ends after that start.
-- The generator's can be given one by whoever marked it on or a steward, unless a run ends after that
-  start, recorded or waiting. Both of these assume that nobody has changed the start since they saw it.
+**Access is limited, and payments are private.** Only a steward changes machines, runs, payments, or
+someone else's entry, name or machine timer. Nothing that a member can look up, including the
+spreadsheet, depends on anyone else's payments. That proof goes by a list of today's queries in
+src/privacy.stet, and doesn't cover how long a reply takes.
 
-**Of every change to the saved data** (src/rules.stet), and checked again at each save:
-- No machine is claimed twice for the same minute, and no two runs share a minute.
-- A run is settled with the charges that its entries give, and with the wattages that they used.
-- A settled run can only be reopened, and until then no entry that touches it changes.
-- Reopening a run records its settlement, times and fuel cost, and who reopened it and when. Nothing
-  else adds such a record, and none is ever changed or removed. So no settled charge is ever lost.
-- A payment is never edited or erased, and can be voided only once. It says who recorded it, and who
-  voided it.
-- Only a steward changes machines, runs, payments, or someone else's entry or name. An entry says who
-  saved it.
-- An entry's member and machine exist, and so does a payment's member. No machine is deleted, and a
-  retired one takes no new entries.
-- No run or entry is saved with an end that's in the future.
-- A timer begins in the current minute. Only its start ever changes, and never to one that hasn't
-  come or is over 12 hours ago.
-- While a machine's timer is going, its member exists and its machine isn't retired. No entry on that
-  machine, and no settled run, ends after its start.
-- No run ends after the generator's timer began, or shares a minute with a waiting run.
-- Only a steward touches someone else's machine timer, or removes a waiting run.
-- Only a steward, or whoever marked the generator on, discards its timer or changes its start. Anyone
-  may mark it off, and a waiting run says who marked it on and off.
-- A person's name is only saved once it has been checked against everyone else's. Which names count
-  as the same is only tested.
-
-**Of privacy** (src/privacy.stet and src/main.stet):
-- Nothing that a member can look up, including the spreadsheet, depends on anyone else's payments,
-  even when it's refused. The replies to saves are only tested, and how long a reply takes isn't covered.
-- That proof goes by a list of queries, which has all of today's that read the books. A query that was
-  left off the list could give away that someone has paid, so src/access.tests tests every query too.
-- A payment's amount and note can be read only for its own member or a steward, or by the checks in
-  src/rules.stet, which show them to nobody.
-
-These proofs trust Stet to store the data, and to say who is signed in. They're about the server, and
-not the page, and say nothing about a call that crashes or never ends. The rules about changes don't
-cover what an earlier build saved. A new build checks that as it starts, but only for clashes,
-including those with timers and waiting runs, and for missing members and machines.
+These proofs trust Stet to store the data, and to say who is signed in. They're about the server and
+not the page, and say nothing about a call that crashes or never ends. The rules in src/rules.stet are
+also checked at each save. They don't cover what an earlier build saved, which a new build checks as
+it starts, but only for clashes and for missing members and machines.
 
 ## What's only tested
-- That valid changes are accepted, that a correction saves what was sent, and which runs a month
-  lists. src/model.tests sends generated calls to the server and to a plain model of the rules, and
-  compares every bill, balance, charge on a statement and earlier settlement after each one. A second
-  test there adds timers, changes of start, waiting runs and the passing of time.
-- That a free machine can be started, which timers Home and a run's screen list and in what order, and
-  that the page sends the timer that it showed.
-- That the form for a start is filled in with the present one, and says what date a time means and
-  how long ago, even on a phone whose clock is wrong. Which record a refused start names, and that a
-  late change doesn't undo a newer one.
-- That data from before timers opens with nothing on, and with the same bills and statements. That
-  test opens src/store_before_timers/, which the build before them saved.
-- The spreadsheet's cells, a run's figures in a list, a statement's dates, words and order, and all
-  that the page shows. Tests compare them with answers that were worked out by hand.
-- That a run which was settled under the earlier rule, when members shared all of the load, shows
-  and explains those charges until it's reopened, and that they then stay on record. That test opens
-  src/earlier_store/, a small data folder which an earlier build saved.
-- Signing in, invitations and roles, and that nobody who is in the books has their invitation deleted.
-- That a name which looks like another person's or machine's is refused, with each character that
-  Unicode counts as a space or says to ignore, and six more that it defines as blank.
-- That a correction warns just when its times share no minute with the old ones, in each form that
-  has them.
-- That My log keeps its month and an open correction while others save, and that a form which has
-  closed stays closed.
-- That a form which adds a record doesn't change under its user, and that Settle is stopped if the
-  run's times or charges have changed.
-- That a run's screen, the runs, the balances and a statement need no sideways scrolling, with the
-  longest names and notes and the largest amounts. That's at 16 widths from 360 pixels up, in Chromium.
-- That a day with 20,000 entries doesn't hold up the rules, the check at a start or that day's run,
-  and that 1,000 timers and 20,000 waiting runs don't hold up that check or Home's queries.
-- That after lost replies, pressing again in a form that never closed saves it once, and whatever is
-  really done a second time is saved again. src/requests.tests lists the forms and buttons that it tries.
-- That refusals explain themselves, and that races, lost replies, crashes and stale screens do no harm.
-- That no mutation's reply tells a member about another's payments, and that no reply gives them
-  another's email address.
+`stet test --scripts` runs the tests. Some need Chromium, and one script needs Python 3.
 
-test/busy_year.py gives the built server a year of runs, and the largest run that it allows, and
-reopens them all, with a timer on every machine whose start it has changed. test/play.sh opens the
-first screen in Chromium, and gives it one try.
+- It's only tested that most valid changes are accepted, and that a correction or a wattage is saved
+  as it was sent. Generated calls go to the server and to a plain model of the rules, which must agree.
+- Everything on the page is only tested, including its forms, warnings and narrow layouts. So are the
+  spreadsheet's cells, a statement's words, dates, order and line for each payment, and which runs and
+  timers a screen lists.
+- Signing in, invitations, roles and which names count as the same are only tested. So is the rule that
+  no reply to a save tells a member of another's payments, and no reply gives them another's email
+  address.
+- Tests try races, lost replies, crashes and stale screens, and open data that two earlier builds saved.
+- Speed is tested with 20,000 entries in a day, and on the built server with a year of runs and the
+  largest run that it allows.
 
 ## Limits
 - **A member's entries aren't limited.** A script could log every minute of every machine, and with
@@ -181,10 +114,9 @@ first screen in Chromium, and gives it one try.
   record or discard the waiting runs, before you go back to one.
 
 ## Where things are
-- src/ is the server. Start with split.stet, then state.stet for the saved data, rules.stet and
-  access.stet. A file that ends in _proofs has the terms and lemmas for the claims in its namesake.
-  After changing a saved type, run `stet accept`.
-- site/ is the page, and share/ has what both sides use.
+The server is in src/, the page is in site/, and share/ has what both use. Start with src/split.stet,
+and then read state.stet for the saved data, rules.stet and access.stet. AGENTS.md says where the tests
+are, and what to keep up as you change the code.
 
 The page uses Stet's look, data tables, dialogs, menus, toasts, tooltips, avatars and icons. The
 timeline is drawn by hand, since there's no part for charts. These parts were left out:
