@@ -118,7 +118,14 @@ fn set_up_users(name: Str) -> Customer {
 
 // The search replays these calls with other values, and seldom gets one of them to work by chance.
 fn set_up_and_correct(name: Str) -> Customer {
-  (customer, admin) = (set_up_users(name), signed_in("admin"))
+  admin = signed_in("admin")
+
+  // The other customer's set-up leaves the generator on.
+  if admin.send(Server.generator.running()) is some(timer) {
+    admin.send(Server.generator.discard(timer.id))
+  }
+
+  customer = set_up_users(name)
   day = if name == access_test.names[0] { "2027-02-10" } else { "2027-02-11" }
   typed = RunDetails { times: times(day, "15:00", "16:00"), fuel_cost: 5_000, idling_percent: 40 }
   moved = RunDetails { ..typed, times: times(day, "09:00", "10:00") }
@@ -134,6 +141,7 @@ fn set_up_and_correct(name: Str) -> Customer {
 
   admin.send(Server.people.withdraw(not_yet_joined(admin, "guest-{name}")))
   admin.send(Server.people.set_role(not_yet_joined(admin, "late-{name}"), :steward))
+  _ = leave_the_generator_on(customer.people[0])
   customer
 }
 
@@ -169,16 +177,21 @@ fn use_a_timer(member: TestClient, machine_id: Str) {
 // Returns the id of the waiting run that it leaves.
 fn use_the_generator(member: TestClient) -> Text {
   member.send(Server.generator.discard(member.send(Server.generator.mark_on())))
+  (id, end) = leave_the_generator_on(member)
+  _ = member.send(Server.generator.mark_off(id, end))
+  id
+}
+
+// Changes its start and puts that back. Returns its timer's id, and an end that has come.
+fn leave_the_generator_on(member: TestClient) -> (Text, time.TimeOfDay) {
   id = member.send(Server.generator.mark_on())
   wait(1m)
-  end = member.send(Server.generator.running()).map(timer => minute_after(timer.start))
-  began = end?.plus(-1m) else panic("it's on")
-  for change in [Edit.of(began, began.plus(1m)), Edit.of(began.plus(1m), began)] {
+  end = minute_after(member.send(Server.generator.running())?.start else panic("it's on"))
+  for change in [Edit.of(end.plus(-1m), end), Edit.of(end, end.plus(-1m))] {
     _ = member.send(Server.generator.change_start(id, change))
   }
 
-  _ = member.send(Server.generator.mark_off(id, end))
-  id
+  (id, end)
 }
 
 fn minute_after(start: Int) -> time.TimeOfDay {
